@@ -1,0 +1,165 @@
+// A courtyard is a rectangle with a wall on each side. The walls are named as the owner sees them
+// when she stands with her back to one of them, which is the near wall.
+import ./floor { Circle, Distance, Point, Rectangle, longest_side }
+
+pub const shortest_side = 200
+pub const lowest_wall = 50
+pub const highest_wall = 1500
+pub const narrowest_door = 60
+pub const widest_door = 200
+pub const most_doors = 6
+pub const most_seats = 3
+
+// The floor stays clear for this far in front of each door.
+pub const doorway_depth = 120
+
+// A seat is a small table and its stools.
+pub const seat_radius = 70
+pub const fountain_radius = 60
+
+pub type Side = Int where shortest_side <= it <= longest_side
+pub type Height = Int where lowest_wall <= it <= highest_wall
+pub type DoorWidth = Int where narrowest_door <= it <= widest_door
+
+// Degrees clockwise from north.
+pub type Bearing = Int where 0 <= it < 360
+
+// Hundredths of a degree, to the north and to the east.
+pub type Latitude = Int where -6000 <= it <= 6000
+pub type Longitude = Int where -18_000 <= it <= 18_000
+pub data Location { latitude: Latitude, longitude: Longitude }
+
+// `turn` is how many degrees she turns to her right to face the wall.
+pub table Wall | label: Str   | turn: Int {
+  far          | "Far wall"   | 0
+  right        | "Right wall" | 90
+  near         | "Near wall"  | 180
+  left         | "Left wall"  | 270
+}
+
+pub data Heights { far: Height, right: Height, near: Height, left: Height }
+
+// `offset` is measured to the door's edge, from the left wall or from the far wall.
+pub data Door { wall: Wall, offset: Distance, width: DoorWidth }
+
+pub data Courtyard {
+  location: Location,
+  // The way that she faces when she looks at the far wall.
+  bearing: Bearing,
+  width: Side,
+  depth: Side,
+  heights: Heights,
+  doors: List<Door> = [],
+  seats: List<Point> = [],
+  has_fountain: Bool = false,
+} where doors.size <= most_doors and seats.size <= most_seats
+
+pub fn Courtyard.height(self, wall: Wall) -> Height {
+  match wall {
+    :far => @heights.far
+    :right => @heights.right
+    :near => @heights.near
+    :left => @heights.left
+  }
+}
+
+pub fn Courtyard.with_height(self, wall: Wall, height: Height) -> Courtyard {
+  claim every other: Wall {
+    result.height(other) == if other == wall { height } else { @height(other) }
+  }
+
+  heights = match wall {
+    :far => Heights { ..@heights, far: height }
+    :right => Heights { ..@heights, right: height }
+    :near => Heights { ..@heights, near: height }
+    :left => Heights { ..@heights, left: height }
+  }
+
+  Courtyard { ..self, heights }
+}
+
+pub fn Courtyard.length(self, wall: Wall) -> Side {
+  if wall is :far | :near { @width } else { @depth }
+}
+
+// How far it is from a wall to the opposite one.
+pub fn Courtyard.span_from(self, wall: Wall) -> Side {
+  if wall is :far | :near { @depth } else { @width }
+}
+
+pub fn Courtyard.gap_to(self, wall: Wall, point: Point) -> Int {
+  match wall {
+    :far => point.y
+    :right => Int(@width) - point.x
+    :near => Int(@depth) - point.y
+    :left => point.x
+  }
+}
+
+pub fn Courtyard.nearest_wall(self, point: Point) -> Wall {
+  Wall.all.min_by(wall => @gap_to(wall, point)) else panic("there are four walls")
+}
+
+pub fn Courtyard.middle(self) -> Point { Point { x: @width / 2, y: @depth / 2 } }
+
+// The point closest to (x, y) that's at least `margin` from every wall.
+pub fn Courtyard.point_inside(self, x: Int, y: Int, margin: Int) -> Point {
+  require 0 <= margin <= shortest_side / 2
+
+  Point { x: x.clamp(margin, @width - margin), y: y.clamp(margin, @depth - margin) }
+}
+
+// A door slides along when its wall becomes too short for it, and slides back if the wall grows.
+pub fn Courtyard.door_start(self, door: Door) -> Distance {
+  min(door.offset, @length(door.wall) - door.width)
+}
+
+// The patch of floor in front of a door.
+pub fn Courtyard.doorway(self, door: Door) -> Rectangle {
+  spec first = @door_start(door)
+  claim every point: Point {
+    along = if door.wall is :far | :near { point.x } else { point.y }
+    result.has(point)
+      == (first <= along <= first + door.width and 0 <= @gap_to(door.wall, point) <= 120)
+  }
+
+  start = @door_start(door)
+  end = start + door.width
+  match door.wall {
+    :far => Rectangle { left: start, right: end, top: 0, bottom: doorway_depth }
+    :near => Rectangle { left: start, right: end, top: @depth - doorway_depth, bottom: @depth }
+    :left => Rectangle { left: 0, right: doorway_depth, top: start, bottom: end }
+    :right => Rectangle { left: @width - doorway_depth, right: @width, top: start, bottom: end }
+  }
+}
+
+// Like a door, a seat gives way when the courtyard shrinks.
+pub fn Courtyard.seat_area(self, seat: Point) -> Circle {
+  Circle { center: @point_inside(seat.x, seat.y, seat_radius), radius: seat_radius }
+}
+
+pub fn Courtyard.fountain_area(self) -> Circle {
+  Circle { center: @middle(), radius: fountain_radius }
+}
+
+pub fn Courtyard.is_in_the_way(self, circle: Circle) -> Bool {
+  @seats.any(seat => @seat_area(seat).overlaps(circle))
+    or (@has_fountain and @fountain_area().overlaps(circle))
+}
+
+// The riad in Marrakech that a first visit shows.
+pub fn example() -> Courtyard {
+  Courtyard {
+    location: Location { latitude: 3163, longitude: -799 },
+    bearing: 15,
+    width: 900,
+    depth: 800,
+    heights: Heights { far: 600, right: 450, near: 320, left: 400 },
+    doors: [
+      Door { wall: :near, offset: 160, width: 110 },
+      Door { wall: :far, offset: 370, width: 160 },
+    ],
+    seats: [Point { x: 700, y: 600 }],
+    has_fountain: true,
+  }
+}
