@@ -1,0 +1,72 @@
+// How much direct sun reaches a spot on the floor.
+import time { Month }
+import ./courtyard { Courtyard, Height, Wall }
+import ./floor { Point }
+import ./sky { Ray, Season, day_of_rays, minutes_per_step }
+
+pub type Minutes = Int where 0 <= it <= 1440
+
+// How fast a ray closes on a wall. It's positive just when the sun is behind that wall.
+pub fn approach(ray: Ray, wall: Wall) -> Int {
+  match wall {
+    :far => -ray.along
+    :right => ray.across
+    :near => ray.along
+    :left => -ray.across
+  }
+}
+
+// The first wall that a ray from `spot` comes to. The two sides of each comparison are times to
+// reach a wall, multiplied out so that nothing is rounded.
+pub fn wall_ahead(yard: Courtyard, spot: Point, ray: Ray) -> Wall {
+  side: Wall = if ray.across > 0 { :right } else { :left }
+  end: Wall = if ray.along > 0 { :near } else { :far }
+  if ray.along == 0 { return side }
+  if yard.gap_to(side, spot) * approach(ray, end) < yard.gap_to(end, spot) * approach(ray, side) {
+    side
+  } else {
+    end
+  }
+}
+
+// A spot is lit if the ray has risen to the top of the wall by the time that it gets there.
+pub fn is_lit(yard: Courtyard, spot: Point, ray: Ray) -> Bool {
+  if ray.up <= 0 { return false }
+  wall = wall_ahead(yard, spot, ray)
+  yard.gap_to(wall, spot) * ray.up >= yard.height(wall) * approach(ray, wall)
+}
+
+// The sun's track through one day, as a courtyard sees it. It doesn't depend on the walls, so it's
+// worked out once and used for every spot.
+pub type Day { pub readonly rays: List<Ray> } where rays.size == sky.steps_per_day
+
+pub fn day_in(yard: Courtyard, month: Month) -> Day {
+  Day { rays: day_of_rays(month, yard.location.latitude, yard.bearing) }
+}
+
+pub fn day_of(yard: Courtyard, season: Season) -> Day {
+  day_in(yard, season.month(yard.location.latitude))
+}
+
+// Every figure for hours of sun that the page shows or uses comes from here.
+pub fn sun_minutes(yard: Courtyard, spot: Point, day: Day) -> Minutes {
+  day.rays.count(ray => is_lit(yard, spot, ray)) * minutes_per_step
+}
+
+pub proof fn raising_a_wall_never_adds_sun(
+  yard: Courtyard,
+  wall: Wall,
+  height: Height,
+  spot: Point,
+  month: Month,
+) {
+  require height >= yard.height(wall)
+
+  spec raised = yard.with_height(wall, height)
+  claim every ray: Ray {
+    if is_lit(raised, spot, ray) { is_lit(yard, spot, ray) }
+  }
+
+  claim sun_minutes(raised, spot, day_in(raised, month))
+    <= sun_minutes(yard, spot, day_in(yard, month))
+}

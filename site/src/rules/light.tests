@@ -1,0 +1,65 @@
+import ./courtyard { Heights, Location, example }
+
+// These figures come from a separate program, which uses NOAA's sun and plain trigonometry.
+test "the example's corners and middle get the sun that was worked out for them" {
+  (x, y, expected) = each(
+    (50, 50, [228, 282, 174]),
+    (850, 50, [138, 240, 312]),
+    (850, 750, [0, 0, 72]),
+    (50, 750, [0, 12, 312]),
+    (450, 400, [0, 342, 432]),
+  )
+  yard = example()
+  expect Season.all.map(season => Int(sun_minutes(yard, Point { x, y }, day_of(yard, season))))
+    == expected
+}
+
+test "a sun at 45 degrees casts a shadow as long as the wall is high" {
+  yard = example()
+  from_the_left = Ray { across: -70_711, along: 0, up: 70_711 }
+  expect not is_lit(yard, Point { x: 399, y: 400 }, from_the_left)
+  expect is_lit(yard, Point { x: 400, y: 400 }, from_the_left)
+}
+
+test "a sun that's straight overhead lights everything, and one that has set lights nothing" (
+  spot: Point,
+) {
+  yard = example()
+  inside = yard.point_inside(spot.x, spot.y, 0)
+  expect is_lit(yard, inside, Ray { across: 0, along: 0, up: 100_000 })
+  expect not is_lit(yard, inside, Ray { across: 0, along: 0, up: -100_000 })
+}
+
+test "south of the equator, the winter sun falls at the foot of the south wall" {
+  heights = Heights { far: 300, right: 300, near: 300, left: 300 }
+  yard = Courtyard {
+    ..example(),
+    location: Location { latitude: -3392, longitude: 1842 },
+    bearing: 0,
+    heights,
+  }
+
+  winter = day_of(yard, :winter)
+  expect sun_minutes(yard, Point { x: 450, y: 50 }, winter) == 0
+  expect sun_minutes(yard, Point { x: 450, y: 750 }, winter) > 240
+}
+
+test "the sun at a spot doesn't depend on which wall the owner stands against" (
+  yard: Courtyard,
+  point: Point,
+  month: Month,
+) {
+  spot = yard.point_inside(point.x, point.y, 10)
+  Heights { far, right, near, left } = yard.heights
+  turned = Courtyard {
+    ..yard,
+    bearing: (yard.bearing + 90) % 360,
+    width: yard.depth,
+    depth: yard.width,
+    heights: Heights { far: right, right: near, near: left, left: far },
+  }
+
+  same_spot = Point { x: spot.y, y: yard.width - spot.x }
+  expect sun_minutes(turned, same_spot, day_in(turned, month))
+    == sun_minutes(yard, spot, day_in(yard, month))
+}
