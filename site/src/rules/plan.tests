@@ -1,0 +1,51 @@
+import ./courtyard { example }
+
+fn at(plant: Plant, x: Int, y: Int) -> Planting {
+  Planting { plant, spot: example().point_inside(x, y, 0) }
+}
+
+test "a spot has to suit a plant in both seasons" {
+  var plan = Plan(Courtyard { ..example(), has_fountain: false }, 500)
+
+  // The middle has 7.2 hours in summer and none in winter, which only a tree that's bare can take.
+  expect plan.add(at(:lemon, 450, 400)) fails :wrong_light
+  plan.add(at(:pomegranate, 450, 400))
+
+  // The near left corner is sunless in winter, but has 5.2 hours in summer.
+  expect plan.add(at(:fern, 50, 750)) fails :wrong_light
+  plan.add(at(:fern, 850, 750))
+}
+
+test "a plant keeps its full-grown width out of a doorway" {
+  var plan = Plan(example(), 500)
+
+  // The near doorway ends 270 cm from the left wall, and a fern reaches 40 cm from its spot.
+  expect plan.add(at(:fern, 309, 760)) fails :no_room
+  expect plan.has_room_for(at(:fern, 310, 760))
+}
+
+test "the water may reach the limit, but not pass it" {
+  var plan = Plan(example(), 15)
+  plan.add(at(:fern, 850, 750))
+  expect plan.add(at(:aspidistra, 770, 760)) fails :too_thirsty
+  plan.add(at(:clivia, 770, 760))
+  expect plan.liters() == 15
+}
+
+test "plants don't grow into each other, a seat or the fountain" {
+  var plan = Plan(example(), 500)
+  plan.add(at(:fern, 850, 750))
+  expect plan.add(at(:clivia, 790, 750)) fails :no_room
+  expect plan.add(at(:clivia, 700, 690)) fails :no_room
+  expect plan.add(at(:pomegranate, 450, 400)) fails :no_room
+}
+
+test "a climber needs a high wall beside it, and a shrub needs to stand clear" {
+  yard = example()
+  expect fits_between_walls(yard, at(:jasmine, 30, 400))
+  expect not fits_between_walls(yard, at(:jasmine, 100, 400))
+  expect not fits_between_walls(yard, at(:jasmine, 30, 60))
+  expect not fits_between_walls(yard.with_height(:left, 150), at(:jasmine, 30, 400))
+  expect not fits_between_walls(yard, at(:rose, 30, 400))
+  expect fits_between_walls(yard, at(:rose, 60, 400))
+}
