@@ -1,0 +1,52 @@
+// The places where something could be planted, and the sun that each one gets.
+import ./courtyard { Courtyard, Side }
+import ./floor { Point }
+import ./light { Minutes, day_of, sun_minutes }
+
+pub data Spot { point: Point, winter: Minutes, summer: Minutes }
+
+// Roots need this much room beside a wall's footing.
+const first_offset = 30
+
+// Positions along one side. They're round numbers from the nearer end, so that she can find a spot
+// with a tape measure, and a longer side has wider steps to keep the search quick.
+fn offsets(side: Side) -> List<Int> {
+  step = 10 * max(1, side.ceil_div(400))
+  var found = List<Int>()
+  for offset in first_offset..=side / 2 by step {
+    found.push(offset)
+    if 2 * offset < side { found.push(side - offset) }
+  }
+
+  found.sorted()
+}
+
+pub fn spot_at(yard: Courtyard, point: Point) -> Spot {
+  Spot {
+    point,
+    winter: sun_minutes(yard, point, day_of(yard, :winter)),
+    summer: sun_minutes(yard, point, day_of(yard, :summer)),
+  }
+}
+
+pub fn survey(yard: Courtyard) -> List<Spot> {
+  claim every spot in result { spot == spot_at(yard, spot.point) }
+
+  (winter, summer) = (day_of(yard, :winter), day_of(yard, :summer))
+  var spots = List<Spot>()
+  for y in offsets(yard.depth) {
+    for x in offsets(yard.width) {
+      point = yard.point_inside(x, y, 0)
+      spots.push(Spot {
+        point,
+        winter: sun_minutes(yard, point, winter),
+        summer: sun_minutes(yard, point, summer),
+      })
+    }
+  }
+
+  spots
+}
+
+expect offsets(205)[..3] == [30, 40, 50] and offsets(205)[13..] == [155, 165, 175]
+expect offsets(900).size == 29 and offsets(2000).size == 40

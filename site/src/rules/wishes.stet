@@ -1,0 +1,77 @@
+// What the owner says about water and her habits.
+import ./plan { Liters }
+import ./plants { Plant, Scent, harvest, scent }
+
+pub type Taste = wanted | indifferent | unwanted
+
+pub table Watering | label: Str     | days_between: Int {
+  daily            | "Every day"    | 1
+  twice_weekly     | "Twice a week" | 4
+  weekly           | "Once a week"  | 7
+}
+
+// `minute` is a typical time for it by the sundial.
+pub table Sitting | label: Str  | minute: Int | best_scent: Scent {
+  morning         | "Morning"   | 570         | :by_day
+  afternoon       | "Afternoon" | 900         | :by_day
+  evening         | "Evening"   | 1110        | :by_night
+}
+
+pub data Wishes {
+  scent: Taste = :wanted,
+  fruit: Taste = :wanted,
+  liters: Liters = 150,
+  watering: Watering = :twice_weekly,
+  sitting: Sitting = :evening,
+  // Plants that she has asked for by name, with the earliest first, and those she has turned down.
+  favorites: List<Plant> = [],
+  declined: List<Plant> = [],
+}
+
+pub type Objection = declined | dries_out | scented | fruiting
+
+// Asking for a plant by name overrules her general taste, but won't keep the plant alive.
+pub fn Wishes.objection_to(self, plant: Plant) -> Objection? {
+  if @declined.has(plant) { return :declined }
+  if plant.dry_days < @watering.days_between { return :dries_out }
+  if @favorites.has(plant) { return none }
+  if @scent == :unwanted and scent(plant) != :unscented { return :scented }
+  if @fruit == :unwanted and harvest(plant) is not none { return :fruiting }
+  none
+}
+
+// Takes back whatever she has said about this plant.
+pub fn Wishes.forget(edit self, plant: Plant) {
+  @favorites.retain(other => other != plant)
+  @declined.retain(other => other != plant)
+}
+
+pub fn Wishes.ask_for(edit self, plant: Plant) {
+  @forget(plant)
+  @favorites.push(plant)
+}
+
+pub fn Wishes.decline(edit self, plant: Plant) {
+  @forget(plant)
+  @declined.push(plant)
+}
+
+test "a favorite overrules her taste, but not her watering" {
+  var wishes = Wishes { scent: :unwanted, fruit: :unwanted }
+  expect [Plant.rose, :fig, :mint, :aloe].map(plant => wishes.objection_to(plant))
+    == [some(:scented), some(:fruiting), some(:dries_out), none]
+  wishes.ask_for(:rose)
+  wishes.ask_for(:mint)
+  expect wishes.objection_to(:rose) is none
+  expect wishes.objection_to(:mint) == :dries_out
+}
+
+test "the last thing that she says about a plant is what counts" {
+  var wishes = Wishes {}
+  wishes.ask_for(:fig)
+  wishes.decline(:fig)
+  wishes.decline(:fig)
+  expect wishes == Wishes { declined: [:fig] }
+  wishes.ask_for(:fig)
+  expect wishes == Wishes { favorites: [:fig] }
+}
