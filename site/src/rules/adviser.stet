@@ -1,0 +1,80 @@
+// Chooses a few plants and their places, taking the most appealing one that fits each time.
+import ./appeal
+import ./courtyard { Courtyard }
+import ./plan { Plan, Planting, suits }
+import ./plants { Plant }
+import ./sky { Ray }
+import ./survey { Spot }
+import ./wishes { Objection, Wishes }
+
+data Idea { planting: Planting, points: Int }
+
+table plants_to_choose(square_meters: Int) -> Int {
+  0..=11   => 3
+  12..=29  => 4
+  30..=59  => 5
+  60..=149 => 6
+  else     => 8
+}
+
+// Her favorites go first, and the adviser's own ideas fill the rest. `spots` only guides the
+// search, since the plan checks each planting's light for itself.
+pub fn advise(yard: Courtyard, spots: [Spot], wishes: Wishes) -> Plan {
+  claim identical(result.yard, yard) and result.limit == wishes.liters
+  claim result.liters() <= wishes.liters
+  claim every planting in result.plantings {
+    not wishes.declined.has(planting.plant)
+      and planting.plant.dry_days >= wishes.watering.days_between
+  }
+
+  var plan = Plan(yard, wishes.liters)
+  for favorite in wishes.favorites { _ = add_best(edit plan, [favorite], spots, wishes) }
+
+  goal = plants_to_choose(Int(yard.width) * yard.depth / 10_000)
+  while plan.plantings.size < goal {
+    if not add_best(edit plan, Plant.all, spots, wishes) { break }
+  }
+
+  plan
+}
+
+// Returns false if none of these plants can be added.
+fn add_best(edit plan: Plan, choices: [Plant], spots: [Spot], wishes: Wishes) -> Bool {
+  ray = appeal.sitting_ray(plan.yard, wishes)
+  ideas = choices.filter_map(plant => best_idea(plant, plan, spots, wishes, ray))
+  best = ideas.max_by(idea => idea.points) else return false
+  plan.add(best.planting) catch _ { panic("the spots were surveyed for another courtyard") }
+  true
+}
+
+fn best_idea(plant: Plant, plan: Plan, spots: [Spot], wishes: Wishes, ray: Ray) -> Idea? {
+  claim if result is some(idea) { wishes.objection_to(idea.planting.plant) is none }
+
+  if plan.has(plant) or wishes.objection_to(plant) is not none or not plan.can_water(plant) {
+    return none
+  }
+
+  open_spots = spots.filter(spot => is_open_to(plant, spot, plan))
+  best = try open_spots.max_by(spot => appeal.of_spot(plant, spot, plan, wishes, ray))
+  Idea {
+    planting: Planting { plant, spot: best.point },
+    points: appeal.of_plant(plant, plan, wishes)
+      + appeal.of_spot(plant, best, plan, wishes, ray) / 2,
+  }
+}
+
+fn is_open_to(plant: Plant, spot: Spot, plan: Plan) -> Bool {
+  suits(plant, spot.winter, spot.summer) and plan.has_room_for(Planting { plant, spot: spot.point })
+}
+
+// Why a plant is in the plan or out of it. A reason that she can't change comes before one she can.
+pub type Outcome = chosen | no_light | ruled_out(Objection) | no_room | too_thirsty | would_fit
+
+pub fn outcome(plant: Plant, plan: Plan, spots: [Spot], wishes: Wishes) -> Outcome {
+  if plan.has(plant) { return :chosen }
+  if not spots.any(spot => suits(plant, spot.winter, spot.summer)) { return :no_light }
+  if wishes.objection_to(plant) is some(objection) { return :ruled_out(objection) }
+  if not spots.any(spot => is_open_to(plant, spot, plan)) { return :no_room }
+  if not plan.can_water(plant) { return :too_thirsty }
+  :would_fit
+}

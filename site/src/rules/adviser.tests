@@ -1,0 +1,70 @@
+import ./courtyard { Heights, example }
+import ./floor { Point }
+import ./plants { harvest, scent }
+import ./survey { survey }
+
+fn plants_for(yard: Courtyard, wishes: Wishes) -> List<Plant> {
+  advise(yard, survey(yard), wishes).plantings.map(planting => planting.plant)
+}
+
+test "the example gets fruit, an evening scent and something for its dark corner" {
+  chosen = plants_for(example(), Wishes {})
+  expect chosen.size == 6
+  expect chosen.any(plant => harvest(plant) is not none)
+  expect chosen.any(plant => scent(plant) == :by_night)
+  expect chosen.any(appeal.loves_shade)
+}
+
+test "someone who wants neither scent nor fruit gets neither" {
+  chosen = plants_for(example(), Wishes { scent: :unwanted, fruit: :unwanted })
+  expect chosen.size >= 3
+  expect chosen.all(plant => harvest(plant) is none and scent(plant) == :unscented)
+}
+
+test "the bottom of a well gets only plants that love shade" {
+  heights = Heights { far: 1500, right: 1500, near: 1500, left: 1500 }
+  well = Courtyard {
+    ..example(),
+    width: 300,
+    depth: 300,
+    heights,
+    doors: [],
+    seats: [],
+    has_fountain: false,
+  }
+
+  chosen = plants_for(well, Wishes {})
+  expect chosen.size == 3 and chosen.all(appeal.loves_shade)
+}
+
+test "no water means no plants, and two liters mean an aloe" {
+  expect plants_for(example(), Wishes { liters: 0 }).is_empty()
+  expect plants_for(example(), Wishes { liters: 2 }) == [:aloe]
+}
+
+test "favorites go first, in the order that she asked, while the water lasts" {
+  wishes = Wishes { liters: 70, favorites: [:bitter_orange, :pomegranate, :lavender] }
+  expect plants_for(example(), wishes)[..2] == [Plant.bitter_orange, :lavender]
+}
+
+test "a tree goes between an afternoon seat and the sun" {
+  yard = Courtyard { ..example(), seats: [Point { x: 750, y: 300 }], has_fountain: false }
+  wishes = Wishes { sitting: :afternoon, scent: :indifferent, favorites: [:pomegranate] }
+  tree = advise(yard, survey(yard), wishes).plantings[0]
+  expect appeal.shades_a_seat(yard, tree, appeal.sitting_ray(yard, wishes))
+  expect tree.spot.x < 600
+}
+
+// This is the test that an adviser who gave up early, or gave a false excuse, would fail.
+test "a plan is short only if nothing else could go anywhere" (yard: Courtyard, wishes: Wishes) {
+  set_time_limit(120s)
+  spots = survey(yard)
+  plan = advise(yard, spots, wishes)
+  is_short = plan.plantings.size < plants_to_choose(Int(yard.width) * yard.depth / 10_000)
+  for plant in Plant.all {
+    expect plan.plantings.count(planting => planting.plant == plant) <= 1
+    if is_short or wishes.favorites.has(plant) {
+      expect outcome(plant, plan, spots, wishes) != :would_fit
+    }
+  }
+}

@@ -1,0 +1,93 @@
+// How good an idea a planting is, in points. This is taste, and no rule depends on it.
+import ./courtyard { Courtyard }
+import ./floor { Point }
+import ./light { is_lit }
+import ./plan { Plan, Planting }
+import ./plants { Hours, Plant, harvest, light_needs, scent }
+import ./sky { Ray, Season, sun_in }
+import ./survey { Spot }
+import ./wishes { Wishes }
+
+// The middle of a tree's crown is about this far above the head of someone who's sitting.
+const crown_above_head = 150
+
+// The summer sun at the time of day when people sit.
+pub fn sitting_ray(yard: Courtyard, wishes: Wishes) -> Ray {
+  latitude = yard.location.latitude
+  sun_in(Season.summer.month(latitude), latitude, wishes.sitting.minute).ray(yard.bearing)
+}
+
+// Whether a tree's shadow falls on a seat that the walls leave in the sun.
+pub fn shades_a_seat(yard: Courtyard, planting: Planting, ray: Ray) -> Bool {
+  planting.plant.form == :tree and yard.seats.any(seat => {
+    sitter = yard.seat_area(seat).center
+    is_lit(yard, sitter, ray) and planting.canopy().covers(toward_sun(yard, sitter, ray))
+  })
+}
+
+// Where a line from a sitter's head to the sun is as high as a tree's crown.
+fn toward_sun(yard: Courtyard, sitter: Point, ray: Ray) -> Point {
+  require ray.up > 0
+
+  x = sitter.x + crown_above_head * ray.across / ray.up
+  y = sitter.y + crown_above_head * ray.along / ray.up
+  yard.point_inside(x, y, 0)
+}
+
+pub fn distance_to_seat(yard: Courtyard, point: Point) -> Int? {
+  yard.seats.map(seat => yard.seat_area(seat).center.distance(point)).min()
+}
+
+pub fn loves_shade(plant: Plant) -> Bool { light_needs(plant).summer.least == 0 }
+
+// What a plant would add to the plan so far. The first of each kind counts for the most.
+pub fn of_plant(plant: Plant, plan: Plan, wishes: Wishes) -> Int {
+  chosen = plan.plantings.map(planting => planting.plant)
+  var points = if plant.form == :tree { 50 } else { 40 }
+  points -= 30 * chosen.count(other => other.form == plant.form)
+
+  if wishes.fruit == :wanted and harvest(plant) is not none {
+    points += if chosen.any(other => harvest(other) is not none) { 30 } else { 120 }
+  }
+
+  if wishes.scent == :wanted and scent(plant) != :unscented {
+    is_first = not chosen.any(other => scent(other) == scent(plant))
+    if is_first {
+      points += if scent(plant) == wishes.sitting.best_scent { 100 } else { 30 }
+    }
+  }
+
+  if loves_shade(plant) and not chosen.any(loves_shade) { points += 35 }
+
+  // A plant that takes most of the water that's left crowds out several others.
+  share_of_water = 100 * Int(plant.liters) / max(1, plan.limit - plan.liters())
+  points - max(0, share_of_water - 35)
+}
+
+// How well a spot serves a plant, among the spots where the rules allow it.
+pub fn of_spot(plant: Plant, spot: Spot, plan: Plan, wishes: Wishes, ray: Ray) -> Int {
+  (yard, wants) = (plan.yard, light_needs(plant))
+  var points = (leeway(wants.winter, spot.winter) + leeway(wants.summer, spot.summer)) / 6
+
+  // The middle stays open for walking, and the plants are spread around it.
+  points -= max(0, yard.gap_to(yard.nearest_wall(spot.point), spot.point) - plant.radius()) / 5
+  points += min(300, plan.plantings.map(other => other.spot.distance(spot.point)).min() else 300)
+    / 25
+
+  if distance_to_seat(yard, spot.point) is some(distance) {
+    if wishes.scent == :wanted and scent(plant) != :unscented {
+      points += max(0, 600 - distance) / 15
+    }
+
+    if plant.is_thorny() and distance - plant.radius() < 110 { points -= 25 }
+  }
+
+  if shades_a_seat(yard, Planting { plant, spot: spot.point }, ray) { points += 45 }
+  points
+}
+
+// The minutes by which the figure could be wrong without hurting the plant, up to an hour.
+fn leeway(hours: Hours, minutes: Int) -> Int {
+  to_spare = if hours.least == 0 { 60 } else { minutes - Int(hours.least) * 60 }
+  min(60, min(to_spare, Int(hours.most) * 60 - minutes))
+}
