@@ -1,0 +1,125 @@
+// Checks the owner's answers against shadows that she has measured, and suggests what's wrong.
+import ./courtyard { Bearing, Courtyard, Height, Wall }
+import ./floor { Distance, Point }
+import ./light { approach, is_lit, wall_ahead }
+import ./sky { Ray, sun_at }
+
+// At this moment, the wall's shadow reached this far straight out from its foot.
+pub data Reading { at: Moment, wall: Wall, reach: Distance }
+
+// How far out a wall's shadow would reach on a floor that had no end. It's 0 for a sunlit wall.
+pub fn shadow_reach(yard: Courtyard, wall: Wall, ray: Ray) -> Int {
+  require ray.up > 0
+
+  (yard.height(wall) * max(0, approach(ray, wall))).ceil_div(ray.up)
+}
+
+// The shadow that she's asked to measure is the one that the hours of sun are counted from.
+pub proof fn the_shadow_is_the_unlit_floor(yard: Courtyard, spot: Point, ray: Ray) {
+  require ray.up > 0 and spot.x <= yard.width and spot.y <= yard.depth
+
+  spec wall = wall_ahead(yard, spot, ray)
+  claim is_lit(yard, spot, ray) == (yard.gap_to(wall, spot) >= shadow_reach(yard, wall, ray))
+}
+
+// The wall whose shadow has the longest straight edge on the floor, if any has one.
+pub fn easiest_wall(yard: Courtyard, ray: Ray) -> Wall? {
+  if ray.up <= 0 { return none }
+  Wall.all
+    .filter(wall => edge_length(yard, wall, ray) > 0)
+    .max_by(wall => edge_length(yard, wall, ray))
+}
+
+fn edge_length(yard: Courtyard, wall: Wall, ray: Ray) -> Int {
+  require ray.up > 0
+
+  if not 0 < shadow_reach(yard, wall, ray) < yard.span_from(wall) { return 0 }
+  sideways = if wall is :far | :near { ray.across } else { ray.along }
+  yard.length(wall) - yard.height(wall) * Int(sideways).abs() / ray.up
+}
+
+// What she should have measured if her answers are right. It's none if the sun was down.
+pub fn expected_reach(yard: Courtyard, wall: Wall, at: Moment) -> Int? {
+  ray = sun_at(yard.location, at).ray(yard.bearing)
+  if ray.up <= 0 { return none }
+  min(shadow_reach(yard, wall, ray), yard.span_from(wall))
+}
+
+// A reading is `unrevealing` if it fits the answers, but has no edge on the floor and so would fit
+// many others too.
+pub type Verdict = agrees | unrevealing | disagrees(expected: Int) | sun_was_down
+
+pub fn judge(yard: Courtyard, reading: Reading) -> Verdict {
+  expected = expected_reach(yard, reading.wall, reading.at) else return :sun_was_down
+
+  // A shadow's edge is soft, and more so the longer it is.
+  tolerance = 10 + reading.reach / 20
+  if (expected - reading.reach).abs() > tolerance { return :disagrees(expected) }
+  if 0 < expected < yard.span_from(reading.wall) { :agrees } else { :unrevealing }
+}
+
+pub fn contradicts(reading: Reading, yard: Courtyard) -> Bool {
+  judge(yard, reading) is :disagrees(_) | :sun_was_down
+}
+
+pub type Fix = height(Wall, Height) | bearing(Bearing)
+
+pub fn Fix.applied_to(self, yard: Courtyard) -> Courtyard {
+  match self {
+    :height(wall, height) => yard.with_height(wall, height)
+    :bearing(bearing) => Courtyard { ..yard, bearing }
+  }
+}
+
+// Each of these changes would explain `reading` by itself.
+pub fn fixes(yard: Courtyard, reading: Reading, readings: [Reading]) -> List<Fix> {
+  claim every fix in result {
+    fixed = fix.applied_to(yard)
+    judge(fixed, reading) == :agrees and every other in readings {
+      if contradicts(other, fixed) { contradicts(other, yard) }
+    }
+  }
+
+  var found = List<Fix>()
+  if height_for(yard, reading) is some(height) { found.push(:height(reading.wall, height)) }
+  if bearing_for(yard, reading, readings) is some(bearing) { found.push(:bearing(bearing)) }
+  found.filter(fix => explains(fix.applied_to(yard), yard, reading, readings))
+}
+
+fn explains(fixed: Courtyard, yard: Courtyard, reading: Reading, readings: [Reading]) -> Bool {
+  judge(fixed, reading) == :agrees
+    and readings.all(other => contradicts(other, yard) or not contradicts(other, fixed))
+}
+
+// The height that would cast this shadow, to the nearest 5 cm.
+fn height_for(yard: Courtyard, reading: Reading) -> Height? {
+  ray = sun_at(yard.location, reading.at).ray(yard.bearing)
+  closing = approach(ray, reading.wall)
+  if closing <= 0 { return none }
+  Height.of((Int(reading.reach) * ray.up / closing + 2) / 5 * 5)
+}
+
+// One shadow usually fits two bearings, so this prefers the one that fits the most readings, and
+// then the one that's closer to her answer.
+fn bearing_for(yard: Courtyard, reading: Reading, readings: [Reading]) -> Bearing? {
+  var candidates = List<Courtyard>()
+  for bearing in 0..360 {
+    turned = Courtyard { ..yard, bearing }
+    if explains(turned, yard, reading, readings) { candidates.push(turned) }
+  }
+
+  best = try candidates.min_by(turned => {
+    miss = ((expected_reach(turned, reading.wall, reading.at) else 0) - reading.reach).abs()
+    (
+      readings.count(other => contradicts(other, turned)),
+      miss + degrees_between(yard.bearing, turned.bearing),
+    )
+  })
+
+  best.bearing
+}
+
+fn degrees_between(first: Bearing, second: Bearing) -> Int {
+  apart = (Int(first) - second).abs()
+  min(apart, 360 - apart)
+}

@@ -1,0 +1,54 @@
+import time
+import ./courtyard { example }
+
+fn moment(clock: Str) -> Moment {
+  time.parse("2027-01-09T{clock}:00Z") else panic("not a time")
+}
+
+fn seen(clock: Str, wall: Wall, reach: Distance) -> Reading {
+  Reading { at: moment(clock), wall, reach }
+}
+
+// At 12:30 the sun is 36.24 degrees up, at a bearing of 177.42. So the 3.2 m near wall, which is at
+// 195, casts 3.2 * cos(17.58) / tan(36.24) = 4.16 m.
+test "a shadow agrees if it's within 10 cm and a twentieth of what's expected" {
+  verdicts =
+    [387, 388, 449, 450].map(reach => judge(example(), seen("12:30", :near, Distance(reach))))
+  expect verdicts == [Verdict.disagrees(417), :agrees, :agrees, :disagrees(417)]
+}
+
+test "a sunlit wall, a floor that's all in shade and a night confirm nothing" {
+  expect judge(example(), seen("12:30", :far, 0)) == :unrevealing
+  expect judge(example().with_height(:near, 900), seen("12:30", :near, 800)) == :unrevealing
+  expect judge(example(), seen("23:00", :near, 400)) == :sun_was_down
+}
+
+// These two shadows are what a courtyard at a bearing of 45 would have.
+const first = seen("12:30", :near, 295)
+const second = seen("12:30", :right, 453)
+
+test "a short shadow could mean a lower wall or another bearing" {
+  expect fixes(example(), first, [first]) == [Fix.height(:near, 225), :bearing(45)]
+}
+
+test "a second shadow that agrees rules out the bearing" {
+  expect fixes(example(), first, [first, seen("12:30", :right, 185)]) == [Fix.height(:near, 225)]
+}
+
+test "turning the courtyard can explain two shadows at once" {
+  turned = Fix.bearing(45).applied_to(example())
+  expect judge(turned, first) == :agrees and judge(turned, second) == :agrees
+}
+
+test "a compass that was read backward is turned all the way round" {
+  backward = Courtyard { ..example(), bearing: 195 }
+  readings = [seen("12:30", :near, 416), seen("12:30", :right, 185)]
+  expect fixes(backward, readings[0], readings) == [Fix.bearing(15)]
+}
+
+test "she's sent to the wall whose shadow is easiest to measure" {
+  yard = example()
+  expect easiest_wall(yard, sun_at(yard.location, moment("12:30")).ray(yard.bearing)) == :near
+  expect easiest_wall(yard, sun_at(yard.location, moment("08:00")).ray(yard.bearing)) is none
+  expect easiest_wall(yard, sun_at(yard.location, moment("23:00")).ray(yard.bearing)) is none
+}
