@@ -6,7 +6,7 @@ import ../rules/floor { Point }
 pub const size = 1000.0
 
 // The rest of the picture is left for the labels, the compass and the sun.
-const room = 820.0
+const room = 850.0
 
 // A position in the picture's own units.
 pub data Dot { x: F64, y: F64 }
@@ -21,7 +21,7 @@ pub data Frame {
 }
 
 pub fn Frame.new(yard: Courtyard) -> Frame {
-  lean = min(0.3, F64(max(yard.width, yard.depth)) / 3600.0)
+  lean = min(0.34, F64(max(yard.width, yard.depth)) / 2800.0)
   margins = Wall.all.map(wall => F64(yard.height(wall)) * lean)
   [far, right, near, left] = margins else panic("there are four walls")
 
@@ -70,7 +70,7 @@ pub fn outline(dots: [Dot]) -> Text { dots.map(dot => dot.text()).join(" ") }
 test "every wall's top stays inside the picture" (yard: Courtyard, wall: Wall) {
   for along in [0.0, F64(yard.length(wall))] {
     top = Frame(yard).on_wall(wall, along, F64(yard.height(wall)))
-    expect 89.0 < top.x < 911.0 and 89.0 < top.y < 911.0
+    expect 74.0 < top.x < 926.0 and 74.0 < top.y < 926.0
   }
 }
 

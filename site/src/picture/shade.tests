@@ -1,5 +1,4 @@
 import ../rules/courtyard { Bearing, example }
-import ../rules/floor { Point }
 import ../rules/light { is_lit }
 import ../rules/sky { Sun }
 

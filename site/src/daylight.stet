@@ -1,0 +1,68 @@
+// The season and the time of day that the picture shows, and the controls for them.
+import icons { Icon }
+import ./rules/courtyard { Latitude }
+import ./rules/sky { Season, Sun }
+import ./words
+
+// These take in the longest day at any latitude that's allowed.
+const first_minute = 150
+const last_minute = 1290
+
+const minutes_per_frame = 2
+
+pub var season = Season.equinox
+var minute = 630
+
+pub fn sun(latitude: Latitude) -> Sun { sun_at_minute(latitude, @minute) }
+
+fn sun_at_minute(latitude: Latitude, sundial: Int) -> Sun {
+  sky.sun_in(@season.month(latitude), latitude, sundial)
+}
+
+// Runs on to sunset, starting again from sunrise if it's dark.
+action play(latitude: Latitude) {
+  skip if running
+
+  if not sun(latitude).is_up() {
+    @minute = first_minute
+    while @minute < 720 and not sun(latitude).is_up() { @minute += minutes_per_frame }
+  }
+
+  while @minute < last_minute and sun(latitude).is_up() {
+    await sleep(30ms)
+    @minute = min(@minute + minutes_per_frame, last_minute)
+  }
+}
+
+pub view SeasonChoice() {
+  <div class="segmented" role="group" aria-label="Season">
+    for choice in Season.all {
+      <button aria-pressed={@season == choice} on.click={@season = choice}>{choice.label}</button>
+    }
+  </div>
+}
+
+pub view TimeOfDay(latitude: Latitude) {
+  <div class="time-of-day">
+    if play.running {
+      <button class="icon" aria-label="Pause" on.click={play.stop()}>
+        <Icon name={icons.pause}/>
+      </button>
+    } else {
+      <button class="icon" aria-label="Play the day" on.click={play(latitude)}>
+        <Icon name={icons.play}/>
+      </button>
+    }
+    <input
+      type="range"
+      aria-label="Time of day"
+      aria-valuetext={words.clock(@minute)}
+      min={first_minute}
+      max={last_minute}
+      step={minutes_per_frame}
+      value={edit @minute}
+      on.input={play.stop()}
+    />
+    <span class="sundial"><b>{words.clock(@minute)}</b><small>"by the sundial"</small></span>
+  </div>
+}

@@ -1,0 +1,80 @@
+// The picture of the courtyard, which every step shows.
+import ../rules/courtyard { Wall }
+import ../rules/sky { Ray, Sun }
+import ./architecture { Fountain, Paving, Seat, WallFace }
+import ./frame { Frame, outline, size }
+import ./shade
+
+// With no `sun` there are no shadows. `children` are drawn on top, in the floor's centimeters.
+pub view Picture(frame: Frame, sun: Sun?, children: view(), ...svg) {
+  yard = frame.yard
+  ray = sun.map(it => it.ray(yard.bearing))
+
+  <svg
+    class="picture"
+    class.night={ray is some(sunlight) and sunlight.up <= 0}
+    viewBox="0 0 {size} {size}"
+    role="img"
+    ...
+  >
+    for wall in Wall.all { <WallFace frame={frame} wall={wall} ray={ray}/> }
+    <g transform="translate({frame.origin.x} {frame.origin.y}) scale({frame.scale})">
+      <Floor frame={frame} ray={ray}/>
+      children()
+    </g>
+    <Compass bearing={yard.bearing}/>
+    if sun is some(position) and position.is_up() {
+      <SunMarker turn={position.azimuth - F64(yard.bearing)}/>
+    }
+  </svg>
+}
+
+// An inner <svg> clips the shadows to the floor.
+view Floor(frame: Frame, ray: Ray?) {
+  yard = frame.yard
+
+  <svg width={yard.width} height={yard.depth}>
+    <Paving width={yard.width} depth={yard.depth}/>
+    if ray is some(sunlight) {
+      <g class="shade floor-shade">
+        for i, shadow in shade.floor_shadows(yard, sunlight) key i {
+          <polygon points={outline(shadow)}/>
+        }
+      </g>
+    }
+    for i, door in yard.doors key i {
+      area = yard.doorway(door)
+      <rect
+        class="doorway"
+        x={area.left}
+        y={area.top}
+        width={area.right - area.left}
+        height={area.bottom - area.top}
+      />
+    }
+    if yard.has_fountain { <Fountain area={yard.fountain_area()}/> }
+    for i, seat in yard.seats key i { <Seat area={yard.seat_area(seat)} number={i + 1}/> }
+  </svg>
+}
+
+view Compass(bearing: Int) {
+  <g class="compass" transform="translate(52 52) rotate({-bearing})">
+    <circle r="26"/>
+    <path class="north" d="M0 -24L8 0H-8Z"/>
+    <path class="south" d="M0 24L8 0H-8Z"/>
+    <text transform="translate(0 -39) rotate({bearing})">"N"</text>
+  </g>
+}
+
+// The marker runs round the picture's edge, on the side that the light comes from.
+view SunMarker(turn: F64) {
+  (right, down) = (turn.to_radians().sin(), -turn.to_radians().cos())
+  reach = (size / 2.0 - 24.0) / max(right.abs(), down.abs())
+  (x, y) = (size / 2.0 + right * reach, size / 2.0 + down * reach)
+
+  <g class="sun" transform="translate({x.to_fixed(0)} {y.to_fixed(0)})">
+    <rect x="-16" y="-16" width="32" height="32"/>
+    <rect x="-16" y="-16" width="32" height="32" transform="rotate(45)"/>
+    <circle r="12"/>
+  </g>
+}

@@ -1,0 +1,28 @@
+// How figures and directions are put into words.
+import ./rules/courtyard { Courtyard, Wall }
+
+const compass_points: [Str; 8] = [
+  "north", "northeast", "east", "southeast", "south", "southwest", "west", "northwest",
+]
+
+pub fn compass_point(degrees: Int) -> Str { compass_points[(2 * degrees + 45).floor_mod(720) / 90] }
+
+// The side of the courtyard that a wall is on, such as "north".
+pub fn side_of(yard: Courtyard, wall: Wall) -> Str { compass_point(yard.bearing + wall.turn) }
+
+// A length in meters, with no zeros at the end.
+pub fn meters(centimeters: Int) -> Text {
+  places = if centimeters % 100 == 0 { 0 } else if centimeters % 10 == 0 { 1 } else { 2 }
+  "{(F64(centimeters) / 100.0).to_fixed(places)} m"
+}
+
+// Sun is counted in tenths of an hour, so this doesn't round it.
+pub fn hours(minutes: Int) -> Text { "{minutes / 60}.{minutes % 60 / 6} h" }
+
+pub fn clock(minute: Int) -> Text { "{minute / 60}:{(minute % 60).zero_pad(2)}" }
+
+expect [0, 22, 23, 180, 337, 338, 450].map(degrees => compass_point(degrees)).join(" ")
+  == "north north northeast south northwest north east"
+
+expect [0, 30, 305, 900].map(length => meters(length)).join(", ") == "0 m, 0.3 m, 3.05 m, 9 m"
+expect hours(228) == "3.8 h" and clock(545) == "9:05"
