@@ -14,6 +14,8 @@
 }
 
 body { background: var(--paper) }
+h1, h2, h3 { font-family: var(--font-heading) }
+h1, h2, h3, p { margin: 0 }
 
 /* The frame */
 
@@ -46,6 +48,41 @@ body { background: var(--paper) }
 .sundial { display: grid; line-height: 1.15; color: var(--foreground); font-variant-numeric: tabular-nums }
 .sundial b { font-size: 1.1rem }
 .sundial small { color: var(--muted-foreground) }
+
+/* The questions */
+
+.panel {
+  display: grid;
+  grid-template-columns: minmax(0, 1fr);
+  gap: 0.9rem;
+  padding: clamp(1rem, 2.2vw, 1.75rem);
+  background: var(--sheet);
+  border: 1px solid var(--line);
+  border-radius: 16px;
+}
+
+.panel h2 { font-size: 1.75rem; font-weight: 600 }
+.panel h3 { font-size: 1.25rem; font-weight: 600 }
+.lead { margin-top: -0.5rem; color: var(--muted-foreground) }
+
+.question {
+  display: grid;
+  grid-template-columns: minmax(0, 1fr);
+  gap: 0.55rem;
+  padding-top: 0.9rem;
+  border-top: 1px solid var(--line);
+}
+
+.question h3 + p { margin-top: -0.35rem }
+.question > :is(button, select, .segmented) { justify-self: start; width: auto }
+
+.amount { display: grid; grid-template-columns: 6.8rem minmax(0, 1fr) 5.6rem; align-items: center; gap: 0.2rem 0.75rem }
+.amount input { min-width: 0; width: 100% }
+.amount .input input { text-align: end; font-variant-numeric: tabular-nums }
+.amount small { grid-column: 1 / -1; text-align: end }
+
+.item { display: grid; gap: 0.4rem; padding: 0.6rem 0.8rem; background: var(--paper); border-radius: var(--radius) }
+.item select { width: auto }
 
 @media (max-width: 56rem) {
   .page > main { grid-template-columns: minmax(0, 1fr) }

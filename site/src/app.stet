@@ -1,11 +1,12 @@
 // What Will Grow Here: a planting adviser for a walled courtyard.
+import ./answers
 import ./daylight { SeasonChoice, TimeOfDay }
 import ./picture/frame { Frame }
 import ./picture/picture { Picture }
-import ./rules/courtyard
+import ./steps/walls { WallsStep }
 
 view Page() {
-  yard = courtyard.example()
+  yard = answers.yard
 
   <div class="page">
     <header class="masthead">
@@ -26,6 +27,7 @@ view Page() {
           <TimeOfDay latitude={yard.location.latitude}/>
         </figcaption>
       </figure>
+      <div class="panel"><WallsStep yard={yard}/></div>
     </main>
   </div>
 }

@@ -1,5 +1,6 @@
 // A courtyard is a rectangle with a wall on each side. The walls are named as the owner sees them
 // when she stands with her back to one of them, which is the near wall.
+import json { Json }
 import ./floor { Circle, Distance, Point, Rectangle, longest_side }
 
 pub const shortest_side = 200
@@ -27,7 +28,7 @@ pub type Bearing = Int where 0 <= it < 360
 // Hundredths of a degree, to the north and to the east.
 pub type Latitude = Int where -6000 <= it <= 6000
 pub type Longitude = Int where -18_000 <= it <= 18_000
-pub data Location { latitude: Latitude, longitude: Longitude }
+pub data Location is Json { latitude: Latitude, longitude: Longitude }
 
 // `turn` is how many degrees she turns to her right to face the wall.
 pub table Wall | label: Str   | turn: Int {
@@ -37,12 +38,12 @@ pub table Wall | label: Str   | turn: Int {
   left         | "Left wall"  | 270
 }
 
-pub data Heights { far: Height, right: Height, near: Height, left: Height }
+pub data Heights is Json { far: Height, right: Height, near: Height, left: Height }
 
 // `offset` is measured to the door's edge, from the left wall or from the far wall.
-pub data Door { wall: Wall, offset: Distance, width: DoorWidth }
+pub data Door is Json { wall: Wall, offset: Distance, width: DoorWidth }
 
-pub data Courtyard {
+pub data Courtyard is Json {
   location: Location,
   // The way that she faces when she looks at the far wall.
   bearing: Bearing,
@@ -145,6 +146,14 @@ pub fn Courtyard.fountain_area(self) -> Circle {
 pub fn Courtyard.is_in_the_way(self, circle: Circle) -> Bool {
   @seats.any(seat => @seat_area(seat).overlaps(circle))
     or (@has_fountain and @fountain_area().overlaps(circle))
+}
+
+// A new door goes in the middle of the wall that has the fewest.
+pub fn Courtyard.add_door(edit self) {
+  if @doors.size == most_doors { return }
+  wall =
+    Wall.all.min_by(it => @doors.count(door => door.wall == it)) else panic("there are four walls")
+  @doors.push(Door { wall, offset: (@length(wall) - 100) / 2, width: 100 })
 }
 
 // The riad in Marrakech that a first visit shows.

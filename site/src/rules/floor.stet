@@ -1,12 +1,13 @@
 // Shapes on the courtyard's floor. Every length is a whole number of centimeters, so that no rule
 // depends on rounding.
+import json { Json }
 
 pub const longest_side = 2000
 
 pub type Distance = Int where 0 <= it <= longest_side
 
 // `x` is measured from the left wall, and `y` from the far wall.
-pub data Point { x: Distance, y: Distance }
+pub data Point is Json { x: Distance, y: Distance }
 pub data Circle { center: Point, radius: Distance }
 
 pub data Rectangle { left: Distance, top: Distance, right: Distance, bottom: Distance }

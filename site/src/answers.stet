@@ -1,0 +1,22 @@
+// The owner's answers, which are kept in her browser. Everything else is worked out from them.
+import json { Json }
+import storage
+import ./rules/courtyard { Courtyard, Door }
+
+data Answers is Json { yard: Courtyard }
+
+live saved = storage.slot("answers", Answers { yard: courtyard.example() })
+
+pub live yard = @saved.value.yard
+
+pub fn change_yard(change: pure fn(edit Courtyard)) { @saved.change(it => change(edit it.yard)) }
+
+// Another tab may have removed a row since it was drawn, so each of these checks its index.
+
+pub fn set_door(index: Size, door: Door) {
+  change_yard(it => if index < it.doors.size { it.doors[index] = door })
+}
+
+pub fn remove_door(index: Size) {
+  change_yard(it => if index < it.doors.size { _ = it.doors.remove(index) })
+}

@@ -1,0 +1,71 @@
+// The kinds of field that several steps use.
+
+// A number is kept as a whole count of small parts, such as centimeters, and shown in its unit.
+pub table Unit | symbol: Str | parts: Int | slider_step: Int {
+  meters       | "m"         | 100        | 10
+  degrees      | "°"         | 1          | 1
+  coordinate   | "°"         | 100        | 1
+  liters       | "L"         | 1          | 5
+}
+
+fn Unit.shown(self, amount: Int) -> F64 { F64(amount) / F64(@parts) }
+
+// A slider to play with, and a box for an exact figure. `on.change` only gets amounts in range.
+pub view Amount(
+  label: Str,
+  amount: Int,
+  low: Int,
+  high: Int,
+  unit: Unit,
+  on.change: Int,
+  context: Str = "",
+) {
+  // What the amount was when an entry was refused. The complaint goes once that changes.
+  var refused_at: Int? = none
+  live name = if context.is_empty() { "{label}" } else { "{context}: {label}" }
+
+  fn enter(typed: F64) {
+    parts = (typed * F64(unit.parts)).round().to_int(low, high)
+    @refused_at = if parts is none { amount } else { none }
+    if parts is some(valid) { on.change(valid) }
+  }
+
+  <div class="amount">
+    <span>{label}</span>
+    <input
+      type="range"
+      aria-label="{@name}, slider"
+      aria-valuetext="{unit.shown(amount)} {unit.symbol}"
+      min={low}
+      max={high}
+      step={unit.slider_step}
+      value={amount}
+      on.input={
+        @refused_at = none
+        on.change(value.clamp(low, high))
+      }
+    />
+    <span class="input">
+      <input
+        aria-label={@name}
+        inputmode={if low < 0 { "text" } else { "decimal" }}
+        value={unit.shown(amount)}
+        on.change={enter(value)}
+      />
+      <span>{unit.symbol}</span>
+    </span>
+    if @refused_at == amount {
+      <small class="danger" role="alert">
+        "Enter a number from {unit.shown(low)} to {unit.shown(high)}."
+      </small>
+    }
+  </div>
+}
+
+pub view Question(title: Str, hint: Str = "", children: view()) {
+  <section class="question">
+    <h3>{title}</h3>
+    if not hint.is_empty() { <p class="muted">{hint}</p> }
+    children()
+  </section>
+}

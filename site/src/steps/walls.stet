@@ -1,0 +1,174 @@
+// The first step asks where the courtyard is, which way it faces, and about its walls and doors.
+import icons { Icon }
+import ../answers { change_yard }
+import ../cities { City, city_at }
+import ../rules/courtyard {
+  Bearing, Courtyard, Door, DoorWidth, Height, Latitude, Location, Longitude, Side, Wall,
+}
+import ../rules/floor { Distance, longest_side }
+import ../words
+import ./fields { Amount, Question }
+
+pub view WallsStep(yard: Courtyard) {
+  <h2>"Describe your courtyard"</h2>
+  <p class="lead">
+    "Stand with your back to any wall, and call that the near wall. Until you change them, these answers are for a riad in Marrakech."
+  </p>
+  <Whereabouts location={yard.location}/>
+  <Question
+    title="Which way are you facing?"
+    hint="Point your phone's compass at the far wall. North is 0° and east is 90°."
+  >
+    <Amount
+      label="Bearing"
+      amount={yard.bearing}
+      low={0}
+      high={359}
+      unit={:degrees}
+      on.change={change_yard(it => it.bearing = Bearing(value))}
+    />
+  </Question>
+  <Question title="How big is the floor?">
+    <Amount
+      label="Left to right"
+      amount={yard.width}
+      low={courtyard.shortest_side}
+      high={longest_side}
+      unit={:meters}
+      on.change={change_yard(it => it.width = Side(value))}
+    />
+    <Amount
+      label="Near to far"
+      amount={yard.depth}
+      low={courtyard.shortest_side}
+      high={longest_side}
+      unit={:meters}
+      on.change={change_yard(it => it.depth = Side(value))}
+    />
+    <label>
+      <input
+        type="checkbox"
+        role="switch"
+        checked={yard.has_fountain}
+        on.change={change_yard(it => it.has_fountain = checked)}
+      />
+      "There's a fountain in the middle"
+    </label>
+  </Question>
+  <Question
+    title="How high is each wall?"
+    hint="Count the parapet too. A story is about 3 m, and a guess will do, since the next step checks it."
+  >
+    for wall in Wall.all {
+      <Amount
+        label={wall.label}
+        amount={yard.height(wall)}
+        low={courtyard.lowest_wall}
+        high={courtyard.highest_wall}
+        unit={:meters}
+        on.change={change_yard(it => it = it.with_height(wall, Height(value)))}
+      />
+    }
+  </Question>
+  <Question
+    title="Where are the doors?"
+    hint="No plant will grow into the {words.meters(courtyard.doorway_depth)} in front of a door."
+  >
+    for index, door in yard.doors key index { <DoorFields yard={yard} index={index} door={door}/> }
+    <button
+      disabled={yard.doors.size == courtyard.most_doors}
+      on.click={change_yard(it => it.add_door())}
+    >
+      <Icon name={icons.plus}/>"Add a door"
+    </button>
+  </Question>
+}
+
+view Whereabouts(location: Location) {
+  // She may want to correct the figures of a city that's in the list.
+  var wants_figures = false
+  live city = if @wants_figures { none } else { city_at(location) }
+
+  fn choose(chosen: City?) {
+    @wants_figures = chosen is none
+    if chosen is some(known) { change_yard(it => it.location = known.location()) }
+  }
+
+  fn move_to(latitude: Int, longitude: Int) {
+    @wants_figures = true
+    change_yard(it => it.location = Location {
+      latitude: Latitude(latitude),
+      longitude: Longitude(longitude),
+    })
+  }
+
+  <Question title="Where is it?">
+    <select aria-label="City" value={@city} on.change={choose(value)}>
+      for choice in City.all { <option value={choice.name}>{choice.label}</option> }
+      <option value="">"Somewhere else"</option>
+    </select>
+    if @city is none {
+      <p class="muted">"South and west are negative. The sample plants all want a mild winter."</p>
+      <Amount
+        label="Latitude"
+        amount={location.latitude}
+        low={-6000}
+        high={6000}
+        unit={:coordinate}
+        on.change={move_to(value, location.longitude)}
+      />
+      <Amount
+        label="Longitude"
+        amount={location.longitude}
+        low={-18_000}
+        high={18_000}
+        unit={:coordinate}
+        on.change={move_to(location.latitude, value)}
+      />
+    }
+  </Question>
+}
+
+view DoorFields(yard: Courtyard, index: Size, door: Door) {
+  live name = "Door {index + 1}"
+
+  fn replace_with(changed: Door) { answers.set_door(index, changed) }
+
+  <div class="item">
+    <div class="row">
+      <b>{@name}</b>
+      <select
+        aria-label="{@name}: Wall"
+        value={door.wall}
+        on.change={replace_with(Door { ..door, wall: value })}
+      >
+        for wall in Wall.all { <option value={wall.name}>{wall.label}</option> }
+      </select>
+      <button
+        class="ghost icon end"
+        aria-label="Remove door {index + 1}"
+        on.click={answers.remove_door(index)}
+      >
+        <Icon name={icons.x}/>
+      </button>
+    </div>
+    <Amount
+      context={@name}
+      label={if door.wall is :far | :near { "From left wall" } else { "From far wall" }}
+      amount={yard.door_start(door)}
+      low={0}
+      high={yard.length(door.wall) - door.width}
+      unit={:meters}
+      on.change={replace_with(Door { ..door, offset: Distance(value) })}
+    />
+    <Amount
+      context={@name}
+      label="Width"
+      amount={door.width}
+      low={courtyard.narrowest_door}
+      high={courtyard.widest_door}
+      unit={:meters}
+      on.change={replace_with(Door { ..door, width: DoorWidth(value) })}
+    />
+  </div>
+}
