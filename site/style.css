@@ -27,14 +27,44 @@ h1, h2, h3, p { margin: 0 }
 
 .page > main {
   display: grid;
-  grid-template-columns: minmax(0, 1.15fr) minmax(0, 1fr);
+  grid-template: "stage steps" auto "stage panel" 1fr / minmax(0, 1.15fr) minmax(0, 1fr);
   align-items: start;
-  gap: 1.5rem 2.5rem;
+  gap: 0.75rem 2.5rem;
   margin-top: 1rem;
 }
 
+.steps { grid-area: steps; display: flex; gap: 0; border: 0; box-shadow: none; overflow: visible; counter-reset: step }
+
+.steps [role=tab] {
+  flex: 1;
+  justify-content: center;
+  gap: 0.45rem;
+  height: auto;
+  margin: 0;
+  padding: 0.5rem 0.25rem;
+  border: 0;
+  border-bottom: 2px solid var(--line);
+  box-shadow: none;
+  counter-increment: step;
+}
+
+.steps [role=tab]::before {
+  content: counter(step) / "";
+  display: grid;
+  place-items: center;
+  width: 1.5rem;
+  height: 1.5rem;
+  border-radius: 50%;
+  background: var(--line);
+  font-size: 0.8rem;
+}
+
+.steps [aria-selected=true] { border-color: var(--primary) }
+.steps [aria-selected=true]::before { background: var(--primary); color: var(--primary-foreground) }
+
 /* The picture stays in view, at a size that leaves room for its controls. */
 .stage {
+  grid-area: stage;
   position: sticky;
   top: 0.5rem;
   width: min(100%, max(24rem, 100dvh - 13rem));
@@ -52,6 +82,7 @@ h1, h2, h3, p { margin: 0 }
 /* The questions */
 
 .panel {
+  grid-area: panel;
   display: grid;
   grid-template-columns: minmax(0, 1fr);
   gap: 0.9rem;
@@ -84,8 +115,15 @@ h1, h2, h3, p { margin: 0 }
 .item { display: grid; gap: 0.4rem; padding: 0.6rem 0.8rem; background: var(--paper); border-radius: var(--radius) }
 .item select { width: auto }
 
+.next { justify-self: end; margin-top: 0.25rem }
+
+.measure { display: grid; grid-template-columns: 1fr 1fr auto; align-items: end; gap: 0.75rem }
+.measure > * { min-width: 0; margin: 0 }
+.readings:empty { display: none }
+
 @media (max-width: 56rem) {
-  .page > main { grid-template-columns: minmax(0, 1fr) }
+  .page > main { grid-template: "steps" "stage" "panel" / minmax(0, 1fr) }
+  .steps [role=tab] { flex-direction: column; gap: 0.15rem }
   .masthead h1 { font-size: 1.7rem }
   .stage { position: static; width: min(100%, 34rem) }
 }
@@ -137,3 +175,9 @@ h1, h2, h3, p { margin: 0 }
 
 .sun rect { fill: var(--gold) }
 .sun circle { fill: #ffe08a }
+
+.tape line { stroke: #ffd23f; stroke-width: 12; vector-effect: non-scaling-stroke }
+.tape .ticks { stroke: #4a3410; stroke-width: 5; stroke-dasharray: 1 6 }
+
+.tag rect { fill: #fffdf8; stroke: #4a3410; stroke-width: 1.5 }
+.tag text { font-size: 23px; font-weight: 700; fill: #33240c }

@@ -2,14 +2,28 @@
 import json { Json }
 import storage
 import ./rules/courtyard { Courtyard, Door }
+import ./rules/shadow_check { Reading }
 
-data Answers is Json { yard: Courtyard }
+data Answers is Json { yard: Courtyard, readings: List<Reading> = [] }
 
 live saved = storage.slot("answers", Answers { yard: courtyard.example() })
 
 pub live yard = @saved.value.yard
+pub live readings = @saved.value.readings
 
 pub fn change_yard(change: pure fn(edit Courtyard)) { @saved.change(it => change(edit it.yard)) }
+
+// Measuring the same shadow again corrects the first figure.
+pub fn add_reading(reading: Reading) {
+  @saved.change(it => {
+    it.readings.retain(other => other.at != reading.at or other.wall != reading.wall)
+    it.readings.push(reading)
+  })
+}
+
+pub fn remove_reading(reading: Reading) {
+  @saved.change(it => it.readings.retain(other => other != reading))
+}
 
 // Another tab may have removed a row since it was drawn, so each of these checks its index.
 

@@ -1,14 +1,30 @@
 // What Will Grow Here: a planting adviser for a walled courtyard.
+import icons { Icon }
+import json { Json }
+import storage
+import widgets/tabs
+import widgets/toasts
 import ./answers
-import ./daylight { SeasonChoice, TimeOfDay }
-import ./picture/frame { Frame }
-import ./picture/picture { Picture }
-import ./steps/walls { WallsStep }
+import ./steps/shadow { ShadowStage, ShadowStep }
+import ./steps/walls { WallsStage, WallsStep }
+
+table Step | label: Str | invitation: Str {
+  walls    | "Walls"    | "Describe the courtyard"
+  shadow   | "Shadow"   | "Check a shadow"
+}
+
+data Progress is Json { step: Step }
+
+// Each tab keeps its own place.
+live progress = storage.slot("progress", Progress { step: :walls }, area: :tab, shows_notice: false)
+live step = @progress.value.step
+
+fn go_to(next: Step) { @progress.set(Progress { step: next }) }
 
 view Page() {
   yard = answers.yard
 
-  <div class="page">
+  <div class="page" id="top">
     <header class="masthead">
       <h1>"What Will Grow Here"</h1>
       <p>
@@ -16,18 +32,42 @@ view Page() {
       </p>
     </header>
     <main>
+      <tabs.Tabs
+        id="steps"
+        class="steps"
+        aria-label="Steps"
+        items={Step.all}
+        selected={@step}
+        on.select={go_to(value)}
+      >
+        view label(item) { {item.label} }
+      </tabs.Tabs>
       <figure class="stage">
-        <Picture
-          frame={Frame(yard)}
-          sun={daylight.sun(yard.location.latitude)}
-          aria-label="Your courtyard from above"
-        ></Picture>
-        <figcaption>
-          <SeasonChoice/>
-          <TimeOfDay latitude={yard.location.latitude}/>
-        </figcaption>
+        match @step {
+          :walls => <WallsStage yard={yard}/>
+          :shadow => <ShadowStage yard={yard}/>
+        }
       </figure>
-      <div class="panel"><WallsStep yard={yard}/></div>
+      <tabs.Panel id="steps" class="panel">
+        match @step {
+          :walls => <WallsStep yard={yard}/>
+          :shadow => <ShadowStep yard={yard}/>
+        }
+        if Step.all.get(Int(@step) + 1) is some(next) { <NextButton next={next}/> }
+      </tabs.Panel>
     </main>
+    <toasts.ToastList/>
   </div>
+}
+
+view NextButton(next: Step) {
+  fn advance() {
+    go_to(next)
+    Window.focus_match(".steps [role=tab]", Int(next))
+    Window.scroll_to("top")
+  }
+
+  <button class="primary next" on.click={advance()}>
+    {next.invitation}<Icon name={icons.arrow_right}/>
+  </button>
 }

@@ -78,3 +78,13 @@ view SunMarker(turn: F64) {
     <circle r="12"/>
   </g>
 }
+
+// A label on the floor, which is the same size however large the courtyard is.
+pub view Tag(frame: Frame, x: F64, y: F64, text: Str) {
+  width = 22 + 13 * text.char_count()
+
+  <g class="tag" transform="translate({x} {y}) scale({1.0 / frame.scale})">
+    <rect x={-width / 2} y="-18" width={width} height="36" rx="18"/>
+    <text>{text}</text>
+  </g>
+}

@@ -1,11 +1,12 @@
 // Checks the owner's answers against shadows that she has measured, and suggests what's wrong.
+import json { Json }
 import ./courtyard { Bearing, Courtyard, Height, Wall }
 import ./floor { Distance, Point }
 import ./light { approach, is_lit, wall_ahead }
 import ./sky { Ray, sun_at }
 
 // At this moment, the wall's shadow reached this far straight out from its foot.
-pub data Reading { at: Moment, wall: Wall, reach: Distance }
+pub data Reading is Json { at: Moment, wall: Wall, reach: Distance }
 
 // How far out a wall's shadow would reach on a floor that had no end. It's 0 for a sunlit wall.
 pub fn shadow_reach(yard: Courtyard, wall: Wall, ray: Ray) -> Int {

@@ -2,12 +2,27 @@
 import icons { Icon }
 import ../answers { change_yard }
 import ../cities { City, city_at }
+import ../daylight { SeasonChoice, TimeOfDay }
+import ../picture/frame { Frame }
+import ../picture/picture { Picture }
 import ../rules/courtyard {
   Bearing, Courtyard, Door, DoorWidth, Height, Latitude, Location, Longitude, Side, Wall,
 }
 import ../rules/floor { Distance, longest_side }
 import ../words
 import ./fields { Amount, Question }
+
+pub view WallsStage(yard: Courtyard) {
+  <Picture
+    frame={Frame(yard)}
+    sun={daylight.sun(yard.location.latitude)}
+    aria-label="Your courtyard from above, with its shadows"
+  ></Picture>
+  <figcaption>
+    <SeasonChoice/>
+    <TimeOfDay latitude={yard.location.latitude}/>
+  </figcaption>
+}
 
 pub view WallsStep(yard: Courtyard) {
   <h2>"Describe your courtyard"</h2>

@@ -1,0 +1,108 @@
+// The shadows that she has measured, each judged afresh against her current answers.
+import icons { Icon }
+import locale
+import widgets/toasts
+import ../answers
+import ../rules/courtyard { Courtyard }
+import ../rules/shadow_check { Fix, Reading, fixes, judge }
+import ../words
+import ./fields { Question }
+
+pub view Readings(yard: Courtyard) {
+  <div class="readings" aria-live="polite">
+    if not answers.readings.is_empty() {
+      <Question title="What the shadows say">
+        for reading in answers.readings.reversed() key (reading.at.ms(), Int(reading.wall)) {
+          <ReadingCard yard={yard} reading={reading}/>
+        }
+      </Question>
+    }
+  </div>
+}
+
+view ReadingCard(yard: Courtyard, reading: Reading) {
+  name = "{reading.wall.label}, {words.meters(reading.reach)}"
+
+  <div class="item reading">
+    <div class="row">
+      <b>{name}</b>
+      <small class="muted">{locale.date_time(reading.at)}</small>
+      <button
+        class="ghost icon end"
+        aria-label="Forget {name}"
+        on.click={answers.remove_reading(reading)}
+      >
+        <Icon name={icons.x}/>
+      </button>
+    </div>
+    match judge(yard, reading) {
+      :agrees => <p>
+        <b class="success">"That agrees."</b>" Another wall's shadow would make it surer."
+      </p>
+      :unrevealing => <p>
+        <b>"That fits, but proves little,"</b>" since the shadow doesn't end on the floor."
+      </p>
+      :sun_was_down => <p>
+        <b class="danger">"That can't be."</b>
+        " The sun was down then in the place that you've given."
+      </p>
+      :disagrees(expected) => {
+        <p><b class="danger">"That doesn't agree."</b>" {prediction(expected)}"</p>
+        <Suggestions yard={yard} reading={reading}/>
+      }
+    }
+  </div>
+}
+
+fn prediction(expected: Int) -> Text {
+  if expected == 0 {
+    return "By your answers, that wall was in the sun and cast no shadow."
+  }
+
+  "By your answers, it would reach {words.meters(expected)}."
+}
+
+view Suggestions(yard: Courtyard, reading: Reading) {
+  live found = fixes(yard, reading, answers.readings)
+
+  if @found.is_empty() {
+    <p>
+      "No one change explains it. Check the city, the floor's size and the wall that you chose, or measure again."
+    </p>
+  } else {
+    <p>
+      if @found.size == 1 {
+        "This would explain it:"
+      } else {
+        "Either of these would explain it, and a second wall's shadow can tell them apart:"
+      }
+    </p>
+    <div class="row">
+      for index, fix in @found key index {
+        <button on.click={accept(fix)}>{describe(fix)}</button>
+      }
+    </div>
+  }
+}
+
+fn describe(fix: Fix) -> Text {
+  match fix {
+    :height(wall, height) => "Make the {wall.name} wall {words.meters(height)}"
+    :bearing(bearing) => "Make the bearing {bearing}°"
+  }
+}
+
+action accept(fix: Fix) {
+  overlap if running
+
+  (reverse_fix, notice): (Fix, Str) = match fix {
+    :height(wall, _) =>
+      (:height(wall, answers.yard.height(wall)), "The wall's height has been changed.")
+    :bearing(_) => (:bearing(answers.yard.bearing), "The bearing has been changed.")
+  }
+
+  answers.change_yard(it => it = fix.applied_to(it))
+  if await toasts.show_with_button(notice, "Undo") {
+    answers.change_yard(it => it = reverse_fix.applied_to(it))
+  }
+}

@@ -1,0 +1,121 @@
+// The second step has the owner measure a shadow, to check her answers.
+import locale
+import ../answers
+import ../picture/frame { Frame }
+import ../picture/picture { Picture }
+import ../picture/tape { Tape }
+import ../rules/courtyard { Courtyard, Wall }
+import ../rules/floor { Distance }
+import ../rules/shadow_check { Reading, easiest_wall, expected_reach }
+import ../rules/sky { Sun, sun_at }
+import ../words
+import ./fields { Question }
+import ./readings { Readings }
+
+var now = Clock.now()
+var is_earlier = false
+var earlier: Moment? = none
+
+// Until she picks a wall or starts typing, the page suggests one.
+var picked_wall: Wall? = none
+
+live moment = if @is_earlier { @earlier else @now } else { @now }
+live sun = sun_at(answers.yard.location, @moment)
+live easiest = easiest_wall(answers.yard, @sun.ray(answers.yard.bearing))
+live wall: Wall = @picked_wall else @easiest else :near
+
+pub view ShadowStage(yard: Courtyard) {
+  <Picture frame={Frame(yard)} sun={@sun} aria-label="The shadows that your answers predict">
+    if expected_reach(yard, @wall, @moment) is some(reach) and reach > 0 {
+      <Tape frame={Frame(yard)} wall={@wall} reach={reach} ray={@sun.ray(yard.bearing)}/>
+    }
+  </Picture>
+  <figcaption class="muted">
+    "If your answers are right, this is your courtyard on {locale.date_time(@moment)}."
+  </figcaption>
+}
+
+pub view ShadowStep(yard: Courtyard) {
+  task keep_time {
+    loop {
+      @now = Clock.now()
+      await sleep(10s)
+    }
+  }
+
+  <h2>"Check it against a shadow"</h2>
+  <p class="lead">
+    "A wall's shadow gives away its height and the way that it faces. Step outside with a tape measure, or skip this for now."
+  </p>
+  <Question title="When are you looking?">
+    <div class="segmented" role="group" aria-label="When">
+      <button aria-pressed={not @is_earlier} on.click={@is_earlier = false}>"Now"</button>
+      <button aria-pressed={@is_earlier} on.click={@is_earlier = true}>"I looked earlier"</button>
+    </div>
+    if @is_earlier {
+      <label>
+        "Date and time, by this device's clock" <input type="datetime-local" value={edit @earlier}/>
+      </label>
+    }
+    if not @is_earlier or @earlier is not none {
+      <p class="sky-report">{sky_report(@sun, @easiest)}</p>
+    }
+  </Question>
+  <Question
+    title="How far does the shadow reach?"
+    hint="Find the edge that runs parallel to the wall, and measure straight out to it from the wall's foot."
+  >
+    <MeasureForm yard={yard}/>
+  </Question>
+  <Readings yard={yard}/>
+}
+
+fn sky_report(position: Sun, suggested: Wall?) -> Text {
+  if not position.is_up() {
+    return "The sun is down, so there's no shadow to measure. Come back by day, or give the time of a shadow that you saw earlier."
+  }
+
+  side = words.compass_point(position.azimuth.round().to_int_clamped(0, 360))
+  advice = match suggested {
+    some(best) => "The {best.name} wall should have the clearest shadow."
+    none => "By your answers, no shadow ends on the floor. If you can see one that does, measure it, and otherwise try nearer noon."
+  }
+
+  "The sun is {position.altitude.to_fixed(0)}° up in the {side}. {advice}"
+}
+
+view MeasureForm(yard: Courtyard) {
+  var meters: F64? = none
+  var problem: Text? = none
+
+  fn submit() {
+    @now = Clock.now()
+    @problem = none
+    span = yard.span_from(@wall)
+    if @is_earlier and (@earlier is none or @moment > @now) {
+      @problem = "Give the date and time when you saw it, which can't be in the future."
+    } else if not @sun.is_up() {
+      @problem = "The sun was down at that time. Check the time, and the city in the first step."
+    } else if @meters is some(typed) and (typed * 100.0).round().to_int(0, span) is some(reach) {
+      answers.add_reading(Reading { at: @moment, wall: @wall, reach: Distance(reach) })
+      (@meters, @picked_wall) = (none, none)
+    } else {
+      @problem = "Enter a distance from 0 to {words.meters(span)}, which is where you said the opposite wall is."
+    }
+  }
+
+  <form class="measure" on.submit={submit()}>
+    <label>
+      "Shadow of"
+      <select value={@wall} on.change={@picked_wall = value}>
+        for choice in Wall.all { <option value={choice.name}>{choice.label}</option> }
+      </select>
+    </label>
+    <label>
+      "Reach in meters"
+      <input inputmode="decimal" value={edit @meters} on.input={@picked_wall = @wall}/>
+    </label>
+    <button>"Check"</button>
+  </form>
+  if @problem is some(message) { <p class="danger" role="alert">{message}</p> }
+}

@@ -1,0 +1,103 @@
+// A test's clock starts at 9:00 UTC on 1 March 2027. The expected lengths were worked out
+// separately, from NOAA's position for the sun.
+import test_tabs { BrowserTab, css, open_blank_tab, wait }
+import ./helpers { enter }
+
+with test_tabs
+
+fn open_step() -> BrowserTab {
+  tab = open_blank_tab()
+  tab.set_time_zone("UTC")
+  tab.visit("/")
+  tab.click("Check a shadow")
+  tab
+}
+
+fn measure(tab: BrowserTab, wall: Str, meters: Str) {
+  tab.type("Shadow of", wall)
+  enter(tab, "Reach in meters", meters)
+}
+
+fn verdicts(tab: BrowserTab) -> List<Text> { tab.texts(css(".reading p b")) }
+
+test "the page follows the clock, and shows the shadow that it expects" {
+  tab = open_step()
+  wait(3h)
+  expect tab.texts(css(".sky-report"))
+    == ["The sun is 49° up in the south. The near wall should have the clearest shadow."]
+  expect tab.texts(css(".tape")) == ["2.33 m"]
+}
+
+test "a shadow that agrees stops agreeing when its wall is changed" {
+  tab = open_step()
+  wait(3h)
+  enter(tab, "Reach in meters", "2.4")
+  expect verdicts(tab) == ["That agrees."]
+  tab.click("Walls")
+  enter(tab, "Near wall", "5")
+  tab.click("Shadow")
+  tab.reload()
+  expect verdicts(tab) == ["That doesn't agree."]
+  tab.click("Forget Near wall, 2.4 m")
+  expect verdicts(tab).is_empty()
+}
+
+test "a wrong height is corrected, and the correction can be undone" {
+  tab = open_step()
+  wait(3h)
+  measure(tab, "Near wall", "3.5")
+  expect tab.is_visible("That doesn't agree. By your answers, it would reach 2.33 m.")
+  tab.click("Make the near wall 4.8 m")
+  expect verdicts(tab) == ["That agrees."]
+  expect tab.texts(css(".wall-near .wall-label")) == ["Near wall · south · 4.8 m"]
+  tab.click("Undo")
+  expect tab.texts(css(".wall-near .wall-label")) == ["Near wall · south · 3.2 m"]
+}
+
+test "a wrong bearing is corrected for two shadows at once" {
+  tab = open_step()
+  wait(3h)
+  measure(tab, "Near wall", "1.48")
+  tab.click("Make the bearing 40°")
+  measure(tab, "Right wall", "3.25")
+  expect verdicts(tab) == ["That agrees.", "That agrees."]
+}
+
+test "at night she can give a shadow that she saw earlier, but not one that's to come" {
+  tab = open_step()
+  wait(13h)
+  measure(tab, "Near wall", "2")
+  expect tab.is_visible(
+    "The sun was down at that time. Check the time, and the city in the first step."
+  )
+
+  tab.click("I looked earlier")
+  for when in ["", "2027-03-02T12:00"] {
+    tab.type("Date and time, by this device's clock", when)
+    tab.click("Check")
+    expect tab.is_visible("Give the date and time when you saw it, which can't be in the future.")
+  }
+
+  tab.type("Date and time, by this device's clock", "2027-03-01T12:00")
+  measure(tab, "Near wall", "3")
+  measure(tab, "Near wall", "2.3")
+  expect verdicts(tab) == ["That agrees."]
+}
+
+test "a shadow can't be blank, negative or longer than the floor" {
+  tab = open_step()
+  measure(tab, "Near wall", each("", "-1", "8.1"))
+  expect tab.is_visible(
+    "Enter a distance from 0 to 8 m, which is where you said the opposite wall is."
+  )
+  expect verdicts(tab).is_empty()
+}
+
+test "the suggested wall doesn't change under a figure that's half typed" {
+  tab = open_step()
+  wait(1h)
+  expect tab.value("Shadow of") == "right"
+  tab.type("Reach in meters", "5")
+  wait(3h)
+  expect tab.value("Shadow of") == "right"
+}
