@@ -118,7 +118,7 @@ h1, h2, h3, p { margin: 0 }
 .next { justify-self: end; margin-top: 0.25rem }
 
 .measure { display: grid; grid-template-columns: 1fr 1fr auto; align-items: end; gap: 0.75rem }
-.measure > * { min-width: 0; margin: 0 }
+.measure > * { align-self: end; min-width: 0; margin: 0 }
 .readings:empty { display: none }
 
 @media (max-width: 56rem) {
@@ -181,3 +181,41 @@ h1, h2, h3, p { margin: 0 }
 
 .tag rect { fill: #fffdf8; stroke: #4a3410; stroke-width: 1.5 }
 .tag text { font-size: 23px; font-weight: 700; fill: #33240c }
+
+/* Hours of sun */
+
+.hours-0 { --tile: #2e2a66; --on-tile: #fff }
+.hours-1 { --tile: #4c3a85; --on-tile: #fff }
+.hours-2 { --tile: #74468f; --on-tile: #fff }
+.hours-3 { --tile: #a04f89; --on-tile: #fff }
+.hours-4 { --tile: #d4687a; --on-tile: #1f1206 }
+.hours-5 { --tile: #e8825f; --on-tile: #1f1206 }
+.hours-6 { --tile: #f4a04b; --on-tile: #1f1206 }
+.hours-7 { --tile: #f9bf48; --on-tile: #1f1206 }
+.hours-8 { --tile: #fbdc67; --on-tile: #1f1206 }
+.hours-9 { --tile: #fff3ae; --on-tile: #1f1206 }
+
+.mosaic path { fill: var(--tile); stroke: #fff3; stroke-width: 0.75; vector-effect: non-scaling-stroke }
+.pickable { cursor: crosshair }
+.pickable .wall .plaster { fill: #ecd9c0; stroke: #d9bf9f }
+.pickable .doorway { fill: none; stroke: #fff }
+.probe circle { fill: #1f1206; stroke: #fff; stroke-width: 2.5; vector-effect: non-scaling-stroke }
+
+.legend { width: min(100%, 24rem) }
+.legend ol { display: flex; margin: 0; padding: 0; list-style: none; border-radius: 6px; overflow: hidden }
+.legend li { flex: 1; margin: 0; padding-block: 0.15rem; font-size: 0.8rem }
+.legend li, .swatch { background: var(--tile); color: var(--on-tile) }
+.swatch { display: inline-block; min-width: 3.4rem; padding: 0.1rem 0.4rem; border-radius: 6px; text-align: center }
+
+.corners button[aria-pressed=true] { font-weight: 700; background: none }
+.corners td { padding-block: 0.3rem }
+
+.year { font-size: 0.85rem; font-variant-numeric: tabular-nums }
+.year ol { display: grid; gap: 2px; margin: 0; padding: 0; list-style: none }
+.year li { display: grid; grid-template-columns: 2.4rem minmax(0, 1fr) 3.2rem; align-items: center; margin: 0; line-height: 1.1 }
+.year li b { text-align: end }
+.year svg { width: 100%; height: 1rem; background: var(--paper); border-radius: 3px }
+.year .shaded { fill: light-dark(#b5a9d3, #4c3a85) }
+.year .sunny { fill: var(--gold) }
+.year .axis { display: flex; justify-content: space-evenly; margin: 0 3.2rem 0.2rem 2.4rem; color: var(--muted-foreground) }
+.year .axis span { display: flex; justify-content: center; width: 0 }

@@ -6,11 +6,13 @@ import widgets/tabs
 import widgets/toasts
 import ./answers
 import ./steps/shadow { ShadowStage, ShadowStep }
+import ./steps/sun { SunStage, SunStep }
 import ./steps/walls { WallsStage, WallsStep }
 
 table Step | label: Str | invitation: Str {
   walls    | "Walls"    | "Describe the courtyard"
   shadow   | "Shadow"   | "Check a shadow"
+  sun      | "Sun"      | "See the sun"
 }
 
 data Progress is Json { step: Step }
@@ -46,12 +48,14 @@ view Page() {
         match @step {
           :walls => <WallsStage yard={yard}/>
           :shadow => <ShadowStage yard={yard}/>
+          :sun => <SunStage yard={yard}/>
         }
       </figure>
       <tabs.Panel id="steps" class="panel">
         match @step {
           :walls => <WallsStep yard={yard}/>
           :shadow => <ShadowStep yard={yard}/>
+          :sun => <SunStep yard={yard}/>
         }
         if Step.all.get(Int(@step) + 1) is some(next) { <NextButton next={next}/> }
       </tabs.Panel>

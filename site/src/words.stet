@@ -1,5 +1,6 @@
 // How figures and directions are put into words.
 import ./rules/courtyard { Courtyard, Wall }
+import ./rules/floor { Point }
 
 const compass_points: [Str; 8] = [
   "north", "northeast", "east", "southeast", "south", "southwest", "west", "northwest",
@@ -9,6 +10,14 @@ pub fn compass_point(degrees: Int) -> Str { compass_points[(2 * degrees + 45).fl
 
 // The side of the courtyard that a wall is on, such as "north".
 pub fn side_of(yard: Courtyard, wall: Wall) -> Str { compass_point(yard.bearing + wall.turn) }
+
+// The two measurements that find a point, from the walls that it's closest to.
+pub fn position(yard: Courtyard, point: Point) -> Text {
+  end: Wall = if 2 * point.y <= yard.depth { :far } else { :near }
+  side: Wall = if 2 * point.x <= yard.width { :left } else { :right }
+  (to_end, to_side) = (meters(yard.gap_to(end, point)), meters(yard.gap_to(side, point)))
+  "{to_end} from the {end.name} wall and {to_side} from the {side.name} wall"
+}
 
 // A length in meters, with no zeros at the end.
 pub fn meters(centimeters: Int) -> Text {

@@ -1,12 +1,14 @@
 // The picture of the courtyard, which every step shows.
 import ../rules/courtyard { Wall }
+import ../rules/floor { Point }
 import ../rules/sky { Ray, Sun }
 import ./architecture { Fountain, Paving, Seat, WallFace }
-import ./frame { Frame, outline, size }
+import ./frame { Dot, Frame, outline, size }
 import ./shade
 
-// With no `sun` there are no shadows. `children` are drawn on top, in the floor's centimeters.
-pub view Picture(frame: Frame, sun: Sun?, children: view(), ...svg) {
+// With no `sun` there are no shadows. `ground` is drawn on the paving and `children` on top of
+// everything, both in the floor's centimeters.
+pub view Picture(frame: Frame, sun: Sun?, children: view(), ground: view() = view() {}, ...svg) {
   yard = frame.yard
   ray = sun.map(it => it.ray(yard.bearing))
 
@@ -19,7 +21,7 @@ pub view Picture(frame: Frame, sun: Sun?, children: view(), ...svg) {
   >
     for wall in Wall.all { <WallFace frame={frame} wall={wall} ray={ray}/> }
     <g transform="translate({frame.origin.x} {frame.origin.y}) scale({frame.scale})">
-      <Floor frame={frame} ray={ray}/>
+      <Floor frame={frame} ray={ray}>ground()</Floor>
       children()
     </g>
     <Compass bearing={yard.bearing}/>
@@ -29,12 +31,18 @@ pub view Picture(frame: Frame, sun: Sun?, children: view(), ...svg) {
   </svg>
 }
 
+// The point on the floor that's under the pointer, for a handler on a Picture.
+pub fn pointed_at(frame: Frame, event: PointerEvent, margin: Int) -> Point {
+  frame.point_at(Dot { x: event.x * size / event.width, y: event.y * size / event.height }, margin)
+}
+
 // An inner <svg> clips the shadows to the floor.
-view Floor(frame: Frame, ray: Ray?) {
+view Floor(frame: Frame, ray: Ray?, children: view()) {
   yard = frame.yard
 
   <svg width={yard.width} height={yard.depth}>
     <Paving width={yard.width} depth={yard.depth}/>
+    children()
     if ray is some(sunlight) {
       <g class="shade floor-shade">
         for i, shadow in shade.floor_shadows(yard, sunlight) key i {
@@ -66,10 +74,11 @@ view Compass(bearing: Int) {
   </g>
 }
 
-// The marker runs round the picture's edge, on the side that the light comes from.
+// The marker runs round the picture's edge, on the side that the light comes from. It cuts the
+// corners, to miss the compass.
 view SunMarker(turn: F64) {
   (right, down) = (turn.to_radians().sin(), -turn.to_radians().cos())
-  reach = (size / 2.0 - 24.0) / max(right.abs(), down.abs())
+  reach = min((size / 2.0 - 24.0) / max(right.abs(), down.abs()), 0.56 * size)
   (x, y) = (size / 2.0 + right * reach, size / 2.0 + down * reach)
 
   <g class="sun" transform="translate({x.to_fixed(0)} {y.to_fixed(0)})">

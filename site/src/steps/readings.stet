@@ -6,7 +6,7 @@ import ../answers
 import ../rules/courtyard { Courtyard }
 import ../rules/shadow_check { Fix, Reading, fixes, judge }
 import ../words
-import ./fields { Question }
+import ./controls { Question }
 
 pub view Readings(yard: Courtyard) {
   <div class="readings" aria-live="polite">

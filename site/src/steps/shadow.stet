@@ -9,7 +9,7 @@ import ../rules/floor { Distance }
 import ../rules/shadow_check { Reading, easiest_wall, expected_reach }
 import ../rules/sky { Sun, sun_at }
 import ../words
-import ./fields { Question }
+import ./controls { Question }
 import ./readings { Readings }
 
 var now = Clock.now()

@@ -10,7 +10,7 @@ import ../rules/courtyard {
 }
 import ../rules/floor { Distance, longest_side }
 import ../words
-import ./fields { Amount, Question }
+import ./controls { Amount, Question }
 
 pub view WallsStage(yard: Courtyard) {
   <Picture

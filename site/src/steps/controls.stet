@@ -1,4 +1,4 @@
-// The kinds of field that several steps use.
+// The controls that several steps use.
 
 // A number is kept as a whole count of small parts, such as centimeters, and shown in its unit.
 pub table Unit | symbol: Str | parts: Int | slider_step: Int {

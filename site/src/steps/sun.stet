@@ -1,0 +1,122 @@
+// The third step shows the hours of sun, by season and by corner.
+import fields
+import extra/data_table
+import ../daylight { SeasonChoice }
+import ../picture/frame { Frame }
+import ../picture/mosaic { Legend, Mosaic }
+import ../picture/picture { Picture, Tag, pointed_at }
+import ../rules/courtyard { Courtyard }
+import ../rules/floor { Point }
+import ../rules/light { day_of, sun_minutes }
+import ../rules/sun_map { Landmark, tiles }
+import ../words
+import ./controls { Question }
+import ./year_chart { YearChart }
+
+// The place whose year is charted.
+type Probe = landmark(Landmark) | point(Point)
+
+var probe = Probe.landmark(:far_right)
+
+fn probed_point(yard: Courtyard) -> Point {
+  match @probe {
+    :landmark(landmark) => landmark.point(yard)
+    :point(point) => yard.point_inside(point.x, point.y, 10)
+  }
+}
+
+pub view SunStage(yard: Courtyard) {
+  live frame = Frame(yard)
+  live day = day_of(yard, daylight.season)
+  live spot = probed_point(yard)
+
+  <Picture
+    frame={@frame}
+    sun={none}
+    class="pickable"
+    aria-label="A map of the hours of sun"
+    on.click={@probe = :point(pointed_at(@frame, event, 10))}
+  >
+    view ground() { <Mosaic tiles={tiles(yard, @day)}/> }
+    <g class="probe">
+      <circle cx={@spot.x} cy={@spot.y} r={9.0 / @frame.scale}/>
+      <Tag
+        frame={@frame}
+        x={F64(@spot.x)}
+        y={F64(@spot.y) - 36.0 / @frame.scale}
+        text={words.hours(sun_minutes(yard, @spot, @day))}
+      />
+    </g>
+  </Picture>
+  <figcaption>
+    <SeasonChoice/>
+    <Legend/>
+  </figcaption>
+}
+
+pub view SunStep(yard: Courtyard) {
+  live title = match @probe {
+    :landmark(landmark) => "{landmark.label}, through the year"
+    :point(_) => "Your spot, through the year"
+  }
+
+  <h2>"See where the sun falls"</h2>
+  <p class="lead">
+    "These are the hours of direct sun on the floor, on the shortest day, at the equinox and on the longest day."
+  </p>
+  <CornerTable yard={yard}/>
+  <Question
+    title={@title}
+    hint="It's {words.position(yard, probed_point(yard))}. Choose another from the table, or anywhere on the map."
+  >
+    <YearChart yard={yard} spot={probed_point(yard)}/>
+    <small class="muted">
+      "Gold is direct sun, and violet is daytime shade. Each bar is for the 21st of its month, by the sundial."
+    </small>
+  </Question>
+}
+
+data CornerRow { landmark: Landmark, winter: Int, equinox: Int, summer: Int }
+CornerRow is fields.Fields
+
+fn corner_row(yard: Courtyard, landmark: Landmark) -> CornerRow {
+  spot = landmark.point(yard)
+  CornerRow {
+    landmark,
+    winter: sun_minutes(yard, spot, day_of(yard, :winter)),
+    equinox: sun_minutes(yard, spot, day_of(yard, :equinox)),
+    summer: sun_minutes(yard, spot, day_of(yard, :summer)),
+  }
+}
+
+view CornerTable(yard: Courtyard) {
+  live columns = [
+    data_table.column("landmark", "Place", sortable: false),
+    data_table.column("winter", "Winter", numeric: true),
+    data_table.column("equinox", "Equinox", numeric: true),
+    data_table.column("summer", "Summer", numeric: true),
+  ]
+  live rows = Landmark.all.map(landmark => corner_row(yard, landmark))
+  live table = data_table.table(@rows, row => "{row.landmark.name}", @columns)
+
+  <data_table.Table table={@table} label="Hours of sun" class="corners" cards={false}>
+    view cell(row, field) {
+      match field {
+        "winter" => <Hours minutes={row.winter}/>
+        "equinox" => <Hours minutes={row.equinox}/>
+        "summer" => <Hours minutes={row.summer}/>
+        else => <button
+          class="link"
+          aria-pressed={@probe == :landmark(row.landmark)}
+          on.click={@probe = :landmark(row.landmark)}
+        >
+          {row.landmark.label}
+        </button>
+      }
+    }
+  </data_table.Table>
+}
+
+view Hours(minutes: Int) {
+  <span class="swatch hours-{mosaic.band(minutes)}">{words.hours(minutes)}</span>
+}

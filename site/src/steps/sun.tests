@@ -1,0 +1,64 @@
+// The expected hours were worked out separately, from NOAA's position for the sun.
+import test_tabs { BrowserTab, css, open_tab }
+import ./helpers { enter, point_on_floor }
+
+with test_tabs
+
+fn open_step() -> BrowserTab {
+  tab = open_tab("/")
+  tab.click("Sun")
+  tab
+}
+
+fn is_tiled(tab: BrowserTab, hours: Int, tile: Str) -> Bool {
+  (tab.attribute(css(".mosaic .hours-{hours}"), "d") else "").contains(tile)
+}
+
+test "the table has each corner's hours in each season" {
+  expect open_step().texts(css(".corners td")).chunks(4).map(row => row.join(", ")) == [
+    "Far left corner, 3.8 h, 4.7 h, 2.9 h",
+    "Far right corner, 2.3 h, 4.0 h, 5.2 h",
+    "Near left corner, 0.0 h, 0.2 h, 5.2 h",
+    "Near right corner, 0.0 h, 0.0 h, 1.2 h",
+    "Middle, 0.0 h, 5.7 h, 7.2 h",
+  ]
+}
+
+test "the map shows the season that's chosen" {
+  (far_left, near_right) = ("M0 0H26V26H0Z", "M873 773H900V800H873Z")
+  tab = open_step()
+  tab.click(css(".segmented button", text: "Winter"))
+  expect is_tiled(tab, 3, far_left) and is_tiled(tab, 0, near_right)
+  expect tab.texts(css(".probe")) == ["2.3 h"]
+  tab.click(css(".segmented button", text: "Summer"))
+  expect is_tiled(tab, 2, far_left) and not is_tiled(tab, 3, far_left)
+  expect tab.texts(css(".probe")) == ["5.2 h"]
+}
+
+test "the year's chart follows the place that's chosen" {
+  tab = open_step()
+  june = ".year li:nth-child(6)"
+  expect tab.attribute(css("{june} svg"), "aria-label") == "Sun from 11:42 to 16:54"
+  expect ["x", "width"].map(name => tab.attribute(css("{june} .sunny"), name) else "").join(" ")
+    == "702 312"
+
+  tab.click("Middle")
+  expect tab.texts(css(".year li b")).join(" ").replace(" h", "")
+    == "2.3 4.6 5.7 6.3 6.9 7.2 6.9 6.3 5.7 4.5 2.3 0.0"
+}
+
+test "any spot on the map can be charted" {
+  tab = open_step()
+  point_on_floor(tab, 450, 320)
+  tab.pointer_down()
+  tab.pointer_up()
+  expect tab.has_text(css(".question"), "3.2 m from the far wall and 4.5 m from the left wall")
+  expect tab.texts(css(".year li:last-child b")) == ["2.6 h"]
+}
+
+test "raising the near wall takes winter sun from the far corners" {
+  tab = open_tab("/")
+  enter(tab, "Near wall", "9")
+  tab.click("Sun")
+  expect tab.texts(css(".corners td:nth-child(2)")) == ["0.5 h", "0.1 h", "0.0 h", "0.0 h", "0.0 h"]
+}
