@@ -168,6 +168,9 @@ h1, h2, h3, p { margin: 0 }
 .tray { fill: #e0b040; stroke: #9a7018; stroke-width: 2 }
 .seat text { font-size: 28px; font-weight: 700; fill: #5a3d08 }
 
+.arranging { touch-action: none }
+.arranging .seat { cursor: grab }
+
 .compass circle { fill: var(--sheet); stroke: var(--line); stroke-width: 2 }
 .compass .north { fill: #c2452d }
 .compass .south { fill: #b9a98f }

@@ -3,15 +3,19 @@ import json { Json }
 import storage
 import ./rules/courtyard { Courtyard, Door }
 import ./rules/shadow_check { Reading }
+import ./rules/wishes { Wishes }
 
-data Answers is Json { yard: Courtyard, readings: List<Reading> = [] }
+data Answers is Json { yard: Courtyard, readings: List<Reading> = [], wishes: Wishes = Wishes {} }
 
 live saved = storage.slot("answers", Answers { yard: courtyard.example() })
 
 pub live yard = @saved.value.yard
 pub live readings = @saved.value.readings
+pub live wishes = @saved.value.wishes
 
 pub fn change_yard(change: pure fn(edit Courtyard)) { @saved.change(it => change(edit it.yard)) }
+
+pub fn change_wishes(change: pure fn(edit Wishes)) { @saved.change(it => change(edit it.wishes)) }
 
 // Measuring the same shadow again corrects the first figure.
 pub fn add_reading(reading: Reading) {
@@ -33,4 +37,14 @@ pub fn set_door(index: Size, door: Door) {
 
 pub fn remove_door(index: Size) {
   change_yard(it => if index < it.doors.size { _ = it.doors.remove(index) })
+}
+
+pub fn move_seat(index: Size, x: Int, y: Int) {
+  change_yard(it => if index < it.seats.size {
+    it.seats[index] = it.point_inside(x, y, courtyard.seat_radius)
+  })
+}
+
+pub fn remove_seat(index: Size) {
+  change_yard(it => if index < it.seats.size { _ = it.seats.remove(index) })
 }

@@ -5,6 +5,7 @@ import storage
 import widgets/tabs
 import widgets/toasts
 import ./answers
+import ./steps/habits { HabitsStage, HabitsStep }
 import ./steps/shadow { ShadowStage, ShadowStep }
 import ./steps/sun { SunStage, SunStep }
 import ./steps/walls { WallsStage, WallsStep }
@@ -13,6 +14,7 @@ table Step | label: Str | invitation: Str {
   walls    | "Walls"    | "Describe the courtyard"
   shadow   | "Shadow"   | "Check a shadow"
   sun      | "Sun"      | "See the sun"
+  habits   | "Habits"   | "On to water and habits"
 }
 
 data Progress is Json { step: Step }
@@ -49,6 +51,7 @@ view Page() {
           :walls => <WallsStage yard={yard}/>
           :shadow => <ShadowStage yard={yard}/>
           :sun => <SunStage yard={yard}/>
+          :habits => <HabitsStage yard={yard} wishes={answers.wishes}/>
         }
       </figure>
       <tabs.Panel id="steps" class="panel">
@@ -56,6 +59,7 @@ view Page() {
           :walls => <WallsStep yard={yard}/>
           :shadow => <ShadowStep yard={yard}/>
           :sun => <SunStep yard={yard}/>
+          :habits => <HabitsStep yard={yard} wishes={answers.wishes}/>
         }
         if Step.all.get(Int(@step) + 1) is some(next) { <NextButton next={next}/> }
       </tabs.Panel>

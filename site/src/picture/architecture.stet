@@ -115,8 +115,8 @@ pub view Fountain(area: Circle) {
   </g>
 }
 
-pub view Seat(area: Circle, number: Int, ...g) {
-  <g class="seat" transform="translate({area.center.x} {area.center.y})" ...>
+pub view Seat(area: Circle, number: Int) {
+  <g class="seat" transform="translate({area.center.x} {area.center.y})">
     <circle class="rug" r={area.radius - 3}/>
     for angle in [0, 120, 240] {
       <circle class="stool" cy="-44" r="16" transform="rotate({angle})"/>

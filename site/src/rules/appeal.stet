@@ -4,7 +4,7 @@ import ./floor { Point }
 import ./light { is_lit }
 import ./plan { Plan, Planting }
 import ./plants { Hours, Plant, harvest, light_needs, scent }
-import ./sky { Ray, Season, sun_in }
+import ./sky { Ray }
 import ./survey { Spot }
 import ./wishes { Wishes }
 
@@ -13,8 +13,7 @@ const crown_above_head = 150
 
 // The summer sun at the time of day when people sit.
 pub fn sitting_ray(yard: Courtyard, wishes: Wishes) -> Ray {
-  latitude = yard.location.latitude
-  sun_in(Season.summer.month(latitude), latitude, wishes.sitting.minute).ray(yard.bearing)
+  wishes.sitting.summer_sun(yard.location.latitude).ray(yard.bearing)
 }
 
 // Whether a tree's shadow falls on a seat that the walls leave in the sun.
@@ -32,10 +31,6 @@ fn toward_sun(yard: Courtyard, sitter: Point, ray: Ray) -> Point {
   x = sitter.x + crown_above_head * ray.across / ray.up
   y = sitter.y + crown_above_head * ray.along / ray.up
   yard.point_inside(x, y, 0)
-}
-
-pub fn distance_to_seat(yard: Courtyard, point: Point) -> Int? {
-  yard.seats.map(seat => yard.seat_area(seat).center.distance(point)).min()
 }
 
 pub fn loves_shade(plant: Plant) -> Bool { light_needs(plant).summer.least == 0 }
@@ -74,7 +69,7 @@ pub fn of_spot(plant: Plant, spot: Spot, plan: Plan, wishes: Wishes, ray: Ray) -
   points += min(300, plan.plantings.map(other => other.spot.distance(spot.point)).min() else 300)
     / 25
 
-  if distance_to_seat(yard, spot.point) is some(distance) {
+  if yard.distance_to_seat(spot.point) is some(distance) {
     if wishes.scent == :wanted and scent(plant) != :unscented {
       points += max(0, 600 - distance) / 15
     }

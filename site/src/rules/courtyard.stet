@@ -139,6 +139,10 @@ pub fn Courtyard.seat_area(self, seat: Point) -> Circle {
   Circle { center: @point_inside(seat.x, seat.y, seat_radius), radius: seat_radius }
 }
 
+pub fn Courtyard.distance_to_seat(self, point: Point) -> Int? {
+  @seats.map(seat => @seat_area(seat).center.distance(point)).min()
+}
+
 pub fn Courtyard.fountain_area(self) -> Circle {
   Circle { center: @middle(), radius: fountain_radius }
 }
@@ -154,6 +158,17 @@ pub fn Courtyard.add_door(edit self) {
   wall =
     Wall.all.min_by(it => @doors.count(door => door.wall == it)) else panic("there are four walls")
   @doors.push(Door { wall, offset: (@length(wall) - 100) / 2, width: 100 })
+}
+
+// A new seat goes in the quarter of the floor that's furthest from the others.
+pub fn Courtyard.add_seat(edit self) {
+  if @seats.size == most_seats { return }
+  quarters = [(1, 1), (3, 1), (1, 3), (3, 3)].map(((across, along)) => {
+    @point_inside(@width * across / 40 * 10, @depth * along / 40 * 10, seat_radius)
+  })
+
+  emptiest = quarters.max_by(point => @distance_to_seat(point) else 0) else panic("there are four")
+  @seats.push(emptiest)
 }
 
 // The riad in Marrakech that a first visit shows.

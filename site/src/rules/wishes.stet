@@ -1,6 +1,9 @@
 // What the owner says about water and her habits.
+import json { Json }
+import ./courtyard { Latitude }
 import ./plan { Liters }
 import ./plants { Plant, Scent, harvest, scent }
+import ./sky { Season, Sun, sun_in }
 
 pub type Taste = wanted | indifferent | unwanted
 
@@ -17,7 +20,11 @@ pub table Sitting | label: Str  | minute: Int | best_scent: Scent {
   evening         | "Evening"   | 1110        | :by_night
 }
 
-pub data Wishes {
+pub fn Sitting.summer_sun(self, latitude: Latitude) -> Sun {
+  sun_in(Season.summer.month(latitude), latitude, @minute)
+}
+
+pub data Wishes is Json {
   scent: Taste = :wanted,
   fruit: Taste = :wanted,
   liters: Liters = 150,

@@ -62,6 +62,15 @@ pub view Amount(
   </div>
 }
 
+// A row of buttons, of which one is chosen. Each is known by its position.
+pub view Choice(label: Str, options: [Str], chosen: Int, on.choose: Size) {
+  <div class="segmented" role="group" aria-label={label}>
+    for index, option in options key index {
+      <button aria-pressed={index == chosen} on.click={on.choose(index)}>{option}</button>
+    }
+  </div>
+}
+
 pub view Question(title: Str, hint: Str = "", children: view()) {
   <section class="question">
     <h3>{title}</h3>

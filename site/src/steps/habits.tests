@@ -1,0 +1,75 @@
+import test_tabs { BrowserTab, css, open_tab }
+import ./helpers { enter, point_on_floor }
+
+with test_tabs
+
+fn open_step() -> BrowserTab {
+  tab = open_tab("/")
+  tab.click("Habits")
+  tab
+}
+
+fn first_seat(tab: BrowserTab) -> Text {
+  "{tab.value("Seat 1: From left wall")}, {tab.value("Seat 1: From far wall")}"
+}
+
+test "her habits outlast a reload" {
+  tab = open_step()
+  choices = ["No scent", "Either way", "Once a week", "Morning"]
+  for choice in choices { tab.click(choice) }
+  enter(tab, "Liters a week", "75")
+  tab.reload()
+  expect tab.texts(css(".panel [aria-pressed=true]")).join(", ") == choices.join(", ")
+  expect tab.texts(css(".cans")) == ["That's more than 7 watering cans of 10 L."]
+}
+
+test "a seat is said to be in the sun just when it is" {
+  tab = open_step()
+  expect tab.texts(css(".exposure")) == ["In the shade on a summer evening"]
+  tab.click("Afternoon")
+  expect tab.texts(css(".exposure")) == ["In the sun on a summer afternoon"]
+  enter(tab, "Seat 1: From left wall", "1")
+  expect tab.texts(css(".exposure")) == ["In the shade on a summer afternoon"]
+}
+
+test "a seat is dragged from where it's held, stops at the wall, and stays when it's let go" {
+  tab = open_step()
+  point_on_floor(tab, 730, 600)
+  tab.pointer_down()
+  point_on_floor(tab, 330, 200)
+  expect first_seat(tab) == "3, 2"
+  point_on_floor(tab, 330, -100)
+  tab.pointer_up()
+  point_on_floor(tab, 500, 500)
+  expect first_seat(tab) == "3, 0.7"
+  expect tab.attribute(css(".seat"), "transform") == "translate(300 70)"
+}
+
+test "dragging the bare floor moves nothing" {
+  tab = open_step()
+  point_on_floor(tab, 200, 200)
+  tab.pointer_down()
+  point_on_floor(tab, 300, 300)
+  tab.pointer_up()
+  expect first_seat(tab) == "7, 6"
+}
+
+test "a seat that another tab removes in the middle of a drag stays removed" {
+  (tab, other) = (open_step(), open_step())
+  point_on_floor(tab, 700, 600)
+  tab.pointer_down()
+  other.click("Remove seat 1")
+  point_on_floor(tab, 300, 300)
+  tab.pointer_up()
+  expect tab.count(css(".seat")) == 0 and other.count(css(".seat")) == 0
+}
+
+test "there can be three seats, each in its own place" {
+  tab = open_step()
+  tab.click("Add a seat")
+  tab.click("Add a seat")
+  expect tab.is_disabled("Add a seat")
+  tab.click("Remove seat 1")
+  expect first_seat(tab) == "2.2, 2"
+  expect tab.count(css(".seat")) == 2
+}
