@@ -1,10 +1,9 @@
 // Chooses a few plants and their places, taking the most appealing one that fits each time.
 import ./appeal
-import ./courtyard { Courtyard }
 import ./plan { Plan, Planting, suits }
 import ./plants { Plant }
 import ./sky { Ray }
-import ./survey { Spot }
+import ./survey { Spot, Survey }
 import ./wishes { Objection, Wishes }
 
 data Idea { planting: Planting, points: Int }
@@ -17,16 +16,16 @@ table plants_to_choose(square_meters: Int) -> Int {
   else     => 8
 }
 
-// Her favorites go first, and the adviser's own ideas fill the rest. `spots` only guides the
-// search, since the plan checks each planting's light for itself.
-pub fn advise(yard: Courtyard, spots: [Spot], wishes: Wishes) -> Plan {
-  claim identical(result.yard, yard) and result.limit == wishes.liters
+// Her favorites go first, and the adviser's own ideas fill the rest.
+pub fn advise(survey: Survey, wishes: Wishes) -> Plan {
+  claim identical(result.yard, survey.yard) and result.limit == wishes.liters
   claim result.liters() <= wishes.liters
   claim every planting in result.plantings {
     not wishes.declined.has(planting.plant)
       and planting.plant.dry_days >= wishes.watering.days_between
   }
 
+  (yard, spots) = (survey.yard, survey.spots)
   var plan = Plan(yard, wishes.liters)
   for favorite in wishes.favorites { _ = add_best(edit plan, [favorite], spots, wishes) }
 
@@ -43,7 +42,7 @@ fn add_best(edit plan: Plan, choices: [Plant], spots: [Spot], wishes: Wishes) ->
   ray = appeal.sitting_ray(plan.yard, wishes)
   ideas = choices.filter_map(plant => best_idea(plant, plan, spots, wishes, ray))
   best = ideas.max_by(idea => idea.points) else return false
-  plan.add(best.planting) catch _ { panic("the spots were surveyed for another courtyard") }
+  plan.add(best.planting) catch _ { panic("the best idea has already passed these checks") }
   true
 }
 
@@ -70,7 +69,8 @@ fn is_open_to(plant: Plant, spot: Spot, plan: Plan) -> Bool {
 // Why a plant is in the plan or out of it. A reason that she can't change comes before one she can.
 pub type Outcome = chosen | no_light | ruled_out(Objection) | no_room | too_thirsty | would_fit
 
-pub fn outcome(plant: Plant, plan: Plan, spots: [Spot], wishes: Wishes) -> Outcome {
+pub fn outcome(plant: Plant, plan: Plan, survey: Survey, wishes: Wishes) -> Outcome {
+  spots = survey.spots
   if plan.has(plant) { return :chosen }
   if not spots.any(spot => suits(plant, spot.winter, spot.summer)) { return :no_light }
   if wishes.objection_to(plant) is some(objection) { return :ruled_out(objection) }

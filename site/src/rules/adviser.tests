@@ -1,10 +1,9 @@
-import ./courtyard { Heights, example }
+import ./courtyard { Courtyard, Heights, example }
 import ./floor { Point }
 import ./plants { harvest, scent }
-import ./survey { survey }
 
 fn plants_for(yard: Courtyard, wishes: Wishes) -> List<Plant> {
-  advise(yard, survey(yard), wishes).plantings.map(planting => planting.plant)
+  advise(Survey(yard), wishes).plantings.map(planting => planting.plant)
 }
 
 test "the example gets fruit, an evening scent and something for its dark corner" {
@@ -50,7 +49,7 @@ test "favorites go first, in the order that she asked, while the water lasts" {
 test "a tree goes between an afternoon seat and the sun" {
   yard = Courtyard { ..example(), seats: [Point { x: 750, y: 300 }], has_fountain: false }
   wishes = Wishes { sitting: :afternoon, scent: :indifferent, favorites: [:pomegranate] }
-  tree = advise(yard, survey(yard), wishes).plantings[0]
+  tree = advise(Survey(yard), wishes).plantings[0]
   expect appeal.shades_a_seat(yard, tree, appeal.sitting_ray(yard, wishes))
   expect tree.spot.x < 600
 }
@@ -58,13 +57,13 @@ test "a tree goes between an afternoon seat and the sun" {
 // This is the test that an adviser who gave up early, or gave a false excuse, would fail.
 test "a plan is short only if nothing else could go anywhere" (yard: Courtyard, wishes: Wishes) {
   set_time_limit(120s)
-  spots = survey(yard)
-  plan = advise(yard, spots, wishes)
+  surveyed = Survey(yard)
+  plan = advise(surveyed, wishes)
   is_short = plan.plantings.size < plants_to_choose(Int(yard.width) * yard.depth / 10_000)
   for plant in Plant.all {
     expect plan.plantings.count(planting => planting.plant == plant) <= 1
     if is_short or wishes.favorites.has(plant) {
-      expect outcome(plant, plan, spots, wishes) != :would_fit
+      expect outcome(plant, plan, surveyed, wishes) != :would_fit
     }
   }
 }

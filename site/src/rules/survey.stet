@@ -29,8 +29,12 @@ pub fn spot_at(yard: Courtyard, point: Point) -> Spot {
   }
 }
 
-pub fn survey(yard: Courtyard) -> List<Spot> {
-  claim every spot in result { spot == spot_at(yard, spot.point) }
+// A survey keeps its courtyard, so its figures can't be used with another one by mistake.
+pub type Survey { pub readonly yard: Courtyard, pub readonly spots: List<Spot> }
+  claim every spot in @spots { spot == spot_at(@yard, spot.point) }
+
+pub fn Survey.new(yard: Courtyard) -> Survey {
+  claim identical(result.yard, yard)
 
   (winter, summer) = (day_of(yard, :winter), day_of(yard, :summer))
   var spots = List<Spot>()
@@ -45,7 +49,7 @@ pub fn survey(yard: Courtyard) -> List<Spot> {
     }
   }
 
-  spots
+  Survey { yard, spots }
 }
 
 expect offsets(205)[..3] == [30, 40, 50] and offsets(205)[13..] == [155, 165, 175]
