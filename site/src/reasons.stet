@@ -1,0 +1,76 @@
+// Puts the advice into words: where each plant goes, and why.
+import ./rules/appeal
+import ./rules/courtyard { Courtyard, Wall }
+import ./rules/plan { Planting }
+import ./rules/plants { Hours, harvest, no_limit, scent }
+import ./rules/wishes { Wishes }
+import ./words
+
+// A plant counts as beside a wall if its leaves come this close.
+const beside = 50
+
+// A scent is worth mentioning for a seat that's no further away than this.
+const scent_carries = 400
+
+pub fn place(yard: Courtyard, planting: Planting) -> Text {
+  walls =
+    Wall.all.filter(wall => yard.gap_to(wall, planting.spot) - planting.plant.radius() <= beside)
+  ends = walls.filter(wall => wall is :far | :near)
+  sides = walls.filter(wall => wall is :left | :right)
+  nearest = yard.nearest_wall(planting.spot)
+  area = if planting.plant.form == :climber {
+    "On the {nearest.name} wall"
+  } else if ends is [end] and sides is [side] {
+    "In the {end.name} {side.name} corner"
+  } else if walls.is_empty() {
+    "In the open"
+  } else {
+    "By the {nearest.name} wall"
+  }
+
+  "{area}, {words.position(yard, planting.spot)}."
+}
+
+// What this plant does for her in this place. The plant's own remark follows these.
+pub fn motives(yard: Courtyard, planting: Planting, wishes: Wishes) -> List<Text> {
+  plant = planting.plant
+  var found = List<Text>()
+  if wishes.favorites.has(plant) { found.push("You asked for it.") }
+  if wishes.fruit == :wanted and harvest(plant) is some(crop) { found.push("It gives you {crop}.") }
+  if wishes.scent == :wanted and scent(plant) != :unscented {
+    found.push(scent_motive(yard, planting))
+  }
+
+  if appeal.shades_a_seat(yard, planting, appeal.sitting_ray(yard, wishes)) {
+    found.push("It shades a seat on summer {wishes.sitting.name}s.")
+  }
+
+  if appeal.loves_shade(plant) {
+    found.push("It likes a spot that's too dim for most plants.")
+  }
+
+  found
+}
+
+fn scent_motive(yard: Courtyard, planting: Planting) -> Text {
+  when = if scent(planting.plant) == :by_night {
+    "Its scent comes at dusk"
+  } else {
+    "It's fragrant by day"
+  }
+
+  match yard.distance_to_seat(planting.spot) {
+    some(distance) if distance <= scent_carries =>
+      "{when}, {words.meters((distance + 5) / 10 * 10)} from a seat."
+    else => "{when}."
+  }
+}
+
+pub fn need(hours: Hours) -> Text {
+  match (hours.least, hours.most == no_limit) {
+    (0, true) => "any amount"
+    (0, false) => "up to {hours.most} h"
+    (_, true) => "{hours.least} h or more"
+    (_, false) => "{hours.least} to {hours.most} h"
+  }
+}
