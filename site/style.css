@@ -169,6 +169,7 @@ h1, h2, h3, p { margin: 0 }
 .seat text { font-size: 28px; font-weight: 700; fill: #5a3d08 }
 
 .arranging { touch-action: none }
+.picture:not(.arranging) .seat text { display: none }
 .arranging .seat { cursor: grab }
 
 .compass circle { fill: var(--sheet); stroke: var(--line); stroke-width: 2 }
@@ -222,3 +223,75 @@ h1, h2, h3, p { margin: 0 }
 .year .sunny { fill: var(--gold) }
 .year .axis { display: flex; justify-content: space-evenly; margin: 0 3.2rem 0.2rem 2.4rem; color: var(--muted-foreground) }
 .year .axis span { display: flex; justify-content: center; width: 0 }
+
+/* Plants */
+
+.foliage .pot { fill: #c9693d; stroke: #9d4a27; stroke-width: 8 }
+.foliage .depths { fill: color-mix(in oklab, currentColor 70%, #06200f); opacity: 0.85 }
+.foliage .leaves { fill: currentColor; stroke: #06200f55; stroke-width: 0.7 }
+.foliage .layer-0 { fill: color-mix(in oklab, currentColor 85%, #06200f) }
+.foliage .layer-2 { fill: color-mix(in oklab, currentColor 78%, #f6ffcf) }
+.foliage .bloom { stroke: #0003; stroke-width: 1 }
+
+.grown .reach { fill: #1c2a141f; stroke: transparent; stroke-width: 3; vector-effect: non-scaling-stroke }
+.grown.pointed .reach { fill: #fff8; stroke: #fff }
+
+@media (prefers-reduced-motion: no-preference) {
+  .sprout { animation: sprout 0.9s cubic-bezier(0.2, 0.9, 0.3, 1) }
+}
+
+@keyframes sprout { from { transform: scale(0.1) rotate(-50deg) } }
+
+.marker { pointer-events: none }
+.marker circle { fill: #fffdf8; stroke: #24402c; stroke-width: 2 }
+.marker text { font-size: 21px; font-weight: 700; fill: #24402c }
+
+.water-use { display: grid; gap: 0.35rem }
+.water-use p, .place { display: flex; align-items: baseline; gap: 0.4rem }
+:is(.water-use, .place) svg { flex: none; translate: 0 0.15em }
+.water-use div { display: flex; height: 0.6rem; background: var(--line); border-radius: 1rem; overflow: hidden }
+.water-use div span { background: #3d9aa8; box-shadow: inset -2px 0 var(--sheet) }
+.water-use div .pointed { background: #2f4ea3 }
+
+.plants { display: grid; gap: 0.6rem; margin: 0; padding: 0; list-style: none; outline: none }
+
+.plant {
+  display: grid;
+  grid-template-columns: 4.6rem minmax(0, 1fr);
+  gap: 0.35rem 0.9rem;
+  margin: 0;
+  padding: 0.85rem 0.9rem 0.5rem;
+  background: var(--paper);
+  border: 1px solid transparent;
+  border-radius: 12px;
+}
+
+.plant.pointed { border-color: var(--leaf) }
+.plant > * { grid-column: 2 }
+.plant header, .plant footer { display: flex; flex-wrap: wrap; align-items: baseline; gap: 0 0.6rem; margin: 0 }
+.plant footer { justify-content: space-between }
+.plant .portrait { position: relative; grid-area: 1 / 1 / span 3; align-self: start }
+.place b, .place svg { color: var(--leaf) }
+.thumbnail { display: block; width: 100% }
+
+.numeral {
+  position: absolute;
+  inset: -0.25rem auto auto -0.25rem;
+  display: grid;
+  place-items: center;
+  width: 1.5rem;
+  height: 1.5rem;
+  border: 1.5px solid #24402c;
+  border-radius: 50%;
+  background: #fffdf8;
+  color: #24402c;
+  font-size: 0.85rem;
+  font-weight: 700;
+}
+
+.gauges { display: grid; grid-template-columns: repeat(auto-fit, minmax(7rem, 1fr)); gap: 0.4rem 1.25rem; font-size: 0.9rem }
+.gauge { display: grid; line-height: 1.25 }
+.gauge div { position: relative; height: 0.35rem; margin-block: 0.3rem; background: var(--line); border-radius: 1rem }
+.gauge div span { position: absolute; height: 100%; border-radius: 1rem }
+.gauge .range { background: light-dark(#9cc5a5, #4d7d5c) }
+.gauge div .gets { top: 50%; width: 0.75rem; height: 0.75rem; translate: -50% -50%; background: var(--gold); border: 1.5px solid #6b4a08 }

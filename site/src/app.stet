@@ -4,8 +4,10 @@ import json { Json }
 import storage
 import widgets/tabs
 import widgets/toasts
+import ./advice
 import ./answers
 import ./steps/habits { HabitsStage, HabitsStep }
+import ./steps/plants { PlantsStage, PlantsStep }
 import ./steps/shadow { ShadowStage, ShadowStep }
 import ./steps/sun { SunStage, SunStep }
 import ./steps/walls { WallsStage, WallsStep }
@@ -15,6 +17,7 @@ table Step | label: Str | invitation: Str {
   shadow   | "Shadow"   | "Check a shadow"
   sun      | "Sun"      | "See the sun"
   habits   | "Habits"   | "On to water and habits"
+  plants   | "Plants"   | "Show what will grow"
 }
 
 data Progress is Json { step: Step }
@@ -52,6 +55,7 @@ view Page() {
           :shadow => <ShadowStage yard={yard}/>
           :sun => <SunStage yard={yard}/>
           :habits => <HabitsStage yard={yard} wishes={answers.wishes}/>
+          :plants => <PlantsStage plan={advice.plan}/>
         }
       </figure>
       <tabs.Panel id="steps" class="panel">
@@ -60,6 +64,7 @@ view Page() {
           :shadow => <ShadowStep yard={yard}/>
           :sun => <SunStep yard={yard}/>
           :habits => <HabitsStep yard={yard} wishes={answers.wishes}/>
+          :plants => <PlantsStep plan={advice.plan} wishes={answers.wishes}/>
         }
         if Step.all.get(Int(@step) + 1) is some(next) { <NextButton next={next}/> }
       </tabs.Panel>

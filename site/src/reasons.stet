@@ -18,7 +18,7 @@ pub fn place(yard: Courtyard, planting: Planting) -> Text {
   ends = walls.filter(wall => wall is :far | :near)
   sides = walls.filter(wall => wall is :left | :right)
   nearest = yard.nearest_wall(planting.spot)
-  area = if planting.plant.form == :climber {
+  if planting.plant.form == :climber {
     "On the {nearest.name} wall"
   } else if ends is [end] and sides is [side] {
     "In the {end.name} {side.name} corner"
@@ -27,8 +27,6 @@ pub fn place(yard: Courtyard, planting: Planting) -> Text {
   } else {
     "By the {nearest.name} wall"
   }
-
-  "{area}, {words.position(yard, planting.spot)}."
 }
 
 // What this plant does for her in this place. The plant's own remark follows these.
@@ -36,7 +34,7 @@ pub fn motives(yard: Courtyard, planting: Planting, wishes: Wishes) -> List<Text
   plant = planting.plant
   var found = List<Text>()
   if wishes.favorites.has(plant) { found.push("You asked for it.") }
-  if wishes.fruit == :wanted and harvest(plant) is some(crop) { found.push("It gives you {crop}.") }
+  if wishes.fruit == :wanted and harvest(plant) is some(crop) { found.push("Expect {crop}.") }
   if wishes.scent == :wanted and scent(plant) != :unscented {
     found.push(scent_motive(yard, planting))
   }
@@ -46,7 +44,7 @@ pub fn motives(yard: Courtyard, planting: Planting, wishes: Wishes) -> List<Text
   }
 
   if appeal.loves_shade(plant) {
-    found.push("It likes a spot that's too dim for most plants.")
+    found.push("The walls keep the worst of the summer sun off it.")
   }
 
   found

@@ -8,17 +8,16 @@ fn at(plant: Plant, x: Int, y: Int) -> Planting {
 
 test "a place is named for the walls that the plant is beside" {
   yard = example()
-  expect place(yard, at(:fern, 850, 760))
-    == "In the near right corner, 0.4 m from the near wall and 0.5 m from the right wall."
-  expect place(yard, at(:rose, 70, 300)).starts_with("By the left wall, 3 m from the far wall")
-  expect place(yard, at(:jasmine, 870, 80)).starts_with("On the right wall")
-  expect place(yard, at(:rose, 300, 300)).starts_with("In the open")
+  expect place(yard, at(:fern, 850, 760)) == "In the near right corner"
+  expect place(yard, at(:rose, 70, 300)) == "By the left wall"
+  expect place(yard, at(:jasmine, 870, 80)) == "On the right wall"
+  expect place(yard, at(:rose, 300, 300)) == "In the open"
 }
 
 test "only what she wants is given as a reason" {
   lemon = at(:lemon, 700, 300)
   expect motives(example(), lemon, Wishes {})
-    == ["It gives you lemons for much of the year.", "It's fragrant by day, 3 m from a seat."]
+    == ["Expect lemons for much of the year.", "It's fragrant by day, 3 m from a seat."]
   expect motives(example(), lemon, Wishes { scent: :indifferent, fruit: :indifferent }).is_empty()
 }
 

@@ -52,6 +52,7 @@ pub fn of_plant(plant: Plant, plan: Plan, wishes: Wishes) -> Int {
     }
   }
 
+  if chosen.any(other => other.form == plant.form and scent(other) == scent(plant)) { points -= 20 }
   if loves_shade(plant) and not chosen.any(loves_shade) { points += 35 }
 
   // A plant that takes most of the water that's left crowds out several others.
@@ -63,6 +64,9 @@ pub fn of_plant(plant: Plant, plan: Plan, wishes: Wishes) -> Int {
 pub fn of_spot(plant: Plant, spot: Spot, plan: Plan, wishes: Wishes, ray: Ray) -> Int {
   (yard, wants) = (plan.yard, light_needs(plant))
   var points = (leeway(wants.winter, spot.winter) + leeway(wants.summer, spot.summer)) / 6
+
+  // A plant that loves shade fills the dimmest place, where nothing else would grow.
+  if loves_shade(plant) { points += max(0, 300 - spot.winter - spot.summer) / 10 }
 
   // The middle stays open for walking, and the plants are spread around it.
   points -= max(0, yard.gap_to(yard.nearest_wall(spot.point), spot.point) - plant.radius()) / 5

@@ -1,0 +1,83 @@
+// One plant of the plan, with its place, its reasons, and its light set against its needs.
+import icons { Icon }
+import widgets/toasts
+import ../answers { change_wishes }
+import ../picture/foliage { Thumbnail }
+import ../portraits { botanical_name, remark }
+import ../reasons
+import ../rules/courtyard { Courtyard }
+import ../rules/plan { Planting }
+import ../rules/plants { Hours, Plant, light_needs }
+import ../rules/survey { spot_at }
+import ../rules/wishes { Wishes }
+import ../words
+
+// A gauge runs from no sun to this many minutes.
+const gauge_minutes = 720
+
+pub view PlantCard(yard: Courtyard, planting: Planting, wishes: Wishes, number: Int, ...li) {
+  live spot = spot_at(yard, planting.spot)
+  plant = planting.plant
+
+  <li class="plant" ...>
+    <div class="portrait"><Thumbnail plant={plant}/><span class="numeral">"{number}"</span></div>
+    <header>
+      <h3>{plant.label}</h3>
+      <i class="muted" lang="la">{botanical_name(plant)}</i>
+    </header>
+    <p class="place">
+      <Icon name={icons.map_pin}/>
+      <span><b>"{reasons.place(yard, planting)},"</b>" {words.position(yard, planting.spot)}"</span>
+    </p>
+    <p class="reason">
+      {(reasons.motives(yard, planting, wishes) + [Text(remark(plant))]).join(" ")}
+    </p>
+    <div class="gauges">
+      <Gauge season="Winter" minutes={@spot.winter} needs={light_needs(plant).winter}/>
+      <Gauge season="Summer" minutes={@spot.summer} needs={light_needs(plant).summer}/>
+    </div>
+    <footer>
+      <small class="muted">
+        "{plant.form.label} · {words.meters(plant.spread)} across · {plant.liters} L a week"
+      </small>
+      <button
+        class="ghost small screen-only"
+        aria-label="Not this one: {plant.label}"
+        on.click={decline(plant)}
+      >
+        "Not this one"
+      </button>
+    </footer>
+  </li>
+}
+
+view Gauge(season: Str, minutes: Int, needs: Hours) {
+  (least, most) = (Int(needs.least) * 60, min(Int(needs.most) * 60, gauge_minutes))
+
+  <div class="gauge">
+    <span>"{season} sun " <b>{words.hours(minutes)}</b></span>
+    <div aria-hidden="true">
+      <span
+        class="range"
+        style.left="{percent(least)}%"
+        style.width="{percent(most - least)}%"
+      ></span>
+      <span class="gets" style.left="{percent(minutes)}%"></span>
+    </div>
+    <small class="muted">"Takes {reasons.need(needs)}"</small>
+  </div>
+}
+
+fn percent(minutes: Int) -> F64 {
+  (100.0 * F64(min(minutes, gauge_minutes)) / F64(gauge_minutes)).round_to(1)
+}
+
+action decline(plant: Plant) {
+  overlap if running
+
+  was_favorite = answers.wishes.favorites.has(plant)
+  change_wishes(it => it.decline(plant))
+  if await toasts.show_with_button("{plant.label} is out of the plan.", "Undo") {
+    change_wishes(it => if was_favorite { it.ask_for(plant) } else { it.forget(plant) })
+  }
+}

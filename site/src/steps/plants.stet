@@ -1,0 +1,112 @@
+// The last step shows the plan: a few plants, each with a place and a reason.
+import icons { Icon }
+import ../daylight { SeasonChoice, TimeOfDay }
+import ../picture/foliage { Foliage }
+import ../picture/frame { Frame }
+import ../picture/picture { Picture }
+import ../rules/plan { Plan, Planting }
+import ../rules/plants { Plant }
+import ../rules/wishes { Wishes }
+import ./plant_card { PlantCard }
+
+// The plant that the pointer is on, in the picture or in the list.
+var pointed: Plant? = none
+
+pub view PlantsStage(plan: Plan) {
+  live frame = Frame(plan.yard)
+
+  <Picture
+    frame={@frame}
+    sun={daylight.sun(plan.yard.location.latitude)}
+    aria-label="Your courtyard, with its plants full-grown"
+  >
+    for planting in plan.plantings key planting.plant { <Grown planting={planting}/> }
+    for index, planting in plan.plantings key planting.plant {
+      <Marker planting={planting} number={index + 1} scale={@frame.scale}/>
+    }
+  </Picture>
+  <figcaption>
+    <SeasonChoice/>
+    <TimeOfDay latitude={plan.yard.location.latitude}/>
+  </figcaption>
+}
+
+view Grown(planting: Planting) {
+  canopy = planting.canopy()
+
+  <g
+    class="grown"
+    class.pointed={@pointed == planting.plant}
+    transform="translate({canopy.center.x} {canopy.center.y})"
+    on.pointerenter={@pointed = planting.plant}
+    on.pointerleave={@pointed = none}
+  >
+    <circle class="reach" r={canopy.radius}/>
+    <g transform="scale({F64(canopy.radius) / 100.0})">
+      <g class="sprout"><Foliage plant={planting.plant}/></g>
+    </g>
+  </g>
+}
+
+view Marker(planting: Planting, number: Int, scale: F64) {
+  // A small plant would be hidden by its number, so that goes at its edge.
+  radius = F64(planting.plant.radius()) * scale
+  shift = if radius < 40.0 { -0.7 * radius - 8.0 } else { 0.0 }
+
+  <g
+    class="marker"
+    transform="translate({planting.spot.x} {planting.spot.y}) scale({1.0 / scale}) translate({shift} {shift})"
+  >
+    <circle r="16"/>
+    <text>"{number}"</text>
+  </g>
+}
+
+pub view PlantsStep(plan: Plan, wishes: Wishes) {
+  <div class="row">
+    <h2>"What will grow here"</h2>
+    <button class="ghost end screen-only" on.click={Window.print()}>
+      <Icon name={icons.printer}/>"Print"
+    </button>
+  </div>
+  if plan.plantings.is_empty() {
+    <p class="alert">
+      "Nothing on the list suits these answers. The list below says why, plant by plant."
+    </p>
+  } else {
+    <p class="lead">
+      "Each is drawn full-grown, and has the light that it needs in both winter and summer."
+    </p>
+    <WaterBar plan={plan}/>
+  }
+  <ol class="plants" tabindex="-1">
+    for index, planting in plan.plantings key planting.plant {
+      <PlantCard
+        yard={plan.yard}
+        planting={planting}
+        wishes={wishes}
+        number={index + 1}
+        class.pointed={@pointed == planting.plant}
+        on.pointerenter={@pointed = planting.plant}
+        on.pointerleave={@pointed = none}
+      />
+    }
+  </ol>
+}
+
+view WaterBar(plan: Plan) {
+  <div class="water-use">
+    <p>
+      <Icon name={icons.droplets}/>
+      <span><b>"{plan.liters()} L"</b>" of your {plan.limit} L a week"</span>
+    </p>
+    <div aria-hidden="true">
+      for planting in plan.plantings key planting.plant {
+        <span
+          class.pointed={@pointed == planting.plant}
+          style.width="{100.0 * F64(planting.plant.liters) / F64(plan.limit)}%"
+        ></span>
+      }
+    </div>
+  </div>
+}
