@@ -82,6 +82,7 @@ h1, h2, h3, p { margin: 0 }
 /* The questions */
 
 .panel {
+  --background: var(--sheet);
   grid-area: panel;
   display: grid;
   grid-template-columns: minmax(0, 1fr);
@@ -295,3 +296,12 @@ h1, h2, h3, p { margin: 0 }
 .gauge div span { position: absolute; height: 100%; border-radius: 1rem }
 .gauge .range { background: light-dark(#9cc5a5, #4d7d5c) }
 .gauge div .gets { top: 50%; width: 0.75rem; height: 0.75rem; translate: -50% -50%; background: var(--gold); border: 1.5px solid #6b4a08 }
+
+.plant-list td { padding-block: 0.35rem; white-space: normal }
+.plant-list th:first-child { width: 56% }
+.entry { display: grid; grid-template-columns: 2.1rem minmax(0, 1fr); align-items: center; gap: 0.6rem; line-height: 1.25 }
+.entry small { display: block }
+.standing { display: flex; align-items: center; justify-content: space-between; gap: 0.25rem; font-size: 0.9rem; line-height: 1.2 }
+.standing button { flex: none }
+.standing.chosen span { color: var(--leaf); font-weight: 700 }
+.standing [aria-pressed=true] svg { color: #cf2f35; fill: currentColor }

@@ -1,4 +1,5 @@
 // Puts the advice into words: where each plant goes, and why.
+import ./rules/adviser { Outcome }
 import ./rules/appeal
 import ./rules/courtyard { Courtyard, Wall }
 import ./rules/plan { Planting }
@@ -61,6 +62,20 @@ fn scent_motive(yard: Courtyard, planting: Planting) -> Text {
     some(distance) if distance <= scent_carries =>
       "{when}, {words.meters((distance + 5) / 10 * 10)} from a seat."
     else => "{when}."
+  }
+}
+
+pub fn explain(outcome: Outcome) -> Str {
+  match outcome {
+    :chosen => "In your plan"
+    :would_fit => "Would fit too"
+    :no_light => "No spot has its light"
+    :no_room => "No room in its light"
+    :too_thirsty => "Not enough water left"
+    :ruled_out(:declined) => "You turned it down"
+    :ruled_out(:dries_out) => "Needs watering more often"
+    :ruled_out(:scented) => "You want no scent"
+    :ruled_out(:fruiting) => "You want no fruit"
   }
 }
 

@@ -7,7 +7,10 @@ import ../picture/picture { Picture }
 import ../rules/plan { Plan, Planting }
 import ../rules/plants { Plant }
 import ../rules/wishes { Wishes }
+import ./caveats { ShadowStatus, UnmetWishes }
+import ./controls { Question }
 import ./plant_card { PlantCard }
+import ./plant_list { PlantList }
 
 // The plant that the pointer is on, in the picture or in the list.
 var pointed: Plant? = none
@@ -69,16 +72,14 @@ pub view PlantsStep(plan: Plan, wishes: Wishes) {
       <Icon name={icons.printer}/>"Print"
     </button>
   </div>
-  if plan.plantings.is_empty() {
-    <p class="alert">
-      "Nothing on the list suits these answers. The list below says why, plant by plant."
-    </p>
-  } else {
+  if not plan.plantings.is_empty() {
     <p class="lead">
       "Each is drawn full-grown, and has the light that it needs in both winter and summer."
     </p>
+    <ShadowStatus yard={plan.yard}/>
     <WaterBar plan={plan}/>
   }
+  <UnmetWishes plan={plan} wishes={wishes}/>
   <ol class="plants" tabindex="-1">
     for index, planting in plan.plantings key planting.plant {
       <PlantCard
@@ -92,6 +93,17 @@ pub view PlantsStep(plan: Plan, wishes: Wishes) {
       />
     }
   </ol>
+  <small class="muted">
+    "The sun is counted on the floor, on clear days, and only your four walls cast shade. A grown tree will shade its neighbors too. The plants' needs are rules of thumb for a mild winter and a dry summer, so ask at a nursery before you buy."
+  </small>
+  <div class="screen-only">
+    <Question
+      title="The whole sample list"
+      hint="Give a plant a heart, and it's placed first if its light, your water and the room allow."
+    >
+      <PlantList wishes={wishes}/>
+    </Question>
+  </div>
 }
 
 view WaterBar(plan: Plan) {

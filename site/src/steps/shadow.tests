@@ -5,10 +5,11 @@ import ./helpers { enter }
 
 with test_tabs
 
-fn open_step() -> BrowserTab {
+fn open_step(after: Duration = 0s) -> BrowserTab {
   tab = open_blank_tab()
   tab.set_time_zone("UTC")
   tab.visit("/")
+  wait(after)
   tab.click("Check a shadow")
   tab
 }
@@ -29,8 +30,7 @@ test "the page follows the clock, and shows the shadow that it expects" {
 }
 
 test "a shadow that agrees stops agreeing when its wall is changed" {
-  tab = open_step()
-  wait(3h)
+  tab = open_step(after: 3h)
   enter(tab, "Reach in meters", "2.4")
   expect verdicts(tab) == ["That agrees."]
   tab.click("Walls")
@@ -43,8 +43,7 @@ test "a shadow that agrees stops agreeing when its wall is changed" {
 }
 
 test "a wrong height is corrected, and the correction can be undone" {
-  tab = open_step()
-  wait(3h)
+  tab = open_step(after: 3h)
   measure(tab, "Near wall", "3.5")
   expect tab.is_visible("That doesn't agree. By your answers, it would reach 2.33 m.")
   tab.click("Make the near wall 4.8 m")
@@ -55,8 +54,7 @@ test "a wrong height is corrected, and the correction can be undone" {
 }
 
 test "a wrong bearing is corrected for two shadows at once" {
-  tab = open_step()
-  wait(3h)
+  tab = open_step(after: 3h)
   measure(tab, "Near wall", "1.48")
   tab.click("Make the bearing 40°")
   measure(tab, "Right wall", "3.25")
@@ -64,8 +62,7 @@ test "a wrong bearing is corrected for two shadows at once" {
 }
 
 test "at night she can give a shadow that she saw earlier, but not one that's to come" {
-  tab = open_step()
-  wait(13h)
+  tab = open_step(after: 13h)
   measure(tab, "Near wall", "2")
   expect tab.is_visible(
     "The sun was down at that time. Check the time, and the city in the first step."
@@ -94,8 +91,7 @@ test "a shadow can't be blank, negative or longer than the floor" {
 }
 
 test "the suggested wall doesn't change under a figure that's half typed" {
-  tab = open_step()
-  wait(1h)
+  tab = open_step(after: 1h)
   expect tab.value("Shadow of") == "right"
   tab.type("Reach in meters", "5")
   wait(3h)

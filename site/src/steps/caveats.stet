@@ -1,0 +1,50 @@
+// What she should know before she trusts the plan.
+import unicode
+import ../advice
+import ../answers
+import ../reasons
+import ../rules/courtyard { Courtyard }
+import ../rules/plan { Plan }
+import ../rules/plants { harvest, scent }
+import ../rules/shadow_check { contradicts, judge }
+import ../rules/wishes { Wishes }
+
+pub view ShadowStatus(yard: Courtyard) {
+  agreeing = answers.readings.count(reading => judge(yard, reading) == :agrees)
+
+  if answers.readings.any(reading => contradicts(reading, yard)) {
+    <p class="alert danger shadow-status">
+      "A shadow that you measured doesn't agree with your answers, so these hours may be wrong. Go back to Shadow before you buy anything."
+    </p>
+  } else if agreeing > 0 {
+    <p class="status success shadow-status">
+      "Checked against {agreeing.with_noun("real shadow", "real shadows")}"
+    </p>
+  } else {
+    <p class="status warning shadow-status">"Not yet checked against a real shadow"</p>
+  }
+}
+
+pub view UnmetWishes(plan: Plan, wishes: Wishes) {
+  for unmet in unmet_wishes(plan, wishes) key unmet { <p class="alert unmet">{unmet}</p> }
+}
+
+fn unmet_wishes(plan: Plan, wishes: Wishes) -> List<Text> {
+  if plan.plantings.is_empty() {
+    return ["Nothing on the list suits these answers. The list below says why, plant by plant."]
+  }
+
+  var found = wishes.favorites.filter(plant => not plan.has(plant)).map(plant => {
+    "{plant.label} was left out: {unicode.lower(reasons.explain(advice.outcome(plant)))}."
+  })
+
+  if wishes.fruit == :wanted and plan.plantings.all(it => harvest(it.plant) is none) {
+    found.push("There's no fruit in this plan. The list below says why.")
+  }
+
+  if wishes.scent == :wanted and plan.plantings.all(it => scent(it.plant) == :unscented) {
+    found.push("There's no scent in this plan. The list below says why.")
+  }
+
+  found
+}

@@ -1,0 +1,73 @@
+import test_tabs { BrowserTab, css, open_tab, wait }
+import ./helpers { enter }
+
+with test_tabs
+
+// The list has a row for each plant, in the order of the sample list.
+fn standing(tab: BrowserTab, plant: Plant) -> Text { tab.texts(css(".standing span"))[Int(plant)] }
+
+test "the list says why each plant is in or out" {
+  tab = open_tab("/")
+  tab.click("Plants")
+  expect tab.count(css(".standing")) == Plant.all.size
+  expect standing(tab, :lemon) == "In your plan"
+
+  // 29 L are left, and she waters twice a week.
+  expect standing(tab, :rosemary) == "Would fit too"
+  expect standing(tab, :mint) == "Needs watering more often"
+  expect standing(tab, :pomegranate) == "Not enough water left"
+  expect standing(tab, :fig) == "No room in its light"
+
+  tab.click("Walls")
+  enter(tab, "Near wall", "9")
+  tab.click("Plants")
+  expect standing(tab, :lemon) == "No spot has its light"
+}
+
+test "a heart brings a plant in, and a second press takes that back" {
+  tab = open_tab("/")
+  tab.click("Plants")
+  before = tab.texts(css(".plant h3"))
+  tab.click("Ask for Lavender")
+  expect tab.texts(css(".plant:first-child h3")) == ["Lavender"]
+  expect tab.has_text(css(".plant:first-child"), "You asked for it.")
+  tab.click("Ask for Lavender")
+  expect tab.texts(css(".plant h3")) == before
+}
+
+test "a heart doesn't bend the rules, and she's told why" {
+  tab = open_tab("/")
+  tab.click("Habits")
+  enter(tab, "Liters a week", "15")
+  tab.click("Plants")
+  tab.click("Ask for Lemon")
+  expect tab.texts(css(".unmet")) == [
+    "Lemon was left out: not enough water left.",
+    "There's no fruit in this plan. The list below says why.",
+  ]
+}
+
+test "a plant that was turned down can be allowed again after Undo has gone" {
+  tab = open_tab("/")
+  tab.click("Plants")
+  tab.click("Not this one: Lemon")
+  tab.reload()
+  expect standing(tab, :lemon) == "You turned it down"
+  tab.click("Allow Lemon again")
+  expect standing(tab, :lemon) == "In your plan"
+}
+
+test "the plan says whether a shadow has borne out the answers" {
+  tab = open_tab("/")
+  tab.click("Plants")
+  expect tab.texts(css(".shadow-status")) == ["Not yet checked against a real shadow"]
+  wait(3h)
+  tab.click("Shadow")
+  enter(tab, "Reach in meters", "2.3")
+  tab.click("Plants")
+  expect tab.texts(css(".shadow-status")) == ["Checked against 1 real shadow"]
+  tab.click("Shadow")
+  enter(tab, "Reach in meters", "5")
+  tab.click("Plants")
+  expect tab.has_text(css(".shadow-status"), "doesn't agree with your answers")
+}
