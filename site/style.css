@@ -79,10 +79,11 @@ h1, h2, h3, p { margin: 0 }
 .sundial b { font-size: 1.1rem }
 .sundial small { color: var(--muted-foreground) }
 
+.colophon { display: flex; align-items: center; justify-content: end; gap: 0.5rem; margin-top: 0.75rem }
+
 /* The questions */
 
 .panel {
-  --background: var(--sheet);
   grid-area: panel;
   display: grid;
   grid-template-columns: minmax(0, 1fr);
@@ -114,6 +115,8 @@ h1, h2, h3, p { margin: 0 }
 .amount small { grid-column: 1 / -1; text-align: end }
 
 .item { display: grid; gap: 0.4rem; padding: 0.6rem 0.8rem; background: var(--paper); border-radius: var(--radius) }
+.item > .row:first-child { flex-wrap: nowrap }
+.item .icon { flex: none }
 .item select { width: auto }
 
 .next { justify-self: end; margin-top: 0.25rem }
@@ -213,6 +216,8 @@ h1, h2, h3, p { margin: 0 }
 .swatch { display: inline-block; min-width: 3.4rem; padding: 0.1rem 0.4rem; border-radius: 6px; text-align: center }
 
 .corners button[aria-pressed=true] { font-weight: 700; background: none }
+.corners button { text-decoration-color: var(--line) }
+.panel tr { --row-background: var(--sheet) }
 .corners td { padding-block: 0.3rem }
 
 .year { font-size: 0.85rem; font-variant-numeric: tabular-nums }
@@ -305,3 +310,25 @@ h1, h2, h3, p { margin: 0 }
 .standing button { flex: none }
 .standing.chosen span { color: var(--leaf); font-weight: 700 }
 .standing [aria-pressed=true] svg { color: #cf2f35; fill: currentColor }
+
+@media (max-width: 36rem) {
+  .wall-label { font-size: 29px }
+  .tag > *, .marker > * { scale: 1.45 }
+  .corners :is(td, th) { padding-inline: 0.15rem }
+  .corners button { font-size: 0.9rem }
+  .year .axis span:nth-child(even) { visibility: hidden }
+  .amount { grid-template-columns: 6.4rem minmax(0, 1fr) 5rem; gap: 0.2rem 0.5rem }
+  .measure { grid-template-columns: 1fr 1fr }
+  .plant { grid-template-columns: 3.2rem minmax(0, 1fr); column-gap: 0.7rem }
+  .plant .portrait { grid-row: 1 / span 2 }
+  .plant :is(.reason, .gauges, footer) { grid-column: 1 / -1 }
+}
+
+@media print {
+  .page { print-color-adjust: exact }
+  .page > main { display: block }
+  .stage { position: static; width: 13cm }
+  .panel { padding: 0; border: 0; background: none }
+  .plant { break-inside: avoid }
+  .steps, .next, .masthead p, .stage figcaption, .page .screen-only { display: none }
+}

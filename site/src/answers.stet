@@ -7,11 +7,15 @@ import ./rules/wishes { Wishes }
 
 data Answers is Json { yard: Courtyard, readings: List<Reading> = [], wishes: Wishes = Wishes {} }
 
-live saved = storage.slot("answers", Answers { yard: courtyard.example() })
+fn example() -> Answers { Answers { yard: courtyard.example() } }
+
+live saved = storage.slot("answers", example())
 
 pub live yard = @saved.value.yard
 pub live readings = @saved.value.readings
 pub live wishes = @saved.value.wishes
+
+pub fn erase() { @saved.set(example()) }
 
 pub fn change_yard(change: pure fn(edit Courtyard)) { @saved.change(it => change(edit it.yard)) }
 

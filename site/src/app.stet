@@ -2,6 +2,7 @@
 import icons { Icon }
 import json { Json }
 import storage
+import widgets/dialog
 import widgets/tabs
 import widgets/toasts
 import ./advice
@@ -27,6 +28,22 @@ live progress = storage.slot("progress", Progress { step: :walls }, area: :tab, 
 live step = @progress.value.step
 
 fn go_to(next: Step) { @progress.set(Progress { step: next }) }
+
+action start_over() {
+  skip if running
+
+  detail = "Your measurements and wishes will be erased, and the example will come back."
+  if await dialog.confirm(
+    "Start over?",
+    detail: detail,
+    accept: "Erase my answers",
+    is_destructive: true,
+  ) {
+    answers.erase()
+    go_to(:walls)
+    Window.scroll_to("top")
+  }
+}
 
 view Page() {
   yard = answers.yard
@@ -69,6 +86,11 @@ view Page() {
         if Step.all.get(Int(@step) + 1) is some(next) { <NextButton next={next}/> }
       </tabs.Panel>
     </main>
+    <footer class="colophon screen-only">
+      <small class="muted">"Your answers stay in this browser."</small>
+      <button class="ghost small" on.click={start_over()}>"Start over"</button>
+    </footer>
+    <dialog.ConfirmDialog/>
     <toasts.ToastList/>
   </div>
 }

@@ -46,3 +46,43 @@ test "moving the slider stops the day from playing" {
   wait(1s)
   expect tab.texts(css(".sundial b")) == ["10:00"]
 }
+
+test "starting over asks first, and then brings back the example" {
+  tab = open_tab("/")
+  tab.type("Far wall, slider", "900")
+  tab.click("Habits")
+  tab.click("Start over")
+  tab.press("escape")
+  expect tab.texts(css(".wall-far .wall-label")) == ["Far wall · north · 9 m"]
+  tab.click("Start over")
+  tab.click("Erase my answers")
+  expect tab.value("Far wall") == "6"
+}
+
+test "two tabs share the answers, and each keeps its own step" {
+  (first, second) = (open_tab("/"), open_tab("/"))
+  second.click("Habits")
+  first.type("Far wall, slider", "900")
+  second.click("No scent")
+  first.type("Left wall, slider", "300")
+  second.reload()
+  expect second.texts(css(".wall-far .wall-label")) == ["Far wall · north · 9 m"]
+  expect second.attribute("No scent", "aria-pressed") == "true"
+  expect first.is_visible("Describe your courtyard")
+}
+
+test "every step fits a phone" {
+  tab = open_tab("/")
+  tab.resize(360, 740)
+  for item in Step.all {
+    tab.click(item.label)
+    expect not tab.overflows_horizontally(css("html"))
+  }
+}
+
+test "no run of clicks and typing breaks the page" {
+  set_time_limit(120s)
+  tab = open_tab("/")
+  tab.click(each(Step.all).label)
+  tab.run_random_steps(40)
+}

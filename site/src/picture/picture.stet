@@ -31,7 +31,7 @@ pub view Picture(frame: Frame, sun: Sun?, children: view(), ground: view() = vie
   </svg>
 }
 
-// The point on the floor that's under the pointer, for a handler on a Picture.
+// The point on the floor that's under the pointer, for a handler on a Picture or its wrapper.
 pub fn pointed_at(frame: Frame, event: PointerEvent, margin: Int) -> Point {
   frame.point_at(Dot { x: event.x * size / event.width, y: event.y * size / event.height }, margin)
 }

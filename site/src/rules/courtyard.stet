@@ -76,7 +76,7 @@ pub fn Courtyard.with_height(self, wall: Wall, height: Height) -> Courtyard {
     :left => Heights { ..@heights, left: height }
   }
 
-  Courtyard { ..self, heights }
+  Courtyard { ..copy self, heights }
 }
 
 pub fn Courtyard.length(self, wall: Wall) -> Side {

@@ -68,7 +68,7 @@ pub type Fix = height(Wall, Height) | bearing(Bearing)
 pub fn Fix.applied_to(self, yard: Courtyard) -> Courtyard {
   match self {
     :height(wall, height) => yard.with_height(wall, height)
-    :bearing(bearing) => Courtyard { ..yard, bearing }
+    :bearing(bearing) => Courtyard { ..copy yard, bearing }
   }
 }
 

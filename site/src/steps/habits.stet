@@ -80,7 +80,7 @@ pub view HabitsStep(yard: Courtyard, wishes: Wishes) {
   </Question>
   <Question
     title="How much water can you spare?"
-    hint="Think of the hottest week of the year. The plants will never need more than this between them."
+    hint="Think of the hottest week of the year. The plants' needs will add up to no more than this."
   >
     <Amount
       label="Liters a week"

@@ -13,6 +13,10 @@ import ../words
 import ./controls { Question }
 import ./year_chart { YearChart }
 
+// In centimeters.
+const arrow_step = 20
+const wall_margin = 10
+
 // The place whose year is charted.
 type Probe = landmark(Landmark) | point(Point)
 
@@ -21,37 +25,60 @@ var probe = Probe.landmark(:far_right)
 fn probed_point(yard: Courtyard) -> Point {
   match @probe {
     :landmark(landmark) => landmark.point(yard)
-    :point(point) => yard.point_inside(point.x, point.y, 10)
+    :point(point) => yard.point_inside(point.x, point.y, wall_margin)
   }
 }
 
 pub view SunStage(yard: Courtyard) {
   live frame = Frame(yard)
-  live day = day_of(yard, daylight.season)
   live spot = probed_point(yard)
 
-  <Picture
-    frame={@frame}
-    sun={none}
+  fn nudge(event: KeyEvent) {
+    (across, along) = match event.key {
+      "ArrowLeft" => (-arrow_step, 0)
+      "ArrowRight" => (arrow_step, 0)
+      "ArrowUp" => (0, -arrow_step)
+      "ArrowDown" => (0, arrow_step)
+      else => return
+    }
+
+    event.prevent_default()
+    @probe = :point(yard.point_inside(@spot.x + across, @spot.y + along, wall_margin))
+  }
+
+  <div
     class="pickable"
-    aria-label="A map of the hours of sun"
-    on.click={@probe = :point(pointed_at(@frame, event, 10))}
+    role="slider"
+    tabindex="0"
+    aria-label="The spot to chart, which the arrow keys move"
+    aria-valuenow={@spot.x}
+    aria-valuetext={words.position(yard, @spot)}
+    on.keydown={nudge(event)}
+    on.click={@probe = :point(pointed_at(@frame, event, wall_margin))}
   >
-    view ground() { <Mosaic tiles={tiles(yard, @day)}/> }
-    <g class="probe">
-      <circle cx={@spot.x} cy={@spot.y} r={9.0 / @frame.scale}/>
-      <Tag
-        frame={@frame}
-        x={F64(@spot.x)}
-        y={F64(@spot.y) - 36.0 / @frame.scale}
-        text={words.hours(sun_minutes(yard, @spot, @day))}
-      />
-    </g>
-  </Picture>
+    <SunMap frame={@frame} spot={@spot}/>
+  </div>
   <figcaption>
     <SeasonChoice/>
     <Legend/>
   </figcaption>
+}
+
+view SunMap(frame: Frame, spot: Point) {
+  live day = day_of(frame.yard, daylight.season)
+
+  <Picture frame={frame} sun={none} aria-label="A map of the hours of sun">
+    view ground() { <Mosaic tiles={tiles(frame.yard, @day)}/> }
+    <g class="probe">
+      <circle cx={spot.x} cy={spot.y} r={9.0 / frame.scale}/>
+      <Tag
+        frame={frame}
+        x={F64(spot.x)}
+        y={F64(spot.y) - 36.0 / frame.scale}
+        text={words.hours(sun_minutes(frame.yard, spot, @day))}
+      />
+    </g>
+  </Picture>
 }
 
 pub view SunStep(yard: Courtyard) {

@@ -62,3 +62,9 @@ test "raising the near wall takes winter sun from the far corners" {
   tab.click("Sun")
   expect tab.texts(css(".corners td:nth-child(2)")) == ["0.5 h", "0.1 h", "0.0 h", "0.0 h", "0.0 h"]
 }
+
+test "the arrow keys move the spot, and stop at the wall" {
+  tab = open_step()
+  for key in ["left", "up", "up", "up"] { tab.press_in(css(".pickable"), key) }
+  expect tab.has_text(css(".question"), "0.1 m from the far wall and 0.7 m from the right wall")
+}
