@@ -275,7 +275,7 @@ h1, h2, h3, p { margin: 0 }
 .plant.pointed { border-color: var(--leaf) }
 .plant > * { grid-column: 2 }
 .plant header, .plant footer { display: flex; flex-wrap: wrap; align-items: baseline; gap: 0 0.6rem; margin: 0 }
-.plant footer { justify-content: space-between }
+.plant footer { justify-content: space-between; padding-bottom: 0.25rem }
 .plant .portrait { position: relative; grid-area: 1 / 1 / span 3; align-self: start }
 .place b, .place svg { color: var(--leaf) }
 .thumbnail { display: block; width: 100% }
@@ -325,6 +325,7 @@ h1, h2, h3, p { margin: 0 }
 }
 
 @media print {
+  body { background: none }
   .page { print-color-adjust: exact }
   .page > main { display: block }
   .stage { position: static; width: 13cm }

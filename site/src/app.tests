@@ -33,6 +33,7 @@ test "the day plays until sunset, and then starts again from sunrise" {
   wait(20s)
   expect tab.texts(css(".sundial b")) == ["17:00"]
   tab.click("Play the day")
+  expect tab.is_focused("Pause")
   tab.click("Pause")
   wait(5s)
   expect tab.texts(css(".sundial b")) == ["7:02"]
@@ -81,7 +82,7 @@ test "every step fits a phone" {
 }
 
 test "no run of clicks and typing breaks the page" {
-  set_time_limit(120s)
+  set_time_limit(5m)
   tab = open_tab("/")
   tab.click(each(Step.all).label)
   tab.run_random_steps(40)

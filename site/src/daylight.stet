@@ -44,15 +44,13 @@ pub view SeasonChoice() {
 
 pub view TimeOfDay(latitude: Latitude) {
   <div class="time-of-day">
-    if play.running {
-      <button class="icon" aria-label="Pause" on.click={play.stop()}>
-        <Icon name={icons.pause}/>
-      </button>
-    } else {
-      <button class="icon" aria-label="Play the day" on.click={play(latitude)}>
-        <Icon name={icons.play}/>
-      </button>
-    }
+    <button
+      class="icon"
+      aria-label={if play.running { "Pause" } else { "Play the day" }}
+      on.click={if play.running { play.stop() } else { play(latitude) }}
+    >
+      <Icon name={if play.running { icons.pause } else { icons.play }}/>
+    </button>
     <input
       type="range"
       aria-label="Time of day"

@@ -21,7 +21,9 @@ pub data Frame {
 }
 
 pub fn Frame.new(yard: Courtyard) -> Frame {
-  lean = min(0.34, F64(max(yard.width, yard.depth)) / 2800.0)
+  // High walls round a small floor lean less, or they would take up the whole picture.
+  tallest = Wall.all.map(wall => yard.height(wall)).max() else panic("there are four walls")
+  lean = min(0.33, 0.23 * F64(max(yard.width, yard.depth)) / F64(tallest))
   margins = Wall.all.map(wall => F64(yard.height(wall)) * lean)
   [far, right, near, left] = margins else panic("there are four walls")
 

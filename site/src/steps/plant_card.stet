@@ -41,7 +41,7 @@ pub view PlantCard(yard: Courtyard, planting: Planting, wishes: Wishes, number: 
         "{plant.form.label} · {words.meters(plant.spread)} across · {plant.liters} L a week"
       </small>
       <button
-        class="ghost small screen-only"
+        class="link small screen-only"
         aria-label="Not this one: {plant.label}"
         on.click={decline(plant)}
       >

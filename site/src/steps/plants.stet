@@ -25,7 +25,7 @@ pub view PlantsStage(plan: Plan) {
   >
     for planting in plan.plantings key planting.plant { <Grown planting={planting}/> }
     for index, planting in plan.plantings key planting.plant {
-      <Marker planting={planting} number={index + 1} scale={@frame.scale}/>
+      <Marker frame={@frame} planting={planting} number={index + 1}/>
     }
   </Picture>
   <figcaption>
@@ -51,14 +51,15 @@ view Grown(planting: Planting) {
   </g>
 }
 
-view Marker(planting: Planting, number: Int, scale: F64) {
-  // A small plant would be hidden by its number, so that goes at its edge.
-  radius = F64(planting.plant.radius()) * scale
-  shift = if radius < 40.0 { -0.7 * radius - 8.0 } else { 0.0 }
+view Marker(frame: Frame, planting: Planting, number: Int) {
+  // A small plant would be hidden by its number, so that goes beside it, toward the nearest wall.
+  radius = F64(planting.plant.radius()) * frame.scale
+  shift = if radius < 40.0 { radius + 16.0 } else { 0.0 }
+  turn = frame.yard.nearest_wall(planting.spot).turn
 
   <g
     class="marker"
-    transform="translate({planting.spot.x} {planting.spot.y}) scale({1.0 / scale}) translate({shift} {shift})"
+    transform="translate({planting.spot.x} {planting.spot.y}) scale({1.0 / frame.scale}) rotate({turn}) translate(0 {-shift}) rotate({-turn})"
   >
     <circle r="16"/>
     <text>"{number}"</text>
@@ -68,8 +69,8 @@ view Marker(planting: Planting, number: Int, scale: F64) {
 pub view PlantsStep(plan: Plan, wishes: Wishes) {
   <div class="row">
     <h2>"What will grow here"</h2>
-    <button class="ghost end screen-only" on.click={Window.print()}>
-      <Icon name={icons.printer}/>"Print"
+    <button class="ghost end screen-only" aria-label="Print" on.click={Window.print()}>
+      <Icon name={icons.printer}/><span class="wide-only">"Print"</span>
     </button>
   </div>
   if not plan.plantings.is_empty() {

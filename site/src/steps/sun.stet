@@ -74,7 +74,7 @@ view SunMap(frame: Frame, spot: Point) {
       <Tag
         frame={frame}
         x={F64(spot.x)}
-        y={F64(spot.y) - 36.0 / frame.scale}
+        y={F64(spot.y) - 42.0 / frame.scale}
         text={words.hours(sun_minutes(frame.yard, spot, @day))}
       />
     </g>
