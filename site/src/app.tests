@@ -20,7 +20,7 @@ test "the shadows follow the season and the time" {
   expect tab.texts(css(".sundial b")) == ["12:00"]
   expect tab.attribute(css(".floor-shade polygon:last-child"), "points")
     == "900.0,800.0 0.0,800.0 -118.6,357.5 781.4,357.5"
-  expect tab.count(css(".picture .sun")) == 1
+  expect tab.attribute(css(".picture .sun"), "transform") == "translate(628 976)"
 
   tab.type("Time of day", "1100")
   expect tab.count(css(".picture.night")) == 1 and tab.count(css(".picture .sun")) == 0

@@ -45,6 +45,20 @@ test "a seat is dragged from where it's held, stops at the wall, and stays when 
   expect tab.attribute(css(".seat"), "transform") == "translate(300 70)"
 }
 
+test "a second finger neither moves the seat that's held nor lets it go" {
+  tab = open_step()
+  (picture, layout) = (css(".picture"), Frame(courtyard.example()))
+  (seat, goal) = (layout.on_floor(700.0, 600.0), layout.on_floor(300.0, 200.0))
+  tab.finger_down(picture, seat.x, seat.y)
+  tab.finger_down(picture, 300.0, 600.0, finger: 2)
+  tab.finger_move(picture, 400.0, 400.0, finger: 2)
+  tab.finger_up(finger: 2)
+  expect first_seat(tab) == "7, 6"
+  tab.finger_move(picture, goal.x, goal.y)
+  tab.finger_up()
+  expect first_seat(tab) == "3, 2"
+}
+
 test "dragging the bare floor moves nothing" {
   tab = open_step()
   point_on_floor(tab, 200, 200)

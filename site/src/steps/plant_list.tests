@@ -11,6 +11,8 @@ test "the list says why each plant is in or out" {
   tab.click("Plants")
   expect tab.count(css(".standing")) == Plant.all.size
   expect standing(tab, :lemon) == "In your plan"
+  expect tab.texts(css(".entry small")).chunks(2).list()[Int(Plant.banana)].join(". ")
+    == "Winter sun: 2 h or more. Summer sun: 4 to 8 h"
 
   // 29 L are left, and she waters twice a week.
   expect standing(tab, :rosemary) == "Would fit too"

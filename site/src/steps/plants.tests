@@ -29,6 +29,9 @@ test "each card gives the place, the light and the water of the plant that's dra
 
   // That's 50 + 18 + 3 + 20 + 20 + 10.
   expect tab.texts(css(".water-use p")) == ["121 L of your 150 L a week"]
+  expect (tab.attribute(css(".water-use div span:nth-child(2)"), "style") else "").contains(
+    "width: 12%"
+  )
 
   drawn = [
     (660, 130, 120), (870, 550, 70), (810, 770, 30), (510, 730, 60), (180, 310, 150),
@@ -38,6 +41,7 @@ test "each card gives the place, the light and the water of the plant that's dra
     grown = ".grown:nth-of-type({index + 1})"
     expect tab.attribute(css(grown), "transform") == "translate({x} {y})"
     expect tab.attribute(css("{grown} .reach"), "r") == "{radius}"
+    expect tab.attribute(css("{grown} > g"), "transform") == "scale({F64(radius) / 100.0})"
     expect (tab.attribute(css(".marker:nth-of-type({index + 7})"), "transform")
       else "").starts_with("translate({x} {y})")
   }

@@ -27,6 +27,8 @@ test "the page follows the clock, and shows the shadow that it expects" {
   expect tab.texts(css(".sky-report"))
     == ["The sun is 49° up in the south. The near wall should have the clearest shadow."]
   expect tab.texts(css(".tape")) == ["2.33 m"]
+  expect tab.attribute(css(".tape .ticks"), "y1") == "800"
+  expect tab.attribute(css(".tape .ticks"), "y2") == "567"
 }
 
 test "a shadow that agrees stops agreeing when its wall is changed" {
