@@ -37,8 +37,9 @@ These hold for every courtyard and every set of answers that the page accepts.
 - A correction that the shadow check offers makes that shadow agree, and turns no other measured
   shadow against the answers (shadow_check.stet).
 
-The plan's rules are claims on the type `Plan`, so the adviser can only propose. A plan is proved to
-accept any plant that has the light, the water and the room.
+The plan's rules are claims on the type `Plan`. They hold because the adviser only proposes, and
+`Plan.add` checks them on every call. It's also proved to accept any plant that has the light, the
+water and the room. In the same way, each correction is checked before it's offered.
 
 ## What's only tested
 
