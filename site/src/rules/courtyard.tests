@@ -24,3 +24,13 @@ test "seats are in the way, and so is the fountain if there is one" {
   expect yard.is_in_the_way(Circle { center: Point { x: 700, y: 501 }, radius: 30 })
   expect not yard.is_in_the_way(Circle { center: Point { x: 700, y: 500 }, radius: 30 })
 }
+
+test "every seat is in the way, and not just the first" {
+  seats: List<Point> = [
+    Point { x: 100, y: 100 },
+    Point { x: 700, y: 200 },
+    Point { x: 200, y: 600 },
+  ]
+  yard = Courtyard { ..example(), seats }
+  expect yard.is_in_the_way(Circle { center: each(seats), radius: 1 })
+}

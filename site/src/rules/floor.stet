@@ -1,6 +1,7 @@
 // Shapes on the courtyard's floor. Every length is a whole number of centimeters, so that no rule
 // depends on rounding.
 import json { Json }
+import ./specks
 
 pub const longest_side = 2000
 
@@ -33,6 +34,9 @@ pub fn Circle.covers(self, point: Point) -> Bool {
 }
 
 pub fn Circle.overlaps(self, other: Circle) -> Bool {
+  claim if @radius > 0 and other.radius > 0 { result == specks.share_floor(self, other) }
+
+  proof specks.circles_meet_if_their_radii_span_the_gap(self, other)
   reach = Int(@radius) + other.radius
   @center.squared_distance(other.center) < reach * reach
 }

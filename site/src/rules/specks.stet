@@ -1,0 +1,91 @@
+// The geometry that claims are worded in. None of it runs.
+import ./floor { Circle }
+
+// A place that needn't be on a whole centimeter, so that a claim misses no sliver between two
+// Points. It's `x / parts` from the left wall, and `y / parts` from the far wall.
+pub spec data Speck { x: Int, y: Int, parts: Int }
+
+// Whether a speck is less than `radius` from (x, y).
+pub spec fn Speck.is_within(self, radius: Int, x: Int, y: Int) -> Bool {
+  @parts > 0 and is_shorter(@x - x * @parts, @y - y * @parts, radius * @parts)
+}
+
+pub spec fn Speck.is_under(self, circle: Circle) -> Bool {
+  @is_within(circle.radius, circle.center.x, circle.center.y)
+}
+
+spec fn is_shorter(across: Int, along: Int, length: Int) -> Bool {
+  across * across + along * along < length * length
+}
+
+pub spec fn share_floor(first: Circle, second: Circle) -> Bool {
+  any speck: Speck { speck.is_under(first) and speck.is_under(second) }
+}
+
+pub proof fn circles_meet_if_their_radii_span_the_gap(first: Circle, second: Circle) {
+  spec (across, along) = (first.center.x - second.center.x, first.center.y - second.center.y)
+  spec reach = first.radius + second.radius
+  claim if first.radius > 0 and second.radius > 0 {
+    share_floor(first, second) == (across * across + along * along < reach * reach)
+  }
+
+  // The way from one center to the other is no longer than a detour through a speck under both.
+  prove every speck: Speck {
+    if speck.is_under(first) and speck.is_under(second) {
+      across * across + along * along < reach * reach
+    }
+  } by {
+    triangle_inequality(
+      first.center.x * speck.parts - speck.x,
+      first.center.y * speck.parts - speck.y,
+      first.radius * speck.parts,
+      speck.x - second.center.x * speck.parts,
+      speck.y - second.center.y * speck.parts,
+      second.radius * speck.parts,
+    )
+    scaling_keeps_length(across, along, reach, speck.parts)
+  }
+
+  // This speck divides the line between the centers in the ratio of the radii.
+  spec between = Speck {
+    x: first.center.x * second.radius + second.center.x * first.radius,
+    y: first.center.y * second.radius + second.center.y * first.radius,
+    parts: reach,
+  }
+
+  if first.radius > 0 and second.radius > 0 and across * across + along * along < reach * reach {
+    scaling_keeps_length(across, along, reach, first.radius)
+    scaling_keeps_length(across, along, reach, second.radius)
+    prove between.is_under(first)
+    prove between.is_under(second)
+  }
+}
+
+proof fn scaling_keeps_length(across: Int, along: Int, length: Int, factor: Int) {
+  require factor > 0
+  claim is_shorter(across * factor, along * factor, length * factor)
+    == is_shorter(across, along, length)
+
+  prove factor * factor > 0
+  prove is_shorter(across * factor, along * factor, length * factor)
+    == ((across * across + along * along) * (factor * factor)
+      < (length * length) * (factor * factor))
+}
+
+proof fn triangle_inequality(x1: Int, y1: Int, length1: Int, x2: Int, y2: Int, length2: Int) {
+  require length1 >= 0 and length2 >= 0
+  require is_shorter(x1, y1, length1) and is_shorter(x2, y2, length2)
+  claim is_shorter(x1 + x2, y1 + y2, length1 + length2)
+
+  spec (dot, cross, both) = (x1 * x2 + y1 * y2, x1 * y2 - y1 * x2, length1 * length2)
+  product_grows(x1 * x1 + y1 * y1, x2 * x2 + y2 * y2, length1 * length1, length2 * length2)
+  prove dot * dot + cross * cross == (x1 * x1 + y1 * y1) * (x2 * x2 + y2 * y2)
+  prove cross * cross >= 0
+  prove dot * dot <= both * both
+  smaller_square(dot, both)
+}
+
+proof fn smaller_square(a: Int, b: Int) {
+  require b >= 0 and a * a <= b * b
+  claim a <= b
+}
