@@ -112,6 +112,13 @@ pub fn Courtyard.point_inside(self, x: Int, y: Int, margin: Int) -> Point {
 
 // A door slides along when its wall becomes too short for it, and slides back if the wall grows.
 pub fn Courtyard.door_start(self, door: Door) -> Distance {
+  spec length = if door.wall is :far | :near { @width } else { @depth }
+  claim if door.offset + door.width <= length {
+    result == door.offset
+  } else {
+    result + door.width == length
+  }
+
   min(door.offset, @length(door.wall) - door.width)
 }
 

@@ -16,6 +16,18 @@ test "doors and seats stay inside a courtyard that shrinks" {
   expect yard.seat_area(Point { x: 700, y: 600 }).center == Point { x: 230, y: 130 }
 }
 
+test "a door slides by the length of its own wall" {
+  starts = Wall.all.map(wall => {
+    Int(Courtyard { ..example(), width: 300, depth: 1000 }.door_start(Door {
+      wall,
+      offset: 700,
+      width: 100,
+    }))
+  })
+
+  expect starts == [200, 700, 200, 700]
+}
+
 test "seats are in the way, and so is the fountain if there is one" {
   yard = example()
   in_the_middle = Circle { center: Point { x: 450, y: 480 }, radius: 30 }

@@ -1,7 +1,7 @@
 // Shapes on the courtyard's floor. Every length is a whole number of centimeters, so that no rule
 // depends on rounding.
 import json { Json }
-import ./specks
+import ./specks { Speck }
 
 pub const longest_side = 2000
 
@@ -43,12 +43,14 @@ pub fn Circle.overlaps(self, other: Circle) -> Bool {
 
 pub fn Circle.reaches_into(self, area: Rectangle) -> Bool {
   claim result == any point: Point { area.has(point) and @covers(point) }
+  claim result == any speck: Speck { speck.is_in(area) and speck.is_under(self) }
 
   nearest = Point {
     x: @center.x.clamp(area.left, area.right),
     y: @center.y.clamp(area.top, area.bottom),
   }
 
+  proof specks.the_nearest_point_decides(self, area, nearest)
   @covers(nearest)
 }
 

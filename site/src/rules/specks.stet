@@ -1,5 +1,5 @@
 // The geometry that claims are worded in. None of it runs.
-import ./floor { Circle }
+import ./floor { Circle, Point, Rectangle }
 
 // A place that needn't be on a whole centimeter, so that a claim misses no sliver between two
 // Points. It's `x / parts` from the left wall, and `y / parts` from the far wall.
@@ -12,6 +12,11 @@ pub spec fn Speck.is_within(self, radius: Int, x: Int, y: Int) -> Bool {
 
 pub spec fn Speck.is_under(self, circle: Circle) -> Bool {
   @is_within(circle.radius, circle.center.x, circle.center.y)
+}
+
+pub spec fn Speck.is_in(self, area: Rectangle) -> Bool {
+  area.left * @parts <= @x <= area.right * @parts
+    and area.top * @parts <= @y <= area.bottom * @parts
 }
 
 spec fn is_shorter(across: Int, along: Int, length: Int) -> Bool {
@@ -59,6 +64,38 @@ pub proof fn circles_meet_if_their_radii_span_the_gap(first: Circle, second: Cir
     prove between.is_under(first)
     prove between.is_under(second)
   }
+}
+
+pub proof fn the_nearest_point_decides(circle: Circle, area: Rectangle, nearest: Point) {
+  require nearest.x == circle.center.x.clamp(area.left, area.right)
+  require nearest.y == circle.center.y.clamp(area.top, area.bottom)
+
+  spec (across, along) = (nearest.x - circle.center.x, nearest.y - circle.center.y)
+  claim is_shorter(across, along, circle.radius)
+    == any speck: Speck { speck.is_in(area) and speck.is_under(circle) }
+
+  prove every speck: Speck {
+    if speck.is_in(area) and speck.is_under(circle) { is_shorter(across, along, circle.radius) }
+  } by {
+    clamping_is_closest(circle.center.x, area.left, area.right, speck.x, speck.parts)
+    clamping_is_closest(circle.center.y, area.top, area.bottom, speck.y, speck.parts)
+    scaling_keeps_length(across, along, circle.radius, speck.parts)
+  }
+
+  spec closest = Speck { x: nearest.x, y: nearest.y, parts: 1 }
+  prove closest.is_in(area) and closest.is_under(circle) == is_shorter(across, along, circle.radius)
+}
+
+proof fn clamping_is_closest(center: Int, low: Int, high: Int, other: Int, parts: Int) {
+  require parts > 0 and low <= high and low * parts <= other <= high * parts
+
+  spec least = (max(low, min(center, high)) - center) * parts
+  spec offset = other - center * parts
+  claim least * least <= offset * offset
+
+  prove 0 <= least <= offset or offset <= least <= 0
+  product_grows(least, least, offset, offset)
+  product_grows(-least, -least, -offset, -offset)
 }
 
 proof fn scaling_keeps_length(across: Int, along: Int, length: Int, factor: Int) {
