@@ -2,7 +2,7 @@
 // functions here call none of the code that they judge, and spell out their own figures, so that
 // one slip can't change both. Don't merge them with that code.
 import ./courtyard { Courtyard, Door }
-import ./plan { Plan, Planting, blocks_a_door }
+import ./plan { Plan, Planting, blocks_a_door, fits_between_walls }
 import ./specks { Speck }
 
 spec fn is_under_leaves(planting: Planting, speck: Speck) -> Bool {
@@ -84,4 +84,66 @@ proof fn blocked_doors_are_found(yard: Courtyard, planting: Planting) {
   prove every speck: Speck {
     is_under_leaves(planting, speck) == speck.is_under(planting.canopy())
   }
+}
+
+// A plant's leaves stay off all four walls. A climber's stay off three, and it's planted within
+// 40 cm of the fourth, which is at least 1.8 m high.
+spec fn stands_between_the_walls(yard: Courtyard, planting: Planting) -> Bool {
+  (x, y, radius) = (planting.spot.x, planting.spot.y, planting.plant.spread / 2)
+  (far, right, near, left) = (y, yard.width - x, yard.depth - y, x)
+  touched = [far, right, near, left].count(gap => gap < radius)
+  if planting.plant.form != :climber { return touched == 0 }
+  touched == 1
+    and (can_climb(far, yard.heights.far)
+      or can_climb(right, yard.heights.right)
+      or can_climb(near, yard.heights.near)
+      or can_climb(left, yard.heights.left))
+}
+
+spec fn can_climb(gap: Int, height: Int) -> Bool { 0 < gap <= 40 and height >= 180 }
+
+pub proof fn every_plant_stands_between_the_walls(plan: Plan) {
+  claim every planting in plan.plantings { stands_between_the_walls(plan.yard, planting) }
+
+  prove every planting in plan.plantings { stands_between_the_walls(plan.yard, planting) } by {
+    the_walls_are_measured(plan.yard, planting)
+  }
+}
+
+proof fn the_walls_are_measured(yard: Courtyard, planting: Planting) {
+  claim fits_between_walls(yard, planting) == stands_between_the_walls(yard, planting)
+}
+
+spec fn is_taken(plan: Plan, speck: Speck) -> Bool {
+  is_under_a_seat(plan.yard, speck)
+    or is_under_the_fountain(plan.yard, speck)
+    or any other in plan.plantings { is_under_leaves(other, speck) }
+}
+
+// Refusing every plant would keep the promises above, so this says that there's no other reason.
+pub proof fn room_is_refused_only_for_cause(plan: Plan, planting: Planting) {
+  require stands_between_the_walls(plan.yard, planting)
+  require not grows_into_a_doorway(plan.yard, planting)
+  require every speck: Speck {
+    not (is_under_leaves(planting, speck) and is_taken(plan, speck))
+  }
+
+  claim plan.has_room_for(planting)
+
+  the_walls_are_measured(plan.yard, planting)
+  blocked_doors_are_found(plan.yard, planting)
+  prove every speck: Speck {
+    is_under_leaves(planting, speck) == speck.is_under(planting.canopy())
+  }
+
+  prove every seat in plan.yard.seats {
+    not plan.yard.seat_area(seat).overlaps(planting.canopy())
+  } by {
+    prove every speck: Speck {
+      if speck.is_under(plan.yard.seat_area(seat)) { is_under_a_seat(plan.yard, speck) }
+    }
+  }
+
+  prove if plan.yard.has_fountain { not plan.yard.fountain_area().overlaps(planting.canopy()) }
+  prove every other in plan.plantings { not other.canopy().overlaps(planting.canopy()) }
 }
