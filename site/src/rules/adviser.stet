@@ -1,7 +1,7 @@
 // Chooses a few plants and their places, taking the most appealing one that fits each time.
 import ./appeal
 import ./plan { Plan, Planting, suits }
-import ./plants { Plant }
+import ./plants { Plant, harvest, scent }
 import ./sky { Ray }
 import ./survey { Spot, Survey }
 import ./wishes { Objection, Wishes }
@@ -23,6 +23,19 @@ pub fn advise(survey: Survey, wishes: Wishes) -> Plan {
   claim every planting in result.plantings {
     not wishes.declined.has(planting.plant)
       and planting.plant.dry_days >= wishes.watering.days_between
+  }
+
+  // Nothing dries out between her waterings.
+  claim every planting in result.plantings {
+    planting.plant.dry_days * wishes.watering.times_a_week() >= 7
+  }
+
+  // She gets no scent or fruit that she doesn't want, unless she asked for the plant by name.
+  claim every planting in result.plantings {
+    if not wishes.favorites.has(planting.plant) {
+      (wishes.scent != :unwanted or scent(planting.plant) == :unscented)
+        and (wishes.fruit != :unwanted or harvest(planting.plant) is none)
+    }
   }
 
   (yard, spots) = (survey.yard, survey.spots)

@@ -1,6 +1,5 @@
 import ./courtyard { Courtyard, Heights, example }
 import ./floor { Point }
-import ./plants { harvest, scent }
 
 fn plants_for(yard: Courtyard, wishes: Wishes) -> List<Plant> {
   advise(Survey(yard), wishes).plantings.map(planting => planting.plant)

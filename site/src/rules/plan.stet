@@ -68,14 +68,18 @@ pub type Plan {
 pub fn Plan.new(yard: Courtyard, limit: Liters) -> Plan { Plan { yard, limit, plantings: [] } }
 
 pub fn Plan.liters(self) -> Int {
-  claim result <= @limit
+  claim result == @plantings.sum(planting => Int(planting.plant.liters)) and result <= @limit
 
   @plantings.sum(planting => Int(planting.plant.liters))
 }
 
 pub fn Plan.has(self, plant: Plant) -> Bool { @plantings.any(planting => planting.plant == plant) }
 
-pub fn Plan.can_water(self, plant: Plant) -> Bool { @liters() + plant.liters <= @limit }
+pub fn Plan.can_water(self, plant: Plant) -> Bool {
+  claim result == (plant.liters <= @limit - @plantings.sum(planting => Int(planting.plant.liters)))
+
+  @liters() + plant.liters <= @limit
+}
 
 pub fn Plan.has_room_for(self, planting: Planting) -> Bool {
   fits_between_walls(@yard, planting)

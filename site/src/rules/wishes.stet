@@ -13,6 +13,15 @@ pub table Watering | label: Str     | days_between: Int {
   weekly           | "Once a week"  | 7
 }
 
+// What each label says, counted afresh for the claims. Don't work it out from `days_between`.
+pub spec fn Watering.times_a_week(self) -> Int {
+  match self {
+    :daily => 7
+    :twice_weekly => 2
+    :weekly => 1
+  }
+}
+
 // `minute` is a typical time for it by the sundial.
 pub table Sitting | label: Str  | minute: Int | best_scent: Scent {
   morning         | "Morning"   | 570         | :by_day
@@ -39,6 +48,20 @@ pub type Objection = declined | dries_out | scented | fruiting
 
 // Asking for a plant by name overrules her general taste, but won't keep the plant alive.
 pub fn Wishes.objection_to(self, plant: Plant) -> Objection? {
+  // However she spaces her waterings, the waits between them add up to a week.
+  spec dries_out = plant.dry_days * @watering.times_a_week() < 7
+  spec is_distasteful = (@scent == :unwanted and scent(plant) != :unscented)
+    or (@fruit == :unwanted and harvest(plant) is not none)
+  claim (result is not none)
+    == (@declined.has(plant) or dries_out or (is_distasteful and not @favorites.has(plant)))
+  claim match result {
+    some(:declined) => @declined.has(plant)
+    some(:dries_out) => dries_out
+    some(:scented) => @scent == :unwanted and scent(plant) != :unscented
+    some(:fruiting) => @fruit == :unwanted and harvest(plant) is not none
+    none => true
+  }
+
   if @declined.has(plant) { return :declined }
   if plant.dry_days < @watering.days_between { return :dries_out }
   if @favorites.has(plant) { return none }

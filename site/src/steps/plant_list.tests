@@ -26,6 +26,22 @@ test "the list says why each plant is in or out" {
   expect standing(tab, :lemon) == "No spot has its light"
 }
 
+// These four can wait 1, 2, 4 and 7 days for water.
+test "each answer about watering rules out just the plants that would dry out" {
+  (answer, expected) = each(
+    ("Every day", [false, false, false, false]),
+    ("Twice a week", [true, true, false, false]),
+    ("Once a week", [true, true, true, false]),
+  )
+  tab = open_tab("/")
+  tab.click("Habits")
+  tab.click(answer)
+  tab.click("Plants")
+  expect [Plant.mint, :fern, :lemon, :clivia].map(
+    plant => standing(tab, plant) == "Needs watering more often"
+  ) == expected
+}
+
 test "a heart brings a plant in, and a second press takes that back" {
   tab = open_tab("/")
   tab.click("Plants")
