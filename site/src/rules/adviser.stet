@@ -1,9 +1,9 @@
 // Chooses a few plants and their places, taking the most appealing one that fits each time.
 import ./appeal
-import ./plan { Plan, Planting, suits }
+import ./plan { Plan, Planting, has_right_light, suits }
 import ./plants { Plant, harvest, scent }
 import ./sky { Ray }
-import ./survey { Spot, Survey }
+import ./survey { Spot, Survey, spot_at }
 import ./wishes { Objection, Wishes }
 
 data Idea { planting: Planting, points: Int }
@@ -14,6 +14,19 @@ table plants_to_choose(square_meters: Int) -> Int {
   30..=59  => 5
   60..=149 => 6
   else     => 8
+}
+
+claim every square_meters in 4..=400 { 3 <= plants_to_choose(square_meters) <= 8 }
+
+// Whether `Plan.add` would take this plant at one of these spots, and she'd be glad of it.
+spec fn could_add(plan: Plan, plant: Plant, spots: [Spot], wishes: Wishes) -> Bool {
+  not plan.has(plant)
+    and wishes.objection_to(plant) is none
+    and plan.can_water(plant)
+    and any spot in spots {
+      planting = Planting { plant, spot: spot.point }
+      has_right_light(plan.yard, planting) and plan.has_room_for(planting)
+    }
 }
 
 // Her favorites go first, and the adviser's own ideas fill the rest.
@@ -38,6 +51,15 @@ pub fn advise(survey: Survey, wishes: Wishes) -> Plan {
     }
   }
 
+  // No plant is chosen twice.
+  claim every later, planting in result.plantings {
+    every earlier in 0..later { result.plantings[earlier].plant != planting.plant }
+  }
+
+  // An empty plan would keep all of those, so it may only stop short when nothing more can go in.
+  claim result.plantings.size >= plants_to_choose(survey.yard.width * survey.yard.depth / 10_000)
+    or every plant: Plant { not could_add(result, plant, survey.spots, wishes) }
+
   (yard, spots) = (survey.yard, survey.spots)
   var plan = Plan(yard, wishes.liters)
   for favorite in wishes.favorites { _ = add_best(edit plan, [favorite], spots, wishes) }
@@ -52,15 +74,38 @@ pub fn advise(survey: Survey, wishes: Wishes) -> Plan {
 
 // Returns false if none of these plants can be added.
 fn add_best(edit plan: Plan, choices: [Plant], spots: [Spot], wishes: Wishes) -> Bool {
+  proved require every spot in spots { spot == spot_at(plan.yard, spot.point) }
+  claim identical(plan.yard, old plan.yard) and plan.limit == old plan.limit
+  claim if result {
+    plan.plantings.last() is some(added)
+      and plan.plantings == old plan.plantings + [added]
+      and not (old plan).has(added.plant)
+      and wishes.objection_to(added.plant) is none
+  } else {
+    identical(plan, old plan)
+      and every plant in choices { not could_add(plan, plant, spots, wishes) }
+  }
+
   ray = appeal.sitting_ray(plan.yard, wishes)
   ideas = choices.filter_map(plant => best_idea(plant, plan, spots, wishes, ray))
   best = ideas.max_by(idea => idea.points) else return false
+
+  // So the panic below is never reached.
+  prove plan.can_water(best.planting.plant)
+    and plan.has_room_for(best.planting)
+    and has_right_light(plan.yard, best.planting)
   plan.add(best.planting) catch _ { panic("the best idea has already passed these checks") }
   true
 }
 
 fn best_idea(plant: Plant, plan: Plan, spots: [Spot], wishes: Wishes, ray: Ray) -> Idea? {
-  claim if result is some(idea) { wishes.objection_to(idea.planting.plant) is none }
+  proved require every spot in spots { spot == spot_at(plan.yard, spot.point) }
+  claim (result is not none) == could_add(plan, plant, spots, wishes)
+  claim if result is some(idea) {
+    idea.planting.plant == plant
+      and plan.has_room_for(idea.planting)
+      and has_right_light(plan.yard, idea.planting)
+  }
 
   if plan.has(plant) or wishes.objection_to(plant) is not none or not plan.can_water(plant) {
     return none
@@ -83,6 +128,24 @@ fn is_open_to(plant: Plant, spot: Spot, plan: Plan) -> Bool {
 pub type Outcome = chosen | no_light | ruled_out(Objection) | no_room | too_thirsty | would_fit
 
 pub fn outcome(plant: Plant, plan: Plan, survey: Survey, wishes: Wishes) -> Outcome {
+  claim (result == :chosen) == plan.has(plant)
+  claim if identical(plan.yard, survey.yard) {
+    (result == :would_fit) == could_add(plan, plant, survey.spots, wishes)
+  }
+
+  claim match result {
+    :no_light => every spot in survey.spots {
+      not has_right_light(survey.yard, Planting { plant, spot: spot.point })
+    }
+    :no_room => every spot in survey.spots {
+      planting = Planting { plant, spot: spot.point }
+      not (has_right_light(survey.yard, planting) and plan.has_room_for(planting))
+    }
+    :ruled_out(objection) => wishes.objection_to(plant) == objection
+    :too_thirsty => not plan.can_water(plant)
+    :chosen | :would_fit => true
+  }
+
   spots = survey.spots
   if plan.has(plant) { return :chosen }
   if not spots.any(spot => suits(plant, spot.winter, spot.summer)) { return :no_light }

@@ -54,3 +54,15 @@ pub fn Survey.new(yard: Courtyard) -> Survey {
 
 expect offsets(205)[..3] == [30, 40, 50] and offsets(205)[13..] == [155, 165, 175]
 expect offsets(900).size == 29 and offsets(2000).size == 40
+
+// The adviser is only proved to try the spots that it's given, so they have to cover the floor.
+test "the spots start 30 cm from each wall, and are less than a meter apart" (yard: Courtyard) {
+  points = Survey(yard).spots.map(spot => spot.point)
+  columns = points.filter(point => point.y == 30).map(point => Int(point.x))
+  rows = points.filter(point => point.x == 30).map(point => Int(point.y))
+  expect Set.of(points).size == columns.size * rows.size
+  for (line, side) in [(columns, yard.width), (rows, yard.depth)] {
+    expect line.first() == 30 and line.last() == side - 30
+    for i in 1..line.size { expect 0 < line[i] - line[i - 1] < 100 }
+  }
+}
