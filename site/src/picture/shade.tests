@@ -35,3 +35,9 @@ test "a shadow that crosses the floor climbs the opposite wall" {
   expect shade_height(example(), :right, 400, ray) == 100
   expect shade_height(example(), :left, 400, ray) == 400
 }
+
+test "a sun that's square to the walls shades them evenly, right into the corners" {
+  // This sun is behind the 6 m far wall, and drops 4 m over the 8 m floor.
+  ray = Ray { across: 0, along: -80_000, up: 40_000 }
+  expect shade_height(example(), :near, each(0, 450, 900), ray) == 200
+}

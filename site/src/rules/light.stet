@@ -1,5 +1,7 @@
 // How much direct sun reaches a spot on the floor.
 import time { Month }
+import ./beam_lemmas { clears, comes_first }
+import ./beams { crosses, is_on_the_floor, sees_the_sun, top_of }
 import ./courtyard { Courtyard, Height, Wall }
 import ./floor { Point }
 import ./sky { Ray, Season, day_of_rays, minutes_per_step }
@@ -16,13 +18,31 @@ pub fn approach(ray: Ray, wall: Wall) -> Int {
   }
 }
 
-// The first wall that a ray from `spot` comes to. The two sides of each comparison are times to
-// reach a wall, multiplied out so that nothing is rounded.
+// The first wall that a ray from `spot` comes to. A ray that goes straight into a corner meets two,
+// and has to clear the higher.
 pub fn wall_ahead(yard: Courtyard, spot: Point, ray: Ray) -> Wall {
+  claim if is_on_the_floor(yard, spot) and (ray.across != 0 or ray.along != 0) {
+    crosses(yard, result, spot, ray) and every other: Wall {
+      if crosses(yard, other, spot, ray) { top_of(yard, other) <= top_of(yard, result) }
+    }
+  }
+
+  claim if ray.across != 0 or ray.along != 0 {
+    comes_first(yard, result, spot, ray) and every other: Wall {
+      if comes_first(yard, other, spot, ray) { yard.height(other) <= yard.height(result) }
+    }
+  }
+
+  proof beam_lemmas.a_ray_meets_the_walls_that_come_first(yard, spot, ray)
   side: Wall = if ray.across > 0 { :right } else { :left }
   end: Wall = if ray.along > 0 { :near } else { :far }
   if ray.along == 0 { return side }
-  if yard.gap_to(side, spot) * approach(ray, end) < yard.gap_to(end, spot) * approach(ray, side) {
+  if ray.across == 0 { return end }
+
+  // These are the times to reach each wall, multiplied out so that nothing is rounded.
+  to_side = yard.gap_to(side, spot) * approach(ray, end)
+  to_end = yard.gap_to(end, spot) * approach(ray, side)
+  if to_side < to_end or (to_side == to_end and yard.height(side) > yard.height(end)) {
     side
   } else {
     end
@@ -31,8 +51,16 @@ pub fn wall_ahead(yard: Courtyard, spot: Point, ray: Ray) -> Wall {
 
 // A spot is lit if the ray has risen to the top of the wall by the time that it gets there.
 pub fn is_lit(yard: Courtyard, spot: Point, ray: Ray) -> Bool {
+  claim if is_on_the_floor(yard, spot) { result == sees_the_sun(yard, spot, ray) }
+  claim result
+    == (ray.up > 0 and every first: Wall {
+      if comes_first(yard, first, spot, ray) { clears(yard, first, spot, ray) }
+    })
+
   if ray.up <= 0 { return false }
   wall = wall_ahead(yard, spot, ray)
+  proof beam_lemmas.a_ray_meets_the_walls_that_come_first(yard, spot, ray)
+  proof beam_lemmas.clearing_the_higher_clears_both(yard, wall, spot, ray)
   yard.gap_to(wall, spot) * ray.up >= yard.height(wall) * approach(ray, wall)
 }
 

@@ -44,22 +44,33 @@ test "south of the equator, the winter sun falls at the foot of the south wall" 
   expect sun_minutes(yard, Point { x: 450, y: 750 }, winter) > 240
 }
 
+// The same courtyard, as she'd describe it with her back to the left wall.
+fn turned(yard: Courtyard) -> Courtyard {
+  Heights { far, right, near, left } = yard.heights
+  Courtyard {
+    ..copy yard,
+    bearing: (yard.bearing + 90) % 360,
+    width: yard.depth,
+    depth: yard.width,
+    heights: Heights { far: right, right: near, near: left, left: far },
+  }
+}
+
 test "the sun at a spot doesn't depend on which wall the owner stands against" (
   yard: Courtyard,
   point: Point,
   month: Month,
 ) {
   spot = yard.point_inside(point.x, point.y, 10)
-  Heights { far, right, near, left } = yard.heights
-  turned = Courtyard {
-    ..yard,
-    bearing: (yard.bearing + 90) % 360,
-    width: yard.depth,
-    depth: yard.width,
-    heights: Heights { far: right, right: near, near: left, left: far },
-  }
-
   same_spot = Point { x: spot.y, y: yard.width - spot.x }
-  expect sun_minutes(turned, same_spot, day_in(turned, month))
+  expect sun_minutes(turned(yard), same_spot, day_in(turned(yard), month))
     == sun_minutes(yard, spot, day_in(yard, month))
+}
+
+// One ray of this day goes straight into the near right corner, between the tops of its two walls.
+// That once gave 78 minutes from one side and 72 from the other.
+test "a ray that goes straight into a corner has to clear the higher wall" {
+  yard = Courtyard { ..example(), bearing: 4 }
+  expect sun_minutes(yard, Point { x: 850, y: 600 }, day_in(yard, 3)) == 72
+  expect sun_minutes(turned(yard), Point { x: 600, y: 50 }, day_in(turned(yard), 3)) == 72
 }

@@ -1,0 +1,103 @@
+// The steps from the walls as beams.stet describes them to the sums that light.stet does.
+import ./beams { Stretch, crosses, is_on_the_floor, is_over, is_stopped_by, top_of }
+import ./courtyard { Courtyard, Wall }
+import ./floor { Point }
+import ./light { approach }
+import ./sky { Ray }
+
+// A ray is heading for this wall, and reaches no other sooner.
+pub spec fn comes_first(yard: Courtyard, wall: Wall, spot: Point, ray: Ray) -> Bool {
+  approach(ray, wall) > 0 and every other: Wall {
+    if approach(ray, other) > 0 {
+      yard.gap_to(wall, spot) * approach(ray, other)
+        <= yard.gap_to(other, spot) * approach(ray, wall)
+    }
+  }
+}
+
+pub spec fn clears(yard: Courtyard, wall: Wall, spot: Point, ray: Ray) -> Bool {
+  yard.gap_to(wall, spot) * ray.up >= yard.height(wall) * approach(ray, wall)
+}
+
+pub proof fn a_ray_meets_the_walls_that_come_first(yard: Courtyard, spot: Point, ray: Ray) {
+  claim every wall: Wall {
+    if is_on_the_floor(yard, spot) {
+      crosses(yard, wall, spot, ray) == comes_first(yard, wall, spot, ray)
+        and is_stopped_by(yard, wall, spot, ray)
+          == (comes_first(yard, wall, spot, ray) and not clears(yard, wall, spot, ray))
+    }
+  } by {
+    a_ray_meets_the_wall_that_comes_first(yard, wall, spot, ray)
+  }
+}
+
+pub proof fn clearing_the_higher_clears_both(yard: Courtyard, higher: Wall, spot: Point, ray: Ray) {
+  claim every lower: Wall {
+    if comes_first(yard, higher, spot, ray)
+        and comes_first(yard, lower, spot, ray)
+        and yard.height(lower) <= yard.height(higher)
+        and clears(yard, higher, spot, ray) {
+      clears(yard, lower, spot, ray)
+    }
+  } by {
+    equal_fractions(
+      yard.gap_to(lower, spot),
+      approach(ray, lower),
+      yard.gap_to(higher, spot),
+      approach(ray, higher),
+      ray.up,
+      yard.height(lower),
+    )
+    mul_monotonic(yard.height(lower), yard.height(higher), approach(ray, higher))
+  }
+}
+
+proof fn a_ray_meets_the_wall_that_comes_first(yard: Courtyard, wall: Wall, spot: Point, ray: Ray) {
+  require is_on_the_floor(yard, spot)
+
+  spec (gap, speed) = (yard.gap_to(wall, spot), approach(ray, wall))
+  claim crosses(yard, wall, spot, ray) == comes_first(yard, wall, spot, ray)
+  claim is_stopped_by(yard, wall, spot, ray)
+    == (comes_first(yard, wall, spot, ray) and not clears(yard, wall, spot, ray))
+
+  prove if comes_first(yard, wall, spot, ray) {
+    is_over(yard, wall, spot, ray, Stretch { steps: gap, parts: speed })
+  }
+
+  prove every out: Stretch {
+    if is_over(yard, wall, spot, ray, out) {
+      comes_first(yard, wall, spot, ray)
+        and (ray.up * out.steps < top_of(yard, wall) * out.parts)
+          == (gap * ray.up < yard.height(wall) * speed)
+    }
+  } by {
+    prove gap * out.parts == speed * out.steps
+    prove speed > 0
+    prove every other: Wall {
+      approach(ray, other) * out.steps <= yard.gap_to(other, spot) * out.parts
+    }
+
+    prove every other: Wall {
+      gap * approach(ray, other) <= yard.gap_to(other, spot) * speed
+    } by {
+      equal_fractions(
+        gap,
+        speed,
+        out.steps,
+        out.parts,
+        approach(ray, other),
+        yard.gap_to(other, spot),
+      )
+    }
+
+    equal_fractions(gap, speed, out.steps, out.parts, ray.up, yard.height(wall))
+  }
+}
+
+proof fn equal_fractions(a: Int, b: Int, c: Int, d: Int, rate: Int, limit: Int) {
+  require b > 0 and d > 0 and a * d == b * c
+  claim (a * rate < limit * b) == (rate * c < limit * d)
+  claim (a * rate <= limit * b) == (rate * c <= limit * d)
+
+  prove (a * rate - limit * b) * d == (rate * c - limit * d) * b
+}
