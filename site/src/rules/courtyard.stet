@@ -69,6 +69,8 @@ pub fn Courtyard.with_height(self, wall: Wall, height: Height) -> Courtyard {
     result.height(other) == if other == wall { height } else { @height(other) }
   }
 
+  claim identical(result, Courtyard { ..self, heights: result.heights })
+
   heights = match wall {
     :far => Heights { ..@heights, far: height }
     :right => Heights { ..@heights, right: height }

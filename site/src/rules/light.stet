@@ -78,6 +78,10 @@ pub fn day_of(yard: Courtyard, season: Season) -> Day {
 
 // Every figure for hours of sun that the page shows or uses comes from here.
 pub fn sun_minutes(yard: Courtyard, spot: Point, day: Day) -> Minutes {
+  claim if is_on_the_floor(yard, spot) {
+    result == 6 * day.rays.count(ray => sees_the_sun(yard, spot, ray))
+  }
+
   day.rays.count(ray => is_lit(yard, spot, ray)) * minutes_per_step
 }
 

@@ -1,5 +1,5 @@
 // A planting plan, and the rules that every plan keeps. The adviser only proposes, and nothing gets
-// into a plan except through `Plan.add`.
+// into a plan except through `Plan.add`. promises.stet proves what these rules mean for the owner.
 import ./courtyard { Courtyard, Wall }
 import ./floor { Circle, Point }
 import ./light { Minutes, day_of, sun_minutes }
@@ -102,29 +102,4 @@ pub fn Plan.add(edit self, planting: Planting) {
   if not @has_room_for(planting) { fail Refusal.no_room }
   if not has_right_light(@yard, planting) { fail Refusal.wrong_light }
   @plantings.push(planting)
-}
-
-// The harms that the rules are there to prevent, as the owner would meet them.
-pub proof fn no_plan_does_harm(plan: Plan, planting: Planting, walker: Point) {
-  require plan.plantings.has(planting)
-
-  spec yard = plan.yard
-  spec wants = light_needs(planting.plant)
-
-  // Nobody who stands in a doorway is under a plant's leaves.
-  claim every door in yard.doors {
-    if yard.doorway(door).has(walker) {
-      4 * planting.spot.squared_distance(walker)
-        >= Int(planting.plant.spread) * planting.plant.spread
-    }
-  }
-
-  // Nothing starves or scorches at either solstice.
-  spec winter = sun_minutes(yard, planting.spot, day_of(yard, :winter))
-  spec summer = sun_minutes(yard, planting.spot, day_of(yard, :summer))
-  claim 60 * Int(wants.winter.least) <= winter <= 60 * Int(wants.winter.most)
-  claim 60 * Int(wants.summer.least) <= summer <= 60 * Int(wants.summer.most)
-
-  // Nothing is planted in a wall, or in the street.
-  claim 0 < planting.spot.x < yard.width and 0 < planting.spot.y < yard.depth
 }

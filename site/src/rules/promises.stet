@@ -1,8 +1,12 @@
 // What README.md promises of every plan, worded from the answers that the owner gave. The spec
 // functions here call none of the code that they judge, and spell out their own figures, so that
 // one slip can't change both. Don't merge them with that code.
+import time { Month }
+import ./beams { is_on_the_floor, sees_the_sun }
 import ./courtyard { Courtyard, Door }
-import ./plan { Plan, Planting, blocks_a_door, fits_between_walls }
+import ./plan { Plan, Planting, blocks_a_door, fits_between_walls, has_right_light }
+import ./plants { Hours, light_needs }
+import ./sky { day_of_rays }
 import ./specks { Speck }
 
 spec fn is_under_leaves(planting: Planting, speck: Speck) -> Bool {
@@ -105,6 +109,9 @@ spec fn can_climb(gap: Int, height: Int) -> Bool { 0 < gap <= 40 and height >= 1
 pub proof fn every_plant_stands_between_the_walls(plan: Plan) {
   claim every planting in plan.plantings { stands_between_the_walls(plan.yard, planting) }
 
+  // Nothing is planted in a wall, or in the street.
+  claim every planting in plan.plantings { is_on_the_floor(plan.yard, planting.spot) }
+
   prove every planting in plan.plantings { stands_between_the_walls(plan.yard, planting) } by {
     the_walls_are_measured(plan.yard, planting)
   }
@@ -146,4 +153,34 @@ pub proof fn room_is_refused_only_for_cause(plan: Plan, planting: Planting) {
 
   prove if plan.yard.has_fountain { not plan.yard.fountain_area().overlaps(planting.canopy()) }
   prove every other in plan.plantings { not other.canopy().overlaps(planting.canopy()) }
+}
+
+// Each of a day's rays stands for six minutes.
+spec fn gets(hours: Hours, yard: Courtyard, planting: Planting, month: Month) -> Bool {
+  rays = day_of_rays(month, yard.location.latitude, yard.bearing)
+  minutes = 6 * rays.count(ray => sees_the_sun(yard, planting.spot, ray))
+  60 * hours.least <= minutes <= 60 * hours.most
+}
+
+spec fn neither_starves_nor_scorches(yard: Courtyard, planting: Planting) -> Bool {
+  wants = light_needs(planting.plant)
+  (in_december, in_june) = if yard.location.latitude >= 0 {
+    (wants.winter, wants.summer)
+  } else {
+    (wants.summer, wants.winter)
+  }
+
+  gets(in_december, yard, planting, 12) and gets(in_june, yard, planting, 6)
+}
+
+pub proof fn every_plant_has_its_light(plan: Plan) {
+  claim every planting in plan.plantings { neither_starves_nor_scorches(plan.yard, planting) } by {
+    every_plant_stands_between_the_walls(plan)
+    light_is_refused_only_for_cause(plan.yard, planting)
+  }
+}
+
+pub proof fn light_is_refused_only_for_cause(yard: Courtyard, planting: Planting) {
+  require is_on_the_floor(yard, planting.spot)
+  claim has_right_light(yard, planting) == neither_starves_nor_scorches(yard, planting)
 }

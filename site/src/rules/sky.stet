@@ -20,6 +20,13 @@ pub table Season | label: Str          | northern_month: Month | southern_month:
 
 // A month is judged by its 21st day, so winter and summer are judged by their solstices.
 pub fn Season.month(self, latitude: Latitude) -> Month {
+  spec midwinter = if latitude >= 0 { 12 } else { 6 }
+  claim match self {
+    :winter => result == midwinter
+    :equinox => result == (midwinter + 3) % 12
+    :summer => result % 12 == (midwinter + 6) % 12
+  }
+
   if latitude >= 0 { @northern_month } else { @southern_month }
 }
 
@@ -97,6 +104,7 @@ pub const steps_per_day = 240
 // The ray for each step of a day, from midnight to midnight.
 pub fn day_of_rays(month: Month, latitude: Latitude, bearing: Bearing) -> List<Ray> {
   claim result.size == steps_per_day
+  claim every step, ray in result { ray == sun_in(month, latitude, 6 * step + 3).ray(bearing) }
 
   List.filled_by(steps_per_day, step => {
     sun_in(month, latitude, step * minutes_per_step + minutes_per_step / 2).ray(bearing)

@@ -25,6 +25,11 @@ test "winter has the shorter day on either side of the equator" (latitude: Latit
   expect day_of_rays(summer, latitude, 0).count(ray => ray.up > 0) >= steps_per_day / 2
 }
 
+test "spring and autumn have half a day of sun on either side of the equator" (latitude: Latitude) {
+  daylight = day_of_rays(Season.equinox.month(latitude), latitude, 0).count(ray => ray.up > 0)
+  expect (daylight * minutes_per_step - 720).abs() <= 12
+}
+
 test "a sun in the east is to the right of someone who faces north, and ahead if she faces east" {
   sun = Sun { altitude: 30.0, azimuth: 90.0 }
   expect sun.ray(0) == Ray { across: 86_603, along: 0, up: 50_000 }
