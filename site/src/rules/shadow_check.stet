@@ -12,6 +12,11 @@ pub data Reading is Json { at: Moment, wall: Wall, reach: Distance }
 pub fn shadow_reach(yard: Courtyard, wall: Wall, ray: Ray) -> Int {
   require ray.up > 0
 
+  // It's the first whole centimeter from which the ray gets over the wall.
+  spec needed = yard.height(wall) * approach(ray, wall)
+  claim result >= 0 and result * ray.up >= needed
+  claim result == 0 or (result - 1) * ray.up < needed
+
   (yard.height(wall) * max(0, approach(ray, wall))).ceil_div(ray.up)
 }
 
@@ -51,6 +56,20 @@ pub fn expected_reach(yard: Courtyard, wall: Wall, at: Moment) -> Int? {
 pub type Verdict = agrees | unrevealing | disagrees(expected: Int) | sun_was_down
 
 pub fn judge(yard: Courtyard, reading: Reading) -> Verdict {
+  spec ray = sun_at(yard.location, reading.at).ray(yard.bearing)
+  claim (result == :sun_was_down) == (ray.up <= 0)
+  claim if ray.up > 0 {
+    span = if reading.wall is :far | :near { yard.depth } else { yard.width }
+    edge = shadow_reach(yard, reading.wall, ray)
+    is_close = 20 * ((min(edge, span) - reading.reach).abs() - 10) <= reading.reach
+    match result {
+      :agrees => is_close and 0 < edge < span
+      :unrevealing => is_close and not 0 < edge < span
+      :disagrees(expected) => not is_close and expected == min(edge, span)
+      :sun_was_down => false
+    }
+  }
+
   expected = expected_reach(yard, reading.wall, reading.at) else return :sun_was_down
 
   // A shadow's edge is soft, and more so the longer it is.
@@ -60,12 +79,42 @@ pub fn judge(yard: Courtyard, reading: Reading) -> Verdict {
 }
 
 pub fn contradicts(reading: Reading, yard: Courtyard) -> Bool {
+  claim result == (judge(yard, reading) != :agrees and judge(yard, reading) != :unrevealing)
+
   judge(yard, reading) is :disagrees(_) | :sun_was_down
+}
+
+// What the shadows say together, which is what the plan tells her.
+pub type Support = contradicted | checked(shadows: Int) | unchecked
+
+pub fn support_for(yard: Courtyard, readings: [Reading]) -> Support {
+  // No number of shadows that agree can hide one that doesn't.
+  claim (result == :contradicted)
+    == any reading in readings { judge(yard, reading) is :disagrees(_) | :sun_was_down }
+  claim if result is :checked(shadows) {
+    shadows > 0 and shadows == readings.count(reading => judge(yard, reading) == :agrees)
+  }
+
+  claim if result == :unchecked {
+    every reading in readings { judge(yard, reading) == :unrevealing }
+  }
+
+  if readings.any(reading => contradicts(reading, yard)) { return :contradicted }
+  agreeing = readings.count(reading => judge(yard, reading) == :agrees)
+  if agreeing > 0 { :checked(agreeing) } else { :unchecked }
 }
 
 pub type Fix = height(Wall, Height) | bearing(Bearing)
 
 pub fn Fix.applied_to(self, yard: Courtyard) -> Courtyard {
+  // A correction changes the one answer that it names.
+  claim identical(result, Courtyard { ..yard, heights: result.heights, bearing: result.bearing })
+  claim result.bearing == if self is :bearing(bearing) { bearing } else { yard.bearing }
+  claim every other: Wall {
+    result.height(other)
+      == if self is :height(wall, height) and wall == other { height } else { yard.height(other) }
+  }
+
   match self {
     :height(wall, height) => yard.with_height(wall, height)
     :bearing(bearing) => Courtyard { ..copy yard, bearing }

@@ -6,22 +6,20 @@ import ../reasons
 import ../rules/courtyard { Courtyard }
 import ../rules/plan { Plan }
 import ../rules/plants { harvest, scent }
-import ../rules/shadow_check { contradicts, judge }
+import ../rules/shadow_check { support_for }
 import ../rules/wishes { Wishes }
 
 pub view ShadowStatus(yard: Courtyard) {
-  agreeing = answers.readings.count(reading => judge(yard, reading) == :agrees)
-
-  if answers.readings.any(reading => contradicts(reading, yard)) {
-    <p class="alert danger shadow-status">
+  match support_for(yard, answers.readings) {
+    :contradicted => <p class="alert danger shadow-status">
       "A shadow that you measured doesn't agree with your answers, so these hours may be wrong. Go back to Shadow before you buy anything."
     </p>
-  } else if agreeing > 0 {
-    <p class="status success shadow-status">
-      "Checked against {agreeing.with_noun("real shadow", "real shadows")}"
+    :checked(shadows) => <p class="status success shadow-status">
+      "Checked against {shadows.with_noun("real shadow", "real shadows")}"
     </p>
-  } else {
-    <p class="status warning shadow-status">"Not yet checked against a real shadow"</p>
+    :unchecked => <p class="status warning shadow-status">
+      "Not yet checked against a real shadow"
+    </p>
   }
 }
 

@@ -63,6 +63,47 @@ test "a wrong bearing is corrected for two shadows at once" {
   expect verdicts(tab) == ["That agrees.", "That agrees."]
 }
 
+fn status_of_plan(tab: BrowserTab) -> Text {
+  tab.click("Plants")
+  status = tab.texts(css(".shadow-status")).join(" ")
+  tab.click("Shadow")
+  status
+}
+
+test "one shadow that disagrees puts the plan in doubt, whichever was measured first" {
+  shadows = [("Near wall", "2.3"), ("Right wall", "5")]
+  tab = open_step(after: 3h)
+  for (wall, meters) in each(shadows.list(), shadows.reversed()) { measure(tab, wall, meters) }
+  expect verdicts(tab).sorted() == ["That agrees.", "That doesn't agree."]
+  expect status_of_plan(tab).starts_with("A shadow that you measured doesn't agree")
+  tab.click("Forget Right wall, 5 m")
+  expect status_of_plan(tab) == "Checked against 1 real shadow"
+}
+
+test "the plan counts the shadows that agree, and not those that prove little" {
+  tab = open_step(after: 3h)
+  measure(tab, "Far wall", "0")
+  expect verdicts(tab) == ["That fits, but proves little,"]
+  expect status_of_plan(tab) == "Not yet checked against a real shadow"
+  measure(tab, "Near wall", "2.3")
+  measure(tab, "Right wall", "2.1")
+  expect status_of_plan(tab) == "Checked against 2 real shadows"
+
+  // The same wall's shadow at a later time is another shadow, and doesn't replace the first.
+  wait(1m)
+  measure(tab, "Near wall", "2.3")
+  expect status_of_plan(tab) == "Checked against 3 real shadows"
+}
+
+test "a shadow puts the plan in doubt if she moves to a city where it was night" {
+  tab = open_step(after: 3h)
+  measure(tab, "Near wall", "2.3")
+  tab.click("Walls")
+  tab.type("City", "Los Angeles")
+  expect status_of_plan(tab).starts_with("A shadow that you measured doesn't agree")
+  expect verdicts(tab) == ["That can't be."]
+}
+
 test "at night she can give a shadow that she saw earlier, but not one that's to come" {
   tab = open_step(after: 13h)
   measure(tab, "Near wall", "2")
