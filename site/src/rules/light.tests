@@ -1,6 +1,8 @@
+import random
+import ./almanac
 import ./courtyard { Heights, Location, example }
 
-// These figures come from a separate program, which uses NOAA's sun and plain trigonometry.
+// These figures first came from a separate program, and the almanac has to give them too.
 test "the example's corners and middle get the sun that was worked out for them" {
   (x, y, expected) = each(
     (50, 50, [228, 282, 174]),
@@ -12,6 +14,46 @@ test "the example's corners and middle get the sun that was worked out for them"
   yard = example()
   expect Season.all.map(season => Int(sun_minutes(yard, Point { x, y }, day_of(yard, season))))
     == expected
+  for index, month in [12, 3, 6] {
+    expect almanac.minutes_of_sun(yard, Point { x, y }, month).allows(expected[index])
+  }
+}
+
+test "any spot of any courtyard gets the almanac's hours, in any month" (
+  yard: Courtyard,
+  point: Point,
+  month: Month,
+) {
+  spot = yard.point_inside(point.x, point.y, 1)
+  expect almanac.minutes_of_sun(yard, spot, month)
+    .allows(sun_minutes(yard, spot, day_in(yard, month)))
+}
+
+// Generated values lean toward the ends of their ranges, so these are drawn evenly.
+test "ordinary courtyards get the almanac's hours, and it's seldom in any doubt" {
+  var rng = random.new(1), sunny = 0, in_doubt = 0
+  for _ in 0..500 {
+    [far, right, near, left] =
+      List.filled_by(4, _ => Height(50 + rng.below(600))) else panic("there are four")
+    yard = Courtyard {
+      location: Location { latitude: rng.below(12_001) - 6000, longitude: 0 },
+      bearing: rng.below(360),
+      width: 200 + rng.below(1801),
+      depth: 200 + rng.below(1801),
+      heights: Heights { far, right, near, left },
+    }
+
+    spot = Point { x: 1 + rng.below(yard.width - 1), y: 1 + rng.below(yard.depth - 1) }
+    month = Month(1 + rng.below(12))
+    count = almanac.minutes_of_sun(yard, spot, month)
+    expect count.allows(sun_minutes(yard, spot, day_in(yard, month)))
+    if count.least > 0 { sunny += 1 }
+    if count.least < count.most { in_doubt += 1 }
+  }
+
+  // The slack is about a fifteenth of a step across, and a day's sun has two ends, so about one day
+  // in seven is in doubt.
+  expect sunny > 350 and in_doubt < 100
 }
 
 test "a sun at 45 degrees casts a shadow as long as the wall is high" {

@@ -1,4 +1,5 @@
 import time
+import ./almanac
 import ./courtyard { example }
 
 fn moment(clock: Str) -> Moment {
@@ -51,4 +52,24 @@ test "she's sent to the wall whose shadow is easiest to measure" {
   expect easiest_wall(yard, sun_at(yard.location, moment("12:30")).ray(yard.bearing)) == :near
   expect easiest_wall(yard, sun_at(yard.location, moment("08:00")).ray(yard.bearing)) is none
   expect easiest_wall(yard, sun_at(yard.location, moment("23:00")).ray(yard.bearing)) is none
+}
+
+type DayOfYear = Int where 0 <= it < 365
+
+// A sun that's lower than this makes a shadow's length too sensitive to compare.
+const lowest_sun = 10.0
+
+test "a true shadow never counts against true answers" (yard: Courtyard, day: DayOfYear) {
+  for hour in 0..24 {
+    at = moment("00:00") + 24h * day + 1h * hour
+    sun = almanac.sighting_at(yard.location, at)
+    if sun.altitude < -almanac.slack { expect expected_reach(yard, :far, at) is none }
+    if sun.altitude < lowest_sun { continue }
+    for wall in Wall.all {
+      reach = almanac.shadow_of(yard, wall, sun).round().to_int_clamped(0, 2000)
+      expect not contradicts(Reading { at, wall, reach: Distance(reach) }, yard)
+      expect ((expected_reach(yard, wall, at) else panic("the sun is up")) - reach).abs()
+        <= 5 + reach / 200
+    }
+  }
 }

@@ -1,4 +1,5 @@
 import time
+import ./almanac
 import ./courtyard { Latitude, Location }
 
 // The expected angles come from NOAA's solar calculator, which uses another method.
@@ -12,6 +13,22 @@ test "the sun is where NOAA says that it is" {
   )
   sun = sun_at(Location { latitude, longitude }, time.parse(moment) else panic("not a time"))
   expect sun.altitude.is_near(altitude, 0.05) and sun.azimuth.is_near(azimuth, 0.05)
+}
+
+type Year = Int where 2000 <= it <= 2100
+type DayOfYear = Int where 0 <= it < 365
+type MinuteOfDay = Int where 0 <= it < 1440
+
+test "the sun is where the almanac says, anywhere and at any time in this century" (
+  location: Location,
+  year: Year,
+  day: DayOfYear,
+  minute: MinuteOfDay,
+) {
+  moment = Date { year, month: 1, day: 1 }.start_of_day() + 24h * day + 1m * minute
+  sun = sun_at(location, moment)
+  expect almanac.sighting_at(location, moment).degrees_from(sun.altitude, sun.azimuth)
+    < almanac.slack
 }
 
 test "the noon sun of a solstice is 23.44 degrees above or below the equinox's" {
