@@ -24,7 +24,7 @@ pub view ShadowStatus(yard: Courtyard) {
 }
 
 pub view UnmetWishes(plan: Plan, wishes: Wishes) {
-  for unmet in unmet_wishes(plan, wishes) key unmet { <p class="alert unmet">{unmet}</p> }
+  for index, unmet in unmet_wishes(plan, wishes) key index { <p class="alert unmet">{unmet}</p> }
 }
 
 fn unmet_wishes(plan: Plan, wishes: Wishes) -> List<Text> {

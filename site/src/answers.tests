@@ -1,0 +1,117 @@
+// No claim covers what a view draws, so this reads the promises back from the page, for any
+// answers.
+import test_tabs { BrowserTab, css, open_blank_tab }
+import ./rules/almanac
+import ./rules/courtyard { Heights, Location }
+import ./rules/floor { Point }
+import ./rules/plants { Plant, light_needs }
+
+with test_tabs
+
+fn open_plan(answers: Answers) -> BrowserTab {
+  tab = open_blank_tab()
+  tab.store(:local, "answers", json.encode(answers))
+  tab.visit("/")
+  tab.click("Plants")
+  tab
+}
+
+// The figure that a text starts with, as a count of its `parts`.
+fn figure(text: Str, parts: F64) -> Int {
+  number = text.cut(' ').0.to_float() else panic("no figure in {text}")
+  (number * parts).round().to_int_clamped(0, 100_000)
+}
+
+// Where she'd dig, if she followed a card with a tape measure.
+fn spot_from(place: Str, yard: Courtyard) -> Point {
+  [end, side] =
+    place.split_text(", ").list()[1].split_text(" and ").list() else panic("no position in {place}")
+  (from_end, from_side) = (figure(end, 100.0), figure(side, 100.0))
+  Point {
+    x: if side.ends_with("the left wall") { from_side } else { yard.width - from_side },
+    y: if end.ends_with("the far wall") { from_end } else { yard.depth - from_end },
+  }
+}
+
+// The edges of the floor in front of a door: left, top, right and bottom.
+fn doorway_of(door: Door, yard: Courtyard) -> (Int, Int, Int, Int) {
+  (x, y) = (min(door.offset, yard.width - door.width), min(door.offset, yard.depth - door.width))
+  match door.wall {
+    :far => (x, 0, x + door.width, 120)
+    :near => (x, yard.depth - 120, x + door.width, yard.depth)
+    :left => (0, y, 120, y + door.width)
+    :right => (yard.width - 120, y, yard.width, y + door.width)
+  }
+}
+
+// Returns the number of plants on the page.
+fn check_the_page(yard: Courtyard, wishes: Wishes) -> Int {
+  tab = open_plan(Answers { yard, wishes })
+  doorways = yard.doors.map(door => doorway_of(door, yard))
+  expect tab.count(css(".doorway")) == doorways.size
+  for (left, top, right, bottom) in doorways {
+    expect tab.count(
+      css(".doorway[x='{left}'][y='{top}'][width='{right - left}'][height='{bottom - top}']")
+    ) > 0
+  }
+
+  (names, places) = (tab.texts(css(".plant h3")), tab.texts(css(".place")))
+  (hours, facts) = (tab.texts(css(".gauge b")), tab.texts(css(".plant footer small")))
+  (winter_month, summer_month) = if yard.location.latitude < 0 { (6, 12) } else { (12, 6) }
+  var liters = 0
+  for index, name in names {
+    plant = Plant.all.first_where(it => it.label == name) else panic("{name} isn't on the list")
+    spot = spot_from(places[index], yard)
+    expect tab.attribute(css(".grown:nth-of-type({index + 1})"), "transform")
+      == "translate({spot.x} {spot.y})"
+
+    (winter, summer) = (figure(hours[2 * index], 60.0), figure(hours[2 * index + 1], 60.0))
+    expect almanac.minutes_of_sun(yard, spot, winter_month).allows(winter)
+    expect almanac.minutes_of_sun(yard, spot, summer_month).allows(summer)
+    expect light_needs(plant).winter.allows(winter) and light_needs(plant).summer.allows(summer)
+
+    [_, spread, water] = facts[index].split_text(" · ").list() else panic("no facts for {name}")
+    radius = figure(spread, 50.0)
+    for (left, top, right, bottom) in doorways {
+      (across, along) =
+        (max(0, max(left - spot.x, spot.x - right)), max(0, max(top - spot.y, spot.y - bottom)))
+      expect across * across + along * along >= radius * radius
+    }
+
+    liters += figure(water, 1.0)
+  }
+
+  expect liters <= wishes.liters
+  if liters > 0 {
+    expect tab.texts(css(".water-use p")) == ["{liters} L of your {wishes.liters} L a week"]
+  }
+
+  names.size
+}
+
+test "the plan on the page keeps its promises, whatever the answers" (
+  yard: Courtyard,
+  wishes: Wishes,
+) {
+  set_time_limit(2m)
+  _ = check_the_page(yard, wishes)
+}
+
+test "a long, narrow courtyard in the south gets a full plan that keeps them" {
+  narrow = Courtyard {
+    location: Location { latitude: -3392, longitude: 1842 },
+    bearing: 340,
+    width: 400,
+    depth: 1400,
+    heights: Heights { far: 250, right: 300, near: 500, left: 200 },
+    doors: [
+      Door { wall: :left, offset: 1100, width: 120 },
+      Door { wall: :right, offset: 900, width: 200 },
+      Door { wall: :near, offset: 700, width: 90 },
+    ],
+    seats: [Point { x: 100, y: 300 }, Point { x: 900, y: 1200 }],
+    has_fountain: true,
+  }
+
+  expect check_the_page(narrow, Wishes {}) == 5
+}
