@@ -29,6 +29,9 @@ live step = @progress.value.step
 
 fn go_to(next: Step) { @progress.set(Progress { step: next }) }
 
+// No handler erases her answers without asking.
+claim before answers.erase() { dialog.confirm returned true }
+
 action start_over() {
   skip if running
 

@@ -72,16 +72,32 @@ pub fn Wishes.objection_to(self, plant: Plant) -> Objection? {
 
 // Takes back whatever she has said about this plant.
 pub fn Wishes.forget(edit self, plant: Plant) {
+  claim identical(self, Wishes { ..old self, favorites: @favorites, declined: @declined })
+  claim every other: Plant {
+    @favorites.has(other) == (other != plant and old @favorites.has(other))
+      and @declined.has(other) == (other != plant and old @declined.has(other))
+  }
+
   @favorites.retain(other => other != plant)
   @declined.retain(other => other != plant)
 }
 
 pub fn Wishes.ask_for(edit self, plant: Plant) {
+  claim every other: Plant {
+    @favorites.has(other) == (other == plant or old @favorites.has(other))
+      and @declined.has(other) == (other != plant and old @declined.has(other))
+  }
+
   @forget(plant)
   @favorites.push(plant)
 }
 
 pub fn Wishes.decline(edit self, plant: Plant) {
+  claim every other: Plant {
+    @favorites.has(other) == (other != plant and old @favorites.has(other))
+      and @declined.has(other) == (other == plant or old @declined.has(other))
+  }
+
   @forget(plant)
   @declined.push(plant)
 }
