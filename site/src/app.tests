@@ -26,6 +26,21 @@ test "the shadows follow the season and the time" {
   expect tab.count(css(".picture.night")) == 1 and tab.count(css(".picture .sun")) == 0
 }
 
+// Cape Town's winter day runs from 7:08 to 16:52, and its summer day from 4:52 to 19:08.
+test "south of the equator, the picture's winter still has the short day" {
+  tab = open_tab("/")
+  tab.type("City", "Cape Town")
+  tab.type("Time of day", "1110")
+  tab.click("Winter")
+  expect tab.count(css(".picture.night")) == 1
+  tab.click("Summer")
+  expect tab.count(css(".picture.night")) == 0
+
+  // People sit at 18:30 on a summer evening.
+  tab.click("Habits")
+  expect tab.count(css(".picture .sun")) == 1
+}
+
 test "the day plays until sunset, and then starts again from sunrise" {
   tab = open_tab("/")
   tab.click("Winter")

@@ -86,6 +86,14 @@ test "south of the equator, the winter sun falls at the foot of the south wall" 
   expect sun_minutes(yard, Point { x: 450, y: 750 }, winter) > 240
 }
 
+test "each season's day is taken from its own month, in either hemisphere" {
+  (latitude, months) = each((3163, [12, 3, 6]), (0, [12, 3, 6]), (-3392, [6, 9, 12]))
+  yard = Courtyard { ..example(), location: Location { latitude, longitude: 0 } }
+  for index, season in Season.all {
+    expect day_of(yard, season) == day_in(yard, Month(months[index]))
+  }
+}
+
 // The same courtyard, as she'd describe it with her back to the left wall.
 fn turned(yard: Courtyard) -> Courtyard {
   Heights { far, right, near, left } = yard.heights

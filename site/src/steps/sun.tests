@@ -1,5 +1,7 @@
 // The expected hours were worked out separately, from NOAA's position for the sun.
 import test_tabs { BrowserTab, css, open_tab }
+import ../cities { City }
+import ../rules/almanac
 import ./helpers { enter, point_on_floor }
 
 with test_tabs
@@ -22,6 +24,34 @@ test "the table has each corner's hours in each season" {
     "Near right corner, 0.0 h, 0.0 h, 1.2 h",
     "Middle, 0.0 h, 5.7 h, 7.2 h",
   ]
+}
+
+fn minutes_in(hours: Str) -> Int {
+  6 * (hours.replace(".", "").replace(" h", "").to_int() else panic("no hours in {hours}"))
+}
+
+// Spring comes in September there, when the sun isn't quite where it is in March.
+test "south of the equator, the table, the map and the chart have the almanac's hours" {
+  yard = Courtyard { ..courtyard.example(), location: City.cape_town.location(), depth: 1300 }
+  tab = open_tab("/")
+  tab.type("City", "Cape Town")
+  enter(tab, "Near to far", "13")
+  tab.click("Sun")
+  places = [(50, 50), (850, 50), (50, 1250), (850, 1250), (450, 650)]
+  for row, (x, y) in places {
+    cells = tab.texts(css(".corners tbody tr:nth-child({row + 1}) td"))
+    tab.click(cells[0])
+    for column, (season, month) in [("Winter", 6), ("Spring and autumn", 9), ("Summer", 12)] {
+      expect almanac.minutes_of_sun(yard, Point { x, y }, month)
+        .allows(minutes_in(cells[column + 1]))
+      tab.click(css(".segmented button", text: season))
+      expect tab.texts(css(".probe")) == [cells[column + 1]]
+    }
+
+    for index, hours in tab.texts(css(".year li b")) {
+      expect almanac.minutes_of_sun(yard, Point { x, y }, index + 1).allows(minutes_in(hours))
+    }
+  }
 }
 
 test "the map shows the season that's chosen" {
