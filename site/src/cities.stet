@@ -22,3 +22,10 @@ pub fn City.location(self) -> Location { Location { latitude: @latitude, longitu
 pub fn city_at(location: Location) -> City? {
   City.all.first_where(city => city.location() == location)
 }
+
+// A lost minus sign would swap a city's seasons, or its morning and evening.
+test "each city is in its own hemispheres" {
+  expect City.all.filter(city => city.latitude < 0) == [City.cape_town, :perth]
+  expect City.all.filter(city => city.longitude < 0)
+    == [City.marrakech, :fez, :seville, :los_angeles, :oaxaca]
+}

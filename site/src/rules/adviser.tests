@@ -66,3 +66,7 @@ test "a plan is short only if nothing else could go anywhere" (yard: Courtyard, 
     }
   }
 }
+
+// These are the smallest and the largest floor for each number of plants.
+expect [4, 11, 12, 29, 30, 59, 60, 149, 150, 400].map(area => plants_to_choose(area))
+  == [3, 3, 4, 4, 5, 5, 6, 6, 8, 8]

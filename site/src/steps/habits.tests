@@ -1,4 +1,5 @@
 import test_tabs { BrowserTab, css, open_tab }
+import ../rules/plants { Plant }
 import ./helpers { enter, point_on_floor }
 
 with test_tabs
@@ -86,4 +87,30 @@ test "there can be three seats, each in its own place" {
   tab.click("Remove seat 1")
   expect first_seat(tab) == "2.2, 2"
   expect tab.count(css(".seat")) == 2
+}
+
+test "moving or removing one seat leaves the others" {
+  tab = open_step()
+  tab.click("Add a seat")
+  enter(tab, "Seat 2: From far wall", "3")
+  expect first_seat(tab) == "7, 6" and tab.value("Seat 2: From far wall") == "3"
+  tab.click("Remove seat 2")
+  expect first_seat(tab) == "7, 6" and tab.count(css(".seat")) == 1
+}
+
+test "each button about scent or fruit means what it says" {
+  (scent, fruit, taste) = each(
+    ("I love it", "Yes, please", Taste.wanted),
+    ("I don't mind", "Either way", Taste.indifferent),
+    ("No scent", "Too messy", Taste.unwanted),
+  )
+  tab = open_step()
+  tab.click(scent)
+  tab.click(fruit)
+  tab.click("Plants")
+  (reasons, standings) = (tab.texts(css(".reason")).join(" "), tab.texts(css(".standing span")))
+  expect reasons.contains("Its scent comes at dusk") == (taste == :wanted)
+  expect reasons.contains("Expect ") == (taste == :wanted)
+  expect (standings[Int(Plant.rose)] == "You want no scent") == (taste == :unwanted)
+  expect (standings[Int(Plant.olive)] == "You want no fruit") == (taste == :unwanted)
 }

@@ -65,6 +65,16 @@ test "a heart doesn't bend the rules, and she's told why" {
   ]
 }
 
+// Two liters only water an aloe, which has neither.
+test "she's told when the plan has none of the scent or fruit that she wanted" {
+  tab = open_tab("/")
+  tab.click("Habits")
+  enter(tab, "Liters a week", "2")
+  tab.click("Either way")
+  tab.click("Plants")
+  expect tab.texts(css(".unmet")) == ["There's no scent in this plan. The list below says why."]
+}
+
 test "a plant that was turned down can be allowed again after Undo has gone" {
   tab = open_tab("/")
   tab.click("Plants")

@@ -61,6 +61,26 @@ test "a wrong bearing is corrected for two shadows at once" {
   tab.click("Make the bearing 40°")
   measure(tab, "Right wall", "3.25")
   expect verdicts(tab) == ["That agrees.", "That agrees."]
+  tab.click("Undo")
+  tab.click("Walls")
+  expect tab.value("Bearing") == "15"
+}
+
+test "no correction is offered that another shadow rules out" {
+  tab = open_step(after: 3h)
+  measure(tab, "Near wall", "1.48")
+  expect tab.is_visible("Make the bearing 40°")
+  measure(tab, "Right wall", "2.1")
+  expect tab.texts(css(".reading .row button:not(.icon)")) == ["Make the near wall 2.05 m"]
+}
+
+test "forgetting one shadow keeps the same wall's others" {
+  tab = open_step(after: 3h)
+  measure(tab, "Near wall", "5")
+  wait(1m)
+  measure(tab, "Near wall", "2.3")
+  tab.click("Forget Near wall, 2.3 m")
+  expect verdicts(tab) == ["That doesn't agree."]
 }
 
 fn status_of_plan(tab: BrowserTab) -> Text {
@@ -131,6 +151,14 @@ test "a shadow can't be blank, negative or longer than the floor" {
     "Enter a distance from 0 to 8 m, which is where you said the opposite wall is."
   )
   expect verdicts(tab).is_empty()
+}
+
+test "a side wall's shadow may reach across the floor's width" {
+  tab = open_step()
+  measure(tab, "Right wall", "9.1")
+  expect verdicts(tab).is_empty()
+  measure(tab, "Right wall", "9")
+  expect verdicts(tab).size == 1
 }
 
 test "the suggested wall doesn't change under a figure that's half typed" {

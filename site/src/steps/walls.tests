@@ -1,4 +1,4 @@
-import test_tabs { css, open_tab, role }
+import test_tabs { BrowserTab, css, open_tab, role }
 import ./helpers { enter }
 
 with test_tabs
@@ -47,6 +47,8 @@ test "a place that isn't listed starts from the last city's figures" {
   enter(tab, "Latitude", "-34.5")
   tab.reload()
   expect (tab.value("Latitude"), tab.value("Longitude")) == ("-34.5", "18.42")
+  enter(tab, "Longitude", "-58.4")
+  expect (tab.value("Latitude"), tab.value("Longitude")) == ("-34.5", "-58.4")
 }
 
 test "doors are added, moved and removed" {
@@ -64,6 +66,42 @@ test "doors are added, moved and removed" {
 
   for _ in 0..5 { tab.click("Add a door") }
   expect tab.is_disabled("Add a door")
+}
+
+// Each doorway's left, top, width and height.
+fn doorways(tab: BrowserTab) -> List<Text> {
+  List.filled_by(tab.count(css(".doorway")), index => {
+    doorway = css(".doorway:nth-child({index + 1} of .doorway)")
+    ["x", "y", "width", "height"].map(name => tab.attribute(doorway, name) else "").join(" ")
+  })
+}
+
+test "a door is measured along its own wall, and changing it leaves the others" {
+  (wall, field, length, doorway) = each(
+    ("Far wall", "From left wall", 500, "340 0 160 120"),
+    ("Near wall", "From left wall", 500, "340 1080 160 120"),
+    ("Left wall", "From far wall", 1200, "0 1040 120 160"),
+    ("Right wall", "From far wall", 1200, "380 1040 120 160"),
+  )
+  tab = open_tab("/")
+  enter(tab, "Left to right", "5")
+  enter(tab, "Near to far", "12")
+  tab.type("Door 2: Wall", wall)
+  last_offset = F64(length - 160) / 100.0
+  enter(tab, "Door 2: {field}", "99")
+  expect tab.texts(css(".amount [role=alert]")) == ["Enter a number from 0 to {last_offset}."]
+  enter(tab, "Door 2: {field}", "{last_offset}")
+  expect doorways(tab) == ["160 1080 110 120", doorway]
+  tab.click("Remove door 2")
+  expect doorways(tab) == ["160 1080 110 120"]
+}
+
+test "a door that slides is shown where its doorway is, and slides back" {
+  tab = open_tab("/")
+  enter(tab, "Left to right", "4")
+  expect tab.value("Door 2: From left wall") == "2.4" and doorways(tab)[1] == "240 0 160 120"
+  enter(tab, "Left to right", "9")
+  expect tab.value("Door 2: From left wall") == "3.7" and doorways(tab)[1] == "370 0 160 120"
 }
 
 test "saved answers that break the limits give way to the example" {
