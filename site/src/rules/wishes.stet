@@ -102,6 +102,18 @@ pub fn Wishes.decline(edit self, plant: Plant) {
   @declined.push(plant)
 }
 
+// Undoes `decline`. `rank` is the place that the plant had among her favorites, if it was one.
+pub fn Wishes.take_back(edit self, plant: Plant, rank: Size?) {
+  @forget(plant)
+  if rank is some(index) { @favorites.insert(min(index, @favorites.size), plant) }
+}
+
+test "a favorite is taken back even if the others have gone meanwhile" {
+  var wishes = Wishes { declined: [:fig] }
+  wishes.take_back(:fig, 2)
+  expect wishes == Wishes { favorites: [:fig] }
+}
+
 test "a favorite overrules her taste, but not her watering" {
   var wishes = Wishes { scent: :unwanted, fruit: :unwanted }
   expect [Plant.rose, :fig, :mint, :aloe].map(plant => wishes.objection_to(plant))

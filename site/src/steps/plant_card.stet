@@ -75,9 +75,9 @@ fn percent(minutes: Int) -> F64 {
 action decline(plant: Plant) {
   overlap if running
 
-  was_favorite = answers.wishes.favorites.has(plant)
+  rank = answers.wishes.favorites.find(plant)
   change_wishes(it => it.decline(plant))
   if await toasts.show_with_button("{plant.label} is out of the plan.", "Undo") {
-    change_wishes(it => if was_favorite { it.ask_for(plant) } else { it.forget(plant) })
+    change_wishes(it => it.take_back(plant, rank))
   }
 }

@@ -53,6 +53,21 @@ test "a heart brings a plant in, and a second press takes that back" {
   expect tab.texts(css(".plant h3")) == before
 }
 
+// There's water for only one of the two, so their order decides which.
+test "undoing \"Not this one\" gives a favorite back its turn" {
+  tab = open_tab("/")
+  tab.click("Habits")
+  enter(tab, "Liters a week", "60")
+  tab.click("Plants")
+  tab.click("Ask for Lemon")
+  tab.click("Ask for Olive")
+  before = tab.texts(css(".plant h3"))
+  expect before.has("Lemon") and not before.has("Olive")
+  tab.click("Not this one: Lemon")
+  tab.click("Undo")
+  expect tab.texts(css(".plant h3")) == before
+}
+
 test "a heart doesn't bend the rules, and she's told why" {
   tab = open_tab("/")
   tab.click("Habits")
