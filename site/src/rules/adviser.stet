@@ -20,7 +20,7 @@ claim every square_meters in 4..=400 { 3 <= plants_to_choose(square_meters) <= 8
 
 // Whether `Plan.add` would take this plant at one of these spots, and she'd be glad of it.
 spec fn could_add(plan: Plan, plant: Plant, spots: [Spot], wishes: Wishes) -> Bool {
-  not plan.has(plant)
+  not plan.plantings.any(other => other.plant == plant)
     and wishes.objection_to(plant) is none
     and plan.can_water(plant)
     and any spot in spots {
@@ -128,7 +128,7 @@ fn is_open_to(plant: Plant, spot: Spot, plan: Plan) -> Bool {
 pub type Outcome = chosen | no_light | ruled_out(Objection) | no_room | too_thirsty | would_fit
 
 pub fn outcome(plant: Plant, plan: Plan, survey: Survey, wishes: Wishes) -> Outcome {
-  claim (result == :chosen) == plan.has(plant)
+  claim (result == :chosen) == any planting in plan.plantings { planting.plant == plant }
   claim if identical(plan.yard, survey.yard) {
     (result == :would_fit) == could_add(plan, plant, survey.spots, wishes)
   }
