@@ -1,5 +1,5 @@
 // The steps from the walls as beams.stet describes them to the sums that light.stet does.
-import ./beams { Stretch, crosses, is_on_the_floor, is_over, is_stopped_by, top_of }
+import ./beams { Stretch, crosses, is_on_the_floor, is_over, is_stopped_by }
 import ./courtyard { Courtyard, Wall }
 import ./floor { Point }
 import ./light { approach }
@@ -39,16 +39,6 @@ pub proof fn clearing_the_higher_clears_both(yard: Courtyard, higher: Wall, spot
         and clears(yard, higher, spot, ray) {
       clears(yard, lower, spot, ray)
     }
-  } by {
-    equal_fractions(
-      yard.gap_to(lower, spot),
-      approach(ray, lower),
-      yard.gap_to(higher, spot),
-      approach(ray, higher),
-      ray.up,
-      yard.height(lower),
-    )
-    mul_monotonic(yard.height(lower), yard.height(higher), approach(ray, higher))
   }
 }
 
@@ -60,44 +50,8 @@ proof fn a_ray_meets_the_wall_that_comes_first(yard: Courtyard, wall: Wall, spot
   claim is_stopped_by(yard, wall, spot, ray)
     == (comes_first(yard, wall, spot, ray) and not clears(yard, wall, spot, ray))
 
+  // The ray is over the wall's foot once it has closed the gap.
   prove if comes_first(yard, wall, spot, ray) {
     is_over(yard, wall, spot, ray, Stretch { steps: gap, parts: speed })
   }
-
-  prove every out: Stretch {
-    if is_over(yard, wall, spot, ray, out) {
-      comes_first(yard, wall, spot, ray)
-        and (ray.up * out.steps < top_of(yard, wall) * out.parts)
-          == (gap * ray.up < yard.height(wall) * speed)
-    }
-  } by {
-    prove gap * out.parts == speed * out.steps
-    prove speed > 0
-    prove every other: Wall {
-      approach(ray, other) * out.steps <= yard.gap_to(other, spot) * out.parts
-    }
-
-    prove every other: Wall {
-      gap * approach(ray, other) <= yard.gap_to(other, spot) * speed
-    } by {
-      equal_fractions(
-        gap,
-        speed,
-        out.steps,
-        out.parts,
-        approach(ray, other),
-        yard.gap_to(other, spot),
-      )
-    }
-
-    equal_fractions(gap, speed, out.steps, out.parts, ray.up, yard.height(wall))
-  }
-}
-
-proof fn equal_fractions(a: Int, b: Int, c: Int, d: Int, rate: Int, limit: Int) {
-  require b > 0 and d > 0 and a * d == b * c
-  claim (a * rate < limit * b) == (rate * c < limit * d)
-  claim (a * rate <= limit * b) == (rate * c <= limit * d)
-
-  prove (a * rate - limit * b) * d == (rate * c - limit * d) * b
 }

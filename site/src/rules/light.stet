@@ -27,6 +27,7 @@ pub fn wall_ahead(yard: Courtyard, spot: Point, ray: Ray) -> Wall {
     }
   }
 
+  // The same, as sums, which also holds at the foot of a wall.
   claim if ray.across != 0 or ray.along != 0 {
     comes_first(yard, result, spot, ray) and every other: Wall {
       if comes_first(yard, other, spot, ray) { yard.height(other) <= yard.height(result) }
@@ -52,6 +53,8 @@ pub fn wall_ahead(yard: Courtyard, spot: Point, ray: Ray) -> Wall {
 // A spot is lit if the ray has risen to the top of the wall by the time that it gets there.
 pub fn is_lit(yard: Courtyard, spot: Point, ray: Ray) -> Bool {
   claim if is_on_the_floor(yard, spot) { result == sees_the_sun(yard, spot, ray) }
+
+  // The same, as sums, for any point at all.
   claim result
     == (ray.up > 0 and every first: Wall {
       if comes_first(yard, first, spot, ray) { clears(yard, first, spot, ray) }

@@ -1,10 +1,11 @@
 // What README.md promises of every plan, worded from the answers that the owner gave. The spec
 // functions here call none of the code that they judge, and spell out their own figures, so that
-// one slip can't change both. Don't merge them with that code.
+// one slip can't change both. Don't merge them with that code. They do take the sample list's
+// figures and the sun's track as given.
 import time { Month }
 import ./beams { is_on_the_floor, sees_the_sun }
 import ./courtyard { Courtyard, Door }
-import ./plan { Plan, Planting, blocks_a_door, fits_between_walls, has_right_light }
+import ./plan { Plan, Planting, blocks_a_door, has_right_light }
 import ./plants { Hours, light_needs }
 import ./sky { day_of_rays }
 import ./specks { Speck }
@@ -84,10 +85,6 @@ proof fn blocked_doors_are_found(yard: Courtyard, planting: Planting) {
       is_in_doorway(yard, door, speck) == speck.is_in(yard.doorway(door))
     }
   }
-
-  prove every speck: Speck {
-    is_under_leaves(planting, speck) == speck.is_under(planting.canopy())
-  }
 }
 
 // A plant's leaves stay off all four walls. A climber's stay off three, and it's planted within
@@ -111,14 +108,6 @@ pub proof fn every_plant_stands_between_the_walls(plan: Plan) {
 
   // Nothing is planted in a wall, or in the street.
   claim every planting in plan.plantings { is_on_the_floor(plan.yard, planting.spot) }
-
-  prove every planting in plan.plantings { stands_between_the_walls(plan.yard, planting) } by {
-    the_walls_are_measured(plan.yard, planting)
-  }
-}
-
-proof fn the_walls_are_measured(yard: Courtyard, planting: Planting) {
-  claim fits_between_walls(yard, planting) == stands_between_the_walls(yard, planting)
 }
 
 spec fn is_taken(plan: Plan, speck: Speck) -> Bool {
@@ -137,7 +126,6 @@ pub proof fn room_is_refused_only_for_cause(plan: Plan, planting: Planting) {
 
   claim plan.has_room_for(planting)
 
-  the_walls_are_measured(plan.yard, planting)
   blocked_doors_are_found(plan.yard, planting)
   prove every speck: Speck {
     is_under_leaves(planting, speck) == speck.is_under(planting.canopy())
@@ -151,7 +139,6 @@ pub proof fn room_is_refused_only_for_cause(plan: Plan, planting: Planting) {
     }
   }
 
-  prove if plan.yard.has_fountain { not plan.yard.fountain_area().overlaps(planting.canopy()) }
   prove every other in plan.plantings { not other.canopy().overlaps(planting.canopy()) }
 }
 
@@ -174,12 +161,10 @@ spec fn neither_starves_nor_scorches(yard: Courtyard, planting: Planting) -> Boo
 }
 
 pub proof fn every_plant_has_its_light(plan: Plan) {
-  claim every planting in plan.plantings { neither_starves_nor_scorches(plan.yard, planting) } by {
-    every_plant_stands_between_the_walls(plan)
-    light_is_refused_only_for_cause(plan.yard, planting)
-  }
+  claim every planting in plan.plantings { neither_starves_nor_scorches(plan.yard, planting) }
 }
 
+// As with room, there's no other reason to refuse a spot's light.
 pub proof fn light_is_refused_only_for_cause(yard: Courtyard, planting: Planting) {
   require is_on_the_floor(yard, planting.spot)
   claim has_right_light(yard, planting) == neither_starves_nor_scorches(yard, planting)

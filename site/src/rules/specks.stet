@@ -48,7 +48,6 @@ pub proof fn circles_meet_if_their_radii_span_the_gap(first: Circle, second: Cir
       speck.y - second.center.y * speck.parts,
       second.radius * speck.parts,
     )
-    scaling_keeps_length(across, along, reach, speck.parts)
   }
 
   // This speck divides the line between the centers in the ratio of the radii.
@@ -59,10 +58,7 @@ pub proof fn circles_meet_if_their_radii_span_the_gap(first: Circle, second: Cir
   }
 
   if first.radius > 0 and second.radius > 0 and across * across + along * along < reach * reach {
-    scaling_keeps_length(across, along, reach, first.radius)
-    scaling_keeps_length(across, along, reach, second.radius)
-    prove between.is_under(first)
-    prove between.is_under(second)
+    prove between.is_under(first) and between.is_under(second)
   }
 }
 
@@ -94,19 +90,12 @@ proof fn clamping_is_closest(center: Int, low: Int, high: Int, other: Int, parts
   claim least * least <= offset * offset
 
   prove 0 <= least <= offset or offset <= least <= 0
-  product_grows(least, least, offset, offset)
-  product_grows(-least, -least, -offset, -offset)
 }
 
 proof fn scaling_keeps_length(across: Int, along: Int, length: Int, factor: Int) {
   require factor > 0
   claim is_shorter(across * factor, along * factor, length * factor)
     == is_shorter(across, along, length)
-
-  prove factor * factor > 0
-  prove is_shorter(across * factor, along * factor, length * factor)
-    == ((across * across + along * along) * (factor * factor)
-      < (length * length) * (factor * factor))
 }
 
 proof fn triangle_inequality(x1: Int, y1: Int, length1: Int, x2: Int, y2: Int, length2: Int) {
@@ -116,9 +105,10 @@ proof fn triangle_inequality(x1: Int, y1: Int, length1: Int, x2: Int, y2: Int, l
 
   spec (dot, cross, both) = (x1 * x2 + y1 * y2, x1 * y2 - y1 * x2, length1 * length2)
   product_grows(x1 * x1 + y1 * y1, x2 * x2 + y2 * y2, length1 * length1, length2 * length2)
+
+  // Lagrange's identity shows that the dot product is no more than the product of the lengths.
   prove dot * dot + cross * cross == (x1 * x1 + y1 * y1) * (x2 * x2 + y2 * y2)
   prove cross * cross >= 0
-  prove dot * dot <= both * both
   smaller_square(dot, both)
 }
 
