@@ -121,6 +121,12 @@ fn best_idea(plant: Plant, plan: Plan, spots: [Spot], wishes: Wishes, ray: Ray) 
 }
 
 fn is_open_to(plant: Plant, spot: Spot, plan: Plan) -> Bool {
+  // The survey's figures stand in for the ones that `Plan.add` will work out.
+  spec planting = Planting { plant, spot: spot.point }
+  claim if spot == spot_at(plan.yard, spot.point) {
+    result == (has_right_light(plan.yard, planting) and plan.has_room_for(planting))
+  }
+
   suits(plant, spot.winter, spot.summer) and plan.has_room_for(Planting { plant, spot: spot.point })
 }
 
