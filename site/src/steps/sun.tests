@@ -30,11 +30,19 @@ fn minutes_in(hours: Str) -> Int {
   6 * (hours.replace(".", "").replace(" h", "").to_int() else panic("no hours in {hours}"))
 }
 
-// Spring comes in September there, when the sun isn't quite where it is in March.
+// Spring comes in September there. At this bearing, March would give two of these places other
+// hours.
 test "south of the equator, the table, the map and the chart have the almanac's hours" {
-  yard = Courtyard { ..courtyard.example(), location: City.cape_town.location(), depth: 1300 }
+  yard = Courtyard {
+    ..courtyard.example(),
+    location: City.cape_town.location(),
+    bearing: 30,
+    depth: 1300,
+  }
+
   tab = open_tab("/")
   tab.type("City", "Cape Town")
+  enter(tab, "Bearing", "30")
   enter(tab, "Near to far", "13")
   tab.click("Sun")
   places = [(50, 50), (850, 50), (50, 1250), (850, 1250), (450, 650)]
