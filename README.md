@@ -23,33 +23,57 @@ It's written in Stet, whose pages are experimental. This one has only been tried
 
 ## What's proved
 
-These hold for every courtyard and every set of answers that the page accepts.
+These hold for every courtyard and every set of answers that the page accepts. The files are in
+site/src/rules.
 
 - **Raising a wall never increases the calculated sun,** at any spot, in any month, or for any one
   position of the sun (light.stet).
-- **Each plant's light needs are met at its own spot, in both winter and summer.** The calculated
-  hours are no fewer than it needs, and no more than it can bear (plan.stet).
-- **Full-grown plants keep clear of doorways.** No point in the 1.2 m in front of a door is under a
-  plant's spread. Nor do plants overlap each other, a seat or the fountain (plan.stet).
+- A spot on the floor counts as lit just when the sun is up and the straight line to it goes through
+  none of the four walls (light.stet, beams.stet).
+- **Each plant's light needs are met at its own spot, in both winter and summer.** Its hours by that
+  rule, in December and in June, are no fewer than it needs and no more than it can bear
+  (promises.stet). Each season has its right month on either side of the equator (sky.stet).
+- **Full-grown plants keep clear of doorways.** No part of the 1.2 m in front of any door, where she
+  put it, is under a plant's spread. Nor is any of the floor under both a plant and a seat, the
+  fountain or another plant. A plant's spread stays off the walls, but for the one that a climber
+  leans on (promises.stet).
 - **The plants' weekly liters add up to no more than her limit** (plan.stet, adviser.stet).
-- A plan never has a plant that she turned down, or one that needs watering more often than she
-  will (adviser.stet).
-- A correction that the shadow check offers makes that shadow agree, and turns no other measured
-  shadow against the answers (shadow_check.stet).
+- A plan never has a plant twice, one that she turned down, or one that would dry out if she spaces
+  her waterings evenly. It has no scent or fruit that she doesn't want, unless she asked for that
+  plant by name (adviser.stet, wishes.stet).
+- A plant is refused a spot only for want of light, water or room. A plan has fewer plants than the
+  adviser aims for only if no other that suits her could go at any spot on its grid, and the reason
+  that's found for leaving a plant out is true of those spots (promises.stet, adviser.stet).
+- A measured shadow counts as agreeing only if it's as close to the calculated one as is set out
+  below. The shadows count as a check only if one agrees and none contradicts her answers
+  (shadow_check.stet).
+- A correction that the shadow check offers changes one answer, makes that shadow agree, and turns
+  no other measured shadow against the answers (shadow_check.stet).
+- "Start over" erases nothing until she has confirmed it. This one rests on Stet's experimental model
+  of pages (site/src/app.stet).
 
-The plan's rules are claims on the type `Plan`. They hold because the adviser only proposes, and
-`Plan.add` checks them on every call. It's also proved to accept any plant that has the light, the
-water and the room. In the same way, each correction is checked before it's offered.
+The plan's light, room and liters are claims on the type `Plan`. They hold because the adviser only
+proposes, and `Plan.add` checks them on every call. It's proved that those checks mean what's said
+above, and that the adviser's proposals pass them. In the same way, each correction is checked
+before it's offered.
+
+The proofs stop in three places. They take the sun's position as given, since that's worked out in
+floats. They take each plant's figures from the sample list. And they begin at the saved answers and
+end at the plan, so they don't cover the controls or what's drawn.
 
 ## What's only tested
 
-- That the calculated sun is the real one. The sun's position and the hours at sample spots are
-  compared with figures from a separate program that uses NOAA's method.
-- That the adviser finds plants at all, stops short only when no other fits any spot on its grid,
-  and follows her taste in scent and fruit. It takes the best plant each time, so another set might
-  be better.
-- When a shadow counts as agreeing, and that the right correction is found.
-- All that the page shows and does: its figures, drawings, wording, controls and saving.
+- That the calculated sun is the real one. Its position, the hours and the shadows' lengths are
+  compared with rules/almanac.tests, for generated places, courtyards and times. That uses NOAA's
+  method and none of the page's code, and the two have to agree to within 0.025°. It's checked in
+  turn against two published examples, which were entered from memory.
+- That the grid of spots covers the floor, that her favorites go first, and that she gets the scent
+  and fruit that she does want. The adviser takes the best plant each time, so another set might be
+  better.
+- That the right correction is found, and the easiest wall to measure.
+- All that the page shows and does: its figures, drawings, wording, controls and saving. For
+  generated answers, answers.tests reads the plan back from the page, and checks its light, its
+  doorways and its liters.
 
 The plants' needs are rules of thumb that were written for this sample, and nothing checks them.
 
@@ -58,12 +82,17 @@ The plants' needs are rules of thumb that were written for this sample, and noth
 The brief leaves these open.
 
 - The courtyard is a rectangle of 2 to 20 m a side, within 60° of the equator. Each wall has a level
-  top, from 0.5 to 15 m high, and ends at its corners.
+  top, from 0.5 to 15 m high, and ends at its corners. A ray that goes straight into a corner has
+  to clear the higher wall.
+- A seat takes a circle 1.4 m across, and the fountain one of 1.2 m. If the courtyard shrinks, a door
+  or a seat that no longer fits slides to the nearest place where it does.
+- A climber is planted within 40 cm of a wall that's at least 1.8 m high.
 - Only the four walls cast shade, and not galleries, other buildings or the plants themselves.
 - Sun is counted on the floor, on a clear day, in steps of six minutes. The top of a tall plant gets
   more.
 - Winter and summer are the solstices, which swap south of the equator. Other months can be brighter
-  or dimmer than both, and plants aren't checked against those.
+  or dimmer than both, and plants aren't checked against those. Spring and autumn are both shown by
+  the spring equinox.
 - A shadow agrees if it's within 10 cm and a twentieth of its length. The check can be skipped, since
   it may be night, and the plan then says that it's unchecked.
 - Liters are for the hottest week. Frost, soil and safety for children or pets aren't considered.
@@ -72,7 +101,8 @@ The brief leaves these open.
 
 In site/src, rules/ has the rules and their claims, with no vars or views. picture/ draws the
 courtyard, and steps/ has the five steps. answers.stet holds what's saved, and advice.stet derives
-the plan from it.
+the plan from it. In rules/, promises.stet, beams.stet, specks.stet and beam_lemmas.stet are only
+for proofs, and never run.
 
 It uses Stet's look, tabs, toasts, dialog, icons and extra/data_table. It leaves extra/zoomable,
 because the whole courtyard is always in view and a drag moves a seat, and widgets/combobox, because
