@@ -168,3 +168,36 @@ test "the suggested wall doesn't change under a figure that's half typed" {
   wait(3h)
   expect tab.value("Shadow of") == "right"
 }
+
+fn set_near_wall(tab: BrowserTab, meters: Str) {
+  tab.click("Walls")
+  enter(tab, "Near wall", meters)
+  tab.click("Shadow")
+}
+
+// A 10.5 m wall's shadow would reach 7.64 m of the 8. Any wall over 11 m would shade it all.
+test "shade that goes right across the floor confirms no height" {
+  tab = open_step(after: 3h)
+  set_near_wall(tab, "10.5")
+  measure(tab, "Near wall", each("8", "7.95"))
+  expect verdicts(tab) == ["That fits, but proves little,"]
+  expect status_of_plan(tab) == "Not yet checked against a real shadow"
+}
+
+// Half of all bearings would put this wall in the sun.
+test "a wall that casts no shadow gets no correction" {
+  tab = open_step(after: 3h)
+  measure(tab, "Near wall", "0")
+  expect verdicts(tab) == ["That doesn't agree."]
+  expect tab.texts(css(".reading .row button:not(.icon)")).is_empty()
+  expect tab.has_text(css(".reading"), "can't show which answer is wrong")
+}
+
+// A 15 m wall's shadow would reach 10.9 m.
+test "an edge that's short of the opposite wall doesn't fit a shadow that would go far past it" {
+  tab = open_step(after: 3h)
+  set_near_wall(tab, "15")
+  measure(tab, "Near wall", "7.6")
+  expect verdicts(tab) == ["That doesn't agree."]
+  expect tab.is_visible("Make the near wall 10.45 m")
+}
