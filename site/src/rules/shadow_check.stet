@@ -78,6 +78,19 @@ pub fn judge(yard: Courtyard, reading: Reading) -> Verdict {
   if 0 < expected < yard.span_from(reading.wall) { :agrees } else { :unrevealing }
 }
 
+// Shade that covers the floor could come from any higher wall, and no shade from half of all
+// bearings. So a check takes an edge that she saw, and that has to match the whole shadow's length.
+pub proof fn only_an_edge_that_she_saw_is_a_check(yard: Courtyard, reading: Reading) {
+  spec ray = sun_at(yard.location, reading.at).ray(yard.bearing)
+  spec span = if reading.wall is :far | :near { yard.depth } else { yard.width }
+  spec saw_an_edge = 0 < reading.reach < span - 10
+  claim if judge(yard, reading) == :agrees { saw_an_edge }
+  claim if saw_an_edge and ray.up > 0 {
+    miss = (shadow_reach(yard, reading.wall, ray) - reading.reach).abs()
+    contradicts(reading, yard) == (20 * (miss - 10) > reading.reach)
+  }
+}
+
 pub fn contradicts(reading: Reading, yard: Courtyard) -> Bool {
   claim result == (judge(yard, reading) != :agrees and judge(yard, reading) != :unrevealing)
 
