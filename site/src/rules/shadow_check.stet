@@ -8,6 +8,19 @@ import ./sky { Ray, sun_at }
 // At this moment, the wall's shadow reached this far straight out from its foot.
 pub data Reading is Json { at: Moment, wall: Wall, reach: Distance }
 
+// A length that she measures may be this many centimeters out.
+const tape_error = 10
+
+// Whether she saw the shadow end on the floor, as far as a tape measure can tell.
+pub fn Reading.has_edge(self, yard: Courtyard) -> Bool {
+  0 < @reach < yard.span_from(@wall) - tape_error
+}
+
+// A shadow's edge is soft, and more so the longer it is.
+fn Reading.is_close_to(self, reach: Int) -> Bool {
+  (reach - @reach).abs() <= tape_error + @reach / 20
+}
+
 // How far out a wall's shadow would reach on a floor that had no end. It's 0 for a sunlit wall.
 pub fn shadow_reach(yard: Courtyard, wall: Wall, ray: Ray) -> Int {
   require ray.up > 0
@@ -61,20 +74,24 @@ pub fn judge(yard: Courtyard, reading: Reading) -> Verdict {
   claim if ray.up > 0 {
     span = if reading.wall is :far | :near { yard.depth } else { yard.width }
     edge = shadow_reach(yard, reading.wall, ray)
-    is_close = 20 * ((min(edge, span) - reading.reach).abs() - 10) <= reading.reach
+    saw_an_edge = 0 < reading.reach < span - 10
+    miss = ((if saw_an_edge { edge } else { min(edge, span) }) - reading.reach).abs()
+    is_close = 20 * (miss - 10) <= reading.reach
     match result {
-      :agrees => is_close and 0 < edge < span
-      :unrevealing => is_close and not 0 < edge < span
+      :agrees => is_close and saw_an_edge and 0 < edge < span
+      :unrevealing => is_close and not (saw_an_edge and 0 < edge < span)
       :disagrees(expected) => not is_close and expected == min(edge, span)
       :sun_was_down => false
     }
   }
 
   expected = expected_reach(yard, reading.wall, reading.at) else return :sun_was_down
+  if not reading.has_edge(yard) {
+    return if reading.is_close_to(expected) { :unrevealing } else { :disagrees(expected) }
+  }
 
-  // A shadow's edge is soft, and more so the longer it is.
-  tolerance = 10 + reading.reach / 20
-  if (expected - reading.reach).abs() > tolerance { return :disagrees(expected) }
+  whole = shadow_reach(yard, reading.wall, sun_at(yard.location, reading.at).ray(yard.bearing))
+  if not reading.is_close_to(whole) { return :disagrees(expected) }
   if 0 < expected < yard.span_from(reading.wall) { :agrees } else { :unrevealing }
 }
 

@@ -40,32 +40,37 @@ view ReadingCard(yard: Courtyard, reading: Reading) {
         <b class="success">"That agrees."</b>" Another wall's shadow would make it surer."
       </p>
       :unrevealing => <p>
-        <b>"That fits, but proves little,"</b>" since the shadow doesn't end on the floor."
+        <b>"That fits, but proves little,"</b>" since the shadow has no clear edge on the floor."
       </p>
       :sun_was_down => <p>
         <b class="danger">"That can't be."</b>
         " The sun was down then in the place that you've given."
       </p>
       :disagrees(expected) => {
-        <p><b class="danger">"That doesn't agree."</b>" {prediction(expected)}"</p>
+        <p><b class="danger">"That doesn't agree."</b>" {prediction(expected, yard.span_from(reading.wall))}"</p>
         <Suggestions yard={yard} reading={reading}/>
       }
     }
   </div>
 }
 
-fn prediction(expected: Int) -> Text {
+fn prediction(expected: Int, span: Int) -> Text {
   if expected == 0 {
     return "By your answers, that wall was in the sun and cast no shadow."
   }
 
+  if expected == span { return "By your answers, its edge wouldn't be on the floor." }
   "By your answers, it would reach {words.meters(expected)}."
 }
 
 view Suggestions(yard: Courtyard, reading: Reading) {
   live found = fixes(yard, reading, answers.readings)
 
-  if @found.is_empty() {
+  if not reading.has_edge(yard) {
+    <p>
+      "A shadow with no edge on the floor can't show which answer is wrong. Check the bearing, the heights and the floor's size, or measure one that has an edge."
+    </p>
+  } else if @found.is_empty() {
     <p>
       "No one change explains it. Check the city, the floor's size and the wall that you chose, or measure again."
     </p>
