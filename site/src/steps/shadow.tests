@@ -201,3 +201,20 @@ test "an edge that's short of the opposite wall doesn't fit a shadow that would 
   expect verdicts(tab) == ["That doesn't agree."]
   expect tab.is_visible("Make the near wall 10.45 m")
 }
+
+// The low sun is behind the right wall, which shades the whole floor. At 7:50 it's just in front of
+// the near wall, and at 8:10 just behind it.
+test "a floor that's all in shade has no edge to measure, and doesn't count against true answers" {
+  tab = open_step(after: each(22h + 50m, 23h + 10m))
+  expect tab.has_text(css(".sky-report"), "no shadow ends on the floor")
+  expect tab.count(css(".tape")) == 0
+  measure(tab, "Near wall", "8")
+  expect verdicts(tab) == ["That fits, but proves little,"]
+}
+
+test "no height is offered whose shadow's edge would miss the floor" {
+  tab = open_step()
+  measure(tab, "Near wall", "3")
+  expect verdicts(tab) == ["That doesn't agree."]
+  expect tab.texts(css(".reading .row button:not(.icon)")) == ["Make the bearing 2°"]
+}
