@@ -62,9 +62,9 @@ pub fn Sighting.degrees_from(self, altitude: F64, azimuth: F64) -> F64 {
   )
 }
 
-// How high the top of the walls looks from a spot, in one direction of the compass.
-fn skyline(yard: Courtyard, spot: Point, azimuth: F64) -> F64 {
-  (far, left) = (F64(spot.y), F64(spot.x))
+// How high the top of the walls looks in one direction of the compass, from a spot that's this far
+// from the left wall and the far wall.
+fn skyline(yard: Courtyard, left: F64, far: F64, azimuth: F64) -> F64 {
   (near, right) = (F64(yard.depth) - far, F64(yard.width) - left)
   turn = (azimuth - F64(yard.bearing)).floor_mod(360.0)
   (height, distance) = if turn < atan2(right, far) or turn > 360.0 - atan2(left, far) {
@@ -97,7 +97,7 @@ pub fn minutes_of_sun(yard: Courtyard, spot: Point, month: Int) -> Count {
   for minute in 3..1440 by 6 {
     views = nudges.flat_map(north => nudges.map(west => {
       sun = sighting(yard.location, declination + north, F64(minute) + 4.0 * west)
-      sun.altitude > skyline(yard, spot, sun.azimuth)
+      sun.altitude > skyline(yard, F64(spot.x), F64(spot.y), sun.azimuth)
     }))
 
     if not views.has(false) { count.least += 6 }
@@ -118,6 +118,25 @@ pub fn shadow_of(yard: Courtyard, wall: Wall, sun: Sighting) -> F64 {
 
   reach = F64(height) / tan(sun.altitude) * cos(sun.azimuth - F64(yard.bearing) - facing)
   reach.clamp(0.0, F64(span))
+}
+
+// Whether shade turns to sun at the end of a wall's shadow, on a line that runs straight out from
+// the wall, `inset` centimeters from either of its corners.
+pub fn shows_an_edge(yard: Courtyard, wall: Wall, sun: Sighting, inset: F64) -> Bool {
+  (width, depth, reach) = (F64(yard.width), F64(yard.depth), shadow_of(yard, wall, sun))
+  (length, span) = if wall is :far | :near { (width, depth) } else { (depth, width) }
+  0.0 < reach < span and [inset, length - inset].any(along => {
+    [0.999_999 * reach, 1.000_001 * reach].map(out => {
+      (left, far) = match wall {
+        :far => (along, out)
+        :right => (width - out, along)
+        :near => (along, depth - out)
+        :left => (out, along)
+      }
+
+      sun.altitude > skyline(yard, left, far, sun.azimuth)
+    }) == [false, true]
+  })
 }
 
 fn moment(text: Str) -> Moment { time.parse(text) else panic("not a time") }

@@ -73,3 +73,28 @@ test "a true shadow never counts against true answers" (yard: Courtyard, day: Da
     }
   }
 }
+
+// The almanac is given the page's own sun here, so that only the walls' geometry is compared.
+test "an edge is expected just where there's one to see" (yard: Courtyard, day: DayOfYear) {
+  for hour in 0..24 {
+    at = moment("00:00") + 24h * day + 1h * hour
+    position = sun_at(yard.location, at)
+    if position.altitude < lowest_sun { continue }
+    sun = almanac.Sighting { altitude: position.altitude, azimuth: position.azimuth }
+    is_all_shade = not Wall.all.any(wall => almanac.shows_an_edge(yard, wall, sun, 1.0))
+    for wall in Wall.all {
+      span = yard.span_from(wall)
+      expected = expected_reach(yard, wall, at) else panic("the sun is up")
+      if 0 < expected < span { expect almanac.shows_an_edge(yard, wall, sun, 1.0) }
+
+      right_across = Reading { at, wall, reach: span }
+      if is_all_shade { expect not contradicts(right_across, yard) }
+
+      reach = almanac.shadow_of(yard, wall, sun).ceil().to_int_clamped(0, 2000)
+      if almanac.shows_an_edge(yard, wall, sun, 20.0) and 1 < reach < span - 10 {
+        expect judge(yard, Reading { at, wall, reach: Distance(reach) }) == :agrees
+        if reach < span * 8 / 10 { expect contradicts(right_across, yard) }
+      }
+    }
+  }
+}
