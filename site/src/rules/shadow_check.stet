@@ -45,23 +45,33 @@ pub proof fn the_shadow_is_the_unlit_floor(yard: Courtyard, spot: Point, ray: Ra
 pub fn easiest_wall(yard: Courtyard, ray: Ray) -> Wall? {
   if ray.up <= 0 { return none }
   Wall.all
-    .filter(wall => edge_length(yard, wall, ray) > 0)
+    .filter(wall => casts_an_edge(yard, wall, ray))
     .max_by(wall => edge_length(yard, wall, ray))
 }
 
+// A shadow's edge can miss the floor by passing the opposite wall, or by sliding past a side wall.
+fn casts_an_edge(yard: Courtyard, wall: Wall, ray: Ray) -> Bool {
+  require ray.up > 0
+
+  0 < shadow_reach(yard, wall, ray) < yard.span_from(wall)
+    and edge_length(yard, wall, ray) > tape_error
+}
+
+// A slanting sun slides the edge along its wall, and this much is left between the side walls.
 fn edge_length(yard: Courtyard, wall: Wall, ray: Ray) -> Int {
   require ray.up > 0
 
-  if not 0 < shadow_reach(yard, wall, ray) < yard.span_from(wall) { return 0 }
   sideways = if wall is :far | :near { ray.across } else { ray.along }
   yard.length(wall) - yard.height(wall) * Int(sideways).abs() / ray.up
 }
 
-// What she should have measured if her answers are right. It's none if the sun was down.
+// What she should have measured if her answers are right. A shadow that has no edge on the floor
+// counts as reaching right across it. It's none if the sun was down.
 pub fn expected_reach(yard: Courtyard, wall: Wall, at: Moment) -> Int? {
   ray = sun_at(yard.location, at).ray(yard.bearing)
   if ray.up <= 0 { return none }
-  min(shadow_reach(yard, wall, ray), yard.span_from(wall))
+  reach = shadow_reach(yard, wall, ray)
+  if reach == 0 or casts_an_edge(yard, wall, ray) { reach } else { yard.span_from(wall) }
 }
 
 // A reading is `unrevealing` if it fits the answers, but has no edge on the floor and so would fit
@@ -69,30 +79,46 @@ pub fn expected_reach(yard: Courtyard, wall: Wall, at: Moment) -> Int? {
 pub type Verdict = agrees | unrevealing | disagrees(expected: Int) | sun_was_down
 
 pub fn judge(yard: Courtyard, reading: Reading) -> Verdict {
-  spec ray = sun_at(yard.location, reading.at).ray(yard.bearing)
-  claim (result == :sun_was_down) == (ray.up <= 0)
-  claim if ray.up > 0 {
-    span = if reading.wall is :far | :near { yard.depth } else { yard.width }
-    edge = shadow_reach(yard, reading.wall, ray)
-    saw_an_edge = 0 < reading.reach < span - 10
-    miss = ((if saw_an_edge { edge } else { min(edge, span) }) - reading.reach).abs()
-    is_close = 20 * (miss - 10) <= reading.reach
+  spec sunlight = sun_at(yard.location, reading.at).ray(yard.bearing)
+  claim (result == :sun_was_down) == (sunlight.up <= 0)
+  claim if sunlight.up > 0 {
+    across = if reading.wall is :far | :near { yard.depth } else { yard.width }
+    edge = shadow_reach(yard, reading.wall, sunlight)
+    is_on_floor = casts_an_edge(yard, reading.wall, sunlight)
+    predicted = if edge == 0 or is_on_floor { edge } else { across }
+    calculated = if reading.reach < across - 10 {
+      edge
+    } else if any wall: Wall { casts_an_edge(yard, wall, sunlight) } {
+      predicted
+    } else {
+      across
+    }
+
+    is_close = 20 * ((calculated - reading.reach).abs() - 10) <= reading.reach
+    are_edges = is_on_floor and 0 < reading.reach < across - 10
     match result {
-      :agrees => is_close and saw_an_edge and 0 < edge < span
-      :unrevealing => is_close and not (saw_an_edge and 0 < edge < span)
-      :disagrees(expected) => not is_close and expected == min(edge, span)
+      :agrees => is_close and are_edges
+      :unrevealing => is_close and not are_edges
+      :disagrees(figure) => not is_close and figure == predicted
       :sun_was_down => false
     }
   }
 
   expected = expected_reach(yard, reading.wall, reading.at) else return :sun_was_down
-  if not reading.has_edge(yard) {
-    return if reading.is_close_to(expected) { :unrevealing } else { :disagrees(expected) }
+  ray = sun_at(yard.location, reading.at).ray(yard.bearing)
+  span = yard.span_from(reading.wall)
+
+  // If no wall casts an edge, the whole floor is in shade, and she can't tell whose shade it is.
+  fitting_reach = if reading.reach < span - tape_error {
+    shadow_reach(yard, reading.wall, ray)
+  } else if Wall.all.any(wall => casts_an_edge(yard, wall, ray)) {
+    expected
+  } else {
+    span
   }
 
-  whole = shadow_reach(yard, reading.wall, sun_at(yard.location, reading.at).ray(yard.bearing))
-  if not reading.is_close_to(whole) { return :disagrees(expected) }
-  if 0 < expected < yard.span_from(reading.wall) { :agrees } else { :unrevealing }
+  if not reading.is_close_to(fitting_reach) { return :disagrees(expected) }
+  if reading.has_edge(yard) and 0 < expected < span { :agrees } else { :unrevealing }
 }
 
 // Shade that covers the floor could come from any higher wall, and no shade from half of all

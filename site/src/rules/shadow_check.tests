@@ -68,8 +68,8 @@ test "a true shadow never counts against true answers" (yard: Courtyard, day: Da
     for wall in Wall.all {
       reach = almanac.shadow_of(yard, wall, sun).round().to_int_clamped(0, 2000)
       expect not contradicts(Reading { at, wall, reach: Distance(reach) }, yard)
-      expect ((expected_reach(yard, wall, at) else panic("the sun is up")) - reach).abs()
-        <= 5 + reach / 200
+      calculated = shadow_reach(yard, wall, sun_at(yard.location, at).ray(yard.bearing))
+      expect (min(calculated, yard.span_from(wall)) - reach).abs() <= 5 + reach / 200
     }
   }
 }

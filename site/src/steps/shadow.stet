@@ -26,7 +26,7 @@ live wall: Wall = @picked_wall else @easiest else :near
 
 pub view ShadowStage(yard: Courtyard) {
   <Picture frame={Frame(yard)} sun={@sun} aria-label="The shadows that your answers predict">
-    if expected_reach(yard, @wall, @moment) is some(reach) and reach > 0 {
+    if expected_reach(yard, @wall, @moment) is some(reach) and 0 < reach < yard.span_from(@wall) {
       <Tape frame={Frame(yard)} wall={@wall} reach={reach} ray={@sun.ray(yard.bearing)}/>
     }
   </Picture>
