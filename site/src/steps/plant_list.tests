@@ -68,6 +68,16 @@ test "undoing \"Not this one\" gives a favorite back its turn" {
   expect tab.texts(css(".plant h3")) == before
 }
 
+test "undoing \"Not this one\" leaves a heart that she has given since" {
+  tab = open_tab("/")
+  tab.click("Plants")
+  tab.click("Not this one: Lemon")
+  tab.click("Allow Lemon again")
+  tab.click("Ask for Lemon")
+  tab.click("Undo")
+  expect tab.attribute("Ask for Lemon", "aria-pressed") == "true"
+}
+
 test "a heart doesn't bend the rules, and she's told why" {
   tab = open_tab("/")
   tab.click("Habits")

@@ -218,3 +218,12 @@ test "no height is offered whose shadow's edge would miss the floor" {
   expect verdicts(tab) == ["That doesn't agree."]
   expect tab.texts(css(".reading .row button:not(.icon)")) == ["Make the bearing 2°"]
 }
+
+test "undoing a correction leaves a height that she has typed since" {
+  tab = open_step(after: 3h)
+  measure(tab, "Near wall", "3.5")
+  tab.click("Make the near wall 4.8 m")
+  set_near_wall(tab, "4.75")
+  tab.click("Undo")
+  expect tab.texts(css(".wall-near .wall-label")) == ["Near wall · south · 4.75 m"]
+}
