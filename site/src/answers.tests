@@ -1,6 +1,7 @@
 // No claim covers what a view draws, so this reads the promises back from the page, for any
 // answers.
-import test_tabs { BrowserTab, css, open_blank_tab }
+import test_tabs { BrowserTab, css, open_blank_tab, open_tab }
+import time
 import ./rules/almanac
 import ./rules/courtyard { Heights, Location }
 import ./rules/floor { Point }
@@ -114,4 +115,72 @@ test "a long, narrow courtyard in the south gets a full plan that keeps them" {
   }
 
   expect check_the_page(narrow, Wishes {}) == 5
+}
+
+// The answers that an Undo can reverse.
+type Answer = near_wall | bearing | lemon
+
+fn saved_in(tab: BrowserTab) -> Answers {
+  json.decode<Answers>(tab.stored(:local, "answers") else panic("nothing was saved"))
+}
+
+fn change_with_undo(tab: BrowserTab, answer: Answer) {
+  tab.click(if answer == :lemon { "Plants" } else { "Shadow" })
+  tab.click(match answer {
+    :near_wall => "Make the near wall 2.05 m"
+    :bearing => "Make the bearing 43°"
+    :lemon => "Not this one: Lemon"
+  })
+}
+
+fn change_by_hand(tab: BrowserTab, answer: Answer) {
+  tab.click(if answer == :lemon { "Plants" } else { "Walls" })
+  match answer {
+    :near_wall => tab.type("Near wall, slider", "250")
+    :bearing => tab.type("Bearing, slider", "30")
+    :lemon => {
+      is_declined = saved_in(tab).wishes.declined.has(:lemon)
+      tab.click(if is_declined { "Allow Lemon again" } else { "Ask for Lemon" })
+    }
+  }
+}
+
+// Each answer differs from the example's, and the shadow disagrees with them.
+fn open_with_a_shadow() -> BrowserTab {
+  noon = time.parse("2027-03-01T12:00:00Z") else panic("not a time")
+  open_plan(Answers {
+    yard: Courtyard { ..courtyard.example().with_height(:near, 350), bearing: 14 },
+    readings: [Reading { at: noon, wall: :near, reach: 150 }],
+    wishes: Wishes { favorites: [:lemon] },
+  })
+}
+
+test "Undo reverses its own answer, and none that she has changed since, in any tab" {
+  (undone, changed) = (each(Answer.all), each(Answer.all))
+  tab = open_with_a_shadow()
+  other = if each(false, true) { open_tab("/") } else { tab }
+  first = saved_in(tab)
+  change_with_undo(tab, undone)
+  change_by_hand(other, changed)
+  var expected = saved_in(other)
+  if undone != changed {
+    match undone {
+      :near_wall => expected.yard.heights.near = first.yard.heights.near
+      :bearing => expected.yard.bearing = first.yard.bearing
+      :lemon => expected.wishes = first.wishes
+    }
+  }
+
+  tab.click("Undo")
+  expect saved_in(tab) == expected
+  expect tab.is_visible("You've changed that since, so it wasn't undone.") == (undone == changed)
+}
+
+test "Undo brings nothing back after she has started over" {
+  tab = open_with_a_shadow()
+  change_with_undo(tab, each(Answer.all))
+  tab.click("Start over")
+  tab.click("Erase my answers")
+  tab.click("Undo")
+  expect saved_in(tab) == example()
 }
