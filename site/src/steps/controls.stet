@@ -1,4 +1,5 @@
 // The controls that several steps use.
+import widgets/toasts
 
 // A number is kept as a whole count of small parts, such as centimeters, and shown in its unit.
 pub table Unit | symbol: Str | parts: Int | slider_step: Int {
@@ -78,3 +79,6 @@ pub view Question(title: Str, hint: Str = "", children: view()) {
     children()
   </section>
 }
+
+// An Undo stays on offer for a while, and mustn't overwrite an answer that's newer than it is.
+pub fn refuse_undo() { toasts.show("You've changed that since, so it wasn't undone.") }

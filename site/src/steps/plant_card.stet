@@ -11,6 +11,7 @@ import ../rules/plants { Hours, Plant, light_needs }
 import ../rules/survey { spot_at }
 import ../rules/wishes { Wishes }
 import ../words
+import ./controls { refuse_undo }
 
 // A gauge runs from no sun to this many minutes.
 const gauge_minutes = 720
@@ -77,7 +78,10 @@ action decline(plant: Plant) {
 
   rank = answers.wishes.favorites.find(plant)
   change_wishes(it => it.decline(plant))
-  if await toasts.show_with_button("{plant.label} is out of the plan.", "Undo") {
+  if not await toasts.show_with_button("{plant.label} is out of the plan.", "Undo") { return }
+  if answers.wishes.declined.has(plant) {
     change_wishes(it => it.take_back(plant, rank))
+  } else {
+    refuse_undo()
   }
 }

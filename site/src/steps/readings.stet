@@ -6,7 +6,7 @@ import ../answers
 import ../rules/courtyard { Courtyard }
 import ../rules/shadow_check { Fix, Reading, fixes, judge }
 import ../words
-import ./controls { Question }
+import ./controls { Question, refuse_undo }
 
 pub view Readings(yard: Courtyard) {
   <div class="readings" aria-live="polite">
@@ -107,7 +107,10 @@ action accept(fix: Fix) {
   }
 
   answers.change_yard(it => it = fix.applied_to(it))
-  if await toasts.show_with_button(notice, "Undo") {
+  if not await toasts.show_with_button(notice, "Undo") { return }
+  if fix.applied_to(answers.yard) == answers.yard {
     answers.change_yard(it => it = reverse_fix.applied_to(it))
+  } else {
+    refuse_undo()
   }
 }
