@@ -112,3 +112,9 @@ test "saved answers that break the limits give way to the example" {
   tab.reload()
   expect tab.value("Left to right") == "9"
 }
+
+test "a double click removes one door" {
+  tab = open_tab("/")
+  tab.double_click("Remove door 1")
+  expect doorways(tab) == ["370 0 160 120"]
+}
