@@ -184,3 +184,26 @@ test "Undo brings nothing back after she has started over" {
   tab.click("Undo")
   expect saved_in(tab) == example()
 }
+
+fn rows_saved(answers: Answers) -> Int {
+  answers.yard.doors.size
+    + answers.yard.seats.size
+    + answers.readings.size
+    + (Plant.all.size - answers.wishes.declined.size)
+}
+
+test "a double click takes one row from any list" {
+  (step, row) =
+    each(("Walls", ".item"), ("Shadow", ".reading"), ("Habits", ".item"), ("Plants", ".plant"))
+  var full = example()
+  for minutes in 0..3 {
+    full.yard.add_door()
+    full.yard.add_seat()
+    full.readings.push(Reading { at: Clock.now() - 1m * minutes, wall: :near, reach: 140 })
+  }
+
+  tab = open_plan(full)
+  tab.click(step)
+  tab.double_click(css("{row}:nth-child({each(1, 2)} of {row}) button"))
+  expect rows_saved(saved_in(tab)) == rows_saved(full) - 1
+}
