@@ -1,4 +1,5 @@
 // The controls that several steps use.
+import icons { Icon }
 import widgets/toasts
 
 // A number is kept as a whole count of small parts, such as centimeters, and shown in its unit.
@@ -70,6 +71,14 @@ pub view Choice(label: Str, options: [Str], chosen: Int, on.choose: Size) {
       <button aria-pressed={index == chosen} on.click={on.choose(index)}>{option}</button>
     }
   </div>
+}
+
+// For a list that's keyed by position. A new key replaces the button when a row goes, so the second
+// half of a double click is dropped, and doesn't remove the row that moved up.
+pub view RemoveButton(label: Str, rows: Int, on.remove) {
+  <button key={rows} class="ghost icon end" aria-label={label} on.click={on.remove()}>
+    <Icon name={icons.x}/>
+  </button>
 }
 
 pub view Question(title: Str, hint: Str = "", children: view()) {

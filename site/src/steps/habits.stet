@@ -9,7 +9,7 @@ import ../rules/light { is_lit }
 import ../rules/plan { Liters, most_liters }
 import ../rules/wishes { Sitting, Taste, Watering, Wishes }
 import ../words
-import ./controls { Amount, Choice, Question }
+import ./controls { Amount, Choice, Question, RemoveButton }
 
 const liters_per_can = 10
 
@@ -139,19 +139,17 @@ view SeatFields(yard: Courtyard, sitting: Sitting, index: Size, seat: Point) {
   name = "Seat {index + 1}"
   is_sunny = is_lit(yard, seat, sitting.summer_sun(yard.location.latitude).ray(yard.bearing))
 
-  <div class="item">
+  <div class="item" tabindex="-1">
     <div class="row">
       <b>{name}</b>
       <span class="muted exposure">
         "In the {if is_sunny { "sun" } else { "shade" }} on a summer {sitting.name}"
       </span>
-      <button
-        class="ghost icon end"
-        aria-label="Remove seat {index + 1}"
-        on.click={answers.remove_seat(index)}
-      >
-        <Icon name={icons.x}/>
-      </button>
+      <RemoveButton
+        label="Remove seat {index + 1}"
+        rows={yard.seats.size}
+        on.remove={answers.remove_seat(index)}
+      />
     </div>
     <Amount
       context={name}

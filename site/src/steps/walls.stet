@@ -10,7 +10,7 @@ import ../rules/courtyard {
 }
 import ../rules/floor { Distance, longest_side }
 import ../words
-import ./controls { Amount, Question }
+import ./controls { Amount, Question, RemoveButton }
 
 pub view WallsStage(yard: Courtyard) {
   <Picture
@@ -149,7 +149,7 @@ view DoorFields(yard: Courtyard, index: Size, door: Door) {
 
   fn replace_with(changed: Door) { answers.set_door(index, changed) }
 
-  <div class="item">
+  <div class="item" tabindex="-1">
     <div class="row">
       <b>{@name}</b>
       <select
@@ -159,13 +159,11 @@ view DoorFields(yard: Courtyard, index: Size, door: Door) {
       >
         for wall in Wall.all { <option value={wall.name}>{wall.label}</option> }
       </select>
-      <button
-        class="ghost icon end"
-        aria-label="Remove door {index + 1}"
-        on.click={answers.remove_door(index)}
-      >
-        <Icon name={icons.x}/>
-      </button>
+      <RemoveButton
+        label="Remove door {index + 1}"
+        rows={yard.doors.size}
+        on.remove={answers.remove_door(index)}
+      />
     </div>
     <Amount
       context={@name}

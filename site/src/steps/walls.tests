@@ -118,3 +118,9 @@ test "a double click removes one door" {
   tab.double_click("Remove door 1")
   expect doorways(tab) == ["370 0 160 120"]
 }
+
+test "removing a door by keyboard leaves the focus on the one that takes its place" {
+  tab = open_tab("/")
+  tab.press_in("Remove door 1", "enter")
+  expect tab.count(css(".item")) == 1 and tab.is_focused(css(".item"))
+}
