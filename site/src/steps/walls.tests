@@ -124,3 +124,11 @@ test "removing a door by keyboard leaves the focus on the one that takes its pla
   tab.press_in("Remove door 1", "enter")
   expect tab.count(css(".item")) == 1 and tab.is_focused(css(".item"))
 }
+
+test "narrowing a door that has slid leaves it where it's shown" {
+  tab = open_tab("/")
+  enter(tab, "Left to right", "4")
+  expect tab.value("Door 2: From left wall") == "2.4"
+  enter(tab, "Door 2: Width", "0.9")
+  expect doorways(tab)[1] == "240 0 90 120"
+}
