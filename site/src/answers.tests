@@ -1,18 +1,24 @@
-// No claim covers what a view draws, so this reads the promises back from the page, for any
-// answers.
+// No claim covers what a view draws or what a control does. So this reads the promises back from
+// the page, for any answers, and checks that a control changes no answer but its own.
 import test_tabs { BrowserTab, css, open_blank_tab, open_tab }
 import time
 import ./rules/almanac
-import ./rules/courtyard { Heights, Location }
-import ./rules/floor { Point }
+import ./rules/courtyard { DoorWidth, Heights, Location }
+import ./rules/floor { Distance, Point }
 import ./rules/plants { Plant, light_needs }
+import ./steps/helpers { enter }
 
 with test_tabs
 
-fn open_plan(answers: Answers) -> BrowserTab {
+fn open_with(answers: Answers) -> BrowserTab {
   tab = open_blank_tab()
   tab.store(:local, "answers", json.encode(answers))
   tab.visit("/")
+  tab
+}
+
+fn open_plan(answers: Answers) -> BrowserTab {
+  tab = open_with(answers)
   tab.click("Plants")
   tab
 }
@@ -148,7 +154,7 @@ fn change_by_hand(tab: BrowserTab, answer: Answer) {
 // Each answer differs from the example's, and the shadow disagrees with them.
 fn open_with_a_shadow() -> BrowserTab {
   noon = time.parse("2027-03-01T12:00:00Z") else panic("not a time")
-  open_plan(Answers {
+  open_with(Answers {
     yard: Courtyard { ..courtyard.example().with_height(:near, 350), bearing: 14 },
     readings: [Reading { at: noon, wall: :near, reach: 150 }],
     wishes: Wishes { favorites: [:lemon] },
@@ -202,8 +208,31 @@ test "a double click takes one row from any list" {
     full.readings.push(Reading { at: Clock.now() - 1m * minutes, wall: :near, reach: 140 })
   }
 
-  tab = open_plan(full)
+  tab = open_with(full)
   tab.click(step)
   tab.double_click(css("{row}:nth-child({each(1, 2)} of {row}) button"))
   expect rows_saved(saved_in(tab)) == rows_saved(full) - 1
+}
+
+type Decimeters = Int where 6 <= it <= 20
+
+test "a door stays where it's shown when she gives its width" (
+  side: courtyard.Side,
+  door: Door,
+  decimeters: Decimeters,
+) {
+  set_time_limit(2m)
+  square = Courtyard { ..courtyard.example(), width: side, depth: side, doors: [door] }
+  tab = open_with(Answers { yard: square })
+  enter(tab, "Door 1: Width", "{F64(decimeters) / 10.0}")
+  (start, width) = (min(door.offset, side - door.width), 10 * decimeters)
+  fits = start + width <= side
+  shown = Door {
+    ..door,
+    offset: Distance(start),
+    width: if fits { DoorWidth(width) } else { door.width },
+  }
+
+  expect doorway_of(saved_in(tab).yard.doors[0], square) == doorway_of(shown, square)
+  expect tab.count(css(".amount [role=alert]")) == if fits { 0 } else { 1 }
 }
