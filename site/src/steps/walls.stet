@@ -146,6 +146,7 @@ view Whereabouts(location: Location) {
 
 view DoorFields(yard: Courtyard, index: Size, door: Door) {
   live name = "Door {index + 1}"
+  live start = yard.door_start(door)
 
   fn replace_with(changed: Door) { answers.set_door(index, changed) }
 
@@ -168,7 +169,7 @@ view DoorFields(yard: Courtyard, index: Size, door: Door) {
     <Amount
       context={@name}
       label={if door.wall is :far | :near { "From left wall" } else { "From far wall" }}
-      amount={yard.door_start(door)}
+      amount={@start}
       low={0}
       high={yard.length(door.wall) - door.width}
       unit={:meters}
@@ -179,9 +180,9 @@ view DoorFields(yard: Courtyard, index: Size, door: Door) {
       label="Width"
       amount={door.width}
       low={courtyard.narrowest_door}
-      high={courtyard.widest_door}
+      high={min(courtyard.widest_door, yard.length(door.wall) - @start)}
       unit={:meters}
-      on.change={replace_with(Door { ..door, width: DoorWidth(value) })}
+      on.change={replace_with(Door { ..door, offset: @start, width: DoorWidth(value) })}
     />
   </div>
 }
