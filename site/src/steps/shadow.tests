@@ -227,3 +227,15 @@ test "undoing a correction leaves a height that she has typed since" {
   tab.click("Undo")
   expect tab.texts(css(".wall-near .wall-label")) == ["Near wall · south · 4.75 m"]
 }
+
+// Two liters only water an aloe, and these walls leave it no sun.
+test "a plan that's empty because of a wrong height is in doubt too" {
+  tab = open_step(after: 3h)
+  measure(tab, "Near wall", "2.3")
+  set_near_wall(tab, "15")
+  tab.click("Habits")
+  enter(tab, "Liters a week", "2")
+  tab.click("Plants")
+  expect tab.has_text(css(".panel"), "Nothing on the list suits these answers.")
+  expect status_of_plan(tab).starts_with("A shadow that you measured doesn't agree")
+}
