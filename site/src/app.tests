@@ -87,6 +87,22 @@ test "two tabs share the answers, and each keeps its own step" {
   expect first.is_visible("Describe your courtyard")
 }
 
+test "every step that gives hours of sun warns her when a shadow contradicts them" {
+  tab = open_tab("/")
+  wait(3h)
+  tab.click("Shadow")
+  tab.type("Reach in meters", "5")
+  tab.click("Check")
+  tab.click("Habits")
+  tab.type("Liters a week, slider", each("150", "0"))
+  for item in Step.all {
+    tab.click(item.label)
+    gives_hours = tab.texts(css(".panel")).join(" ").contains(" h ")
+    expect gives_hours == (item is :sun | :plants)
+    expect tab.has_text(css(".panel"), "so these hours may be wrong") == gives_hours
+  }
+}
+
 test "every step fits a phone" {
   tab = open_tab("/")
   tab.resize(360, 740)
