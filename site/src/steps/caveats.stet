@@ -1,4 +1,4 @@
-// What she should know before she trusts the plan.
+// What she should know before she trusts the hours or the plan.
 import unicode
 import ../advice
 import ../answers

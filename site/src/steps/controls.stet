@@ -90,4 +90,6 @@ pub view Question(title: Str, hint: Str = "", children: view()) {
 }
 
 // An Undo stays on offer for a while, and mustn't overwrite an answer that's newer than it is.
-pub fn refuse_undo() { toasts.show("You've changed that since, so it wasn't undone.") }
+pub fn refuse_undo() {
+  toasts.show("You've changed that since, so it wasn't undone.")
+}

@@ -77,9 +77,9 @@ pub view PlantsStep(plan: Plan, wishes: Wishes) {
     <p class="lead">
       "Each is drawn full-grown, and has the light that it needs in both winter and summer."
     </p>
-    <ShadowStatus yard={plan.yard}/>
-    <WaterBar plan={plan}/>
   }
+  <ShadowStatus yard={plan.yard}/>
+  if not plan.plantings.is_empty() { <WaterBar plan={plan}/> }
   <UnmetWishes plan={plan} wishes={wishes}/>
   <ol class="plants" tabindex="-1">
     for index, planting in plan.plantings key planting.plant {

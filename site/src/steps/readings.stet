@@ -47,7 +47,10 @@ view ReadingCard(yard: Courtyard, reading: Reading) {
         " The sun was down then in the place that you've given."
       </p>
       :disagrees(expected) => {
-        <p><b class="danger">"That doesn't agree."</b>" {prediction(expected, yard.span_from(reading.wall))}"</p>
+        <p>
+          <b class="danger">"That doesn't agree."</b>
+          " {prediction(expected, yard.span_from(reading.wall))}"
+        </p>
         <Suggestions yard={yard} reading={reading}/>
       }
     }

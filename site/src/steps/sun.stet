@@ -10,6 +10,7 @@ import ../rules/floor { Point }
 import ../rules/light { day_of, sun_minutes }
 import ../rules/sun_map { Landmark, tiles }
 import ../words
+import ./caveats { ShadowStatus }
 import ./controls { Question }
 import ./year_chart { YearChart }
 
@@ -91,6 +92,7 @@ pub view SunStep(yard: Courtyard) {
   <p class="lead">
     "These are the hours of direct sun on the floor, on the shortest day, at the equinox and on the longest day."
   </p>
+  <ShadowStatus yard={yard}/>
   <CornerTable yard={yard}/>
   <Question
     title={@title}
