@@ -75,7 +75,7 @@ pub view PlantsStep(plan: Plan, wishes: Wishes) {
   </div>
   if not plan.plantings.is_empty() {
     <p class="lead">
-      "Each is drawn full-grown, and has the light that it needs in both winter and summer."
+      "Each is drawn full-grown, and has the light that it needs on the shortest day of winter and the longest of summer. Other months can be much dimmer or brighter, so look up its spot's year under Sun."
     </p>
   }
   <ShadowStatus yard={plan.yard}/>

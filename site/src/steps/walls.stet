@@ -32,7 +32,7 @@ pub view WallsStep(yard: Courtyard) {
   <Whereabouts location={yard.location}/>
   <Question
     title="Which way are you facing?"
-    hint="Point your phone's compass at the far wall. North is 0° and east is 90°."
+    hint="Set your phone's compass to true north, and point it at the far wall. North is 0° and east is 90°."
   >
     <Amount
       label="Bearing"
@@ -72,7 +72,7 @@ pub view WallsStep(yard: Courtyard) {
   </Question>
   <Question
     title="How high is each wall?"
-    hint="Count the parapet too. A story is about 3 m, and a guess will do, since the next step checks it."
+    hint="Count the parapet too. A story is about 3 m. If you have to guess, check that wall's shadow in the next step."
   >
     for wall in Wall.all {
       <Amount
