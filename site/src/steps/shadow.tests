@@ -239,3 +239,15 @@ test "a plan that's empty because of a wrong height is in doubt too" {
   expect tab.has_text(css(".panel"), "Nothing on the list suits these answers.")
   expect status_of_plan(tab).starts_with("A shadow that you measured doesn't agree")
 }
+
+// The sun is nearly in line with the long walls, so the right wall's shadow is a 14 cm sliver.
+test "in a long courtyard, she's sent to a shadow that can show a wrong height" {
+  tab = open_step(after: 3h)
+  tab.click("Walls")
+  for (field, figure) in [("Bearing", "345"), ("Left to right", "4"), ("Near to far", "14")] {
+    enter(tab, field, figure)
+  }
+
+  tab.click("Shadow")
+  expect tab.has_text(css(".sky-report"), "The near wall should have the clearest shadow.")
+}
