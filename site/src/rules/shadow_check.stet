@@ -43,10 +43,29 @@ pub proof fn the_shadow_is_the_unlit_floor(yard: Courtyard, spot: Point, ray: Ra
 
 // The wall whose shadow has the longest straight edge on the floor, if any has one.
 pub fn easiest_wall(yard: Courtyard, ray: Ray) -> Wall? {
+  claim (result is none) == (ray.up <= 0 or every wall: Wall { not casts_an_edge(yard, wall, ray) })
+
+  // She's never sent to a sliver of shade, or a scrap of an edge, when there's a better one.
+  claim if result is some(chosen) {
+    ray.up > 0 and casts_an_edge(yard, chosen, ray) and every size: Int {
+      if any wall: Wall { has_edge_of(size, yard, wall, ray) } {
+        has_edge_of(size, yard, chosen, ray)
+      }
+    }
+  }
+
   if ray.up <= 0 { return none }
   Wall.all
     .filter(wall => casts_an_edge(yard, wall, ray))
     .max_by(wall => edge_length(yard, wall, ray))
+}
+
+// Whether a wall's shadow has an edge that's at least this long, and at least this far out.
+spec fn has_edge_of(size: Int, yard: Courtyard, wall: Wall, ray: Ray) -> Bool {
+  ray.up > 0
+    and casts_an_edge(yard, wall, ray)
+    and shadow_reach(yard, wall, ray) >= size
+    and edge_length(yard, wall, ray) >= size
 }
 
 // A shadow's edge can miss the floor by passing the opposite wall, or by sliding past a side wall.
