@@ -41,7 +41,8 @@ pub proof fn the_shadow_is_the_unlit_floor(yard: Courtyard, spot: Point, ray: Ra
   claim is_lit(yard, spot, ray) == (yard.gap_to(wall, spot) >= shadow_reach(yard, wall, ray))
 }
 
-// The wall whose shadow has the longest straight edge on the floor, if any has one.
+// The wall whose shadow is best to measure, if any has an edge on the floor. A long edge is easy to
+// find, and one that's far out says the most about the wall's height.
 pub fn easiest_wall(yard: Courtyard, ray: Ray) -> Wall? {
   claim (result is none) == (ray.up <= 0 or every wall: Wall { not casts_an_edge(yard, wall, ray) })
 
@@ -57,7 +58,7 @@ pub fn easiest_wall(yard: Courtyard, ray: Ray) -> Wall? {
   if ray.up <= 0 { return none }
   Wall.all
     .filter(wall => casts_an_edge(yard, wall, ray))
-    .max_by(wall => edge_length(yard, wall, ray))
+    .max_by(wall => min(shadow_reach(yard, wall, ray), edge_length(yard, wall, ray)))
 }
 
 // Whether a wall's shadow has an edge that's at least this long, and at least this far out.
