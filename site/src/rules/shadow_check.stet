@@ -73,6 +73,17 @@ spec fn has_edge_of(size: Int, yard: Courtyard, wall: Wall, ray: Ray) -> Bool {
 fn casts_an_edge(yard: Courtyard, wall: Wall, ray: Ray) -> Bool {
   require ray.up > 0
 
+  claim {
+    (length, span, sideways) = match wall {
+      :far | :near => (yard.width, yard.depth, ray.across)
+      :left | :right => (yard.depth, yard.width, ray.along)
+    }
+
+    result
+      == (0 < shadow_reach(yard, wall, ray) < span
+        and yard.height(wall) * sideways.abs() < (length - 10) * ray.up)
+  }
+
   0 < shadow_reach(yard, wall, ray) < yard.span_from(wall)
     and edge_length(yard, wall, ray) > tape_error
 }
