@@ -21,6 +21,33 @@ It's written in Stet, whose pages are experimental. This one has only been tried
     stet test --thorough --scripts    # runs the tests, some of them in Chromium
     stet release                      # writes the site to site/dist
 
+## Questions for the owner
+
+The brief doesn't settle these, and each could cost her a plant. Please decide the first two before
+a release. The counts are from generated courtyards in Marrakech, with the first visit's wishes.
+
+1. **Should summer mean more than its longest day?** Light is checked only on the two solstices, and
+   the plan says so. The example's rose needs 5 h, and gets 5.9 h on 21 June, 3.5 h on 21 July and
+   1.1 h on 21 August. In 19 of 40 courtyards, some plant is over an hour short on 21 August. In the
+   tropics it goes the other way too: at Oaxaca's latitude, a clivia that can bear 2 h got none in
+   June and 5.4 h in March. Checking August as well would leave fewer places for sun lovers.
+2. **Should the plan's own trees cast shade?** Only the walls do, and the plan says so. With each
+   crown taken as a ball whose center is 2.7 m up, 13 of 40 plans had a plant over half an hour
+   short, and one rose got 2 h of its 5. Counting that needs a height for each plant, which would
+   also show how much more sun its top gets than the floor does.
+3. **Is one shadow enough to call the answers checked?** It tests the bearing and that wall's
+   height, and not the other three. A very short one hardly tests the height. The plan could name
+   the walls that are still unchecked instead.
+4. **Should the adviser search harder?** It takes the best plant each time, at spots 10 to 50 cm
+   apart. With 30 L, the example gets no fruit until she asks for the olive, and then it has fruit
+   and scent. One favorite can take the only spot of the next, though both would fit. And in 5 of 12
+   courtyards, a plant that was said to have no room or no light had a spot between those tried.
+5. **Should frost or poison rule a plant out?** Neither does. At 60° north she's still offered a
+   pomegranate and a clivia, with a note that the plants want a mild winter. The example's plan has
+   a clivia, whose card says that it's poisonous.
+6. **Should removing a door, a seat or a measured shadow have an Undo?** One click removes it for
+   good.
+
 ## What's proved
 
 These hold for every courtyard and every set of answers that the page accepts. The files are in
@@ -44,9 +71,11 @@ site/src/rules.
 - A plant is refused a spot only for want of light, water or room. A plan has fewer plants than the
   adviser aims for only if no other that suits her could go at any spot on its grid, and the reason
   that's found for leaving a plant out is true of those spots (promises.stet, adviser.stet).
-- A measured shadow counts as agreeing only if it's as close to the calculated one as is set out
-  below. The shadows count as a check only if one agrees and none contradicts her answers
-  (shadow_check.stet).
+- A measured shadow counts as agreeing only if she saw it end on the floor, and it's as close to the
+  calculated one as is set out below. An edge that's further off always contradicts her answers. The
+  shadows count as a check only if one agrees and none contradicts them (shadow_check.stet).
+- She isn't sent to a sliver of a shadow when another wall's has an edge that's long and well out on
+  the floor (shadow_check.stet).
 - A correction that the shadow check offers changes one answer, makes that shadow agree, and turns
   no other measured shadow against the answers (shadow_check.stet).
 - "Start over" erases nothing until she has confirmed it. This one rests on Stet's experimental model
@@ -67,10 +96,11 @@ end at the plan, so they don't cover the controls or what's drawn.
   compared with rules/almanac.tests, for generated places, courtyards and times. That uses NOAA's
   method and none of the page's code, and the two have to agree to within 0.025°. It's checked in
   turn against two published examples, which were entered from memory.
-- That the grid of spots covers the floor, that her favorites go first, and that she gets the scent
-  and fruit that she does want. The adviser takes the best plant each time, so another set might be
-  better.
-- That the right correction is found, and the easiest wall to measure.
+- That the grid of spots covers the floor, and that her favorites go first. That she gets the scent
+  and fruit that she wants is tested only in the example, and isn't always so (question 4). The plan
+  tells her when it has none.
+- That the right correction is found, and that a shadow's edge is expected just where the almanac
+  shows one on the floor.
 - All that the page shows and does: its figures, drawings, wording, controls and saving. For
   generated answers, answers.tests reads the plan back from the page, and checks its light, its
   doorways and its liters.
@@ -85,7 +115,9 @@ The brief leaves these open.
   top, from 0.5 to 15 m high, and ends at its corners. A ray that goes straight into a corner has
   to clear the higher wall.
 - A seat takes a circle 1.4 m across, and the fountain one of 1.2 m. If the courtyard shrinks, a door
-  or a seat that no longer fits slides to the nearest place where it does.
+  or a seat that no longer fits slides to the nearest place where it does. Changing a door's width
+  never moves it, so a width that would pass the corner is refused.
+- The bearing is from true north.
 - A climber is planted within 40 cm of a wall that's at least 1.8 m high.
 - Only the four walls cast shade, and not galleries, other buildings or the plants themselves.
 - Sun is counted on the floor, on a clear day, in steps of six minutes. The top of a tall plant gets
@@ -93,8 +125,10 @@ The brief leaves these open.
 - Winter and summer are the solstices, which swap south of the equator. Other months can be brighter
   or dimmer than both, and plants aren't checked against those. Spring and autumn are both shown by
   the spring equinox.
-- A shadow agrees if it's within 10 cm and a twentieth of its length. The check can be skipped, since
-  it may be night, and the plan then says that it's unchecked.
+- A shadow agrees if it's within 10 cm and a twentieth of its length. A reading of 0, or within 10 cm
+  of the opposite wall, has no edge. It can contradict her answers, but can't confirm or correct
+  them. The check can be skipped, since it may be night, and the plan then says that it's unchecked.
+- Undo does nothing, and says so, if she has changed the same answer since.
 - Liters are for the hottest week. Frost, soil and safety for children or pets aren't considered.
 
 ## The code
