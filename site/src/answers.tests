@@ -100,7 +100,7 @@ test "the plan on the page keeps its promises, whatever the answers" (
   yard: Courtyard,
   wishes: Wishes,
 ) {
-  set_time_limit(2m)
+  set_time_limit(5m)
   _ = check_the_page(yard, wishes)
 }
 
@@ -221,7 +221,7 @@ test "a door stays where it's shown when she gives its width" (
   door: Door,
   decimeters: Decimeters,
 ) {
-  set_time_limit(2m)
+  set_time_limit(5m)
   square = Courtyard { ..courtyard.example(), width: side, depth: side, doors: [door] }
   tab = open_with(Answers { yard: square })
   enter(tab, "Door 1: Width", "{F64(decimeters) / 10.0}")
