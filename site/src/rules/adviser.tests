@@ -1,4 +1,4 @@
-import ./courtyard { Courtyard, Heights, example }
+import ./courtyard { Courtyard, Heights, Location, example }
 import ./floor { Point }
 
 fn plants_for(yard: Courtyard, wishes: Wishes) -> List<Plant> {
@@ -33,6 +33,21 @@ test "the bottom of a well gets only plants that love shade" {
 
   chosen = plants_for(well, Wishes {})
   expect chosen.size == 3 and chosen.all(appeal.loves_shade)
+}
+
+// That spot gets no sun on 21 June, but 3.7 h on 21 August, and a clivia can bear 2.
+test "in the tropics, a plant that loves shade is kept out of the late summer's sun" {
+  oaxaca = Courtyard {
+    ..example(),
+    location: Location { latitude: 1706, longitude: -9673 },
+    bearing: 0,
+    heights: Heights { far: 700, right: 700, near: 700, left: 700 },
+  }
+
+  scorched = Planting { plant: :clivia, spot: Point { x: 30, y: 70 } }
+  clivia = advise(Survey(oaxaca), Wishes { favorites: [:clivia] }).plantings[0]
+  expect clivia.plant == :clivia and clivia != scorched
+  expect not has_right_light(oaxaca, scorched)
 }
 
 test "no water means no plants, and two liters mean an aloe" {

@@ -49,3 +49,11 @@ test "a climber needs a high wall beside it, and a shrub needs to stand clear" {
   expect not fits_between_walls(yard, at(:rose, 30, 400))
   expect fits_between_walls(yard, at(:rose, 60, 400))
 }
+
+// The rose would get 5.9, 3.5 and 1.1 h of its 5, and August gives the lemon 5.7 h of its 6.
+test "a spot has to keep its sun until August" {
+  var plan = Plan(example(), 500)
+  expect plan.add(at(:rose, 510, 730)) fails :wrong_light
+  expect plan.add(at(:lemon, 660, 130)) fails :wrong_light
+  plan.add(at(:olive, 240, 270))
+}
