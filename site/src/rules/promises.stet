@@ -151,13 +151,17 @@ spec fn gets(hours: Hours, yard: Courtyard, planting: Planting, month: Month) ->
 
 spec fn neither_starves_nor_scorches(yard: Courtyard, planting: Planting) -> Bool {
   wants = light_needs(planting.plant)
-  (in_december, in_june) = if yard.location.latitude >= 0 {
-    (wants.winter, wants.summer)
+  if yard.location.latitude >= 0 {
+    gets(wants.winter, yard, planting, 12)
+      and gets(wants.summer, yard, planting, 6)
+      and gets(wants.summer, yard, planting, 7)
+      and gets(wants.summer, yard, planting, 8)
   } else {
-    (wants.summer, wants.winter)
+    gets(wants.winter, yard, planting, 6)
+      and gets(wants.summer, yard, planting, 12)
+      and gets(wants.summer, yard, planting, 1)
+      and gets(wants.summer, yard, planting, 2)
   }
-
-  gets(in_december, yard, planting, 12) and gets(in_june, yard, planting, 6)
 }
 
 pub proof fn every_plant_has_its_light(plan: Plan) {
