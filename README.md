@@ -26,11 +26,6 @@ It's written in Stet, whose pages are experimental. This one has only been tried
 The brief doesn't settle these, and each could cost her a plant. Please decide the first two before
 a release. The counts are from generated courtyards in Marrakech, with the first visit's wishes.
 
-1. **Should summer mean more than its longest day?** Light is checked only on the two solstices, and
-   the plan says so. The example's rose needs 5 h, and gets 5.9 h on 21 June, 3.5 h on 21 July and
-   1.1 h on 21 August. In 19 of 40 courtyards, some plant is over an hour short on 21 August. In the
-   tropics it goes the other way too: at Oaxaca's latitude, a clivia that can bear 2 h got none in
-   June and 5.4 h in March. Checking August as well would leave fewer places for sun lovers.
 2. **Should the plan's own trees cast shade?** Only the walls do, and the plan says so. With each
    crown taken as a ball whose center is 2.7 m up, 13 of 40 plans had a plant over half an hour
    short, and one rose got 2 h of its 5. Counting that needs a height for each plant, which would
@@ -58,8 +53,8 @@ site/src/rules.
 - A spot on the floor counts as lit just when the sun is up and the straight line to it goes through
   none of the four walls (light.stet, beams.stet).
 - **Each plant's light needs are met at its own spot, in both winter and summer.** Its hours by that
-  rule, in December and in June, are no fewer than it needs and no more than it can bear
-  (promises.stet). Each season has its right month on either side of the equator (sky.stet).
+  rule, on the winter day and on each of the three summer days, are no fewer than it needs and no
+  more than it can bear (promises.stet). Each season has its right month on either side of the equator (sky.stet).
 - **Full-grown plants keep clear of doorways.** No part of the 1.2 m in front of any door, where she
   put it, is under a plant's spread. Nor is any of the floor under both a plant and a seat, the
   fountain or another plant. A plant's spread stays off the walls, but for the one that a climber
@@ -122,9 +117,10 @@ The brief leaves these open.
 - Only the four walls cast shade, and not galleries, other buildings or the plants themselves.
 - Sun is counted on the floor, on a clear day, in steps of six minutes. The top of a tall plant gets
   more.
-- Winter and summer are the solstices, which swap south of the equator. Other months can be brighter
-  or dimmer than both, and plants aren't checked against those. Spring and autumn are both shown by
-  the spring equinox.
+- Winter is its solstice. For a plant, summer is the 21st of June, July and August, or of December,
+  January and February south of the equator, and its card gives the least and the most of the three.
+- Everywhere else, summer is its solstice, and the Sun step says so. Spring and autumn are both
+  shown by the spring equinox.
 - A shadow agrees if it's within 10 cm and a twentieth of its length. A reading of 0, or within 10 cm
   of the opposite wall, has no edge. It can contradict her answers, but can't confirm or correct
   them. The check can be skipped, since it may be night, and the plan then says that it's unchecked.

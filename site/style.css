@@ -300,7 +300,7 @@ h1, h2, h3, p { margin: 0 }
 .gauge div { position: relative; height: 0.35rem; margin-block: 0.3rem; background: var(--line); border-radius: 1rem }
 .gauge div span { position: absolute; height: 100%; border-radius: 1rem }
 .gauge .range { background: light-dark(#9cc5a5, #4d7d5c) }
-.gauge div .gets { top: 50%; width: 0.75rem; height: 0.75rem; translate: -50% -50%; background: var(--gold); border: 1.5px solid #6b4a08 }
+.gauge div .gets { top: 50%; height: 0.75rem; margin-inline: -0.375rem; translate: 0 -50%; background: var(--gold); border: 1.5px solid #6b4a08 }
 
 .plant-list td { padding-block: 0.35rem; white-space: normal }
 .plant-list th:first-child { width: 56% }

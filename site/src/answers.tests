@@ -5,7 +5,7 @@ import time
 import ./rules/almanac
 import ./rules/courtyard { DoorWidth, Heights, Location }
 import ./rules/floor { Distance, Point }
-import ./rules/plants { Plant, light_needs }
+import ./rules/plants { Hours, Plant, light_needs }
 import ./steps/helpers { enter }
 
 with test_tabs
@@ -51,6 +51,17 @@ fn doorway_of(door: Door, yard: Courtyard) -> (Int, Int, Int, Int) {
   }
 }
 
+// A gauge gives the least and the most sun of its season's days, and both have to suit the plant.
+fn check_a_gauge(text: Str, needs: Hours, yard: Courtyard, spot: Point, months: [Int]) {
+  figures = text.split_text(" to ").list().map(part => figure(part, 60.0))
+  (least, most) = (figures[0], figures[figures.size - 1])
+  expect figures.size == if least == most { 1 } else { 2 }
+  days = months.map(month => almanac.minutes_of_sun(yard, spot, month))
+  expect days.any(day => day.allows(least)) and days.all(day => least <= day.most)
+  expect days.any(day => day.allows(most)) and days.all(day => day.least <= most)
+  expect needs.allows(least) and needs.allows(most)
+}
+
 // Returns the number of plants on the page.
 fn check_the_page(yard: Courtyard, wishes: Wishes) -> Int {
   tab = open_plan(Answers { yard, wishes })
@@ -64,7 +75,12 @@ fn check_the_page(yard: Courtyard, wishes: Wishes) -> Int {
 
   (names, places) = (tab.texts(css(".plant h3")), tab.texts(css(".place")))
   (hours, facts) = (tab.texts(css(".gauge b")), tab.texts(css(".plant footer small")))
-  (winter_month, summer_month) = if yard.location.latitude < 0 { (6, 12) } else { (12, 6) }
+  (winter_month, summer_months) = if yard.location.latitude < 0 {
+    (6, [12, 1, 2])
+  } else {
+    (12, [6, 7, 8])
+  }
+
   var liters = 0
   for index, name in names {
     plant = Plant.all.first_where(it => it.label == name) else panic("{name} isn't on the list")
@@ -72,10 +88,9 @@ fn check_the_page(yard: Courtyard, wishes: Wishes) -> Int {
     expect tab.attribute(css(".grown:nth-of-type({index + 1})"), "transform")
       == "translate({spot.x} {spot.y})"
 
-    (winter, summer) = (figure(hours[2 * index], 60.0), figure(hours[2 * index + 1], 60.0))
-    expect almanac.minutes_of_sun(yard, spot, winter_month).allows(winter)
-    expect almanac.minutes_of_sun(yard, spot, summer_month).allows(summer)
-    expect light_needs(plant).winter.allows(winter) and light_needs(plant).summer.allows(summer)
+    wants = light_needs(plant)
+    check_a_gauge(hours[2 * index], wants.winter, yard, spot, [winter_month])
+    check_a_gauge(hours[2 * index + 1], wants.summer, yard, spot, summer_months)
 
     [_, spread, water] = facts[index].split_text(" · ").list() else panic("no facts for {name}")
     radius = figure(spread, 50.0)

@@ -1,4 +1,5 @@
 // How figures and directions are put into words.
+import time { Month }
 import ./rules/courtyard { Courtyard, Wall }
 import ./rules/floor { Point }
 
@@ -26,7 +27,16 @@ pub fn meters(centimeters: Int) -> Text {
 }
 
 // Sun is counted in tenths of an hour, so this doesn't round it.
-pub fn hours(minutes: Int) -> Text { "{minutes / 60}.{minutes % 60 / 6} h" }
+fn in_hours(minutes: Int) -> Text { "{minutes / 60}.{minutes % 60 / 6}" }
+
+pub fn hours(minutes: Int) -> Text { "{in_hours(minutes)} h" }
+
+pub fn hours_between(least: Int, most: Int) -> Text {
+  if least == most { hours(most) } else { "{in_hours(least)} to {hours(most)}" }
+}
+
+// The day that a month is judged by.
+pub fn day_in(month: Month) -> Text { "21 {time.month_names[month - 1]}" }
 
 pub fn clock(minute: Int) -> Text { "{minute / 60}:{(minute % 60).zero_pad(2)}" }
 
@@ -35,3 +45,4 @@ expect [0, 22, 23, 180, 337, 338, 450].map(degrees => compass_point(degrees)).jo
 
 expect [0, 30, 305, 900].map(length => meters(length)).join(", ") == "0 m, 0.3 m, 3.05 m, 9 m"
 expect hours(228) == "3.8 h" and clock(545) == "9:05"
+expect hours_between(366, 396) == "6.1 to 6.6 h" and hours_between(18, 18) == "0.3 h"

@@ -44,10 +44,11 @@ test "in the tropics, a plant that loves shade is kept out of the late summer's 
     heights: Heights { far: 700, right: 700, near: 700, left: 700 },
   }
 
-  scorched = Planting { plant: :clivia, spot: Point { x: 30, y: 70 } }
-  clivia = advise(Survey(oaxaca), Wishes { favorites: [:clivia] }).plantings[0]
-  expect clivia.plant == :clivia and clivia != scorched
-  expect not has_right_light(oaxaca, scorched)
+  expect not has_right_light(oaxaca, Planting { plant: :clivia, spot: Point { x: 30, y: 70 } })
+
+  // No other spot is dim enough either.
+  (surveyed, wishes) = (Survey(oaxaca), Wishes { favorites: [:clivia] })
+  expect outcome(:clivia, advise(surveyed, wishes), surveyed, wishes) == :no_light
 }
 
 test "no water means no plants, and two liters mean an aloe" {
@@ -56,8 +57,8 @@ test "no water means no plants, and two liters mean an aloe" {
 }
 
 test "favorites go first, in the order that she asked, while the water lasts" {
-  wishes = Wishes { liters: 70, favorites: [:bitter_orange, :pomegranate, :lavender] }
-  expect plants_for(example(), wishes)[..2] == [Plant.bitter_orange, :lavender]
+  wishes = Wishes { liters: 70, favorites: [:bitter_orange, :pomegranate, :rosemary] }
+  expect plants_for(example(), wishes)[..2] == [Plant.bitter_orange, :rosemary]
 }
 
 test "a tree goes between an afternoon seat and the sun" {

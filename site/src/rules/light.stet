@@ -4,7 +4,7 @@ import ./beam_lemmas { clears, comes_first }
 import ./beams { crosses, is_on_the_floor, sees_the_sun, top_of }
 import ./courtyard { Courtyard, Height, Wall }
 import ./floor { Point }
-import ./sky { Ray, Season, day_of_rays, minutes_per_step }
+import ./sky { Ray, Season, day_of_rays, minutes_per_step, summer_months }
 
 pub type Minutes = Int where 0 <= it <= 1440
 
@@ -86,6 +86,24 @@ pub fn sun_minutes(yard: Courtyard, spot: Point, day: Day) -> Minutes {
   }
 
   day.rays.count(ray => is_lit(yard, spot, ray)) * minutes_per_step
+}
+
+// The three days that stand for a plant's summer.
+pub type Summer { early: Day, middle: Day, late: Day }
+
+pub fn Summer.new(yard: Courtyard) -> Summer {
+  (early, middle, late) = summer_months(yard.location.latitude)
+  Summer { early: day_in(yard, early), middle: day_in(yard, middle), late: day_in(yard, late) }
+}
+
+// The sun on a season's dimmest day, and on its brightest.
+pub data SunRange { least: Minutes, most: Minutes }
+
+pub fn summer_minutes(yard: Courtyard, spot: Point, summer: Summer) -> SunRange {
+  early = sun_minutes(yard, spot, summer.early)
+  middle = sun_minutes(yard, spot, summer.middle)
+  late = sun_minutes(yard, spot, summer.late)
+  SunRange { least: min(early, min(middle, late)), most: max(early, max(middle, late)) }
 }
 
 pub proof fn raising_a_wall_never_adds_sun(

@@ -19,6 +19,12 @@ test "the example's corners and middle get the sun that was worked out for them"
   }
 }
 
+test "a spot's summer runs from the least of its three days to the most" {
+  (x, y, least, most) = each((510, 730, 66, 354), (240, 270, 366, 396))
+  yard = example()
+  expect summer_minutes(yard, Point { x, y }, Summer(yard)) == SunRange { least, most }
+}
+
 test "any spot of any courtyard gets the almanac's hours, in any month" (
   yard: Courtyard,
   point: Point,

@@ -2,7 +2,7 @@
 // into a plan except through `Plan.add`. promises.stet proves what these rules mean for the owner.
 import ./courtyard { Courtyard, Wall }
 import ./floor { Circle, Point }
-import ./light { Minutes, day_of, sun_minutes }
+import ./light { Minutes, Summer, SunRange, day_of, summer_minutes, sun_minutes }
 import ./plants { Plant, light_needs }
 
 // A climber is planted no further than this from a wall, which has to be high enough to hold it.
@@ -18,13 +18,16 @@ pub data Planting { plant: Plant, spot: Point }
 // The floor that the plant covers when it's full-grown.
 pub fn Planting.canopy(self) -> Circle { Circle { center: @spot, radius: @plant.radius() } }
 
-pub fn suits(plant: Plant, winter: Minutes, summer: Minutes) -> Bool {
-  light_needs(plant).winter.allows(winter) and light_needs(plant).summer.allows(summer)
+pub fn suits(plant: Plant, winter: Minutes, summer: SunRange) -> Bool {
+  wants = light_needs(plant)
+  wants.winter.allows(winter)
+    and wants.summer.allows(summer.least)
+    and wants.summer.allows(summer.most)
 }
 
 pub fn has_right_light(yard: Courtyard, planting: Planting) -> Bool {
   winter = sun_minutes(yard, planting.spot, day_of(yard, :winter))
-  summer = sun_minutes(yard, planting.spot, day_of(yard, :summer))
+  summer = summer_minutes(yard, planting.spot, Summer(yard))
   suits(planting.plant, winter, summer)
 }
 
@@ -51,7 +54,7 @@ pub type Plan {
   pub readonly limit: Liters,
   pub readonly plantings: List<Planting>,
 }
-  // Each plant gets the light that it needs at its own spot, in winter and in summer.
+  // Each plant gets the light that it needs at its own spot, in winter and all through the summer.
   claim every planting in @plantings { has_right_light(@yard, planting) }
   // No full-grown plant reaches into a doorway.
   claim every planting in @plantings { not blocks_a_door(@yard, planting) }

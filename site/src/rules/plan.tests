@@ -7,11 +7,12 @@ fn at(plant: Plant, x: Int, y: Int) -> Planting {
 test "a spot has to suit a plant in both seasons" {
   var plan = Plan(Courtyard { ..example(), has_fountain: false }, 500)
 
-  // The middle has 7.2 hours in summer and none in winter, which only a tree that's bare can take.
+  // The middle has 6.3 to 7.2 hours in summer and none in winter, which only a tree that's bare can
+  // take.
   expect plan.add(at(:lemon, 450, 400)) fails :wrong_light
   plan.add(at(:pomegranate, 450, 400))
 
-  // The near left corner is sunless in winter, but has 5.2 hours in summer.
+  // The near left corner is sunless in winter, but has 5.2 hours in June.
   expect plan.add(at(:fern, 50, 750)) fails :wrong_light
   plan.add(at(:fern, 850, 750))
 }

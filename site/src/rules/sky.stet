@@ -30,6 +30,11 @@ pub fn Season.month(self, latitude: Latitude) -> Month {
   if latitude >= 0 { @northern_month } else { @southern_month }
 }
 
+// A plant has to last the whole summer, so it's judged on the 21st of each of these months.
+pub fn summer_months(latitude: Latitude) -> (Month, Month, Month) {
+  if latitude >= 0 { (6, 7, 8) } else { (12, 1, 2) }
+}
+
 // The point on Earth where the sun is straight overhead, in degrees.
 data Overhead { latitude: F64, longitude: F64 }
 

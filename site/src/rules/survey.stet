@@ -1,9 +1,9 @@
 // The places where something could be planted, and the sun that each one gets.
 import ./courtyard { Courtyard, Side }
 import ./floor { Point }
-import ./light { Minutes, day_of, sun_minutes }
+import ./light { Minutes, Summer, SunRange, day_of, summer_minutes, sun_minutes }
 
-pub data Spot { point: Point, winter: Minutes, summer: Minutes }
+pub data Spot { point: Point, winter: Minutes, summer: SunRange }
 
 // Roots need this much room beside a wall's footing.
 const first_offset = 30
@@ -25,7 +25,7 @@ pub fn spot_at(yard: Courtyard, point: Point) -> Spot {
   Spot {
     point,
     winter: sun_minutes(yard, point, day_of(yard, :winter)),
-    summer: sun_minutes(yard, point, day_of(yard, :summer)),
+    summer: summer_minutes(yard, point, Summer(yard)),
   }
 }
 
@@ -36,7 +36,7 @@ pub type Survey { pub readonly yard: Courtyard, pub readonly spots: List<Spot> }
 pub fn Survey.new(yard: Courtyard) -> Survey {
   claim identical(result.yard, yard)
 
-  (winter, summer) = (day_of(yard, :winter), day_of(yard, :summer))
+  (winter, summer) = (day_of(yard, :winter), Summer(yard))
   var spots = List<Spot>()
   for y in offsets(yard.depth) {
     for x in offsets(yard.width) {
@@ -44,7 +44,7 @@ pub fn Survey.new(yard: Courtyard) -> Survey {
       spots.push(Spot {
         point,
         winter: sun_minutes(yard, point, winter),
-        summer: sun_minutes(yard, point, summer),
+        summer: summer_minutes(yard, point, summer),
       })
     }
   }

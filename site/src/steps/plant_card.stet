@@ -6,6 +6,7 @@ import ../picture/foliage { Thumbnail }
 import ../portraits { botanical_name, remark }
 import ../reasons
 import ../rules/courtyard { Courtyard }
+import ../rules/light { SunRange }
 import ../rules/plan { Planting }
 import ../rules/plants { Hours, Plant, light_needs }
 import ../rules/survey { spot_at }
@@ -19,6 +20,7 @@ const gauge_minutes = 720
 pub view PlantCard(yard: Courtyard, planting: Planting, wishes: Wishes, number: Int, ...li) {
   live spot = spot_at(yard, planting.spot)
   plant = planting.plant
+  winter = SunRange { least: @spot.winter, most: @spot.winter }
 
   <li class="plant" ...>
     <div class="portrait"><Thumbnail plant={plant}/><span class="numeral">"{number}"</span></div>
@@ -34,8 +36,8 @@ pub view PlantCard(yard: Courtyard, planting: Planting, wishes: Wishes, number: 
       {(reasons.motives(yard, planting, wishes) + [Text(remark(plant))]).join(" ")}
     </p>
     <div class="gauges">
-      <Gauge season="Winter" minutes={@spot.winter} needs={light_needs(plant).winter}/>
-      <Gauge season="Summer" minutes={@spot.summer} needs={light_needs(plant).summer}/>
+      <Gauge season="Winter" sun={winter} needs={light_needs(plant).winter}/>
+      <Gauge season="Summer" sun={@spot.summer} needs={light_needs(plant).summer}/>
     </div>
     <footer>
       <small class="muted">
@@ -52,18 +54,22 @@ pub view PlantCard(yard: Courtyard, planting: Planting, wishes: Wishes, number: 
   </li>
 }
 
-view Gauge(season: Str, minutes: Int, needs: Hours) {
+view Gauge(season: Str, sun: SunRange, needs: Hours) {
   (least, most) = (Int(needs.least) * 60, min(Int(needs.most) * 60, gauge_minutes))
 
   <div class="gauge">
-    <span>"{season} sun " <b>{words.hours(minutes)}</b></span>
+    <span>"{season} sun " <b>{words.hours_between(sun.least, sun.most)}</b></span>
     <div aria-hidden="true">
       <span
         class="range"
         style.left="{percent(least)}%"
         style.width="{percent(most - least)}%"
       ></span>
-      <span class="gets" style.left="{percent(minutes)}%"></span>
+      <span
+        class="gets"
+        style.left="{percent(sun.least)}%"
+        style.right="{percent(gauge_minutes - min(sun.most, gauge_minutes))}%"
+      ></span>
     </div>
     <small class="muted">"Takes {reasons.need(needs)}"</small>
   </div>

@@ -14,10 +14,10 @@ test "the list says why each plant is in or out" {
   expect tab.texts(css(".entry small")).chunks(2).list()[Int(Plant.banana)].join(". ")
     == "Winter sun: 2 h or more. Summer sun: 4 to 8 h"
 
-  // 29 L are left, and she waters twice a week.
+  // 32 L are left, and she waters twice a week.
   expect standing(tab, :rosemary) == "Would fit too"
   expect standing(tab, :mint) == "Needs watering more often"
-  expect standing(tab, :pomegranate) == "Not enough water left"
+  expect standing(tab, :loquat) == "Not enough water left"
   expect standing(tab, :fig) == "No room in its light"
 
   tab.click("Walls")

@@ -6,7 +6,9 @@ import ../picture/frame { Frame }
 import ../picture/picture { Picture }
 import ../rules/plan { Plan, Planting }
 import ../rules/plants { Plant }
+import ../rules/sky { summer_months }
 import ../rules/wishes { Wishes }
+import ../words
 import ./caveats { ShadowStatus, UnmetWishes }
 import ./controls { Question }
 import ./plant_card { PlantCard }
@@ -74,8 +76,9 @@ pub view PlantsStep(plan: Plan, wishes: Wishes) {
     </button>
   </div>
   if not plan.plantings.is_empty() {
+    (early, middle, late) = summer_months(plan.yard.location.latitude)
     <p class="lead">
-      "Each is drawn full-grown, and has the light that it needs on the shortest day of winter and the longest of summer. Other months can be much dimmer or brighter, so look up its spot's year under Sun."
+      "Each is drawn full-grown, and has the light that it needs on the shortest day of winter, and on {words.day_in(early)}, {words.day_in(middle)} and {words.day_in(late)}. Other months can be much dimmer or brighter, so look up its spot's year under Sun."
     </p>
   }
   <ShadowStatus yard={plan.yard}/>

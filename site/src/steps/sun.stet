@@ -8,6 +8,7 @@ import ../picture/picture { Picture, Tag, pointed_at }
 import ../rules/courtyard { Courtyard }
 import ../rules/floor { Point }
 import ../rules/light { day_of, sun_minutes }
+import ../rules/sky { Season }
 import ../rules/sun_map { Landmark, tiles }
 import ../words
 import ./caveats { ShadowStatus }
@@ -90,7 +91,7 @@ pub view SunStep(yard: Courtyard) {
 
   <h2>"See where the sun falls"</h2>
   <p class="lead">
-    "These are the hours of direct sun on the floor, on the shortest day, at the equinox and on the longest day."
+    "These are the hours of direct sun on the floor, on the shortest day, at the equinox and on the longest day. Summer here is {words.day_in(Season.summer.month(yard.location.latitude))}."
   </p>
   <ShadowStatus yard={yard}/>
   <CornerTable yard={yard}/>

@@ -62,6 +62,14 @@ test "south of the equator, the table, the map and the chart have the almanac's 
   }
 }
 
+test "the step says which day its summer is" {
+  (city, day) = each(("Marrakech", "21 June"), ("Cape Town", "21 December"))
+  tab = open_tab("/")
+  tab.type("City", city)
+  tab.click("Sun")
+  expect tab.has_text(css(".lead"), "Summer here is {day}.")
+}
+
 test "the map shows the season that's chosen" {
   (far_left, near_right) = ("M0 0H26V26H0Z", "M873 773H900V800H873Z")
   tab = open_step()
