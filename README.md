@@ -21,27 +21,18 @@ It's written in Stet, whose pages are experimental. This one has only been tried
     stet test --thorough --scripts    # runs the tests, some of them in Chromium
     stet release                      # writes the site to site/dist
 
-## Questions for the owner
+## Limits
 
-The brief doesn't settle these, and each could cost her a plant. Please decide the first two before
-a release. The counts are from generated courtyards in Marrakech, with the first visit's wishes.
-
-2. **Should the plan's own trees cast shade?** Only the walls do, and the plan says so. With each
-   crown taken as a ball whose center is 2.7 m up, 13 of 40 plans had a plant over half an hour
-   short, and one rose got 2 h of its 5. Counting that needs a height for each plant, which would
-   also show how much more sun its top gets than the floor does.
-3. **Is one shadow enough to call the answers checked?** It tests the bearing and that wall's
-   height, and not the other three. A very short one hardly tests the height. The plan could name
-   the walls that are still unchecked instead.
-4. **Should the adviser search harder?** It takes the best plant each time, at spots 10 to 50 cm
-   apart. With 30 L, the example gets no fruit until she asks for the olive, and then it has fruit
-   and scent. One favorite can take the only spot of the next, though both would fit. And in 5 of 12
-   courtyards, a plant that was said to have no room or no light had a spot between those tried.
-5. **Should frost or poison rule a plant out?** Neither does. At 60° north she's still offered a
-   pomegranate and a clivia, with a note that the plants want a mild winter. The example's plan has
-   a clivia, whose card says that it's poisonous.
-6. **Should removing a door, a seat or a measured shadow have an Undo?** One click removes it for
-   good.
+- **Only the four walls cast shade,** and not galleries, other buildings or the plan's own trees.
+  Shade from plants needs their heights, which is a separate piece of work.
+- **Light is checked on four days,** one in winter and three in summer. Other days can be brighter
+  or dimmer than all of them.
+- **The adviser tries only the spots on its grid,** which are 10 to 50 cm apart, so a plant that's
+  said to have no room or no light may have a spot between them. It places favorites one at a time,
+  so one can take the only spot of the next, though both would fit.
+- **Frost and poison rule nothing out.** She's told that the plants want a mild winter, and a card
+  says if its plant is poisonous.
+- **Removing a door, a seat or a measured shadow has no Undo.**
 
 ## What's proved
 
@@ -92,7 +83,7 @@ end at the plan, so they don't cover the controls or what's drawn.
   method and none of the page's code, and the two have to agree to within 0.025°. It's checked in
   turn against two published examples, which were entered from memory.
 - That the grid of spots covers the floor, and that her favorites go first. That she gets the scent
-  and fruit that she wants is tested only in the example, and isn't always so (question 4). The plan
+  and fruit that she wants is tested only in the example, and isn't always so. The plan
   tells her when it has none.
 - That the right correction is found, and that a shadow's edge is expected just where the almanac
   shows one on the floor.
@@ -114,7 +105,6 @@ The brief leaves these open.
   never moves it, so a width that would pass the corner is refused.
 - The bearing is from true north.
 - A climber is planted within 40 cm of a wall that's at least 1.8 m high.
-- Only the four walls cast shade, and not galleries, other buildings or the plants themselves.
 - Sun is counted on the floor, on a clear day, in steps of six minutes. The top of a tall plant gets
   more.
 - Winter is its solstice. For a plant, summer is the 21st of June, July and August, or of December,
@@ -125,7 +115,7 @@ The brief leaves these open.
   of the opposite wall, has no edge. It can contradict her answers, but can't confirm or correct
   them. The check can be skipped, since it may be night, and the plan then says that it's unchecked.
 - Undo does nothing, and says so, if she has changed the same answer since.
-- Liters are for the hottest week. Frost, soil and safety for children or pets aren't considered.
+- Liters are for the hottest week. Soil isn't considered.
 
 ## The code
 
