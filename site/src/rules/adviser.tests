@@ -61,6 +61,15 @@ test "favorites go first, in the order that she asked, while the water lasts" {
   expect plants_for(example(), wishes)[..2] == [Plant.bitter_orange, :rosemary]
 }
 
+test "favorites that fill the plan don't cost her the fruit and scent that she wants" {
+  favorites: List<Plant> = [:clivia, :aspidistra, :acanthus, :aloe, :lady_palm, :fern]
+  yard = Courtyard { ..example(), width: 1200, depth: 1200 }.with_height(:near, 900)
+  chosen = plants_for(yard, Wishes { favorites, watering: :daily })
+  expect chosen[..6] == favorites
+  expect chosen.any(plant => harvest(plant) is not none)
+  expect chosen.any(plant => scent(plant) != :unscented)
+}
+
 test "a tree goes between an afternoon seat and the sun" {
   yard = Courtyard { ..example(), seats: [Point { x: 750, y: 300 }], has_fountain: false }
   wishes = Wishes { sitting: :afternoon, scent: :indifferent, favorites: [:pomegranate] }

@@ -100,6 +100,25 @@ test "she's told when the plan has none of the scent or fruit that she wanted" {
   expect tab.texts(css(".unmet")) == ["There's no scent in this plan. The list below says why."]
 }
 
+// The olive takes 20 L, and is the least thirsty fruit. The pomegranate would take all of 30 L.
+test "scarce water goes to fruit and scent together, or else to fruit, or else to scent" {
+  (liters, has_olive, missing) =
+    each(("30", true, ""), ("20", true, "scent"), ("19", false, "fruit"))
+  tab = open_tab("/")
+  tab.click("Habits")
+  enter(tab, "Liters a week", liters)
+  tab.click("Plants")
+  names = tab.texts(css(".plant h3"))
+  expect names.has("Olive") == has_olive
+  expect (names == ["Olive"]) == (missing == "scent")
+  expect tab.texts(css(".unmet")).join(" ")
+    == if missing.is_empty() {
+      ""
+    } else {
+      "There's no {missing} in this plan. The list below says why."
+    }
+}
+
 test "a plant that was turned down can be allowed again after Undo has gone" {
   tab = open_tab("/")
   tab.click("Plants")
