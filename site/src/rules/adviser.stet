@@ -18,15 +18,57 @@ table plants_to_choose(square_meters: Int) -> Int {
 
 claim every square_meters in 4..=400 { 3 <= plants_to_choose(square_meters) <= 8 }
 
-// Whether `Plan.add` would take this plant at one of these spots, and she'd be glad of it.
+// Whether `Plan.add` would take this planting, and she'd be glad of it.
+spec fn could_plant(plan: Plan, planting: Planting, wishes: Wishes) -> Bool {
+  not plan.plantings.any(other => other.plant == planting.plant)
+    and wishes.objection_to(planting.plant) is none
+    and plan.can_water(planting.plant)
+    and has_right_light(plan.yard, planting)
+    and plan.has_room_for(planting)
+}
+
 spec fn could_add(plan: Plan, plant: Plant, spots: [Spot], wishes: Wishes) -> Bool {
-  not plan.plantings.any(other => other.plant == plant)
-    and wishes.objection_to(plant) is none
-    and plan.can_water(plant)
-    and any spot in spots {
-      planting = Planting { plant, spot: spot.point }
-      has_right_light(plan.yard, planting) and plan.has_room_for(planting)
+  any spot in spots {
+    could_plant(plan, Planting { plant, spot: spot.point }, wishes)
+  }
+}
+
+spec fn has_fruit(plan: Plan) -> Bool {
+  any planting in plan.plantings { harvest(planting.plant) is not none }
+}
+
+spec fn has_scent(plan: Plan) -> Bool {
+  any planting in plan.plantings { scent(planting.plant) != :unscented }
+}
+
+spec fn could_add_fruit(plan: Plan, spots: [Spot], wishes: Wishes) -> Bool {
+  any plant: Plant {
+    harvest(plant) is not none and could_add(plan, plant, spots, wishes)
+  }
+}
+
+spec fn could_add_scent(plan: Plan, spots: [Spot], wishes: Wishes) -> Bool {
+  any plant: Plant {
+    scent(plant) != :unscented and could_add(plan, plant, spots, wishes)
+  }
+}
+
+// Either one plant has both, or there are two that can share the water and the floor.
+spec fn could_add_both(plan: Plan, spots: [Spot], wishes: Wishes) -> Bool {
+  any fruit: Plant {
+    harvest(fruit) is not none and any here in spots {
+      first = Planting { plant: fruit, spot: here.point }
+      could_plant(plan, first, wishes)
+        and (scent(fruit) != :unscented or any other: Plant {
+          scent(other) != :unscented
+            and plan.liters() + fruit.liters + other.liters <= plan.limit
+            and any there in spots {
+              second = Planting { plant: other, spot: there.point }
+              could_plant(plan, second, wishes) and not first.canopy().overlaps(second.canopy())
+            }
+        })
     }
+  }
 }
 
 // Her favorites go first, and the adviser's own ideas fill the rest.
@@ -60,15 +102,39 @@ pub fn advise(survey: Survey, wishes: Wishes) -> Plan {
   claim result.plantings.size >= plants_to_choose(survey.yard.width * survey.yard.depth / 10_000)
     or every plant: Plant { not could_add(result, plant, survey.spots, wishes) }
 
-  (yard, spots) = (survey.yard, survey.spots)
-  var plan = Plan(yard, wishes.liters)
-  for favorite in wishes.favorites { _ = add_best(edit plan, [favorite], spots, wishes) }
+  // Her favorites come first, and nothing takes their places.
+  spec favored = place_favorites(survey, wishes)
+  claim every index, planting in favored.plantings { result.plantings.get(index) == planting }
 
+  // She gets the fruit that she wants, if any could go in beside them.
+  claim if wishes.fruit == :wanted and could_add_fruit(favored, survey.spots, wishes) {
+    has_fruit(result)
+  }
+
+  // She gets the scent too, unless it had to be one or the other.
+  claim if wishes.scent == :wanted and could_add_scent(favored, survey.spots, wishes) {
+    has_scent(result)
+      or (wishes.fruit == :wanted
+        and not has_fruit(favored)
+        and could_add_fruit(favored, survey.spots, wishes)
+        and not could_add_both(favored, survey.spots, wishes))
+  }
+
+  (yard, spots) = (survey.yard, survey.spots)
+  var plan = place_favorites(survey, wishes)
   goal = plants_to_choose(Int(yard.width) * yard.depth / 10_000)
   while plan.plantings.size < goal {
     if not add_best(edit plan, Plant.all, spots, wishes) { break }
   }
 
+  plan
+}
+
+fn place_favorites(survey: Survey, wishes: Wishes) -> Plan {
+  claim every planting in result.plantings { wishes.favorites.has(planting.plant) }
+
+  var plan = Plan(survey.yard, wishes.liters)
+  for favorite in wishes.favorites { _ = add_best(edit plan, [favorite], survey.spots, wishes) }
   plan
 }
 
@@ -79,6 +145,7 @@ fn add_best(edit plan: Plan, choices: [Plant], spots: [Spot], wishes: Wishes) ->
   claim if result {
     plan.plantings.last() is some(added)
       and plan.plantings == old plan.plantings + [added]
+      and choices.has(added.plant)
       and not (old plan).has(added.plant)
       and wishes.objection_to(added.plant) is none
   } else {
