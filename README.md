@@ -30,8 +30,8 @@ It's written in Stet, whose pages are experimental. This one has only been tried
 - **The adviser tries only the spots on its grid,** which are 10 to 50 cm apart, so a plant that's
   said to have no room or no light may have a spot between them. It places favorites one at a time,
   so one can take the only spot of the next, though both would fit.
-- **Frost and poison rule nothing out.** She's told that the plants want a mild winter, and a card
-  says if its plant is poisonous.
+- **Frost and poison rule nothing out.** She's told that the plants want a mild winter, and the
+  clivia's and the night jasmine's cards say that they're poisonous.
 - **Removing a door, a seat or a measured shadow has no Undo.**
 
 ## What's proved
@@ -54,6 +54,10 @@ site/src/rules.
 - A plan never has a plant twice, one that she turned down, or one that would dry out if she spaces
   her waterings evenly. It has no scent or fruit that she doesn't want, unless she asked for that
   plant by name (adviser.stet, wishes.stet).
+- **If she wants fruit, and a fruit plant that suits her could go in beside her favorites, the plan
+  has fruit.** The same goes for scent, unless no spots on the grid allow both, and then she gets
+  the fruit. Her favorites go in before anything else. Only they, and one plant for each wish that
+  they leave unmet, can take a plan past its usual number of plants (adviser.stet).
 - A plant is refused a spot only for want of light, water or room. A plan has fewer plants than the
   adviser aims for only if no other that suits her could go at any spot on its grid, and the reason
   that's found for leaving a plant out is true of those spots (promises.stet, adviser.stet).
@@ -82,9 +86,7 @@ end at the plan, so they don't cover the controls or what's drawn.
   compared with rules/almanac.tests, for generated places, courtyards and times. That uses NOAA's
   method and none of the page's code, and the two have to agree to within 0.025°. It's checked in
   turn against two published examples, which were entered from memory.
-- That the grid of spots covers the floor, and that her favorites go first. That she gets the scent
-  and fruit that she wants is tested only in the example, and isn't always so. The plan
-  tells her when it has none.
+- That the grid of spots covers the floor, and that her favorites go in the order that she asked.
 - That the right correction is found, and that a shadow's edge is expected just where the almanac
   shows one on the floor.
 - All that the page shows and does: its figures, drawings, wording, controls and saving. For

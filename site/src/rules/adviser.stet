@@ -53,25 +53,58 @@ spec fn could_add_scent(plan: Plan, spots: [Spot], wishes: Wishes) -> Bool {
   }
 }
 
-// Either one plant has both, or there are two that can share the water and the floor.
+spec fn is_scented_option(planting: Planting, plan: Plan, spots: [Spot], wishes: Wishes) -> Bool {
+  opaque
+
+  scent(planting.plant) != :unscented
+    and could_plant(plan, planting, wishes)
+    and any spot in spots { spot.point == planting.spot }
+}
+
+// Either this planting is scented, or one that is could share the water and the floor with it.
+spec fn allows_scent(first: Planting, plan: Plan, spots: [Spot], wishes: Wishes) -> Bool {
+  opaque
+
+  scent(first.plant) != :unscented or any second: Planting {
+    is_scented_option(second, plan, spots, wishes)
+      and plan.liters() + first.plant.liters + second.plant.liters <= plan.limit
+      and not first.canopy().overlaps(second.canopy())
+  }
+}
+
+spec fn wishes_unmet(plan: Plan, wishes: Wishes) -> Int {
+  fruit = if wishes.fruit == :wanted and not has_fruit(plan) { 1 } else { 0 }
+  if wishes.scent == :wanted and not has_scent(plan) { fruit + 1 } else { fruit }
+}
+
+// She objects to none of its plants, and it has none twice.
+spec fn is_welcome(plan: Plan, wishes: Wishes) -> Bool {
+  every later, planting in plan.plantings {
+    wishes.objection_to(planting.plant) is none
+      and every earlier in 0..later { plan.plantings[earlier].plant != planting.plant }
+  }
+}
+
+spec fn grew_from(plan: Plan, earlier: Plan) -> Bool {
+  identical(plan.yard, earlier.yard)
+    and plan.limit == earlier.limit
+    and plan.plantings.size >= earlier.plantings.size
+    and every index, planting in earlier.plantings { plan.plantings[index] == planting }
+}
+
 spec fn could_add_both(plan: Plan, spots: [Spot], wishes: Wishes) -> Bool {
-  any fruit: Plant {
-    harvest(fruit) is not none and any here in spots {
-      first = Planting { plant: fruit, spot: here.point }
-      could_plant(plan, first, wishes)
-        and (scent(fruit) != :unscented or any other: Plant {
-          scent(other) != :unscented
-            and plan.liters() + fruit.liters + other.liters <= plan.limit
-            and any there in spots {
-              second = Planting { plant: other, spot: there.point }
-              could_plant(plan, second, wishes) and not first.canopy().overlaps(second.canopy())
-            }
-        })
+  any plant: Plant {
+    any spot in spots {
+      first = Planting { plant, spot: spot.point }
+      harvest(plant) is not none
+        and could_plant(plan, first, wishes)
+        and allows_scent(first, plan, spots, wishes)
     }
   }
 }
 
-// Her favorites go first, and the adviser's own ideas fill the rest.
+// Her favorites go first, then the fruit and scent that she wants, and then the adviser's own
+// ideas.
 pub fn advise(survey: Survey, wishes: Wishes) -> Plan {
   claim identical(result.yard, survey.yard) and result.limit == wishes.liters
   claim result.liters() <= wishes.liters
@@ -104,7 +137,13 @@ pub fn advise(survey: Survey, wishes: Wishes) -> Plan {
 
   // Her favorites come first, and nothing takes their places.
   spec favored = place_favorites(survey, wishes)
-  claim every index, planting in favored.plantings { result.plantings.get(index) == planting }
+  claim grew_from(result, favored)
+
+  // Only her favorites, and a plant for each wish that they leave unmet, can make the plan longer.
+  claim result.plantings.size <= max(
+    plants_to_choose(survey.yard.width * survey.yard.depth / 10_000),
+    favored.plantings.size + wishes_unmet(favored, wishes),
+  )
 
   // She gets the fruit that she wants, if any could go in beside them.
   claim if wishes.fruit == :wanted and could_add_fruit(favored, survey.spots, wishes) {
@@ -122,8 +161,14 @@ pub fn advise(survey: Survey, wishes: Wishes) -> Plan {
 
   (yard, spots) = (survey.yard, survey.spots)
   var plan = place_favorites(survey, wishes)
+  meet_wishes(edit plan, spots, wishes)
+
+  spec wished = plan
   goal = plants_to_choose(Int(yard.width) * yard.depth / 10_000)
   while plan.plantings.size < goal {
+    invariant is_welcome(plan, wishes) and grew_from(plan, wished)
+    invariant plan.plantings.size <= max(goal, wished.plantings.size)
+
     if not add_best(edit plan, Plant.all, spots, wishes) { break }
   }
 
@@ -131,23 +176,201 @@ pub fn advise(survey: Survey, wishes: Wishes) -> Plan {
 }
 
 fn place_favorites(survey: Survey, wishes: Wishes) -> Plan {
+  claim identical(result.yard, survey.yard) and result.limit == wishes.liters
+  claim is_welcome(result, wishes)
   claim every planting in result.plantings { wishes.favorites.has(planting.plant) }
+  claim every favorite in wishes.favorites { not could_add(result, favorite, survey.spots, wishes) }
 
   var plan = Plan(survey.yard, wishes.liters)
   for favorite in wishes.favorites { _ = add_best(edit plan, [favorite], survey.spots, wishes) }
   plan
 }
 
+pub fn lacks_fruit(plan: Plan, wishes: Wishes) -> Bool {
+  wishes.fruit == :wanted and plan.plantings.all(it => harvest(it.plant) is none)
+}
+
+pub fn lacks_scent(plan: Plan, wishes: Wishes) -> Bool {
+  wishes.scent == :wanted and plan.plantings.all(it => scent(it.plant) == :unscented)
+}
+
+fn fruit_plants() -> List<Plant> {
+  claim every plant: Plant { result.has(plant) == (harvest(plant) is not none) }
+
+  Plant.all.filter(plant => harvest(plant) is not none)
+}
+
+fn scented_plants() -> List<Plant> {
+  claim every plant: Plant { result.has(plant) == (scent(plant) != :unscented) }
+
+  Plant.all.filter(plant => scent(plant) != :unscented)
+}
+
+// Fruit comes before scent, but leaves water and room for it if there's any way to.
+fn meet_wishes(edit plan: Plan, spots: [Spot], wishes: Wishes) {
+  proved require every spot in spots { spot == spot_at(plan.yard, spot.point) }
+  proved require is_welcome(plan, wishes)
+  claim is_welcome(plan, wishes) and grew_from(plan, old plan)
+  claim plan.plantings.size <= old plan.plantings.size + wishes_unmet(old plan, wishes)
+  claim if wishes.fruit == :wanted and could_add_fruit(old plan, spots, wishes) { has_fruit(plan) }
+  claim if wishes.scent == :wanted and could_add_scent(old plan, spots, wishes) {
+    has_scent(plan)
+      or (wishes.fruit == :wanted
+        and not has_fruit(old plan)
+        and could_add_fruit(old plan, spots, wishes)
+        and not could_add_both(old plan, spots, wishes))
+  }
+
+  if lacks_fruit(plan, wishes)
+      and lacks_scent(plan, wishes)
+      and best_fruit_for_both(plan, spots, wishes) is some(idea) {
+    prove could_add(plan, idea.planting.plant, spots, wishes)
+    spec before = plan
+    adopt(edit plan, idea, wishes)
+    prove has_fruit(plan)
+    proof scent_can_follow(before, idea.planting, plan, spots, wishes)
+  }
+
+  if lacks_fruit(plan, wishes) { _ = add_best(edit plan, fruit_plants(), spots, wishes) }
+  if lacks_scent(plan, wishes) { _ = add_best(edit plan, scented_plants(), spots, wishes) }
+}
+
+proof fn scent_can_follow(
+  before: Plan,
+  first: Planting,
+  after: Plan,
+  spots: [Spot],
+  wishes: Wishes,
+) {
+  require allows_scent(first, before, spots, wishes)
+  require grew_from(after, before) and after.plantings == before.plantings + [first]
+  claim has_scent(after) or could_add_scent(after, spots, wishes)
+
+  prove after.plantings[before.plantings.size] == first
+  prove after.liters() == before.liters() + first.plant.liters
+  prove every second: Planting {
+    if scent(first.plant) == :unscented
+        and is_scented_option(second, before, spots, wishes)
+        and before.liters() + first.plant.liters + second.plant.liters <= before.limit
+        and not first.canopy().overlaps(second.canopy()) {
+      could_add_scent(after, spots, wishes)
+    }
+  } by {
+    prove could_plant(after, second, wishes)
+    prove could_add(after, second.plant, spots, wishes)
+  }
+}
+
+fn best_fruit_for_both(plan: Plan, spots: [Spot], wishes: Wishes) -> Idea? {
+  proved require every spot in spots { spot == spot_at(plan.yard, spot.point) }
+  claim if result is some(idea) {
+    harvest(idea.planting.plant) is not none
+      and could_plant(plan, idea.planting, wishes)
+      and could_add(plan, idea.planting.plant, spots, wishes)
+      and allows_scent(idea.planting, plan, spots, wishes)
+  } else {
+    not could_add_both(plan, spots, wishes)
+  }
+
+  ray = appeal.sitting_ray(plan.yard, wishes)
+  fruits = fruit_plants()
+  var ideas = List<Idea>()
+  for index, plant in fruits {
+    invariant every idea in ideas {
+      harvest(idea.planting.plant) is not none
+        and could_plant(plan, idea.planting, wishes)
+        and could_add(plan, idea.planting.plant, spots, wishes)
+        and allows_scent(idea.planting, plan, spots, wishes)
+    }
+
+    invariant if ideas.is_empty() {
+      every tried in fruits[..index] {
+        every spot in spots {
+          first = Planting { plant: tried, spot: spot.point }
+          not (could_plant(plan, first, wishes) and allows_scent(first, plan, spots, wishes))
+        }
+      }
+    }
+
+    sparing = spots_that_allow_scent(plant, plan, spots, wishes)
+    if best_idea(plant, plan, sparing, wishes, ray) is some(idea) { ideas.push(idea) }
+  }
+
+  ideas.max_by(idea => idea.points)
+}
+
+fn spots_that_allow_scent(plant: Plant, plan: Plan, spots: [Spot], wishes: Wishes) -> List<Spot> {
+  proved require every spot in spots { spot == spot_at(plan.yard, spot.point) }
+  claim every spot in result {
+    spots.has(spot) and allows_scent(Planting { plant, spot: spot.point }, plan, spots, wishes)
+  }
+
+  claim every spot in spots {
+    first = Planting { plant, spot: spot.point }
+    if could_plant(plan, first, wishes) and allows_scent(first, plan, spots, wishes) {
+      result.has(spot)
+    }
+  }
+
+  open = open_spots(plant, plan, spots, wishes)
+  if open.is_empty() or scent(plant) != :unscented { return open }
+  followers = scented_options(plan, spots, wishes)
+    .filter(other => plan.liters() + plant.liters + other.plant.liters <= plan.limit)
+  open.filter(spot => {
+    canopy = Planting { plant, spot: spot.point }.canopy()
+    followers.any(other => not canopy.overlaps(other.canopy()))
+  })
+}
+
+fn scented_options(plan: Plan, spots: [Spot], wishes: Wishes) -> List<Planting> {
+  proved require every spot in spots { spot == spot_at(plan.yard, spot.point) }
+  claim every planting: Planting {
+    result.has(planting) == is_scented_option(planting, plan, spots, wishes)
+  }
+
+  var found = List<Planting>()
+  scented = scented_plants()
+  for index, plant in scented {
+    invariant every planting: Planting {
+      found.has(planting)
+        == (scented[..index].has(planting.plant)
+          and is_scented_option(planting, plan, spots, wishes))
+    }
+
+    options =
+      open_spots(plant, plan, spots, wishes).map(spot => Planting { plant, spot: spot.point })
+    prove every spot in spots {
+      planting = Planting { plant, spot: spot.point }
+      if could_plant(plan, planting, wishes) { options.has(planting) }
+    } by {
+      prove open_spots(plant, plan, spots, wishes).has(spot)
+    }
+
+    prove every planting in options {
+      planting.plant == plant and is_scented_option(planting, plan, spots, wishes)
+    }
+
+    prove every planting: Planting {
+      options.has(planting)
+        == (planting.plant == plant and is_scented_option(planting, plan, spots, wishes))
+    }
+
+    found.extend(options)
+  }
+
+  found
+}
+
 // Returns false if none of these plants can be added.
 fn add_best(edit plan: Plan, choices: [Plant], spots: [Spot], wishes: Wishes) -> Bool {
   proved require every spot in spots { spot == spot_at(plan.yard, spot.point) }
-  claim identical(plan.yard, old plan.yard) and plan.limit == old plan.limit
+  claim grew_from(plan, old plan)
+  claim if is_welcome(old plan, wishes) { is_welcome(plan, wishes) }
   claim if result {
     plan.plantings.last() is some(added)
+      and could_add(old plan, added.plant, spots, wishes)
       and plan.plantings == old plan.plantings + [added]
       and choices.has(added.plant)
-      and not (old plan).has(added.plant)
-      and wishes.objection_to(added.plant) is none
   } else {
     identical(plan, old plan)
       and every plant in choices { not could_add(plan, plant, spots, wishes) }
@@ -156,35 +379,51 @@ fn add_best(edit plan: Plan, choices: [Plant], spots: [Spot], wishes: Wishes) ->
   ray = appeal.sitting_ray(plan.yard, wishes)
   ideas = choices.filter_map(plant => best_idea(plant, plan, spots, wishes, ray))
   best = ideas.max_by(idea => idea.points) else return false
-
-  // So the panic below is never reached.
-  prove plan.can_water(best.planting.plant)
-    and plan.has_room_for(best.planting)
-    and has_right_light(plan.yard, best.planting)
-  plan.add(best.planting) catch _ { panic("the best idea has already passed these checks") }
+  adopt(edit plan, best, wishes)
   true
+}
+
+fn adopt(edit plan: Plan, idea: Idea, wishes: Wishes) {
+  // So the panic below is never reached.
+  proved require could_plant(plan, idea.planting, wishes)
+  claim plan.plantings == old plan.plantings + [idea.planting] and grew_from(plan, old plan)
+  claim if is_welcome(old plan, wishes) { is_welcome(plan, wishes) }
+
+  plan.add(idea.planting) catch _ { panic("every idea has already passed these checks") }
 }
 
 fn best_idea(plant: Plant, plan: Plan, spots: [Spot], wishes: Wishes, ray: Ray) -> Idea? {
   proved require every spot in spots { spot == spot_at(plan.yard, spot.point) }
   claim (result is not none) == could_add(plan, plant, spots, wishes)
   claim if result is some(idea) {
-    idea.planting.plant == plant
-      and plan.has_room_for(idea.planting)
-      and has_right_light(plan.yard, idea.planting)
+    could_plant(plan, idea.planting, wishes)
+      and any spot in spots { idea.planting == Planting { plant, spot: spot.point } }
   }
 
-  if plan.has(plant) or wishes.objection_to(plant) is not none or not plan.can_water(plant) {
-    return none
-  }
-
-  open_spots = spots.filter(spot => is_open_to(plant, spot, plan))
-  best = try open_spots.max_by(spot => appeal.of_spot(plant, spot, plan, wishes, ray))
+  best = try open_spots(plant, plan, spots, wishes)
+    .max_by(spot => appeal.of_spot(plant, spot, plan, wishes, ray))
   Idea {
     planting: Planting { plant, spot: best.point },
     points: appeal.of_plant(plant, plan, wishes)
       + appeal.of_spot(plant, best, plan, wishes, ray) / 2,
   }
+}
+
+fn open_spots(plant: Plant, plan: Plan, spots: [Spot], wishes: Wishes) -> List<Spot> {
+  proved require every spot in spots { spot == spot_at(plan.yard, spot.point) }
+  claim every spot in result {
+    spots.has(spot) and could_plant(plan, Planting { plant, spot: spot.point }, wishes)
+  }
+
+  claim every spot in spots {
+    if could_plant(plan, Planting { plant, spot: spot.point }, wishes) { result.has(spot) }
+  }
+
+  if plan.has(plant) or wishes.objection_to(plant) is not none or not plan.can_water(plant) {
+    return []
+  }
+
+  spots.filter(spot => is_open_to(plant, spot, plan))
 }
 
 fn is_open_to(plant: Plant, spot: Spot, plan: Plan) -> Bool {

@@ -70,6 +70,19 @@ test "favorites that fill the plan don't cost her the fruit and scent that she w
   expect chosen.any(plant => scent(plant) != :unscented)
 }
 
+// In the first, the pomegranate has to leave its best spot. In the second, an olive would be the
+// best fruit, but would take the whole floor. In the third, any fruit does.
+test "scarce room goes to fruit and scent together, or else to fruit" {
+  (width, depth, expected): (courtyard.Side, courtyard.Side, List<Plant>) = each(
+    (280, 270, [:pomegranate, :lavender]),
+    (300, 300, [:pomegranate, :lavender]),
+    (240, 240, [:pomegranate]),
+  )
+  heights = Heights { far: 50, right: 50, near: 50, left: 50 }
+  yard = Courtyard { location: example().location, bearing: 0, width, depth, heights }
+  expect plants_for(yard, Wishes { liters: 40 }) == expected
+}
+
 test "a tree goes between an afternoon seat and the sun" {
   yard = Courtyard { ..example(), seats: [Point { x: 750, y: 300 }], has_fountain: false }
   wishes = Wishes { sitting: :afternoon, scent: :indifferent, favorites: [:pomegranate] }

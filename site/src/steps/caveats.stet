@@ -3,9 +3,9 @@ import unicode
 import ../advice
 import ../answers
 import ../reasons
+import ../rules/adviser { lacks_fruit, lacks_scent }
 import ../rules/courtyard { Courtyard }
 import ../rules/plan { Plan }
-import ../rules/plants { harvest, scent }
 import ../rules/shadow_check { support_for }
 import ../rules/wishes { Wishes }
 
@@ -36,11 +36,11 @@ fn unmet_wishes(plan: Plan, wishes: Wishes) -> List<Text> {
     "{plant.label} was left out: {unicode.lower(reasons.explain(advice.outcome(plant)))}."
   })
 
-  if wishes.fruit == :wanted and plan.plantings.all(it => harvest(it.plant) is none) {
+  if lacks_fruit(plan, wishes) {
     found.push("There's no fruit in this plan. The list below says why.")
   }
 
-  if wishes.scent == :wanted and plan.plantings.all(it => scent(it.plant) == :unscented) {
+  if lacks_scent(plan, wishes) {
     found.push("There's no scent in this plan. The list below says why.")
   }
 
