@@ -21,6 +21,8 @@ fn measure(tab: BrowserTab, wall: Str, meters: Str) {
 
 fn verdicts(tab: BrowserTab) -> List<Text> { tab.texts(css(".reading p b")) }
 
+fn corrections(tab: BrowserTab) -> List<Text> { tab.texts(css(".reading .row button:not(.icon)")) }
+
 test "the page follows the clock, and shows the shadow that it expects" {
   tab = open_step()
   wait(3h)
@@ -71,7 +73,7 @@ test "no correction is offered that another shadow rules out" {
   measure(tab, "Near wall", "1.48")
   expect tab.is_visible("Make the bearing 40°")
   measure(tab, "Right wall", "2.1")
-  expect tab.texts(css(".reading .row button:not(.icon)")) == ["Make the near wall 2.05 m"]
+  expect corrections(tab) == ["Make the near wall 2.05 m"]
 }
 
 test "forgetting one shadow keeps the same wall's others" {
@@ -83,12 +85,14 @@ test "forgetting one shadow keeps the same wall's others" {
   expect verdicts(tab) == ["That doesn't agree."]
 }
 
-fn status_of_plan(tab: BrowserTab) -> Text {
-  tab.click("Plants")
+fn status_in(tab: BrowserTab, step: Str) -> Text {
+  tab.click(step)
   status = tab.texts(css(".shadow-status")).join(" ")
   tab.click("Shadow")
   status
 }
+
+fn status_of_plan(tab: BrowserTab) -> Text { status_in(tab, "Plants") }
 
 test "one shadow that disagrees puts the plan in doubt, whichever was measured first" {
   shadows = [("Near wall", "2.3"), ("Right wall", "5")]
@@ -189,7 +193,7 @@ test "a wall that casts no shadow gets no correction" {
   tab = open_step(after: 3h)
   measure(tab, "Near wall", "0")
   expect verdicts(tab) == ["That doesn't agree."]
-  expect tab.texts(css(".reading .row button:not(.icon)")).is_empty()
+  expect corrections(tab).is_empty()
   expect tab.has_text(css(".reading"), "can't show which answer is wrong")
 }
 
@@ -216,7 +220,7 @@ test "no height is offered whose shadow's edge would miss the floor" {
   tab = open_step()
   measure(tab, "Near wall", "3")
   expect verdicts(tab) == ["That doesn't agree."]
-  expect tab.texts(css(".reading .row button:not(.icon)")) == ["Make the bearing 2°"]
+  expect corrections(tab) == ["Make the bearing 2°"]
 }
 
 test "undoing a correction leaves a height that she has typed since" {
@@ -250,4 +254,46 @@ test "in a long courtyard, she's sent to a shadow that can show a wrong height" 
 
   tab.click("Shadow")
   expect tab.has_text(css(".sky-report"), "The near wall should have the clearest shadow.")
+}
+
+fn look_back_to(tab: BrowserTab, when: Str) {
+  tab.click("I looked earlier")
+  tab.type("Date and time, by this device's clock", when)
+}
+
+// The 5 cm shadow would fit the right wall at 8 m as well as at its 4.5.
+test "a shadow under half a meter is too short to confirm anything" {
+  (clock, meters) = each(("13:22", "0.05"), ("13:04", "0.49"))
+  tab = open_step()
+  look_back_to(tab, "2026-02-28T{clock}")
+  measure(tab, "Right wall", meters)
+  expect verdicts(tab) == ["That fits, but it's too short to check anything."]
+  expect status_of_plan(tab) == "Not yet checked against a real shadow"
+}
+
+test "a shadow of half a meter is long enough" {
+  tab = open_step()
+  look_back_to(tab, "2026-02-28T13:04")
+  measure(tab, "Right wall", "0.5")
+  expect verdicts(tab) == ["That agrees."]
+}
+
+test "a short shadow can contradict her answers, but gets no correction" {
+  tab = open_step()
+  look_back_to(tab, "2026-02-28T13:00")
+  measure(tab, "Near wall", "0.3")
+  expect tab.is_visible("That doesn't agree. By your answers, it would reach 2.62 m.")
+  expect corrections(tab).is_empty()
+  expect tab.has_text(css(".reading"), "too short to show which answer is wrong")
+  expect status_of_plan(tab).starts_with("A shadow that you measured doesn't agree")
+}
+
+// The near wall's shadow should be about 45 cm, and the right wall's about 15.
+test "if every shadow is too short, none is suggested, and she's told to wait for a lower sun" {
+  tab = open_step()
+  look_back_to(tab, "2026-06-21T12:35")
+  expect tab.texts(css(".sky-report")) == [
+    "The sun is 82° up in the south. By your answers, the shadows that end on the floor are under 0.5 m, which is too short to check anything. Try when the sun is lower.",
+  ]
+  expect tab.count(css(".tape")) == 0
 }
