@@ -46,6 +46,9 @@ pub proof fn the_shadow_is_the_unlit_floor(yard: Courtyard, spot: Point, ray: Ra
 pub fn easiest_wall(yard: Courtyard, ray: Ray) -> Wall? {
   claim (result is none) == (ray.up <= 0 or every wall: Wall { not casts_an_edge(yard, wall, ray) })
 
+  // She's never sent to a shadow that would be too short to count.
+  claim if result is some(chosen) { ray.up > 0 and shadow_reach(yard, chosen, ray) >= 50 }
+
   // She's never sent to a sliver of shade, or a scrap of an edge, when there's a better one.
   claim if result is some(chosen) {
     ray.up > 0 and casts_an_edge(yard, chosen, ray) and every size: Int {
@@ -154,11 +157,12 @@ pub fn judge(yard: Courtyard, reading: Reading) -> Verdict {
 
 // Shade that covers the floor could come from any higher wall, and no shade from half of all
 // bearings. So a check takes an edge that she saw, and that has to match the whole shadow's length.
+// It has to be half a meter out too, or the tape's error would hide a wall of quite another height.
 pub proof fn only_an_edge_that_she_saw_is_a_check(yard: Courtyard, reading: Reading) {
   spec ray = sun_at(yard.location, reading.at).ray(yard.bearing)
   spec span = if reading.wall is :far | :near { yard.depth } else { yard.width }
   spec saw_an_edge = 0 < reading.reach < span - 10
-  claim if judge(yard, reading) == :agrees { saw_an_edge }
+  claim if judge(yard, reading) == :agrees { saw_an_edge and reading.reach >= 50 }
   claim if saw_an_edge and ray.up > 0 {
     miss = (shadow_reach(yard, reading.wall, ray) - reading.reach).abs()
     contradicts(reading, yard) == (20 * (miss - 10) > reading.reach)
@@ -210,6 +214,7 @@ pub fn Fix.applied_to(self, yard: Courtyard) -> Courtyard {
 
 // Each of these changes would explain `reading` by itself.
 pub fn fixes(yard: Courtyard, reading: Reading, readings: [Reading]) -> List<Fix> {
+  claim if reading.reach < 50 { result.is_empty() }
   claim every fix in result {
     fixed = fix.applied_to(yard)
     judge(fixed, reading) == :agrees and every other in readings {
