@@ -61,10 +61,10 @@ site/src/rules.
 - A plant is refused a spot only for want of light, water or room. A plan has fewer plants than the
   adviser aims for only if no other that suits her could go at any spot on its grid, and the reason
   that's found for leaving a plant out is true of those spots (promises.stet, adviser.stet).
-- A measured shadow counts as agreeing only if she saw it end on the floor, and it's as close to the
+- A measured shadow counts as agreeing only if she saw it end on the floor, at least 0.5 m out, and it's as close to the
   calculated one as is set out below. An edge that's further off always contradicts her answers. The
   shadows count as a check only if one agrees and none contradicts them (shadow_check.stet).
-- She isn't sent to a sliver of a shadow when another wall's has an edge that's long and well out on
+- She's never sent to a shadow that should be under 0.5 m, nor to a sliver when another wall's has an edge that's long and well out on
   the floor (shadow_check.stet).
 - A correction that the shadow check offers changes one answer, makes that shadow agree, and turns
   no other measured shadow against the answers (shadow_check.stet).
@@ -114,8 +114,11 @@ The brief leaves these open.
 - Everywhere else, summer is its solstice, and the Sun step says so. Spring and autumn are both
   shown by the spring equinox.
 - A shadow agrees if it's within 10 cm and a twentieth of its length. A reading of 0, or within 10 cm
-  of the opposite wall, has no edge. It can contradict her answers, but can't confirm or correct
-  them. The check can be skipped, since it may be night, and the plan then says that it's unchecked.
+  of the opposite wall, has no edge, and any other under 0.5 m is too short. Either kind can
+  contradict her answers, but can't confirm or correct them. The check can be skipped, since it may
+  be night, and the plan then says that it's unchecked.
+- When no wall is suggested, the form starts at the near wall, and the picture has no tape measure
+  until she picks a wall or types a length.
 - Undo does nothing, and says so, if she has changed the same answer since.
 - Liters are for the hottest week. Soil isn't considered.
 

@@ -11,10 +11,16 @@ pub data Reading is Json { at: Moment, wall: Wall, reach: Distance }
 // A length that she measures may be this many centimeters out.
 const tape_error = 10
 
+// A shadow that's shorter than this would fit walls of very different heights.
+pub const shortest_check = 50
+
 // Whether she saw the shadow end on the floor, as far as a tape measure can tell.
 pub fn Reading.has_edge(self, yard: Courtyard) -> Bool {
   0 < @reach < yard.span_from(@wall) - tape_error
 }
+
+// A reading of 0 isn't a short shadow, but no shadow at all.
+pub fn Reading.is_too_short(self) -> Bool { 0 < @reach < shortest_check }
 
 // A shadow's edge is soft, and more so the longer it is.
 fn Reading.is_close_to(self, reach: Int) -> Bool {
@@ -41,10 +47,13 @@ pub proof fn the_shadow_is_the_unlit_floor(yard: Courtyard, spot: Point, ray: Ra
   claim is_lit(yard, spot, ray) == (yard.gap_to(wall, spot) >= shadow_reach(yard, wall, ray))
 }
 
-// The wall whose shadow is best to measure, if any has an edge on the floor. A long edge is easy to
-// find, and one that's far out says the most about the wall's height.
+// The wall whose shadow is best to measure, if any could be a check. A long edge is easy to find,
+// and one that's far out says the most about the wall's height.
 pub fn easiest_wall(yard: Courtyard, ray: Ray) -> Wall? {
-  claim (result is none) == (ray.up <= 0 or every wall: Wall { not casts_an_edge(yard, wall, ray) })
+  claim (result is none)
+    == (ray.up <= 0 or every wall: Wall {
+      not casts_an_edge(yard, wall, ray) or shadow_reach(yard, wall, ray) < 50
+    })
 
   // She's never sent to a shadow that would be too short to count.
   claim if result is some(chosen) { ray.up > 0 and shadow_reach(yard, chosen, ray) >= 50 }
@@ -60,16 +69,22 @@ pub fn easiest_wall(yard: Courtyard, ray: Ray) -> Wall? {
 
   if ray.up <= 0 { return none }
   Wall.all
-    .filter(wall => casts_an_edge(yard, wall, ray))
+    .filter(
+      wall => casts_an_edge(yard, wall, ray) and shadow_reach(yard, wall, ray) >= shortest_check
+    )
     .max_by(wall => min(shadow_reach(yard, wall, ray), edge_length(yard, wall, ray)))
 }
 
-// Whether a wall's shadow has an edge that's at least this long, and at least this far out.
+// Whether a wall's shadow counts, and has an edge that's at least this long and this far out.
 spec fn has_edge_of(size: Int, yard: Courtyard, wall: Wall, ray: Ray) -> Bool {
   ray.up > 0
     and casts_an_edge(yard, wall, ray)
-    and shadow_reach(yard, wall, ray) >= size
+    and shadow_reach(yard, wall, ray) >= max(size, 50)
     and edge_length(yard, wall, ray) >= size
+}
+
+pub fn any_edge_on_floor(yard: Courtyard, ray: Ray) -> Bool {
+  ray.up > 0 and Wall.all.any(wall => casts_an_edge(yard, wall, ray))
 }
 
 // A shadow's edge can miss the floor by passing the opposite wall, or by sliding past a side wall.
@@ -109,8 +124,8 @@ pub fn expected_reach(yard: Courtyard, wall: Wall, at: Moment) -> Int? {
 }
 
 // A reading is `unrevealing` if it fits the answers, but has no edge on the floor and so would fit
-// many others too.
-pub type Verdict = agrees | unrevealing | disagrees(expected: Int) | sun_was_down
+// many others too. One that's `too_short` fits them as well.
+pub type Verdict = agrees | too_short | unrevealing | disagrees(expected: Int) | sun_was_down
 
 pub fn judge(yard: Courtyard, reading: Reading) -> Verdict {
   spec sunlight = sun_at(yard.location, reading.at).ray(yard.bearing)
@@ -130,9 +145,11 @@ pub fn judge(yard: Courtyard, reading: Reading) -> Verdict {
 
     is_close = 20 * ((calculated - reading.reach).abs() - 10) <= reading.reach
     are_edges = is_on_floor and 0 < reading.reach < across - 10
+    is_short = 0 < reading.reach < 50
     match result {
-      :agrees => is_close and are_edges
-      :unrevealing => is_close and not are_edges
+      :agrees => is_close and are_edges and not is_short
+      :too_short => is_close and is_short
+      :unrevealing => is_close and not are_edges and not is_short
       :disagrees(figure) => not is_close and figure == predicted
       :sun_was_down => false
     }
@@ -145,13 +162,14 @@ pub fn judge(yard: Courtyard, reading: Reading) -> Verdict {
   // If no wall casts an edge, the whole floor is in shade, and she can't tell whose shade it is.
   fitting_reach = if reading.reach < span - tape_error {
     shadow_reach(yard, reading.wall, ray)
-  } else if Wall.all.any(wall => casts_an_edge(yard, wall, ray)) {
+  } else if any_edge_on_floor(yard, ray) {
     expected
   } else {
     span
   }
 
   if not reading.is_close_to(fitting_reach) { return :disagrees(expected) }
+  if reading.is_too_short() { return :too_short }
   if reading.has_edge(yard) and 0 < expected < span { :agrees } else { :unrevealing }
 }
 
@@ -170,7 +188,7 @@ pub proof fn only_an_edge_that_she_saw_is_a_check(yard: Courtyard, reading: Read
 }
 
 pub fn contradicts(reading: Reading, yard: Courtyard) -> Bool {
-  claim result == (judge(yard, reading) != :agrees and judge(yard, reading) != :unrevealing)
+  claim result == not (judge(yard, reading) is :agrees | :too_short | :unrevealing)
 
   judge(yard, reading) is :disagrees(_) | :sun_was_down
 }
@@ -187,7 +205,7 @@ pub fn support_for(yard: Courtyard, readings: [Reading]) -> Support {
   }
 
   claim if result == :unchecked {
-    every reading in readings { judge(yard, reading) == :unrevealing }
+    every reading in readings { judge(yard, reading) is :too_short | :unrevealing }
   }
 
   if readings.any(reading => contradicts(reading, yard)) { return :contradicted }

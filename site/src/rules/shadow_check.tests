@@ -92,7 +92,8 @@ test "an edge is expected just where there's one to see" (yard: Courtyard, day: 
 
       reach = almanac.shadow_of(yard, wall, sun).ceil().to_int_clamped(0, 2000)
       if almanac.shows_an_edge(yard, wall, sun, 20.0) and 1 < reach < span - 10 {
-        expect judge(yard, Reading { at, wall, reach: Distance(reach) }) == :agrees
+        expect judge(yard, Reading { at, wall, reach: Distance(reach) })
+          == if reach < 50 { :too_short } else { :agrees }
         if reach < span * 8 / 10 { expect contradicts(right_across, yard) }
       }
     }

@@ -4,7 +4,7 @@ import locale
 import widgets/toasts
 import ../answers
 import ../rules/courtyard { Courtyard }
-import ../rules/shadow_check { Fix, Reading, fixes, judge }
+import ../rules/shadow_check { Fix, Reading, fixes, judge, shortest_check }
 import ../words
 import ./controls { Question, refuse_undo }
 
@@ -39,6 +39,10 @@ view ReadingCard(yard: Courtyard, reading: Reading) {
       :agrees => <p>
         <b class="success">"That agrees."</b>" Another wall's shadow would make it surer."
       </p>
+      :too_short => <p>
+        <b>"That fits, but it's too short to check anything."</b>
+        " Measure a shadow of {words.meters(shortest_check)} or more."
+      </p>
       :unrevealing => <p>
         <b>"That fits, but proves little,"</b>" since the shadow has no clear edge on the floor."
       </p>
@@ -72,6 +76,10 @@ view Suggestions(yard: Courtyard, reading: Reading) {
   if not reading.has_edge(yard) {
     <p>
       "A shadow with no edge on the floor can't show which answer is wrong. Check the bearing, the heights and the floor's size, or measure one that has an edge."
+    </p>
+  } else if reading.is_too_short() {
+    <p>
+      "It's too short to show which answer is wrong. Check the bearing and the heights, or measure a shadow of {words.meters(shortest_check)} or more."
     </p>
   } else if @found.is_empty() {
     <p>

@@ -6,7 +6,9 @@ import ../picture/picture { Picture }
 import ../picture/tape { Tape }
 import ../rules/courtyard { Courtyard, Wall }
 import ../rules/floor { Distance }
-import ../rules/shadow_check { Reading, easiest_wall, expected_reach }
+import ../rules/shadow_check {
+  Reading, any_edge_on_floor, easiest_wall, expected_reach, shortest_check,
+}
 import ../rules/sky { Sun, sun_at }
 import ../words
 import ./controls { Question }
@@ -23,10 +25,13 @@ live moment = if @is_earlier { @earlier else @now } else { @now }
 live sun = sun_at(answers.yard.location, @moment)
 live easiest = easiest_wall(answers.yard, @sun.ray(answers.yard.bearing))
 live wall: Wall = @picked_wall else @easiest else :near
+live is_wall_chosen = @picked_wall is not none or @easiest is not none
 
 pub view ShadowStage(yard: Courtyard) {
   <Picture frame={Frame(yard)} sun={@sun} aria-label="The shadows that your answers predict">
-    if expected_reach(yard, @wall, @moment) is some(reach) and 0 < reach < yard.span_from(@wall) {
+    if @is_wall_chosen
+        and expected_reach(yard, @wall, @moment) is some(reach)
+        and 0 < reach < yard.span_from(@wall) {
       <Tape frame={Frame(yard)} wall={@wall} reach={reach} ray={@sun.ray(yard.bearing)}/>
     }
   </Picture>
@@ -58,7 +63,7 @@ pub view ShadowStep(yard: Courtyard) {
       </label>
     }
     if not @is_earlier or @earlier is not none {
-      <p class="sky-report">{sky_report(@sun, @easiest)}</p>
+      <p class="sky-report">{sky_report(yard, @sun, @easiest)}</p>
     }
   </Question>
   <Question
@@ -70,7 +75,7 @@ pub view ShadowStep(yard: Courtyard) {
   <Readings yard={yard}/>
 }
 
-fn sky_report(position: Sun, suggested: Wall?) -> Text {
+fn sky_report(yard: Courtyard, position: Sun, suggested: Wall?) -> Text {
   if not position.is_up() {
     return "The sun is down, so there's no shadow to measure. Come back by day, or give the time of a shadow that you saw earlier."
   }
@@ -78,6 +83,7 @@ fn sky_report(position: Sun, suggested: Wall?) -> Text {
   side = words.compass_point(position.azimuth.round().to_int_clamped(0, 360))
   advice = match suggested {
     some(best) => "The {best.name} wall should have the clearest shadow."
+    none if any_edge_on_floor(yard, position.ray(yard.bearing)) => "By your answers, the shadows that end on the floor are under {words.meters(shortest_check)}, which is too short to check anything. Try when the sun is lower."
     none => "By your answers, no shadow ends on the floor. If you can see one that does, measure it, and otherwise try nearer noon."
   }
 

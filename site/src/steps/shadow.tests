@@ -296,4 +296,8 @@ test "if every shadow is too short, none is suggested, and she's told to wait fo
     "The sun is 82° up in the south. By your answers, the shadows that end on the floor are under 0.5 m, which is too short to check anything. Try when the sun is lower.",
   ]
   expect tab.count(css(".tape")) == 0
+
+  // She can still choose one herself.
+  tab.type("Shadow of", "Right wall")
+  expect tab.count(css(".tape")) == 1
 }
