@@ -301,3 +301,18 @@ test "if every shadow is too short, none is suggested, and she's told to wait fo
   tab.type("Shadow of", "Right wall")
   expect tab.count(css(".tape")) == 1
 }
+
+test "the Sun and Plants steps name the walls that are checked, and those that aren't" {
+  step = each("Sun", "Plants")
+  tab = open_step()
+  look_back_to(tab, "2026-02-28T13:00")
+  measure(tab, "Near wall", "2.62")
+  expect status_in(tab, step)
+    == "Checked against 1 real shadow: the near wall. Not yet checked: the far, right and left walls."
+  measure(tab, "Right wall", "0.58")
+  expect status_in(tab, step)
+    == "Checked against 2 real shadows: the right and near walls. Not yet checked: the far and left walls."
+  measure(tab, "Left wall", "3")
+  expect status_in(tab, step)
+    == "A shadow that you measured doesn't agree with your answers, so these hours may be wrong. Go back to Shadow before you buy anything."
+}
