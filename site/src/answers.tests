@@ -3,7 +3,7 @@
 import test_tabs { BrowserTab, css, open_blank_tab, open_tab }
 import time
 import ./rules/almanac
-import ./rules/courtyard { DoorWidth, Heights, Location }
+import ./rules/courtyard { DoorWidth, Heights, Location, Wall }
 import ./rules/floor { Distance, Point }
 import ./rules/plants { Hours, Plant, light_needs }
 import ./steps/helpers { enter }
@@ -136,6 +136,37 @@ test "a long, narrow courtyard in the south gets a full plan that keeps them" {
   }
 
   expect check_the_page(narrow, Wishes {}) == 5
+}
+
+// A true shadow of about this length, from a midsummer day, when all four walls cast one.
+fn true_shadow(yard: Courtyard, wall: Wall, about: Int) -> Reading {
+  midnight = time.parse("2026-06-21T00:00:00Z") else panic("not a time")
+  for minute in 420..1080 {
+    at = midnight + 1m * minute
+    sun = almanac.sighting_at(yard.location, at)
+    reach = almanac.shadow_of(yard, wall, sun).round().to_int_clamped(0, 2000)
+    if (reach - about).abs() < 5 and almanac.shows_an_edge(yard, wall, sun, 20.0) {
+      return Reading { at, wall, reach: Distance(reach) }
+    }
+  }
+
+  panic("the {wall.name} wall casts no such shadow")
+}
+
+test "a wall is called checked just when a long enough shadow of its own agrees" {
+  riad = courtyard.example()
+  measured = Wall.all.filter(_ => each(false, true))
+  shadows = Wall.all.map(wall => true_shadow(riad, wall, 30))
+    + measured.map(wall => true_shadow(riad, wall, 100))
+  tab = open_with(Answers { yard: riad, readings: shadows })
+  tab.click("Sun")
+  status = tab.texts(css(".shadow-status")).join(" ")
+  (checked, unchecked) = status.cut_text("Not yet checked")
+  expect Wall.all.filter(wall => checked.contains(wall.name)) == measured
+  expect (unchecked is none) == (measured.size == 4)
+  if not measured.is_empty() {
+    expect Wall.all.all(wall => (unchecked else "").contains(wall.name) != measured.has(wall))
+  }
 }
 
 // The answers that an Undo can reverse.
