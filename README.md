@@ -7,7 +7,8 @@ page with no server, and the answers stay in the browser.
 1. **Walls.** Give the place, the bearing, the size, the four heights and the doors. Play a day to
    watch the shadows move.
 2. **Shadow.** Measure a shadow that you can see now. If it disagrees with your answers, the page
-   offers the height or the bearing that would explain it.
+   offers the height or the bearing that would explain it. The later steps name the walls that a
+   shadow has checked, and those that none has yet.
 3. **Sun.** See the hours of direct sun by season, as a map, for each corner, and month by month for
    any spot.
 4. **Habits.** Say what you think of scent and fruit, how much and how often you'll water, and where
@@ -64,6 +65,8 @@ site/src/rules.
 - A measured shadow counts as agreeing only if she saw it end on the floor, at least 0.5 m out, and it's as close to the
   calculated one as is set out below. An edge that's further off always contradicts her answers. The
   shadows count as a check only if one agrees and none contradicts them (shadow_check.stet).
+- **A wall counts as checked only if a shadow of that wall, at least 0.5 m long, agrees with her
+  answers,** and each such wall does, unless some shadow contradicts them (shadow_check.stet).
 - She's never sent to a shadow that should be under 0.5 m, nor to a sliver when another wall's has an edge that's long and well out on
   the floor (shadow_check.stet).
 - A correction that the shadow check offers changes one answer, makes that shadow agree, and turns

@@ -252,6 +252,8 @@ h1, h2, h3, p { margin: 0 }
 .marker circle { fill: #fffdf8; stroke: #24402c; stroke-width: 2 }
 .marker text { font-size: 21px; font-weight: 700; fill: #24402c }
 
+.status.shadow-status { display: flex; white-space: normal }
+
 .water-use { display: grid; gap: 0.35rem }
 .water-use p, .place { display: flex; align-items: baseline; gap: 0.4rem }
 :is(.water-use, .place) svg { flex: none; translate: 0 0.15em }

@@ -157,7 +157,7 @@ test "a wall is called checked just when a long enough shadow of its own agrees"
   riad = courtyard.example()
   measured = Wall.all.filter(_ => each(false, true))
   shadows = Wall.all.map(wall => true_shadow(riad, wall, 30))
-    + measured.map(wall => true_shadow(riad, wall, 100))
+    + measured.map(wall => true_shadow(riad, wall, 70))
   tab = open_with(Answers { yard: riad, readings: shadows })
   tab.click("Sun")
   status = tab.texts(css(".shadow-status")).join(" ")

@@ -194,14 +194,23 @@ pub fn contradicts(reading: Reading, yard: Courtyard) -> Bool {
 }
 
 // What the shadows say together, which is what the plan tells her.
-pub type Support = contradicted | checked(shadows: Int) | unchecked
+pub type Support = contradicted | checked(shadows: Int, walls: List<Wall>) | unchecked
 
 pub fn support_for(yard: Courtyard, readings: [Reading]) -> Support {
   // No number of shadows that agree can hide one that doesn't.
   claim (result == :contradicted)
     == any reading in readings { judge(yard, reading) is :disagrees(_) | :sun_was_down }
-  claim if result is :checked(shadows) {
+  claim if result is :checked(shadows, _) {
     shadows > 0 and shadows == readings.count(reading => judge(yard, reading) == :agrees)
+  }
+
+  // A wall is called checked just when a shadow of its own, at least half a meter long, agrees.
+  claim if result is :checked(_, walls) {
+    every wall: Wall {
+      walls.has(wall) == any reading in readings {
+        reading.wall == wall and reading.reach >= 50 and judge(yard, reading) == :agrees
+      }
+    }
   }
 
   claim if result == :unchecked {
@@ -209,8 +218,9 @@ pub fn support_for(yard: Courtyard, readings: [Reading]) -> Support {
   }
 
   if readings.any(reading => contradicts(reading, yard)) { return :contradicted }
-  agreeing = readings.count(reading => judge(yard, reading) == :agrees)
-  if agreeing > 0 { :checked(agreeing) } else { :unchecked }
+  agreeing = readings.filter(reading => judge(yard, reading) == :agrees)
+  if agreeing.is_empty() { return :unchecked }
+  :checked(agreeing.size, Wall.all.filter(wall => agreeing.any(reading => reading.wall == wall)))
 }
 
 pub type Fix = height(Wall, Height) | bearing(Bearing)

@@ -4,19 +4,28 @@ import ../advice
 import ../answers
 import ../reasons
 import ../rules/adviser { lacks_fruit, lacks_scent }
-import ../rules/courtyard { Courtyard }
+import ../rules/courtyard { Courtyard, Wall }
 import ../rules/plan { Plan }
 import ../rules/shadow_check { support_for }
 import ../rules/wishes { Wishes }
+import ../words
 
 pub view ShadowStatus(yard: Courtyard) {
   match support_for(yard, answers.readings) {
     :contradicted => <p class="alert danger shadow-status">
       "A shadow that you measured doesn't agree with your answers, so these hours may be wrong. Go back to Shadow before you buy anything."
     </p>
-    :checked(shadows) => <p class="status success shadow-status">
-      "Checked against {shadows.with_noun("real shadow", "real shadows")}"
-    </p>
+    :checked(shadows, walls) => {
+      others = Wall.all.filter(wall => not walls.has(wall))
+      <div>
+        <p class="status success shadow-status">
+          "Checked against {shadows.with_noun("real shadow", "real shadows")}: {words.walls(walls)}."
+        </p>
+        if not others.is_empty() {
+          <p class="status warning shadow-status">"Not yet checked: {words.walls(others)}."</p>
+        }
+      </div>
+    }
     :unchecked => <p class="status warning shadow-status">
       "Not yet checked against a real shadow"
     </p>

@@ -137,7 +137,10 @@ test "the plan says whether a shadow has borne out the answers" {
   tab.click("Shadow")
   enter(tab, "Reach in meters", "2.3")
   tab.click("Plants")
-  expect tab.texts(css(".shadow-status")) == ["Checked against 1 real shadow"]
+  expect tab.texts(css(".shadow-status")) == [
+    "Checked against 1 real shadow: the near wall.",
+    "Not yet checked: the far, right and left walls.",
+  ]
   tab.click("Shadow")
   enter(tab, "Reach in meters", "5")
   tab.click("Plants")

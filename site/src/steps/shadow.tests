@@ -101,7 +101,8 @@ test "one shadow that disagrees puts the plan in doubt, whichever was measured f
   expect verdicts(tab).sorted() == ["That agrees.", "That doesn't agree."]
   expect status_of_plan(tab).starts_with("A shadow that you measured doesn't agree")
   tab.click("Forget Right wall, 5 m")
-  expect status_of_plan(tab) == "Checked against 1 real shadow"
+  expect status_of_plan(tab)
+    == "Checked against 1 real shadow: the near wall. Not yet checked: the far, right and left walls."
 }
 
 test "the plan counts the shadows that agree, and not those that prove little" {
@@ -111,12 +112,14 @@ test "the plan counts the shadows that agree, and not those that prove little" {
   expect status_of_plan(tab) == "Not yet checked against a real shadow"
   measure(tab, "Near wall", "2.3")
   measure(tab, "Right wall", "2.1")
-  expect status_of_plan(tab) == "Checked against 2 real shadows"
+  expect status_of_plan(tab)
+    == "Checked against 2 real shadows: the right and near walls. Not yet checked: the far and left walls."
 
   // The same wall's shadow at a later time is another shadow, and doesn't replace the first.
   wait(1m)
   measure(tab, "Near wall", "2.3")
-  expect status_of_plan(tab) == "Checked against 3 real shadows"
+  expect status_of_plan(tab)
+    == "Checked against 3 real shadows: the right and near walls. Not yet checked: the far and left walls."
 }
 
 test "a shadow puts the plan in doubt if she moves to a city where it was night" {
@@ -315,4 +318,13 @@ test "the Sun and Plants steps name the walls that are checked, and those that a
   measure(tab, "Left wall", "3")
   expect status_in(tab, step)
     == "A shadow that you measured doesn't agree with your answers, so these hours may be wrong. Go back to Shadow before you buy anything."
+}
+
+test "the walls' names fit a phone" {
+  tab = open_step(after: 3h)
+  tab.resize(360, 740)
+  measure(tab, "Near wall", "2.3")
+  measure(tab, "Right wall", "2.1")
+  tab.click(each("Sun", "Plants"))
+  expect tab.count(css(".shadow-status")) == 2 and not tab.overflows_horizontally(css(".panel"))
 }
