@@ -250,6 +250,13 @@ pub fn fixes(yard: Courtyard, reading: Reading, readings: [Reading]) -> List<Fix
     }
   }
 
+  // If any bearing would do, she's offered one.
+  claim every bearing: Bearing {
+    if explains(Courtyard { ..yard, bearing }, yard, reading, readings) {
+      any fix in result { fix is :bearing(_) }
+    }
+  }
+
   var found = List<Fix>()
   if height_for(yard, reading) is some(height) { found.push(:height(reading.wall, height)) }
   if bearing_for(yard, reading, readings) is some(bearing) { found.push(:bearing(bearing)) }
@@ -257,6 +264,11 @@ pub fn fixes(yard: Courtyard, reading: Reading, readings: [Reading]) -> List<Fix
 }
 
 fn explains(fixed: Courtyard, yard: Courtyard, reading: Reading, readings: [Reading]) -> Bool {
+  claim result
+    == (judge(fixed, reading) == :agrees and every other in readings {
+      if contradicts(other, fixed) { contradicts(other, yard) }
+    })
+
   judge(fixed, reading) == :agrees
     and readings.all(other => contradicts(other, yard) or not contradicts(other, fixed))
 }
@@ -272,8 +284,22 @@ fn height_for(yard: Courtyard, reading: Reading) -> Height? {
 // One shadow usually fits two bearings, so this prefers the one that fits the most readings, and
 // then the one that's closer to her answer.
 fn bearing_for(yard: Courtyard, reading: Reading, readings: [Reading]) -> Bearing? {
+  claim if result is some(bearing) {
+    explains(Courtyard { ..yard, bearing }, yard, reading, readings)
+  } else {
+    every bearing: Bearing {
+      not explains(Courtyard { ..yard, bearing }, yard, reading, readings)
+    }
+  }
+
   var candidates = List<Courtyard>()
   for bearing in 0..360 {
+    invariant if candidates.is_empty() {
+      every tried in 0..bearing {
+        not explains(Courtyard { ..yard, bearing: tried }, yard, reading, readings)
+      }
+    }
+
     turned = Courtyard { ..yard, bearing }
     if explains(turned, yard, reading, readings) { candidates.push(turned) }
   }

@@ -1,6 +1,7 @@
+import random
 import time
 import ./almanac
-import ./courtyard { example }
+import ./courtyard { Heights, Location, example }
 
 fn moment(clock: Str) -> Moment {
   time.parse("2027-01-09T{clock}:00Z") else panic("not a time")
@@ -97,5 +98,56 @@ test "an edge is expected just where there's one to see" (yard: Courtyard, day: 
         if reach < span * 8 / 10 { expect contradicts(right_across, yard) }
       }
     }
+  }
+}
+
+// A courtyard, and a true shadow of this wall that would be a check. Generated values lean toward
+// the ends of their ranges, where there's seldom one, so these are drawn evenly.
+fn draw_a_shadow(seed: u32, wall: Wall) -> (Courtyard, Reading) {
+  var rng = random.new(seed)
+  loop {
+    [far, right, near, left] =
+      List.filled_by(4, _ => Height(50 + rng.below(1451))) else panic("there are four")
+    yard = Courtyard {
+      location: Location { latitude: rng.below(12_001) - 6000, longitude: 0 },
+      bearing: rng.below(360),
+      width: 200 + rng.below(1801),
+      depth: 200 + rng.below(1801),
+      heights: Heights { far, right, near, left },
+    }
+
+    at = moment("00:00") + 1m * rng.below(365 * 1440)
+    sun = almanac.sighting_at(yard.location, at)
+    if sun.altitude < lowest_sun or not almanac.shows_an_edge(yard, wall, sun, 30.0) { continue }
+    reach = almanac.shadow_of(yard, wall, sun).round().to_int_clamped(0, 2000)
+    if 50 <= reach < yard.span_from(wall) - 30 {
+      return (yard, Reading { at, wall, reach: Distance(reach) })
+    }
+  }
+}
+
+test "whatever height she gave for a wall, its shadow leads her to the true one" (
+  seed: u32,
+  given: Height,
+) {
+  for wall in Wall.all {
+    (yard, reading) = draw_a_shadow(seed, wall)
+    height = yard.height(wall)
+    expect fixes(yard.with_height(wall, given), reading, [reading]).any(fix => {
+      fix is :height(named, offered)
+        and named == wall
+        and (offered - height).abs() <= 5 + height / 25
+    })
+  }
+}
+
+test "whatever bearing she gave, a true shadow leads her to one that fits it" (
+  seed: u32,
+  given: Bearing,
+) {
+  for wall in Wall.all {
+    (yard, reading) = draw_a_shadow(seed, wall)
+    expect fixes(Courtyard { ..yard, bearing: given }, reading, [reading])
+      .any(fix => fix is :bearing(_))
   }
 }

@@ -328,3 +328,22 @@ test "the walls' names fit a phone" {
   tab.click(each("Sun", "Plants"))
   expect tab.count(css(".shadow-status")) == 2 and not tab.overflows_horizontally(css(".panel"))
 }
+
+test "a side wall's height is corrected too" {
+  tab = open_step()
+  look_back_to(tab, "2026-02-28T15:00")
+  measure(tab, "Left wall", "3")
+  expect verdicts(tab) == ["That doesn't agree."]
+  expect corrections(tab).has("Make the left wall 4.8 m")
+}
+
+test "a bearing in the last quarter of the compass is offered too" {
+  tab = open_step()
+  tab.click("Walls")
+  enter(tab, "Bearing", "285")
+  tab.click("Shadow")
+  look_back_to(tab, "2026-02-28T13:00")
+  measure(tab, "Near wall", "1.48")
+  expect verdicts(tab) == ["That doesn't agree."]
+  expect corrections(tab).has("Make the bearing 310°")
+}
