@@ -347,3 +347,22 @@ test "a bearing in the last quarter of the compass is offered too" {
   expect verdicts(tab) == ["That doesn't agree."]
   expect corrections(tab).has("Make the bearing 310°")
 }
+
+// A 3.55 m wall would fit the second shadow best, but not the first. One of 3.45 m fits both.
+test "a height is offered that's between what two shadows say" {
+  tab = open_step(after: 3h)
+  measure(tab, "Near wall", "2.3")
+  wait(1m)
+  measure(tab, "Near wall", "2.6")
+  expect verdicts(tab) == ["That doesn't agree.", "That agrees."]
+  tab.click("Make the near wall 3.45 m")
+  expect verdicts(tab) == ["That agrees.", "That agrees."]
+}
+
+// The best fit would be about 15.6 m, which is more than the page takes.
+test "the highest wall is offered if it's close enough" {
+  tab = open_step()
+  look_back_to(tab, "2026-06-21T12:35")
+  measure(tab, "Near wall", "2.2")
+  expect corrections(tab) == ["Make the near wall 15 m"]
+}
