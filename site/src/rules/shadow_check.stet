@@ -250,7 +250,13 @@ pub fn fixes(yard: Courtyard, reading: Reading, readings: [Reading]) -> List<Fix
     }
   }
 
-  // If any bearing would do, she's offered one.
+  // If any height of that wall would do, she's offered one, and the same goes for a bearing.
+  claim every height: Height {
+    if explains(yard.with_height(reading.wall, height), yard, reading, readings) {
+      any fix in result { fix is :height(wall, _) and wall == reading.wall }
+    }
+  }
+
   claim every bearing: Bearing {
     if explains(Courtyard { ..yard, bearing }, yard, reading, readings) {
       any fix in result { fix is :bearing(_) }
