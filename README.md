@@ -70,7 +70,8 @@ site/src/rules.
 - She's never sent to a shadow that should be under 0.5 m, nor to a sliver when another wall's has an edge that's long and well out on
   the floor (shadow_check.stet).
 - A correction that the shadow check offers changes one answer, makes that shadow agree, and turns
-  no other measured shadow against the answers (shadow_check.stet).
+  no other measured shadow against the answers. If any height of that shadow's wall would do
+  so, she's offered one, and the same goes for a bearing (shadow_check.stet).
 - "Start over" erases nothing until she has confirmed it. This one rests on Stet's experimental model
   of pages (site/src/app.stet).
 
@@ -90,7 +91,7 @@ end at the plan, so they don't cover the controls or what's drawn.
   method and none of the page's code, and the two have to agree to within 0.025°. It's checked in
   turn against two published examples, which were entered from memory.
 - That the grid of spots covers the floor, and that her favorites go in the order that she asked.
-- That the right correction is found, and that a shadow's edge is expected just where the almanac
+- That the correction that's offered is the best of those that would do, and that a shadow's edge is expected just where the almanac
   shows one on the floor.
 - All that the page shows and does: its figures, drawings, wording, controls and saving. For
   generated answers, answers.tests reads the plan back from the page, and checks its light, its

@@ -1,6 +1,6 @@
 // Checks the owner's answers against shadows that she has measured, and suggests what's wrong.
 import json { Json }
-import ./courtyard { Bearing, Courtyard, Height, Wall }
+import ./courtyard { Bearing, Courtyard, Height, Wall, highest_wall, lowest_wall }
 import ./floor { Distance, Point }
 import ./light { approach, is_lit, wall_ahead }
 import ./sky { Ray, sun_at }
@@ -264,9 +264,12 @@ pub fn fixes(yard: Courtyard, reading: Reading, readings: [Reading]) -> List<Fix
   }
 
   var found = List<Fix>()
-  if height_for(yard, reading) is some(height) { found.push(:height(reading.wall, height)) }
+  if height_for(yard, reading, readings) is some(height) {
+    found.push(:height(reading.wall, height))
+  }
+
   if bearing_for(yard, reading, readings) is some(bearing) { found.push(:bearing(bearing)) }
-  found.filter(fix => explains(fix.applied_to(yard), yard, reading, readings))
+  found
 }
 
 fn explains(fixed: Courtyard, yard: Courtyard, reading: Reading, readings: [Reading]) -> Bool {
@@ -279,12 +282,36 @@ fn explains(fixed: Courtyard, yard: Courtyard, reading: Reading, readings: [Read
     and readings.all(other => contradicts(other, yard) or not contradicts(other, fixed))
 }
 
-// The height that would cast this shadow, to the nearest 5 cm.
-fn height_for(yard: Courtyard, reading: Reading) -> Height? {
+// The best fit may be out of range, or ruled out by another shadow, so this tries every height. It
+// prefers a multiple of 5 cm, and then the one that's closest to the best fit.
+fn height_for(yard: Courtyard, reading: Reading, readings: [Reading]) -> Height? {
+  claim if result is some(height) {
+    explains(yard.with_height(reading.wall, height), yard, reading, readings)
+  } else {
+    every height: Height {
+      not explains(yard.with_height(reading.wall, height), yard, reading, readings)
+    }
+  }
+
   ray = sun_at(yard.location, reading.at).ray(yard.bearing)
   closing = approach(ray, reading.wall)
   if closing <= 0 { return none }
-  Height.of((Int(reading.reach) * ray.up / closing + 2) / 5 * 5)
+
+  var candidates = List<Height>()
+  for height in lowest_wall..=highest_wall {
+    invariant if candidates.is_empty() {
+      every tried in lowest_wall..height {
+        not explains(yard.with_height(reading.wall, tried), yard, reading, readings)
+      }
+    }
+
+    if explains(yard.with_height(reading.wall, height), yard, reading, readings) {
+      candidates.push(height)
+    }
+  }
+
+  best_fit = Int(reading.reach) * ray.up / closing
+  candidates.min_by(height => (height % 5 != 0, (height - best_fit).abs()))
 }
 
 // One shadow usually fits two bearings, so this prefers the one that fits the most readings, and
