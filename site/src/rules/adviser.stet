@@ -2,6 +2,10 @@
 import ./appeal
 import ./plan { Plan, Planting, has_right_light, suits }
 import ./plants { Plant, harvest, scent }
+import ./prospects {
+  allows_scent, could_add, could_add_both, could_add_fruit, could_add_scent, could_plant, grew_from,
+  has_fruit, has_scent, is_scented_option, is_welcome, wishes_unmet,
+}
 import ./sky { Ray }
 import ./survey { Spot, Survey, spot_at }
 import ./wishes { Objection, Wishes }
@@ -18,93 +22,7 @@ table plants_to_choose(square_meters: Int) -> Int {
 
 claim every square_meters in 4..=400 { 3 <= plants_to_choose(square_meters) <= 8 }
 
-// Whether `Plan.add` would take this planting, and she'd be glad of it.
-spec fn could_plant(plan: Plan, planting: Planting, wishes: Wishes) -> Bool {
-  not plan.plantings.any(other => other.plant == planting.plant)
-    and wishes.objection_to(planting.plant) is none
-    and plan.can_water(planting.plant)
-    and has_right_light(plan.yard, planting)
-    and plan.has_room_for(planting)
-}
-
-spec fn could_add(plan: Plan, plant: Plant, spots: [Spot], wishes: Wishes) -> Bool {
-  any spot in spots {
-    could_plant(plan, Planting { plant, spot: spot.point }, wishes)
-  }
-}
-
-spec fn has_fruit(plan: Plan) -> Bool {
-  any planting in plan.plantings { harvest(planting.plant) is not none }
-}
-
-spec fn has_scent(plan: Plan) -> Bool {
-  any planting in plan.plantings { scent(planting.plant) != :unscented }
-}
-
-spec fn could_add_fruit(plan: Plan, spots: [Spot], wishes: Wishes) -> Bool {
-  any plant: Plant {
-    harvest(plant) is not none and could_add(plan, plant, spots, wishes)
-  }
-}
-
-spec fn could_add_scent(plan: Plan, spots: [Spot], wishes: Wishes) -> Bool {
-  any plant: Plant {
-    scent(plant) != :unscented and could_add(plan, plant, spots, wishes)
-  }
-}
-
-spec fn is_scented_option(planting: Planting, plan: Plan, spots: [Spot], wishes: Wishes) -> Bool {
-  opaque
-
-  scent(planting.plant) != :unscented
-    and could_plant(plan, planting, wishes)
-    and any spot in spots { spot.point == planting.spot }
-}
-
-// Either this planting is scented, or one that is could share the water and the floor with it.
-spec fn allows_scent(first: Planting, plan: Plan, spots: [Spot], wishes: Wishes) -> Bool {
-  opaque
-
-  scent(first.plant) != :unscented or any second: Planting {
-    is_scented_option(second, plan, spots, wishes)
-      and plan.liters() + first.plant.liters + second.plant.liters <= plan.limit
-      and not first.canopy().overlaps(second.canopy())
-  }
-}
-
-spec fn wishes_unmet(plan: Plan, wishes: Wishes) -> Int {
-  fruit = if wishes.fruit == :wanted and not has_fruit(plan) { 1 } else { 0 }
-  if wishes.scent == :wanted and not has_scent(plan) { fruit + 1 } else { fruit }
-}
-
-// She objects to none of its plants, and it has none twice.
-spec fn is_welcome(plan: Plan, wishes: Wishes) -> Bool {
-  every later, planting in plan.plantings {
-    wishes.objection_to(planting.plant) is none
-      and every earlier in 0..later { plan.plantings[earlier].plant != planting.plant }
-  }
-}
-
-spec fn grew_from(plan: Plan, earlier: Plan) -> Bool {
-  identical(plan.yard, earlier.yard)
-    and plan.limit == earlier.limit
-    and plan.plantings.size >= earlier.plantings.size
-    and every index, planting in earlier.plantings { plan.plantings[index] == planting }
-}
-
-spec fn could_add_both(plan: Plan, spots: [Spot], wishes: Wishes) -> Bool {
-  any plant: Plant {
-    any spot in spots {
-      first = Planting { plant, spot: spot.point }
-      harvest(plant) is not none
-        and could_plant(plan, first, wishes)
-        and allows_scent(first, plan, spots, wishes)
-    }
-  }
-}
-
-// Her favorites go first, then the fruit and scent that she wants, and then the adviser's own
-// ideas.
+// Her favorites go first, then the fruit and scent that she wants, and then the adviser's ideas.
 pub fn advise(survey: Survey, wishes: Wishes) -> Plan {
   claim identical(result.yard, survey.yard) and result.limit == wishes.liters
   claim result.liters() <= wishes.liters
@@ -167,7 +85,6 @@ pub fn advise(survey: Survey, wishes: Wishes) -> Plan {
   goal = plants_to_choose(Int(yard.width) * yard.depth / 10_000)
   while plan.plantings.size < goal {
     invariant is_welcome(plan, wishes) and grew_from(plan, wished)
-    invariant plan.plantings.size <= max(goal, wished.plantings.size)
 
     if not add_best(edit plan, Plant.all, spots, wishes) { break }
   }
@@ -224,43 +141,17 @@ fn meet_wishes(edit plan: Plan, spots: [Spot], wishes: Wishes) {
   if lacks_fruit(plan, wishes)
       and lacks_scent(plan, wishes)
       and best_fruit_for_both(plan, spots, wishes) is some(idea) {
-    prove could_add(plan, idea.planting.plant, spots, wishes)
     spec before = plan
     adopt(edit plan, idea, wishes)
     prove has_fruit(plan)
-    proof scent_can_follow(before, idea.planting, plan, spots, wishes)
+    proof prospects.scent_can_follow(before, idea.planting, plan, spots, wishes)
   }
 
   if lacks_fruit(plan, wishes) { _ = add_best(edit plan, fruit_plants(), spots, wishes) }
   if lacks_scent(plan, wishes) { _ = add_best(edit plan, scented_plants(), spots, wishes) }
 }
 
-proof fn scent_can_follow(
-  before: Plan,
-  first: Planting,
-  after: Plan,
-  spots: [Spot],
-  wishes: Wishes,
-) {
-  require allows_scent(first, before, spots, wishes)
-  require grew_from(after, before) and after.plantings == before.plantings + [first]
-  claim has_scent(after) or could_add_scent(after, spots, wishes)
-
-  prove after.plantings[before.plantings.size] == first
-  prove after.liters() == before.liters() + first.plant.liters
-  prove every second: Planting {
-    if scent(first.plant) == :unscented
-        and is_scented_option(second, before, spots, wishes)
-        and before.liters() + first.plant.liters + second.plant.liters <= before.limit
-        and not first.canopy().overlaps(second.canopy()) {
-      could_add_scent(after, spots, wishes)
-    }
-  } by {
-    prove could_plant(after, second, wishes)
-    prove could_add(after, second.plant, spots, wishes)
-  }
-}
-
+// The best fruit that's scented itself, or that a scented plant could still follow.
 fn best_fruit_for_both(plan: Plan, spots: [Spot], wishes: Wishes) -> Idea? {
   proved require every spot in spots { spot == spot_at(plan.yard, spot.point) }
   claim if result is some(idea) {
@@ -322,6 +213,7 @@ fn spots_that_allow_scent(plant: Plant, plan: Plan, spots: [Spot], wishes: Wishe
   })
 }
 
+// Every scented plant that could go in now, at every spot where it could.
 fn scented_options(plan: Plan, spots: [Spot], wishes: Wishes) -> List<Planting> {
   proved require every spot in spots { spot == spot_at(plan.yard, spot.point) }
   claim every planting: Planting {

@@ -1,0 +1,122 @@
+// What could still go into a plan, at the spots that the adviser tries. These are the words of the
+// claims in adviser.stet, and none of this runs.
+import ./plan { Plan, Planting, has_right_light }
+import ./plants { Plant, harvest, scent }
+import ./survey { Spot }
+import ./wishes { Wishes }
+
+// Whether `Plan.add` would take this planting, and she'd be glad of it.
+pub spec fn could_plant(plan: Plan, planting: Planting, wishes: Wishes) -> Bool {
+  not plan.plantings.any(other => other.plant == planting.plant)
+    and wishes.objection_to(planting.plant) is none
+    and plan.can_water(planting.plant)
+    and has_right_light(plan.yard, planting)
+    and plan.has_room_for(planting)
+}
+
+pub spec fn could_add(plan: Plan, plant: Plant, spots: [Spot], wishes: Wishes) -> Bool {
+  any spot in spots {
+    could_plant(plan, Planting { plant, spot: spot.point }, wishes)
+  }
+}
+
+pub spec fn has_fruit(plan: Plan) -> Bool {
+  any planting in plan.plantings { harvest(planting.plant) is not none }
+}
+
+pub spec fn has_scent(plan: Plan) -> Bool {
+  any planting in plan.plantings { scent(planting.plant) != :unscented }
+}
+
+pub spec fn could_add_fruit(plan: Plan, spots: [Spot], wishes: Wishes) -> Bool {
+  any plant: Plant {
+    harvest(plant) is not none and could_add(plan, plant, spots, wishes)
+  }
+}
+
+pub spec fn could_add_scent(plan: Plan, spots: [Spot], wishes: Wishes) -> Bool {
+  any plant: Plant {
+    scent(plant) != :unscented and could_add(plan, plant, spots, wishes)
+  }
+}
+
+pub spec fn is_scented_option(
+  planting: Planting,
+  plan: Plan,
+  spots: [Spot],
+  wishes: Wishes,
+) -> Bool {
+  opaque
+
+  scent(planting.plant) != :unscented
+    and could_plant(plan, planting, wishes)
+    and any spot in spots { spot.point == planting.spot }
+}
+
+// Either this planting is scented, or one that is could share the water and the floor with it.
+pub spec fn allows_scent(first: Planting, plan: Plan, spots: [Spot], wishes: Wishes) -> Bool {
+  opaque
+
+  scent(first.plant) != :unscented or any second: Planting {
+    is_scented_option(second, plan, spots, wishes)
+      and plan.liters() + first.plant.liters + second.plant.liters <= plan.limit
+      and not first.canopy().overlaps(second.canopy())
+  }
+}
+
+pub spec fn could_add_both(plan: Plan, spots: [Spot], wishes: Wishes) -> Bool {
+  any plant: Plant {
+    any spot in spots {
+      first = Planting { plant, spot: spot.point }
+      harvest(plant) is not none
+        and could_plant(plan, first, wishes)
+        and allows_scent(first, plan, spots, wishes)
+    }
+  }
+}
+
+pub spec fn wishes_unmet(plan: Plan, wishes: Wishes) -> Int {
+  fruit = if wishes.fruit == :wanted and not has_fruit(plan) { 1 } else { 0 }
+  if wishes.scent == :wanted and not has_scent(plan) { fruit + 1 } else { fruit }
+}
+
+// She objects to none of its plants, and it has none twice.
+pub spec fn is_welcome(plan: Plan, wishes: Wishes) -> Bool {
+  every later, planting in plan.plantings {
+    wishes.objection_to(planting.plant) is none
+      and every earlier in 0..later { plan.plantings[earlier].plant != planting.plant }
+  }
+}
+
+// It starts with the earlier plan's plants, each in the same place.
+pub spec fn grew_from(plan: Plan, earlier: Plan) -> Bool {
+  identical(plan.yard, earlier.yard)
+    and plan.limit == earlier.limit
+    and plan.plantings.size >= earlier.plantings.size
+    and every index, planting in earlier.plantings { plan.plantings[index] == planting }
+}
+
+// A scent that `allows_scent` promised is still there to be had once the first plant is in.
+pub proof fn scent_can_follow(
+  before: Plan,
+  first: Planting,
+  after: Plan,
+  spots: [Spot],
+  wishes: Wishes,
+) {
+  require allows_scent(first, before, spots, wishes)
+  require grew_from(after, before) and after.plantings == before.plantings + [first]
+  claim has_scent(after) or could_add_scent(after, spots, wishes)
+
+  prove every second: Planting {
+    if scent(first.plant) == :unscented
+        and is_scented_option(second, before, spots, wishes)
+        and before.liters() + first.plant.liters + second.plant.liters <= before.limit
+        and not first.canopy().overlaps(second.canopy()) {
+      could_add_scent(after, spots, wishes)
+    }
+  } by {
+    prove could_plant(after, second, wishes)
+    prove could_add(after, second.plant, spots, wishes)
+  }
+}
