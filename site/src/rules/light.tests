@@ -20,8 +20,9 @@ test "the example's corners and middle get the sun that was worked out for them"
 }
 
 test "a spot's summer runs from the least of its three days to the most" {
-  (x, y, least, most) = each((510, 730, 66, 354), (240, 270, 366, 396))
+  (x, y, winter, least, most) = each((510, 730, 0, 66, 354), (240, 270, 234, 366, 396))
   yard = example()
+  expect sun_minutes(yard, Point { x, y }, day_of(yard, :winter)) == winter
   expect summer_minutes(yard, Point { x, y }, Summer(yard)) == SunRange { least, most }
 }
 
