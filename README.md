@@ -46,7 +46,8 @@ site/src/rules.
   none of the four walls (light.stet, beams.stet).
 - **Each plant's light needs are met at its own spot, in both winter and summer.** Its hours by that
   rule, on the winter day and on each of the three summer days, are no fewer than it needs and no
-  more than it can bear (promises.stet). Each season has its right month on either side of the equator (sky.stet).
+  more than it can bear (promises.stet). Each season has its right month on either side of the
+  equator (sky.stet).
 - **Full-grown plants keep clear of doorways.** No part of the 1.2 m in front of any door, where she
   put it, is under a plant's spread. Nor is any of the floor under both a plant and a seat, the
   fountain or another plant. A plant's spread stays off the walls, but for the one that a climber
@@ -56,24 +57,26 @@ site/src/rules.
   her waterings evenly. It has no scent or fruit that she doesn't want, unless she asked for that
   plant by name (adviser.stet, wishes.stet).
 - **If she wants fruit, and a fruit plant that suits her could go in beside her favorites, the plan
-  has fruit.** The same goes for scent, unless no spots on the grid allow both, and then she gets
-  the fruit. Her favorites go in before anything else. Only they, and one plant for each wish that
-  they leave unmet, can take a plan past its usual number of plants (adviser.stet).
+  has fruit.** That's at the spots on the adviser's grid, with her favorites where it put them. The
+  same goes for scent, unless there's only water or room for one of the two, and then she gets the
+  fruit. Her favorites go in before anything else. Only they, and one plant for each wish that they
+  leave unmet, can take a plan past its usual number of plants (adviser.stet).
 - A plant is refused a spot only for want of light, water or room. A plan has fewer plants than the
   adviser aims for only if no other that suits her could go at any spot on its grid, and the reason
   that's found for leaving a plant out is true of those spots (promises.stet, adviser.stet).
-- A measured shadow counts as agreeing only if she saw it end on the floor, at least 0.5 m out, and it's as close to the
-  calculated one as is set out below. An edge that's further off always contradicts her answers. The
-  shadows count as a check only if one agrees and none contradicts them (shadow_check.stet).
+- A measured shadow counts as agreeing only if she saw it end on the floor, at least 0.5 m out, and
+  it's as close to the calculated one as is set out below. An edge that's further off always
+  contradicts her answers. The shadows count as a check only if one agrees and none contradicts them
+  (shadow_check.stet).
 - **A wall counts as checked only if a shadow of that wall, at least 0.5 m long, agrees with her
   answers,** and each such wall does, unless some shadow contradicts them (shadow_check.stet).
-- She's never sent to a shadow that should be under 0.5 m, nor to a sliver when another wall's has an edge that's long and well out on
-  the floor (shadow_check.stet).
+- She's never sent to a shadow that should be under 0.5 m, nor to a sliver when another wall's has
+  an edge that's long and well out on the floor (shadow_check.stet).
 - A correction that the shadow check offers changes one answer, makes that shadow agree, and turns
-  no other measured shadow against the answers. If any height of that shadow's wall would do
-  so, she's offered one, and the same goes for a bearing (shadow_check.stet).
-- "Start over" erases nothing until she has confirmed it. This one rests on Stet's experimental model
-  of pages (site/src/app.stet).
+  no other measured shadow against the answers. If any height of that shadow's wall would do so,
+  she's offered one, and the same goes for a bearing (shadow_check.stet).
+- "Start over" erases nothing until she has confirmed it. This one rests on Stet's experimental
+  model of pages (site/src/app.stet).
 
 The plan's light, room and liters are claims on the type `Plan`. They hold because the adviser only
 proposes, and `Plan.add` checks them on every call. It's proved that those checks mean what's said
@@ -90,9 +93,10 @@ end at the plan, so they don't cover the controls or what's drawn.
   compared with rules/almanac.tests, for generated places, courtyards and times. That uses NOAA's
   method and none of the page's code, and the two have to agree to within 0.025°. It's checked in
   turn against two published examples, which were entered from memory.
-- That the grid of spots covers the floor, and that her favorites go in the order that she asked.
-- That the correction that's offered is the best of those that would do, and that a shadow's edge is expected just where the almanac
-  shows one on the floor.
+- That the grid of spots covers the floor, that her favorites go in the order that she asked, and
+  that a card's summer figures are the least and the most of its three days.
+- That the correction that's offered is the best of those that would do, and that a shadow's edge is
+  expected just where the almanac shows one on the floor.
 - All that the page shows and does: its figures, drawings, wording, controls and saving. For
   generated answers, answers.tests reads the plan back from the page, and checks its light, its
   doorways and its liters.
@@ -106,9 +110,9 @@ The brief leaves these open.
 - The courtyard is a rectangle of 2 to 20 m a side, within 60° of the equator. Each wall has a level
   top, from 0.5 to 15 m high, and ends at its corners. A ray that goes straight into a corner has
   to clear the higher wall.
-- A seat takes a circle 1.4 m across, and the fountain one of 1.2 m. If the courtyard shrinks, a door
-  or a seat that no longer fits slides to the nearest place where it does. Changing a door's width
-  never moves it, so a width that would pass the corner is refused.
+- A seat takes a circle 1.4 m across, and the fountain one of 1.2 m. If the courtyard shrinks, a
+  door or a seat that no longer fits slides to the nearest place where it does. Changing a door's
+  width never moves it, so a width that would pass the corner is refused.
 - The bearing is from true north.
 - A climber is planted within 40 cm of a wall that's at least 1.8 m high.
 - Sun is counted on the floor, on a clear day, in steps of six minutes. The top of a tall plant gets
@@ -117,8 +121,8 @@ The brief leaves these open.
   January and February south of the equator, and its card gives the least and the most of the three.
 - Everywhere else, summer is its solstice, and the Sun step says so. Spring and autumn are both
   shown by the spring equinox.
-- A shadow agrees if it's within 10 cm and a twentieth of its length. A reading of 0, or within 10 cm
-  of the opposite wall, has no edge, and any other under 0.5 m is too short. Either kind can
+- A shadow agrees if it's within 10 cm and a twentieth of its length. A reading of 0, or within 10
+  cm of the opposite wall, has no edge, and any other under 0.5 m is too short. Either kind can
   contradict her answers, but can't confirm or correct them. The check can be skipped, since it may
   be night, and the plan then says that it's unchecked.
 - When no wall is suggested, the form starts at the near wall, and the picture has no tape measure
@@ -130,8 +134,8 @@ The brief leaves these open.
 
 In site/src, rules/ has the rules and their claims, with no vars or views. picture/ draws the
 courtyard, and steps/ has the five steps. answers.stet holds what's saved, and advice.stet derives
-the plan from it. In rules/, promises.stet, beams.stet, specks.stet and beam_lemmas.stet are only
-for proofs, and never run.
+the plan from it. In rules/, promises.stet, prospects.stet, beams.stet, specks.stet and
+beam_lemmas.stet are only for proofs, and never run.
 
 It uses Stet's look, tabs, toasts, dialog, icons and extra/data_table. It leaves extra/zoomable,
 because the whole courtyard is always in view and a drag moves a seat, and widgets/combobox, because
