@@ -1,16 +1,16 @@
 # What Will Grow Here
 
-A planting adviser for a walled courtyard. It works out how the walls shade each corner through the
-year, and then chooses a few plants from a sample list, each with a place and a reason. It's a web
-page with no server, and the answers stay in the browser.
+A planting adviser for a walled courtyard. It works out how the walls and trees shade each corner
+through the year, and then chooses a few plants from a sample list, each with a place and a reason.
+It's a web page with no server, and the answers stay in the browser.
 
-1. **Walls.** Give the place, the bearing, the size, the four heights and the doors. Play a day to
-   watch the shadows move.
+1. **Walls.** Give the place, the bearing, the size, the four heights, the doors, and up to three
+   trees that are already there. Play a day to watch the shadows move.
 2. **Shadow.** Measure a shadow that you can see now. If it disagrees with your answers, the page
    offers the height or the bearing that would explain it. The later steps name the walls that a
    shadow has checked, and those that none has yet.
-3. **Sun.** See the hours of direct sun by season, as a map, for each corner, and month by month for
-   any spot.
+3. **Sun.** See the hours of direct sun on the floor as it is today, by season, as a map, for each
+   corner, and month by month for any spot.
 4. **Habits.** Say what you think of scent and fruit, how much and how often you'll water, and where
    and when people sit.
 5. **Plants.** Read or print the plan. Turn a plant down, or ask for another by name.
@@ -22,10 +22,27 @@ It's written in Stet, whose pages are experimental. This one has only been tried
     stet test --thorough --scripts    # runs the tests, some of them in Chromium
     stet release                      # writes the site to site/dist
 
+## Trees
+
+- A tree's crown is a ball as wide as its spread, with its top at the tree's height. No direct sun
+  passes through it, but a tree never shades itself. A tree that's bare in winter casts no shade
+  from December to February, or from June to August south of the equator.
+- A plant's light is counted above its own spot: at the middle of a tree's crown, 1.8 m up for a
+  climber, and on the floor for the rest.
+- On each of its four days, a plant must get enough sun with every tree full-grown, and not too much
+  without the planned ones. So no tree goes where it would starve a plant that's already placed.
+- Her own trees are 2 to 15 m high and 1 to 8 m across, and never wider than they're high. A trunk
+  is at least 0.3 m from the walls, and slides as a seat does. Their shade always counts. They use
+  no liters, and meet no wish.
+- No plant's spread overlaps that of a tree of hers. But if its crown starts at least 1.5 m up,
+  shrubs and pot plants may stand under it, with their spread 0.3 m or more from the trunk's middle.
+- A card gives the hours with every tree full-grown, and names the trees that take some of them. It
+  tells her to buy a tree or a climber tall if today's floor there has too little sun for it.
+
 ## Limits
 
-- **Only the four walls cast shade,** and not galleries, other buildings or the plan's own trees.
-  Shade from plants needs their heights, which is a separate piece of work.
+- **Only the four walls and the crowns of trees cast shade,** and not trunks, other plants,
+  galleries or other buildings. The shadow check judges only the walls.
 - **Light is checked on four days,** one in winter and three in summer. Other days can be brighter
   or dimmer than all of them.
 - **The adviser tries only the spots on its grid,** which are 10 to 50 cm apart, so a plant that's
@@ -33,7 +50,7 @@ It's written in Stet, whose pages are experimental. This one has only been tried
   so one can take the only spot of the next, though both would fit.
 - **Frost and poison rule nothing out.** She's told that the plants want a mild winter, and the
   clivia's and the night jasmine's cards say that they're poisonous.
-- **Removing a door, a seat or a measured shadow has no Undo.**
+- **Removing a door, a seat, a tree or a measured shadow has no Undo.**
 
 ## What's proved
 
@@ -115,8 +132,7 @@ The brief leaves these open.
   width never moves it, so a width that would pass the corner is refused.
 - The bearing is from true north.
 - A climber is planted within 40 cm of a wall that's at least 1.8 m high.
-- Sun is counted on the floor, on a clear day, in steps of six minutes. The top of a tall plant gets
-  more.
+- Sun is counted on a clear day, in steps of six minutes.
 - Winter is its solstice. For a plant, summer is the 21st of June, July and August, or of December,
   January and February south of the equator, and its card gives the least and the most of the three.
 - Everywhere else, summer is its solstice, and the Sun step says so. Spring and autumn are both
