@@ -280,6 +280,7 @@ h1, h2, h3, p { margin: 0 }
 .plant footer { justify-content: space-between; padding-bottom: 0.25rem }
 .plant .portrait { position: relative; grid-area: 1 / 1 / span 3; align-self: start }
 .place b, .place svg { color: var(--leaf) }
+.plant .tip { font-size: 0.9rem; color: var(--primary-text) }
 .thumbnail { display: block; width: 100% }
 
 .numeral {
@@ -324,7 +325,7 @@ h1, h2, h3, p { margin: 0 }
   .measure { grid-template-columns: 1fr 1fr }
   .plant { grid-template-columns: 3.2rem minmax(0, 1fr); column-gap: 0.7rem }
   .plant .portrait { grid-row: 1 / span 2 }
-  .plant :is(.reason, .gauges, footer) { grid-column: 1 / -1 }
+  .plant :is(.reason, .gauges, .tip, footer) { grid-column: 1 / -1 }
 }
 
 @media print {

@@ -52,11 +52,18 @@ fn doorway_of(door: Door, yard: Courtyard) -> (Int, Int, Int, Int) {
 }
 
 // A gauge gives the least and the most sun of its season's days, and both have to suit the plant.
-fn check_a_gauge(text: Str, needs: Hours, yard: Courtyard, spot: Point, months: [Int]) {
+fn check_a_gauge(
+  text: Str,
+  needs: Hours,
+  yard: Courtyard,
+  spot: Point,
+  height: Int,
+  months: [Int],
+) {
   figures = text.split_text(" to ").list().map(part => figure(part, 60.0))
   (least, most) = (figures[0], figures[figures.size - 1])
   expect figures.size == if least == most { 1 } else { 2 }
-  days = months.map(month => almanac.minutes_of_sun(yard, spot, month))
+  days = months.map(month => almanac.minutes_of_sun(yard, spot, month, height))
   expect days.any(day => day.allows(least)) and days.all(day => least <= day.most)
   expect days.any(day => day.allows(most)) and days.all(day => day.least <= most)
   expect needs.allows(least) and needs.allows(most)
@@ -88,11 +95,11 @@ fn check_the_page(yard: Courtyard, wishes: Wishes) -> Int {
     expect tab.attribute(css(".grown:nth-of-type({index + 1})"), "transform")
       == "translate({spot.x} {spot.y})"
 
-    wants = light_needs(plant)
-    check_a_gauge(hours[2 * index], wants.winter, yard, spot, [winter_month])
-    check_a_gauge(hours[2 * index + 1], wants.summer, yard, spot, summer_months)
+    (wants, height) = (light_needs(plant), almanac.leaf_height(plant))
+    check_a_gauge(hours[2 * index], wants.winter, yard, spot, height, [winter_month])
+    check_a_gauge(hours[2 * index + 1], wants.summer, yard, spot, height, summer_months)
 
-    [_, spread, water] = facts[index].split_text(" · ").list() else panic("no facts for {name}")
+    [.., spread, water] = facts[index].split_text(" · ").list() else panic("no facts for {name}")
     radius = figure(spread, 50.0)
     for (left, top, right, bottom) in doorways {
       (across, along) =

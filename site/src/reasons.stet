@@ -2,8 +2,9 @@
 import ./rules/adviser { Outcome }
 import ./rules/appeal
 import ./rules/courtyard { Courtyard, Wall }
-import ./rules/plan { Planting }
-import ./rules/plants { Hours, harvest, no_limit, scent }
+import ./rules/light { FourDays, exposure }
+import ./rules/plan { Planting, is_enough }
+import ./rules/plants { Hours, Plant, harvest, no_limit, scent, tree_height }
 import ./rules/wishes { Wishes }
 import ./words
 
@@ -63,6 +64,23 @@ fn scent_motive(yard: Courtyard, planting: Planting) -> Text {
       "{when}, {words.meters((distance + 5) / 10 * 10)} from a seat."
     else => "{when}."
   }
+}
+
+// A tree or a climber has its light counted high up, but a young one has to get there first.
+pub fn buying_tip(yard: Courtyard, planting: Planting) -> Text? {
+  plant = planting.plant
+  if plant.form is :shrub | :pot
+      or is_enough(plant, exposure(yard, planting.spot, FourDays(yard))) {
+    return none
+  }
+
+  "Buy it tall. The floor here gets too little sun for it, and its hours are counted {words.meters(plant.light_height())} up."
+}
+
+// Such as "Tree · 4 m high · 2.4 m across · 50 L a week".
+pub fn facts(plant: Plant) -> Text {
+  height = if tree_height(plant) is some(top) { "{words.meters(top)} high · " } else { "" }
+  "{plant.form.label} · {height}{words.meters(plant.spread)} across · {plant.liters} L a week"
 }
 
 pub fn explain(outcome: Outcome) -> Str {

@@ -1,4 +1,4 @@
-import ./rules/courtyard { example }
+import ./rules/courtyard { Heights, example }
 import ./rules/floor { Point }
 import ./rules/plants { Plant }
 
@@ -29,6 +29,24 @@ test "a tree shades a seat only from the sun's side" {
     == ["It shades a seat on summer afternoons."]
   expect motives(yard, at(:pomegranate, 700, 420), wishes).is_empty()
 }
+
+test "she's told to buy a tree or a climber tall just when the floor is too dim for it" {
+  two_stories = Courtyard {
+    ..example(),
+    heights: Heights { far: 700, right: 700, near: 700, left: 700 },
+  }
+
+  expect buying_tip(two_stories, at(:bitter_orange, 210, 170))
+    == "Buy it tall. The floor here gets too little sun for it, and its hours are counted 3.6 m up."
+  expect buying_tip(example(), at(:lemon, 270, 190)) is none
+
+  // This floor has 4.5 to 5.1 h in summer. A star jasmine needs 2, and a grapevine 6.
+  expect buying_tip(example(), at(:star_jasmine, 870, 550)) is none
+  expect buying_tip(example(), at(:grapevine, 870, 550)) is not none
+}
+
+expect facts(:lemon) == "Tree · 4 m high · 2.4 m across · 50 L a week"
+expect facts(:rose) == "Shrub · 1.2 m across · 20 L a week"
 
 expect [(0, 24), (0, 3), (6, 24), (2, 5)]
     .map(((least, most)) => need(Hours { least: u8(least), most: u8(most) }))

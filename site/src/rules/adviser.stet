@@ -7,7 +7,7 @@ import ./prospects {
   has_fruit, has_scent, is_scented_option, is_welcome, wishes_unmet,
 }
 import ./sky { Ray }
-import ./survey { Spot, Survey, spot_at }
+import ./survey { Spot, Survey, are_surveyed }
 import ./wishes { Objection, Wishes }
 
 data Idea { planting: Planting, points: Int }
@@ -125,7 +125,7 @@ fn scented_plants() -> List<Plant> {
 
 // Fruit comes before scent, but leaves water and room for it if there's any way to.
 fn meet_wishes(edit plan: Plan, spots: [Spot], wishes: Wishes) {
-  proved require every spot in spots { spot == spot_at(plan.yard, spot.point) }
+  proved require are_surveyed(spots, plan.yard)
   proved require is_welcome(plan, wishes)
   claim is_welcome(plan, wishes) and grew_from(plan, old plan)
   claim plan.plantings.size <= old plan.plantings.size + wishes_unmet(old plan, wishes)
@@ -153,7 +153,7 @@ fn meet_wishes(edit plan: Plan, spots: [Spot], wishes: Wishes) {
 
 // The best fruit that's scented itself, or that a scented plant could still follow.
 fn best_fruit_for_both(plan: Plan, spots: [Spot], wishes: Wishes) -> Idea? {
-  proved require every spot in spots { spot == spot_at(plan.yard, spot.point) }
+  proved require are_surveyed(spots, plan.yard)
   claim if result is some(idea) {
     harvest(idea.planting.plant) is not none
       and could_plant(plan, idea.planting, wishes)
@@ -191,7 +191,7 @@ fn best_fruit_for_both(plan: Plan, spots: [Spot], wishes: Wishes) -> Idea? {
 }
 
 fn spots_that_allow_scent(plant: Plant, plan: Plan, spots: [Spot], wishes: Wishes) -> List<Spot> {
-  proved require every spot in spots { spot == spot_at(plan.yard, spot.point) }
+  proved require are_surveyed(spots, plan.yard)
   claim every spot in result {
     spots.has(spot) and allows_scent(Planting { plant, spot: spot.point }, plan, spots, wishes)
   }
@@ -215,7 +215,7 @@ fn spots_that_allow_scent(plant: Plant, plan: Plan, spots: [Spot], wishes: Wishe
 
 // Every scented plant that could go in now, at every spot where it could.
 fn scented_options(plan: Plan, spots: [Spot], wishes: Wishes) -> List<Planting> {
-  proved require every spot in spots { spot == spot_at(plan.yard, spot.point) }
+  proved require are_surveyed(spots, plan.yard)
   claim every planting: Planting {
     result.has(planting) == is_scented_option(planting, plan, spots, wishes)
   }
@@ -255,7 +255,7 @@ fn scented_options(plan: Plan, spots: [Spot], wishes: Wishes) -> List<Planting> 
 
 // Returns false if none of these plants can be added.
 fn add_best(edit plan: Plan, choices: [Plant], spots: [Spot], wishes: Wishes) -> Bool {
-  proved require every spot in spots { spot == spot_at(plan.yard, spot.point) }
+  proved require are_surveyed(spots, plan.yard)
   claim grew_from(plan, old plan)
   claim if is_welcome(old plan, wishes) { is_welcome(plan, wishes) }
   claim if result {
@@ -285,7 +285,7 @@ fn adopt(edit plan: Plan, idea: Idea, wishes: Wishes) {
 }
 
 fn best_idea(plant: Plant, plan: Plan, spots: [Spot], wishes: Wishes, ray: Ray) -> Idea? {
-  proved require every spot in spots { spot == spot_at(plan.yard, spot.point) }
+  proved require are_surveyed(spots, plan.yard)
   claim (result is not none) == could_add(plan, plant, spots, wishes)
   claim if result is some(idea) {
     could_plant(plan, idea.planting, wishes)
@@ -302,7 +302,7 @@ fn best_idea(plant: Plant, plan: Plan, spots: [Spot], wishes: Wishes, ray: Ray) 
 }
 
 fn open_spots(plant: Plant, plan: Plan, spots: [Spot], wishes: Wishes) -> List<Spot> {
-  proved require every spot in spots { spot == spot_at(plan.yard, spot.point) }
+  proved require are_surveyed(spots, plan.yard)
   claim every spot in result {
     spots.has(spot) and could_plant(plan, Planting { plant, spot: spot.point }, wishes)
   }
@@ -321,11 +321,11 @@ fn open_spots(plant: Plant, plan: Plan, spots: [Spot], wishes: Wishes) -> List<S
 fn is_open_to(plant: Plant, spot: Spot, plan: Plan) -> Bool {
   // The survey's figures stand in for the ones that `Plan.add` will work out.
   spec planting = Planting { plant, spot: spot.point }
-  claim if spot == spot_at(plan.yard, spot.point) {
+  claim if spot.is_surveyed(plan.yard) {
     result == (has_right_light(plan.yard, planting) and plan.has_room_for(planting))
   }
 
-  suits(plant, spot.winter, spot.summer) and plan.has_room_for(Planting { plant, spot: spot.point })
+  suits(plant, spot.sun_for(plant)) and plan.has_room_for(Planting { plant, spot: spot.point })
 }
 
 // Why a plant is in the plan or out of it. A reason that she can't change comes before one she can.
@@ -352,7 +352,7 @@ pub fn outcome(plant: Plant, plan: Plan, survey: Survey, wishes: Wishes) -> Outc
 
   spots = survey.spots
   if plan.has(plant) { return :chosen }
-  if not spots.any(spot => suits(plant, spot.winter, spot.summer)) { return :no_light }
+  if not spots.any(spot => suits(plant, spot.sun_for(plant))) { return :no_light }
   if wishes.objection_to(plant) is some(objection) { return :ruled_out(objection) }
   if not spots.any(spot => is_open_to(plant, spot, plan)) { return :no_room }
   if not plan.can_water(plant) { return :too_thirsty }

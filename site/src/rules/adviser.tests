@@ -19,6 +19,13 @@ test "someone who wants neither scent nor fruit gets neither" {
   expect chosen.all(plant => harvest(plant) is none and scent(plant) == :unscented)
 }
 
+test "a two-story riad gets fruit and scent" {
+  heights = Heights { far: 700, right: 700, near: 700, left: 700 }
+  chosen = plants_for(Courtyard { ..example(), heights }, Wishes {})
+  expect chosen.any(plant => harvest(plant) is not none)
+  expect chosen.any(plant => scent(plant) != :unscented)
+}
+
 test "the bottom of a well gets only plants that love shade" {
   heights = Heights { far: 1500, right: 1500, near: 1500, left: 1500 }
   well = Courtyard {

@@ -4,6 +4,7 @@
 import time
 import ./courtyard { Courtyard, Location, Wall }
 import ./floor { Point }
+import ./plants { Plant }
 
 // Every angle here is in degrees.
 fn sin(angle: F64) -> F64 { angle.to_radians().sin() }
@@ -63,8 +64,8 @@ pub fn Sighting.degrees_from(self, altitude: F64, azimuth: F64) -> F64 {
 }
 
 // How high the top of the walls looks in one direction of the compass, from a spot that's this far
-// from the left wall and the far wall.
-fn skyline(yard: Courtyard, left: F64, far: F64, azimuth: F64) -> F64 {
+// from the left wall and the far wall, and an eye that's this far up.
+fn skyline(yard: Courtyard, left: F64, far: F64, azimuth: F64, eye: F64 = 0.0) -> F64 {
   (near, right) = (F64(yard.depth) - far, F64(yard.width) - left)
   turn = (azimuth - F64(yard.bearing)).floor_mod(360.0)
   (height, distance) = if turn < atan2(right, far) or turn > 360.0 - atan2(left, far) {
@@ -77,7 +78,7 @@ fn skyline(yard: Courtyard, left: F64, far: F64, azimuth: F64) -> F64 {
     (yard.heights.left, left / cos(turn - 270.0))
   }
 
-  atan2(F64(height), distance)
+  max(0.0, atan2(F64(height) - eye, distance))
 }
 
 // The two methods may put the sun this far apart, which is a twentieth of its own width.
@@ -89,7 +90,7 @@ pub data Count { least: Int, most: Int }
 pub fn Count.allows(self, minutes: Int) -> Bool { @least <= minutes <= @most }
 
 // The minutes of sun on the 21st of a month, judged at the middle of each six.
-pub fn minutes_of_sun(yard: Courtyard, spot: Point, month: Int) -> Count {
+pub fn minutes_of_sun(yard: Courtyard, spot: Point, month: Int, height: Int = 0) -> Count {
   noon = time.parse("2026-{month.zero_pad(2)}-21T12:00:00Z") else panic("not a month")
   declination = entry_for(noon).declination
   nudges = [-slack, 0.0, slack]
@@ -97,7 +98,7 @@ pub fn minutes_of_sun(yard: Courtyard, spot: Point, month: Int) -> Count {
   for minute in 3..1440 by 6 {
     views = nudges.flat_map(north => nudges.map(west => {
       sun = sighting(yard.location, declination + north, F64(minute) + 4.0 * west)
-      sun.altitude > skyline(yard, F64(spot.x), F64(spot.y), sun.azimuth)
+      sun.altitude > skyline(yard, F64(spot.x), F64(spot.y), sun.azimuth, F64(height))
     }))
 
     if not views.has(false) { count.least += 6 }
@@ -105,6 +106,17 @@ pub fn minutes_of_sun(yard: Courtyard, spot: Point, month: Int) -> Count {
   }
 
   count
+}
+
+// How far up a plant's light is counted, worked out by hand from its height and its spread.
+pub table leaf_height(plant: Plant) -> Int {
+  :bitter_orange or :loquat => 360
+  :olive                    => 350
+  :fig                      => 340
+  :banana                   => 290
+  :lemon or :pomegranate    => 280
+  :jasmine or :star_jasmine or :bougainvillea or :grapevine => 180
+  else                      => 0
 }
 
 // How far straight out from its foot a wall's shadow reaches, in centimeters.

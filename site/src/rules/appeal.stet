@@ -62,12 +62,12 @@ pub fn of_plant(plant: Plant, plan: Plan, wishes: Wishes) -> Int {
 
 // How well a spot serves a plant, among the spots where the rules allow it.
 pub fn of_spot(plant: Plant, spot: Spot, plan: Plan, wishes: Wishes, ray: Ray) -> Int {
-  (yard, wants) = (plan.yard, light_needs(plant))
-  in_summer = min(leeway(wants.summer, spot.summer.least), leeway(wants.summer, spot.summer.most))
-  var points = (leeway(wants.winter, spot.winter) + in_summer) / 6
+  (yard, wants, sun) = (plan.yard, light_needs(plant), spot.sun_for(plant))
+  in_summer = min(leeway(wants.summer, sun.summer.least), leeway(wants.summer, sun.summer.most))
+  var points = (leeway(wants.winter, sun.winter) + in_summer) / 6
 
   // A plant that loves shade fills the dimmest place, where nothing else would grow.
-  if loves_shade(plant) { points += max(0, 300 - spot.winter - spot.summer.most) / 10 }
+  if loves_shade(plant) { points += max(0, 300 - sun.winter - sun.summer.most) / 10 }
 
   // The middle stays open for walking, and the plants are spread around it.
   points -= max(0, yard.gap_to(yard.nearest_wall(spot.point), spot.point) - plant.radius()) / 5

@@ -37,13 +37,14 @@ pub spec fn crosses(yard: Courtyard, wall: Wall, spot: Point, ray: Ray) -> Bool 
   any out: Stretch { is_over(yard, wall, spot, ray, out) }
 }
 
-// Whether the line to the sun goes through a wall, below its top.
-pub spec fn is_stopped_by(yard: Courtyard, wall: Wall, spot: Point, ray: Ray) -> Bool {
+// Whether the line to the sun, from `height` above the spot, goes through a wall below its top.
+pub spec fn is_stopped_by(yard: Courtyard, wall: Wall, spot: Point, height: Int, ray: Ray) -> Bool {
   any out: Stretch {
-    is_over(yard, wall, spot, ray, out) and ray.up * out.steps < top_of(yard, wall) * out.parts
+    is_over(yard, wall, spot, ray, out)
+      and height * out.parts + ray.up * out.steps < top_of(yard, wall) * out.parts
   }
 }
 
-pub spec fn sees_the_sun(yard: Courtyard, spot: Point, ray: Ray) -> Bool {
-  ray.up > 0 and every wall: Wall { not is_stopped_by(yard, wall, spot, ray) }
+pub spec fn sees_the_sun(yard: Courtyard, spot: Point, height: Int, ray: Ray) -> Bool {
+  ray.up > 0 and every wall: Wall { not is_stopped_by(yard, wall, spot, height, ray) }
 }

@@ -7,6 +7,9 @@ pub const longest_side = 2000
 
 pub type Distance = Int where 0 <= it <= longest_side
 
+// How far something is above the floor.
+pub type Elevation = Int where 0 <= it <= 1500
+
 // `x` is measured from the left wall, and `y` from the far wall.
 pub data Point is Json { x: Distance, y: Distance }
 pub data Circle { center: Point, radius: Distance }

@@ -1,9 +1,9 @@
-// How much direct sun reaches a spot on the floor.
+// How much direct sun reaches a spot on the floor, or a place in the air above it.
 import time { Month }
 import ./beam_lemmas { clears, comes_first }
 import ./beams { crosses, is_on_the_floor, sees_the_sun, top_of }
 import ./courtyard { Courtyard, Height, Wall }
-import ./floor { Point }
+import ./floor { Elevation, Point }
 import ./sky { Ray, Season, day_of_rays, minutes_per_step, summer_months }
 
 pub type Minutes = Int where 0 <= it <= 1440
@@ -34,7 +34,7 @@ pub fn wall_ahead(yard: Courtyard, spot: Point, ray: Ray) -> Wall {
     }
   }
 
-  proof beam_lemmas.a_ray_meets_the_walls_that_come_first(yard, spot, ray)
+  proof beam_lemmas.a_ray_meets_the_walls_that_come_first(yard, spot, 0, ray)
   side: Wall = if ray.across > 0 { :right } else { :left }
   end: Wall = if ray.along > 0 { :near } else { :far }
   if ray.along == 0 { return side }
@@ -50,21 +50,21 @@ pub fn wall_ahead(yard: Courtyard, spot: Point, ray: Ray) -> Wall {
   }
 }
 
-// A spot is lit if the ray has risen to the top of the wall by the time that it gets there.
-pub fn is_lit(yard: Courtyard, spot: Point, ray: Ray) -> Bool {
-  claim if is_on_the_floor(yard, spot) { result == sees_the_sun(yard, spot, ray) }
+// A ray gets out if it has risen to the top of the wall by the time that it gets there.
+pub fn is_lit(yard: Courtyard, spot: Point, ray: Ray, height: Elevation = 0) -> Bool {
+  claim if is_on_the_floor(yard, spot) { result == sees_the_sun(yard, spot, height, ray) }
 
   // The same, as sums, for any point at all.
   claim result
     == (ray.up > 0 and every first: Wall {
-      if comes_first(yard, first, spot, ray) { clears(yard, first, spot, ray) }
+      if comes_first(yard, first, spot, ray) { clears(yard, first, spot, height, ray) }
     })
 
   if ray.up <= 0 { return false }
   wall = wall_ahead(yard, spot, ray)
-  proof beam_lemmas.a_ray_meets_the_walls_that_come_first(yard, spot, ray)
-  proof beam_lemmas.clearing_the_higher_clears_both(yard, wall, spot, ray)
-  yard.gap_to(wall, spot) * ray.up >= yard.height(wall) * approach(ray, wall)
+  proof beam_lemmas.a_ray_meets_the_walls_that_come_first(yard, spot, height, ray)
+  proof beam_lemmas.clearing_the_higher_clears_both(yard, wall, spot, height, ray)
+  yard.gap_to(wall, spot) * ray.up >= (Int(yard.height(wall)) - height) * approach(ray, wall)
 }
 
 // The sun's track through one day, as a courtyard sees it. It doesn't depend on the walls, so it's
@@ -80,46 +80,57 @@ pub fn day_of(yard: Courtyard, season: Season) -> Day {
 }
 
 // Every figure for hours of sun that the page shows or uses comes from here.
-pub fn sun_minutes(yard: Courtyard, spot: Point, day: Day) -> Minutes {
+pub fn sun_minutes(yard: Courtyard, spot: Point, day: Day, height: Elevation = 0) -> Minutes {
   claim if is_on_the_floor(yard, spot) {
-    result == 6 * day.rays.count(ray => sees_the_sun(yard, spot, ray))
+    result == 6 * day.rays.count(ray => sees_the_sun(yard, spot, height, ray))
   }
 
-  day.rays.count(ray => is_lit(yard, spot, ray)) * minutes_per_step
+  day.rays.count(ray => is_lit(yard, spot, ray, height)) * minutes_per_step
 }
 
-// The three days that stand for a plant's summer.
-pub type Summer { early: Day, middle: Day, late: Day }
+// The days that a plant is judged on: one for its winter, and three for its summer.
+pub type FourDays { winter: Day, early: Day, middle: Day, late: Day }
 
-pub fn Summer.new(yard: Courtyard) -> Summer {
+pub fn FourDays.new(yard: Courtyard) -> FourDays {
   (early, middle, late) = summer_months(yard.location.latitude)
-  Summer { early: day_in(yard, early), middle: day_in(yard, middle), late: day_in(yard, late) }
+  FourDays {
+    winter: day_of(yard, :winter),
+    early: day_in(yard, early),
+    middle: day_in(yard, middle),
+    late: day_in(yard, late),
+  }
 }
 
 // The sun on a season's dimmest day, and on its brightest.
 pub data SunRange { least: Minutes, most: Minutes }
 
-pub fn summer_minutes(yard: Courtyard, spot: Point, summer: Summer) -> SunRange {
-  early = sun_minutes(yard, spot, summer.early)
-  middle = sun_minutes(yard, spot, summer.middle)
-  late = sun_minutes(yard, spot, summer.late)
-  SunRange { least: min(early, min(middle, late)), most: max(early, max(middle, late)) }
+pub data Exposure { winter: Minutes, summer: SunRange }
+
+pub fn exposure(yard: Courtyard, spot: Point, days: FourDays, height: Elevation = 0) -> Exposure {
+  early = sun_minutes(yard, spot, days.early, height)
+  middle = sun_minutes(yard, spot, days.middle, height)
+  late = sun_minutes(yard, spot, days.late, height)
+  Exposure {
+    winter: sun_minutes(yard, spot, days.winter, height),
+    summer: SunRange { least: min(early, min(middle, late)), most: max(early, max(middle, late)) },
+  }
 }
 
 pub proof fn raising_a_wall_never_adds_sun(
   yard: Courtyard,
   wall: Wall,
-  height: Height,
+  top: Height,
   spot: Point,
+  height: Elevation,
   month: Month,
 ) {
-  require height >= yard.height(wall)
+  require top >= yard.height(wall)
 
-  spec raised = yard.with_height(wall, height)
+  spec raised = yard.with_height(wall, top)
   claim every ray: Ray {
-    if is_lit(raised, spot, ray) { is_lit(yard, spot, ray) }
+    if is_lit(raised, spot, ray, height) { is_lit(yard, spot, ray, height) }
   }
 
-  claim sun_minutes(raised, spot, day_in(raised, month))
-    <= sun_minutes(yard, spot, day_in(yard, month))
+  claim sun_minutes(raised, spot, day_in(raised, month), height)
+    <= sun_minutes(yard, spot, day_in(yard, month), height)
 }

@@ -22,18 +22,21 @@ test "the example's corners and middle get the sun that was worked out for them"
 test "a spot's summer runs from the least of its three days to the most" {
   (x, y, winter, least, most) = each((510, 730, 0, 66, 354), (240, 270, 234, 366, 396))
   yard = example()
-  expect sun_minutes(yard, Point { x, y }, day_of(yard, :winter)) == winter
-  expect summer_minutes(yard, Point { x, y }, Summer(yard)) == SunRange { least, most }
+  expect exposure(yard, Point { x, y }, FourDays(yard))
+    == Exposure { winter, summer: SunRange { least, most } }
 }
 
 test "any spot of any courtyard gets the almanac's hours, in any month" (
   yard: Courtyard,
   point: Point,
+  elevation: Elevation,
   month: Month,
 ) {
   spot = yard.point_inside(point.x, point.y, 1)
-  expect almanac.minutes_of_sun(yard, spot, month)
-    .allows(sun_minutes(yard, spot, day_in(yard, month)))
+  for height in [0, elevation] {
+    expect almanac.minutes_of_sun(yard, spot, month, height)
+      .allows(sun_minutes(yard, spot, day_in(yard, month), height))
+  }
 }
 
 // Generated values lean toward the ends of their ranges, so these are drawn evenly.

@@ -2,7 +2,7 @@
 // into a plan except through `Plan.add`. promises.stet proves what these rules mean for the owner.
 import ./courtyard { Courtyard, Wall }
 import ./floor { Circle, Point }
-import ./light { Minutes, Summer, SunRange, day_of, summer_minutes, sun_minutes }
+import ./light { Exposure, FourDays, exposure }
 import ./plants { Plant, light_needs }
 
 // A climber is planted no further than this from a wall, which has to be high enough to hold it.
@@ -18,17 +18,23 @@ pub data Planting { plant: Plant, spot: Point }
 // The floor that the plant covers when it's full-grown.
 pub fn Planting.canopy(self) -> Circle { Circle { center: @spot, radius: @plant.radius() } }
 
-pub fn suits(plant: Plant, winter: Minutes, summer: SunRange) -> Bool {
+pub fn suits(plant: Plant, sun: Exposure) -> Bool {
   wants = light_needs(plant)
-  wants.winter.allows(winter)
-    and wants.summer.allows(summer.least)
-    and wants.summer.allows(summer.most)
+  wants.winter.allows(sun.winter)
+    and wants.summer.allows(sun.summer.least)
+    and wants.summer.allows(sun.summer.most)
+}
+
+pub fn is_enough(plant: Plant, sun: Exposure) -> Bool {
+  wants = light_needs(plant)
+  sun.winter >= Int(wants.winter.least) * 60 and sun.summer.least >= Int(wants.summer.least) * 60
 }
 
 pub fn has_right_light(yard: Courtyard, planting: Planting) -> Bool {
-  winter = sun_minutes(yard, planting.spot, day_of(yard, :winter))
-  summer = summer_minutes(yard, planting.spot, Summer(yard))
-  suits(planting.plant, winter, summer)
+  suits(
+    planting.plant,
+    exposure(yard, planting.spot, FourDays(yard), planting.plant.light_height()),
+  )
 }
 
 pub fn blocks_a_door(yard: Courtyard, planting: Planting) -> Bool {

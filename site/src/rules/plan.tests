@@ -1,4 +1,5 @@
-import ./courtyard { example }
+import ./courtyard { Heights, example }
+import ./light { SunRange }
 
 fn at(plant: Plant, x: Int, y: Int) -> Planting {
   Planting { plant, spot: example().point_inside(x, y, 0) }
@@ -7,10 +8,10 @@ fn at(plant: Plant, x: Int, y: Int) -> Planting {
 test "a spot has to suit a plant in both seasons" {
   var plan = Plan(Courtyard { ..example(), has_fountain: false }, 500)
 
-  // The middle has 6.3 to 7.2 hours in summer and none in winter, which only a tree that's bare can
-  // take.
-  expect plan.add(at(:lemon, 450, 400)) fails :wrong_light
-  plan.add(at(:pomegranate, 450, 400))
+  // The middle has 6.3 to 7.2 hours in summer and none in winter, which only a shrub that's bare
+  // can take.
+  expect plan.add(at(:rosemary, 450, 400)) fails :wrong_light
+  plan.add(at(:rose, 450, 400))
 
   // The near left corner is sunless in winter, but has 5.2 hours in June.
   expect plan.add(at(:fern, 50, 750)) fails :wrong_light
@@ -51,10 +52,34 @@ test "a climber needs a high wall beside it, and a shrub needs to stand clear" {
   expect fits_between_walls(yard, at(:rose, 60, 400))
 }
 
-// The rose would get 5.9, 3.5 and 1.1 h of its 5, and August gives the lemon 5.7 h of its 6.
+// The rose would get 5.9, 3.5 and 1.1 h of its 5, and August gives the rosemary 5.7 h of its 6.
 test "a spot has to keep its sun until August" {
   var plan = Plan(example(), 500)
   expect plan.add(at(:rose, 510, 730)) fails :wrong_light
-  expect plan.add(at(:lemon, 660, 130)) fails :wrong_light
-  plan.add(at(:olive, 240, 270))
+  expect plan.add(at(:rosemary, 660, 130)) fails :wrong_light
+  plan.add(at(:rosemary, 240, 270))
+}
+
+fn sun(winter: light.Minutes, least: light.Minutes, most: light.Minutes) -> Exposure {
+  Exposure { winter, summer: SunRange { least, most } }
+}
+
+fn sun_today(yard: Courtyard, planting: Planting) -> Exposure {
+  exposure(yard, planting.spot, FourDays(yard), planting.plant.light_height())
+}
+
+test "a tree's light is counted at the middle of its crown, and a climber's 1.8 m up" {
+  expect sun_today(example(), at(:lemon, 270, 190)) == sun(438, 552, 576)
+  expect sun_today(example(), at(:star_jasmine, 870, 550)) == sun(84, 330, 366)
+  var plan = Plan(example(), 500)
+  plan.add(at(:lemon, 270, 190))
+}
+
+test "an orange grows up into the light of a two-story riad" {
+  yard = Courtyard { ..example(), heights: Heights { far: 700, right: 700, near: 700, left: 700 } }
+  orange = at(:bitter_orange, 210, 170)
+  expect sun_today(yard, orange) == sun(294, 384, 414)
+  expect exposure(yard, orange.spot, FourDays(yard)).winter == 0
+  var plan = Plan(yard, 500)
+  plan.add(orange)
 }

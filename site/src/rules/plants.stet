@@ -1,6 +1,6 @@
 // The sample list: plants that are often grown in the courtyards of Marrakech. The figures are a
 // gardener's rules of thumb for a warm, dry climate, and not measurements.
-import ./floor { Distance }
+import ./floor { Distance, Elevation }
 
 pub table Form | label: Str {
   tree         | "Tree"
@@ -39,6 +39,23 @@ pub table Plant | label: Str       | form: Form | spread: Distance | liters: u8 
   aspidistra    | "Aspidistra"     | :pot       | 70               | 4          | 7
   clivia        | "Clivia"         | :pot       | 60               | 3          | 7
   fern          | "Sword fern"     | :pot       | 80               | 12         | 2
+}
+
+// A tree's full-grown height in centimeters.
+pub table tree_height(plant: Plant) -> Elevation? {
+  :bitter_orange or :fig or :olive or :loquat => 500
+  :lemon or :pomegranate or :banana           => 400
+  else                                        => none
+}
+
+claim every plant: Plant { (tree_height(plant) is not none) == (plant.form == :tree) }
+
+const climber_light_height = 180
+
+// How far above its spot a plant's light is counted. For a tree, that's the middle of its crown.
+pub fn Plant.light_height(self) -> Elevation {
+  if tree_height(self) is some(top) { return top - @radius() }
+  if @form == :climber { climber_light_height } else { 0 }
 }
 
 // Hours of direct sun in a day. With less, a plant sulks, and with more, it scorches.

@@ -6,7 +6,7 @@ import time { Month }
 import ./beams { is_on_the_floor, sees_the_sun }
 import ./courtyard { Courtyard, Door }
 import ./plan { Plan, Planting, blocks_a_door, has_right_light }
-import ./plants { Hours, light_needs }
+import ./plants { Hours, Plant, light_needs }
 import ./sky { day_of_rays }
 import ./specks { Speck }
 
@@ -142,10 +142,23 @@ pub proof fn room_is_refused_only_for_cause(plan: Plan, planting: Planting) {
   prove every other in plan.plantings { not other.canopy().overlaps(planting.canopy()) }
 }
 
+spec fn height_of_tree(plant: Plant) -> Int {
+  if plant is :bitter_orange | :fig | :olive | :loquat { 500 } else { 400 }
+}
+
+spec fn height_of_leaves(plant: Plant) -> Int {
+  match plant.form {
+    :tree => height_of_tree(plant) - plant.spread / 2
+    :climber => 180
+    :shrub | :pot => 0
+  }
+}
+
 // Each of a day's rays stands for six minutes.
 spec fn gets(hours: Hours, yard: Courtyard, planting: Planting, month: Month) -> Bool {
   rays = day_of_rays(month, yard.location.latitude, yard.bearing)
-  minutes = 6 * rays.count(ray => sees_the_sun(yard, planting.spot, ray))
+  minutes =
+    6 * rays.count(ray => sees_the_sun(yard, planting.spot, height_of_leaves(planting.plant), ray))
   60 * hours.least <= minutes <= 60 * hours.most
 }
 

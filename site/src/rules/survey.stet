@@ -1,9 +1,18 @@
 // The places where something could be planted, and the sun that each one gets.
 import ./courtyard { Courtyard, Side }
-import ./floor { Point }
-import ./light { Minutes, Summer, SunRange, day_of, summer_minutes, sun_minutes }
+import ./floor { Elevation, Point }
+import ./light { Exposure, FourDays, exposure }
+import ./plants { Plant }
 
-pub data Spot { point: Point, winter: Minutes, summer: SunRange }
+// Many plants have their light counted at the same height, so a spot is surveyed once for each.
+const light_heights: List<Elevation> = Set.of(Plant.all.map(plant => plant.light_height())).keys()
+
+// `exposures` has the sun at each of the `light_heights`.
+pub type Spot { pub readonly point: Point, exposures: List<Exposure> }
+
+pub fn Spot.sun_for(self, plant: Plant) -> Exposure {
+  @exposures[light_heights.find(plant.light_height()) else panic("every plant's height is listed")]
+}
 
 // Roots need this much room beside a wall's footing.
 const first_offset = 30
@@ -21,32 +30,37 @@ fn offsets(side: Side) -> List<Int> {
   found.sorted()
 }
 
-pub fn spot_at(yard: Courtyard, point: Point) -> Spot {
-  Spot {
-    point,
-    winter: sun_minutes(yard, point, day_of(yard, :winter)),
-    summer: summer_minutes(yard, point, Summer(yard)),
+fn spot_at(yard: Courtyard, point: Point, days: FourDays) -> Spot {
+  claim result.point == point
+  claim every plant: Plant {
+    result.sun_for(plant) == exposure(yard, point, days, plant.light_height())
+  }
+
+  Spot { point, exposures: light_heights.map(height => exposure(yard, point, days, height)) }
+}
+
+// Whether these spots have the sun that this courtyard gives them.
+pub spec fn are_surveyed(spots: [Spot], yard: Courtyard) -> Bool {
+  every spot in spots { spot.is_surveyed(yard) }
+}
+
+pub spec fn Spot.is_surveyed(self, yard: Courtyard) -> Bool {
+  every plant: Plant {
+    @sun_for(plant) == exposure(yard, @point, FourDays(yard), plant.light_height())
   }
 }
 
 // A survey keeps its courtyard, so its figures can't be used with another one by mistake.
 pub type Survey { pub readonly yard: Courtyard, pub readonly spots: List<Spot> }
-  claim every spot in @spots { spot == spot_at(@yard, spot.point) }
+  claim are_surveyed(@spots, @yard)
 
 pub fn Survey.new(yard: Courtyard) -> Survey {
   claim identical(result.yard, yard)
 
-  (winter, summer) = (day_of(yard, :winter), Summer(yard))
+  days = FourDays(yard)
   var spots = List<Spot>()
   for y in offsets(yard.depth) {
-    for x in offsets(yard.width) {
-      point = yard.point_inside(x, y, 0)
-      spots.push(Spot {
-        point,
-        winter: sun_minutes(yard, point, winter),
-        summer: summer_minutes(yard, point, summer),
-      })
-    }
+    for x in offsets(yard.width) { spots.push(spot_at(yard, yard.point_inside(x, y, 0), days)) }
   }
 
   Survey { yard, spots }

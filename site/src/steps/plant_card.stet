@@ -6,10 +6,9 @@ import ../picture/foliage { Thumbnail }
 import ../portraits { botanical_name, remark }
 import ../reasons
 import ../rules/courtyard { Courtyard }
-import ../rules/light { SunRange }
+import ../rules/light { FourDays, SunRange, exposure }
 import ../rules/plan { Planting }
 import ../rules/plants { Hours, Plant, light_needs }
-import ../rules/survey { spot_at }
 import ../rules/wishes { Wishes }
 import ../words
 import ./controls { refuse_undo }
@@ -18,9 +17,9 @@ import ./controls { refuse_undo }
 const gauge_minutes = 720
 
 pub view PlantCard(yard: Courtyard, planting: Planting, wishes: Wishes, number: Int, ...li) {
-  live spot = spot_at(yard, planting.spot)
+  live sun = exposure(yard, planting.spot, FourDays(yard), planting.plant.light_height())
   plant = planting.plant
-  winter = SunRange { least: @spot.winter, most: @spot.winter }
+  winter = SunRange { least: @sun.winter, most: @sun.winter }
 
   <li class="plant" ...>
     <div class="portrait"><Thumbnail plant={plant}/><span class="numeral">"{number}"</span></div>
@@ -37,12 +36,11 @@ pub view PlantCard(yard: Courtyard, planting: Planting, wishes: Wishes, number: 
     </p>
     <div class="gauges">
       <Gauge season="Winter" sun={winter} needs={light_needs(plant).winter}/>
-      <Gauge season="Summer" sun={@spot.summer} needs={light_needs(plant).summer}/>
+      <Gauge season="Summer" sun={@sun.summer} needs={light_needs(plant).summer}/>
     </div>
+    if reasons.buying_tip(yard, planting) is some(tip) { <p class="tip">{tip}</p> }
     <footer>
-      <small class="muted">
-        "{plant.form.label} · {words.meters(plant.spread)} across · {plant.liters} L a week"
-      </small>
+      <small class="muted">{reasons.facts(plant)}</small>
       <button
         class="link small screen-only"
         aria-label="Not this one: {plant.label}"

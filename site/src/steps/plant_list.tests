@@ -14,16 +14,16 @@ test "the list says why each plant is in or out" {
   expect tab.texts(css(".entry small")).chunks(2).list()[Int(Plant.banana)].join(". ")
     == "Winter sun: 2 h or more. Summer sun: 4 to 8 h"
 
-  // 32 L are left, and she waters twice a week.
+  // 19 L are left, and she waters twice a week.
   expect standing(tab, :rosemary) == "Would fit too"
   expect standing(tab, :mint) == "Needs watering more often"
   expect standing(tab, :loquat) == "Not enough water left"
-  expect standing(tab, :fig) == "No room in its light"
+  expect standing(tab, :lady_palm) == "No room in its light"
 
   tab.click("Walls")
   enter(tab, "Near wall", "9")
   tab.click("Plants")
-  expect standing(tab, :lemon) == "No spot has its light"
+  expect standing(tab, :rosemary) == "No spot has its light"
 }
 
 // These four can wait 1, 2, 4 and 7 days for water.

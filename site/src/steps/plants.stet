@@ -98,7 +98,7 @@ pub view PlantsStep(plan: Plan, wishes: Wishes) {
     }
   </ol>
   <small class="muted">
-    "The sun is counted on the floor, on clear days, and only your four walls cast shade. A grown tree will shade its neighbors too. The plants' needs are rules of thumb for a mild winter and a dry summer, so ask at a nursery before you buy."
+    "The sun is counted on clear days: at the middle of a tree's crown, 1.8 m up for a climber, and on the floor for the rest. Only your four walls cast shade. A grown tree will shade its neighbors too. The plants' needs are rules of thumb for a mild winter and a dry summer, so ask at a nursery before you buy."
   </small>
   <div class="screen-only">
     <Question

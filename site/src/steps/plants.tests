@@ -14,29 +14,29 @@ fn names(tab: BrowserTab) -> List<Text> { tab.texts(css(".plant h3")) }
 // The hours at these six spots were worked out separately, from NOAA's position for the sun.
 test "each card gives the place, the light and the water of the plant that's drawn" {
   tab = open_step()
-  expect names(tab) == ["Lemon", "Star jasmine", "Clivia", "Acanthus", "Pomegranate", "Myrtle"]
+  expect names(tab) == ["Lemon", "Poet's jasmine", "Clivia", "Olive", "Acanthus", "Grapevine"]
   expect tab.texts(css(".place")) == [
-    "In the open, 1.9 m from the far wall and 2.7 m from the left wall",
-    "On the right wall, 2.5 m from the near wall and 0.3 m from the right wall",
+    "By the right wall, 3.7 m from the far wall and 1.2 m from the right wall",
+    "On the right wall, 1.7 m from the near wall and 0.3 m from the right wall",
     "By the near wall, 0.3 m from the near wall and 0.9 m from the right wall",
+    "In the far left corner, 1.5 m from the far wall and 1.5 m from the left wall",
     "By the near wall, 0.5 m from the near wall and 3 m from the right wall",
-    "By the near wall, 1.7 m from the near wall and 3.9 m from the left wall",
-    "By the right wall, 1.3 m from the far wall and 0.6 m from the right wall",
+    "On the far wall, 0.3 m from the far wall and 2.7 m from the right wall",
   ]
   expect tab.texts(css(".gauge b")).chunks(2).map(pair => pair.join(", ")) == [
-    "4.3 h, 6.0 to 6.4 h", "0.0 h, 4.5 to 5.1 h", "0.0 h, 0.0 to 0.3 h", "0.0 h, 0.3 to 3.0 h",
-    "0.0 h, 6.6 to 7.2 h", "2.0 h, 4.8 to 5.3 h",
+    "5.4 h, 8.0 to 8.9 h", "0.0 h, 5.5 to 6.1 h", "0.0 h, 0.0 to 0.3 h", "8.2 h, 9.7 to 9.8 h",
+    "0.0 h, 0.3 to 3.0 h", "5.4 h, 7.6 to 7.9 h",
   ]
 
-  // That's 50 + 15 + 3 + 10 + 30 + 10.
-  expect tab.texts(css(".water-use p")) == ["118 L of your 150 L a week"]
+  // That's 50 + 18 + 3 + 20 + 10 + 30.
+  expect tab.texts(css(".water-use p")) == ["131 L of your 150 L a week"]
   expect (tab.attribute(css(".water-use div span:nth-child(2)"), "style") else "").contains(
-    "width: 10%"
+    "width: 12%"
   )
 
   drawn = [
-    (270, 190, 120), (870, 550, 70), (810, 770, 30), (600, 750, 50), (390, 630, 120),
-    (840, 130, 60),
+    (780, 370, 120), (870, 630, 70), (810, 770, 30), (150, 150, 150), (600, 750, 50),
+    (630, 30, 100),
   ]
   for index, (x, y, radius) in drawn {
     grown = ".grown:nth-of-type({index + 1})"
@@ -54,12 +54,24 @@ test "a card sets each season's sun against that season's need" {
   tab = open_step()
   expect tab.texts(css(".plant:first-child .gauge small"))
     == ["Takes 3 h or more", "Takes 6 h or more"]
-  expect tab.texts(css(".plant:first-child footer small")) == ["Tree · 2.4 m across · 50 L a week"]
+  expect tab.texts(css(".plant:first-child footer small"))
+    == ["Tree · 4 m high · 2.4 m across · 50 L a week"]
 
-  // The gauge ends at 12 hours, so 6.0 is half way along, and 6.4 is 46.7% from the end.
+  // The gauge ends at 12 hours, so 8.0 is two thirds along, and 8.9 is 25.8% from the end.
   summer = ".plant:first-child .gauge:last-child"
-  expect (tab.attribute(css("{summer} .gets"), "style") else "").contains("left: 50%; right: 46.7%")
+  expect (tab.attribute(css("{summer} .gets"), "style") else "").contains(
+    "left: 66.7%; right: 25.8%"
+  )
   expect (tab.attribute(css("{summer} .range"), "style") else "").contains("left: 50%")
+}
+
+// The floor under the other two is dim too, but that's what they like.
+test "the cards of the trees and climbers whose floor is too dim say to buy them tall" {
+  tab = open_step()
+  expect List.filled_by(
+    6,
+    index => tab.has_text(css(".plant:nth-child({index + 1})"), "Buy it tall."),
+  ) == [true, true, false, true, false, true]
 }
 
 test "the plan says which summer days it was checked on" {
@@ -80,7 +92,8 @@ test "the liters on the cards add up to the total, which is within her limit" {
   enter(tab, "Liters a week", "{limit}")
   tab.click("Show what will grow")
   total = tab.texts(css(".plant footer small")).sum(text => {
-    text.split_text(" · ").list()[2].cut(' ').0.to_int() else panic("no liters in {text}")
+    text.split_text(" · ").list().reversed()[0].cut(' ').0.to_int()
+      else panic("no liters in {text}")
   })
 
   expect 0 < total <= limit
