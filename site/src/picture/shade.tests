@@ -1,5 +1,5 @@
 import ../rules/courtyard { Bearing, example }
-import ../rules/light { is_lit }
+import ../rules/light { clears_walls }
 import ../rules/sky { Sun }
 
 type Altitude = Int where -5 <= it <= 90
@@ -24,7 +24,7 @@ test "the shade that's drawn is the floor that's counted as unlit" (
   for x in 7..yard.width by 61 {
     for y in 11..yard.depth by 59 {
       is_drawn_dark = shadows.any(shadow => is_inside(shadow, F64(x), F64(y)))
-      expect is_drawn_dark != is_lit(yard, yard.point_inside(x, y, 0), ray)
+      expect is_drawn_dark != clears_walls(yard, yard.point_inside(x, y, 0), ray)
     }
   }
 }

@@ -1,5 +1,6 @@
 import ./courtyard { Courtyard, Heights, Location, example }
 import ./floor { Point }
+import ./trees { Tree }
 
 fn plants_for(yard: Courtyard, wishes: Wishes) -> List<Plant> {
   advise(Survey(yard), wishes).plantings.map(planting => planting.plant)
@@ -24,6 +25,11 @@ test "a two-story riad gets fruit and scent" {
   chosen = plants_for(Courtyard { ..example(), heights }, Wishes {})
   expect chosen.any(plant => harvest(plant) is not none)
   expect chosen.any(plant => scent(plant) != :unscented)
+}
+
+test "her own tree uses none of her liters" {
+  tree = Tree { trunk: Point { x: 800, y: 700 }, height: 200, spread: 100, is_evergreen: true }
+  expect plants_for(Courtyard { ..example(), trees: [tree] }, Wishes { liters: 2 }) == [:aloe]
 }
 
 test "the bottom of a well gets only plants that love shade" {

@@ -5,6 +5,7 @@ import time
 import ./courtyard { Courtyard, Location, Wall }
 import ./floor { Point }
 import ./plants { Plant }
+import ./trees { Tree }
 
 // Every angle here is in degrees.
 fn sin(angle: F64) -> F64 { angle.to_radians().sin() }
@@ -81,10 +82,22 @@ fn skyline(yard: Courtyard, left: F64, far: F64, azimuth: F64, eye: F64 = 0.0) -
   max(0.0, atan2(F64(height) - eye, distance))
 }
 
+// A crown is a disk in the sky, and this is whether the sun is behind it.
+fn is_behind(tree: Tree, yard: Courtyard, spot: Point, eye: F64, sun: Sighting) -> Bool {
+  radius = F64(tree.spread) / 2.0
+  right = F64(Int(tree.trunk.x).clamp(30, yard.width - 30) - spot.x)
+  ahead = F64(spot.y - Int(tree.trunk.y).clamp(30, yard.depth - 30))
+  (out, rise) = (right.hypot(ahead), F64(tree.height) - radius - eye)
+  distance = out.hypot(rise)
+  distance < radius
+    or sun.degrees_from(atan2(rise, out), F64(yard.bearing) + atan2(right, ahead))
+      < asin(radius / distance)
+}
+
 // The two methods may put the sun this far apart, which is a twentieth of its own width.
 pub const slack = 0.025
 
-// The two counts differ only where the sun is within the slack of a wall's edge.
+// The two counts differ only where the sun is within the slack of a wall's or a crown's edge.
 pub data Count { least: Int, most: Int }
 
 pub fn Count.allows(self, minutes: Int) -> Bool { @least <= minutes <= @most }
@@ -93,12 +106,15 @@ pub fn Count.allows(self, minutes: Int) -> Bool { @least <= minutes <= @most }
 pub fn minutes_of_sun(yard: Courtyard, spot: Point, month: Int, height: Int = 0) -> Count {
   noon = time.parse("2026-{month.zero_pad(2)}-21T12:00:00Z") else panic("not a month")
   declination = entry_for(noon).declination
+  bare_months = if yard.location.latitude < 0 { [6, 7, 8] } else { [12, 1, 2] }
+  leafy = yard.trees.filter(tree => tree.is_evergreen or not bare_months.has(month))
   nudges = [-slack, 0.0, slack]
   var count = Count { least: 0, most: 0 }
   for minute in 3..1440 by 6 {
     views = nudges.flat_map(north => nudges.map(west => {
       sun = sighting(yard.location, declination + north, F64(minute) + 4.0 * west)
       sun.altitude > skyline(yard, F64(spot.x), F64(spot.y), sun.azimuth, F64(height))
+        and not leafy.any(tree => is_behind(tree, yard, spot, F64(height), sun))
     }))
 
     if not views.has(false) { count.least += 6 }

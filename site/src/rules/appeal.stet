@@ -20,7 +20,8 @@ pub fn sitting_ray(yard: Courtyard, wishes: Wishes) -> Ray {
 pub fn shades_a_seat(yard: Courtyard, planting: Planting, ray: Ray) -> Bool {
   planting.plant.form == :tree and yard.seats.any(seat => {
     sitter = yard.seat_area(seat).center
-    is_lit(yard, sitter, ray) and planting.canopy().covers(toward_sun(yard, sitter, ray))
+    is_lit(yard, yard.own_trees(), sitter, ray)
+      and planting.canopy().covers(toward_sun(yard, sitter, ray))
   })
 }
 

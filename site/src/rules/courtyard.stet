@@ -2,6 +2,7 @@
 // when she stands with her back to one of them, which is the near wall.
 import json { Json }
 import ./floor { Circle, Distance, Point, Rectangle, longest_side }
+import ./trees { Tree }
 
 pub const shortest_side = 200
 pub const lowest_wall = 50
@@ -10,6 +11,7 @@ pub const narrowest_door = 60
 pub const widest_door = 200
 pub const most_doors = 6
 pub const most_seats = 3
+pub const most_trees = 3
 
 // The floor stays clear for this far in front of each door.
 pub const doorway_depth = 120
@@ -17,6 +19,9 @@ pub const doorway_depth = 120
 // A seat is a small table and its stools.
 pub const seat_radius = 70
 pub const fountain_radius = 60
+
+// The trunk of a tree of hers is at least this far from the walls.
+pub const trunk_margin = 30
 
 pub type Side = Int where shortest_side <= it <= longest_side
 pub type Height = Int where lowest_wall <= it <= highest_wall
@@ -53,7 +58,9 @@ pub data Courtyard is Json {
   doors: List<Door> = [],
   seats: List<Point> = [],
   has_fountain: Bool = false,
-} where doors.size <= most_doors and seats.size <= most_seats
+  // The trees that are already there, where she put them. `own_trees` has where they stand.
+  trees: List<Tree> = [],
+} where doors.size <= most_doors and seats.size <= most_seats and trees.size <= most_trees
 
 pub fn Courtyard.height(self, wall: Wall) -> Height {
   match wall {
@@ -151,6 +158,13 @@ pub fn Courtyard.seat_area(self, seat: Point) -> Circle {
 pub fn Courtyard.distance_to_seat(self, point: Point) -> Int? {
   @seats.map(seat => @seat_area(seat).center.distance(point)).min()
 }
+
+// A tree gives way as a seat does.
+pub fn Courtyard.standing(self, tree: Tree) -> Tree {
+  Tree { ..tree, trunk: @point_inside(tree.trunk.x, tree.trunk.y, trunk_margin) }
+}
+
+pub fn Courtyard.own_trees(self) -> List<Tree> { @trees.map(tree => @standing(tree)) }
 
 pub fn Courtyard.fountain_area(self) -> Circle {
   Circle { center: @middle(), radius: fountain_radius }

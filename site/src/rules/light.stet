@@ -1,10 +1,11 @@
 // How much direct sun reaches a spot on the floor, or a place in the air above it.
 import time { Month }
 import ./beam_lemmas { clears, comes_first }
-import ./beams { crosses, is_on_the_floor, sees_the_sun, top_of }
+import ./beams { crosses, is_on_the_floor, gets_over_the_walls, sees_the_sun, top_of }
 import ./courtyard { Courtyard, Height, Wall }
 import ./floor { Elevation, Point }
-import ./sky { Ray, Season, day_of_rays, minutes_per_step, summer_months }
+import ./sky { Ray, Season, day_of_rays, is_winter, minutes_per_step, summer_months }
+import ./trees { Tree }
 
 pub type Minutes = Int where 0 <= it <= 1440
 
@@ -51,8 +52,8 @@ pub fn wall_ahead(yard: Courtyard, spot: Point, ray: Ray) -> Wall {
 }
 
 // A ray gets out if it has risen to the top of the wall by the time that it gets there.
-pub fn is_lit(yard: Courtyard, spot: Point, ray: Ray, height: Elevation = 0) -> Bool {
-  claim if is_on_the_floor(yard, spot) { result == sees_the_sun(yard, spot, height, ray) }
+pub fn clears_walls(yard: Courtyard, spot: Point, ray: Ray, height: Elevation = 0) -> Bool {
+  claim if is_on_the_floor(yard, spot) { result == gets_over_the_walls(yard, spot, height, ray) }
 
   // The same, as sums, for any point at all.
   claim result
@@ -67,12 +68,40 @@ pub fn is_lit(yard: Courtyard, spot: Point, ray: Ray, height: Elevation = 0) -> 
   yard.gap_to(wall, spot) * ray.up >= (Int(yard.height(wall)) - height) * approach(ray, wall)
 }
 
+// `crowns` are the trees that are in leaf.
+pub fn is_lit(
+  yard: Courtyard,
+  crowns: [Tree],
+  spot: Point,
+  ray: Ray,
+  height: Elevation = 0,
+) -> Bool {
+  claim if is_on_the_floor(yard, spot) { result == sees_the_sun(yard, crowns, spot, height, ray) }
+
+  if not clears_walls(yard, spot, ray, height) { return false }
+  for tree in crowns {
+    if tree.blocks(spot, ray, height) { return false }
+  }
+
+  true
+}
+
+pub fn is_in_leaf(tree: Tree, yard: Courtyard, month: Month) -> Bool {
+  tree.is_evergreen or not is_winter(month, yard.location.latitude)
+}
+
+// The trees that cast shade in a month.
+pub fn crowns_in(yard: Courtyard, month: Month) -> List<Tree> {
+  yard.own_trees().filter(tree => is_in_leaf(tree, yard, month))
+}
+
 // The sun's track through one day, as a courtyard sees it. It doesn't depend on the walls, so it's
 // worked out once and used for every spot.
-pub type Day { pub readonly rays: List<Ray> } where rays.size == sky.steps_per_day
+pub type Day { pub readonly month: Month, pub readonly rays: List<Ray> }
+  where rays.size == sky.steps_per_day
 
 pub fn day_in(yard: Courtyard, month: Month) -> Day {
-  Day { rays: day_of_rays(month, yard.location.latitude, yard.bearing) }
+  Day { month, rays: day_of_rays(month, yard.location.latitude, yard.bearing) }
 }
 
 pub fn day_of(yard: Courtyard, season: Season) -> Day {
@@ -82,10 +111,18 @@ pub fn day_of(yard: Courtyard, season: Season) -> Day {
 // Every figure for hours of sun that the page shows or uses comes from here.
 pub fn sun_minutes(yard: Courtyard, spot: Point, day: Day, height: Elevation = 0) -> Minutes {
   claim if is_on_the_floor(yard, spot) {
-    result == 6 * day.rays.count(ray => sees_the_sun(yard, spot, height, ray))
+    result
+      == 6
+        * day.rays.count(ray => sees_the_sun(yard, crowns_in(yard, day.month), spot, height, ray))
   }
 
-  day.rays.count(ray => is_lit(yard, spot, ray, height)) * minutes_per_step
+  crowns = crowns_in(yard, day.month)
+  var steps = 0
+  for ray in day.rays {
+    if is_lit(yard, crowns, spot, ray, height) { steps += 1 }
+  }
+
+  steps * minutes_per_step
 }
 
 // The days that a plant is judged on: one for its winter, and three for its summer.
@@ -128,9 +165,25 @@ pub proof fn raising_a_wall_never_adds_sun(
 
   spec raised = yard.with_height(wall, top)
   claim every ray: Ray {
-    if is_lit(raised, spot, ray, height) { is_lit(yard, spot, ray, height) }
+    if is_lit(raised, crowns_in(raised, month), spot, ray, height) {
+      is_lit(yard, crowns_in(yard, month), spot, ray, height)
+    }
   }
 
   claim sun_minutes(raised, spot, day_in(raised, month), height)
+    <= sun_minutes(yard, spot, day_in(yard, month), height)
+}
+
+pub proof fn adding_a_tree_never_adds_sun(
+  yard: Courtyard,
+  wooded: Courtyard,
+  spot: Point,
+  height: Elevation,
+  month: Month,
+) {
+  require identical(wooded, Courtyard { ..yard, trees: wooded.trees })
+  require every tree in yard.trees { wooded.trees.has(tree) }
+
+  claim sun_minutes(wooded, spot, day_in(wooded, month), height)
     <= sun_minutes(yard, spot, day_in(yard, month), height)
 }

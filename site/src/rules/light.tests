@@ -66,11 +66,48 @@ test "ordinary courtyards get the almanac's hours, and it's seldom in any doubt"
   expect sunny > 350 and in_doubt < 100
 }
 
+test "ordinary trees take the hours that the almanac says, at any height" {
+  var rng = random.new(2), shaded = 0
+  for _ in 0..300 {
+    trees = List.filled_by(1 + rng.below(3), _ => {
+      spread = 100 + rng.below(500)
+      Tree {
+        trunk: Point { x: rng.below(1000), y: rng.below(1000) },
+        height: max(200, spread) + rng.below(400),
+        spread,
+        is_evergreen: rng.below(2) == 0,
+      }
+    })
+
+    treeless = Courtyard {
+      ..example(),
+      location: Location { latitude: rng.below(12_001) - 6000, longitude: 0 },
+      bearing: rng.below(360),
+    }
+
+    yard = Courtyard { ..treeless, trees }
+    spot = Point { x: 1 + rng.below(899), y: 1 + rng.below(799) }
+    (height, day) = (Elevation(rng.below(400)), day_in(yard, Month(1 + rng.below(12))))
+    minutes = sun_minutes(yard, spot, day, height)
+    expect almanac.minutes_of_sun(yard, spot, day.month, height).allows(minutes)
+    if minutes < sun_minutes(treeless, spot, day, height) { shaded += 1 }
+  }
+
+  expect shaded > 100
+}
+
+test "a tree that isn't evergreen is bare for just the three months of winter" {
+  (latitude, bare) = each((3163, [1, 2, 12]), (0, [1, 2, 12]), (-3392, [6, 7, 8]))
+  tree = Tree { trunk: Point { x: 250, y: 250 }, height: 600, spread: 400, is_evergreen: false }
+  yard = Courtyard { ..example(), location: Location { latitude, longitude: 0 }, trees: [tree] }
+  for month in 1..=12 { expect crowns_in(yard, month).is_empty() == bare.has(month) }
+}
+
 test "a sun at 45 degrees casts a shadow as long as the wall is high" {
   yard = example()
   from_the_left = Ray { across: -70_711, along: 0, up: 70_711 }
-  expect not is_lit(yard, Point { x: 399, y: 400 }, from_the_left)
-  expect is_lit(yard, Point { x: 400, y: 400 }, from_the_left)
+  expect not clears_walls(yard, Point { x: 399, y: 400 }, from_the_left)
+  expect clears_walls(yard, Point { x: 400, y: 400 }, from_the_left)
 }
 
 test "a sun that's straight overhead lights everything, and one that has set lights nothing" (
@@ -78,8 +115,8 @@ test "a sun that's straight overhead lights everything, and one that has set lig
 ) {
   yard = example()
   inside = yard.point_inside(spot.x, spot.y, 0)
-  expect is_lit(yard, inside, Ray { across: 0, along: 0, up: 100_000 })
-  expect not is_lit(yard, inside, Ray { across: 0, along: 0, up: -100_000 })
+  expect clears_walls(yard, inside, Ray { across: 0, along: 0, up: 100_000 })
+  expect not clears_walls(yard, inside, Ray { across: 0, along: 0, up: -100_000 })
 }
 
 test "south of the equator, the winter sun falls at the foot of the south wall" {
@@ -113,6 +150,8 @@ fn turned(yard: Courtyard) -> Courtyard {
     width: yard.depth,
     depth: yard.width,
     heights: Heights { far: right, right: near, near: left, left: far },
+    trees: yard.own_trees()
+      .map(tree => Tree { ..tree, trunk: Point { x: tree.trunk.y, y: yard.width - tree.trunk.x } }),
   }
 }
 

@@ -41,6 +41,11 @@ pub fn blocks_a_door(yard: Courtyard, planting: Planting) -> Bool {
   yard.doors.any(door => planting.canopy().reaches_into(yard.doorway(door)))
 }
 
+pub fn crowds_her_trees(yard: Courtyard, planting: Planting) -> Bool {
+  is_low = planting.plant.form is :shrub | :pot
+  yard.trees.any(tree => yard.standing(tree).crowds(planting.canopy(), is_low))
+}
+
 // A climber leans on one wall, and everything else has to stay off all four.
 pub fn fits_between_walls(yard: Courtyard, planting: Planting) -> Bool {
   support = yard.nearest_wall(planting.spot)
@@ -68,6 +73,8 @@ pub type Plan {
   claim @plantings.sum(planting => Int(planting.plant.liters)) <= @limit
   // Each plant has room to grow between the walls.
   claim every planting in @plantings { fits_between_walls(@yard, planting) }
+  // Nothing is planted in the room that her own trees take.
+  claim every planting in @plantings { not crowds_her_trees(@yard, planting) }
   // No full-grown plant reaches a seat, the fountain or another plant.
   claim every later, planting in @plantings {
     not @yard.is_in_the_way(planting.canopy())
@@ -93,6 +100,7 @@ pub fn Plan.can_water(self, plant: Plant) -> Bool {
 pub fn Plan.has_room_for(self, planting: Planting) -> Bool {
   fits_between_walls(@yard, planting)
     and not blocks_a_door(@yard, planting)
+    and not crowds_her_trees(@yard, planting)
     and not @yard.is_in_the_way(planting.canopy())
     and not @plantings.any(other => other.canopy().overlaps(planting.canopy()))
 }

@@ -1,5 +1,6 @@
 import ./courtyard { Heights, example }
 import ./light { SunRange }
+import ./trees { Tree, TreeHeight, TreeSpread }
 
 fn at(plant: Plant, x: Int, y: Int) -> Planting {
   Planting { plant, spot: example().point_inside(x, y, 0) }
@@ -82,4 +83,51 @@ test "an orange grows up into the light of a two-story riad" {
   expect exposure(yard, orange.spot, FourDays(yard)).winter == 0
   var plan = Plan(yard, 500)
   plan.add(orange)
+}
+
+fn with_evergreen(x: Int, y: Int, height: TreeHeight, spread: TreeSpread) -> Courtyard {
+  trunk = example().point_inside(x, y, 0)
+  Courtyard { ..example(), trees: [Tree { trunk, height, spread, is_evergreen: true }] }
+}
+
+fn may_stand(yard: Courtyard, plantings: [Planting]) -> Bool {
+  var plan = Plan(yard, 1000)
+  for planting in plantings {
+    plan.add(planting) catch _ { return false }
+  }
+
+  true
+}
+
+test "her own tree can keep a plant from scorching" {
+  acanthus = at(:acanthus, 120, 90)
+  expect sun_today(example(), acanthus).summer.most == 306
+  expect not may_stand(example(), [acanthus])
+  yard = with_evergreen(270, 190, 400, 240)
+  expect sun_today(yard, acanthus).summer == SunRange { least: 138, most: 144 }
+  expect may_stand(yard, [acanthus])
+}
+
+test "a shrub may stand under a crown that starts 1.5 m up, but not by the trunk" {
+  expect may_stand(with_evergreen(250, 250, 600, 400), [at(:acanthus, 240, 170)])
+  expect may_stand(with_evergreen(250, 250, 550, 400), [at(:acanthus, 240, 170)])
+  expect not Plan(with_evergreen(250, 250, 540, 400), 500).has_room_for(at(:acanthus, 240, 170))
+
+  plan = Plan(with_evergreen(250, 250, 600, 400), 500)
+  expect not plan.has_room_for(at(:acanthus, 240, 190))
+  expect plan.has_room_for(at(:acanthus, 250, 170)) and plan.has_room_for(at(:clivia, 250, 190))
+  expect not plan.has_room_for(at(:acanthus, 250, 171))
+}
+
+test "no tree or climber stands under her tree, however high its crown" {
+  yard = with_evergreen(250, 250, each(600, 1500), 400)
+  expect crowds_her_trees(yard, at(:lemon, 569, 250))
+  expect not crowds_her_trees(yard, at(:lemon, 570, 250))
+  expect crowds_her_trees(yard, at(:jasmine, 30, 250))
+}
+
+test "a tree that has slid takes its room where it stands" {
+  yard = Courtyard { ..with_evergreen(800, 700, 300, 200), width: 600 }
+  expect crowds_her_trees(yard, at(:aloe, 441, 700))
+    and not crowds_her_trees(yard, at(:aloe, 440, 700))
 }

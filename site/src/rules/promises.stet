@@ -3,12 +3,14 @@
 // one slip can't change both. Don't merge them with that code. They do take the sample list's
 // figures and the sun's track as given.
 import time { Month }
-import ./beams { is_on_the_floor, sees_the_sun }
+import ./beams { gets_over_the_walls, is_on_the_floor, passes_through }
 import ./courtyard { Courtyard, Door }
+import ./floor { Point }
 import ./plan { Plan, Planting, blocks_a_door, has_right_light }
 import ./plants { Hours, Plant, light_needs }
-import ./sky { day_of_rays }
+import ./sky { Ray, day_of_rays }
 import ./specks { Speck }
+import ./trees { Tree }
 
 spec fn is_under_leaves(planting: Planting, speck: Speck) -> Bool {
   speck.is_within(planting.plant.spread / 2, planting.spot.x, planting.spot.y)
@@ -110,6 +112,36 @@ pub proof fn every_plant_stands_between_the_walls(plan: Plan) {
   claim every planting in plan.plantings { is_on_the_floor(plan.yard, planting.spot) }
 }
 
+// A tree of hers is where she put it, or as near as it can be with its trunk 30 cm from the walls.
+spec fn as_it_stands(yard: Courtyard, tree: Tree) -> Tree {
+  trunk = Point {
+    x: max(30, min(tree.trunk.x, yard.width - 30)),
+    y: max(30, min(tree.trunk.y, yard.depth - 30)),
+  }
+
+  Tree { ..tree, trunk }
+}
+
+// It takes all the floor under its crown. But if that starts 1.5 m up or more, it takes only the
+// 30 cm round the middle of its trunk from a shrub or a pot plant.
+spec fn is_taken_by_her_tree(yard: Courtyard, plant: Plant, speck: Speck) -> Bool {
+  any tree in yard.trees {
+    trunk = as_it_stands(yard, tree).trunk
+    if plant.form is :shrub | :pot and tree.height - tree.spread >= 150 {
+      speck.is_within(30, trunk.x, trunk.y)
+    } else {
+      speck.is_within_half(tree.spread, trunk.x, trunk.y)
+    }
+  }
+}
+
+pub proof fn nothing_is_planted_in_her_trees_room(plan: Plan, speck: Speck) {
+  claim every planting in plan.plantings {
+    not (is_under_leaves(planting, speck)
+      and is_taken_by_her_tree(plan.yard, planting.plant, speck))
+  }
+}
+
 spec fn is_taken(plan: Plan, speck: Speck) -> Bool {
   is_under_a_seat(plan.yard, speck)
     or is_under_the_fountain(plan.yard, speck)
@@ -122,6 +154,11 @@ pub proof fn room_is_refused_only_for_cause(plan: Plan, planting: Planting) {
   require not grows_into_a_doorway(plan.yard, planting)
   require every speck: Speck {
     not (is_under_leaves(planting, speck) and is_taken(plan, speck))
+  }
+
+  require every speck: Speck {
+    not (is_under_leaves(planting, speck)
+      and is_taken_by_her_tree(plan.yard, planting.plant, speck))
   }
 
   claim plan.has_room_for(planting)
@@ -154,11 +191,22 @@ spec fn height_of_leaves(plant: Plant) -> Int {
   }
 }
 
+spec fn is_bare_season(yard: Courtyard, month: Month) -> Bool {
+  if yard.location.latitude >= 0 { month == 12 or month <= 2 } else { 6 <= month <= 8 }
+}
+
+spec fn is_sunlit(yard: Courtyard, planting: Planting, month: Month, ray: Ray) -> Bool {
+  (spot, height) = (planting.spot, height_of_leaves(planting.plant))
+  gets_over_the_walls(yard, spot, height, ray) and every tree in yard.trees {
+    (is_bare_season(yard, month) and not tree.is_evergreen)
+      or not passes_through(as_it_stands(yard, tree), spot, height, ray)
+  }
+}
+
 // Each of a day's rays stands for six minutes.
 spec fn gets(hours: Hours, yard: Courtyard, planting: Planting, month: Month) -> Bool {
   rays = day_of_rays(month, yard.location.latitude, yard.bearing)
-  minutes =
-    6 * rays.count(ray => sees_the_sun(yard, planting.spot, height_of_leaves(planting.plant), ray))
+  minutes = 6 * rays.count(ray => is_sunlit(yard, planting, month, ray))
   60 * hours.least <= minutes <= 60 * hours.most
 }
 

@@ -2,7 +2,7 @@
 import json { Json }
 import ./courtyard { Bearing, Courtyard, Height, Wall, highest_wall, lowest_wall }
 import ./floor { Distance, Point }
-import ./light { approach, is_lit, wall_ahead }
+import ./light { approach, clears_walls, wall_ahead }
 import ./sky { Ray, sun_at }
 
 // At this moment, the wall's shadow reached this far straight out from its foot.
@@ -44,7 +44,7 @@ pub proof fn the_shadow_is_the_unlit_floor(yard: Courtyard, spot: Point, ray: Ra
   require ray.up > 0 and spot.x <= yard.width and spot.y <= yard.depth
 
   spec wall = wall_ahead(yard, spot, ray)
-  claim is_lit(yard, spot, ray) == (yard.gap_to(wall, spot) >= shadow_reach(yard, wall, ray))
+  claim clears_walls(yard, spot, ray) == (yard.gap_to(wall, spot) >= shadow_reach(yard, wall, ray))
 }
 
 // The wall whose shadow is best to measure, if any could be a check. A long edge is easy to find,

@@ -12,6 +12,10 @@ pub type RayPart = Int where -ray_length <= it <= ray_length
 // the near wall, and up.
 pub data Ray { across: RayPart, along: RayPart, up: RayPart }
 
+pub fn Ray.squared_length(self) -> Int {
+  Int(@across) * @across + Int(@along) * @along + Int(@up) * @up
+}
+
 pub table Season | label: Str          | northern_month: Month | southern_month: Month {
   winter         | "Winter"            | 12                    | 6
   equinox        | "Spring and autumn" | 3                     | 9
@@ -33,6 +37,11 @@ pub fn Season.month(self, latitude: Latitude) -> Month {
 // A plant has to last the whole summer, so it's judged on the 21st of each of these months.
 pub fn summer_months(latitude: Latitude) -> (Month, Month, Month) {
   if latitude >= 0 { (6, 7, 8) } else { (12, 1, 2) }
+}
+
+// The three months in which a tree that isn't evergreen is bare.
+pub fn is_winter(month: Month, latitude: Latitude) -> Bool {
+  if latitude >= 0 { month is 12 | 1 | 2 } else { month is 6..=8 }
 }
 
 // The point on Earth where the sun is straight overhead, in degrees.

@@ -10,6 +10,11 @@ pub spec fn Speck.is_within(self, radius: Int, x: Int, y: Int) -> Bool {
   @parts > 0 and is_shorter(@x - x * @parts, @y - y * @parts, radius * @parts)
 }
 
+// Whether it's less than half of `width` from (x, y), even if that isn't a whole number.
+pub spec fn Speck.is_within_half(self, width: Int, x: Int, y: Int) -> Bool {
+  @parts > 0 and is_shorter(2 * (@x - x * @parts), 2 * (@y - y * @parts), width * @parts)
+}
+
 pub spec fn Speck.is_under(self, circle: Circle) -> Bool {
   @is_within(circle.radius, circle.center.x, circle.center.y)
 }

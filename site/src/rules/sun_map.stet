@@ -1,7 +1,7 @@
 // The sun over the whole floor, and over the whole day, in the forms that the page draws.
 import ./courtyard { Courtyard }
 import ./floor { Point, Rectangle }
-import ./light { Day, Minutes, is_lit, sun_minutes }
+import ./light { Day, Minutes, crowns_in, is_lit, sun_minutes }
 import ./sky { Ray, minutes_per_step }
 
 // A corner is judged where a pot would stand in it.
@@ -58,7 +58,8 @@ pub data Spell { from: Int, to: Int }
 pub fn daytime(day: Day) -> List<Spell> { spells(day, ray => ray.up > 0) }
 
 pub fn sunny_spells(yard: Courtyard, spot: Point, day: Day) -> List<Spell> {
-  spells(day, ray => is_lit(yard, spot, ray))
+  crowns = crowns_in(yard, day.month)
+  spells(day, ray => is_lit(yard, crowns, spot, ray))
 }
 
 fn spells(day: Day, holds: fn(Ray) -> Bool) -> List<Spell> {

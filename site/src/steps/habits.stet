@@ -137,7 +137,14 @@ fn cans(liters: Int) -> Text {
 
 view SeatFields(yard: Courtyard, sitting: Sitting, index: Size, seat: Point) {
   name = "Seat {index + 1}"
-  is_sunny = is_lit(yard, seat, sitting.summer_sun(yard.location.latitude).ray(yard.bearing))
+
+  // Every tree is in leaf in summer.
+  is_sunny = is_lit(
+    yard,
+    yard.own_trees(),
+    seat,
+    sitting.summer_sun(yard.location.latitude).ray(yard.bearing),
+  )
 
   <div class="item" tabindex="-1">
     <div class="row">

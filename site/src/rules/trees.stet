@@ -1,0 +1,57 @@
+// A full-grown tree, whether it's hers or planned: the shade that it casts and the room it takes.
+import json { Json }
+import ./beams { passes_through }
+import ./floor { Circle, Elevation, Point }
+import ./sky { Ray, ray_length }
+
+pub const lowest_tree = 200
+pub const highest_tree = 1500
+pub const narrowest_tree = 100
+pub const widest_tree = 800
+
+// Low plants may stand under a crown that starts this high, if they keep this far from the trunk.
+const headroom = 150
+const trunk_clearance = 30
+
+pub type TreeHeight = Int where lowest_tree <= it <= highest_tree
+pub type TreeSpread = Int where narrowest_tree <= it <= widest_tree
+
+// Its crown is a ball as wide as its spread, with its top at its height.
+pub data Tree is Json { trunk: Point, height: TreeHeight, spread: TreeSpread, is_evergreen: Bool }
+  where spread <= height
+
+// Whether the crown is in the way of a ray from `height` above `spot`.
+pub fn Tree.blocks(self, spot: Point, ray: Ray, height: Elevation) -> Bool {
+  claim result == passes_through(self, spot, height, ray)
+
+  // This is the way to the crown's middle. It's doubled, so that the spread stands for the radius,
+  // and an odd one isn't rounded.
+  x = 2 * (Int(@trunk.x) - spot.x)
+  y = 2 * (Int(@trunk.y) - spot.y)
+  z = 2 * (Int(@height) - height) - @spread
+
+  // The cross product of that and the ray is as long as the ray, times how far its line misses the
+  // middle by. Most rays pass far to one side.
+  miss_z = x * ray.along - y * ray.across
+  if miss_z.abs() >= 3 * Int(@spread) * ray_length / 2 { return false }
+
+  // A ray that's heading away from the middle is only blocked if it starts inside the crown.
+  squared_radius = Int(@spread) * @spread
+  if x * ray.across + y * ray.along + z * ray.up <= 0 {
+    return x * x + y * y + z * z < squared_radius
+  }
+
+  // A rough sum goes first, since a wide miss would overflow into JavaScript's slow BigInts.
+  (miss_x, miss_y) = (y * ray.up - z * ray.along, z * ray.across - x * ray.up)
+  limit = squared_radius * ray.squared_length()
+  (rough_x, rough_y, rough_z) = (miss_x / 1000, miss_y / 1000, miss_z / 1000)
+  rough_x * rough_x + rough_y * rough_y + rough_z * rough_z <= limit / 1_000_000
+    and miss_x * miss_x + miss_y * miss_y + miss_z * miss_z < limit
+}
+
+// Whether a plant that covers `canopy` would be in the room that the tree takes.
+pub fn Tree.crowds(self, canopy: Circle, is_low: Bool) -> Bool {
+  taken = if is_low and @height - @spread >= headroom { 2 * trunk_clearance } else { Int(@spread) }
+  reach = taken + 2 * Int(canopy.radius)
+  4 * @trunk.squared_distance(canopy.center) < reach * reach
+}
