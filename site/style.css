@@ -118,6 +118,7 @@ h1, h2, h3, p { margin: 0 }
 .item > .row:first-child { flex-wrap: nowrap }
 .item .icon { flex: none }
 .item select { width: auto }
+.item .segmented { justify-self: start }
 
 .next { justify-self: end; margin-top: 0.25rem }
 

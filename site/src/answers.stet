@@ -3,6 +3,7 @@ import json { Json }
 import storage
 import ./rules/courtyard { Courtyard, Door }
 import ./rules/shadow_check { Reading }
+import ./rules/trees { Tree }
 import ./rules/wishes { Wishes }
 
 data Answers is Json { yard: Courtyard, readings: List<Reading> = [], wishes: Wishes = Wishes {} }
@@ -51,4 +52,12 @@ pub fn move_seat(index: Size, x: Int, y: Int) {
 
 pub fn remove_seat(index: Size) {
   change_yard(it => if index < it.seats.size { _ = it.seats.remove(index) })
+}
+
+pub fn set_tree(index: Size, tree: Tree) {
+  change_yard(it => if index < it.trees.size { it.trees[index] = tree })
+}
+
+pub fn remove_tree(index: Size) {
+  change_yard(it => if index < it.trees.size { _ = it.trees.remove(index) })
 }

@@ -247,23 +247,25 @@ test "Undo brings nothing back after she has started over" {
 fn rows_saved(answers: Answers) -> Int {
   answers.yard.doors.size
     + answers.yard.seats.size
+    + answers.yard.trees.size
     + answers.readings.size
     + (Plant.all.size - answers.wishes.declined.size)
 }
 
 test "a double click takes one row from any list" {
   (step, row) =
-    each(("Walls", ".item"), ("Shadow", ".reading"), ("Habits", ".item"), ("Plants", ".plant"))
+    each(("Walls", ".item:not(.tree)"), ("Walls", ".tree"), ("Shadow", ".reading"), ("Habits", ".item"), ("Plants", ".plant"))
   var full = example()
   for minutes in 0..3 {
     full.yard.add_door()
     full.yard.add_seat()
+    full.yard.add_tree()
     full.readings.push(Reading { at: Clock.now() - 1m * minutes, wall: :near, reach: 140 })
   }
 
   tab = open_with(full)
   tab.click(step)
-  tab.double_click(css("{row}:nth-child({each(1, 2)} of {row}) button"))
+  tab.double_click(css("{row}:nth-child({each(1, 2)} of {row}) button:not([aria-pressed])"))
   expect rows_saved(saved_in(tab)) == rows_saved(full) - 1
 }
 

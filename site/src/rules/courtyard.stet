@@ -183,15 +183,25 @@ pub fn Courtyard.add_door(edit self) {
   @doors.push(Door { wall, offset: (@length(wall) - 100) / 2, width: 100 })
 }
 
-// A new seat goes in the quarter of the floor that's furthest from the others.
-pub fn Courtyard.add_seat(edit self) {
-  if @seats.size == most_seats { return }
+fn Courtyard.emptiest_quarter(self, taken: [Point]) -> Point {
   quarters = [(1, 1), (3, 1), (1, 3), (3, 3)].map(((across, along)) => {
     @point_inside(@width * across / 40 * 10, @depth * along / 40 * 10, seat_radius)
   })
 
-  emptiest = quarters.max_by(point => @distance_to_seat(point) else 0) else panic("there are four")
-  @seats.push(emptiest)
+  quarters.max_by(point => taken.map(other => other.distance(point)).min() else 0) else panic("there are four")
+}
+
+// A new seat goes in the quarter of the floor that's furthest from the others.
+pub fn Courtyard.add_seat(edit self) {
+  if @seats.size == most_seats { return }
+  @seats.push(@emptiest_quarter(@seats.map(seat => @seat_area(seat).center)))
+}
+
+// A new tree goes in the quarter that's furthest from the seats and the other trees.
+pub fn Courtyard.add_tree(edit self) {
+  if @trees.size == most_trees { return }
+  taken = @seats.map(seat => @seat_area(seat).center) + @own_trees().map(tree => tree.trunk)
+  @trees.push(Tree { trunk: @emptiest_quarter(taken), height: 400, spread: 300, is_evergreen: true })
 }
 
 // The riad in Marrakech that a first visit shows.

@@ -1,6 +1,6 @@
 import test_tabs { BrowserTab, css, open_tab }
 import ../rules/plants { Plant }
-import ./helpers { enter, point_on_floor }
+import ./helpers { add_evergreen, enter, point_on_floor }
 
 with test_tabs
 
@@ -30,6 +30,19 @@ test "a seat is said to be in the sun just when it is" {
   tab.click("Afternoon")
   expect tab.texts(css(".exposure")) == ["In the sun on a summer afternoon"]
   enter(tab, "Seat 1: From left wall", "1")
+  expect tab.texts(css(".exposure")) == ["In the shade on a summer afternoon"]
+}
+
+// The afternoon sun is in the west, and throws the crown's shade about 3.5 m to the right.
+test "a seat in her tree's shade is said to be in the shade" {
+  tab = open_step()
+  tab.click("Afternoon")
+  enter(tab, "Seat 1: From left wall", "6")
+  enter(tab, "Seat 1: From far wall", "2")
+  expect tab.texts(css(".exposure")) == ["In the sun on a summer afternoon"]
+  tab.click("Walls")
+  add_evergreen(tab)
+  tab.click("Habits")
   expect tab.texts(css(".exposure")) == ["In the shade on a summer afternoon"]
 }
 

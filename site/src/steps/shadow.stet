@@ -70,6 +70,11 @@ pub view ShadowStep(yard: Courtyard) {
     title="How far does the shadow reach?"
     hint="Find the edge that runs parallel to the wall, and measure straight out to it from the wall's foot."
   >
+    if not yard.trees.is_empty() {
+      <p class="alert clear-of-trees">
+        "This checks only the walls, so measure clear of {if yard.trees.size == 1 { "your tree's" } else { "your trees'" }} shade."
+      </p>
+    }
     <MeasureForm yard={yard}/>
   </Question>
   <Readings yard={yard}/>

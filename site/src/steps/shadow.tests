@@ -1,7 +1,7 @@
 // A test's clock starts at 9:00 UTC on 1 March 2027. The expected lengths were worked out
 // separately, from NOAA's position for the sun.
 import test_tabs { BrowserTab, css, open_blank_tab, wait }
-import ./helpers { enter }
+import ./helpers { add_evergreen, enter }
 
 with test_tabs
 
@@ -365,4 +365,18 @@ test "the highest wall is offered if it's close enough" {
   look_back_to(tab, "2026-06-21T12:35")
   measure(tab, "Near wall", "2.2")
   expect corrections(tab) == ["Make the near wall 15 m"]
+}
+
+test "with a tree, she's told to measure clear of its shade, and the wall's shadow still agrees" {
+  tab = open_step()
+  expect not tab.has_text(css(".panel"), "measure clear")
+  tab.click("Walls")
+  add_evergreen(tab)
+  tab.click(each("Evergreen", "Bare in winter"))
+  tab.click("Shadow")
+  expect tab.is_visible("This checks only the walls, so measure clear of your tree's shade.")
+  tab.click("I looked earlier")
+  tab.type(css("input[type=datetime-local]"), "2026-02-28T13:00")
+  measure(tab, "Near wall", "2.62")
+  expect verdicts(tab) == ["That agrees."]
 }

@@ -92,6 +92,9 @@ pub view SunStep(yard: Courtyard) {
   <h2>"See where the sun falls"</h2>
   <p class="lead">
     "These are the hours of direct sun on the floor, on the shortest day, at the equinox and on the longest day. Summer here is {words.day_in(Season.summer.month(yard.location.latitude))}."
+    if not yard.trees.is_empty() {
+      " They count the shade of the trees that you have, and not of any that are planned."
+    }
   </p>
   <ShadowStatus yard={yard}/>
   <CornerTable yard={yard}/>

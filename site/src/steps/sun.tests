@@ -2,7 +2,7 @@
 import test_tabs { BrowserTab, css, open_tab }
 import ../cities { City }
 import ../rules/almanac
-import ./helpers { enter, point_on_floor }
+import ./helpers { add_evergreen, enter, point_on_floor }
 
 with test_tabs
 
@@ -107,6 +107,29 @@ test "raising the near wall takes winter sun from the far corners" {
   enter(tab, "Near wall", "9")
   tab.click("Sun")
   expect tab.texts(css(".corners td:nth-child(2)")) == ["0.5 h", "0.1 h", "0.0 h", "0.0 h", "0.0 h"]
+}
+
+test "her tree's shade is in the table, the chart and the map while it has leaves" {
+  (leaves, corner, february) = each(
+    ("Evergreen", "Far left corner, 3.1 h, 1.5 h, 2.1 h", "1.4 h"),
+    ("Bare in winter", "Far left corner, 3.8 h, 1.5 h, 2.1 h", "4.3 h"),
+  )
+  tab = open_tab("/")
+  add_evergreen(tab)
+  tab.click(leaves)
+  tab.click("Sun")
+  rows = tab.texts(css(".corners td")).chunks(4).map(row => row.join(", "))
+  expect rows[0] == corner and rows[4] == "Middle, 0.0 h, 5.7 h, 7.2 h"
+  tab.click("Far left corner")
+  expect tab.texts(css(".year li:nth-child(2) b")) == [february]
+  bars = ".year li:nth-child(2) .sunny"
+  widths = List.filled_by(tab.count(css(bars)), index => {
+    tab.attribute(css("{bars}:nth-child({index + 1} of .sunny)"), "width")?.to_int()
+      else panic("no width")
+  })
+
+  expect widths.sum() == minutes_in(february)
+  expect tab.texts(css(".probe")) == ["1.5 h"] and is_tiled(tab, 1, "M26 26H52V53H26Z")
 }
 
 test "the arrow keys move the spot, and stop at the wall" {

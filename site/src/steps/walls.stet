@@ -1,4 +1,5 @@
-// The first step asks where the courtyard is, which way it faces, and about its walls and doors.
+// The first step asks where the courtyard is, which way it faces, and about its walls, doors and
+// trees.
 import icons { Icon }
 import ../answers { change_yard }
 import ../cities { City, city_at }
@@ -11,6 +12,7 @@ import ../rules/courtyard {
 import ../rules/floor { Distance, longest_side }
 import ../words
 import ./controls { Amount, Question, RemoveButton }
+import ./own_trees { OwnTrees }
 
 pub view WallsStage(yard: Courtyard) {
   <Picture
@@ -97,6 +99,7 @@ pub view WallsStep(yard: Courtyard) {
       <Icon name={icons.plus}/>"Add a door"
     </button>
   </Question>
+  <OwnTrees yard={yard}/>
 }
 
 view Whereabouts(location: Location) {

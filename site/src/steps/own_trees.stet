@@ -1,0 +1,103 @@
+// The part of the first step that asks about the trees that are already there.
+import icons { Icon }
+import ../answers { change_yard }
+import ../rules/courtyard { Courtyard, most_trees, trunk_margin }
+import ../rules/trees { Tree, TreeHeight, TreeSpread }
+import ../words
+import ./controls { Amount, Choice, Question, RemoveButton }
+
+pub view OwnTrees(yard: Courtyard) {
+  <Question
+    title="Are there trees already?"
+    hint="Add up to three, and measure to the middle of each trunk. Their shade always counts, and they use none of your water."
+  >
+    for index, tree in yard.trees key index { <TreeFields yard={yard} index={index} tree={tree}/> }
+    <button disabled={yard.trees.size == most_trees} on.click={change_yard(it => it.add_tree())}>
+      <Icon name={icons.plus}/>"Add a tree"
+    </button>
+  </Question>
+}
+
+// A size that was refused, and the tree as it was then. The complaint goes once that changes.
+data Refusal { tree: Tree, height: TreeHeight, spread: TreeSpread }
+
+view TreeFields(yard: Courtyard, index: Size, tree: Tree) {
+  var refusal: Refusal? = none
+  live name = "Tree {index + 1}"
+  live trunk = yard.standing(tree).trunk
+
+  fn replace_with(changed: Tree) {
+    @refusal = none
+    answers.set_tree(index, changed)
+  }
+
+  fn move_to(x: Int, y: Int) {
+    replace_with(Tree { ..tree, trunk: yard.point_inside(x, y, trunk_margin) })
+  }
+
+  fn resize(height: TreeHeight, spread: TreeSpread) {
+    if spread > height {
+      @refusal = Refusal { tree, height, spread }
+    } else {
+      replace_with(Tree { ..tree, height, spread })
+    }
+  }
+
+  <div class="item tree" tabindex="-1">
+    <div class="row">
+      <b>{@name}</b>
+      <RemoveButton
+        label="Remove tree {index + 1}"
+        rows={yard.trees.size}
+        on.remove={answers.remove_tree(index)}
+      />
+    </div>
+    <Amount
+      context={@name}
+      label="From left wall"
+      amount={@trunk.x}
+      low={trunk_margin}
+      high={yard.width - trunk_margin}
+      unit={:meters}
+      on.change={move_to(value, @trunk.y)}
+    />
+    <Amount
+      context={@name}
+      label="From far wall"
+      amount={@trunk.y}
+      low={trunk_margin}
+      high={yard.depth - trunk_margin}
+      unit={:meters}
+      on.change={move_to(@trunk.x, value)}
+    />
+    <Amount
+      context={@name}
+      label="Height"
+      amount={tree.height}
+      low={trees.lowest_tree}
+      high={trees.highest_tree}
+      unit={:meters}
+      on.change={resize(TreeHeight(value), tree.spread)}
+    />
+    <Amount
+      context={@name}
+      label="Spread"
+      amount={tree.spread}
+      low={trees.narrowest_tree}
+      high={trees.widest_tree}
+      unit={:meters}
+      on.change={resize(tree.height, TreeSpread(value))}
+    />
+    if @refusal is some(refused) and refused.tree == tree {
+      <small class="danger" role="alert">
+        "A tree can't be wider than it's high, and this one would be {words.meters(refused.spread)} across and {words.meters(refused.height)} high."
+      </small>
+    }
+    <Choice
+      label="{@name}: Leaves"
+      options={["Evergreen", "Bare in winter"]}
+      chosen={if tree.is_evergreen { 0 } else { 1 }}
+      on.choose={replace_with(Tree { ..tree, is_evergreen: value == 0 })}
+    />
+  </div>
+}

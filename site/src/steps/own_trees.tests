@@ -1,0 +1,119 @@
+import test_tabs { BrowserTab, css, open_blank_tab, open_tab }
+import ./helpers { add_evergreen, enter }
+
+with test_tabs
+
+fn open_with_evergreen() -> BrowserTab {
+  tab = open_tab("/")
+  add_evergreen(tab)
+  tab
+}
+
+// Its distances from the left and far walls, its height and its spread.
+fn figures(tab: BrowserTab, number: Int = 1) -> Text {
+  ["From left wall", "From far wall", "Height", "Spread"]
+    .map(field => tab.value("Tree {number}: {field}"))
+    .join(", ")
+}
+
+fn complaints(tab: BrowserTab) -> List<Text> { tab.texts(css(".tree [role=alert]")) }
+
+test "a change that would make a tree wider than it's high is refused, with the reason" {
+  tab = open_with_evergreen()
+  enter(tab, "Tree 1: Spread", "6")
+  expect figures(tab) == "2.5, 2.5, 6, 6" and complaints(tab).is_empty()
+  enter(tab, "Tree 1: Spread", "6.1")
+  expect figures(tab) == "2.5, 2.5, 6, 6"
+  expect complaints(tab)
+    == ["A tree can't be wider than it's high, and this one would be 6.1 m across and 6 m high."]
+  enter(tab, "Tree 1: Spread", "4")
+  expect complaints(tab).is_empty()
+  enter(tab, "Tree 1: Height", "3.9")
+  expect figures(tab) == "2.5, 2.5, 6, 4"
+  expect complaints(tab)
+    == ["A tree can't be wider than it's high, and this one would be 4 m across and 3.9 m high."]
+}
+
+test "a slider that's refused goes back" {
+  tab = open_with_evergreen()
+  tab.type("Tree 1: Spread, slider", "700")
+  expect tab.value("Tree 1: Spread, slider") == "400" and complaints(tab).size == 1
+}
+
+test "a figure that's out of range is refused, with the range" {
+  (field, too_little, too_much, range) = each(
+    ("From left wall", "0.29", "8.71", "0.3 to 8.7"),
+    ("From far wall", "0.29", "7.71", "0.3 to 7.7"),
+    ("Height", "1.99", "15.01", "2 to 15"),
+    ("Spread", "0.99", "8.01", "1 to 8"),
+  )
+  tab = open_with_evergreen()
+  enter(tab, "Tree 1: {field}", each(too_little, too_much))
+  expect figures(tab) == "2.5, 2.5, 6, 4"
+  expect complaints(tab) == ["Enter a number from {range}."]
+}
+
+test "a trunk may stand in a doorway" {
+  tab = open_with_evergreen()
+  enter(tab, "Tree 1: From left wall", "4.5")
+  enter(tab, "Tree 1: From far wall", "0.3")
+  expect figures(tab) == "4.5, 0.3, 6, 4"
+}
+
+test "a tree slides when the floor shrinks, and slides back, even if it was resized meanwhile" {
+  tab = open_with_evergreen()
+  enter(tab, "Tree 1: From left wall", "8")
+  enter(tab, "Tree 1: From far wall", "7")
+  enter(tab, "Left to right", "6")
+  expect figures(tab) == "5.7, 7, 6, 4"
+  enter(tab, "Tree 1: Height", "5")
+  tab.click("Bare in winter")
+  enter(tab, "Left to right", "9")
+  expect figures(tab) == "8, 7, 5, 4"
+}
+
+test "there can be three trees, and changing or removing one leaves the others" {
+  tab = open_with_evergreen()
+  tab.click("Add a tree")
+  tab.click("Add a tree")
+  expect tab.is_disabled("Add a tree")
+  enter(tab, "Tree 3: Height", "9")
+  expect [1, 2, 3].map(number => figures(tab, number))
+    == ["2.5, 2.5, 6, 4", "6.7, 2, 4, 3", "2.2, 6, 9, 3"]
+  tab.click("Remove tree 2")
+  expect [1, 2].map(number => figures(tab, number)) == ["2.5, 2.5, 6, 4", "2.2, 6, 9, 3"]
+  expect not tab.is_disabled("Add a tree")
+}
+
+test "two tabs can't add a fourth tree between them" {
+  (tab, other) = (open_with_evergreen(), open_tab("/"))
+  other.click("Add a tree")
+  tab.click("Add a tree")
+  expect other.is_disabled("Add a tree") and other.count(css(".tree")) == 3
+}
+
+// The page wrote this before it knew of trees.
+const saved_without_trees =
+  `{"yard":{"location":{"latitude":3163,"longitude":-799},"bearing":15,"width":900,`
+    + `"depth":800,"heights":{"far":700,"right":450,"near":320,"left":400},"doors":[{"wall":"near",`
+    + `"offset":160,"width":110},{"wall":"far","offset":370,"width":160}],"seats":[{"x":700,"y":600}],`
+    + `"has_fountain":true},"readings":[{"at":"2026-02-28T13:00:00.000Z","wall":"near","reach":262}],`
+    + `"wishes":{"scent":"wanted","fruit":"wanted","liters":150,"watering":"twice_weekly",`
+    + `"sitting":"evening","favorites":["lavender"],"declined":[]}}`
+
+test "answers from before there were trees still open, and a new tree lasts until she starts over" {
+  tab = open_blank_tab()
+  tab.store(:local, "answers", saved_without_trees)
+  tab.visit("/")
+  expect tab.value("Far wall") == "7" and tab.count(css(".tree")) == 0
+  add_evergreen(tab)
+  tab.reload()
+  expect figures(tab) == "2.5, 2.5, 6, 4"
+  tab.click("Shadow")
+  expect tab.texts(css(".reading b")) == ["Near wall, 2.62 m", "That agrees."]
+  tab.click("Plants")
+  expect tab.attribute("Ask for Lavender", "aria-pressed") == "true"
+  tab.click("Start over")
+  tab.click("Erase my answers")
+  expect tab.value("Far wall") == "6" and tab.count(css(".tree")) == 0
+}
