@@ -173,6 +173,14 @@ h1, h2, h3, p { margin: 0 }
 .tray { fill: #e0b040; stroke: #9a7018; stroke-width: 2 }
 .seat text { font-size: 28px; font-weight: 700; fill: #5a3d08 }
 
+.own-tree { pointer-events: none }
+.own-tree :is(.crown, .limb) { vector-effect: non-scaling-stroke }
+.own-tree .crown { fill: #3f8a4a66; stroke: #24603a; stroke-width: 2 }
+.own-tree.bare .crown { fill: none; stroke: #6b4526; stroke-dasharray: 2 5 }
+.own-tree .limb { fill: none; stroke: #6b4526; stroke-width: 2; stroke-linecap: round; opacity: 0.6 }
+.trunk circle { fill: #6b4526; stroke: #f8ead2; stroke-width: 2 }
+.trunk text { font-size: 19px; font-weight: 700; fill: #fff }
+
 .arranging { touch-action: none }
 .picture:not(.arranging) .seat text { display: none }
 .arranging .seat { cursor: grab }
@@ -208,6 +216,8 @@ h1, h2, h3, p { margin: 0 }
 .pickable { cursor: crosshair }
 .pickable .wall .plaster { fill: #ecd9c0; stroke: #d9bf9f }
 .pickable .doorway { fill: none; stroke: #fff }
+.pickable .own-tree .crown { fill: none; stroke: #c9f2c4 }
+.pickable .own-tree .limb { display: none }
 .probe circle { fill: #1f1206; stroke: #fff; stroke-width: 2.5; vector-effect: non-scaling-stroke }
 
 .legend { width: min(100%, 24rem) }
@@ -318,7 +328,7 @@ h1, h2, h3, p { margin: 0 }
 
 @media (max-width: 36rem) {
   .wall-label { font-size: 29px }
-  .tag > *, .marker > * { scale: 1.45 }
+  .tag > *, .marker > *, .trunk > * { scale: 1.45 }
   .corners :is(td, th) { padding-inline: 0.15rem }
   .corners button { font-size: 0.9rem }
   .year .axis span:nth-child(even) { visibility: hidden }

@@ -1,4 +1,5 @@
 import test_tabs { css, open_tab, wait }
+import ./steps/helpers { add_evergreen, enter }
 
 with test_tabs
 
@@ -39,6 +40,45 @@ test "south of the equator, the picture's winter still has the short day" {
   // People sit at 18:30 on a summer evening.
   tab.click("Habits")
   expect tab.count(css(".picture .sun")) == 1
+}
+
+test "her tree is drawn where it stands on every step, with a shadow wherever the walls have one" {
+  tab = open_tab("/")
+  add_evergreen(tab)
+  enter(tab, "Tree 1: From left wall", "8")
+  enter(tab, "Left to right", "6")
+  tab.click("Habits")
+  tab.click("Morning")
+  for item in [Step.walls, :shadow, :sun, :habits] {
+    tab.click(item.label)
+    expect tab.attribute(css(".own-tree"), "transform") == "translate(570 250)"
+    expect tab.attribute(css(".own-tree .crown"), "r") == "200"
+    expect tab.count(css(".floor-shade ellipse")) == if item == :sun { 0 } else { 1 }
+  }
+
+  tab.click("Plants")
+  expect tab.count(css(".own-tree")) == 1 and tab.count(css(".floor-shade ellipse[ry='200']")) == 1
+}
+
+// At winter's noon, the crown's middle is 4 m up, so its shadow is 4 m / tan(34.93) = 5.73 m to the
+// north, and is 2 m / sin(34.93) = 3.49 m from its middle to each end. Most of it is on the far
+// wall.
+test "a crown shades the floor and the wall behind it, unless it's bare" {
+  tab = open_tab("/")
+  add_evergreen(tab)
+  tab.click("Winter")
+  tab.type("Time of day", "720")
+  expect tab.attribute(css(".floor-shade ellipse"), "rx") == "349.3"
+  expect tab.attribute(css(".floor-shade ellipse"), "transform")
+    == "translate(101.8,-303.1) rotate(75.00)"
+  expect tab.attribute(css(".wall-far .crown-shade"), "points") != ""
+  expect tab.attribute(css(".wall-near .crown-shade"), "points") == ""
+
+  tab.click("Bare in winter")
+  expect tab.count(css(".floor-shade ellipse, .crown-shade")) == 0
+  expect tab.count(css(".own-tree.bare")) == 1
+  tab.click("Spring and autumn")
+  expect tab.count(css(".floor-shade ellipse")) == 1 and tab.count(css(".own-tree.bare")) == 0
 }
 
 test "the day plays until sunset, and then starts again from sunrise" {
@@ -106,6 +146,7 @@ test "every step that gives hours of sun warns her when a shadow contradicts the
 test "every step fits a phone" {
   tab = open_tab("/")
   tab.resize(360, 740)
+  if each(false, true) { add_evergreen(tab) }
   for item in Step.all {
     tab.click(item.label)
     expect not tab.overflows_horizontally(css("html"))

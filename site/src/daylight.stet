@@ -1,5 +1,6 @@
 // The season and the time of day that the picture shows, and the controls for them.
 import icons { Icon }
+import time { Month }
 import ./rules/courtyard { Latitude }
 import ./rules/sky { Season, Sun }
 import ./words
@@ -15,8 +16,10 @@ var minute = 630
 
 pub fn sun(latitude: Latitude) -> Sun { sun_at_minute(latitude, @minute) }
 
+pub fn month(latitude: Latitude) -> Month { @season.month(latitude) }
+
 fn sun_at_minute(latitude: Latitude, sundial: Int) -> Sun {
-  sky.sun_in(@season.month(latitude), latitude, sundial)
+  sky.sun_in(month(latitude), latitude, sundial)
 }
 
 // Runs on to sunset, starting again from sunrise if it's dark.

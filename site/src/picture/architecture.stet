@@ -2,6 +2,7 @@
 import ../rules/courtyard { Door, Wall }
 import ../rules/floor { Circle }
 import ../rules/sky { Ray }
+import ../rules/trees { Tree }
 import ../words
 import ./frame { Dot, Frame, outline }
 import ./shade
@@ -11,7 +12,7 @@ const coping_width = 16.0
 // Doors are drawn taller than life, since the walls are so foreshortened.
 const door_height = 380.0
 
-pub view WallFace(frame: Frame, wall: Wall, ray: Ray?) {
+pub view WallFace(frame: Frame, wall: Wall, ray: Ray?, crowns: [Tree]) {
   (length, height) = (F64(frame.yard.length(wall)), F64(frame.yard.height(wall)))
 
   <g class="wall wall-{wall.name}">
@@ -24,7 +25,12 @@ pub view WallFace(frame: Frame, wall: Wall, ray: Ray?) {
       }
     }
     if ray is some(sunlight) {
-      <polygon class="shade" points={outline(shade.wall_shadow(frame, wall, sunlight))}/>
+      <g class="shade">
+        <polygon points={outline(shade.wall_shadow(frame, wall, sunlight))}/>
+        for i, tree in crowns key i {
+          <polygon class="crown-shade" points={outline(shade.crown_on_wall(frame, wall, tree, sunlight))}/>
+        }
+      </g>
     }
     <polygon
       class="coping"

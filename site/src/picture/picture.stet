@@ -1,16 +1,21 @@
 // The picture of the courtyard, which every step shows.
+import time { Month }
 import ../rules/courtyard { Wall }
 import ../rules/floor { Point }
+import ../rules/light { crowns_in, is_in_leaf }
 import ../rules/sky { Ray, Sun }
+import ../rules/trees { Tree }
 import ./architecture { Fountain, Paving, Seat, WallFace }
 import ./frame { Dot, Frame, outline, size }
-import ./shade
+import ./own_tree { OwnTree }
+import ./shade { Oval }
 
-// With no `sun` there are no shadows. `ground` is drawn on the paving and `children` on top of
+// With no `sun` there are no shadows, and `month` says which trees are in leaf. `ground` is drawn on the paving and `children` on top of
 // everything, both in the floor's centimeters.
-pub view Picture(frame: Frame, sun: Sun?, children: view(), ground: view() = view() {}, ...svg) {
+pub view Picture(frame: Frame, sun: Sun?, month: Month, children: view(), ground: view() = view() {}, ...svg) {
   yard = frame.yard
   ray = sun.map(it => it.ray(yard.bearing))
+  crowns = crowns_in(yard, month)
 
   <svg
     class="picture"
@@ -19,9 +24,9 @@ pub view Picture(frame: Frame, sun: Sun?, children: view(), ground: view() = vie
     role="img"
     ...
   >
-    for wall in Wall.all { <WallFace frame={frame} wall={wall} ray={ray}/> }
+    for wall in Wall.all { <WallFace frame={frame} wall={wall} ray={ray} crowns={crowns}/> }
     <g transform="translate({frame.origin.x} {frame.origin.y}) scale({frame.scale})">
-      <Floor frame={frame} ray={ray}>ground()</Floor>
+      <Floor frame={frame} ray={ray} month={month} crowns={crowns}>ground()</Floor>
       children()
     </g>
     <Compass bearing={yard.bearing}/>
@@ -36,8 +41,8 @@ pub fn pointed_at(frame: Frame, event: PointerEvent, margin: Int) -> Point {
   frame.point_at(Dot { x: event.x * size / event.width, y: event.y * size / event.height }, margin)
 }
 
-// An inner <svg> clips the shadows to the floor.
-view Floor(frame: Frame, ray: Ray?, children: view()) {
+// An inner <svg> clips the shadows and her trees to the floor.
+view Floor(frame: Frame, ray: Ray?, month: Month, crowns: [Tree], children: view()) {
   yard = frame.yard
 
   <svg width={yard.width} height={yard.depth}>
@@ -47,6 +52,9 @@ view Floor(frame: Frame, ray: Ray?, children: view()) {
       <g class="shade floor-shade">
         for i, shadow in shade.floor_shadows(yard, sunlight) key i {
           <polygon points={outline(shadow)}/>
+        }
+        if sunlight.up > 0 {
+          for i, tree in crowns key i { <CrownShade oval={shade.crown_on_floor(tree, sunlight)}/> }
         }
       </g>
     }
@@ -62,7 +70,18 @@ view Floor(frame: Frame, ray: Ray?, children: view()) {
     }
     if yard.has_fountain { <Fountain area={yard.fountain_area()}/> }
     for i, seat in yard.seats key i { <Seat area={yard.seat_area(seat)} number={i + 1}/> }
+    for i, tree in yard.own_trees() key i {
+      <OwnTree frame={frame} tree={tree} number={i + 1} is_bare={not is_in_leaf(tree, yard, month)}/>
+    }
   </svg>
+}
+
+view CrownShade(oval: Oval) {
+  <ellipse
+    rx={oval.long.round_to(1)}
+    ry={oval.short}
+    transform="translate({oval.center.text()}) rotate({oval.degrees.to_fixed(2)})"
+  />
 }
 
 view Compass(bearing: Int) {

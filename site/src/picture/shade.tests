@@ -1,4 +1,6 @@
+import random
 import ../rules/courtyard { Bearing, example }
+import ../rules/floor { Elevation, Point }
 import ../rules/light { clears_walls }
 import ../rules/sky { Sun }
 
@@ -40,4 +42,70 @@ test "a sun that's square to the walls shades them evenly, right into the corner
   // This sun is behind the 6 m far wall, and drops 4 m over the 8 m floor.
   ray = Ray { across: 0, along: -80_000, up: 40_000 }
   expect shade_height(example(), :near, each(0, 450, 900), ray) == 200
+}
+
+test "a crown's shadow is drawn on just the floor that it's counted as shading" (
+  tree: Tree,
+  altitude: Altitude,
+  azimuth: Bearing,
+) {
+  ray = Sun { altitude: F64(altitude) + 0.123, azimuth: F64(azimuth) + 0.123 }.ray(0)
+  if ray.up <= 0 { return }
+  oval = crown_on_floor(tree, ray)
+  (cos, sin) = (oval.degrees.to_radians().cos(), oval.degrees.to_radians().sin())
+  for x in 7..2000 by 61 {
+    for y in 11..2000 by 59 {
+      (right, down) = (F64(x) - oval.center.x, F64(y) - oval.center.y)
+      out = ((right * cos + down * sin) / oval.long).hypot((down * cos - right * sin) / oval.short)
+      expect (out < 1.0) == tree.blocks(Point { x, y }, ray, 0)
+    }
+  }
+}
+
+// Some of these crowns reach over the walls. The outline is made of straight lines, so a few places
+// at its very edge may differ.
+test "a crown's shadow is drawn on the part of a sunny wall that it shades" {
+  yard = example()
+  var rng = random.new(3), shaded = 0, wrong = 0
+  for _ in 0..200 {
+    spread = 100 + rng.below(500)
+    trunk = yard.point_inside(rng.below(900), rng.below(800), 30)
+    tree = Tree { trunk, height: max(200, spread) + rng.below(200), spread, is_evergreen: true }
+    ray = Sun { altitude: F64(5 + rng.below(70)), azimuth: F64(rng.below(360)) + 0.123 }.ray(0)
+    for wall in Wall.all.filter(it => approach(ray, it) < 0) {
+      strips = strips_of_shade(yard, wall, tree, ray)
+      shadow = strips.map(it => Dot { x: it.along, y: it.low })
+        + strips.reversed().map(it => Dot { x: it.along, y: it.high })
+      for along in 7..yard.length(wall) by 41 {
+        foot = match wall {
+          :far => Point { x: along, y: 0 }
+          :near => Point { x: along, y: 800 }
+          :left => Point { x: 0, y: along }
+          :right => Point { x: 900, y: along }
+        }
+
+        for up in 11..yard.height(wall) by 37 {
+          is_shaded = tree.blocks(foot, ray, Elevation(up))
+          if is_shaded { shaded += 1 }
+          if is_shaded != is_outlined(shadow, F64(along), F64(up)) { wrong += 1 }
+        }
+      }
+    }
+  }
+
+  expect shaded > 5000 and wrong < shaded / 200
+}
+
+// A point is inside any polygon if an odd number of its edges pass above it.
+fn is_outlined(polygon: [Dot], x: F64, y: F64) -> Bool {
+  var above = 0
+  for i, from in polygon {
+    to = polygon[(i + 1) % polygon.size]
+    if (from.x <= x) != (to.x <= x)
+        and from.y + (to.y - from.y) * (x - from.x) / (to.x - from.x) > y {
+      above += 1
+    }
+  }
+
+  above % 2 == 1
 }

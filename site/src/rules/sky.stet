@@ -44,6 +44,11 @@ pub fn is_winter(month: Month, latitude: Latitude) -> Bool {
   if latitude >= 0 { month is 12 | 1 | 2 } else { month is 6..=8 }
 }
 
+// The month in the courtyard, whose day is four minutes ahead of UTC for each degree to the east.
+pub fn month_at(location: Location, moment: Moment) -> Month {
+  time.date(moment + 4m * location.longitude / 100).month
+}
+
 // The point on Earth where the sun is straight overhead, in degrees.
 data Overhead { latitude: F64, longitude: F64 }
 

@@ -52,3 +52,9 @@ test "a sun in the east is to the right of someone who faces north, and ahead if
   expect sun.ray(0) == Ray { across: 86_603, along: 0, up: 50_000 }
   expect sun.ray(90) == Ray { across: 0, along: -86_603, up: 50_000 }
 }
+
+test "a month starts by the courtyard's own midnight, and not by UTC's" {
+  late_on_31_august = time.parse("2026-08-31T22:00:00Z") else panic("not a time")
+  expect month_at(Location { latitude: -3387, longitude: 15_121 }, late_on_31_august) == 9
+  expect month_at(Location { latitude: 3163, longitude: -799 }, late_on_31_august) == 8
+}

@@ -7,6 +7,7 @@ import ../rules/courtyard { Courtyard, seat_radius }
 import ../rules/floor { Point }
 import ../rules/light { is_lit }
 import ../rules/plan { Liters, most_liters }
+import ../rules/sky { Season }
 import ../rules/wishes { Sitting, Taste, Watering, Wishes }
 import ../words
 import ./controls { Amount, Choice, Question, RemoveButton }
@@ -47,6 +48,7 @@ pub view HabitsStage(yard: Courtyard, wishes: Wishes) {
   <Picture
     frame={@frame}
     sun={wishes.sitting.summer_sun(yard.location.latitude)}
+    month={Season.summer.month(yard.location.latitude)}
     class="arranging"
     aria-label="The seats, and the summer shade"
     on.pointerdown={pick_up(event)}

@@ -23,6 +23,7 @@ pub view PlantsStage(plan: Plan) {
   <Picture
     frame={@frame}
     sun={daylight.sun(plan.yard.location.latitude)}
+    month={daylight.month(plan.yard.location.latitude)}
     aria-label="Your courtyard, with its plants full-grown"
   >
     for planting in plan.plantings key planting.plant { <Grown planting={planting}/> }

@@ -9,7 +9,7 @@ import ../rules/floor { Distance }
 import ../rules/shadow_check {
   Reading, any_edge_on_floor, easiest_wall, expected_reach, shortest_check,
 }
-import ../rules/sky { Sun, sun_at }
+import ../rules/sky { Sun, month_at, sun_at }
 import ../words
 import ./controls { Question }
 import ./readings { Readings }
@@ -28,7 +28,12 @@ live wall: Wall = @picked_wall else @easiest else :near
 live is_wall_chosen = @picked_wall is not none or @easiest is not none
 
 pub view ShadowStage(yard: Courtyard) {
-  <Picture frame={Frame(yard)} sun={@sun} aria-label="The shadows that your answers predict">
+  <Picture
+    frame={Frame(yard)}
+    sun={@sun}
+    month={month_at(yard.location, @moment)}
+    aria-label="The shadows that your answers predict"
+  >
     if @is_wall_chosen
         and expected_reach(yard, @wall, @moment) is some(reach)
         and 0 < reach < yard.span_from(@wall) {

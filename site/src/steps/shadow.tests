@@ -372,11 +372,15 @@ test "with a tree, she's told to measure clear of its shade, and the wall's shad
   expect not tab.has_text(css(".panel"), "measure clear")
   tab.click("Walls")
   add_evergreen(tab)
-  tab.click(each("Evergreen", "Bare in winter"))
+  leaves = each("Evergreen", "Bare in winter")
+  tab.click(leaves)
   tab.click("Shadow")
   expect tab.is_visible("This checks only the walls, so measure clear of your tree's shade.")
   tab.click("I looked earlier")
   tab.type(css("input[type=datetime-local]"), "2026-02-28T13:00")
   measure(tab, "Near wall", "2.62")
   expect verdicts(tab) == ["That agrees."]
+
+  // The picture is of that day in February, and not of today.
+  expect tab.count(css(".floor-shade ellipse")) == if leaves == "Evergreen" { 1 } else { 0 }
 }

@@ -69,7 +69,7 @@ pub view SunStage(yard: Courtyard) {
 view SunMap(frame: Frame, spot: Point) {
   live day = day_of(frame.yard, daylight.season)
 
-  <Picture frame={frame} sun={none} aria-label="A map of the hours of sun">
+  <Picture frame={frame} sun={none} month={@day.month} aria-label="A map of the hours of sun">
     view ground() { <Mosaic tiles={tiles(frame.yard, @day)}/> }
     <g class="probe">
       <circle cx={spot.x} cy={spot.y} r={9.0 / frame.scale}/>

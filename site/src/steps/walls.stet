@@ -18,6 +18,7 @@ pub view WallsStage(yard: Courtyard) {
   <Picture
     frame={Frame(yard)}
     sun={daylight.sun(yard.location.latitude)}
+    month={daylight.month(yard.location.latitude)}
     aria-label="Your courtyard from above, with its shadows"
   ></Picture>
   <figcaption>
