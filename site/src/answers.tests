@@ -5,7 +5,9 @@ import time
 import ./rules/almanac
 import ./rules/courtyard { DoorWidth, Heights, Location, Wall }
 import ./rules/floor { Distance, Point }
+import ./rules/plan { Planting }
 import ./rules/plants { Hours, Plant, light_needs }
+import ./rules/trees { Tree }
 import ./steps/helpers { enter }
 
 with test_tabs
@@ -51,22 +53,39 @@ fn doorway_of(door: Door, yard: Courtyard) -> (Int, Int, Int, Int) {
   }
 }
 
-// A gauge gives the least and the most sun of its season's days, and both have to suit the plant.
+// A gauge gives the least and the most sun of its season's days, with the planned trees grown, and
+// both have to suit the plant. Nor may it scorch before they've grown.
 fn check_a_gauge(
   text: Str,
   needs: Hours,
   yard: Courtyard,
-  spot: Point,
-  height: Int,
+  planting: Planting,
+  planned: [Tree],
   months: [Int],
 ) {
   figures = text.split_text(" to ").list().map(part => figure(part, 60.0))
   (least, most) = (figures[0], figures[figures.size - 1])
   expect figures.size == if least == most { 1 } else { 2 }
-  days = months.map(month => almanac.minutes_of_sun(yard, spot, month, height))
+  (spot, height) = (planting.spot, almanac.leaf_height(planting.plant))
+  days = months.map(month => almanac.minutes_of_sun(yard, spot, month, height, planned))
   expect days.any(day => day.allows(least)) and days.all(day => least <= day.most)
   expect days.any(day => day.allows(most)) and days.all(day => day.least <= most)
   expect needs.allows(least) and needs.allows(most)
+  if needs.most < 24 {
+    expect months.all(
+      month => needs.allows(almanac.minutes_of_sun(yard, spot, month, height).least)
+    )
+  }
+}
+
+fn check_her_trees_room(yard: Courtyard, planting: Planting, radius: Int) {
+  for tree in yard.trees {
+    across = Int(tree.trunk.x).clamp(30, yard.width - 30) - planting.spot.x
+    along = Int(tree.trunk.y).clamp(30, yard.depth - 30) - planting.spot.y
+    may_be_under = planting.plant.form is :shrub | :pot and tree.height >= tree.spread + 150
+    expect F64(across * across + along * along).sqrt() - F64(radius)
+      >= if may_be_under { 30.0 } else { F64(tree.spread) / 2.0 }
+  }
 }
 
 // Returns the number of plants on the page.
@@ -88,19 +107,28 @@ fn check_the_page(yard: Courtyard, wishes: Wishes) -> Int {
     (12, [6, 7, 8])
   }
 
+  plantings = List.filled_by(names.size, index => Planting {
+    plant: Plant.all.first_where(it => it.label == names[index]) else panic("it isn't on the list"),
+    spot: spot_from(places[index], yard),
+  })
+
   var liters = 0
-  for index, name in names {
-    plant = Plant.all.first_where(it => it.label == name) else panic("{name} isn't on the list")
-    spot = spot_from(places[index], yard)
+  for index, planting in plantings {
+    (plant, spot) = (planting.plant, planting.spot)
     expect tab.attribute(css(".grown:nth-of-type({index + 1})"), "transform")
       == "translate({spot.x} {spot.y})"
 
-    (wants, height) = (light_needs(plant), almanac.leaf_height(plant))
-    check_a_gauge(hours[2 * index], wants.winter, yard, spot, height, [winter_month])
-    check_a_gauge(hours[2 * index + 1], wants.summer, yard, spot, height, summer_months)
+    wants = light_needs(plant)
+    planned = plantings
+      .filter(it => it.plant != plant)
+      .filter_map(it => almanac.grown_tree(it.plant, it.spot))
+    check_a_gauge(hours[2 * index], wants.winter, yard, planting, planned, [winter_month])
+    check_a_gauge(hours[2 * index + 1], wants.summer, yard, planting, planned, summer_months)
 
-    [.., spread, water] = facts[index].split_text(" · ").list() else panic("no facts for {name}")
+    [.., spread, water] =
+      facts[index].split_text(" · ").list() else panic("no facts for {plant.label}")
     radius = figure(spread, 50.0)
+    check_her_trees_room(yard, planting, radius)
     for (left, top, right, bottom) in doorways {
       (across, along) =
         (max(0, max(left - spot.x, spot.x - right)), max(0, max(top - spot.y, spot.y - bottom)))
@@ -143,6 +171,18 @@ test "a long, narrow courtyard in the south gets a full plan that keeps them" {
   }
 
   expect check_the_page(narrow, Wishes {}) == 5
+}
+
+test "the largest courtyard, with three trees and every plant asked for, keeps them too" {
+  set_time_limit(2m)
+  trees: List<Tree> = [
+    Tree { trunk: Point { x: 500, y: 500 }, height: 1500, spread: 800, is_evergreen: true },
+    Tree { trunk: Point { x: 1990, y: 800 }, height: 600, spread: 405, is_evergreen: false },
+    Tree { trunk: Point { x: 900, y: 1500 }, height: 800, spread: 800, is_evergreen: true },
+  ]
+  largest = Courtyard { ..courtyard.example(), width: 2000, depth: 2000, trees }
+  favorites = if each(false, true) { Plant.all.reversed() } else { Plant.all.list() }
+  expect check_the_page(largest, Wishes { liters: 1000, watering: :daily, favorites }) > 20
 }
 
 // A true shadow of about this length, from a midsummer day, when all four walls cast one.
@@ -253,8 +293,13 @@ fn rows_saved(answers: Answers) -> Int {
 }
 
 test "a double click takes one row from any list" {
-  (step, row) =
-    each(("Walls", ".item:not(.tree)"), ("Walls", ".tree"), ("Shadow", ".reading"), ("Habits", ".item"), ("Plants", ".plant"))
+  (step, row) = each(
+    ("Walls", ".item:not(.tree)"),
+    ("Walls", ".tree"),
+    ("Shadow", ".reading"),
+    ("Habits", ".item"),
+    ("Plants", ".plant"),
+  )
   var full = example()
   for minutes in 0..3 {
     full.yard.add_door()

@@ -90,6 +90,8 @@ pub fn explain(outcome: Outcome) -> Str {
     :no_light => "No spot has its light"
     :no_room => "No room in its light"
     :too_thirsty => "Not enough water left"
+    :too_shady => "Planned trees would shade it too much"
+    :casts_shade => "It would shade another plant too much"
     :ruled_out(:declined) => "You turned it down"
     :ruled_out(:dries_out) => "Needs watering more often"
     :ruled_out(:scented) => "You want no scent"

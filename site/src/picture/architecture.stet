@@ -28,7 +28,10 @@ pub view WallFace(frame: Frame, wall: Wall, ray: Ray?, crowns: [Tree]) {
       <g class="shade">
         <polygon points={outline(shade.wall_shadow(frame, wall, sunlight))}/>
         for i, tree in crowns key i {
-          <polygon class="crown-shade" points={outline(shade.crown_on_wall(frame, wall, tree, sunlight))}/>
+          <polygon
+            class="crown-shade"
+            points={outline(shade.crown_on_wall(frame, wall, tree, sunlight))}
+          />
         }
       </g>
     }

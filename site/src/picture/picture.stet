@@ -10,12 +10,21 @@ import ./frame { Dot, Frame, outline, size }
 import ./own_tree { OwnTree }
 import ./shade { Oval }
 
-// With no `sun` there are no shadows, and `month` says which trees are in leaf. `ground` is drawn on the paving and `children` on top of
+// With no `sun` there are no shadows, and `month` says which trees are in leaf. Only the shadows of
+// `planned` trees are drawn here. `ground` is drawn on the paving and `children` on top of
 // everything, both in the floor's centimeters.
-pub view Picture(frame: Frame, sun: Sun?, month: Month, children: view(), ground: view() = view() {}, ...svg) {
+pub view Picture(
+  frame: Frame,
+  sun: Sun?,
+  month: Month,
+  children: view(),
+  planned: [Tree] = [],
+  ground: view() = view() {},
+  ...svg,
+) {
   yard = frame.yard
   ray = sun.map(it => it.ray(yard.bearing))
-  crowns = crowns_in(yard, month)
+  crowns = crowns_in(yard, month, planned)
 
   <svg
     class="picture"
@@ -24,7 +33,9 @@ pub view Picture(frame: Frame, sun: Sun?, month: Month, children: view(), ground
     role="img"
     ...
   >
-    for wall in Wall.all { <WallFace frame={frame} wall={wall} ray={ray} crowns={crowns}/> }
+    for wall in Wall.all {
+      <WallFace frame={frame} wall={wall} ray={ray} crowns={crowns}/>
+    }
     <g transform="translate({frame.origin.x} {frame.origin.y}) scale({frame.scale})">
       <Floor frame={frame} ray={ray} month={month} crowns={crowns}>ground()</Floor>
       children()
@@ -71,7 +82,12 @@ view Floor(frame: Frame, ray: Ray?, month: Month, crowns: [Tree], children: view
     if yard.has_fountain { <Fountain area={yard.fountain_area()}/> }
     for i, seat in yard.seats key i { <Seat area={yard.seat_area(seat)} number={i + 1}/> }
     for i, tree in yard.own_trees() key i {
-      <OwnTree frame={frame} tree={tree} number={i + 1} is_bare={not is_in_leaf(tree, yard, month)}/>
+      <OwnTree
+        frame={frame}
+        tree={tree}
+        number={i + 1}
+        is_bare={not is_in_leaf(tree, yard, month)}
+      />
     }
   </svg>
 }

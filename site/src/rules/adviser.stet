@@ -1,10 +1,10 @@
 // Chooses a few plants and their places, taking the most appealing one that fits each time.
 import ./appeal
-import ./plan { Plan, Planting, has_right_light, suits }
+import ./plan { Plan, Planting, has_right_light, starves, suits }
 import ./plants { Plant, harvest, scent }
 import ./prospects {
-  allows_scent, could_add, could_add_both, could_add_fruit, could_add_scent, could_plant, grew_from,
-  has_fruit, has_scent, is_scented_option, is_welcome, wishes_unmet,
+  allows_scent, could_add, could_add_both, could_add_fruit, could_add_scent, could_but_for_shade,
+  could_plant, grew_from, has_fruit, has_scent, is_scented_option, is_welcome, wishes_unmet,
 }
 import ./sky { Ray }
 import ./survey { Spot, Survey, are_surveyed }
@@ -164,56 +164,60 @@ fn best_fruit_for_both(plan: Plan, spots: [Spot], wishes: Wishes) -> Idea? {
   }
 
   ray = appeal.sitting_ray(plan.yard, wishes)
-  fruits = fruit_plants()
-  var ideas = List<Idea>()
-  for index, plant in fruits {
-    invariant every idea in ideas {
-      harvest(idea.planting.plant) is not none
-        and could_plant(plan, idea.planting, wishes)
-        and could_add(plan, idea.planting.plant, spots, wishes)
-        and allows_scent(idea.planting, plan, spots, wishes)
-    }
-
-    invariant if ideas.is_empty() {
-      every tried in fruits[..index] {
-        every spot in spots {
-          first = Planting { plant: tried, spot: spot.point }
-          not (could_plant(plan, first, wishes) and allows_scent(first, plan, spots, wishes))
-        }
-      }
-    }
-
-    sparing = spots_that_allow_scent(plant, plan, spots, wishes)
-    if best_idea(plant, plan, sparing, wishes, ray) is some(idea) { ideas.push(idea) }
-  }
-
-  ideas.max_by(idea => idea.points)
+  followers = scented_options(plan, spots, wishes)
+  fruit_plants()
+    .filter_map(plant => best_idea_before(followers, plant, plan, spots, wishes, ray))
+    .max_by(idea => idea.points)
 }
 
-fn spots_that_allow_scent(plant: Plant, plan: Plan, spots: [Spot], wishes: Wishes) -> List<Spot> {
+fn best_idea_before(
+  followers: [Planting],
+  plant: Plant,
+  plan: Plan,
+  spots: [Spot],
+  wishes: Wishes,
+  ray: Ray,
+) -> Idea? {
   proved require are_surveyed(spots, plan.yard)
-  claim every spot in result {
-    spots.has(spot) and allows_scent(Planting { plant, spot: spot.point }, plan, spots, wishes)
+  proved require every planting: Planting {
+    followers.has(planting) == is_scented_option(planting, plan, spots, wishes)
   }
 
-  claim every spot in spots {
-    first = Planting { plant, spot: spot.point }
-    if could_plant(plan, first, wishes) and allows_scent(first, plan, spots, wishes) {
-      result.has(spot)
+  claim if result is some(idea) {
+    could_plant(plan, idea.planting, wishes)
+      and allows_scent(idea.planting, plan, spots, wishes)
+      and any spot in spots { idea.planting == Planting { plant, spot: spot.point } }
+  } else {
+    every spot in spots {
+      first = Planting { plant, spot: spot.point }
+      not (could_plant(plan, first, wishes) and allows_scent(first, plan, spots, wishes))
     }
   }
 
-  open = open_spots(plant, plan, spots, wishes)
-  if open.is_empty() or scent(plant) != :unscented { return open }
-  followers = scented_options(plan, spots, wishes)
-    .filter(other => plan.liters() + plant.liters + other.plant.liters <= plan.limit)
-  open.filter(spot => {
-    canopy = Planting { plant, spot: spot.point }.canopy()
-    followers.any(other => not canopy.overlaps(other.canopy()))
+  if scent(plant) != :unscented { return best_idea(plant, plan, spots, wishes, ray) }
+  left = plan.limit - plan.liters() - plant.liters
+  affordable = followers.filter(second => second.plant.liters <= left)
+  best = try ranked_spots(plant, plan, spots, wishes, ray).first_where(spot => {
+    leaves_a_place(plan, Planting { plant, spot: spot.point }, affordable)
+  })
+
+  idea_at(best, plant, plan, wishes, ray)
+}
+
+// Whether `first` can share the sun with the plan, and then leave room and sun for a follower.
+fn leaves_a_place(plan: Plan, first: Planting, followers: [Planting]) -> Bool {
+  canopy = first.canopy()
+  roomy = followers.filter(second => not canopy.overlaps(second.canopy()))
+  if roomy.is_empty() or not plan.can_share_sun_with(first) { return false }
+  roomy.any(second => {
+    grown = (copy plan.plantings) + [first] + [second]
+
+    // The newest is the likeliest to starve.
+    grown.reversed().all(planting => not starves(plan.yard, plan.days, planting, grown))
   })
 }
 
-// Every scented plant that could go in now, at every spot where it could.
+// Every scented plant that could go in now but for shade, at every spot where it could.
 fn scented_options(plan: Plan, spots: [Spot], wishes: Wishes) -> List<Planting> {
   proved require are_surveyed(spots, plan.yard)
   claim every planting: Planting {
@@ -233,7 +237,7 @@ fn scented_options(plan: Plan, spots: [Spot], wishes: Wishes) -> List<Planting> 
       open_spots(plant, plan, spots, wishes).map(spot => Planting { plant, spot: spot.point })
     prove every spot in spots {
       planting = Planting { plant, spot: spot.point }
-      if could_plant(plan, planting, wishes) { options.has(planting) }
+      if could_but_for_shade(plan, planting, wishes) { options.has(planting) }
     } by {
       prove open_spots(plant, plan, spots, wishes).has(spot)
     }
@@ -292,23 +296,45 @@ fn best_idea(plant: Plant, plan: Plan, spots: [Spot], wishes: Wishes, ray: Ray) 
       and any spot in spots { idea.planting == Planting { plant, spot: spot.point } }
   }
 
-  best = try open_spots(plant, plan, spots, wishes)
-    .max_by(spot => appeal.of_spot(plant, spot, plan, wishes, ray))
+  // Shade is the costly check, so it's made last, and only until a spot passes.
+  best = try ranked_spots(plant, plan, spots, wishes, ray)
+    .first_where(spot => plan.can_share_sun_with(Planting { plant, spot: spot.point }))
+  idea_at(best, plant, plan, wishes, ray)
+}
+
+fn idea_at(spot: Spot, plant: Plant, plan: Plan, wishes: Wishes, ray: Ray) -> Idea {
   Idea {
-    planting: Planting { plant, spot: best.point },
+    planting: Planting { plant, spot: spot.point },
     points: appeal.of_plant(plant, plan, wishes)
-      + appeal.of_spot(plant, best, plan, wishes, ray) / 2,
+      + appeal.of_spot(plant, spot, plan, wishes, ray) / 2,
   }
+}
+
+// The open spots, with the most appealing first.
+fn ranked_spots(plant: Plant, plan: Plan, spots: [Spot], wishes: Wishes, ray: Ray) -> List<Spot> {
+  proved require are_surveyed(spots, plan.yard)
+  claim every spot in result {
+    spots.has(spot) and could_but_for_shade(plan, Planting { plant, spot: spot.point }, wishes)
+  }
+
+  claim every spot in spots {
+    if could_but_for_shade(plan, Planting { plant, spot: spot.point }, wishes) { result.has(spot) }
+  }
+
+  open_spots(plant, plan, spots, wishes)
+    .map(spot => (appeal.of_spot(plant, spot, plan, wishes, ray), spot))
+    .sorted_by(((points, _)) => -points)
+    .map(((_, spot)) => spot)
 }
 
 fn open_spots(plant: Plant, plan: Plan, spots: [Spot], wishes: Wishes) -> List<Spot> {
   proved require are_surveyed(spots, plan.yard)
   claim every spot in result {
-    spots.has(spot) and could_plant(plan, Planting { plant, spot: spot.point }, wishes)
+    spots.has(spot) and could_but_for_shade(plan, Planting { plant, spot: spot.point }, wishes)
   }
 
   claim every spot in spots {
-    if could_plant(plan, Planting { plant, spot: spot.point }, wishes) { result.has(spot) }
+    if could_but_for_shade(plan, Planting { plant, spot: spot.point }, wishes) { result.has(spot) }
   }
 
   if plan.has(plant) or wishes.objection_to(plant) is not none or not plan.can_water(plant) {
@@ -329,7 +355,17 @@ fn is_open_to(plant: Plant, spot: Spot, plan: Plan) -> Bool {
 }
 
 // Why a plant is in the plan or out of it. A reason that she can't change comes before one she can.
-pub type Outcome = chosen | no_light | ruled_out(Objection) | no_room | too_thirsty | would_fit
+// The shade of planned trees comes last, so that it's given only if nothing else is against the
+// plant.
+pub type Outcome =
+  | chosen
+  | no_light
+  | ruled_out(Objection)
+  | no_room
+  | too_thirsty
+  | too_shady
+  | casts_shade
+  | would_fit
 
 pub fn outcome(plant: Plant, plan: Plan, survey: Survey, wishes: Wishes) -> Outcome {
   claim (result == :chosen) == any planting in plan.plantings { planting.plant == plant }
@@ -347,7 +383,21 @@ pub fn outcome(plant: Plant, plan: Plan, survey: Survey, wishes: Wishes) -> Outc
     }
     :ruled_out(objection) => wishes.objection_to(plant) == objection
     :too_thirsty => not plan.can_water(plant)
-    :chosen | :would_fit => true
+    :chosen | :too_shady | :casts_shade | :would_fit => true
+  }
+
+  // Shade is blamed just when it alone keeps the plant out, and then it's the right trees' shade.
+  claim if identical(plan.yard, survey.yard) {
+    (result is :too_shady | :casts_shade | :would_fit) == any spot in survey.spots {
+      could_but_for_shade(plan, Planting { plant, spot: spot.point }, wishes)
+    }
+  }
+
+  claim if identical(plan.yard, survey.yard) {
+    (result is :casts_shade | :would_fit) == any spot in survey.spots {
+      planting = Planting { plant, spot: spot.point }
+      could_but_for_shade(plan, planting, wishes) and not plan.is_too_shady_for(planting)
+    }
   }
 
   spots = survey.spots
@@ -356,5 +406,14 @@ pub fn outcome(plant: Plant, plan: Plan, survey: Survey, wishes: Wishes) -> Outc
   if wishes.objection_to(plant) is some(objection) { return :ruled_out(objection) }
   if not spots.any(spot => is_open_to(plant, spot, plan)) { return :no_room }
   if not plan.can_water(plant) { return :too_thirsty }
-  :would_fit
+
+  var found = Outcome.too_shady
+  for spot in spots {
+    planting = Planting { plant, spot: spot.point }
+    if not is_open_to(plant, spot, plan) or plan.is_too_shady_for(planting) { continue }
+    if not plan.is_harmed_by(planting) { return :would_fit }
+    found = :casts_shade
+  }
+
+  found
 }

@@ -1,3 +1,4 @@
+import random
 import ./courtyard { Courtyard, Heights, Location, example }
 import ./floor { Point }
 import ./trees { Tree }
@@ -84,12 +85,14 @@ test "favorites that fill the plan don't cost her the fruit and scent that she w
 }
 
 // In the first, the pomegranate has to leave its best spot. In the second, an olive would be the
-// best fruit, but would take the whole floor. In the third, any fruit does.
+// best fruit, but would take the whole floor. In the third, any fruit does. In the fourth, its
+// shade would leave a lavender 5.6 h at most, wherever the two stood.
 test "scarce room goes to fruit and scent together, or else to fruit" {
   (width, depth, expected): (courtyard.Side, courtyard.Side, List<Plant>) = each(
-    (280, 270, [:pomegranate, :lavender]),
-    (300, 300, [:pomegranate, :lavender]),
+    (280, 280, [:pomegranate, :lavender, :aloe]),
+    (300, 300, [:pomegranate, :lavender, :aloe]),
     (240, 240, [:pomegranate]),
+    (280, 270, [:pomegranate, :aloe]),
   )
   heights = Heights { far: 50, right: 50, near: 50, left: 50 }
   yard = Courtyard { location: example().location, bearing: 0, width, depth, heights }
@@ -116,6 +119,44 @@ test "a plan is short only if nothing else could go anywhere" (yard: Courtyard, 
       expect outcome(plant, plan, surveyed, wishes) != :would_fit
     }
   }
+}
+
+// This asks `Plan.add` about one spot after another, and takes none of the adviser's shortcuts.
+fn ways_to_add(plant: Plant, plan: Plan, surveyed: Survey) -> List<Plan> {
+  surveyed.spots.filter_map(spot => {
+    planting = Planting { plant, spot: spot.point }
+    if not plan.has_room_for(planting) or not suits(plant, spot.sun_for(plant)) { return none }
+    var longer = copy plan
+    longer.add(planting) catch _ { return none }
+    longer
+  })
+}
+
+test "she gets an olive and a lavender together just when some two spots suit them both" {
+  set_time_limit(120s)
+  wishes = Wishes { declined: Plant.all.filter(plant => plant is not :olive | :lavender) }
+  var rng = random.new(4), both = 0, parted_by_shade = 0
+  for _ in 0..20 {
+    [far, right, near, left] =
+      List.filled_by(4, _ => courtyard.Height(50 + rng.below(250))) else panic("there are four")
+    yard = Courtyard {
+      location: example().location,
+      bearing: rng.below(360),
+      width: 410 + rng.below(60),
+      depth: 410 + rng.below(60),
+      heights: Heights { far, right, near, left },
+    }
+
+    surveyed = Survey(yard)
+    olives = ways_to_add(:olive, Plan(yard, 150), surveyed)
+    is_possible = olives.any(plan => not ways_to_add(:lavender, plan, surveyed).is_empty())
+    plan = advise(surveyed, wishes)
+    expect (plan.plantings.size == 2) == is_possible
+    if is_possible { both += 1 }
+    if outcome(:lavender, plan, surveyed, wishes) == :too_shady { parted_by_shade += 1 }
+  }
+
+  expect both > 0 and parted_by_shade > 0
 }
 
 // These are the smallest and the largest floor for each number of plants.

@@ -103,11 +103,11 @@ pub data Count { least: Int, most: Int }
 pub fn Count.allows(self, minutes: Int) -> Bool { @least <= minutes <= @most }
 
 // The minutes of sun on the 21st of a month, judged at the middle of each six.
-pub fn minutes_of_sun(yard: Courtyard, spot: Point, month: Int, height: Int = 0) -> Count {
+pub fn minutes_of_sun(yard: Courtyard, spot: Point, month: Int, height: Int = 0, planned: [Tree] = []) -> Count {
   noon = time.parse("2026-{month.zero_pad(2)}-21T12:00:00Z") else panic("not a month")
   declination = entry_for(noon).declination
   bare_months = if yard.location.latitude < 0 { [6, 7, 8] } else { [12, 1, 2] }
-  leafy = yard.trees.filter(tree => tree.is_evergreen or not bare_months.has(month))
+  leafy = (yard.trees + planned).filter(tree => tree.is_evergreen or not bare_months.has(month))
   nudges = [-slack, 0.0, slack]
   var count = Count { least: 0, most: 0 }
   for minute in 3..1440 by 6 {
@@ -133,6 +133,19 @@ pub table leaf_height(plant: Plant) -> Int {
   :lemon or :pomegranate    => 280
   :jasmine or :star_jasmine or :bougainvillea or :grapevine => 180
   else                      => 0
+}
+
+// The tree that a plant will grow into, if it's one.
+pub fn grown_tree(plant: Plant, trunk: Point) -> Tree? {
+  match plant {
+    :bitter_orange | :loquat => Tree { trunk, height: 500, spread: 280, is_evergreen: true }
+    :olive => Tree { trunk, height: 500, spread: 300, is_evergreen: true }
+    :fig => Tree { trunk, height: 500, spread: 320, is_evergreen: false }
+    :lemon => Tree { trunk, height: 400, spread: 240, is_evergreen: true }
+    :pomegranate => Tree { trunk, height: 400, spread: 240, is_evergreen: false }
+    :banana => Tree { trunk, height: 400, spread: 220, is_evergreen: true }
+    else => none
+  }
 }
 
 // How far straight out from its foot a wall's shadow reaches, in centimeters.

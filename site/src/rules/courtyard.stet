@@ -188,7 +188,8 @@ fn Courtyard.emptiest_quarter(self, taken: [Point]) -> Point {
     @point_inside(@width * across / 40 * 10, @depth * along / 40 * 10, seat_radius)
   })
 
-  quarters.max_by(point => taken.map(other => other.distance(point)).min() else 0) else panic("there are four")
+  quarters.max_by(point => taken.map(other => other.distance(point)).min() else 0)
+    else panic("there are four")
 }
 
 // A new seat goes in the quarter of the floor that's furthest from the others.
@@ -201,7 +202,12 @@ pub fn Courtyard.add_seat(edit self) {
 pub fn Courtyard.add_tree(edit self) {
   if @trees.size == most_trees { return }
   taken = @seats.map(seat => @seat_area(seat).center) + @own_trees().map(tree => tree.trunk)
-  @trees.push(Tree { trunk: @emptiest_quarter(taken), height: 400, spread: 300, is_evergreen: true })
+  @trees.push(Tree {
+    trunk: @emptiest_quarter(taken),
+    height: 400,
+    spread: 300,
+    is_evergreen: true,
+  })
 }
 
 // The riad in Marrakech that a first visit shows.

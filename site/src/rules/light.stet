@@ -90,9 +90,9 @@ pub fn is_in_leaf(tree: Tree, yard: Courtyard, month: Month) -> Bool {
   tree.is_evergreen or not is_winter(month, yard.location.latitude)
 }
 
-// The trees that cast shade in a month.
-pub fn crowns_in(yard: Courtyard, month: Month) -> List<Tree> {
-  yard.own_trees().filter(tree => is_in_leaf(tree, yard, month))
+// The trees that cast shade in a month, among her own and any that are planned.
+pub fn crowns_in(yard: Courtyard, month: Month, planned: [Tree] = []) -> List<Tree> {
+  (yard.own_trees() + planned).filter(tree => is_in_leaf(tree, yard, month))
 }
 
 // The sun's track through one day, as a courtyard sees it. It doesn't depend on the walls, so it's
@@ -109,14 +109,21 @@ pub fn day_of(yard: Courtyard, season: Season) -> Day {
 }
 
 // Every figure for hours of sun that the page shows or uses comes from here.
-pub fn sun_minutes(yard: Courtyard, spot: Point, day: Day, height: Elevation = 0) -> Minutes {
+pub fn sun_minutes(
+  yard: Courtyard,
+  spot: Point,
+  day: Day,
+  height: Elevation = 0,
+  planned: [Tree] = [],
+) -> Minutes {
   claim if is_on_the_floor(yard, spot) {
     result
-      == 6
-        * day.rays.count(ray => sees_the_sun(yard, crowns_in(yard, day.month), spot, height, ray))
+      == 6 * day.rays.count(
+        ray => sees_the_sun(yard, crowns_in(yard, day.month, planned), spot, height, ray)
+      )
   }
 
-  crowns = crowns_in(yard, day.month)
+  crowns = crowns_in(yard, day.month, planned)
   var steps = 0
   for ray in day.rays {
     if is_lit(yard, crowns, spot, ray, height) { steps += 1 }
@@ -143,12 +150,18 @@ pub data SunRange { least: Minutes, most: Minutes }
 
 pub data Exposure { winter: Minutes, summer: SunRange }
 
-pub fn exposure(yard: Courtyard, spot: Point, days: FourDays, height: Elevation = 0) -> Exposure {
-  early = sun_minutes(yard, spot, days.early, height)
-  middle = sun_minutes(yard, spot, days.middle, height)
-  late = sun_minutes(yard, spot, days.late, height)
+pub fn exposure(
+  yard: Courtyard,
+  spot: Point,
+  days: FourDays,
+  height: Elevation = 0,
+  planned: [Tree] = [],
+) -> Exposure {
+  early = sun_minutes(yard, spot, days.early, height, planned)
+  middle = sun_minutes(yard, spot, days.middle, height, planned)
+  late = sun_minutes(yard, spot, days.late, height, planned)
   Exposure {
-    winter: sun_minutes(yard, spot, days.winter, height),
+    winter: sun_minutes(yard, spot, days.winter, height, planned),
     summer: SunRange { least: min(early, min(middle, late)), most: max(early, max(middle, late)) },
   }
 }

@@ -3,7 +3,8 @@
 import ./courtyard { Courtyard, Wall }
 import ./floor { Circle, Point }
 import ./light { Exposure, FourDays, exposure }
-import ./plants { Plant, light_needs }
+import ./plants { Plant, light_needs, tree_height }
+import ./trees { Tree, TreeHeight, TreeSpread }
 
 // A climber is planted no further than this from a wall, which has to be high enough to hold it.
 const climbing_reach = 40
@@ -18,6 +19,21 @@ pub data Planting { plant: Plant, spot: Point }
 // The floor that the plant covers when it's full-grown.
 pub fn Planting.canopy(self) -> Circle { Circle { center: @spot, radius: @plant.radius() } }
 
+// The tree that it will grow into, if it's a tree.
+pub fn Planting.tree(self) -> Tree? {
+  Tree {
+    trunk: @spot,
+    height: TreeHeight(try tree_height(@plant)),
+    spread: TreeSpread(@plant.spread),
+    is_evergreen: @plant.is_evergreen_tree(),
+  }
+}
+
+// The planned trees that could shade a plant. A tree never shades itself.
+pub fn trees_around(planting: Planting, plantings: [Planting]) -> List<Tree> {
+  plantings.filter(other => other != planting).filter_map(other => other.tree())
+}
+
 pub fn suits(plant: Plant, sun: Exposure) -> Bool {
   wants = light_needs(plant)
   wants.winter.allows(sun.winter)
@@ -30,11 +46,32 @@ pub fn is_enough(plant: Plant, sun: Exposure) -> Bool {
   sun.winter >= Int(wants.winter.least) * 60 and sun.summer.least >= Int(wants.summer.least) * 60
 }
 
+// This is its light today, with her own trees and none that are planned.
 pub fn has_right_light(yard: Courtyard, planting: Planting) -> Bool {
   suits(
     planting.plant,
     exposure(yard, planting.spot, FourDays(yard), planting.plant.light_height()),
   )
+}
+
+// A plant's sun once the trees among `plantings` are full-grown.
+pub fn grown_sun(
+  yard: Courtyard,
+  days: FourDays,
+  planting: Planting,
+  plantings: [Planting],
+) -> Exposure {
+  exposure(
+    yard,
+    planting.spot,
+    days,
+    planting.plant.light_height(),
+    trees_around(planting, plantings),
+  )
+}
+
+pub fn starves(yard: Courtyard, days: FourDays, planting: Planting, plantings: [Planting]) -> Bool {
+  not is_enough(planting.plant, grown_sun(yard, days, planting, plantings))
 }
 
 pub fn blocks_a_door(yard: Courtyard, planting: Planting) -> Bool {
@@ -62,11 +99,15 @@ pub fn fits_between_walls(yard: Courtyard, planting: Planting) -> Bool {
 
 pub type Plan {
   pub readonly yard: Courtyard,
+  pub readonly days: FourDays,
   pub readonly limit: Liters,
   pub readonly plantings: List<Planting>,
 }
+  claim @days == FourDays(@yard)
   // Each plant gets the light that it needs at its own spot, in winter and all through the summer.
   claim every planting in @plantings { has_right_light(@yard, planting) }
+  // It still gets enough when every tree is full-grown.
+  claim every planting in @plantings { not starves(@yard, @days, planting, @plantings) }
   // No full-grown plant reaches into a doorway.
   claim every planting in @plantings { not blocks_a_door(@yard, planting) }
   // The week's water is within her limit.
@@ -81,7 +122,9 @@ pub type Plan {
       and every earlier in 0..later { not @plantings[earlier].canopy().overlaps(planting.canopy()) }
   }
 
-pub fn Plan.new(yard: Courtyard, limit: Liters) -> Plan { Plan { yard, limit, plantings: [] } }
+pub fn Plan.new(yard: Courtyard, limit: Liters) -> Plan {
+  Plan { yard, days: FourDays(yard), limit, plantings: [] }
+}
 
 pub fn Plan.liters(self) -> Int {
   claim result == @plantings.sum(planting => Int(planting.plant.liters)) and result <= @limit
@@ -90,6 +133,8 @@ pub fn Plan.liters(self) -> Int {
 }
 
 pub fn Plan.has(self, plant: Plant) -> Bool { @plantings.any(planting => planting.plant == plant) }
+
+pub fn Plan.trees(self) -> List<Tree> { @plantings.filter_map(planting => planting.tree()) }
 
 pub fn Plan.can_water(self, plant: Plant) -> Bool {
   claim result == (plant.liters <= @limit - @plantings.sum(planting => Int(planting.plant.liters)))
@@ -105,18 +150,37 @@ pub fn Plan.has_room_for(self, planting: Planting) -> Bool {
     and not @plantings.any(other => other.canopy().overlaps(planting.canopy()))
 }
 
-pub type Refusal = too_thirsty | no_room | wrong_light
+// Whether the trees that are planned would leave a newcomer too little sun.
+pub fn Plan.is_too_shady_for(self, planting: Planting) -> Bool {
+  starves(@yard, @days, planting, @plantings)
+}
+
+// Whether a newcomer's shade would leave too little for a plant that's already placed.
+pub fn Plan.is_harmed_by(self, planting: Planting) -> Bool {
+  if planting.tree() is none { return false }
+  grown = @plantings + [planting]
+  @plantings.any(other => starves(@yard, @days, other, grown))
+}
+
+pub fn Plan.can_share_sun_with(self, planting: Planting) -> Bool {
+  not @is_too_shady_for(planting) and not @is_harmed_by(planting)
+}
+
+pub type Refusal = too_thirsty | no_room | wrong_light | too_shady | casts_shade
 
 pub fn Plan.add(edit self, planting: Planting) {
   claim succeeds
     == old (@can_water(planting.plant)
       and @has_room_for(planting)
-      and has_right_light(@yard, planting))
+      and has_right_light(@yard, planting)
+      and @can_share_sun_with(planting))
   claim @plantings == if succeeds { old @plantings + [planting] } else { old @plantings }
   claim identical(@yard, old @yard) and @limit == old @limit
 
   if not @can_water(planting.plant) { fail Refusal.too_thirsty }
   if not @has_room_for(planting) { fail Refusal.no_room }
   if not has_right_light(@yard, planting) { fail Refusal.wrong_light }
+  if @is_too_shady_for(planting) { fail Refusal.too_shady }
+  if @is_harmed_by(planting) { fail Refusal.casts_shade }
   @plantings.push(planting)
 }

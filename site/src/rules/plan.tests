@@ -1,3 +1,4 @@
+import ./almanac
 import ./courtyard { Heights, example }
 import ./light { SunRange }
 import ./trees { Tree, TreeHeight, TreeSpread }
@@ -85,6 +86,10 @@ test "an orange grows up into the light of a two-story riad" {
   plan.add(orange)
 }
 
+fn sun_among(planting: Planting, plantings: [Planting]) -> Exposure {
+  grown_sun(example(), FourDays(example()), planting, plantings)
+}
+
 fn with_evergreen(x: Int, y: Int, height: TreeHeight, spread: TreeSpread) -> Courtyard {
   trunk = example().point_inside(x, y, 0)
   Courtyard { ..example(), trees: [Tree { trunk, height, spread, is_evergreen: true }] }
@@ -103,6 +108,12 @@ test "her own tree can keep a plant from scorching" {
   acanthus = at(:acanthus, 120, 90)
   expect sun_today(example(), acanthus).summer.most == 306
   expect not may_stand(example(), [acanthus])
+
+  // A planned one can't, since it takes years to grow.
+  lemon = at(:lemon, 270, 190)
+  expect sun_among(acanthus, [lemon]).summer == SunRange { least: 138, most: 144 }
+  expect may_stand(example(), [lemon]) and not may_stand(example(), [lemon, acanthus])
+
   yard = with_evergreen(270, 190, 400, 240)
   expect sun_today(yard, acanthus).summer == SunRange { least: 138, most: 144 }
   expect may_stand(yard, [acanthus])
@@ -130,4 +141,32 @@ test "a tree that has slid takes its room where it stands" {
   yard = Courtyard { ..with_evergreen(800, 700, 300, 200), width: 600 }
   expect crowds_her_trees(yard, at(:aloe, 441, 700))
     and not crowds_her_trees(yard, at(:aloe, 440, 700))
+}
+
+test "each tree of the list grows to its own size, and nothing else has a crown" {
+  planting = at(each(Plant.all), 300, 300)
+  expect planting.tree() == almanac.grown_tree(planting.plant, planting.spot)
+  expect planting.plant.light_height() == almanac.leaf_height(planting.plant)
+}
+
+test "a tree shades its neighbors, but never itself" {
+  (lemon, jasmine) = (at(:lemon, 270, 190), at(:star_jasmine, 870, 550))
+  plantings = [lemon, jasmine, at(:pomegranate, 390, 630)]
+  expect may_stand(example(), plantings)
+  expect sun_among(lemon, plantings) == sun(438, 552, 576)
+  expect sun_among(jasmine, plantings) == sun(84, 282, 324)
+}
+
+test "a lemon can't take a rosemary's winter sun, whichever is first, but a bare tree takes none" {
+  (rosemary, lemon) = (at(:rosemary, 390, 170), at(:lemon, 390, 630))
+  expect sun_among(rosemary, []).winter == 240 and sun_among(rosemary, [lemon]).winter == 126
+
+  var plan = Plan(example(), 500)
+  plan.add(rosemary)
+  expect plan.add(lemon) fails :casts_shade
+  plan.add(at(:pomegranate, 390, 630))
+
+  plan = Plan(example(), 500)
+  plan.add(lemon)
+  expect plan.add(rosemary) fails :too_shady
 }

@@ -50,6 +50,8 @@ pub table tree_height(plant: Plant) -> Elevation? {
 
 claim every plant: Plant { (tree_height(plant) is not none) == (plant.form == :tree) }
 
+pub fn Plant.is_evergreen_tree(self) -> Bool { @form == :tree and self is not :fig | :pomegranate }
+
 const climber_light_height = 180
 
 // How far above its spot a plant's light is counted. For a tree, that's the middle of its crown.

@@ -1,12 +1,17 @@
 // What could still go into a plan, at the spots that the adviser tries. These are the words of the
 // claims in adviser.stet, and none of this runs.
-import ./plan { Plan, Planting, has_right_light }
+import ./plan { Plan, Planting, has_right_light, starves }
 import ./plants { Plant, harvest, scent }
 import ./survey { Spot }
 import ./wishes { Wishes }
 
 // Whether `Plan.add` would take this planting, and she'd be glad of it.
 pub spec fn could_plant(plan: Plan, planting: Planting, wishes: Wishes) -> Bool {
+  could_but_for_shade(plan, planting, wishes) and plan.can_share_sun_with(planting)
+}
+
+// The same, if planned trees cast no shade.
+pub spec fn could_but_for_shade(plan: Plan, planting: Planting, wishes: Wishes) -> Bool {
   not plan.plantings.any(other => other.plant == planting.plant)
     and wishes.objection_to(planting.plant) is none
     and plan.can_water(planting.plant)
@@ -40,6 +45,7 @@ pub spec fn could_add_scent(plan: Plan, spots: [Spot], wishes: Wishes) -> Bool {
   }
 }
 
+// A scented plant at one of the spots, which nothing but shade could keep out.
 pub spec fn is_scented_option(
   planting: Planting,
   plan: Plan,
@@ -49,19 +55,25 @@ pub spec fn is_scented_option(
   opaque
 
   scent(planting.plant) != :unscented
-    and could_plant(plan, planting, wishes)
+    and could_but_for_shade(plan, planting, wishes)
     and any spot in spots { spot.point == planting.spot }
 }
 
-// Either this planting is scented, or one that is could share the water and the floor with it.
+// Either this planting is scented, or one that is could share the water, the floor and the sun with
+// it.
 pub spec fn allows_scent(first: Planting, plan: Plan, spots: [Spot], wishes: Wishes) -> Bool {
   opaque
 
   scent(first.plant) != :unscented or any second: Planting {
-    is_scented_option(second, plan, spots, wishes)
-      and plan.liters() + first.plant.liters + second.plant.liters <= plan.limit
-      and not first.canopy().overlaps(second.canopy())
+    is_scented_option(second, plan, spots, wishes) and can_follow(second, first, plan)
   }
+}
+
+pub spec fn can_follow(second: Planting, first: Planting, plan: Plan) -> Bool {
+  grown = plan.plantings + [first] + [second]
+  plan.liters() + first.plant.liters + second.plant.liters <= plan.limit
+    and not first.canopy().overlaps(second.canopy())
+    and every planting in grown { not starves(plan.yard, plan.days, planting, grown) }
 }
 
 pub spec fn could_add_both(plan: Plan, spots: [Spot], wishes: Wishes) -> Bool {
@@ -111,8 +123,7 @@ pub proof fn scent_can_follow(
   prove every second: Planting {
     if scent(first.plant) == :unscented
         and is_scented_option(second, before, spots, wishes)
-        and before.liters() + first.plant.liters + second.plant.liters <= before.limit
-        and not first.canopy().overlaps(second.canopy()) {
+        and can_follow(second, first, before) {
       could_add_scent(after, spots, wishes)
     }
   } by {

@@ -5,9 +5,8 @@ import ../answers { change_wishes }
 import ../picture/foliage { Thumbnail }
 import ../portraits { botanical_name, remark }
 import ../reasons
-import ../rules/courtyard { Courtyard }
-import ../rules/light { FourDays, SunRange, exposure }
-import ../rules/plan { Planting }
+import ../rules/light { SunRange }
+import ../rules/plan { Plan, Planting, grown_sun }
 import ../rules/plants { Hours, Plant, light_needs }
 import ../rules/wishes { Wishes }
 import ../words
@@ -16,9 +15,9 @@ import ./controls { refuse_undo }
 // A gauge runs from no sun to this many minutes.
 const gauge_minutes = 720
 
-pub view PlantCard(yard: Courtyard, planting: Planting, wishes: Wishes, number: Int, ...li) {
-  live sun = exposure(yard, planting.spot, FourDays(yard), planting.plant.light_height())
-  plant = planting.plant
+pub view PlantCard(plan: Plan, planting: Planting, wishes: Wishes, number: Int, ...li) {
+  live sun = grown_sun(plan.yard, plan.days, planting, plan.plantings)
+  (yard, plant) = (plan.yard, planting.plant)
   winter = SunRange { least: @sun.winter, most: @sun.winter }
 
   <li class="plant" ...>

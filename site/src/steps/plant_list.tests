@@ -26,6 +26,22 @@ test "the list says why each plant is in or out" {
   expect standing(tab, :rosemary) == "No spot has its light"
 }
 
+test "the list says when only shade keeps a plant out, and whose" {
+  tab = open_tab("/")
+  tab.click("Plants")
+  expect standing(tab, :lavender) == "Planned trees would shade it too much"
+
+  tab.click("Ask for Lavender")
+  tab.click("Ask for Lemon")
+  tab.click("Ask for Pomegranate")
+  tab.click("Ask for Olive")
+  expect standing(tab, :olive) == "It would shade another plant too much"
+  expect tab.texts(css(".unmet")) == ["Olive was left out: it would shade another plant too much."]
+
+  tab.click("Ask for Lavender")
+  expect standing(tab, :olive) == "In your plan"
+}
+
 // These four can wait 1, 2, 4 and 7 days for water.
 test "each answer about watering rules out just the plants that would dry out" {
   (answer, expected) = each(

@@ -24,6 +24,7 @@ pub view PlantsStage(plan: Plan) {
     frame={@frame}
     sun={daylight.sun(plan.yard.location.latitude)}
     month={daylight.month(plan.yard.location.latitude)}
+    planned={plan.trees()}
     aria-label="Your courtyard, with its plants full-grown"
   >
     for planting in plan.plantings key planting.plant { <Grown planting={planting}/> }
@@ -79,7 +80,7 @@ pub view PlantsStep(plan: Plan, wishes: Wishes) {
   if not plan.plantings.is_empty() {
     (early, middle, late) = summer_months(plan.yard.location.latitude)
     <p class="lead">
-      "Each is drawn full-grown, and has the light that it needs on the shortest day of winter, and on {words.day_in(early)}, {words.day_in(middle)} and {words.day_in(late)}. Other months can be much dimmer or brighter, so look up its spot's year under Sun."
+      "Each is drawn full-grown, and has the light that it needs on the shortest day of winter, and on {words.day_in(early)}, {words.day_in(middle)} and {words.day_in(late)}. Other months can be much dimmer or brighter, so look under Sun for the year on the floor at its spot."
     </p>
   }
   <ShadowStatus yard={plan.yard}/>
@@ -88,7 +89,7 @@ pub view PlantsStep(plan: Plan, wishes: Wishes) {
   <ol class="plants" tabindex="-1">
     for index, planting in plan.plantings key planting.plant {
       <PlantCard
-        yard={plan.yard}
+        plan={plan}
         planting={planting}
         wishes={wishes}
         number={index + 1}
@@ -99,7 +100,7 @@ pub view PlantsStep(plan: Plan, wishes: Wishes) {
     }
   </ol>
   <small class="muted">
-    "The sun is counted on clear days: at the middle of a tree's crown, 1.8 m up for a climber, and on the floor for the rest. Only your four walls cast shade. A grown tree will shade its neighbors too. The plants' needs are rules of thumb for a mild winter and a dry summer, so ask at a nursery before you buy."
+    "The sun is counted on clear days: at the middle of a tree's crown, 1.8 m up for a climber, and on the floor for the rest. The hours are with every tree full-grown, and no plant needs a planned tree's shade. Only your four walls and the crowns of trees cast any. The plants' needs are rules of thumb for a mild winter and a dry summer, so ask at a nursery before you buy."
   </small>
   <div class="screen-only">
     <Question

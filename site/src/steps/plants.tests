@@ -24,8 +24,8 @@ test "each card gives the place, the light and the water of the plant that's dra
     "On the far wall, 0.3 m from the far wall and 2.7 m from the right wall",
   ]
   expect tab.texts(css(".gauge b")).chunks(2).map(pair => pair.join(", ")) == [
-    "5.4 h, 8.0 to 8.9 h", "0.0 h, 5.5 to 6.1 h", "0.0 h, 0.0 to 0.3 h", "8.2 h, 9.7 to 9.8 h",
-    "0.0 h, 0.3 to 3.0 h", "5.4 h, 7.6 to 7.9 h",
+    "5.4 h, 8.0 to 8.8 h", "0.0 h, 5.5 to 6.1 h", "0.0 h, 0.0 to 0.3 h", "8.2 h, 9.7 to 9.8 h",
+    "0.0 h, 0.3 to 3.0 h", "5.4 h, 6.4 to 6.7 h",
   ]
 
   // That's 50 + 18 + 3 + 20 + 10 + 30.
@@ -57,10 +57,10 @@ test "a card sets each season's sun against that season's need" {
   expect tab.texts(css(".plant:first-child footer small"))
     == ["Tree · 4 m high · 2.4 m across · 50 L a week"]
 
-  // The gauge ends at 12 hours, so 8.0 is two thirds along, and 8.9 is 25.8% from the end.
+  // The gauge ends at 12 hours, so 8.0 is two thirds along, and 8.8 is 26.7% from the end.
   summer = ".plant:first-child .gauge:last-child"
   expect (tab.attribute(css("{summer} .gets"), "style") else "").contains(
-    "left: 66.7%; right: 25.8%"
+    "left: 66.7%; right: 26.7%"
   )
   expect (tab.attribute(css("{summer} .range"), "style") else "").contains("left: 50%")
 }
@@ -72,6 +72,18 @@ test "the cards of the trees and climbers whose floor is too dim say to buy them
     6,
     index => tab.has_text(css(".plant:nth-child({index + 1})"), "Buy it tall."),
   ) == [true, true, false, true, false, true]
+}
+
+test "a planned tree casts a shadow in the picture while it has leaves, and only on this step" {
+  tab = open_step()
+  tab.click("Ask for Pomegranate")
+  crowns = names(tab).count(name => Plant.all.any(it => it.label == name and it.form == :tree))
+  expect crowns == 2 and tab.count(css(".floor-shade ellipse")) == 2
+  tab.click("Winter")
+  expect tab.count(css(".floor-shade ellipse")) == 1
+  expect tab.count(css(".wall-far .crown-shade")) == 1
+  tab.click("Walls")
+  expect tab.count(css(".floor-shade ellipse")) == 0
 }
 
 test "the plan says which summer days it was checked on" {
