@@ -336,7 +336,7 @@ h1, h2, h3, p { margin: 0 }
   .measure { grid-template-columns: 1fr 1fr }
   .plant { grid-template-columns: 3.2rem minmax(0, 1fr); column-gap: 0.7rem }
   .plant .portrait { grid-row: 1 / span 2 }
-  .plant :is(.reason, .gauges, .tip, footer) { grid-column: 1 / -1 }
+  .plant :is(.reason, .gauges, .shade-note, .tip, footer) { grid-column: 1 / -1 }
 }
 
 @media print {

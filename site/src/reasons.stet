@@ -1,10 +1,11 @@
 // Puts the advice into words: where each plant goes, and why.
+import unicode
 import ./rules/adviser { Outcome }
 import ./rules/appeal
 import ./rules/courtyard { Courtyard, Wall }
-import ./rules/light { FourDays, exposure }
-import ./rules/plan { Planting, is_enough }
-import ./rules/plants { Hours, Plant, harvest, no_limit, scent, tree_height }
+import ./rules/light { FourDays, exposure, takes_sun }
+import ./rules/plan { Plan, Planting, is_enough }
+import ./rules/plants { Hours, Plant, harvest, light_needs, no_limit, scent, tree_height }
 import ./rules/wishes { Wishes }
 import ./words
 
@@ -45,11 +46,45 @@ pub fn motives(yard: Courtyard, planting: Planting, wishes: Wishes) -> List<Text
     found.push("It shades a seat on summer {wishes.sitting.name}s.")
   }
 
-  if appeal.loves_shade(plant) {
-    found.push("The walls keep the worst of the summer sun off it.")
-  }
+  if appeal.loves_shade(plant) { found.push(shade_motive(yard, planting)) }
 
   found
+}
+
+// The walls get the credit only if they'd be enough without her trees.
+fn shade_motive(yard: Courtyard, planting: Planting) -> Text {
+  treeless = exposure(Courtyard { ..yard, trees: [] }, planting.spot, FourDays(yard))
+  keeper = if light_needs(planting.plant).summer.allows(treeless.summer.most) {
+    "The walls keep"
+  } else if yard.trees.size == 1 {
+    "Your tree keeps"
+  } else {
+    "Your trees keep"
+  }
+
+  "{keeper} the worst of the summer sun off it."
+}
+
+// Names each tree that takes some of a plant's hours. Hers are numbered as they are in the picture.
+pub fn shade_note(plan: Plan, planting: Planting) -> Text? {
+  (yard, spot, height) = (plan.yard, planting.spot, planting.plant.light_height())
+  var names = List<Text>()
+  for index, tree in yard.own_trees() {
+    if takes_sun(tree, yard, spot, plan.days, height) {
+      names.push(if yard.trees.size == 1 { "your tree" } else { "your tree {index + 1}" })
+    }
+  }
+
+  for other in plan.plantings {
+    if other != planting
+        and other.tree() is some(tree)
+        and takes_sun(tree, yard, spot, plan.days, height) {
+      names.push("the {unicode.lower(other.plant.label)}")
+    }
+  }
+
+  if names.is_empty() { return none }
+  "These hours allow for the shade of {words.listed(names)}."
 }
 
 fn scent_motive(yard: Courtyard, planting: Planting) -> Text {

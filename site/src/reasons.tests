@@ -1,6 +1,7 @@
 import ./rules/courtyard { Heights, example }
 import ./rules/floor { Point }
 import ./rules/plants { Plant }
+import ./rules/trees { Tree }
 
 fn at(plant: Plant, x: Int, y: Int) -> Planting {
   Planting { plant, spot: example().point_inside(x, y, 0) }
@@ -28,6 +29,64 @@ test "a tree shades a seat only from the sun's side" {
   expect motives(yard, at(:pomegranate, 300, 420), wishes)
     == ["It shades a seat on summer afternoons."]
   expect motives(yard, at(:pomegranate, 700, 420), wishes).is_empty()
+}
+
+// At 15:00 the sun is 49.5° up, so a ray from a head 1.2 m up reaches a pomegranate's middle, 2.8 m
+// up, after 1.37 m of floor. It still touches the crown 1.58 m to either side of that.
+test "a seat's shade is judged by the tree's own crown, for a head 1.2 m up" {
+  yard = Courtyard { ..example(), bearing: 0, seats: [Point { x: 700, y: 400 }] }
+  ray = appeal.sitting_ray(yard, Wishes { sitting: :afternoon })
+  expect appeal.shades_a_seat(yard, at(:pomegranate, 410, 400), ray)
+  expect not appeal.shades_a_seat(yard, at(:pomegranate, 400, 400), ray)
+  expect appeal.shades_a_seat(yard, at(:olive, 320, 400), ray)
+
+  // It gets no credit for a seat that her own tree shades already.
+  expect not appeal.shades_a_seat(
+    Courtyard { ..yard, trees: [lemon_sized(560, 400)] },
+    at(:olive, 320, 400),
+    ray,
+  )
+}
+
+fn lemon_sized(x: Int, y: Int, is_evergreen: Bool = true) -> Tree {
+  Tree { trunk: example().point_inside(x, y, 0), height: 400, spread: 240, is_evergreen }
+}
+
+test "her tree gets the credit for shade that the walls alone wouldn't give" {
+  yard = Courtyard { ..example(), trees: [lemon_sized(270, 190)] }
+  expect motives(yard, at(:acanthus, 120, 90), Wishes {})
+    == ["Your tree keeps the worst of the summer sun off it."]
+  expect motives(yard, at(:acanthus, 600, 750), Wishes {})
+    == ["The walls keep the worst of the summer sun off it."]
+}
+
+fn notes_for(trees: List<Tree>, plantings: [Planting]) -> List<Text> {
+  var plan = Plan(Courtyard { ..example(), trees }, 1000)
+  for planting in plantings {
+    plan.add(planting) catch e { panic("{planting.plant.name} was refused") }
+  }
+
+  plantings.map(planting => shade_note(plan, planting) else "")
+}
+
+test "a card names the trees that take some of its hours, and no others" {
+  jasmine = at(:star_jasmine, 870, 550)
+  expect notes_for([], [at(:lemon, 270, 190), jasmine, at(:pomegranate, 390, 630)])
+    == ["", "These hours allow for the shade of the pomegranate.", ""]
+  expect notes_for([lemon_sized(390, 630)], [jasmine])
+    == ["These hours allow for the shade of your tree."]
+}
+
+test "two trees that take the same hours are both named" {
+  trees: List<Tree> = [lemon_sized(270, 190), lemon_sized(390, 630), lemon_sized(390, 630)]
+  expect notes_for(trees, [at(:star_jasmine, 870, 550)])
+    == ["These hours allow for the shade of your tree 2 and your tree 3."]
+}
+
+test "a tree that's only in the way in winter isn't named if it's bare then" {
+  is_evergreen = each(false, true)
+  expect (notes_for([lemon_sized(390, 630, is_evergreen)], [at(:myrtle, 390, 190)]) != [""])
+    == is_evergreen
 }
 
 test "she's told to buy a tree or a climber tall just when the floor is too dim for it" {

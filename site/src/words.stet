@@ -12,12 +12,15 @@ pub fn compass_point(degrees: Int) -> Str { compass_points[(2 * degrees + 45).fl
 // The side of the courtyard that a wall is on, such as "north".
 pub fn side_of(yard: Courtyard, wall: Wall) -> Str { compass_point(yard.bearing + wall.turn) }
 
+// Such as "figs", or "figs, olives and lemons".
+pub fn listed(names: [Text]) -> Text {
+  last = names.last() else panic("there's nothing to name")
+  if names.size == 1 { last } else { "{names[..names.size - 1].join(", ")} and {last}" }
+}
+
 // Such as "the near wall", or "the far, right and left walls".
 pub fn walls(named: [Wall]) -> Text {
-  names = named.map(wall => wall.name)
-  last = names.last() else panic("there's no wall to name")
-  if names.size == 1 { return "the {last} wall" }
-  "the {names[..names.size - 1].join(", ")} and {last} walls"
+  "the {listed(named.map(wall => Text(wall.name)))} {if named.size == 1 { "wall" } else { "walls" }}"
 }
 
 // The two measurements that find a point, from the walls that it's closest to.

@@ -1,6 +1,5 @@
 // How good an idea a planting is, in points. This is taste, and no rule depends on it.
 import ./courtyard { Courtyard }
-import ./floor { Point }
 import ./light { is_lit }
 import ./plan { Plan, Planting }
 import ./plants { Hours, Plant, harvest, light_needs, scent }
@@ -8,30 +7,21 @@ import ./sky { Ray }
 import ./survey { Spot }
 import ./wishes { Wishes }
 
-// The middle of a tree's crown is about this far above the head of someone who's sitting.
-const crown_above_head = 150
+// The head of someone who's sitting is this far above the floor.
+const head_height = 120
 
 // The summer sun at the time of day when people sit.
 pub fn sitting_ray(yard: Courtyard, wishes: Wishes) -> Ray {
   wishes.sitting.summer_sun(yard.location.latitude).ray(yard.bearing)
 }
 
-// Whether a tree's shadow falls on a seat that the walls leave in the sun.
+// Whether a tree's shadow falls on the head of someone who sits in the summer sun today.
 pub fn shades_a_seat(yard: Courtyard, planting: Planting, ray: Ray) -> Bool {
-  planting.plant.form == :tree and yard.seats.any(seat => {
+  tree = planting.tree() else return false
+  yard.seats.any(seat => {
     sitter = yard.seat_area(seat).center
-    is_lit(yard, yard.own_trees(), sitter, ray)
-      and planting.canopy().covers(toward_sun(yard, sitter, ray))
+    tree.blocks(sitter, ray, head_height) and is_lit(yard, yard.own_trees(), sitter, ray, head_height)
   })
-}
-
-// Where a line from a sitter's head to the sun is as high as a tree's crown.
-fn toward_sun(yard: Courtyard, sitter: Point, ray: Ray) -> Point {
-  require ray.up > 0
-
-  x = sitter.x + crown_above_head * ray.across / ray.up
-  y = sitter.y + crown_above_head * ray.along / ray.up
-  yard.point_inside(x, y, 0)
 }
 
 pub fn loves_shade(plant: Plant) -> Bool { light_needs(plant).summer.least == 0 }

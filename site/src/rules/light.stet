@@ -166,6 +166,20 @@ pub fn exposure(
   }
 }
 
+// Whether a tree's crown blocks any sun that the walls let through on one of the four days. That
+// counts even if another crown is in the way too.
+pub fn takes_sun(tree: Tree, yard: Courtyard, spot: Point, days: FourDays, height: Elevation) -> Bool {
+  takes_sun_on(days.winter, tree, yard, spot, height)
+    or takes_sun_on(days.early, tree, yard, spot, height)
+    or takes_sun_on(days.middle, tree, yard, spot, height)
+    or takes_sun_on(days.late, tree, yard, spot, height)
+}
+
+fn takes_sun_on(day: Day, tree: Tree, yard: Courtyard, spot: Point, height: Elevation) -> Bool {
+  is_in_leaf(tree, yard, day.month)
+    and day.rays.any(ray => clears_walls(yard, spot, ray, height) and tree.blocks(spot, ray, height))
+}
+
 pub proof fn raising_a_wall_never_adds_sun(
   yard: Courtyard,
   wall: Wall,

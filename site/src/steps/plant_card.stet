@@ -37,6 +37,7 @@ pub view PlantCard(plan: Plan, planting: Planting, wishes: Wishes, number: Int, 
       <Gauge season="Winter" sun={winter} needs={light_needs(plant).winter}/>
       <Gauge season="Summer" sun={@sun.summer} needs={light_needs(plant).summer}/>
     </div>
+    if reasons.shade_note(plan, planting) is some(note) { <small class="muted shade-note">{note}</small> }
     if reasons.buying_tip(yard, planting) is some(tip) { <p class="tip">{tip}</p> }
     <footer>
       <small class="muted">{reasons.facts(plant)}</small>

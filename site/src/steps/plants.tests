@@ -65,7 +65,16 @@ test "a card sets each season's sun against that season's need" {
   expect (tab.attribute(css("{summer} .range"), "style") else "").contains("left: 50%")
 }
 
-// The floor under the other two is dim too, but that's what they like.
+test "the cards of the plants that the olive shades name it" {
+  tab = open_step()
+  note = "These hours allow for the shade of the olive."
+  expect List.filled_by(
+    6,
+    index => tab.texts(css(".plant:nth-child({index + 1}) .shade-note")).join(""),
+  ) == [note, "", "", "", "", note]
+}
+
+// The floor under the clivia and the acanthus is dim too, but that's what they like.
 test "the cards of the trees and climbers whose floor is too dim say to buy them tall" {
   tab = open_step()
   expect List.filled_by(
