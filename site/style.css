@@ -311,7 +311,7 @@ h1, h2, h3, p { margin: 0 }
 
 .gauges { display: grid; grid-template-columns: repeat(auto-fit, minmax(7rem, 1fr)); gap: 0.4rem 1.25rem; font-size: 0.9rem }
 .gauge { display: grid; grid-template-rows: 1fr auto auto; line-height: 1.25 }
-.gauge b { white-space: nowrap }
+.gauge b, .figure { white-space: nowrap }
 .gauge div { position: relative; height: 0.35rem; margin-block: 0.3rem; background: var(--line); border-radius: 1rem }
 .gauge div span { position: absolute; height: 100%; border-radius: 1rem }
 .gauge .range { background: light-dark(#9cc5a5, #4d7d5c) }

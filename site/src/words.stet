@@ -51,6 +51,30 @@ pub fn day_in(month: Month) -> Text { "21 {time.month_names[month - 1]}" }
 
 pub fn clock(minute: Int) -> Text { "{minute / 60}:{(minute % 60).zero_pad(2)}" }
 
+// A figure with its unit, such as "2.4 m", or else the words between two of those.
+pub data Phrase { text: Text, is_figure: Bool }
+
+pub fn phrases(sentence: Str) -> List<Phrase> {
+  var found = List<Phrase>(), start = 0, at = 0, previous: Str = ""
+  for word in sentence.split(' ') {
+    if word.replace(",", "").replace(".", "") is "m" | "h" | "L" and previous.to_float() is not none {
+      figure_start = at - 1 - previous.size
+      found.push(Phrase { text: sentence[start..figure_start], is_figure: false })
+      start = at + word.size
+      found.push(Phrase { text: sentence[figure_start..start], is_figure: true })
+    }
+
+    at += word.size + 1
+    previous = word
+  }
+
+  found.push(Phrase { text: sentence[start..], is_figure: false })
+  found
+}
+
+expect phrases("2 m by 3 meters · 4 to 8 h, 50 L").map(it => if it.is_figure { "[{it.text}]" } else { it.text }).join("")
+  == "[2 m] by 3 meters · 4 to [8 h,] [50 L]"
+
 expect [0, 22, 23, 180, 337, 338, 450].map(degrees => compass_point(degrees)).join(" ")
   == "north north northeast south northwest north east"
 

@@ -1,6 +1,7 @@
 // The controls that several steps use.
 import icons { Icon }
 import widgets/toasts
+import ../words
 
 // A number is kept as a whole count of small parts, such as centimeters, and shown in its unit.
 pub table Unit | symbol: Str | parts: Int | slider_step: Int {
@@ -87,6 +88,13 @@ pub view Question(title: Str, hint: Str = "", children: view()) {
     if not hint.is_empty() { <p class="muted">{hint}</p> }
     children()
   </section>
+}
+
+// Text in which a figure and its unit share a line.
+pub view Prose(text: Str) {
+  for index, phrase in words.phrases(text) key index {
+    if phrase.is_figure { <span class="figure">{phrase.text}</span> } else { {phrase.text} }
+  }
 }
 
 // An Undo stays on offer for a while, and mustn't overwrite an answer that's newer than it is.

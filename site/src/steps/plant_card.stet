@@ -10,7 +10,7 @@ import ../rules/plan { Plan, Planting, grown_sun }
 import ../rules/plants { Hours, Plant, light_needs }
 import ../rules/wishes { Wishes }
 import ../words
-import ./controls { refuse_undo }
+import ./controls { Prose, refuse_undo }
 
 // A gauge runs from no sun to this many minutes.
 const gauge_minutes = 720
@@ -28,19 +28,19 @@ pub view PlantCard(plan: Plan, planting: Planting, wishes: Wishes, number: Int, 
     </header>
     <p class="place">
       <Icon name={icons.map_pin}/>
-      <span><b>"{reasons.place(yard, planting)},"</b>" {words.position(yard, planting.spot)}"</span>
+      <span><b>"{reasons.place(yard, planting)},"</b>" "<Prose text={words.position(yard, planting.spot)}/></span>
     </p>
     <p class="reason">
-      {(reasons.motives(yard, planting, wishes) + [Text(remark(plant))]).join(" ")}
+      <Prose text={(reasons.motives(yard, planting, wishes) + [Text(remark(plant))]).join(" ")}/>
     </p>
     <div class="gauges">
       <Gauge season="Winter" sun={winter} needs={light_needs(plant).winter}/>
       <Gauge season="Summer" sun={@sun.summer} needs={light_needs(plant).summer}/>
     </div>
     if reasons.shade_note(plan, planting) is some(note) { <small class="muted shade-note">{note}</small> }
-    if reasons.buying_tip(yard, planting) is some(tip) { <p class="tip">{tip}</p> }
+    if reasons.buying_tip(yard, planting) is some(tip) { <p class="tip"><Prose text={tip}/></p> }
     <footer>
-      <small class="muted">{reasons.facts(plant)}</small>
+      <small class="muted"><Prose text={reasons.facts(plant)}/></small>
       <button
         class="link small screen-only"
         aria-label="Not this one: {plant.label}"
@@ -69,7 +69,7 @@ view Gauge(season: Str, sun: SunRange, needs: Hours) {
         style.right="{percent(gauge_minutes - min(sun.most, gauge_minutes))}%"
       ></span>
     </div>
-    <small class="muted">"Takes {reasons.need(needs)}"</small>
+    <small class="muted"><Prose text="Takes {reasons.need(needs)}"/></small>
   </div>
 }
 

@@ -8,6 +8,7 @@ import ../picture/foliage { Thumbnail }
 import ../reasons
 import ../rules/plants { Plant, light_needs }
 import ../rules/wishes { Wishes }
+import ./controls { Prose }
 
 data PlantRow { plant: Plant, name: Text, outcome: Text }
 PlantRow is fields.Fields
@@ -44,9 +45,9 @@ view Entry(plant: Plant) {
     <Thumbnail plant={plant}/>
     <div>
       <b>{plant.label}</b>
-      <span class="muted">" · {plant.liters} L"</span>
-      <small class="muted">"Winter sun: {reasons.need(wants.winter)}"</small>
-      <small class="muted">"Summer sun: {reasons.need(wants.summer)}"</small>
+      <span class="muted"><Prose text=" · {plant.liters} L"/></span>
+      <small class="muted"><Prose text="Winter sun: {reasons.need(wants.winter)}"/></small>
+      <small class="muted"><Prose text="Summer sun: {reasons.need(wants.summer)}"/></small>
     </div>
   </div>
 }

@@ -10,7 +10,7 @@ import ../rules/sky { summer_months }
 import ../rules/wishes { Wishes }
 import ../words
 import ./caveats { ShadowStatus, UnmetWishes }
-import ./controls { Question }
+import ./controls { Prose, Question }
 import ./plant_card { PlantCard }
 import ./plant_list { PlantList }
 
@@ -100,7 +100,7 @@ pub view PlantsStep(plan: Plan, wishes: Wishes) {
     }
   </ol>
   <small class="muted">
-    "The sun is counted on clear days: at the middle of a tree's crown, 1.8 m up for a climber, and on the floor for the rest. The hours are with every tree full-grown, and no plant needs a planned tree's shade. Only your four walls and the crowns of trees cast any. The plants' needs are rules of thumb for a mild winter and a dry summer, so ask at a nursery before you buy."
+    <Prose text="The sun is counted on clear days: at the middle of a tree's crown, 1.8 m up for a climber, and on the floor for the rest. The hours are with every tree full-grown, and no plant needs a planned tree's shade. Only your four walls and the crowns of trees cast any. The plants' needs are rules of thumb for a mild winter and a dry summer, so ask at a nursery before you buy."/>
   </small>
   <div class="screen-only">
     <Question
@@ -116,7 +116,9 @@ view WaterBar(plan: Plan) {
   <div class="water-use">
     <p>
       <Icon name={icons.droplets}/>
-      <span><b>"{plan.liters()} L"</b>" of your {plan.limit} L a week"</span>
+      <span>
+        <b class="figure">"{plan.liters()} L"</b><Prose text=" of your {plan.limit} L a week"/>
+      </span>
     </p>
     <div aria-hidden="true">
       for planting in plan.plantings key planting.plant {

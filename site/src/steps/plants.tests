@@ -95,6 +95,24 @@ test "a planned tree casts a shadow in the picture while it has leaves, and only
   expect tab.count(css(".floor-shade ellipse")) == 0
 }
 
+test "each figure on a card shares a line with its unit, however narrow the page" {
+  tab = open_step()
+  figures = ".plant:nth-child(2) .figure"
+  expect tab.texts(css(figures)) == ["1.7 m", "0.3 m", "1.7 m", "4 h", "1.8 m", "1.4 m", "18 L"]
+  for width in 320..400 by 8 {
+    tab.resize(width, 740)
+    for nth in 1..=2 {
+      for part in [
+        ".plant:first-child .place",
+        ".plant:nth-child(4) .place",
+        ".plant:first-child footer",
+      ] {
+        expect tab.bounding_box(css("{part} .figure:nth-of-type({nth})")).height < 24.0
+      }
+    }
+  }
+}
+
 test "the plan says which summer days it was checked on" {
   (city, days) = each(
     ("Marrakech", "on 21 June, 21 July and 21 August."),
