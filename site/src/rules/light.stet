@@ -4,13 +4,13 @@ import ./beam_lemmas { clears, comes_first }
 import ./beams { crosses, is_on_the_floor, gets_over_the_walls, sees_the_sun, top_of }
 import ./courtyard { Courtyard, Height, Wall }
 import ./floor { Elevation, Point }
-import ./sky { Ray, Season, day_of_rays, is_winter, minutes_per_step, summer_months }
+import ./sky { Ray, RayPart, Season, day_of_rays, is_winter, minutes_per_step, summer_months }
 import ./trees { Tree }
 
 pub type Minutes = Int where 0 <= it <= 1440
 
 // How fast a ray closes on a wall. It's positive just when the sun is behind that wall.
-pub fn approach(ray: Ray, wall: Wall) -> Int {
+pub fn approach(ray: Ray, wall: Wall) -> RayPart {
   match wall {
     :far => -ray.along
     :right => ray.across
@@ -78,12 +78,18 @@ pub fn is_lit(
 ) -> Bool {
   claim if is_on_the_floor(yard, spot) { result == sees_the_sun(yard, crowns, spot, height, ray) }
 
-  if not clears_walls(yard, spot, ray, height) { return false }
+  clears_walls(yard, spot, ray, height) and not is_blocked(crowns, spot, ray, height)
+}
+
+// This runs millions of times, and in JavaScript a loop is much quicker than `any`.
+fn is_blocked(crowns: [Tree], spot: Point, ray: Ray, height: Elevation) -> Bool {
+  claim result == any tree in crowns { tree.blocks(spot, ray, height) }
+
   for tree in crowns {
-    if tree.blocks(spot, ray, height) { return false }
+    if tree.blocks(spot, ray, height) { return true }
   }
 
-  true
+  false
 }
 
 pub fn is_in_leaf(tree: Tree, yard: Courtyard, month: Month) -> Bool {
@@ -108,7 +114,7 @@ pub fn day_of(yard: Courtyard, season: Season) -> Day {
   day_in(yard, season.month(yard.location.latitude))
 }
 
-// Every figure for hours of sun that the page shows or uses comes from here.
+// Every figure for hours of sun that the page shows or uses is this one, or is proved equal to it.
 pub fn sun_minutes(
   yard: Courtyard,
   spot: Point,
@@ -130,6 +136,35 @@ pub fn sun_minutes(
   }
 
   steps * minutes_per_step
+}
+
+// Today's sun at several heights above a spot. Each ray's wall is found just once, and so is
+// whether it comes near a crown, which is what makes a survey quick.
+fn sun_minutes_at(heights: [Elevation], yard: Courtyard, spot: Point, day: Day) -> List<Minutes> {
+  claim result.size == heights.size
+  claim every level, height in heights { result[level] == sun_minutes(yard, spot, day, height) }
+
+  crowns = crowns_in(yard, day.month)
+  var minutes = List.filled(heights.size, Minutes(0))
+  for ray in day.rays {
+    if ray.up <= 0 { continue }
+    wall = wall_ahead(yard, spot, ray)
+    closing = approach(ray, wall)
+    shortfall = yard.height(wall) * closing - yard.gap_to(wall, spot) * ray.up
+    var is_near_a_crown = false
+    for tree in crowns {
+      is_near_a_crown = is_near_a_crown or tree.could_block(spot, ray)
+    }
+
+    for level, height in heights {
+      if height * closing >= shortfall
+          and not (is_near_a_crown and is_blocked(crowns, spot, ray, height)) {
+        minutes[level] += minutes_per_step
+      }
+    }
+  }
+
+  minutes
 }
 
 // The days that a plant is judged on: one for its winter, and three for its summer.
@@ -157,18 +192,49 @@ pub fn exposure(
   height: Elevation = 0,
   planned: [Tree] = [],
 ) -> Exposure {
-  early = sun_minutes(yard, spot, days.early, height, planned)
-  middle = sun_minutes(yard, spot, days.middle, height, planned)
-  late = sun_minutes(yard, spot, days.late, height, planned)
+  exposure_of(
+    sun_minutes(yard, spot, days.winter, height, planned),
+    sun_minutes(yard, spot, days.early, height, planned),
+    sun_minutes(yard, spot, days.middle, height, planned),
+    sun_minutes(yard, spot, days.late, height, planned),
+  )
+}
+
+pub fn exposures_at(
+  heights: [Elevation],
+  yard: Courtyard,
+  spot: Point,
+  days: FourDays,
+) -> List<Exposure> {
+  claim result.size == heights.size
+  claim every level, height in heights { result[level] == exposure(yard, spot, days, height) }
+
+  winter = sun_minutes_at(heights, yard, spot, days.winter)
+  early = sun_minutes_at(heights, yard, spot, days.early)
+  middle = sun_minutes_at(heights, yard, spot, days.middle)
+  late = sun_minutes_at(heights, yard, spot, days.late)
+  List.filled_by(
+    heights.size,
+    level => exposure_of(winter[level], early[level], middle[level], late[level]),
+  )
+}
+
+fn exposure_of(winter: Minutes, early: Minutes, middle: Minutes, late: Minutes) -> Exposure {
   Exposure {
-    winter: sun_minutes(yard, spot, days.winter, height, planned),
+    winter,
     summer: SunRange { least: min(early, min(middle, late)), most: max(early, max(middle, late)) },
   }
 }
 
 // Whether a tree's crown blocks any sun that the walls let through on one of the four days. That
 // counts even if another crown is in the way too.
-pub fn takes_sun(tree: Tree, yard: Courtyard, spot: Point, days: FourDays, height: Elevation) -> Bool {
+pub fn takes_sun(
+  tree: Tree,
+  yard: Courtyard,
+  spot: Point,
+  days: FourDays,
+  height: Elevation,
+) -> Bool {
   takes_sun_on(days.winter, tree, yard, spot, height)
     or takes_sun_on(days.early, tree, yard, spot, height)
     or takes_sun_on(days.middle, tree, yard, spot, height)
@@ -177,7 +243,9 @@ pub fn takes_sun(tree: Tree, yard: Courtyard, spot: Point, days: FourDays, heigh
 
 fn takes_sun_on(day: Day, tree: Tree, yard: Courtyard, spot: Point, height: Elevation) -> Bool {
   is_in_leaf(tree, yard, day.month)
-    and day.rays.any(ray => clears_walls(yard, spot, ray, height) and tree.blocks(spot, ray, height))
+    and day.rays.any(
+      ray => clears_walls(yard, spot, ray, height) and tree.blocks(spot, ray, height)
+    )
 }
 
 pub proof fn raising_a_wall_never_adds_sun(

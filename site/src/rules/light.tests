@@ -96,6 +96,17 @@ test "ordinary trees take the hours that the almanac says, at any height" {
   expect shaded > 100
 }
 
+test "several heights at once get the sun that each would alone" (
+  yard: Courtyard,
+  point: Point,
+  extra: Elevation,
+) {
+  (spot, days) = (yard.point_inside(point.x, point.y, 1), FourDays(yard))
+  heights: List<Elevation> = [0, 360, 180, extra]
+  expect exposures_at(heights, yard, spot, days)
+    == heights.map(height => exposure(yard, spot, days, height))
+}
+
 test "a tree that isn't evergreen is bare for just the three months of winter" {
   (latitude, bare) = each((3163, [1, 2, 12]), (0, [1, 2, 12]), (-3392, [6, 7, 8]))
   tree = Tree { trunk: Point { x: 250, y: 250 }, height: 600, spread: 400, is_evergreen: false }

@@ -1,7 +1,7 @@
 // The places where something could be planted, and the sun that each one gets.
 import ./courtyard { Courtyard, Side }
 import ./floor { Elevation, Point }
-import ./light { Exposure, FourDays, exposure }
+import ./light { Exposure, FourDays, exposure, exposures_at }
 import ./plants { Plant }
 
 // Many plants have their light counted at the same height, so a spot is surveyed once for each.
@@ -36,7 +36,7 @@ fn spot_at(yard: Courtyard, point: Point, days: FourDays) -> Spot {
     result.sun_for(plant) == exposure(yard, point, days, plant.light_height())
   }
 
-  Spot { point, exposures: light_heights.map(height => exposure(yard, point, days, height)) }
+  Spot { point, exposures: exposures_at(light_heights, yard, point, days) }
 }
 
 // Whether these spots have the sun that this courtyard gives them.
