@@ -57,7 +57,8 @@ pub data Phrase { text: Text, is_figure: Bool }
 pub fn phrases(sentence: Str) -> List<Phrase> {
   var found = List<Phrase>(), start = 0, at = 0, previous: Str = ""
   for word in sentence.split(' ') {
-    if word.replace(",", "").replace(".", "") is "m" | "h" | "L" and previous.to_float() is not none {
+    if word.replace(",", "").replace(".", "") is "m" | "h" | "L"
+        and previous.to_float() is not none {
       figure_start = at - 1 - previous.size
       found.push(Phrase { text: sentence[start..figure_start], is_figure: false })
       start = at + word.size
@@ -72,7 +73,9 @@ pub fn phrases(sentence: Str) -> List<Phrase> {
   found
 }
 
-expect phrases("2 m by 3 meters · 4 to 8 h, 50 L").map(it => if it.is_figure { "[{it.text}]" } else { it.text }).join("")
+expect phrases("2 m by 3 meters · 4 to 8 h, 50 L")
+    .map(it => if it.is_figure { "[{it.text}]" } else { it.text })
+    .join("")
   == "[2 m] by 3 meters · 4 to [8 h,] [50 L]"
 
 expect [0, 22, 23, 180, 337, 338, 450].map(degrees => compass_point(degrees)).join(" ")

@@ -2,7 +2,7 @@
 import time { Month }
 import ../rules/courtyard { Wall }
 import ../rules/floor { Point }
-import ../rules/light { crowns_in, is_in_leaf }
+import ../rules/light { crowns_in, in_leaf, is_in_leaf }
 import ../rules/sky { Ray, Sun }
 import ../rules/trees { Tree }
 import ./architecture { Fountain, Paving, Seat, WallFace }
@@ -24,7 +24,7 @@ pub view Picture(
 ) {
   yard = frame.yard
   ray = sun.map(it => it.ray(yard.bearing))
-  crowns = crowns_in(yard, month, planned)
+  crowns = crowns_in(yard, month) + in_leaf(planned, yard, month)
 
   <svg
     class="picture"

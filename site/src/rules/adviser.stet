@@ -4,9 +4,11 @@ import ./plan { Plan, Planting, has_right_light, starves, suits }
 import ./plants { Plant, harvest, scent }
 import ./prospects {
   allows_scent, could_add, could_add_both, could_add_fruit, could_add_scent, could_but_for_shade,
-  could_plant, grew_from, has_fruit, has_scent, is_scented_option, is_welcome, wishes_unmet,
+  could_plant, grew_from, has_a_sunny_spot, has_fruit, has_scent, is_scented_option, is_welcome,
+  wishes_unmet,
 }
 import ./sky { Ray }
+import ./starving { none_is_starved }
 import ./survey { Spot, Survey, are_surveyed }
 import ./wishes { Objection, Wishes }
 
@@ -99,7 +101,16 @@ fn place_favorites(survey: Survey, wishes: Wishes) -> Plan {
   claim every favorite in wishes.favorites { not could_add(result, favorite, survey.spots, wishes) }
 
   var plan = Plan(survey.yard, wishes.liters)
-  for favorite in wishes.favorites { _ = add_best(edit plan, [favorite], survey.spots, wishes) }
+  for index, favorite in wishes.favorites {
+    invariant every tried in wishes.favorites[..index] {
+      not could_add(plan, tried, survey.spots, wishes)
+    }
+
+    spec before = plan
+    _ = add_best(edit plan, [favorite], survey.spots, wishes)
+    proof prospects.a_longer_plan_opens_nothing(plan, before, survey.spots, wishes)
+  }
+
   plan
 }
 
@@ -165,11 +176,34 @@ fn best_fruit_for_both(plan: Plan, spots: [Spot], wishes: Wishes) -> Idea? {
 
   ray = appeal.sitting_ray(plan.yard, wishes)
   followers = scented_options(plan, spots, wishes)
-  fruit_plants()
-    .filter_map(plant => best_idea_before(followers, plant, plan, spots, wishes, ray))
-    .max_by(idea => idea.points)
+  fruits = fruit_plants()
+  var ideas = List<Idea>()
+  for index, plant in fruits {
+    invariant every idea in ideas {
+      harvest(idea.planting.plant) is not none
+        and could_plant(plan, idea.planting, wishes)
+        and could_add(plan, idea.planting.plant, spots, wishes)
+        and allows_scent(idea.planting, plan, spots, wishes)
+    }
+
+    invariant if ideas.is_empty() {
+      every tried in fruits[..index] {
+        every spot in spots {
+          first = Planting { plant: tried, spot: spot.point }
+          not (could_plant(plan, first, wishes) and allows_scent(first, plan, spots, wishes))
+        }
+      }
+    }
+
+    if best_idea_before(followers, plant, plan, spots, wishes, ray) is some(idea) {
+      ideas.push(idea)
+    }
+  }
+
+  ideas.max_by(idea => idea.points)
 }
 
+// The plant's best spot among those that allow scent, given all that could follow it.
 fn best_idea_before(
   followers: [Planting],
   plant: Plant,
@@ -206,15 +240,28 @@ fn best_idea_before(
 
 // Whether `first` can share the sun with the plan, and then leave room and sun for a follower.
 fn leaves_a_place(plan: Plan, first: Planting, followers: [Planting]) -> Bool {
+  claim result
+    == (none_is_starved(plan.yard, plan.plantings + [first]) and any second in followers {
+      not first.canopy().overlaps(second.canopy())
+        and none_is_starved(plan.yard, plan.plantings + [first] + [second])
+    })
+
   canopy = first.canopy()
   roomy = followers.filter(second => not canopy.overlaps(second.canopy()))
   if roomy.is_empty() or not plan.can_share_sun_with(first) { return false }
-  roomy.any(second => {
-    grown = (copy plan.plantings) + [first] + [second]
+  roomy.any(second => can_share_sun(plan, first, second))
+}
 
-    // The newest is the likeliest to starve.
-    grown.reversed().all(planting => not starves(plan.yard, plan.days, planting, grown))
-  })
+fn can_share_sun(plan: Plan, first: Planting, second: Planting) -> Bool {
+  claim result == none_is_starved(plan.yard, plan.plantings + [first] + [second])
+
+  // The newest is the likeliest to starve, so it's tried first.
+  grown = plan.plantings + [first] + [second]
+  for planting in reverse grown {
+    if starves(plan.yard, plan.days, planting, grown) { return false }
+  }
+
+  true
 }
 
 // Every scented plant that could go in now but for shade, at every spot where it could.
@@ -394,10 +441,7 @@ pub fn outcome(plant: Plant, plan: Plan, survey: Survey, wishes: Wishes) -> Outc
   }
 
   claim if identical(plan.yard, survey.yard) {
-    (result is :casts_shade | :would_fit) == any spot in survey.spots {
-      planting = Planting { plant, spot: spot.point }
-      could_but_for_shade(plan, planting, wishes) and not plan.is_too_shady_for(planting)
-    }
+    (result is :casts_shade | :would_fit) == has_a_sunny_spot(plan, plant, survey.spots, wishes)
   }
 
   spots = survey.spots
@@ -408,7 +452,13 @@ pub fn outcome(plant: Plant, plan: Plan, survey: Survey, wishes: Wishes) -> Outc
   if not plan.can_water(plant) { return :too_thirsty }
 
   var found = Outcome.too_shady
-  for spot in spots {
+  for index, spot in spots {
+    invariant found is :too_shady | :casts_shade
+    invariant if identical(plan.yard, survey.yard) {
+      not could_add(plan, plant, spots[..index], wishes)
+        and (found == :casts_shade) == has_a_sunny_spot(plan, plant, spots[..index], wishes)
+    }
+
     planting = Planting { plant, spot: spot.point }
     if not is_open_to(plant, spot, plan) or plan.is_too_shady_for(planting) { continue }
     if not plan.is_harmed_by(planting) { return :would_fit }

@@ -103,7 +103,13 @@ pub data Count { least: Int, most: Int }
 pub fn Count.allows(self, minutes: Int) -> Bool { @least <= minutes <= @most }
 
 // The minutes of sun on the 21st of a month, judged at the middle of each six.
-pub fn minutes_of_sun(yard: Courtyard, spot: Point, month: Int, height: Int = 0, planned: [Tree] = []) -> Count {
+pub fn minutes_of_sun(
+  yard: Courtyard,
+  spot: Point,
+  month: Int,
+  height: Int = 0,
+  planned: [Tree] = [],
+) -> Count {
   noon = time.parse("2026-{month.zero_pad(2)}-21T12:00:00Z") else panic("not a month")
   declination = entry_for(noon).declination
   bare_months = if yard.location.latitude < 0 { [6, 7, 8] } else { [12, 1, 2] }

@@ -20,7 +20,8 @@ pub fn shades_a_seat(yard: Courtyard, planting: Planting, ray: Ray) -> Bool {
   tree = planting.tree() else return false
   yard.seats.any(seat => {
     sitter = yard.seat_area(seat).center
-    tree.blocks(sitter, ray, head_height) and is_lit(yard, yard.own_trees(), sitter, ray, head_height)
+    tree.blocks(sitter, ray, head_height)
+      and is_lit(yard, yard.own_trees(), sitter, ray, head_height)
   })
 }
 

@@ -1,7 +1,9 @@
 // How much direct sun reaches a spot on the floor, or a place in the air above it.
 import time { Month }
 import ./beam_lemmas { clears, comes_first }
-import ./beams { crosses, is_on_the_floor, gets_over_the_walls, sees_the_sun, top_of }
+import ./beams {
+  crosses, is_on_the_floor, gets_over_the_walls, passes_through, sees_the_sun, top_of,
+}
 import ./courtyard { Courtyard, Height, Wall }
 import ./floor { Elevation, Point }
 import ./sky { Ray, RayPart, Season, day_of_rays, is_winter, minutes_per_step, summer_months }
@@ -83,7 +85,8 @@ pub fn is_lit(
 
 // This runs millions of times, and in JavaScript a loop is much quicker than `any`.
 fn is_blocked(crowns: [Tree], spot: Point, ray: Ray, height: Elevation) -> Bool {
-  claim result == any tree in crowns { tree.blocks(spot, ray, height) }
+  claim result == any tree in crowns { passes_through(tree, spot, height, ray) }
+  claim never panics
 
   for tree in crowns {
     if tree.blocks(spot, ray, height) { return true }
@@ -96,9 +99,27 @@ pub fn is_in_leaf(tree: Tree, yard: Courtyard, month: Month) -> Bool {
   tree.is_evergreen or not is_winter(month, yard.location.latitude)
 }
 
-// The trees that cast shade in a month, among her own and any that are planned.
-pub fn crowns_in(yard: Courtyard, month: Month, planned: [Tree] = []) -> List<Tree> {
-  (yard.own_trees() + planned).filter(tree => is_in_leaf(tree, yard, month))
+pub fn in_leaf(trees: [Tree], yard: Courtyard, month: Month) -> List<Tree> {
+  trees.filter(tree => is_in_leaf(tree, yard, month))
+}
+
+// Those of her own trees that cast shade in a month.
+pub fn crowns_in(yard: Courtyard, month: Month) -> List<Tree> {
+  in_leaf(yard.own_trees(), yard, month)
+}
+
+// A ray that reaches this place today also misses the planned trees that are in leaf.
+pub spec fn gets_through(
+  yard: Courtyard,
+  planned: [Tree],
+  month: Month,
+  spot: Point,
+  height: Elevation,
+  ray: Ray,
+) -> Bool {
+  is_lit(yard, crowns_in(yard, month), spot, ray, height) and every tree in planned {
+    not (is_in_leaf(tree, yard, month) and passes_through(tree, spot, height, ray))
+  }
 }
 
 // The sun's track through one day, as a courtyard sees it. It doesn't depend on the walls, so it's
@@ -122,17 +143,25 @@ pub fn sun_minutes(
   height: Elevation = 0,
   planned: [Tree] = [],
 ) -> Minutes {
-  claim if is_on_the_floor(yard, spot) {
+  claim result
+    == 6 * day.rays.count(ray => gets_through(yard, planned, day.month, spot, height, ray))
+  claim if is_on_the_floor(yard, spot) and planned.is_empty() {
     result
-      == 6 * day.rays.count(
-        ray => sees_the_sun(yard, crowns_in(yard, day.month, planned), spot, height, ray)
-      )
+      == 6
+        * day.rays.count(ray => sees_the_sun(yard, crowns_in(yard, day.month), spot, height, ray))
   }
 
-  crowns = crowns_in(yard, day.month, planned)
+  claim never panics
+
+  (own, grown) = (crowns_in(yard, day.month), in_leaf(planned, yard, day.month))
   var steps = 0
-  for ray in day.rays {
-    if is_lit(yard, crowns, spot, ray, height) { steps += 1 }
+  for step, ray in day.rays {
+    invariant steps
+      == day.rays[..step].count(it => gets_through(yard, planned, day.month, spot, height, it))
+
+    if is_lit(yard, own, spot, ray, height) and not is_blocked(grown, spot, ray, height) {
+      steps += 1
+    }
   }
 
   steps * minutes_per_step
@@ -146,7 +175,11 @@ fn sun_minutes_at(heights: [Elevation], yard: Courtyard, spot: Point, day: Day) 
 
   crowns = crowns_in(yard, day.month)
   var minutes = List.filled(heights.size, Minutes(0))
-  for ray in day.rays {
+  for step, ray in day.rays {
+    invariant minutes.size == heights.size and every level, height in heights {
+      minutes[level] == 6 * day.rays[..step].count(it => is_lit(yard, crowns, spot, it, height))
+    }
+
     if ray.up <= 0 { continue }
     wall = wall_ahead(yard, spot, ray)
     closing = approach(ray, wall)
@@ -156,7 +189,20 @@ fn sun_minutes_at(heights: [Elevation], yard: Courtyard, spot: Point, day: Day) 
       is_near_a_crown = is_near_a_crown or tree.could_block(spot, ray)
     }
 
+    prove every height in heights {
+      is_lit(yard, crowns, spot, ray, height)
+        == (height * closing >= shortfall
+          and not (is_near_a_crown and is_blocked(crowns, spot, ray, height)))
+    }
+
+    spec before = minutes
     for level, height in heights {
+      invariant minutes.size == heights.size and every other, elevation in heights {
+        minutes[other]
+          == before[other]
+            + if other < level and is_lit(yard, crowns, spot, ray, elevation) { 6 } else { 0 }
+      }
+
       if height * closing >= shortfall
           and not (is_near_a_crown and is_blocked(crowns, spot, ray, height)) {
         minutes[level] += minutes_per_step
@@ -168,7 +214,12 @@ fn sun_minutes_at(heights: [Elevation], yard: Courtyard, spot: Point, day: Day) 
 }
 
 // The days that a plant is judged on: one for its winter, and three for its summer.
-pub type FourDays { winter: Day, early: Day, middle: Day, late: Day }
+pub type FourDays {
+  pub readonly winter: Day,
+  pub readonly early: Day,
+  pub readonly middle: Day,
+  pub readonly late: Day,
+}
 
 pub fn FourDays.new(yard: Courtyard) -> FourDays {
   (early, middle, late) = summer_months(yard.location.latitude)
@@ -252,6 +303,7 @@ pub proof fn raising_a_wall_never_adds_sun(
   yard: Courtyard,
   wall: Wall,
   top: Height,
+  planned: [Tree],
   spot: Point,
   height: Elevation,
   month: Month,
@@ -265,20 +317,32 @@ pub proof fn raising_a_wall_never_adds_sun(
     }
   }
 
-  claim sun_minutes(raised, spot, day_in(raised, month), height)
-    <= sun_minutes(yard, spot, day_in(yard, month), height)
+  claim sun_minutes(raised, spot, day_in(raised, month), height, planned)
+    <= sun_minutes(yard, spot, day_in(yard, month), height, planned)
 }
 
+// `wooded` has all of her trees and maybe others, and `more` does the same for the planned ones.
 pub proof fn adding_a_tree_never_adds_sun(
   yard: Courtyard,
+  planned: [Tree],
   wooded: Courtyard,
+  more: [Tree],
   spot: Point,
   height: Elevation,
   month: Month,
 ) {
   require identical(wooded, Courtyard { ..yard, trees: wooded.trees })
   require every tree in yard.trees { wooded.trees.has(tree) }
+  require every tree in planned { more.has(tree) }
 
-  claim sun_minutes(wooded, spot, day_in(wooded, month), height)
-    <= sun_minutes(yard, spot, day_in(yard, month), height)
+  claim sun_minutes(wooded, spot, day_in(wooded, month), height, more)
+    <= sun_minutes(yard, spot, day_in(yard, month), height, planned)
+
+  prove every tree in yard.trees { wooded.own_trees().has(yard.standing(tree)) }
+  prove every tree in crowns_in(yard, month) { crowns_in(wooded, month).has(tree) }
+  prove every ray: Ray {
+    if gets_through(wooded, more, month, spot, height, ray) {
+      gets_through(yard, planned, month, spot, height, ray)
+    }
+  }
 }

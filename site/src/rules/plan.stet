@@ -4,6 +4,7 @@ import ./courtyard { Courtyard, Wall }
 import ./floor { Circle, Point }
 import ./light { Exposure, FourDays, exposure }
 import ./plants { Plant, light_needs, tree_height }
+import ./starving { is_starved, none_is_starved }
 import ./trees { Tree, TreeHeight, TreeSpread }
 
 // A climber is planted no further than this from a wall, which has to be high enough to hold it.
@@ -30,7 +31,11 @@ pub fn Planting.tree(self) -> Tree? {
 }
 
 // The planned trees that could shade a plant. A tree never shades itself.
-pub fn trees_around(planting: Planting, plantings: [Planting]) -> List<Tree> {
+fn trees_around(planting: Planting, plantings: [Planting]) -> List<Tree> {
+  claim every tree: Tree {
+    result.has(tree) == any other in plantings { other != planting and other.tree() == some(tree) }
+  }
+
   plantings.filter(other => other != planting).filter_map(other => other.tree())
 }
 
@@ -71,6 +76,17 @@ pub fn grown_sun(
 }
 
 pub fn starves(yard: Courtyard, days: FourDays, planting: Planting, plantings: [Planting]) -> Bool {
+  proved require days == FourDays(yard)
+  claim result == is_starved(yard, planting, plantings)
+
+  proof {
+    crowns = trees_around(planting, plantings)
+    starving.the_crowns_are_the_other_trees(yard, planting, plantings, crowns, days.winter)
+    starving.the_crowns_are_the_other_trees(yard, planting, plantings, crowns, days.early)
+    starving.the_crowns_are_the_other_trees(yard, planting, plantings, crowns, days.middle)
+    starving.the_crowns_are_the_other_trees(yard, planting, plantings, crowns, days.late)
+  }
+
   not is_enough(planting.plant, grown_sun(yard, days, planting, plantings))
 }
 
@@ -107,7 +123,7 @@ pub type Plan {
   // Each plant gets the light that it needs at its own spot, in winter and all through the summer.
   claim every planting in @plantings { has_right_light(@yard, planting) }
   // It still gets enough when every tree is full-grown.
-  claim every planting in @plantings { not starves(@yard, @days, planting, @plantings) }
+  claim none_is_starved(@yard, @plantings)
   // No full-grown plant reaches into a doorway.
   claim every planting in @plantings { not blocks_a_door(@yard, planting) }
   // The week's water is within her limit.
@@ -152,17 +168,25 @@ pub fn Plan.has_room_for(self, planting: Planting) -> Bool {
 
 // Whether the trees that are planned would leave a newcomer too little sun.
 pub fn Plan.is_too_shady_for(self, planting: Planting) -> Bool {
+  claim result == is_starved(@yard, planting, @plantings + [planting])
+
+  proof starving.only_a_tree_starves_others(@yard, @plantings, planting)
   starves(@yard, @days, planting, @plantings)
 }
 
 // Whether a newcomer's shade would leave too little for a plant that's already placed.
 pub fn Plan.is_harmed_by(self, planting: Planting) -> Bool {
+  claim result == any other in @plantings { is_starved(@yard, other, @plantings + [planting]) }
+
+  proof starving.only_a_tree_starves_others(@yard, @plantings, planting)
   if planting.tree() is none { return false }
   grown = @plantings + [planting]
   @plantings.any(other => starves(@yard, @days, other, grown))
 }
 
 pub fn Plan.can_share_sun_with(self, planting: Planting) -> Bool {
+  claim result == none_is_starved(@yard, @plantings + [planting])
+
   not @is_too_shady_for(planting) and not @is_harmed_by(planting)
 }
 
@@ -173,7 +197,7 @@ pub fn Plan.add(edit self, planting: Planting) {
     == old (@can_water(planting.plant)
       and @has_room_for(planting)
       and has_right_light(@yard, planting)
-      and @can_share_sun_with(planting))
+      and none_is_starved(@yard, @plantings + [planting]))
   claim @plantings == if succeeds { old @plantings + [planting] } else { old @plantings }
   claim identical(@yard, old @yard) and @limit == old @limit
 

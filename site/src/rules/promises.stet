@@ -6,10 +6,12 @@ import time { Month }
 import ./beams { gets_over_the_walls, is_on_the_floor, passes_through }
 import ./courtyard { Courtyard, Door }
 import ./floor { Point }
-import ./plan { Plan, Planting, blocks_a_door, has_right_light }
+import ./light { crowns_in, day_in, sun_minutes }
+import ./plan { Plan, Planting, blocks_a_door, crowds_her_trees, has_right_light }
 import ./plants { Hours, Plant, light_needs }
 import ./sky { Ray, day_of_rays }
 import ./specks { Speck }
+import ./starving { grown_minutes, is_starved }
 import ./trees { Tree }
 
 spec fn is_under_leaves(planting: Planting, speck: Speck) -> Bool {
@@ -124,21 +126,59 @@ spec fn as_it_stands(yard: Courtyard, tree: Tree) -> Tree {
 
 // It takes all the floor under its crown. But if that starts 1.5 m up or more, it takes only the
 // 30 cm round the middle of its trunk from a shrub or a pot plant.
-spec fn is_taken_by_her_tree(yard: Courtyard, plant: Plant, speck: Speck) -> Bool {
-  any tree in yard.trees {
-    trunk = as_it_stands(yard, tree).trunk
-    if plant.form is :shrub | :pot and tree.height - tree.spread >= 150 {
-      speck.is_within(30, trunk.x, trunk.y)
-    } else {
-      speck.is_within_half(tree.spread, trunk.x, trunk.y)
-    }
+spec fn is_in_its_room(tree: Tree, plant: Plant, speck: Speck) -> Bool {
+  if plant.form is :shrub | :pot and tree.height - tree.spread >= 150 {
+    speck.is_within(30, tree.trunk.x, tree.trunk.y)
+  } else {
+    speck.is_within_half(tree.spread, tree.trunk.x, tree.trunk.y)
   }
+}
+
+spec fn is_taken_by_her_tree(yard: Courtyard, plant: Plant, speck: Speck) -> Bool {
+  any tree in yard.trees { is_in_its_room(as_it_stands(yard, tree), plant, speck) }
 }
 
 pub proof fn nothing_is_planted_in_her_trees_room(plan: Plan, speck: Speck) {
   claim every planting in plan.plantings {
     not (is_under_leaves(planting, speck)
       and is_taken_by_her_tree(plan.yard, planting.plant, speck))
+  } by {
+    crowded_trees_are_found(plan.yard, planting)
+  }
+}
+
+proof fn crowded_trees_are_found(yard: Courtyard, planting: Planting) {
+  claim crowds_her_trees(yard, planting) == any speck: Speck {
+    is_under_leaves(planting, speck) and is_taken_by_her_tree(yard, planting.plant, speck)
+  }
+
+  prove every tree in yard.trees {
+    yard.standing(tree).crowds(planting.canopy(), planting.plant.form is :shrub | :pot)
+      == any speck: Speck {
+        is_under_leaves(planting, speck)
+          and is_in_its_room(as_it_stands(yard, tree), planting.plant, speck)
+      }
+  } by {
+    prove yard.standing(tree) == as_it_stands(yard, tree)
+    a_crowded_tree_is_found(as_it_stands(yard, tree), planting)
+  }
+}
+
+proof fn a_crowded_tree_is_found(tree: Tree, planting: Planting) {
+  spec is_low = planting.plant.form is :shrub | :pot
+  claim tree.crowds(planting.canopy(), is_low) == any speck: Speck {
+    is_under_leaves(planting, speck) and is_in_its_room(tree, planting.plant, speck)
+  }
+
+  spec width = if is_low and tree.height - tree.spread >= 150 { 60 } else { tree.spread }
+  specks.circles_meet_if_their_widths_span_the_gap(
+    planting.spot, planting.plant.spread, tree.trunk, width,
+  )
+  prove every speck: Speck {
+    is_under_leaves(planting, speck)
+        == speck.is_within_half(planting.plant.spread, planting.spot.x, planting.spot.y)
+      and is_in_its_room(tree, planting.plant, speck)
+        == speck.is_within_half(width, tree.trunk.x, tree.trunk.y)
   }
 }
 
@@ -164,6 +204,7 @@ pub proof fn room_is_refused_only_for_cause(plan: Plan, planting: Planting) {
   claim plan.has_room_for(planting)
 
   blocked_doors_are_found(plan.yard, planting)
+  crowded_trees_are_found(plan.yard, planting)
   prove every speck: Speck {
     is_under_leaves(planting, speck) == speck.is_under(planting.canopy())
   }
@@ -203,34 +244,180 @@ spec fn is_sunlit(yard: Courtyard, planting: Planting, month: Month, ray: Ray) -
   }
 }
 
-// Each of a day's rays stands for six minutes.
-spec fn gets(hours: Hours, yard: Courtyard, planting: Planting, month: Month) -> Bool {
-  rays = day_of_rays(month, yard.location.latitude, yard.bearing)
-  minutes = 6 * rays.count(ray => is_sunlit(yard, planting, month, ray))
-  60 * hours.least <= minutes <= 60 * hours.most
+// Of the list's trees, only the fig and the pomegranate are ever bare. None shades itself.
+spec fn is_behind_a_planned_tree(
+  yard: Courtyard,
+  planting: Planting,
+  plantings: [Planting],
+  month: Month,
+  ray: Ray,
+) -> Bool {
+  any other in plantings {
+    other != planting and casts_shade_on(planting, other, yard, month, ray)
+  }
 }
 
-spec fn neither_starves_nor_scorches(yard: Courtyard, planting: Planting) -> Bool {
+spec fn casts_shade_on(
+  planting: Planting,
+  other: Planting,
+  yard: Courtyard,
+  month: Month,
+  ray: Ray,
+) -> Bool {
+  if other.plant.form != :tree { return false }
+  is_evergreen = other.plant is not :fig | :pomegranate
+  tree = Tree {
+    trunk: other.spot,
+    height: height_of_tree(other.plant),
+    spread: other.plant.spread,
+    is_evergreen,
+  }
+
+  (is_evergreen or not is_bare_season(yard, month))
+    and passes_through(tree, planting.spot, height_of_leaves(planting.plant), ray)
+}
+
+// Each of a day's rays stands for six minutes.
+spec fn minutes_today(yard: Courtyard, planting: Planting, month: Month) -> Int {
+  opaque
+
+  6 * day_of_rays(month, yard.location.latitude, yard.bearing)
+    .count(ray => is_sunlit(yard, planting, month, ray))
+}
+
+spec fn minutes_when_grown(
+  yard: Courtyard,
+  planting: Planting,
+  plantings: [Planting],
+  month: Month,
+) -> Int {
+  opaque
+
+  6 * day_of_rays(month, yard.location.latitude, yard.bearing).count(ray => {
+    is_sunlit(yard, planting, month, ray)
+      and not is_behind_a_planned_tree(yard, planting, plantings, month, ray)
+  })
+}
+
+// It has enough with every tree full-grown, and not too much before the planned ones have grown.
+spec fn gets(
+  hours: Hours,
+  yard: Courtyard,
+  planting: Planting,
+  plantings: [Planting],
+  month: Month,
+) -> Bool {
+  60 * hours.least <= minutes_when_grown(yard, planting, plantings, month)
+    and minutes_today(yard, planting, month) <= 60 * hours.most
+}
+
+spec fn neither_starves_nor_scorches(
+  yard: Courtyard,
+  planting: Planting,
+  plantings: [Planting],
+) -> Bool {
   wants = light_needs(planting.plant)
   if yard.location.latitude >= 0 {
-    gets(wants.winter, yard, planting, 12)
-      and gets(wants.summer, yard, planting, 6)
-      and gets(wants.summer, yard, planting, 7)
-      and gets(wants.summer, yard, planting, 8)
+    gets(wants.winter, yard, planting, plantings, 12)
+      and gets(wants.summer, yard, planting, plantings, 6)
+      and gets(wants.summer, yard, planting, plantings, 7)
+      and gets(wants.summer, yard, planting, plantings, 8)
   } else {
-    gets(wants.winter, yard, planting, 6)
-      and gets(wants.summer, yard, planting, 12)
-      and gets(wants.summer, yard, planting, 1)
-      and gets(wants.summer, yard, planting, 2)
+    gets(wants.winter, yard, planting, plantings, 6)
+      and gets(wants.summer, yard, planting, plantings, 12)
+      and gets(wants.summer, yard, planting, plantings, 1)
+      and gets(wants.summer, yard, planting, plantings, 2)
   }
 }
 
 pub proof fn every_plant_has_its_light(plan: Plan) {
-  claim every planting in plan.plantings { neither_starves_nor_scorches(plan.yard, planting) }
+  claim every planting in plan.plantings {
+    neither_starves_nor_scorches(plan.yard, planting, plan.plantings)
+  } by {
+    every_plant_stands_between_the_walls(plan)
+    light_is_refused_only_for_cause(plan.yard, planting, plan.plantings)
+  }
 }
 
 // As with room, there's no other reason to refuse a spot's light.
-pub proof fn light_is_refused_only_for_cause(yard: Courtyard, planting: Planting) {
+pub proof fn light_is_refused_only_for_cause(
+  yard: Courtyard,
+  planting: Planting,
+  plantings: [Planting],
+) {
   require is_on_the_floor(yard, planting.spot)
-  claim has_right_light(yard, planting) == neither_starves_nor_scorches(yard, planting)
+  claim (has_right_light(yard, planting) and not is_starved(yard, planting, plantings))
+    == neither_starves_nor_scorches(yard, planting, plantings)
+
+  spec is_north = yard.location.latitude >= 0
+  the_hours_are_the_promised_ones(yard, planting, plantings, 6)
+  the_hours_are_the_promised_ones(yard, planting, plantings, 12)
+  the_hours_are_the_promised_ones(yard, planting, plantings, if is_north { 7 } else { 1 })
+  the_hours_are_the_promised_ones(yard, planting, plantings, if is_north { 8 } else { 2 })
+}
+
+proof fn the_hours_are_the_promised_ones(
+  yard: Courtyard,
+  planting: Planting,
+  plantings: [Planting],
+  month: Month,
+) {
+  require is_on_the_floor(yard, planting.spot)
+
+  spec (day, height) = (day_in(yard, month), planting.plant.light_height())
+  claim sun_minutes(yard, planting.spot, day, height) == minutes_today(yard, planting, month)
+  claim grown_minutes(yard, planting, plantings, day)
+    == minutes_when_grown(yard, planting, plantings, month)
+  claim minutes_when_grown(yard, planting, plantings, month) <= minutes_today(yard, planting, month)
+
+  prove every ray: Ray {
+    light.is_lit(yard, crowns_in(yard, month), planting.spot, ray, height)
+      == is_sunlit(yard, planting, month, ray)
+  } by {
+    her_trees_shade_is_counted(yard, planting, month, ray)
+  }
+
+  prove every ray: Ray {
+    every other in plantings {
+      starving.is_in_the_way(other, planting, yard, month, ray)
+        == (other != planting and casts_shade_on(planting, other, yard, month, ray))
+    }
+  } by {
+    a_planned_trees_shade_is_counted(planting, other, yard, month, ray)
+  }
+}
+
+proof fn her_trees_shade_is_counted(yard: Courtyard, planting: Planting, month: Month, ray: Ray) {
+  require is_on_the_floor(yard, planting.spot)
+  claim light.is_lit(
+    yard,
+    crowns_in(yard, month),
+    planting.spot,
+    ray,
+    planting.plant.light_height(),
+  ) == is_sunlit(yard, planting, month, ray)
+
+  prove planting.plant.light_height() == height_of_leaves(planting.plant)
+  prove every tree in yard.trees {
+    yard.standing(tree) == as_it_stands(yard, tree) and yard.own_trees().has(yard.standing(tree))
+  }
+
+  prove every tree in yard.trees {
+    if tree.is_evergreen or not is_bare_season(yard, month) {
+      crowns_in(yard, month).has(as_it_stands(yard, tree))
+    }
+  }
+}
+
+proof fn a_planned_trees_shade_is_counted(
+  planting: Planting,
+  other: Planting,
+  yard: Courtyard,
+  month: Month,
+  ray: Ray,
+) {
+  claim starving.is_in_the_way(other, planting, yard, month, ray)
+    == (other != planting and casts_shade_on(planting, other, yard, month, ray))
+
+  prove planting.plant.light_height() == height_of_leaves(planting.plant)
 }

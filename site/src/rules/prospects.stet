@@ -1,13 +1,15 @@
 // What could still go into a plan, at the spots that the adviser tries. These are the words of the
 // claims in adviser.stet, and none of this runs.
-import ./plan { Plan, Planting, has_right_light, starves }
+import ./plan { Plan, Planting, has_right_light }
 import ./plants { Plant, harvest, scent }
+import ./starving { is_starved, none_is_starved }
 import ./survey { Spot }
 import ./wishes { Wishes }
 
 // Whether `Plan.add` would take this planting, and she'd be glad of it.
 pub spec fn could_plant(plan: Plan, planting: Planting, wishes: Wishes) -> Bool {
-  could_but_for_shade(plan, planting, wishes) and plan.can_share_sun_with(planting)
+  could_but_for_shade(plan, planting, wishes)
+    and none_is_starved(plan.yard, plan.plantings + [planting])
 }
 
 // The same, if planned trees cast no shade.
@@ -22,6 +24,15 @@ pub spec fn could_but_for_shade(plan: Plan, planting: Planting, wishes: Wishes) 
 pub spec fn could_add(plan: Plan, plant: Plant, spots: [Spot], wishes: Wishes) -> Bool {
   any spot in spots {
     could_plant(plan, Planting { plant, spot: spot.point }, wishes)
+  }
+}
+
+// It could go in at some spot, if its own shade did no harm.
+pub spec fn has_a_sunny_spot(plan: Plan, plant: Plant, spots: [Spot], wishes: Wishes) -> Bool {
+  any spot in spots {
+    planting = Planting { plant, spot: spot.point }
+    could_but_for_shade(plan, planting, wishes)
+      and not is_starved(plan.yard, planting, plan.plantings + [planting])
   }
 }
 
@@ -70,10 +81,9 @@ pub spec fn allows_scent(first: Planting, plan: Plan, spots: [Spot], wishes: Wis
 }
 
 pub spec fn can_follow(second: Planting, first: Planting, plan: Plan) -> Bool {
-  grown = plan.plantings + [first] + [second]
   plan.liters() + first.plant.liters + second.plant.liters <= plan.limit
     and not first.canopy().overlaps(second.canopy())
-    and every planting in grown { not starves(plan.yard, plan.days, planting, grown) }
+    and none_is_starved(plan.yard, plan.plantings + [first] + [second])
 }
 
 pub spec fn could_add_both(plan: Plan, spots: [Spot], wishes: Wishes) -> Bool {
@@ -106,6 +116,25 @@ pub spec fn grew_from(plan: Plan, earlier: Plan) -> Bool {
     and plan.limit == earlier.limit
     and plan.plantings.size >= earlier.plantings.size
     and every index, planting in earlier.plantings { plan.plantings[index] == planting }
+}
+
+// A plant that couldn't go in still can't once others have.
+pub proof fn a_longer_plan_opens_nothing(plan: Plan, earlier: Plan, spots: [Spot], wishes: Wishes) {
+  require grew_from(plan, earlier)
+  claim every plant: Plant {
+    if could_add(plan, plant, spots, wishes) { could_add(earlier, plant, spots, wishes) }
+  }
+
+  prove every planting: Planting {
+    if could_plant(plan, planting, wishes) { could_plant(earlier, planting, wishes) }
+  } by {
+    prove plan.plantings[..earlier.plantings.size] == earlier.plantings
+    starving.fewer_plants_starve_none(
+      plan.yard,
+      earlier.plantings + [planting],
+      plan.plantings + [planting],
+    )
+  }
 }
 
 // A scent that `allows_scent` promised is still there to be had once the first plant is in.

@@ -67,6 +67,53 @@ pub proof fn circles_meet_if_their_radii_span_the_gap(first: Circle, second: Cir
   }
 }
 
+// The same for circles that are known by their widths, which may be odd.
+pub proof fn circles_meet_if_their_widths_span_the_gap(
+  first: Point,
+  first_width: Int,
+  second: Point,
+  second_width: Int,
+) {
+  require first_width > 0 and second_width > 0
+
+  spec (across, along) = (2 * (first.x - second.x), 2 * (first.y - second.y))
+  spec reach = first_width + second_width
+  claim is_shorter(across, along, reach) == any speck: Speck {
+    speck.is_within_half(first_width, first.x, first.y)
+      and speck.is_within_half(second_width, second.x, second.y)
+  }
+
+  prove every speck: Speck {
+    if speck.is_within_half(first_width, first.x, first.y)
+        and speck.is_within_half(second_width, second.x, second.y) {
+      is_shorter(across, along, reach)
+    }
+  } by {
+    triangle_inequality(
+      2 * (first.x * speck.parts - speck.x),
+      2 * (first.y * speck.parts - speck.y),
+      first_width * speck.parts,
+      2 * (speck.x - second.x * speck.parts),
+      2 * (speck.y - second.y * speck.parts),
+      second_width * speck.parts,
+    )
+    scaling_keeps_length(across, along, reach, speck.parts)
+  }
+
+  spec between = Speck {
+    x: first.x * second_width + second.x * first_width,
+    y: first.y * second_width + second.y * first_width,
+    parts: reach,
+  }
+
+  if is_shorter(across, along, reach) {
+    scaling_keeps_length(across, along, reach, first_width)
+    scaling_keeps_length(across, along, reach, second_width)
+    prove between.is_within_half(first_width, first.x, first.y)
+      and between.is_within_half(second_width, second.x, second.y)
+  }
+}
+
 pub proof fn the_nearest_point_decides(circle: Circle, area: Rectangle, nearest: Point) {
   require nearest.x == circle.center.x.clamp(area.left, area.right)
   require nearest.y == circle.center.y.clamp(area.top, area.bottom)

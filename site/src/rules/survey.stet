@@ -7,12 +7,11 @@ import ./plants { Plant }
 // Many plants have their light counted at the same height, so a spot is surveyed once for each.
 const light_heights: List<Elevation> = Set.of(Plant.all.map(plant => plant.light_height())).keys()
 
-// `exposures` has the sun at each of the `light_heights`.
+// `exposures` has the sun for each plant of the sample list.
 pub type Spot { pub readonly point: Point, exposures: List<Exposure> }
+  where exposures.size == Plant.all.size
 
-pub fn Spot.sun_for(self, plant: Plant) -> Exposure {
-  @exposures[light_heights.find(plant.light_height()) else panic("every plant's height is listed")]
-}
+pub fn Spot.sun_for(self, plant: Plant) -> Exposure { @exposures[Int(plant)] }
 
 // Roots need this much room beside a wall's footing.
 const first_offset = 30
@@ -36,7 +35,12 @@ fn spot_at(yard: Courtyard, point: Point, days: FourDays) -> Spot {
     result.sun_for(plant) == exposure(yard, point, days, plant.light_height())
   }
 
-  Spot { point, exposures: exposures_at(light_heights, yard, point, days) }
+  levels = exposures_at(light_heights, yard, point, days)
+  exposures = Plant.all.map(plant => {
+    levels[light_heights.find(plant.light_height()) else panic("every plant's height is listed")]
+  })
+
+  Spot { point, exposures }
 }
 
 // Whether these spots have the sun that this courtyard gives them.

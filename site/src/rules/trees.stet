@@ -1,6 +1,7 @@
 // A full-grown tree, whether it's hers or planned: the shade that it casts and the room it takes.
 import json { Json }
 import ./beams { passes_through }
+import ./crown_lemmas { stays_clear }
 import ./floor { Circle, Distance, Elevation, Point }
 import ./sky { Ray, RayPart }
 
@@ -25,6 +26,7 @@ pub data Tree is Json { trunk: Point, height: TreeHeight, spread: TreeSpread, is
 pub fn Tree.could_block(self, spot: Point, ray: Ray) -> Bool {
   claim result or every height: Elevation { not passes_through(self, spot, height, ray) }
 
+  proof crown_lemmas.a_crown_is_inside_its_column(self, spot, ray)
   if @is_out_of_reach(@trunk.x, spot.x, ray.across, ray.up)
       or @is_out_of_reach(@trunk.y, spot.y, ray.along, ray.up) {
     return false
@@ -42,6 +44,8 @@ fn Tree.is_out_of_reach(
   speed: RayPart,
   up: RayPart,
 ) -> Bool {
+  claim result == stays_clear(trunk - spot, speed, up, self)
+
   (distance, closing) = if trunk >= spot {
     (Int(trunk) - spot, Int(speed))
   } else {
@@ -55,6 +59,7 @@ fn Tree.is_out_of_reach(
 // Whether the crown is in the way of a ray from `height` above `spot`.
 pub fn Tree.blocks(self, spot: Point, ray: Ray, height: Elevation) -> Bool {
   claim result == passes_through(self, spot, height, ray)
+  claim never panics
 
   if not @could_block(spot, ray) { return false }
 
@@ -63,6 +68,7 @@ pub fn Tree.blocks(self, spot: Point, ray: Ray, height: Elevation) -> Bool {
   x = 2 * (Int(@trunk.x) - spot.x)
   y = 2 * (Int(@trunk.y) - spot.y)
   z = 2 * (Int(@height) - height) - @spread
+  proof crown_lemmas.the_nearest_place_decides(self, spot, height, ray, x, y, z)
 
   // A ray that's heading away from the middle is only blocked if it starts inside the crown.
   squared_radius = Int(@spread) * @spread
@@ -78,6 +84,12 @@ pub fn Tree.blocks(self, spot: Point, ray: Ray, height: Elevation) -> Bool {
 
   // A rough sum goes first, since a wide miss would overflow into JavaScript's slow BigInts.
   (rough_x, rough_y, rough_z) = (miss_x / 1000, miss_y / 1000, miss_z / 1000)
+  proof {
+    crown_lemmas.rounding_down_shrinks_a_square(miss_x)
+    crown_lemmas.rounding_down_shrinks_a_square(miss_y)
+    crown_lemmas.rounding_down_shrinks_a_square(miss_z)
+  }
+
   rough_x * rough_x + rough_y * rough_y + rough_z * rough_z <= limit / 1_000_000
     and miss_x * miss_x + miss_y * miss_y + miss_z * miss_z < limit
 }

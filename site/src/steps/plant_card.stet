@@ -28,7 +28,10 @@ pub view PlantCard(plan: Plan, planting: Planting, wishes: Wishes, number: Int, 
     </header>
     <p class="place">
       <Icon name={icons.map_pin}/>
-      <span><b>"{reasons.place(yard, planting)},"</b>" "<Prose text={words.position(yard, planting.spot)}/></span>
+      <span>
+        <b>"{reasons.place(yard, planting)},"</b>" "
+        <Prose text={words.position(yard, planting.spot)}/>
+      </span>
     </p>
     <p class="reason">
       <Prose text={(reasons.motives(yard, planting, wishes) + [Text(remark(plant))]).join(" ")}/>
@@ -37,7 +40,9 @@ pub view PlantCard(plan: Plan, planting: Planting, wishes: Wishes, number: Int, 
       <Gauge season="Winter" sun={winter} needs={light_needs(plant).winter}/>
       <Gauge season="Summer" sun={@sun.summer} needs={light_needs(plant).summer}/>
     </div>
-    if reasons.shade_note(plan, planting) is some(note) { <small class="muted shade-note">{note}</small> }
+    if reasons.shade_note(plan, planting) is some(note) {
+      <small class="muted shade-note">{note}</small>
+    }
     if reasons.buying_tip(yard, planting) is some(tip) { <p class="tip"><Prose text={tip}/></p> }
     <footer>
       <small class="muted"><Prose text={reasons.facts(plant)}/></small>
