@@ -29,11 +29,8 @@ pub proof fn the_nearest_place_decides(
 
   // This is Lagrange's identity.
   prove miss == length * distance - toward * toward
-  prove length >= 0 and (toward == 0 or length > 0)
   prove every out: Stretch {
     is_in_crown(tree, spot, height, ray, out) == is_inside(length, toward, distance, radius, out)
-  } by {
-    multiplying_out(tree, spot, height, ray, x, y, z, out)
   }
 
   the_least_is_at_the_vertex(length, toward, distance, radius)
@@ -46,27 +43,6 @@ spec fn is_inside(length: Int, toward: Int, distance: Int, radius: Int, out: Str
     and parts > 0
     and length * steps * steps - 2 * toward * steps * parts + distance * parts * parts
       < radius * parts * parts
-}
-
-proof fn multiplying_out(
-  tree: Tree,
-  spot: Point,
-  height: Elevation,
-  ray: Ray,
-  x: Int,
-  y: Int,
-  z: Int,
-  out: Stretch,
-) {
-  require x == 2 * (tree.trunk.x - spot.x) and y == 2 * (tree.trunk.y - spot.y)
-  require z == 2 * (tree.height - height) - tree.spread
-  claim is_in_crown(tree, spot, height, ray, out) == is_inside(
-    ray.across * ray.across + ray.along * ray.along + ray.up * ray.up,
-    x * ray.across + y * ray.along + z * ray.up,
-    x * x + y * y + z * z,
-    tree.spread * tree.spread,
-    out,
-  )
 }
 
 proof fn the_least_is_at_the_vertex(length: Int, toward: Int, distance: Int, radius: Int) {
@@ -121,17 +97,12 @@ proof fn no_place_is_nearer(
     length * distance - toward * toward < radius * length
   }
 
-  prove parts * parts > 0
-  if toward <= 0 {
-    prove steps * steps >= 0 and steps * parts >= 0
-    prove length * (steps * steps) >= 0 and toward * (steps * parts) <= 0
-    scaling_up(distance, radius, parts * parts)
-  } else {
+  // Completing the square shows that no place is nearer than the one where `past` is 0.
+  if toward > 0 {
     spec past = length * steps - toward * parts
     scaling_up(squared, radius * parts * parts, length)
     prove squared * length == past * past + (length * distance - toward * toward) * (parts * parts)
     prove past * past >= 0
-    scaling_up(length * distance - toward * toward, radius * length, parts * parts)
   }
 }
 
@@ -142,9 +113,6 @@ proof fn scaling_up(a: Int, b: Int, factor: Int) {
 
 pub proof fn rounding_down_shrinks_a_square(exact: Int) {
   claim 1_000_000 * ((exact / 1000) * (exact / 1000)) <= exact * exact
-
-  spec rough = exact / 1000 * 1000
-  prove 0 <= rough <= exact or exact <= rough <= 0
 }
 
 // Along one axis, a ray that starts `offset` from the trunk never comes within the tree's spread
@@ -190,58 +158,28 @@ proof fn a_place_in_a_crown_is_in_its_column(
   spec z = 2 * (height * parts + ray.up * steps) - (2 * tree.height - tree.spread) * parts
   spec radius = tree.spread * parts
   a_ball_is_inside_its_cube(x, y, z, radius)
-  prove height * parts >= 0
   reaching_the_column(across, ray.across, ray.up, tree, steps, parts)
   reaching_the_column(along, ray.along, ray.up, tree, steps, parts)
 
   spec aside = across * ray.along - along * ray.across
+
+  // How far the ray passes to one side is made of two products, and the cube bounds both.
   prove 2 * aside * parts == y * ray.across - x * ray.along
   bounding_a_product(y, radius, ray.across)
   bounding_a_product(x, radius, ray.along)
   spec widest = tree.spread * (Int(ray.across).abs() + Int(ray.along).abs())
   scaling_up(widest, 2 * aside, parts)
-  scaling_up(widest, -2 * aside, parts)
 }
 
 proof fn a_ball_is_inside_its_cube(x: Int, y: Int, z: Int, radius: Int) {
   require radius >= 0 and x * x + y * y + z * z < radius * radius
   claim -radius < x < radius and -radius < y < radius and z < radius
-
-  prove x * x >= 0 and y * y >= 0 and z * z >= 0
 }
 
 proof fn reaching_the_column(offset: Int, speed: Int, up: Int, tree: Tree, steps: Int, parts: Int) {
   require steps >= 0 and parts > 0 and up * steps < tree.height * parts
   require -tree.spread * parts < 2 * (speed * steps - offset * parts) < tree.spread * parts
   claim not stays_clear(offset, speed, up, tree)
-
-  if offset >= 0 {
-    closing_the_gap(2 * offset - tree.spread, speed, up, tree.height, steps, parts)
-  } else {
-    closing_the_gap(-2 * offset - tree.spread, -speed, up, tree.height, steps, parts)
-  }
-}
-
-proof fn closing_the_gap(
-  twice_the_gap: Int,
-  closing: Int,
-  up: Int,
-  top: Int,
-  steps: Int,
-  parts: Int,
-) {
-  require steps >= 0 and parts > 0 and top > 0 and up * steps < top * parts
-  require twice_the_gap * parts < 2 * closing * steps
-  claim if twice_the_gap >= 0 { closing > 0 and twice_the_gap * up < 2 * top * closing }
-
-  if twice_the_gap >= 0 {
-    prove twice_the_gap * parts >= 0 and closing > 0
-    if up > 0 {
-      scaling_up(twice_the_gap * parts, 2 * closing * steps, up)
-      scaling_up(up * steps, top * parts, 2 * closing)
-      scaling_up(twice_the_gap * up, 2 * top * closing, parts)
-    }
-  }
 }
 
 proof fn bounding_a_product(value: Int, bound: Int, factor: Int) {

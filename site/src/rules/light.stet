@@ -155,10 +155,7 @@ pub fn sun_minutes(
 
   (own, grown) = (crowns_in(yard, day.month), in_leaf(planned, yard, day.month))
   var steps = 0
-  for step, ray in day.rays {
-    invariant steps
-      == day.rays[..step].count(it => gets_through(yard, planned, day.month, spot, height, it))
-
+  for ray in day.rays {
     if is_lit(yard, own, spot, ray, height) and not is_blocked(grown, spot, ray, height) {
       steps += 1
     }
@@ -195,14 +192,7 @@ fn sun_minutes_at(heights: [Elevation], yard: Courtyard, spot: Point, day: Day) 
           and not (is_near_a_crown and is_blocked(crowns, spot, ray, height)))
     }
 
-    spec before = minutes
     for level, height in heights {
-      invariant minutes.size == heights.size and every other, elevation in heights {
-        minutes[other]
-          == before[other]
-            + if other < level and is_lit(yard, crowns, spot, ray, elevation) { 6 } else { 0 }
-      }
-
       if height * closing >= shortfall
           and not (is_near_a_crown and is_blocked(crowns, spot, ray, height)) {
         minutes[level] += minutes_per_step

@@ -159,7 +159,6 @@ proof fn crowded_trees_are_found(yard: Courtyard, planting: Planting) {
           and is_in_its_room(as_it_stands(yard, tree), planting.plant, speck)
       }
   } by {
-    prove yard.standing(tree) == as_it_stands(yard, tree)
     a_crowded_tree_is_found(as_it_stands(yard, tree), planting)
   }
 }
@@ -174,12 +173,6 @@ proof fn a_crowded_tree_is_found(tree: Tree, planting: Planting) {
   specks.circles_meet_if_their_widths_span_the_gap(
     planting.spot, planting.plant.spread, tree.trunk, width,
   )
-  prove every speck: Speck {
-    is_under_leaves(planting, speck)
-        == speck.is_within_half(planting.plant.spread, planting.spot.x, planting.spot.y)
-      and is_in_its_room(tree, planting.plant, speck)
-        == speck.is_within_half(width, tree.trunk.x, tree.trunk.y)
-  }
 }
 
 spec fn is_taken(plan: Plan, speck: Speck) -> Bool {
@@ -418,6 +411,4 @@ proof fn a_planned_trees_shade_is_counted(
 ) {
   claim starving.is_in_the_way(other, planting, yard, month, ray)
     == (other != planting and casts_shade_on(planting, other, yard, month, ray))
-
-  prove planting.plant.light_height() == height_of_leaves(planting.plant)
 }

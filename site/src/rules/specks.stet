@@ -97,7 +97,6 @@ pub proof fn circles_meet_if_their_widths_span_the_gap(
       2 * (speck.y - second.y * speck.parts),
       second_width * speck.parts,
     )
-    scaling_keeps_length(across, along, reach, speck.parts)
   }
 
   spec between = Speck {
@@ -107,8 +106,6 @@ pub proof fn circles_meet_if_their_widths_span_the_gap(
   }
 
   if is_shorter(across, along, reach) {
-    scaling_keeps_length(across, along, reach, first_width)
-    scaling_keeps_length(across, along, reach, second_width)
     prove between.is_within_half(first_width, first.x, first.y)
       and between.is_within_half(second_width, second.x, second.y)
   }

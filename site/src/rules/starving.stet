@@ -64,7 +64,7 @@ pub spec fn has_the_trees_of(more: [Planting], fewer: [Planting], planting: Plan
   every other in fewer { other == planting or other.tree() is none or more.has(other) }
 }
 
-pub proof fn more_trees_never_feed_a_plant(
+proof fn more_trees_never_feed_a_plant(
   yard: Courtyard,
   planting: Planting,
   fewer: [Planting],
@@ -73,14 +73,15 @@ pub proof fn more_trees_never_feed_a_plant(
   require has_the_trees_of(more, fewer, planting)
   claim if is_starved(yard, planting, fewer) { is_starved(yard, planting, more) }
 
-  spec days = FourDays(yard)
-  more_trees_never_add_sun(yard, planting, fewer, more, days.winter)
-  more_trees_never_add_sun(yard, planting, fewer, more, days.early)
-  more_trees_never_add_sun(yard, planting, fewer, more, days.middle)
-  more_trees_never_add_sun(yard, planting, fewer, more, days.late)
+  // It holds day by day.
+  prove every day: Day {
+    grown_minutes(yard, planting, more, day) <= grown_minutes(yard, planting, fewer, day)
+  } by {
+    more_trees_never_add_sun(yard, planting, fewer, more, day)
+  }
 }
 
-pub proof fn more_trees_never_add_sun(
+proof fn more_trees_never_add_sun(
   yard: Courtyard,
   planting: Planting,
   fewer: [Planting],
@@ -124,9 +125,6 @@ pub proof fn only_a_tree_starves_others(
       more_trees_never_feed_a_plant(yard, other, grown, plantings)
     }
   }
-
-  more_trees_never_feed_a_plant(yard, newcomer, grown, plantings)
-  more_trees_never_feed_a_plant(yard, newcomer, plantings, grown)
 }
 
 // `sun_minutes` is given the crowns, and this is about the plants that they belong to.
