@@ -57,14 +57,17 @@ It's written in Stet, whose pages are experimental. This one has only been tried
 These hold for every courtyard and every set of answers that the page accepts. The files are in
 site/src/rules.
 
-- **Raising a wall never increases the calculated sun,** at any spot, in any month, or for any one
-  position of the sun (light.stet).
-- A spot on the floor counts as lit just when the sun is up and the straight line to it goes through
-  none of the four walls (light.stet, beams.stet).
-- **Each plant's light needs are met at its own spot, in both winter and summer.** Its hours by that
-  rule, on the winter day and on each of the three summer days, are no fewer than it needs and no
-  more than it can bear (promises.stet). Each season has its right month on either side of the
-  equator (sky.stet).
+- **Raising a wall or adding a tree never increases the calculated sun,** at any spot or height, in
+  any month. That goes for her own trees and for planned ones (light.stet).
+- A place counts as lit just when the sun is up and the straight line to it goes through none of the
+  four walls, and no crown that's in leaf (light.stet, trees.stet, beams.stet).
+- **No tree takes the light that a plant in the plan needs, and no plant needs a planned tree to
+  keep it from scorching.** Its hours by that rule, at its own spot and height, on the winter day
+  and on each of the three summer days, are no fewer than it needs with every tree full-grown, and
+  no more than it can bear without the planned ones (promises.stet). Each season has its right month
+  on either side of the equator (sky.stet).
+- **Nothing is planted in the room that her own trees take,** where they stand once they've slid
+  (promises.stet).
 - **Full-grown plants keep clear of doorways.** No part of the 1.2 m in front of any door, where she
   put it, is under a plant's spread. Nor is any of the floor under both a plant and a seat, the
   fountain or another plant. A plant's spread stays off the walls, but for the one that a climber
@@ -75,12 +78,14 @@ site/src/rules.
   plant by name (adviser.stet, wishes.stet).
 - **If she wants fruit, and a fruit plant that suits her could go in beside her favorites, the plan
   has fruit.** That's at the spots on the adviser's grid, with her favorites where it put them. The
-  same goes for scent, unless there's only water or room for one of the two, and then she gets the
-  fruit. Her favorites go in before anything else. Only they, and one plant for each wish that they
-  leave unmet, can take a plan past its usual number of plants (adviser.stet).
-- A plant is refused a spot only for want of light, water or room. A plan has fewer plants than the
-  adviser aims for only if no other that suits her could go at any spot on its grid, and the reason
-  that's found for leaving a plant out is true of those spots (promises.stet, adviser.stet).
+  same goes for scent, unless there's only water, room or sun for one of the two, and then she gets
+  the fruit. Her favorites go in before anything else. Only they, and one plant for each wish that
+  they leave unmet, can take a plan past its usual number of plants (adviser.stet).
+- A plant is refused a spot only for want of light, water or room, or because its shade would starve
+  another. A plan has fewer plants than the adviser aims for only if no other that suits her could
+  go at any spot on its grid, and the reason that's found for leaving a plant out is true of those
+  spots. That reason is shade just when nothing else keeps the plant out (promises.stet,
+  adviser.stet).
 - A measured shadow counts as agreeing only if she saw it end on the floor, at least 0.5 m out, and
   it's as close to the calculated one as is set out below. An edge that's further off always
   contradicts her answers. The shadows count as a check only if one agrees and none contradicts them
@@ -107,16 +112,21 @@ end at the plan, so they don't cover the controls or what's drawn.
 ## What's only tested
 
 - That the calculated sun is the real one. Its position, the hours and the shadows' lengths are
-  compared with rules/almanac.tests, for generated places, courtyards and times. That uses NOAA's
-  method and none of the page's code, and the two have to agree to within 0.025°. It's checked in
-  turn against two published examples, which were entered from memory.
+  compared with rules/almanac.tests, for generated places, courtyards, trees and times. That uses
+  NOAA's method and none of the page's code, and the two have to agree to within 0.025°. It's checked
+  in turn against two published examples, which were entered from memory.
 - That the grid of spots covers the floor, that her favorites go in the order that she asked, and
-  that a card's summer figures are the least and the most of its three days.
+  that a card's figures are those with every tree full-grown, with the least and the most of the
+  summer's three days.
+- Which trees a card names, when it says to buy a plant tall, and its reasons.
 - That the correction that's offered is the best of those that would do, and that a shadow's edge is
   expected just where the almanac shows one on the floor.
 - All that the page shows and does: its figures, drawings, wording, controls and saving. For
   generated answers, answers.tests reads the plan back from the page, and checks its light, its
-  doorways and its liters.
+  doorways, her trees' room and its liters.
+
+Speed is only measured by hand. In Chromium, a 20 m courtyard with three 8 m crowns gets its plan in
+about half a second.
 
 The plants' needs are rules of thumb that were written for this sample, and nothing checks them.
 
@@ -133,6 +143,16 @@ The brief leaves these open.
 - The bearing is from true north.
 - A climber is planted within 40 cm of a wall that's at least 1.8 m high.
 - Sun is counted on a clear day, in steps of six minutes.
+- A card names a tree if its crown blocks any sun that the walls let through on one of the four
+  days, even if another crown blocks the same sun. Her own trees are numbered, as in the picture.
+- A planned tree is said to shade a seat if it shades a head 1.2 m up that the walls and her own
+  trees leave in the sun. The Habits step judges a seat by its floor, as the picture beside it does,
+  and counts her trees.
+- If a plant is short of water as well as shaded out, the list gives the water. If it has the sun
+  that it needs at some spot, but would starve another plant from there, the list gives the shade
+  that it would cast.
+- A new tree of hers is an evergreen, 4 m high and 3 m across. A crown may reach over a wall, and
+  the picture draws the part that's over the floor.
 - Winter is its solstice. For a plant, summer is the 21st of June, July and August, or of December,
   January and February south of the equator, and its card gives the least and the most of the three.
 - Everywhere else, summer is its solstice, and the Sun step says so. Spring and autumn are both
@@ -150,8 +170,8 @@ The brief leaves these open.
 
 In site/src, rules/ has the rules and their claims, with no vars or views. picture/ draws the
 courtyard, and steps/ has the five steps. answers.stet holds what's saved, and advice.stet derives
-the plan from it. In rules/, promises.stet, prospects.stet, beams.stet, specks.stet and
-beam_lemmas.stet are only for proofs, and never run.
+the plan from it. In rules/, promises.stet, prospects.stet, starving.stet, beams.stet, specks.stet,
+beam_lemmas.stet and crown_lemmas.stet are only for proofs, and never run.
 
 It uses Stet's look, tabs, toasts, dialog, icons and extra/data_table. It leaves extra/zoomable,
 because the whole courtyard is always in view and a drag moves a seat, and widgets/combobox, because
