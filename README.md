@@ -113,8 +113,8 @@ end at the plan, so they don't cover the controls or what's drawn.
 
 - That the calculated sun is the real one. Its position, the hours and the shadows' lengths are
   compared with rules/almanac.tests, for generated places, courtyards, trees and times. That uses
-  NOAA's method and none of the page's code, and the two have to agree to within 0.025°. It's checked
-  in turn against two published examples, which were entered from memory.
+  NOAA's method and none of the page's code, and the two have to agree to within 0.025°. It's
+  checked in turn against two published examples, which were entered from memory.
 - That the grid of spots covers the floor, that her favorites go in the order that she asked, and
   that a card's figures are those with every tree full-grown, with the least and the most of the
   summer's three days.
