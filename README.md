@@ -13,7 +13,8 @@ It's a web page with no server, and the answers stay in the browser.
    corner, and month by month for any spot.
 4. **Habits.** Say what you think of scent and fruit, how much and how often you'll water, and where
    and when people sit.
-5. **Plants.** Read or print the plan. Turn a plant down, or ask for another by name.
+5. **Plants.** Read or print the plan, with how much to pour at each watering. Turn a plant down, or
+   ask for another by name.
 
 It's written in Stet, whose pages are experimental. This one has only been tried in Chromium.
 
@@ -21,6 +22,18 @@ It's written in Stet, whose pages are experimental. This one has only been tried
     stet prove --thorough             # proves the claims
     stet test --thorough --scripts    # runs the tests, some of them in Chromium
     stet release                      # writes the site to site/dist
+
+## Watering
+
+- A week has seven waterings, two or one, and a plant gets the same amount at each: its weekly need
+  divided by their number. Up to 5 L that's rounded up to a half liter, for her jug, and above that
+  to a whole liter, for her can.
+- Each card gives its amount, and a line under the water bar adds them up. Her own trees get none.
+- **Her limit counts what she pours.** Rounding up can take a week past the plants' needs, so a
+  plant goes in only if a week of the cards' amounts stays within her limit. An aloe needs 2 L a
+  week, but watered every day it gets 3.5 L, so with 3 L to spare there's "Not enough water left".
+- The water bar, the foot of a card and the sample list give weekly needs. When she'd pour more than
+  the bar says, the line under it gives that week's total too.
 
 ## Trees
 
@@ -144,7 +157,8 @@ The brief leaves these open.
 - A climber is planted within 40 cm of a wall that's at least 1.8 m high.
 - Sun is counted on a clear day, in steps of six minutes.
 - A card names a tree if its crown blocks any sun that the walls let through on one of the four
-  days, even if another crown blocks the same sun. Her own trees are numbered, as in the picture.
+  days, even if another crown blocks the same sun. Her own trees are lettered A, B and C, as in the
+  picture, but if she has only one, a card calls it "your tree".
 - A planned tree is said to shade a seat if it shades a head 1.2 m up that the walls and her own
   trees leave in the sun. The Habits step judges a seat by its floor, as the picture beside it does,
   and counts her trees.
