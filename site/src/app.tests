@@ -45,7 +45,7 @@ test "south of the equator, the picture's winter still has the short day" {
 test "her tree is drawn where it stands on every step, with a shadow wherever the walls have one" {
   tab = open_tab("/")
   add_evergreen(tab)
-  enter(tab, "Tree 1: From left wall", "8")
+  enter(tab, "Tree A: From left wall", "8")
   enter(tab, "Left to right", "6")
   tab.click("Habits")
   tab.click("Morning")

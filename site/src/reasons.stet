@@ -65,13 +65,14 @@ fn shade_motive(yard: Courtyard, planting: Planting) -> Text {
   "{keeper} the worst of the summer sun off it."
 }
 
-// Names each tree that takes some of a plant's hours. Hers are numbered as they are in the picture.
+// Names each tree that takes some of a plant's hours. Hers are lettered as they are in the picture.
 pub fn shade_note(plan: Plan, planting: Planting) -> Text? {
   (yard, spot, height) = (plan.yard, planting.spot, planting.plant.light_height())
   var names = List<Text>()
   for index, tree in yard.own_trees() {
     if takes_sun(tree, yard, spot, plan.days, height) {
-      names.push(if yard.trees.size == 1 { "your tree" } else { "your tree {index + 1}" })
+      letter = words.tree_letter(index)
+      names.push(if yard.trees.size == 1 { "your tree" } else { "your tree {letter}" })
     }
   }
 

@@ -80,7 +80,7 @@ test "a card names the trees that take some of its hours, and no others" {
 test "two trees that take the same hours are both named" {
   trees: List<Tree> = [lemon_sized(270, 190), lemon_sized(390, 630), lemon_sized(390, 630)]
   expect notes_for(trees, [at(:star_jasmine, 870, 550)])
-    == ["These hours allow for the shade of your tree 2 and your tree 3."]
+    == ["These hours allow for the shade of your tree B and your tree C."]
 }
 
 test "a tree that's only in the way in winter isn't named if it's bare then" {

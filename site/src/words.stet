@@ -1,6 +1,6 @@
 // How figures and directions are put into words.
 import time { Month }
-import ./rules/courtyard { Courtyard, Wall }
+import ./rules/courtyard { Courtyard, Wall, most_trees }
 import ./rules/floor { Point }
 
 const compass_points: [Str; 8] = [
@@ -22,6 +22,11 @@ pub fn listed(names: [Text]) -> Text {
 pub fn walls(named: [Wall]) -> Text {
   "the {listed(named.map(wall => Text(wall.name)))} {if named.size == 1 { "wall" } else { "walls" }}"
 }
+
+const tree_letters: [Str; most_trees] = ["A", "B", "C"]
+
+// Her trees have letters, since the plants in the same picture have numbers.
+pub fn tree_letter(index: Size) -> Str { tree_letters[index] }
 
 // The two measurements that find a point, from the walls that it's closest to.
 pub fn position(yard: Courtyard, point: Point) -> Text {

@@ -5,6 +5,7 @@ import ../rules/floor { Point }
 import ../rules/light { crowns_in, in_leaf, is_in_leaf }
 import ../rules/sky { Ray, Sun }
 import ../rules/trees { Tree }
+import ../words
 import ./architecture { Fountain, Paving, Seat, WallFace }
 import ./frame { Dot, Frame, outline, size }
 import ./own_tree { OwnTree }
@@ -85,7 +86,7 @@ view Floor(frame: Frame, ray: Ray?, month: Month, crowns: [Tree], children: view
       <OwnTree
         frame={frame}
         tree={tree}
-        number={i + 1}
+        letter={words.tree_letter(i)}
         is_bare={not is_in_leaf(tree, yard, month)}
       />
     }

@@ -23,7 +23,7 @@ data Refusal { tree: Tree, height: TreeHeight, spread: TreeSpread }
 
 view TreeFields(yard: Courtyard, index: Size, tree: Tree) {
   var refusal: Refusal? = none
-  live name = "Tree {index + 1}"
+  live name = "Tree {words.tree_letter(index)}"
   live trunk = yard.standing(tree).trunk
 
   fn replace_with(changed: Tree) {
@@ -47,7 +47,7 @@ view TreeFields(yard: Courtyard, index: Size, tree: Tree) {
     <div class="row">
       <b>{@name}</b>
       <RemoveButton
-        label="Remove tree {index + 1}"
+        label="Remove tree {words.tree_letter(index)}"
         rows={yard.trees.size}
         on.remove={answers.remove_tree(index)}
       />

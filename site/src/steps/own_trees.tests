@@ -1,5 +1,5 @@
 import test_tabs { BrowserTab, css, open_blank_tab, open_tab }
-import ./helpers { add_evergreen, enter }
+import ./helpers { add_bare_tree, add_evergreen, enter }
 
 with test_tabs
 
@@ -10,9 +10,9 @@ fn open_with_evergreen() -> BrowserTab {
 }
 
 // Its distances from the left and far walls, its height and its spread.
-fn figures(tab: BrowserTab, number: Int = 1) -> Text {
+fn figures(tab: BrowserTab, letter: Str = "A") -> Text {
   ["From left wall", "From far wall", "Height", "Spread"]
-    .map(field => tab.value("Tree {number}: {field}"))
+    .map(field => tab.value("Tree {letter}: {field}"))
     .join(", ")
 }
 
@@ -20,15 +20,15 @@ fn complaints(tab: BrowserTab) -> List<Text> { tab.texts(css(".tree [role=alert]
 
 test "a change that would make a tree wider than it's high is refused, with the reason" {
   tab = open_with_evergreen()
-  enter(tab, "Tree 1: Spread", "6")
+  enter(tab, "Tree A: Spread", "6")
   expect figures(tab) == "2.5, 2.5, 6, 6" and complaints(tab).is_empty()
-  enter(tab, "Tree 1: Spread", "6.1")
+  enter(tab, "Tree A: Spread", "6.1")
   expect figures(tab) == "2.5, 2.5, 6, 6"
   expect complaints(tab)
     == ["A tree can't be wider than it's high, and this one would be 6.1 m across and 6 m high."]
-  enter(tab, "Tree 1: Spread", "4")
+  enter(tab, "Tree A: Spread", "4")
   expect complaints(tab).is_empty()
-  enter(tab, "Tree 1: Height", "3.9")
+  enter(tab, "Tree A: Height", "3.9")
   expect figures(tab) == "2.5, 2.5, 6, 4"
   expect complaints(tab)
     == ["A tree can't be wider than it's high, and this one would be 4 m across and 3.9 m high."]
@@ -36,8 +36,8 @@ test "a change that would make a tree wider than it's high is refused, with the 
 
 test "a slider that's refused goes back" {
   tab = open_with_evergreen()
-  tab.type("Tree 1: Spread, slider", "700")
-  expect tab.value("Tree 1: Spread, slider") == "400" and complaints(tab).size == 1
+  tab.type("Tree A: Spread, slider", "700")
+  expect tab.value("Tree A: Spread, slider") == "400" and complaints(tab).size == 1
 }
 
 test "a figure that's out of range is refused, with the range" {
@@ -48,25 +48,25 @@ test "a figure that's out of range is refused, with the range" {
     ("Spread", "0.99", "8.01", "1 to 8"),
   )
   tab = open_with_evergreen()
-  enter(tab, "Tree 1: {field}", each(too_little, too_much))
+  enter(tab, "Tree A: {field}", each(too_little, too_much))
   expect figures(tab) == "2.5, 2.5, 6, 4"
   expect complaints(tab) == ["Enter a number from {range}."]
 }
 
 test "a trunk may stand in a doorway" {
   tab = open_with_evergreen()
-  enter(tab, "Tree 1: From left wall", "4.5")
-  enter(tab, "Tree 1: From far wall", "0.3")
+  enter(tab, "Tree A: From left wall", "4.5")
+  enter(tab, "Tree A: From far wall", "0.3")
   expect figures(tab) == "4.5, 0.3, 6, 4"
 }
 
 test "a tree slides when the floor shrinks, and slides back, even if it was resized meanwhile" {
   tab = open_with_evergreen()
-  enter(tab, "Tree 1: From left wall", "8")
-  enter(tab, "Tree 1: From far wall", "7")
+  enter(tab, "Tree A: From left wall", "8")
+  enter(tab, "Tree A: From far wall", "7")
   enter(tab, "Left to right", "6")
   expect figures(tab) == "5.7, 7, 6, 4"
-  enter(tab, "Tree 1: Height", "5")
+  enter(tab, "Tree A: Height", "5")
   tab.click("Bare in winter")
   enter(tab, "Left to right", "9")
   expect figures(tab) == "8, 7, 5, 4"
@@ -77,12 +77,31 @@ test "there can be three trees, and changing or removing one leaves the others" 
   tab.click("Add a tree")
   tab.click("Add a tree")
   expect tab.is_disabled("Add a tree")
-  enter(tab, "Tree 3: Height", "9")
-  expect [1, 2, 3].map(number => figures(tab, number))
+  enter(tab, "Tree C: Height", "9")
+  expect ["A", "B", "C"].map(letter => figures(tab, letter))
     == ["2.5, 2.5, 6, 4", "6.7, 2, 4, 3", "2.2, 6, 9, 3"]
-  tab.click("Remove tree 2")
-  expect [1, 2].map(number => figures(tab, number)) == ["2.5, 2.5, 6, 4", "2.2, 6, 9, 3"]
+  tab.click("Remove tree B")
+  expect ["A", "B"].map(letter => figures(tab, letter)) == ["2.5, 2.5, 6, 4", "2.2, 6, 9, 3"]
   expect not tab.is_disabled("Add a tree")
+}
+
+test "her trees have the same letters in the form, in every picture and on the cards" {
+  tab = open_with_evergreen()
+  add_bare_tree(tab)
+  expect tab.texts(css(".tree b")) == ["Tree A", "Tree B"]
+  for step in ["Walls", "Shadow", "Sun", "Habits", "Plants"] {
+    tab.click(step)
+    expect tab.texts(css(".own-tree")) == ["A", "B"]
+    expect tab.texts(css(".own-tree[transform='translate(780 150)']")) == ["B"]
+  }
+
+  expect tab.texts(css(".plant:first-child h3")) == ["Lemon"]
+  expect tab.has_text(css(".plant:first-child .shade-note"), "your tree A")
+
+  tab.click("Walls")
+  tab.click("Remove tree A")
+  expect tab.texts(css(".tree b")) == ["Tree A"] and figures(tab) == "7.8, 1.5, 4, 2"
+  expect tab.texts(css(".own-tree")) == ["A"]
 }
 
 test "two tabs can't add a fourth tree between them" {
