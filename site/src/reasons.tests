@@ -61,7 +61,7 @@ test "her tree gets the credit for shade that the walls alone wouldn't give" {
 }
 
 fn notes_for(trees: List<Tree>, plantings: [Planting]) -> List<Text> {
-  var plan = Plan(Courtyard { ..example(), trees }, 1000)
+  var plan = Plan(Courtyard { ..example(), trees }, 1000, :weekly)
   for planting in plantings {
     plan.add(planting) catch e { panic("{planting.plant.name} was refused") }
   }

@@ -2,6 +2,7 @@
 import ./appeal
 import ./plan { Plan, Planting, has_right_light, starves, suits }
 import ./plants { Plant, harvest, scent }
+import ./pouring { half_liters_a_week }
 import ./prospects {
   allows_scent, could_add, could_add_both, could_add_fruit, could_add_scent, could_but_for_shade,
   could_plant, grew_from, has_a_sunny_spot, has_fruit, has_scent, is_scented_option, is_welcome,
@@ -27,6 +28,7 @@ claim every square_meters in 4..=400 { 3 <= plants_to_choose(square_meters) <= 8
 // Her favorites go first, then the fruit and scent that she wants, and then the adviser's ideas.
 pub fn advise(survey: Survey, wishes: Wishes) -> Plan {
   claim identical(result.yard, survey.yard) and result.limit == wishes.liters
+  claim result.watering == wishes.watering
   claim result.liters() <= wishes.liters
   claim every planting in result.plantings {
     not wishes.declined.has(planting.plant)
@@ -96,11 +98,12 @@ pub fn advise(survey: Survey, wishes: Wishes) -> Plan {
 
 fn place_favorites(survey: Survey, wishes: Wishes) -> Plan {
   claim identical(result.yard, survey.yard) and result.limit == wishes.liters
+  claim result.watering == wishes.watering
   claim is_welcome(result, wishes)
   claim every planting in result.plantings { wishes.favorites.has(planting.plant) }
   claim every favorite in wishes.favorites { not could_add(result, favorite, survey.spots, wishes) }
 
-  var plan = Plan(survey.yard, wishes.liters)
+  var plan = Plan(survey.yard, wishes.liters, wishes.watering)
   for index, favorite in wishes.favorites {
     invariant every tried in wishes.favorites[..index] {
       not could_add(plan, tried, survey.spots, wishes)
@@ -229,8 +232,8 @@ fn best_idea_before(
   }
 
   if scent(plant) != :unscented { return best_idea(plant, plan, spots, wishes, ray) }
-  left = plan.limit - plan.liters() - plant.liters
-  affordable = followers.filter(second => second.plant.liters <= left)
+  left = 2 * plan.limit - plan.half_liters_a_week() - half_liters_a_week(plant, plan.watering)
+  affordable = followers.filter(second => half_liters_a_week(second.plant, plan.watering) <= left)
   best = try ranked_spots(plant, plan, spots, wishes, ray).first_where(spot => {
     leaves_a_place(plan, Planting { plant, spot: spot.point }, affordable)
   })

@@ -70,6 +70,21 @@ test "no water means no plants, and two liters mean an aloe" {
   expect plants_for(example(), Wishes { liters: 2 }) == [:aloe]
 }
 
+// A lemon needs 50 L, but 8 L a day come to 56 L.
+test "a favorite is left out if its rounded amounts would pass her limit" {
+  (liters, expected): (plan.Liters, Outcome) = each((55, :too_thirsty), (56, :chosen))
+  (surveyed, wishes) = (Survey(example()), Wishes { liters, watering: :daily, favorites: [:lemon] })
+  expect outcome(:lemon, advise(surveyed, wishes), surveyed, wishes) == expected
+}
+
+// An olive and a lavender need 23 L, but watered every day they get 21 and 3.5 L.
+test "fruit and scent go in together only if there's water for their rounded amounts" {
+  (liters, expected): (plan.Liters, List<Plant>) =
+    each((20, [:lavender]), (24, [:olive]), (25, [:olive, :lavender]))
+  declined = Plant.all.filter(plant => plant is not :olive | :lavender)
+  expect plants_for(example(), Wishes { liters, watering: :daily, declined }) == expected
+}
+
 test "favorites go first, in the order that she asked, while the water lasts" {
   wishes = Wishes { liters: 70, favorites: [:bitter_orange, :pomegranate, :rosemary] }
   expect plants_for(example(), wishes)[..2] == [Plant.bitter_orange, :rosemary]
@@ -148,7 +163,7 @@ test "she gets an olive and a lavender together just when some two spots suit th
     }
 
     surveyed = Survey(yard)
-    olives = ways_to_add(:olive, Plan(yard, 150), surveyed)
+    olives = ways_to_add(:olive, Plan(yard, 150, :weekly), surveyed)
     is_possible = olives.any(plan => not ways_to_add(:lavender, plan, surveyed).is_empty())
     plan = advise(surveyed, wishes)
     expect (plan.plantings.size == 2) == is_possible

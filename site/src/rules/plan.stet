@@ -4,8 +4,10 @@ import ./courtyard { Courtyard, Wall }
 import ./floor { Circle, Point }
 import ./light { Exposure, FourDays, exposure }
 import ./plants { Plant, light_needs, tree_height }
+import ./pouring { half_liters_a_week }
 import ./starving { is_starved, none_is_starved }
 import ./trees { Tree, TreeHeight, TreeSpread }
+import ./wishes { Watering }
 
 // A climber is planted no further than this from a wall, which has to be high enough to hold it.
 const climbing_reach = 40
@@ -117,6 +119,7 @@ pub type Plan {
   pub readonly yard: Courtyard,
   pub readonly days: FourDays,
   pub readonly limit: Liters,
+  pub readonly watering: Watering,
   pub readonly plantings: List<Planting>,
 }
   claim @days == FourDays(@yard)
@@ -126,8 +129,9 @@ pub type Plan {
   claim none_is_starved(@yard, @plantings)
   // No full-grown plant reaches into a doorway.
   claim every planting in @plantings { not blocks_a_door(@yard, planting) }
-  // The week's water is within her limit.
+  // The week's water is within her limit: what the plants need, and what she pours for them.
   claim @plantings.sum(planting => Int(planting.plant.liters)) <= @limit
+  claim @plantings.sum(planting => half_liters_a_week(planting.plant, @watering)) <= 2 * @limit
   // Each plant has room to grow between the walls.
   claim every planting in @plantings { fits_between_walls(@yard, planting) }
   // Nothing is planted in the room that her own trees take.
@@ -138,8 +142,8 @@ pub type Plan {
       and every earlier in 0..later { not @plantings[earlier].canopy().overlaps(planting.canopy()) }
   }
 
-pub fn Plan.new(yard: Courtyard, limit: Liters) -> Plan {
-  Plan { yard, days: FourDays(yard), limit, plantings: [] }
+pub fn Plan.new(yard: Courtyard, limit: Liters, watering: Watering) -> Plan {
+  Plan { yard, days: FourDays(yard), limit, watering, plantings: [] }
 }
 
 pub fn Plan.liters(self) -> Int {
@@ -148,14 +152,19 @@ pub fn Plan.liters(self) -> Int {
   @plantings.sum(planting => Int(planting.plant.liters))
 }
 
+pub fn Plan.half_liters_a_week(self) -> Int {
+  @plantings.sum(planting => half_liters_a_week(planting.plant, @watering))
+}
+
 pub fn Plan.has(self, plant: Plant) -> Bool { @plantings.any(planting => planting.plant == plant) }
 
 pub fn Plan.trees(self) -> List<Tree> { @plantings.filter_map(planting => planting.tree()) }
 
 pub fn Plan.can_water(self, plant: Plant) -> Bool {
-  claim result == (plant.liters <= @limit - @plantings.sum(planting => Int(planting.plant.liters)))
+  spec poured = @plantings.sum(planting => half_liters_a_week(planting.plant, @watering))
+  claim result == (half_liters_a_week(plant, @watering) <= 2 * @limit - poured)
 
-  @liters() + plant.liters <= @limit
+  @half_liters_a_week() + half_liters_a_week(plant, @watering) <= 2 * @limit
 }
 
 pub fn Plan.has_room_for(self, planting: Planting) -> Bool {
@@ -199,7 +208,7 @@ pub fn Plan.add(edit self, planting: Planting) {
       and has_right_light(@yard, planting)
       and none_is_starved(@yard, @plantings + [planting]))
   claim @plantings == if succeeds { old @plantings + [planting] } else { old @plantings }
-  claim identical(@yard, old @yard) and @limit == old @limit
+  claim identical(@yard, old @yard) and @limit == old @limit and @watering == old @watering
 
   if not @can_water(planting.plant) { fail Refusal.too_thirsty }
   if not @has_room_for(planting) { fail Refusal.no_room }

@@ -8,7 +8,7 @@ fn at(plant: Plant, x: Int, y: Int) -> Planting {
 }
 
 test "a spot has to suit a plant in both seasons" {
-  var plan = Plan(Courtyard { ..example(), has_fountain: false }, 500)
+  var plan = Plan(Courtyard { ..example(), has_fountain: false }, 500, :weekly)
 
   // The middle has 6.3 to 7.2 hours in summer and none in winter, which only a shrub that's bare
   // can take.
@@ -21,7 +21,7 @@ test "a spot has to suit a plant in both seasons" {
 }
 
 test "a plant keeps its full-grown width out of a doorway" {
-  var plan = Plan(example(), 500)
+  var plan = Plan(example(), 500, :weekly)
 
   // The near doorway ends 270 cm from the left wall, and a fern reaches 40 cm from its spot.
   expect plan.add(at(:fern, 309, 760)) fails :no_room
@@ -29,15 +29,28 @@ test "a plant keeps its full-grown width out of a doorway" {
 }
 
 test "the water may reach the limit, but not pass it" {
-  var plan = Plan(example(), 15)
+  var plan = Plan(example(), 15, :weekly)
   plan.add(at(:fern, 850, 750))
   expect plan.add(at(:aspidistra, 770, 760)) fails :too_thirsty
   plan.add(at(:clivia, 770, 760))
   expect plan.liters() == 15
 }
 
+// A fern and a clivia need 15 L. Watered every day, they get 14 and 3.5 L.
+test "the limit counts what she pours, and not just what the plants need" {
+  limit: Liters = each(17, 18)
+  var plan = Plan(example(), limit, :daily)
+  plan.add(at(:fern, 850, 750))
+  if limit == 17 {
+    expect plan.add(at(:clivia, 770, 760)) fails :too_thirsty
+  } else {
+    plan.add(at(:clivia, 770, 760))
+    expect plan.liters() == 15 and plan.half_liters_a_week() == 35
+  }
+}
+
 test "plants don't grow into each other, a seat or the fountain" {
-  var plan = Plan(example(), 500)
+  var plan = Plan(example(), 500, :weekly)
   plan.add(at(:fern, 850, 750))
   expect plan.add(at(:clivia, 790, 750)) fails :no_room
   expect plan.add(at(:clivia, 700, 690)) fails :no_room
@@ -56,7 +69,7 @@ test "a climber needs a high wall beside it, and a shrub needs to stand clear" {
 
 // The rose would get 5.9, 3.5 and 1.1 h of its 5, and August gives the rosemary 5.7 h of its 6.
 test "a spot has to keep its sun until August" {
-  var plan = Plan(example(), 500)
+  var plan = Plan(example(), 500, :weekly)
   expect plan.add(at(:rose, 510, 730)) fails :wrong_light
   expect plan.add(at(:rosemary, 660, 130)) fails :wrong_light
   plan.add(at(:rosemary, 240, 270))
@@ -73,7 +86,7 @@ fn sun_today(yard: Courtyard, planting: Planting) -> Exposure {
 test "a tree's light is counted at the middle of its crown, and a climber's 1.8 m up" {
   expect sun_today(example(), at(:lemon, 270, 190)) == sun(438, 552, 576)
   expect sun_today(example(), at(:star_jasmine, 870, 550)) == sun(84, 330, 366)
-  var plan = Plan(example(), 500)
+  var plan = Plan(example(), 500, :weekly)
   plan.add(at(:lemon, 270, 190))
 }
 
@@ -82,7 +95,7 @@ test "an orange grows up into the light of a two-story riad" {
   orange = at(:bitter_orange, 210, 170)
   expect sun_today(yard, orange) == sun(294, 384, 414)
   expect exposure(yard, orange.spot, FourDays(yard)).winter == 0
-  var plan = Plan(yard, 500)
+  var plan = Plan(yard, 500, :weekly)
   plan.add(orange)
 }
 
@@ -96,7 +109,7 @@ fn with_evergreen(x: Int, y: Int, height: TreeHeight, spread: TreeSpread) -> Cou
 }
 
 fn may_stand(yard: Courtyard, plantings: [Planting]) -> Bool {
-  var plan = Plan(yard, 1000)
+  var plan = Plan(yard, 1000, :weekly)
   for planting in plantings {
     plan.add(planting) catch _ { return false }
   }
@@ -122,9 +135,10 @@ test "her own tree can keep a plant from scorching" {
 test "a shrub may stand under a crown that starts 1.5 m up, but not by the trunk" {
   expect may_stand(with_evergreen(250, 250, 600, 400), [at(:acanthus, 240, 170)])
   expect may_stand(with_evergreen(250, 250, 550, 400), [at(:acanthus, 240, 170)])
-  expect not Plan(with_evergreen(250, 250, 540, 400), 500).has_room_for(at(:acanthus, 240, 170))
+  expect not Plan(with_evergreen(250, 250, 540, 400), 500, :weekly)
+    .has_room_for(at(:acanthus, 240, 170))
 
-  plan = Plan(with_evergreen(250, 250, 600, 400), 500)
+  plan = Plan(with_evergreen(250, 250, 600, 400), 500, :weekly)
   expect not plan.has_room_for(at(:acanthus, 240, 190))
   expect plan.has_room_for(at(:acanthus, 250, 170)) and plan.has_room_for(at(:clivia, 250, 190))
   expect not plan.has_room_for(at(:acanthus, 250, 171))
@@ -161,12 +175,12 @@ test "a lemon can't take a rosemary's winter sun, whichever is first, but a bare
   (rosemary, lemon) = (at(:rosemary, 390, 170), at(:lemon, 390, 630))
   expect sun_among(rosemary, []).winter == 240 and sun_among(rosemary, [lemon]).winter == 126
 
-  var plan = Plan(example(), 500)
+  var plan = Plan(example(), 500, :weekly)
   plan.add(rosemary)
   expect plan.add(lemon) fails :casts_shade
   plan.add(at(:pomegranate, 390, 630))
 
-  plan = Plan(example(), 500)
+  plan = Plan(example(), 500, :weekly)
   plan.add(lemon)
   expect plan.add(rosemary) fails :too_shady
 }

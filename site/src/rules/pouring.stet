@@ -35,6 +35,7 @@ pub fn half_liters_each(plant: Plant, watering: Watering) -> Int {
 // What she pours for it in a week, which rounding can make more than it needs.
 pub fn half_liters_a_week(plant: Plant, watering: Watering) -> Int {
   claim result == half_liters_each(plant, watering) * watering.times_a_week()
+  claim result >= 2 * plant.liters
 
   half_liters_each(plant, watering) * waterings(watering)
 }

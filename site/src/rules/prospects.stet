@@ -2,6 +2,7 @@
 // claims in adviser.stet, and none of this runs.
 import ./plan { Plan, Planting, has_right_light }
 import ./plants { Plant, harvest, scent }
+import ./pouring { half_liters_a_week }
 import ./starving { is_starved, none_is_starved }
 import ./survey { Spot }
 import ./wishes { Wishes }
@@ -81,7 +82,8 @@ pub spec fn allows_scent(first: Planting, plan: Plan, spots: [Spot], wishes: Wis
 }
 
 pub spec fn can_follow(second: Planting, first: Planting, plan: Plan) -> Bool {
-  plan.liters() + first.plant.liters + second.plant.liters <= plan.limit
+  both = half_liters_a_week(first.plant, plan.watering) + half_liters_a_week(second.plant, plan.watering)
+  plan.half_liters_a_week() + both <= 2 * plan.limit
     and not first.canopy().overlaps(second.canopy())
     and none_is_starved(plan.yard, plan.plantings + [first] + [second])
 }
@@ -114,6 +116,7 @@ pub spec fn is_welcome(plan: Plan, wishes: Wishes) -> Bool {
 pub spec fn grew_from(plan: Plan, earlier: Plan) -> Bool {
   identical(plan.yard, earlier.yard)
     and plan.limit == earlier.limit
+    and plan.watering == earlier.watering
     and plan.plantings.size >= earlier.plantings.size
     and every index, planting in earlier.plantings { plan.plantings[index] == planting }
 }
@@ -129,6 +132,8 @@ pub proof fn a_longer_plan_opens_nothing(plan: Plan, earlier: Plan, spots: [Spot
     if could_plant(plan, planting, wishes) { could_plant(earlier, planting, wishes) }
   } by {
     prove plan.plantings[..earlier.plantings.size] == earlier.plantings
+    prove plan.plantings == earlier.plantings + plan.plantings[earlier.plantings.size..]
+    prove earlier.half_liters_a_week() <= plan.half_liters_a_week()
     starving.fewer_plants_starve_none(
       plan.yard,
       earlier.plantings + [planting],

@@ -82,7 +82,7 @@ pub view HabitsStep(yard: Courtyard, wishes: Wishes) {
   </Question>
   <Question
     title="How much water can you spare?"
-    hint="Think of the hottest week of the year. The plants' needs will add up to no more than this."
+    hint="Think of the hottest week of the year. What you pour for the plants will add up to no more than this."
   >
     <Amount
       label="Liters a week"
