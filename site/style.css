@@ -266,11 +266,12 @@ h1, h2, h3, p { margin: 0 }
 .status.shadow-status { display: flex; white-space: normal }
 
 .water-use { display: grid; gap: 0.35rem }
-.water-use p, .place { display: flex; align-items: baseline; gap: 0.4rem }
-:is(.water-use, .place) svg { flex: none; translate: 0 0.15em }
+.water-use p, .place, .pour { display: flex; align-items: baseline; gap: 0.4rem }
+:is(.water-use, .place, .pour) svg { flex: none; translate: 0 0.15em }
 .water-use div { display: flex; height: 0.6rem; background: var(--line); border-radius: 1rem; overflow: hidden }
 .water-use div span { background: #3d9aa8; box-shadow: inset -2px 0 var(--sheet) }
 .water-use div .pointed { background: #2f4ea3 }
+.each-watering { margin-top: -0.4rem }
 
 .plants { display: grid; gap: 0.6rem; margin: 0; padding: 0; list-style: none; outline: none }
 
@@ -291,6 +292,7 @@ h1, h2, h3, p { margin: 0 }
 .plant footer { justify-content: space-between; padding-bottom: 0.25rem }
 .plant .portrait { position: relative; grid-area: 1 / 1 / span 3; align-self: start }
 .place b, .place svg { color: var(--leaf) }
+.pour { color: light-dark(#1f6a76, #7fcbd6) }
 .plant .tip { font-size: 0.9rem; color: var(--primary-text) }
 .thumbnail { display: block; width: 100% }
 
@@ -335,7 +337,7 @@ h1, h2, h3, p { margin: 0 }
   .amount { grid-template-columns: 6.4rem minmax(0, 1fr) 5rem; gap: 0.2rem 0.5rem }
   .measure { grid-template-columns: 1fr 1fr }
   .plant { grid-template-columns: 3.2rem minmax(0, 1fr); column-gap: 0.7rem }
-  .plant .portrait { grid-row: 1 / span 2 }
+  .plant .portrait { grid-row: 1 / span 3 }
   .plant :is(.reason, .gauges, .shade-note, .tip, footer) { grid-column: 1 / -1 }
 }
 

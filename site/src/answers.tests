@@ -88,6 +88,38 @@ fn check_her_trees_room(yard: Courtyard, planting: Planting, radius: Int) {
   }
 }
 
+// This goes up the marks of her jug and then her can, until it finds one that's enough.
+fn tenths_to_pour(need: Int, waterings: Int) -> Int {
+  var mark = 0
+  while mark * waterings < 10 * need {
+    mark += if mark < 50 { 5 } else { 10 }
+  }
+
+  mark
+}
+
+fn check_the_amounts(tab: BrowserTab, plants: [Plant], wishes: Wishes) {
+  (waterings, how_often) = match wishes.watering {
+    :daily => (7, "every day")
+    :twice_weekly => (2, "twice a week")
+    :weekly => (1, "once a week")
+  }
+
+  tenths = plants.map(plant => tenths_to_pour(plant.liters, waterings))
+  expect tab.texts(css(".pour")) == tenths.map(it => "Give it {F64(it) / 10.0} L {how_often}")
+  expect tab.texts(css(".each-watering b")).join("")
+    == if plants.is_empty() {
+      ""
+    } else {
+      "Each watering takes {F64(tenths.sum()) / 10.0} L in all."
+    }
+
+  week = tenths.sum() * waterings
+  expect week <= 10 * wishes.liters
+  expect tab.has_text(css(".panel"), "you'll pour {F64(week) / 10.0} L in that week")
+    == (week > 10 * plants.sum(plant => Int(plant.liters)))
+}
+
 // Returns the number of plants on the page.
 fn check_the_page(yard: Courtyard, wishes: Wishes) -> Int {
   tab = open_plan(Answers { yard, wishes })
@@ -138,6 +170,7 @@ fn check_the_page(yard: Courtyard, wishes: Wishes) -> Int {
     liters += figure(water, 1.0)
   }
 
+  check_the_amounts(tab, plantings.map(planting => planting.plant), wishes)
   expect liters <= wishes.liters
   if liters > 0 {
     expect tab.texts(css(".water-use p")) == ["{liters} L of your {wishes.liters} L a week"]

@@ -6,7 +6,8 @@ import ./rules/courtyard { Courtyard, Wall }
 import ./rules/light { FourDays, exposure, takes_sun }
 import ./rules/plan { Plan, Planting, is_enough }
 import ./rules/plants { Hours, Plant, harvest, light_needs, no_limit, scent, tree_height }
-import ./rules/wishes { Wishes }
+import ./rules/pouring { half_liters_each }
+import ./rules/wishes { Watering, Wishes }
 import ./words
 
 // A plant counts as beside a wall if its leaves come this close.
@@ -111,6 +112,11 @@ pub fn buying_tip(yard: Courtyard, planting: Planting) -> Text? {
   }
 
   "Buy it tall. The floor here gets too little sun for it, and its hours are counted {words.meters(plant.light_height())} up."
+}
+
+// Such as "Give it 25 L twice a week".
+pub fn watering_advice(plant: Plant, watering: Watering) -> Text {
+  "Give it {words.liters(half_liters_each(plant, watering))} {unicode.lower(watering.label)}"
 }
 
 // Such as "Tree · 4 m high · 2.4 m across · 50 L a week".

@@ -42,6 +42,10 @@ pub fn meters(centimeters: Int) -> Text {
   "{(F64(centimeters) / 100.0).to_fixed(places)} m"
 }
 
+pub fn liters(half_liters: Int) -> Text {
+  "{half_liters / 2}{if half_liters % 2 == 0 { "" } else { ".5" }} L"
+}
+
 // Sun is counted in tenths of an hour, so this doesn't round it.
 fn in_hours(minutes: Int) -> Text { "{minutes / 60}.{minutes % 60 / 6}" }
 
@@ -87,5 +91,6 @@ expect [0, 22, 23, 180, 337, 338, 450].map(degrees => compass_point(degrees)).jo
   == "north north northeast south northwest north east"
 
 expect [0, 30, 305, 900].map(length => meters(length)).join(", ") == "0 m, 0.3 m, 3.05 m, 9 m"
+expect [1, 2, 20, 131].map(halves => liters(halves)).join(", ") == "0.5 L, 1 L, 10 L, 65.5 L"
 expect hours(228) == "3.8 h" and clock(545) == "9:05"
 expect hours_between(366, 396) == "6.1 to 6.6 h" and hours_between(18, 18) == "0.3 h"

@@ -4,7 +4,7 @@ import ./courtyard { Courtyard, Wall }
 import ./floor { Circle, Point }
 import ./light { Exposure, FourDays, exposure }
 import ./plants { Plant, light_needs, tree_height }
-import ./pouring { half_liters_a_week }
+import ./pouring { half_liters_a_week, half_liters_each }
 import ./starving { is_starved, none_is_starved }
 import ./trees { Tree, TreeHeight, TreeSpread }
 import ./wishes { Watering }
@@ -150,6 +150,15 @@ pub fn Plan.liters(self) -> Int {
   claim result == @plantings.sum(planting => Int(planting.plant.liters)) and result <= @limit
 
   @plantings.sum(planting => Int(planting.plant.liters))
+}
+
+// What one watering of the whole plan takes.
+pub fn Plan.half_liters_each(self) -> Int {
+  claim result == @plantings.sum(planting => half_liters_each(planting.plant, @watering))
+  // If she pours that at every watering, she uses no more than she can spare.
+  claim result * @watering.times_a_week() == @half_liters_a_week() <= 2 * @limit
+
+  @plantings.sum(planting => half_liters_each(planting.plant, @watering))
 }
 
 pub fn Plan.half_liters_a_week(self) -> Int {

@@ -33,6 +33,10 @@ pub view PlantCard(plan: Plan, planting: Planting, wishes: Wishes, number: Int, 
         <Prose text={words.position(yard, planting.spot)}/>
       </span>
     </p>
+    <p class="pour">
+      <Icon name={icons.droplet}/>
+      <b><Prose text={reasons.watering_advice(plant, plan.watering)}/></b>
+    </p>
     <p class="reason">
       <Prose text={(reasons.motives(yard, planting, wishes) + [Text(remark(plant))]).join(" ")}/>
     </p>

@@ -84,7 +84,10 @@ pub view PlantsStep(plan: Plan, wishes: Wishes) {
     </p>
   }
   <ShadowStatus yard={plan.yard}/>
-  if not plan.plantings.is_empty() { <WaterBar plan={plan}/> }
+  if not plan.plantings.is_empty() {
+    <WaterBar plan={plan}/>
+    <EachWatering plan={plan}/>
+  }
   <UnmetWishes plan={plan} wishes={wishes}/>
   <ol class="plants" tabindex="-1">
     for index, planting in plan.plantings key planting.plant {
@@ -129,4 +132,18 @@ view WaterBar(plan: Plan) {
       }
     </div>
   </div>
+}
+
+view EachWatering(plan: Plan) {
+  week = plan.half_liters_a_week()
+
+  <p class="each-watering">
+    <b><Prose text="Each watering takes {words.liters(plan.half_liters_each())} in all."/></b>
+    <span class="muted">
+      " The amounts are for the hottest week, and cooler ones need less."
+      if week > 2 * plan.liters() {
+        <Prose text=" They're rounded up, so you'll pour {words.liters(week)} in that week, which is still within your limit."/>
+      }
+    </span>
+  </p>
 }

@@ -1,5 +1,5 @@
 import test_tabs { BrowserTab, css, open_tab }
-import ./helpers { enter }
+import ./helpers { add_bare_tree, add_evergreen, enter }
 
 with test_tabs
 
@@ -98,7 +98,8 @@ test "a planned tree casts a shadow in the picture while it has leaves, and only
 test "each figure on a card shares a line with its unit, however narrow the page" {
   tab = open_step()
   figures = ".plant:nth-child(2) .figure"
-  expect tab.texts(css(figures)) == ["1.7 m", "0.3 m", "1.7 m", "4 h", "1.8 m", "1.4 m", "18 L"]
+  expect tab.texts(css(figures))
+    == ["1.7 m", "0.3 m", "9 L", "1.7 m", "4 h", "1.8 m", "1.4 m", "18 L"]
   for width in 320..400 by 8 {
     tab.resize(width, 740)
     for nth in 1..=2 {
@@ -163,4 +164,98 @@ test "with no water there are no plants, and the page says so" {
   tab.click("Plants")
   expect names(tab).is_empty() and tab.count(css(".grown")) == 0
   expect tab.has_text(css(".panel"), "Nothing on the list suits these answers.")
+  expect not tab.has_text(css(".panel"), "Each watering")
+}
+
+// Each card's plant and what it says to pour.
+fn pours(tab: BrowserTab) -> List<Text> {
+  amounts = tab.texts(css(".pour"))
+  List.filled_by(amounts.size, index => "{names(tab)[index]}: {amounts[index]}")
+}
+
+fn amounts(tab: BrowserTab) -> Text { tab.texts(css(".pour .figure")).join(", ") }
+
+fn each_watering(tab: BrowserTab) -> Text { tab.texts(css(".each-watering b")).join(" ") }
+
+fn choose_watering(tab: BrowserTab, watering: Str) {
+  tab.click("Habits")
+  tab.click(watering)
+  tab.click("Plants")
+}
+
+fn open_asking_for(plants: [Str], watering: Str, liters: Int = 400) -> BrowserTab {
+  tab = open_tab("/")
+  tab.click("Habits")
+  enter(tab, "Liters a week", "{liters}")
+  choose_watering(tab, watering)
+  for plant in plants { tab.click("Ask for {plant}") }
+  tab
+}
+
+test "each card says what to pour, and a line adds them up, on the screen and in print" {
+  tab = open_step()
+  is_printing = each(false, true)
+  tab.set_printing(is_printing)
+  expect tab.is_visible("The whole sample list") != is_printing
+  expect pours(tab) == [
+    "Lemon: Give it 25 L twice a week",
+    "Poet's jasmine: Give it 9 L twice a week",
+    "Clivia: Give it 1.5 L twice a week",
+    "Olive: Give it 10 L twice a week",
+    "Acanthus: Give it 5 L twice a week",
+    "Grapevine: Give it 15 L twice a week",
+  ]
+  expect tab.texts(css(".each-watering")) == [
+    "Each watering takes 65.5 L in all. The amounts are for the hottest week, and cooler ones need less.",
+  ]
+  expect tab.is_visible(css(".each-watering")) and tab.is_visible("Give it 25 L twice a week")
+}
+
+test "the amounts follow how often she waters, and the weekly needs don't" {
+  asked: [Str; 6] = ["Bitter orange", "Star jasmine", "Rosemary", "Night jasmine", "Clivia", "Aloe"]
+  tab = open_asking_for(asked, "Twice a week")
+  expect names(tab).join(", ") == asked.join(", ")
+  expect amounts(tab) == "30 L, 8 L, 2 L, 13 L, 1.5 L, 1 L"
+  expect each_watering(tab) == "Each watering takes 55.5 L in all."
+
+  choose_watering(tab, "Every day")
+  expect amounts(tab) == "9 L, 2.5 L, 1 L, 4 L, 0.5 L, 0.5 L"
+  expect pours(tab)[1] == "Star jasmine: Give it 2.5 L every day"
+  expect each_watering(tab) == "Each watering takes 17.5 L in all."
+  expect tab.has_text(css(".each-watering"), "you'll pour 122.5 L in that week")
+  expect tab.texts(css(".water-use p")) == ["109 L of your 400 L a week"]
+  needs = tab.texts(css(".entry span .figure"))
+  expect needs[Int(Plant.bitter_orange)] == "60 L" and needs[Int(Plant.aloe)] == "2 L"
+}
+
+test "watered once a week, each plant gets its weekly need" {
+  tab = open_asking_for(
+    ["Fig", "Star jasmine", "Myrtle", "Clivia", "Aloe", "Acanthus"],
+    "Once a week",
+  )
+  expect amounts(tab) == "45 L, 15 L, 10 L, 3 L, 2 L, 10 L"
+  expect pours(tab)[3] == "Clivia: Give it 3 L once a week"
+  expect each_watering(tab) == "Each watering takes 85 L in all."
+}
+
+test "a daily share is rounded up to the can's mark or the jug's" {
+  (plant, amount) = each(("Lemon", "8 L"), ("Pomegranate", "4.5 L"))
+  expect pours(open_asking_for([plant], "Every day"))[0] == "{plant}: Give it {amount} every day"
+}
+
+test "her own trees get none of a watering" {
+  tab = open_tab("/")
+  add_evergreen(tab)
+  add_bare_tree(tab)
+  tab.click("Plants")
+  expect each_watering(tab) == "Each watering takes 57.5 L in all."
+}
+
+// An aloe needs 2 L, but half a liter a day comes to 3.5 L.
+test "she's never told to pour more than she can spare" {
+  liters = each(3, 4)
+  tab = open_asking_for(["Aloe"], "Every day", liters: liters)
+  expect pours(tab).join("") == if liters == 4 { "Aloe: Give it 0.5 L every day" } else { "" }
+  expect tab.texts(css(".standing span"))[Int(Plant.aloe)]
+    == if liters == 4 { "In your plan" } else { "Not enough water left" }
 }
