@@ -85,7 +85,12 @@ site/src/rules.
   put it, is under a plant's spread. Nor is any of the floor under both a plant and a seat, the
   fountain or another plant. A plant's spread stays off the walls, but for the one that a climber
   leans on (promises.stet).
-- **The plants' weekly liters add up to no more than her limit** (plan.stet, adviser.stet).
+- **The plants' weekly liters add up to no more than her limit,** and so does a week of the amounts
+  that she's told to pour (plan.stet, adviser.stet).
+- **If she pours a plant's amount at every watering, it gets no less than it needs in a week.** That
+  amount is the lowest mark on her jug or can that would do (pouring.stet).
+- **The figure for each watering is exactly the sum of the plants' amounts** (plan.stet). That the
+  cards and the line show these figures is only tested.
 - A plan never has a plant twice, one that she turned down, or one that would dry out if she spaces
   her waterings evenly. It has no scent or fruit that she doesn't want, unless she asked for that
   plant by name (adviser.stet, wishes.stet).
@@ -136,7 +141,7 @@ end at the plan, so they don't cover the controls or what's drawn.
   expected just where the almanac shows one on the floor.
 - All that the page shows and does: its figures, drawings, wording, controls and saving. For
   generated answers, answers.tests reads the plan back from the page, and checks its light, its
-  doorways, her trees' room and its liters.
+  doorways, her trees' room, its liters and the amounts to pour.
 
 Speed is only measured by hand. In Chromium, a 20 m courtyard with three 8 m crowns gets its plan in
 about half a second.
