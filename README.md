@@ -68,64 +68,86 @@ It's written in Stet, whose pages are experimental. This one has only been tried
 ## What's proved
 
 These hold for every courtyard and every set of answers that the page accepts. The files are in
-site/src/rules.
+site/src/rules. The proofs stop in three places:
+
+- They take the sun's position as given, since that's worked out in floats.
+- They take each plant's figures from the sample list.
+- They begin at the saved answers and end at the plan, so they don't cover the controls, or what the
+  page draws and says. What she types is rounded before it's saved, so a limit of 19.5 L is 20 L.
+
+### Light
 
 - **Raising a wall or adding a tree never increases the calculated sun,** at any spot or height, in
   any month. That goes for her own trees and for planned ones (light.stet).
 - A place counts as lit just when the sun is up and the straight line to it goes through none of the
   four walls, and no crown that's in leaf (light.stet, trees.stet, beams.stet).
-- **No tree takes the light that a plant in the plan needs, and no plant needs a planned tree to
-  keep it from scorching.** Its hours by that rule, at its own spot and height, on the winter day
-  and on each of the three summer days, are no fewer than it needs with every tree full-grown, and
-  no more than it can bear without the planned ones (promises.stet). Each season has its right month
-  on either side of the equator (sky.stet).
-- **Nothing is planted in the room that her own trees take,** where they stand once they've slid
-  (promises.stet).
-- **Full-grown plants keep clear of doorways.** No part of the 1.2 m in front of any door, where she
-  put it, is under a plant's spread. Nor is any of the floor under both a plant and a seat, the
-  fountain or another plant. A plant's spread stays off the walls, but for the one that a climber
-  leans on (promises.stet).
+- **Each plant gets the light that it needs at its own spot, on one winter day and three summer
+  days.** It gets enough with every tree full-grown, and not too much before the planned trees have
+  grown (promises.stet). A tree or a climber is judged high up, so a young one may get too little.
+- Each season has its right month on either side of the equator (sky.stet).
+
+### Room
+
+These are all in promises.stet. If the courtyard has shrunk, a door, a seat or a tree counts where
+it has slid to.
+
+- **Full-grown plants keep clear of doorways,** which are the 1.2 m in front of each door.
+- No plant's spread overlaps a seat, the fountain or another plant. It stays off the walls too, but
+  for the one that a climber leans on.
+- **Nothing is planted in the room that her own trees take,** as that's set out under Trees.
+
+### Water
+
 - **The plants' weekly liters add up to no more than her limit,** and so does a week of the amounts
   that she's told to pour (plan.stet, adviser.stet).
 - **If she pours a plant's amount at every watering, it gets no less than it needs in a week.** That
   amount is the lowest mark on her jug or can that would do (pouring.stet).
-- **The figure for each watering is exactly the sum of the plants' amounts** (plan.stet). That the
-  cards and the line show these figures is only tested.
+- **The figure for each watering is exactly the sum of the plants' amounts** (plan.stet).
+
+The rules on a plan's light, room and liters hold because `Plan.add` checks them on every call. It's
+proved that those checks mean what's said above, and that the adviser's proposals pass them.
+
+### Choosing plants
+
+These are in adviser.stet, wishes.stet and promises.stet. Here "could go in" means at a spot on the
+adviser's grid, without moving a plant that it has already placed.
+
 - A plan never has a plant twice, one that she turned down, or one that would dry out if she spaces
   her waterings evenly. It has no scent or fruit that she doesn't want, unless she asked for that
-  plant by name (adviser.stet, wishes.stet).
+  plant by name.
+- The plants that she asks for by name, her favorites, go in before anything else.
 - **If she wants fruit, and a fruit plant that suits her could go in beside her favorites, the plan
-  has fruit.** That's at the spots on the adviser's grid, with her favorites where it put them. The
-  same goes for scent, unless there's only water, room or sun for one of the two, and then she gets
-  the fruit. Her favorites go in before anything else. Only they, and one plant for each wish that
-  they leave unmet, can take a plan past its usual number of plants (adviser.stet).
-- A plant is refused a spot only for want of light, water or room, or because its shade would starve
-  another. A plan has fewer plants than the adviser aims for only if no other that suits her could
-  go at any spot on its grid, and the reason that's found for leaving a plant out is true of those
-  spots. That reason is shade just when nothing else keeps the plant out (promises.stet,
-  adviser.stet).
-- A measured shadow counts as agreeing only if she saw it end on the floor, at least 0.5 m out, and
-  it's as close to the calculated one as is set out below. An edge that's further off always
-  contradicts her answers. The shadows count as a check only if one agrees and none contradicts them
-  (shadow_check.stet).
-- **A wall counts as checked only if a shadow of that wall, at least 0.5 m long, agrees with her
-  answers,** and each such wall does, unless some shadow contradicts them (shadow_check.stet).
-- She's never sent to a shadow that should be under 0.5 m, nor to a sliver when another wall's has
-  an edge that's long and well out on the floor (shadow_check.stet).
-- A correction that the shadow check offers changes one answer, makes that shadow agree, and turns
-  no other measured shadow against the answers. If any height of that shadow's wall would do so,
-  she's offered one, and the same goes for a bearing (shadow_check.stet).
-- "Start over" erases nothing until she has confirmed it. This one rests on Stet's experimental
-  model of pages (site/src/app.stet).
+  has fruit.** The same goes for scent, but if only one of the two could go in, she gets the fruit.
+- The adviser aims for 3 to 8 plants, by the size of the floor. A plan has fewer only if no other
+  that suits her could go in. It has more only for her favorites, and for a fruit or a scent that
+  she wants and they don't give.
+- A plant is refused a spot only for want of light, water or room, or because its shade would leave
+  another too little sun.
+- The reason for leaving a plant out is true of the finished plan, and is shade just when nothing
+  else keeps it out of that plan. **It may not be what kept a favorite out,** since it counts the
+  room and water of plants that went in later (bug 1 in REVIEWS.md).
 
-The plan's light, room and liters are claims on the type `Plan`. They hold because the adviser only
-proposes, and `Plan.add` checks them on every call. It's proved that those checks mean what's said
-above, and that the adviser's proposals pass them. In the same way, each correction is checked
-before it's offered.
+### The shadow check
 
-The proofs stop in three places. They take the sun's position as given, since that's worked out in
-floats. They take each plant's figures from the sample list. And they begin at the saved answers and
-end at the plan, so they don't cover the controls or what's drawn.
+These are all in shadow_check.stet. They say when a shadow agrees with her answers, and not that the
+answers are right: one shadow can agree with a bearing that's 35° out.
+
+- A measured shadow agrees only if she saw it end on the floor, at least 0.5 m out, and the
+  calculated one is within 10 cm plus a twentieth of her figure. An edge that's further off always
+  contradicts her answers.
+- **A wall counts as checked just when a shadow of that wall agrees,** and no shadow of any wall
+  contradicts her answers.
+- The shadow that she's told to measure should end on the floor, at least 0.5 m out. It's never a
+  sliver when another wall's has a long edge that's well out on the floor. It may still end too near
+  the opposite wall to count (bug 2 in REVIEWS.md).
+- A correction changes one answer, makes that shadow agree, and turns no other measured shadow
+  against her answers. Each is checked for that before it's offered. If any height of that shadow's
+  wall would do, she's offered one, and the same goes for a bearing.
+
+### Starting over
+
+"Start over" erases nothing until she has confirmed it. This is the one proof about a control, and
+it rests on Stet's experimental model of pages (site/src/app.stet).
 
 ## What's only tested
 
