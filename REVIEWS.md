@@ -62,3 +62,53 @@ These look deliberate, but could hurt a user. Each starts from the example.
   card says.
 - **Answers can go without a way back.** Removing a door, a seat, a tree or a shadow has no Undo.
   And if the saved answers are cut short, the example comes back with no notice.
+
+## 2027-01-09, second review, at 26126dc
+
+I ran the built page in Chromium, and looked where the review above didn't. These all held:
+
+- Against a separate model, in about 450 generated courtyards: the Sun step's table and the hours in
+  its year chart, to within 0.2 h, and about 9,600 true shadows, none of which was said to disagree.
+- Against the same model, on about 3,500 cards with up to 25 hearts: which trees a card names, "It
+  shades a seat" and "Buy it tall". No plant's number was hidden by another in the picture.
+- Speed, for about 760 sets of answers that make fruit and scent compete. The slowest took 1.8 s.
+- By hand: decimal commas and Arabic digits in four languages, summer time and Ramadan time, a date
+  half typed, storage that's full, Undo after "Start over", and removing a row while typing in it.
+
+### Bugs
+
+Each starts from the example. The phone is Chromium's emulation of one, 390 px wide, with touch.
+
+1. **On a phone, scrolling can change her answers.** On the Walls step, put a finger on the middle
+   of the far wall's slider, and swipe straight up to scroll. The page scrolls, and the wall goes
+   from 6 m to 7.7 m. On the Habits step, the same swipe takes her limit from 150 L to 500 L. A
+   scroll should change nothing, but the new figure is saved as it slides out of view, with no
+   notice and no Undo. Her plan is then for a wall, or for water, that she doesn't have. The Walls
+   step has eleven sliders down the middle of the screen, so it's easy to land on one.
+2. **A figure that's refused can be dropped without a word.** Type 750 for the far wall, meaning
+   7.5 m, and click the Plants tab straight away. She gets the plan for the example's 6 m wall, and
+   no complaint, there or when she goes back. The same happens with 25 m for "Left to right", and on
+   a phone when she taps "Check a shadow". She should be told "Enter a number from 0.5 to 15", as
+   she is if she presses Tab first. As it is, she has every reason to think that it was taken.
+3. **Undoing two "Not this one"s can lose a plant that she asked for.** Ask for the lavender and
+   then the olive, and both are planted. Press "Not this one" on the lavender and then on the olive.
+   Press the lavender's Undo, and then the olive's. She has undone all that she did, so the plan
+   should be as it was. But her hearts have swapped places, "Lavender was left out: planned trees
+   would shade it too much", and a lemon and an acanthus replace it and the pomegranate. Pressing
+   the two Undos in the other order does bring the plan back.
+
+### For the owner to decide
+
+- **The page doesn't say which part of a door to measure to.** It means the edge, but the box says
+  only "From left wall", and the next question says to measure a tree to its middle. Give the
+  middles of the example's doors, 2.15 m and 4.5 m, and ask for the rosemary. It's planted 0.9 m
+  from the far wall and 3.9 m from the left, which is in the real doorway. Only the picture shows
+  that the door has moved.
+- **"Measure again" doesn't replace a mistyped shadow.** On 8 January 2027 at 12:40 UTC, with "Now",
+  enter 2.46 and then 4.26. Both stay, with the same wall and minute. The first tells her to
+  "measure again", and the plan stays in doubt until she removes it with its ×.
+- **At noon she's told to "try nearer noon".** Make the floor 5 m by 5 m, every wall 7 m and the
+  bearing 0°, and open Shadow at that same time, which is noon by the sun. The page doesn't say that
+  no hour of that day will do.
+- **The printed plan points to a list that isn't on it.** With 10 L to spare, it says "There's no
+  fruit in this plan. The list below says why", but the sample list is left off the print.
