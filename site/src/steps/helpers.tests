@@ -1,4 +1,4 @@
-import test_tabs { BrowserTab, css }
+import test_tabs { BrowserTab, css, open_blank_tab }
 import ../picture/frame { Frame }
 import ../rules/courtyard
 
@@ -30,4 +30,24 @@ pub fn add_bare_tree(tab: BrowserTab) {
 pub fn point_on_floor(tab: BrowserTab, x: Int, y: Int) {
   dot = Frame(courtyard.example()).on_floor(F64(x), F64(y))
   tab.point_at(css(".picture"), dot.x, dot.y)
+}
+
+pub fn open_phone() -> BrowserTab {
+  tab = open_blank_tab()
+  tab.add_touch_screen()
+  tab.resize(390, 800)
+  tab.visit("/")
+  tab
+}
+
+// Puts a finger this share of the way across the target, and moves it through `path`, which is in
+// pixels from where it came down. Returns whether the page scrolled.
+pub fn swipe(tab: BrowserTab, target: Str, path: [(F64, F64)], across: F64 = 0.5) -> Bool {
+  size = tab.bounding_box(target)
+  (x, y) = (size.width * across, size.height / 2.0)
+  tab.finger_down(target, x, y)
+  start = tab.bounding_box(target)
+  for (right, down) in path { tab.finger_move(target, x + right, y + down) }
+  tab.finger_up()
+  tab.bounding_box(target).y != start.y
 }
