@@ -8,7 +8,7 @@ import ./rules/floor { Distance, Point }
 import ./rules/plan { Planting }
 import ./rules/plants { Hours, Plant, light_needs }
 import ./rules/trees { Tree }
-import ./steps/helpers { enter }
+import ./steps/helpers { enter, open_phone, swipe }
 
 with test_tabs
 
@@ -368,4 +368,90 @@ test "a door stays where it's shown when she gives its width" (
 
   expect doorway_of(saved_in(tab).yard.doors[0], square) == doorway_of(shown, square)
   expect tab.count(css(".amount [role=alert]")) == if fits { 0 } else { 1 }
+}
+
+// It has a place that isn't listed, a door, a seat and a tree, so every kind of figure shows.
+fn one_of_everything() -> Answers {
+  var full = example()
+  full.yard.location.latitude = 3000
+  full.yard.doors.truncate(1)
+  full.yard.add_tree()
+  full
+}
+
+data Field { step: Text, name: Text }
+
+const fields: List<Field> = [
+  Field { step: "Walls", name: "Latitude" },
+  Field { step: "Walls", name: "Longitude" },
+  Field { step: "Walls", name: "Bearing" },
+  Field { step: "Walls", name: "Left to right" },
+  Field { step: "Walls", name: "Near to far" },
+  Field { step: "Walls", name: "Far wall" },
+  Field { step: "Walls", name: "Right wall" },
+  Field { step: "Walls", name: "Near wall" },
+  Field { step: "Walls", name: "Left wall" },
+  Field { step: "Walls", name: "Door 1: From left wall" },
+  Field { step: "Walls", name: "Door 1: Width" },
+  Field { step: "Walls", name: "Tree A: From left wall" },
+  Field { step: "Walls", name: "Tree A: From far wall" },
+  Field { step: "Walls", name: "Tree A: Height" },
+  Field { step: "Walls", name: "Tree A: Spread" },
+  Field { step: "Habits", name: "Liters a week" },
+  Field { step: "Habits", name: "Seat 1: From left wall" },
+  Field { step: "Habits", name: "Seat 1: From far wall" },
+]
+
+test "that list has every figure that she can slide or type" {
+  tab = open_with(one_of_everything())
+  for step in ["Walls", "Shadow", "Sun", "Habits", "Plants"] {
+    tab.click(step)
+    listed = fields.count(field => field.step == step)
+    expect tab.count(css(".panel [type=range]")) == listed
+    expect tab.count(css(".panel input:not([type])"))
+      == listed + if step == "Shadow" { 1 } else { 0 }
+  }
+}
+
+fn open_phone_at(step: Str) -> BrowserTab {
+  tab = open_phone()
+  tab.store(:local, "answers", json.encode(one_of_everything()))
+  tab.tap(step)
+  tab
+}
+
+test "a swipe that scrolls the page changes no answer, wherever it starts" {
+  set_time_limit(5m)
+  step = each("Walls", "Habits")
+  tab = open_phone_at(step)
+  sliders = fields.filter(field => field.step == step).map(field => "{field.name}, slider")
+  others: List<Text> = if step == "Walls" {
+    [css(".stage"), "City", "Far wall", "There's a fountain in the middle", "Remove door 1"]
+  } else {
+    ["No scent", "Liters a week", "Add a seat"]
+  }
+
+  for target in sliders + others {
+    expect swipe(tab, target, [(0.0, -60.0)]) or swipe(tab, target, [(0.0, 60.0)])
+    expect saved_in(tab) == one_of_everything()
+  }
+}
+
+// The slider's thumb is about 0.4 of the way across.
+test "a swipe from a slider changes no answer, however it slants or wobbles as it scrolls" {
+  set_time_limit(5m)
+  tab = open_phone_at("Walls")
+  across = each(0.4, 0.7)
+  paths: List<List<(F64, F64)>> = [
+    [(0.0, 80.0)],
+    [(-40.0, -80.0)],
+    [(80.0, 80.0)],
+    [(-80.0, -80.0)],
+    [(9.0, 0.0), (9.0, 60.0)],
+    [(0.0, -40.0), (-120.0, -40.0)],
+  ]
+  for path in paths {
+    expect swipe(tab, "Far wall, slider", path, across: across)
+    expect saved_in(tab) == one_of_everything()
+  }
 }

@@ -40,14 +40,18 @@ pub fn open_phone() -> BrowserTab {
   tab
 }
 
-// Puts a finger this share of the way across the target, and moves it through `path`, which is in
-// pixels from where it came down. Returns whether the page scrolled.
+// Brings the target to the middle of the phone, puts a finger this share of the way across it, and
+// moves through `path`, which is in pixels from there. Returns whether the page scrolled.
 pub fn swipe(tab: BrowserTab, target: Str, path: [(F64, F64)], across: F64 = 0.5) -> Bool {
-  size = tab.bounding_box(target)
-  (x, y) = (size.width * across, size.height / 2.0)
-  tab.finger_down(target, x, y)
+  tab.hover(target)
+  tab.scroll_by(target, 0.0, tab.bounding_box(target).y - 400.0)
   start = tab.bounding_box(target)
-  for (right, down) in path { tab.finger_move(target, x + right, y + down) }
+  (x, y) = (start.width * across, start.height / 2.0)
+  tab.finger_down(target, x, y)
+  for (right, down) in path {
+    tab.finger_move(target, x + right, y + down + start.y - tab.bounding_box(target).y)
+  }
+
   tab.finger_up()
   tab.bounding_box(target).y != start.y
 }
