@@ -23,6 +23,12 @@ It's written in Stet, whose pages are experimental. This one has only been tried
     stet test --thorough --scripts    # runs the tests, some of them in Chromium
     stet release                      # writes the site to site/dist
 
+## Giving the answers
+
+- **A swipe that scrolls the page changes no answer,** wherever it starts. A finger sets a slider by
+  tapping it, or by setting off sideways, but not by stopping a page that glides. On Habits, a finger
+  on the picture drags a seat, and doesn't scroll.
+
 ## Watering
 
 - A week has seven waterings, two or one, and a plant gets the same amount at each: its weekly need

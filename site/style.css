@@ -17,6 +17,9 @@ body { background: var(--paper) }
 h1, h2, h3 { font-family: var(--font-heading) }
 h1, h2, h3, p { margin: 0 }
 
+/* Anywhere on a slider, a finger that sets off sideways can't go on to scroll. */
+input[type=range] { touch-action: pan-y pinch-zoom }
+
 /* The frame */
 
 .page { max-width: 84rem; margin-inline: auto; padding: 1.25rem clamp(1rem, 3vw, 2.5rem) 3rem }

@@ -3,6 +3,7 @@ import icons { Icon }
 import time { Month }
 import ./rules/courtyard { Latitude }
 import ./rules/sky { Season, Sun }
+import ./slider { Slider }
 import ./words
 
 // These take in the longest day at any latitude that's allowed.
@@ -54,15 +55,17 @@ pub view TimeOfDay(latitude: Latitude) {
     >
       <Icon name={if play.running { icons.pause } else { icons.play }}/>
     </button>
-    <input
-      type="range"
+    <Slider
       aria-label="Time of day"
       aria-valuetext={words.clock(@minute)}
       min={first_minute}
       max={last_minute}
       step={minutes_per_frame}
-      value={edit @minute}
-      on.input={play.stop()}
+      amount={@minute}
+      on.slide={
+        play.stop()
+        @minute = value
+      }
     />
     <span class="sundial"><b>{words.clock(@minute)}</b><small>"by the sundial"</small></span>
   </div>

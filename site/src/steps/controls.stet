@@ -1,6 +1,7 @@
 // The controls that several steps use.
 import icons { Icon }
 import widgets/toasts
+import ../slider { Slider }
 import ../words
 
 // A number is kept as a whole count of small parts, such as centimeters, and shown in its unit.
@@ -35,15 +36,14 @@ pub view Amount(
 
   <div class="amount">
     <span>{label}</span>
-    <input
-      type="range"
+    <Slider
       aria-label="{@name}, slider"
       aria-valuetext="{unit.shown(amount)} {unit.symbol}"
       min={low}
       max={high}
       step={unit.slider_step}
-      value={amount}
-      on.input={
+      amount={amount}
+      on.slide={
         @refused_at = none
         on.change(value.clamp(low, high))
       }

@@ -1,6 +1,6 @@
 import test_tabs { BrowserTab, css, open_tab }
 import ../rules/plants { Plant }
-import ./helpers { add_evergreen, enter, point_on_floor }
+import ./helpers { add_evergreen, enter, open_phone, point_on_floor }
 
 with test_tabs
 
@@ -57,6 +57,18 @@ test "a seat is dragged from where it's held, stops at the wall, and stays when 
   point_on_floor(tab, 500, 500)
   expect first_seat(tab) == "3, 0.7"
   expect tab.attribute(css(".seat"), "transform") == "translate(300 70)"
+}
+
+test "on a phone, a finger drags a seat straight up, and the page stays where it is" {
+  tab = open_phone()
+  tab.tap("Habits")
+  (picture, layout) = (css(".picture"), Frame(courtyard.example()))
+  (seat, goal) = (layout.on_floor(700.0, 600.0), layout.on_floor(700.0, 200.0))
+  tab.finger_down(picture, seat.x, seat.y)
+  top = tab.bounding_box(picture).y
+  tab.finger_move(picture, goal.x, goal.y)
+  tab.finger_up()
+  expect first_seat(tab) == "7, 2" and tab.bounding_box(picture).y == top
 }
 
 test "a second finger neither moves the seat that's held nor lets it go" {
