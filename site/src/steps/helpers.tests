@@ -55,3 +55,6 @@ pub fn swipe(tab: BrowserTab, target: Str, path: [(F64, F64)], across: F64 = 0.5
   tab.finger_up()
   tab.bounding_box(target).y != start.y
 }
+
+// What the toasts say, without their buttons.
+pub fn notices(tab: BrowserTab) -> List<Text> { tab.texts(css(".toast > span")) }

@@ -1,5 +1,5 @@
-import test_tabs { BrowserTab, css, open_tab, role }
-import ./helpers { enter }
+import test_tabs { BrowserTab, css, open_tab }
+import ./helpers { enter, notices, open_phone }
 
 with test_tabs
 
@@ -31,6 +31,31 @@ test "a height that's out of range is refused, with the range" {
   expect tab.value("Far wall") == "6"
   enter(tab, "Far wall", "15")
   expect tab.count(css(".amount [role=alert]")) == 0
+}
+
+test "a height that's refused as she leaves for the plan is reported there" {
+  tab = open_tab("/")
+  tab.type("Far wall", "750")
+  tab.click("Plants")
+  expect tab.is_visible("What will grow here")
+  expect notices(tab) == ["That wasn't taken. Far wall takes 0.5 to 15 m, and is still 6 m."]
+}
+
+test "on a phone, a width that's refused as she taps on is reported at the next step" {
+  tab = open_phone()
+  tab.type("Left to right", "25")
+  tab.tap("Check a shadow")
+  expect tab.is_visible("Check it against a shadow")
+  expect notices(tab) == ["That wasn't taken. Left to right takes 2 to 20 m, and is still 9 m."]
+}
+
+test "a height that's in range is taken as she leaves, and a blank one goes back quietly" {
+  (typed, standing) = each(("7.5", "7.5"), ("", "6"))
+  tab = open_tab("/")
+  tab.type("Far wall", typed)
+  tab.click("Plants")
+  expect tab.texts(css(".wall-far .wall-label")) == ["Far wall · north · {standing} m"]
+  expect notices(tab).is_empty()
 }
 
 test "a height that's blank or isn't a number changes nothing" {
