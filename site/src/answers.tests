@@ -1,6 +1,6 @@
 // No claim covers what a view draws or what a control does. So this reads the promises back from
 // the page, for any answers, and checks that a control changes no answer but its own.
-import test_tabs { BrowserTab, css, open_blank_tab, open_tab }
+import test_tabs { BrowserTab, css, open_blank_tab, open_tab, wait }
 import time
 import ./rules/almanac
 import ./rules/courtyard { DoorWidth, Heights, Location, Wall }
@@ -8,7 +8,7 @@ import ./rules/floor { Distance, Point }
 import ./rules/plan { Planting }
 import ./rules/plants { Hours, Plant, light_needs }
 import ./rules/trees { Tree }
-import ./steps/helpers { enter, open_phone, swipe }
+import ./steps/helpers { enter, notices, open_phone, swipe }
 
 with test_tabs
 
@@ -379,34 +379,33 @@ fn one_of_everything() -> Answers {
   full
 }
 
-data Field { step: Text, name: Text }
-
-const fields: List<Field> = [
-  Field { step: "Walls", name: "Latitude" },
-  Field { step: "Walls", name: "Longitude" },
-  Field { step: "Walls", name: "Bearing" },
-  Field { step: "Walls", name: "Left to right" },
-  Field { step: "Walls", name: "Near to far" },
-  Field { step: "Walls", name: "Far wall" },
-  Field { step: "Walls", name: "Right wall" },
-  Field { step: "Walls", name: "Near wall" },
-  Field { step: "Walls", name: "Left wall" },
-  Field { step: "Walls", name: "Door 1: From left wall" },
-  Field { step: "Walls", name: "Door 1: Width" },
-  Field { step: "Walls", name: "Tree A: From left wall" },
-  Field { step: "Walls", name: "Tree A: From far wall" },
-  Field { step: "Walls", name: "Tree A: Height" },
-  Field { step: "Walls", name: "Tree A: Spread" },
-  Field { step: "Habits", name: "Liters a week" },
-  Field { step: "Habits", name: "Seat 1: From left wall" },
-  Field { step: "Habits", name: "Seat 1: From far wall" },
-]
+// Each figure in those answers, with its range.
+table Field   | step: Str | label: Str               | figure: Str | range: Str {
+  latitude    | "Walls"   | "Latitude"               | "30°"       | "-60 to 60°"
+  longitude   | "Walls"   | "Longitude"              | "-7.99°"    | "-180 to 180°"
+  bearing     | "Walls"   | "Bearing"                | "15°"       | "0 to 359°"
+  width       | "Walls"   | "Left to right"          | "9 m"       | "2 to 20 m"
+  depth       | "Walls"   | "Near to far"            | "8 m"       | "2 to 20 m"
+  far         | "Walls"   | "Far wall"               | "6 m"       | "0.5 to 15 m"
+  right       | "Walls"   | "Right wall"             | "4.5 m"     | "0.5 to 15 m"
+  near        | "Walls"   | "Near wall"              | "3.2 m"     | "0.5 to 15 m"
+  left        | "Walls"   | "Left wall"              | "4 m"       | "0.5 to 15 m"
+  door_start  | "Walls"   | "Door 1: From left wall" | "1.6 m"     | "0 to 7.9 m"
+  door_width  | "Walls"   | "Door 1: Width"          | "1.1 m"     | "0.6 to 2 m"
+  tree_x      | "Walls"   | "Tree A: From left wall" | "2.2 m"     | "0.3 to 8.7 m"
+  tree_y      | "Walls"   | "Tree A: From far wall"  | "2 m"       | "0.3 to 7.7 m"
+  tree_height | "Walls"   | "Tree A: Height"         | "4 m"       | "2 to 15 m but no less than its spread of 3 m"
+  tree_spread | "Walls"   | "Tree A: Spread"         | "3 m"       | "1 to 8 m but no more than its height of 4 m"
+  liters      | "Habits"  | "Liters a week"          | "150 L"     | "0 to 1000 L"
+  seat_x      | "Habits"  | "Seat 1: From left wall" | "7 m"       | "0.7 to 8.3 m"
+  seat_y      | "Habits"  | "Seat 1: From far wall"  | "6 m"       | "0.7 to 7.3 m"
+}
 
 test "that list has every figure that she can slide or type" {
   tab = open_with(one_of_everything())
   for step in ["Walls", "Shadow", "Sun", "Habits", "Plants"] {
     tab.click(step)
-    listed = fields.count(field => field.step == step)
+    listed = Field.all.count(field => field.step == step)
     expect tab.count(css(".panel [type=range]")) == listed
     expect tab.count(css(".panel input:not([type])"))
       == listed + if step == "Shadow" { 1 } else { 0 }
@@ -424,7 +423,7 @@ test "a swipe that scrolls the page changes no answer, wherever it starts" {
   set_time_limit(5m)
   step = each("Walls", "Habits")
   tab = open_phone_at(step)
-  sliders = fields.filter(field => field.step == step).map(field => "{field.name}, slider")
+  sliders = Field.all.filter(field => field.step == step).map(field => "{field.label}, slider")
   others: List<Text> = if step == "Walls" {
     [css(".stage"), "City", "Far wall", "There's a fountain in the middle", "Remove door 1"]
   } else {
@@ -454,4 +453,75 @@ test "a swipe from a slider changes no answer, however it slants or wobbles as i
     expect swipe(tab, "Far wall, slider", path, across: across)
     expect saved_in(tab) == one_of_everything()
   }
+}
+
+fn refusal_of(field: Field) -> Text {
+  "That wasn't taken. {field.label} takes {field.range}, and is still {field.figure}."
+}
+
+type Exit = enter_key | tab_key | click_beside | another_step | next_button
+
+fn leave_by(tab: BrowserTab, exit: Exit) {
+  match exit {
+    :enter_key => tab.press("enter")
+    :tab_key => tab.press("tab")
+    :click_beside => tab.click(css("h1"))
+    :another_step => tab.click("Shadow")
+    :next_button => tab.click(css(".next"))
+  }
+}
+
+test "however she leaves a figure that's refused, she's told which, its range and what stands" {
+  set_time_limit(5m)
+  exit = each(Exit.all)
+  tab = open_with(one_of_everything())
+
+  // The last two are in range, but would make the tree wider than it's high.
+  entries = Field.all.flat_map(field => [(field, "-181"), (field, "1001")])
+    + [(Field.tree_height, "2.9"), (Field.tree_spread, "4.1")]
+  for (field, typed) in entries {
+    tab.click(field.step)
+    tab.type(field.label, typed)
+    leave_by(tab, exit)
+    expect notices(tab) == [refusal_of(field)]
+    expect saved_in(tab) == one_of_everything()
+    tab.click("Dismiss")
+  }
+}
+
+test "a notice stays through other changes and steps, and goes when its own figure changes" {
+  set_time_limit(5m)
+  tab = open_with(one_of_everything())
+  editor = if each(false, true) { open_tab("/") } else { tab }
+  for field in Field.all {
+    tab.click(field.step)
+    enter(tab, field.label, "1001")
+  }
+
+  tab.click("Shadow")
+  wait(10m)
+  for index, field in Field.all {
+    expect notices(tab) == Field.all[index..].map(it => refusal_of(it))
+    editor.click(field.step)
+    editor.press_in("{field.label}, slider", "right")
+  }
+
+  expect notices(tab).is_empty()
+}
+
+test "however she leaves a shadow that's too long, she's told until she gives one that isn't" {
+  tab = open_tab("/")
+  tab.click("Shadow")
+  tab.type("Shadow of", "Near wall")
+  tab.type("Reach in meters", "443")
+  match each(Exit.all) {
+    :another_step => tab.click("Walls")
+    exit => leave_by(tab, exit)
+  }
+
+  expect notices(tab)
+    == ["That wasn't taken. The near wall's shadow takes 0 to 8 m, and none was added."]
+  tab.click("Shadow")
+  enter(tab, "Reach in meters", "4.43")
+  expect notices(tab).is_empty() and saved_in(tab).readings.size == 1
 }
