@@ -155,6 +155,7 @@ pub fn Plan.liters(self) -> Int {
 // What one watering of the whole plan takes.
 pub fn Plan.half_liters_each(self) -> Int {
   claim result == @plantings.sum(planting => half_liters_each(planting.plant, @watering))
+
   // If she pours that at every watering, she uses no more than she can spare.
   claim result * @watering.times_a_week() == @half_liters_a_week() <= 2 * @limit
 

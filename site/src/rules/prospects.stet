@@ -82,7 +82,8 @@ pub spec fn allows_scent(first: Planting, plan: Plan, spots: [Spot], wishes: Wis
 }
 
 pub spec fn can_follow(second: Planting, first: Planting, plan: Plan) -> Bool {
-  both = half_liters_a_week(first.plant, plan.watering) + half_liters_a_week(second.plant, plan.watering)
+  both =
+    half_liters_a_week(first.plant, plan.watering) + half_liters_a_week(second.plant, plan.watering)
   plan.half_liters_a_week() + both <= 2 * plan.limit
     and not first.canopy().overlaps(second.canopy())
     and none_is_starved(plan.yard, plan.plantings + [first] + [second])
