@@ -28,6 +28,10 @@ It's written in Stet, whose pages are experimental. This one has only been tried
 - **A swipe that scrolls the page changes no answer,** wherever it starts. A finger sets a slider by
   tapping it, or by setting off sideways, but not by stopping a page that glides. On Habits, a finger
   on the picture drags a seat, and doesn't scroll.
+- **She's told whenever a figure that she typed is refused,** however she leaves its box. A notice
+  gives the answer, its range and the figure that still stands. It follows her to any step, and
+  stays until she dismisses it, gives a figure that's taken, or that answer changes. That goes for a
+  tree that would be too wide and a shadow that's too long, too. An emptied box goes back quietly.
 
 ## Watering
 

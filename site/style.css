@@ -82,6 +82,8 @@ input[type=range] { touch-action: pan-y pinch-zoom }
 .sundial b { font-size: 1.1rem }
 .sundial small { color: var(--muted-foreground) }
 
+.toast { text-wrap: pretty }
+
 .colophon { display: flex; align-items: center; justify-content: end; gap: 0.5rem; margin-top: 0.75rem }
 
 /* The questions */
@@ -116,6 +118,14 @@ input[type=range] { touch-action: pan-y pinch-zoom }
 .amount input { min-width: 0; width: 100% }
 .amount .input input { text-align: end; font-variant-numeric: tabular-nums }
 .amount small { grid-column: 1 / -1; text-align: end }
+
+/* A press that leaves a box can get its figure refused. Until that press ends, the complaint mustn't
+   move the button that it's on, and the notice mustn't catch it. */
+:is(.amount, .tree) > small { animation: take-room 1ms }
+main:active small { animation-play-state: paused }
+main:active ~ * .toasts, main:active ~ * .toasts * { pointer-events: none }
+
+@keyframes take-room { from { position: absolute; opacity: 0 } }
 
 .item { display: grid; gap: 0.4rem; padding: 0.6rem 0.8rem; background: var(--paper); border-radius: var(--radius) }
 .item > .row:first-child { flex-wrap: nowrap }

@@ -501,7 +501,7 @@ test "a notice stays through other changes and steps, and goes when its own figu
   tab.click("Shadow")
   wait(10m)
   for index, field in Field.all {
-    expect notices(tab) == Field.all[index..].map(it => refusal_of(it))
+    expect notices(tab) == Field.all[index..].reversed().map(it => refusal_of(it))
     editor.click(field.step)
     editor.press_in("{field.label}, slider", "right")
   }

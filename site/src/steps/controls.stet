@@ -1,6 +1,7 @@
 // The controls that several steps use.
 import icons { Icon }
 import widgets/toasts
+import ../figures { Figure }
 import ../slider { Slider }
 import ../words
 
@@ -14,15 +15,21 @@ pub table Unit | symbol: Str | parts: Int | slider_step: Int {
 
 fn Unit.shown(self, amount: Int) -> F64 { F64(amount) / F64(@parts) }
 
-// A slider to play with, and a box for an exact figure. `on.change` only gets amounts in range.
+fn Unit.text(self, amount: Int) -> Text {
+  "{@shown(amount)}{if @symbol == "°" { "" } else { " " }}{@symbol}"
+}
+
+// A slider to play with, and a box for an exact figure. `on.change` only gets amounts in range. If
+// it turns some of those down too, `proviso` says which.
 pub view Amount(
   label: Str,
-  amount: Int,
+  figure: Figure,
   low: Int,
   high: Int,
   unit: Unit,
   on.change: Int,
   context: Str = "",
+  proviso: Str = "",
 ) {
   // What the amount was when an entry was refused. The complaint goes once that changes.
   var refused_at: Int? = none
@@ -30,9 +37,18 @@ pub view Amount(
 
   fn enter(typed: F64) {
     parts = (typed * F64(unit.parts)).round().to_int(low, high)
-    @refused_at = if parts is none { amount } else { none }
     if parts is some(valid) { on.change(valid) }
+    standing = figures.amount_of(figure) else return
+    @refused_at = if parts is none { standing } else { none }
+    if parts == standing {
+      figures.withdraw_notice(figure)
+    } else {
+      range = "{unit.shown(low)} to {unit.text(high)} {proviso}"
+      figures.refuse(figure, "{@name} takes {range.trim()}, and is still {unit.text(standing)}.")
+    }
   }
+
+  amount = figures.amount_of(figure) else return
 
   <div class="amount">
     <span>{label}</span>
@@ -77,7 +93,12 @@ pub view Choice(label: Str, options: [Str], chosen: Int, on.choose: Size) {
 // For a list that's keyed by position. A new key replaces the button when a row goes, so the second
 // half of a double click is dropped, and doesn't remove the row that moved up.
 pub view RemoveButton(label: Str, rows: Int, on.remove) {
-  <button key={rows} class="ghost icon end" aria-label={label} on.click={on.remove()}>
+  fn remove() {
+    on.remove()
+    figures.keep_notices()
+  }
+
+  <button key={rows} class="ghost icon end" aria-label={label} on.click={remove()}>
     <Icon name={icons.x}/>
   </button>
 }

@@ -86,7 +86,7 @@ pub view HabitsStep(yard: Courtyard, wishes: Wishes) {
   >
     <Amount
       label="Liters a week"
-      amount={wishes.liters}
+      figure={:liters}
       low={0}
       high={most_liters}
       unit={:liters}
@@ -163,7 +163,7 @@ view SeatFields(yard: Courtyard, sitting: Sitting, index: Size, seat: Point) {
     <Amount
       context={name}
       label="From left wall"
-      amount={seat.x}
+      figure={:seat_x(index)}
       low={seat_radius}
       high={yard.width - seat_radius}
       unit={:meters}
@@ -172,7 +172,7 @@ view SeatFields(yard: Courtyard, sitting: Sitting, index: Size, seat: Point) {
     <Amount
       context={name}
       label="From far wall"
-      amount={seat.y}
+      figure={:seat_y(index)}
       low={seat_radius}
       high={yard.depth - seat_radius}
       unit={:meters}

@@ -55,7 +55,7 @@ view TreeFields(yard: Courtyard, index: Size, tree: Tree) {
     <Amount
       context={@name}
       label="From left wall"
-      amount={@trunk.x}
+      figure={:tree_x(index)}
       low={trunk_margin}
       high={yard.width - trunk_margin}
       unit={:meters}
@@ -64,7 +64,7 @@ view TreeFields(yard: Courtyard, index: Size, tree: Tree) {
     <Amount
       context={@name}
       label="From far wall"
-      amount={@trunk.y}
+      figure={:tree_y(index)}
       low={trunk_margin}
       high={yard.depth - trunk_margin}
       unit={:meters}
@@ -73,18 +73,20 @@ view TreeFields(yard: Courtyard, index: Size, tree: Tree) {
     <Amount
       context={@name}
       label="Height"
-      amount={tree.height}
+      figure={:tree_height(index)}
       low={trees.lowest_tree}
       high={trees.highest_tree}
+      proviso="but no less than its spread of {words.meters(tree.spread)}"
       unit={:meters}
       on.change={resize(TreeHeight(value), tree.spread)}
     />
     <Amount
       context={@name}
       label="Spread"
-      amount={tree.spread}
+      figure={:tree_spread(index)}
       low={trees.narrowest_tree}
       high={trees.widest_tree}
+      proviso="but no more than its height of {words.meters(tree.height)}"
       unit={:meters}
       on.change={resize(tree.height, TreeSpread(value))}
     />

@@ -1,6 +1,7 @@
 // The second step has the owner measure a shadow, to check her answers.
 import locale
 import ../answers
+import ../figures
 import ../picture/frame { Frame }
 import ../picture/picture { Picture }
 import ../picture/tape { Tape }
@@ -103,20 +104,35 @@ fn sky_report(yard: Courtyard, position: Sun, suggested: Wall?) -> Text {
 view MeasureForm(yard: Courtyard) {
   var meters: F64? = none
   var problem: Text? = none
+  live span = yard.span_from(@wall)
+  live reach = @meters.map(typed => (typed * 100.0).round().to_int(0, @span)) else none
+
+  // She may leave without pressing Check.
+  fn check_range() {
+    if @meters is none or @reach is not none {
+      figures.withdraw_notice(:new_shadow)
+    } else {
+      range = "0 to {words.meters(@span)}"
+      figures.refuse(
+        :new_shadow,
+        "The {@wall.name} wall's shadow takes {range}, and none was added.",
+      )
+    }
+  }
 
   fn submit() {
     @now = Clock.now()
     @problem = none
-    span = yard.span_from(@wall)
     if @is_earlier and (@earlier is none or @moment > @now) {
       @problem = "Give the date and time when you saw it, which can't be in the future."
     } else if not @sun.is_up() {
       @problem = "The sun was down at that time. Check the time, and the city in the first step."
-    } else if @meters is some(typed) and (typed * 100.0).round().to_int(0, span) is some(reach) {
+    } else if @reach is some(reach) {
       answers.add_reading(Reading { at: @moment, wall: @wall, reach: Distance(reach) })
+      figures.withdraw_notice(:new_shadow)
       (@meters, @picked_wall) = (none, none)
     } else {
-      @problem = "Enter a distance from 0 to {words.meters(span)}, which is where you said the opposite wall is."
+      @problem = "Enter a distance from 0 to {words.meters(@span)}, which is where you said the opposite wall is."
     }
   }
 
@@ -129,7 +145,12 @@ view MeasureForm(yard: Courtyard) {
     </label>
     <label>
       "Reach in meters"
-      <input inputmode="decimal" value={edit @meters} on.input={@picked_wall = @wall}/>
+      <input
+        inputmode="decimal"
+        value={edit @meters}
+        on.input={@picked_wall = @wall}
+        on.change={check_range()}
+      />
     </label>
     <button>"Check"</button>
   </form>

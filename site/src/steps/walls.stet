@@ -39,7 +39,7 @@ pub view WallsStep(yard: Courtyard) {
   >
     <Amount
       label="Bearing"
-      amount={yard.bearing}
+      figure={:bearing}
       low={0}
       high={359}
       unit={:degrees}
@@ -49,7 +49,7 @@ pub view WallsStep(yard: Courtyard) {
   <Question title="How big is the floor?">
     <Amount
       label="Left to right"
-      amount={yard.width}
+      figure={:width}
       low={courtyard.shortest_side}
       high={longest_side}
       unit={:meters}
@@ -57,7 +57,7 @@ pub view WallsStep(yard: Courtyard) {
     />
     <Amount
       label="Near to far"
-      amount={yard.depth}
+      figure={:depth}
       low={courtyard.shortest_side}
       high={longest_side}
       unit={:meters}
@@ -80,7 +80,7 @@ pub view WallsStep(yard: Courtyard) {
     for wall in Wall.all {
       <Amount
         label={wall.label}
-        amount={yard.height(wall)}
+        figure={:wall_height(wall)}
         low={courtyard.lowest_wall}
         high={courtyard.highest_wall}
         unit={:meters}
@@ -130,7 +130,7 @@ view Whereabouts(location: Location) {
       <p class="muted">"South and west are negative. The sample plants all want a mild winter."</p>
       <Amount
         label="Latitude"
-        amount={location.latitude}
+        figure={:latitude}
         low={-6000}
         high={6000}
         unit={:coordinate}
@@ -138,7 +138,7 @@ view Whereabouts(location: Location) {
       />
       <Amount
         label="Longitude"
-        amount={location.longitude}
+        figure={:longitude}
         low={-18_000}
         high={18_000}
         unit={:coordinate}
@@ -173,7 +173,7 @@ view DoorFields(yard: Courtyard, index: Size, door: Door) {
     <Amount
       context={@name}
       label={if door.wall is :far | :near { "From left wall" } else { "From far wall" }}
-      amount={@start}
+      figure={:door_start(index)}
       low={0}
       high={yard.length(door.wall) - door.width}
       unit={:meters}
@@ -182,7 +182,7 @@ view DoorFields(yard: Courtyard, index: Size, door: Door) {
     <Amount
       context={@name}
       label="Width"
-      amount={door.width}
+      figure={:door_width(index)}
       low={courtyard.narrowest_door}
       high={min(courtyard.widest_door, yard.length(door.wall) - @start)}
       unit={:meters}

@@ -58,6 +58,22 @@ test "a height that's in range is taken as she leaves, and a blank one goes back
   expect notices(tab).is_empty()
 }
 
+test "a door's width that's refused as she removes the door above it is still reported" {
+  tab = open_tab("/")
+  tab.type("Door 2: Width", "160")
+  tab.click("Remove door 1")
+  expect notices(tab) == ["That wasn't taken. Door 2: Width takes 0.6 to 2 m, and is still 1.6 m."]
+}
+
+test "a notice goes once she gives a figure that's taken, even the one that stood" {
+  tab = open_tab("/")
+  enter(tab, "Far wall", "750")
+  expect notices(tab).size == 1
+  tab.type("Far wall", each("7.5", "6.0"))
+  tab.click("Plants")
+  expect notices(tab).is_empty()
+}
+
 test "a height that's blank or isn't a number changes nothing" {
   tab = open_tab("/")
   enter(tab, "Far wall", each("", "tall"))
