@@ -384,3 +384,70 @@ test "with a tree, she's told to measure clear of its shade, and the wall's shad
   // The picture is of that day in February, and not of today.
   expect tab.count(css(".floor-shade ellipse")) == if leaves == "Evergreen" { 1 } else { 0 }
 }
+
+const settled = "The bearing is checked to within 10°."
+
+const in_doubt =
+  "The bearing is still in doubt. Measure a second wall's shadow at the same time of day."
+
+// What the Shadow step, the Sun step, the plan and its print all say of the bearing.
+fn status_of_bearing(tab: BrowserTab) -> Text {
+  said = tab.texts(css(".bearing-status"))
+  for (step, is_printing) in [("Sun", false), ("Plants", false), ("Plants", true)] {
+    tab.click(step)
+    tab.set_printing(is_printing)
+    expect tab.texts(css(".bearing-status")) == said
+    tab.set_printing(false)
+  }
+
+  tab.click("Shadow")
+  said.join(" ")
+}
+
+fn measure_at(tab: BrowserTab, when: Str, wall: Str, meters: Str) {
+  look_back_to(tab, when)
+  measure(tab, wall, meters)
+}
+
+// These are the true shadows at a bearing of 15.
+test "a bearing that's 35 degrees out is in doubt, until a second wall's shadow corrects it" {
+  tab = open_step()
+  tab.click("Walls")
+  enter(tab, "Bearing", "340")
+  tab.click("Shadow")
+  measure_at(tab, "2026-12-21T12:30", "Near wall", "4.43")
+  expect verdicts(tab) == ["That agrees."]
+  expect status_of_plan(tab).starts_with("Checked against 1 real shadow: the near wall.")
+  expect status_of_bearing(tab) == in_doubt
+
+  measure(tab, "Right wall", "1.67")
+  expect verdicts(tab) == ["That doesn't agree.", "That agrees."]
+  expect status_of_bearing(tab) == ""
+  tab.click("Make the bearing 15°")
+  expect status_of_bearing(tab) == settled
+}
+
+// A bearing of 350 fits both.
+test "two walls can be checked while the bearing is still in doubt" {
+  tab = open_step()
+  measure_at(tab, "2026-12-21T12:30", "Near wall", "4.43")
+  measure_at(tab, "2026-06-21T16:30", "Left wall", "5.13")
+  expect status_of_plan(tab).starts_with("Checked against 2 real shadows: the near and left walls.")
+  expect status_of_bearing(tab) == in_doubt
+}
+
+test "one wall's shadows at two times can settle the bearing" {
+  tab = open_step()
+  measure_at(tab, "2026-12-21T10:30", "Near wall", "4.18")
+  measure_at(tab, "2026-12-21T14:30", "Near wall", "5.8")
+  expect status_of_bearing(tab) == settled
+}
+
+// Only a narrow range round 15 fits this shadow, but so does one round 165.
+test "a bearing on the far side of the compass keeps hers in doubt" {
+  tab = open_step()
+  expect status_of_plan(tab) == "Not yet checked against a real shadow"
+  expect status_of_bearing(tab) == ""
+  measure_at(tab, "2026-12-21T12:30", "Right wall", "1.67")
+  expect status_of_bearing(tab) == in_doubt
+}
