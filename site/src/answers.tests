@@ -1,5 +1,6 @@
 // No claim covers what a view draws or what a control does. So this reads the promises back from
 // the page, for any answers, and checks that a control changes no answer but its own.
+import random
 import test_tabs { BrowserTab, css, open_blank_tab, open_tab, wait }
 import time
 import ./rules/almanac
@@ -247,6 +248,51 @@ test "a wall is called checked just when a long enough shadow of its own agrees"
   if not measured.is_empty() {
     expect Wall.all.all(wall => (unchecked else "").contains(wall.name) != measured.has(wall))
   }
+}
+
+// She measures true shadows, and is unlucky enough to pick only those that fit the bearing she
+// gave.
+fn shadows_that_fit(real: Courtyard, given: Courtyard, count: Int, seed: Int) -> List<Reading> {
+  new_year = time.parse("2026-01-01T00:00:00Z") else panic("not a time")
+  var rng = random.new(seed), found = List<Reading>()
+  for _ in 0..2000 {
+    (at, wall) = (new_year + 1m * rng.below(365 * 1440), Wall.all[rng.below(4)])
+    sun = almanac.sighting_at(real.location, at)
+    if sun.altitude < 10.0 or not almanac.shows_an_edge(real, wall, sun, 20.0) { continue }
+    reach = almanac.shadow_of(real, wall, sun).round().to_int_clamped(0, 2000)
+    reading = Reading { at, wall, reach: Distance(reach) }
+    if shadow_check.judge(given, reading) == :agrees { found.push(reading) }
+    if found.size == count { break }
+  }
+
+  found
+}
+
+test "true shadows never get a wrong bearing called checked, and the page always says which it is" {
+  set_time_limit(5m)
+  var rng = random.new(3), settled = 0
+  for index, error in [0, 11, -11, 12, -15, 35, -35, 90, 150, 180] {
+    for count in [1, 2, 6] {
+      real = Courtyard { ..courtyard.example(), bearing: rng.below(360) }
+      given = Courtyard { ..real, bearing: (real.bearing + error).floor_mod(360) }
+      tab = open_with(Answers {
+        yard: given,
+        readings: shadows_that_fit(real, given, count, index),
+      })
+
+      tab.click("Sun")
+      says = [
+        "Checked against",
+        "The bearing is checked to within 10°",
+        "The bearing is still in doubt",
+      ].map(words => tab.has_text(css(".panel"), words))
+      expect says == [true, false, true] or (error == 0 and says == [true, true, false])
+      if says[1] { settled += 1 }
+      tab.close()
+    }
+  }
+
+  expect settled > 0
 }
 
 // The answers that an Undo can reverse.
