@@ -8,7 +8,7 @@ It's a web page with no server, and the answers stay in the browser.
    trees that are already there. Play a day to watch the shadows move.
 2. **Shadow.** Measure a shadow that you can see now. If it disagrees with your answers, the page
    offers the height or the bearing that would explain it. The later steps name the walls that a
-   shadow has checked, and those that none has yet.
+   shadow has checked, and those that none has yet, and say whether the bearing is checked.
 3. **Sun.** See the hours of direct sun on the floor as it is today, by season, as a map, for each
    corner, and month by month for any spot.
 4. **Habits.** Say what you think of scent and fruit, how much and how often you'll water, and where
@@ -32,6 +32,9 @@ It's written in Stet, whose pages are experimental. This one has only been tried
   gives the answer, its range and the figure that still stands. It follows her to any step, and
   stays until she dismisses it, gives a figure that's taken, or that answer changes. That goes for a
   tree that would be too wide and a shadow that's too long, too. An emptied box goes back quietly.
+- Wherever the page says "Checked against", it also says that the bearing is checked to within 10°,
+  or else that it's still in doubt, and to measure a second wall's shadow at the same time of day.
+  The Shadow step says the same.
 
 ## Watering
 
@@ -66,6 +69,8 @@ It's written in Stet, whose pages are experimental. This one has only been tried
 
 - **Only the four walls and the crowns of trees cast shade,** and not trunks, other plants,
   galleries or other buildings. The shadow check judges only the walls.
+- **A wrong height can still hide a wrong bearing.** The bearing is checked with her other answers
+  as they stand, so two mistakes can cancel out.
 - **Light is checked on four days,** one in winter and three in summer. Other days can be brighter
   or dimmer than all of them.
 - **The adviser tries only the spots on its grid,** which are 10 to 50 cm apart, so a plant that's
@@ -140,13 +145,16 @@ adviser's grid, without moving a plant that it has already placed.
 ### The shadow check
 
 These are all in shadow_check.stet. They say when a shadow agrees with her answers, and not that the
-answers are right: one shadow can agree with a bearing that's 35° out.
+answers are right.
 
 - A measured shadow agrees only if she saw it end on the floor, at least 0.5 m out, and the
   calculated one is within 10 cm plus a twentieth of her figure. An edge that's further off always
   contradicts her answers.
 - **A wall counts as checked just when a shadow of that wall agrees,** and no shadow of any wall
   contradicts her answers.
+- Once a wall is checked, **the bearing counts as checked just when every whole-degree bearing more
+  than 10° from hers, either way round, is contradicted by one of her shadows.** So if her other
+  answers are right and her shadows fit the real bearing, a checked one is within 10° of it.
 - The shadow that she's told to measure should end on the floor, at least 0.5 m out. It's never a
   sliver when another wall's has a long edge that's well out on the floor. It may still end too near
   the opposite wall to count (bug 2 in REVIEWS.md).

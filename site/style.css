@@ -276,7 +276,7 @@ main:active ~ * .toasts, main:active ~ * .toasts * { pointer-events: none }
 .marker circle { fill: #fffdf8; stroke: #24402c; stroke-width: 2 }
 .marker text { font-size: 21px; font-weight: 700; fill: #24402c }
 
-.status.shadow-status { display: flex; white-space: normal }
+.status:is(.shadow-status, .bearing-status) { display: flex; white-space: normal }
 
 .water-use { display: grid; gap: 0.35rem }
 .water-use p, .place, .pour { display: flex; align-items: baseline; gap: 0.4rem }

@@ -271,7 +271,7 @@ fn shadows_that_fit(real: Courtyard, given: Courtyard, count: Int, seed: Int) ->
 test "true shadows never get a wrong bearing called checked, and the page always says which it is" {
   set_time_limit(5m)
   var rng = random.new(3), settled = 0
-  for index, error in [0, 11, -11, 12, -15, 35, -35, 90, 150, 180] {
+  for index, error in [0, 11, -11, 12, -15, 35, -35, 90, -120, 150] {
     for count in [1, 2, 6] {
       real = Courtyard { ..courtyard.example(), bearing: rng.below(360) }
       given = Courtyard { ..real, bearing: (real.bearing + error).floor_mod(360) }

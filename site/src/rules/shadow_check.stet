@@ -14,6 +14,9 @@ const tape_error = 10
 // A shadow that's shorter than this would fit walls of very different heights.
 pub const shortest_check = 50
 
+// A bearing is checked to within this many degrees.
+pub const bearing_margin = 10
+
 // Whether she saw the shadow end on the floor, as far as a tape measure can tell.
 pub fn Reading.has_edge(self, yard: Courtyard) -> Bool {
   0 < @reach < yard.span_from(@wall) - tape_error
@@ -194,21 +197,33 @@ pub fn contradicts(reading: Reading, yard: Courtyard) -> Bool {
 }
 
 // What the shadows say together, which is what the plan tells her.
-pub type Support = contradicted | checked(shadows: Int, walls: List<Wall>) | unchecked
+pub type Support =
+  | contradicted
+  | checked(shadows: Int, walls: List<Wall>, is_bearing_settled: Bool)
+  | unchecked
 
 pub fn support_for(yard: Courtyard, readings: [Reading]) -> Support {
   // No number of shadows that agree can hide one that doesn't.
   claim (result == :contradicted)
     == any reading in readings { judge(yard, reading) is :disagrees(_) | :sun_was_down }
-  claim if result is :checked(shadows, _) {
+  claim if result is :checked(shadows, _, _) {
     shadows > 0 and shadows == readings.count(reading => judge(yard, reading) == :agrees)
   }
 
   // A wall is called checked just when a shadow of its own, at least half a meter long, agrees.
-  claim if result is :checked(_, walls) {
+  claim if result is :checked(_, walls, _) {
     every wall: Wall {
       walls.has(wall) == any reading in readings {
         reading.wall == wall and reading.reach >= 50 and judge(yard, reading) == :agrees
+      }
+    }
+  }
+
+  // The bearing is settled just when turning it by over 10 degrees, either way, goes against a shadow.
+  claim if result is :checked(_, _, is_settled) {
+    is_settled == every bearing: Bearing {
+      if 10 < (bearing - yard.bearing).abs() < 350 {
+        any reading in readings { contradicts(reading, Courtyard { ..yard, bearing }) }
       }
     }
   }
@@ -220,7 +235,47 @@ pub fn support_for(yard: Courtyard, readings: [Reading]) -> Support {
   if readings.any(reading => contradicts(reading, yard)) { return :contradicted }
   agreeing = readings.filter(reading => judge(yard, reading) == :agrees)
   if agreeing.is_empty() { return :unchecked }
-  :checked(agreeing.size, Wall.all.filter(wall => agreeing.any(reading => reading.wall == wall)))
+  walls = Wall.all.filter(wall => agreeing.any(reading => reading.wall == wall))
+  :checked(agreeing.size, walls, is_bearing_settled(yard, readings))
+}
+
+// The bearings that fit a shadow can lie far apart, so this tries them all. Even a shadow that
+// confirms nothing can rule some out.
+fn is_bearing_settled(yard: Courtyard, readings: [Reading]) -> Bool {
+  claim result == every bearing: Bearing {
+    degrees_between(yard.bearing, bearing) <= bearing_margin or is_ruled_out(bearing, yard, readings)
+  }
+
+  for bearing in 0..360 {
+    invariant every tried in 0..bearing {
+      degrees_between(yard.bearing, tried) <= bearing_margin or is_ruled_out(tried, yard, readings)
+    }
+
+    is_near = degrees_between(yard.bearing, bearing) <= bearing_margin
+    if not is_near and not is_ruled_out(bearing, yard, readings) { return false }
+  }
+
+  true
+}
+
+fn is_ruled_out(bearing: Bearing, yard: Courtyard, readings: [Reading]) -> Bool {
+  claim result == any reading in readings { contradicts(reading, Courtyard { ..yard, bearing }) }
+
+  turned = Courtyard { ..yard, bearing }
+  readings.any(reading => contradicts(reading, turned))
+}
+
+// If her other answers are right, her shadows fit the real bearing. So one that's called checked is
+// no more than 10 degrees from that.
+pub proof fn a_checked_bearing_is_near_the_real_one(
+  real: Courtyard,
+  given: Bearing,
+  readings: [Reading],
+) {
+  require every reading in readings { not contradicts(reading, real) }
+  claim if support_for(Courtyard { ..real, bearing: given }, readings) is :checked(_, _, true) {
+    (given - real.bearing).floor_mod(360) is 0..=10 | 350..=359
+  }
 }
 
 pub type Fix = height(Wall, Height) | bearing(Bearing)

@@ -6,7 +6,7 @@ import ../reasons
 import ../rules/adviser { lacks_fruit, lacks_scent }
 import ../rules/courtyard { Courtyard, Wall }
 import ../rules/plan { Plan }
-import ../rules/shadow_check { support_for }
+import ../rules/shadow_check { bearing_margin, support_for }
 import ../rules/wishes { Wishes }
 import ../words
 
@@ -15,7 +15,7 @@ pub view ShadowStatus(yard: Courtyard) {
     :contradicted => <p class="alert danger shadow-status">
       "A shadow that you measured doesn't agree with your answers, so these hours may be wrong. Go back to Shadow before you buy anything."
     </p>
-    :checked(shadows, walls) => {
+    :checked(shadows, walls, is_bearing_settled) => {
       others = Wall.all.filter(wall => not walls.has(wall))
       <div>
         <p class="status success shadow-status">
@@ -24,10 +24,21 @@ pub view ShadowStatus(yard: Courtyard) {
         if not others.is_empty() {
           <p class="status warning shadow-status">"Not yet checked: {words.walls(others)}."</p>
         }
+        <BearingStatus is_settled={is_bearing_settled}/>
       </div>
     }
     :unchecked => <p class="status warning shadow-status">
       "Not yet checked against a real shadow"
+    </p>
+  }
+}
+
+pub view BearingStatus(is_settled: Bool) {
+  if is_settled {
+    <p class="status success bearing-status">"The bearing is checked to within {bearing_margin}°."</p>
+  } else {
+    <p class="status warning bearing-status">
+      "The bearing is still in doubt. Measure a second wall's shadow at the same time of day."
     </p>
   }
 }
