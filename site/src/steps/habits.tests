@@ -24,6 +24,10 @@ test "her habits outlast a reload" {
   expect tab.texts(css(".cans")) == ["That's more than 7 watering cans of 10 L."]
 }
 
+test "she's told to measure a seat to its middle" {
+  expect open_step().has_text(css(".question:has(.item)"), "Measure to the middle of each seat.")
+}
+
 test "a seat is said to be in the sun just when it is" {
   tab = open_step()
   expect tab.texts(css(".exposure")) == ["In the shade on a summer evening"]

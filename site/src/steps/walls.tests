@@ -173,3 +173,19 @@ test "narrowing a door that has slid leaves it where it's shown" {
   enter(tab, "Door 2: Width", "0.9")
   expect doorways(tab)[1] == "240 0 90 120"
 }
+
+fn door_edges(tab: BrowserTab) -> List<Text> { tab.texts(css(".door-edges")) }
+
+test "she's told to measure to a door's nearer edge, and where both edges then are" {
+  tab = open_tab("/")
+  expect tab.has_text(css(".question:has(.item select)"), "Measure to each door's nearer edge")
+  expect door_edges(tab) == [
+    "It runs from 1.6 to 2.7 m from the left wall.",
+    "It runs from 3.7 to 5.3 m from the left wall.",
+  ]
+  tab.type("Door 2: Wall", "Right wall")
+  expect door_edges(tab)[1] == "It runs from 3.7 to 5.3 m from the far wall."
+  tab.type("Door 2: Wall", "Far wall")
+  enter(tab, "Left to right", "5")
+  expect door_edges(tab)[1] == "It runs from 3.4 to 5 m from the left wall."
+}
