@@ -416,6 +416,24 @@ test "a door stays where it's shown when she gives its width" (
   expect tab.count(css(".amount [role=alert]")) == if fits { 0 } else { 1 }
 }
 
+test "the edges that she reads under each door are those of the doorway that's kept clear" (
+  yard: Courtyard,
+) {
+  set_time_limit(5m)
+  expected = yard.doors.map(door => {
+    (left, top, right, bottom) = doorway_of(door, yard)
+    (start, end, origin) = if door.wall is :far | :near {
+      (left, right, "left")
+    } else {
+      (top, bottom, "far")
+    }
+
+    "It runs from {F64(start) / 100.0} to {F64(end) / 100.0} m from the {origin} wall."
+  })
+
+  expect open_with(Answers { yard }).texts(css(".door-edges")) == expected
+}
+
 // It has a place that isn't listed, a door, a seat and a tree, so every kind of figure shows.
 fn one_of_everything() -> Answers {
   var full = example()
