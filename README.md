@@ -32,6 +32,8 @@ It's written in Stet, whose pages are experimental. This one has only been tried
   gives the answer, its range and the figure that still stands. It follows her to any step, and
   stays until she dismisses it, gives a figure that's taken, or that answer changes. That goes for a
   tree that would be too wide and a shadow that's too long, too. An emptied box goes back quietly.
+- A door is measured to its nearer edge, and a line under it says where both edges are. A seat or a
+  trunk is measured to its middle.
 - Wherever the page says "Checked against", it also says that the bearing is checked to within 10°,
   or else that it's still in doubt, and to measure a second wall's shadow at the same time of day.
   The Shadow step says the same.

@@ -37,10 +37,14 @@ pub fn position(yard: Courtyard, point: Point) -> Text {
 }
 
 // A length in meters, with no zeros at the end.
-pub fn meters(centimeters: Int) -> Text {
+fn in_meters(centimeters: Int) -> Text {
   places = if centimeters % 100 == 0 { 0 } else if centimeters % 10 == 0 { 1 } else { 2 }
-  "{(F64(centimeters) / 100.0).to_fixed(places)} m"
+  (F64(centimeters) / 100.0).to_fixed(places)
 }
+
+pub fn meters(centimeters: Int) -> Text { "{in_meters(centimeters)} m" }
+
+pub fn meters_between(start: Int, end: Int) -> Text { "{in_meters(start)} to {meters(end)}" }
 
 pub fn liters(half_liters: Int) -> Text {
   "{half_liters / 2}{if half_liters % 2 == 0 { "" } else { ".5" }} L"

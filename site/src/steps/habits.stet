@@ -102,7 +102,10 @@ pub view HabitsStep(yard: Courtyard, wishes: Wishes) {
       on.choose={change_wishes(it => it.watering = Watering.all[value])}
     />
   </Question>
-  <Question title="When and where do people sit?" hint="You can drag a seat in the picture.">
+  <Question
+    title="When and where do people sit?"
+    hint="Measure to the middle of each seat. You can drag a seat in the picture."
+  >
     <Choice
       label="Sitting"
       options={Sitting.all.map(it => it.label)}

@@ -11,7 +11,7 @@ import ../rules/courtyard {
 }
 import ../rules/floor { Distance, longest_side }
 import ../words
-import ./controls { Amount, Question, RemoveButton }
+import ./controls { Amount, Prose, Question, RemoveButton }
 import ./own_trees { OwnTrees }
 
 pub view WallsStage(yard: Courtyard) {
@@ -90,7 +90,7 @@ pub view WallsStep(yard: Courtyard) {
   </Question>
   <Question
     title="Where are the doors?"
-    hint="No plant will grow into the {words.meters(courtyard.doorway_depth)} in front of a door."
+    hint="Measure to each door's nearer edge, and not to its middle. No plant will grow into the {words.meters(courtyard.doorway_depth)} in front of a door."
   >
     for index, door in yard.doors key index { <DoorFields yard={yard} index={index} door={door}/> }
     <button
@@ -151,6 +151,7 @@ view Whereabouts(location: Location) {
 view DoorFields(yard: Courtyard, index: Size, door: Door) {
   live name = "Door {index + 1}"
   live start = yard.door_start(door)
+  live origin: Wall = if door.wall is :far | :near { :left } else { :far }
 
   fn replace_with(changed: Door) { answers.set_door(index, changed) }
 
@@ -172,7 +173,7 @@ view DoorFields(yard: Courtyard, index: Size, door: Door) {
     </div>
     <Amount
       context={@name}
-      label={if door.wall is :far | :near { "From left wall" } else { "From far wall" }}
+      label="From {@origin.name} wall"
       figure={:door_start(index)}
       low={0}
       high={yard.length(door.wall) - door.width}
@@ -188,5 +189,8 @@ view DoorFields(yard: Courtyard, index: Size, door: Door) {
       unit={:meters}
       on.change={replace_with(Door { ..door, offset: @start, width: DoorWidth(value) })}
     />
+    <small class="muted door-edges">
+      <Prose text="It runs from {words.meters_between(@start, @start + door.width)} from the {@origin.name} wall."/>
+    </small>
   </div>
 }
