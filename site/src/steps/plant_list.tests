@@ -106,6 +106,49 @@ test "a heart doesn't bend the rules, and she's told why" {
   ]
 }
 
+fn open_plan(liters: Str, side: Str? = none) -> BrowserTab {
+  tab = open_tab("/")
+  if side is some(meters) {
+    enter(tab, "Left to right", meters)
+    enter(tab, "Near to far", meters)
+  }
+
+  tab.click("Habits")
+  enter(tab, "Liters a week", liters)
+  tab.click("Plants")
+  tab
+}
+
+// The lemon needs 50 L. The room that it would have had goes to the adviser's olive.
+test "a favorite that's short of water isn't said to lack the room that was given away later" {
+  tab = open_plan("40", side: "6")
+  tab.click("Ask for Lemon")
+  expect tab.texts(css(".unmet")) == ["Lemon was left out: not enough water left."]
+  expect standing(tab, :lemon) == "Not enough water left"
+  expect tab.texts(css(".plant h3")) == ["Olive", "Star jasmine", "Clivia"]
+  tab.click("Ask for Lemon")
+  expect standing(tab, :lemon) == "No room in its light"
+}
+
+test "a favorite does lack the room that an earlier favorite took" {
+  tab = open_plan("400", side: "6")
+  tab.click("Ask for Olive")
+  tab.click("Ask for Lemon")
+  expect tab.texts(css(".unmet")) == ["Lemon was left out: no room in its light."]
+  expect standing(tab, :lemon) == "No room in its light"
+}
+
+// The two need 23 L.
+test "a favorite is short of water only if the earlier favorites left too little" {
+  (liters, reason) =
+    each(("40", "planned trees would shade it too much"), ("22", "not enough water left"))
+  tab = open_plan(liters)
+  tab.click("Ask for Olive")
+  tab.click("Ask for Lavender")
+  expect tab.texts(css(".unmet"))[0] == "Lavender was left out: {reason}."
+  expect standing(tab, :lavender).lower_ascii() == reason
+}
+
 // Two liters only water an aloe, which has neither.
 test "she's told when the plan has none of the scent or fruit that she wanted" {
   tab = open_tab("/")
