@@ -5,8 +5,8 @@ import ./plants { Plant, harvest, scent }
 import ./pouring { half_liters_a_week }
 import ./prospects {
   allows_scent, could_add, could_add_both, could_add_fruit, could_add_scent, could_but_for_shade,
-  could_plant, grew_from, has_a_sunny_spot, has_fruit, has_scent, is_scented_option, is_welcome,
-  wishes_unmet,
+  could_plant, fits_beside, grew_from, has_a_sunny_spot, has_fruit, has_scent, is_scented_option,
+  is_welcome, wishes_unmet,
 }
 import ./sky { Ray }
 import ./starving { none_is_starved }
@@ -445,6 +445,24 @@ pub fn outcome(plant: Plant, plan: Plan, survey: Survey, wishes: Wishes) -> Outc
 
   claim if identical(plan.yard, survey.yard) {
     (result is :casts_shade | :would_fit) == has_a_sunny_spot(plan, plant, survey.spots, wishes)
+  }
+
+  // Only the favorites that she asked for earlier are ever blamed for leaving one out.
+  claim if identical(plan.yard, survey.yard) and wishes.favorites.find(plant) is some(turn) {
+    rivals = plan.plantings.filter(it => wishes.favorites[..turn].has(it.plant))
+    water = rivals.sum(it => half_liters_a_week(it.plant, plan.watering))
+    match result {
+      :too_thirsty => water + half_liters_a_week(plant, plan.watering) > 2 * plan.limit
+      :no_room => every spot in survey.spots {
+        not fits_beside(rivals, Planting { plant, spot: spot.point }, plan.yard)
+      }
+      :too_shady | :casts_shade => every spot in survey.spots {
+        planting = Planting { plant, spot: spot.point }
+        not (fits_beside(rivals, planting, plan.yard)
+          and none_is_starved(plan.yard, rivals + [planting]))
+      }
+      :chosen | :no_light | :ruled_out(_) | :would_fit => true
+    }
   }
 
   spots = survey.spots

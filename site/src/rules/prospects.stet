@@ -1,6 +1,7 @@
 // What could still go into a plan, at the spots that the adviser tries. These are the words of the
 // claims in adviser.stet, and none of this runs.
-import ./plan { Plan, Planting, has_right_light }
+import ./courtyard { Courtyard }
+import ./plan { Plan, Planting, blocks_a_door, crowds_her_trees, fits_between_walls, has_right_light }
 import ./plants { Plant, harvest, scent }
 import ./pouring { half_liters_a_week }
 import ./starving { is_starved, none_is_starved }
@@ -35,6 +36,16 @@ pub spec fn has_a_sunny_spot(plan: Plan, plant: Plant, spots: [Spot], wishes: Wi
     could_but_for_shade(plan, planting, wishes)
       and not is_starved(plan.yard, planting, plan.plantings + [planting])
   }
+}
+
+// It would have its light and its room, if these were the only other plants.
+pub spec fn fits_beside(others: [Planting], planting: Planting, yard: Courtyard) -> Bool {
+  has_right_light(yard, planting)
+    and fits_between_walls(yard, planting)
+    and not blocks_a_door(yard, planting)
+    and not crowds_her_trees(yard, planting)
+    and not yard.is_in_the_way(planting.canopy())
+    and every other in others { not other.canopy().overlaps(planting.canopy()) }
 }
 
 pub spec fn has_fruit(plan: Plan) -> Bool {
