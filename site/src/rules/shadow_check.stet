@@ -219,7 +219,8 @@ pub fn support_for(yard: Courtyard, readings: [Reading]) -> Support {
     }
   }
 
-  // The bearing is settled just when turning it by over 10 degrees, either way, goes against a shadow.
+  // The bearing is settled just when turning it by over 10 degrees, either way, goes against a
+  // shadow.
   claim if result is :checked(_, _, is_settled) {
     is_settled == every bearing: Bearing {
       if 10 < (bearing - yard.bearing).abs() < 350 {
@@ -243,7 +244,8 @@ pub fn support_for(yard: Courtyard, readings: [Reading]) -> Support {
 // confirms nothing can rule some out.
 fn is_bearing_settled(yard: Courtyard, readings: [Reading]) -> Bool {
   claim result == every bearing: Bearing {
-    degrees_between(yard.bearing, bearing) <= bearing_margin or is_ruled_out(bearing, yard, readings)
+    degrees_between(yard.bearing, bearing) <= bearing_margin
+      or is_ruled_out(bearing, yard, readings)
   }
 
   for bearing in 0..360 {

@@ -35,7 +35,9 @@ pub view ShadowStatus(yard: Courtyard) {
 
 pub view BearingStatus(is_settled: Bool) {
   if is_settled {
-    <p class="status success bearing-status">"The bearing is checked to within {bearing_margin}°."</p>
+    <p class="status success bearing-status">
+      "The bearing is checked to within {bearing_margin}°."
+    </p>
   } else {
     <p class="status warning bearing-status">
       "The bearing is still in doubt. Measure a second wall's shadow at the same time of day."
