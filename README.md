@@ -140,9 +140,10 @@ adviser's grid, without moving a plant that it has already placed.
   she wants and they don't give.
 - A plant is refused a spot only for want of light, water or room, or because its shade would leave
   another too little sun.
-- The reason for leaving a plant out is true of the finished plan, and is shade just when nothing
-  else keeps it out of that plan. **It may not be what kept a favorite out,** since it counts the
-  room and water of plants that went in later (bug 1 in REVIEWS.md).
+- **The adviser's own choices are never blamed for leaving out a favorite.** Its reason counts only
+  the favorites in the plan that she asked for before it, and is never that it "would fit too".
+- Any other plant's reason is true of the finished plan. For both kinds, the reason is shade just
+  when nothing else keeps the plant out.
 
 ### The shadow check
 

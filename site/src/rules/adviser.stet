@@ -5,8 +5,8 @@ import ./plants { Plant, harvest, scent }
 import ./pouring { half_liters_a_week }
 import ./prospects {
   allows_scent, could_add, could_add_both, could_add_fruit, could_add_scent, could_but_for_shade,
-  could_plant, fits_beside, grew_from, has_a_sunny_spot, has_fruit, has_scent, is_scented_option,
-  is_welcome, wishes_unmet,
+  could_plant, fits_beside, grew_from, had_its_turn, has_a_sunny_spot, has_fruit, has_scent,
+  is_scented_option, is_welcome, wishes_unmet,
 }
 import ./sky { Ray }
 import ./starving { none_is_starved }
@@ -60,6 +60,7 @@ pub fn advise(survey: Survey, wishes: Wishes) -> Plan {
   // Her favorites come first, and nothing takes their places.
   spec favored = place_favorites(survey, wishes)
   claim grew_from(result, favored)
+  claim every turn in 0..wishes.favorites.size { had_its_turn(turn, result, survey.spots, wishes) }
 
   // Only her favorites, and a plant for each wish that they leave unmet, can make the plan longer.
   claim result.plantings.size <= max(
@@ -93,6 +94,7 @@ pub fn advise(survey: Survey, wishes: Wishes) -> Plan {
     if not add_best(edit plan, Plant.all, spots, wishes) { break }
   }
 
+  proof prospects.no_turn_comes_again(plan, favored, spots, wishes)
   plan
 }
 
@@ -102,6 +104,7 @@ fn place_favorites(survey: Survey, wishes: Wishes) -> Plan {
   claim is_welcome(result, wishes)
   claim every planting in result.plantings { wishes.favorites.has(planting.plant) }
   claim every favorite in wishes.favorites { not could_add(result, favorite, survey.spots, wishes) }
+  claim every turn in 0..wishes.favorites.size { had_its_turn(turn, result, survey.spots, wishes) }
 
   var plan = Plan(survey.yard, wishes.liters, wishes.watering)
   for index, favorite in wishes.favorites {
@@ -109,8 +112,12 @@ fn place_favorites(survey: Survey, wishes: Wishes) -> Plan {
       not could_add(plan, tried, survey.spots, wishes)
     }
 
+    invariant every planting in plan.plantings { wishes.favorites[..index].has(planting.plant) }
+    invariant every turn in 0..index { had_its_turn(turn, plan, survey.spots, wishes) }
+
     spec before = plan
     _ = add_best(edit plan, [favorite], survey.spots, wishes)
+    proof prospects.no_turn_comes_again(plan, before, survey.spots, wishes)
     proof prospects.a_longer_plan_opens_nothing(plan, before, survey.spots, wishes)
   }
 
@@ -417,7 +424,49 @@ pub type Outcome =
   | casts_shade
   | would_fit
 
+// A favorite is judged as the plan stood at its turn, and any other plant by the finished plan.
 pub fn outcome(plant: Plant, plan: Plan, survey: Survey, wishes: Wishes) -> Outcome {
+  claim (result == :chosen) == plan.has(plant)
+  claim if not wishes.favorites.has(plant) { result == outcome_beside(plant, plan, survey, wishes) }
+  claim if not plan.has(plant) and wishes.favorites.find(plant) is some(turn) {
+    result == outcome_beside(plant, plan.with_only(wishes.favorites[..turn]), survey, wishes)
+  }
+
+  // Only the favorites that she asked for earlier are ever blamed for leaving one out.
+  claim if identical(plan.yard, survey.yard) and wishes.favorites.find(plant) is some(turn) {
+    rivals = plan.plantings.filter(it => wishes.favorites[..turn].has(it.plant))
+    water = rivals.sum(it => half_liters_a_week(it.plant, plan.watering))
+    match result {
+      :too_thirsty => water + half_liters_a_week(plant, plan.watering) > 2 * plan.limit
+      :no_room => every spot in survey.spots {
+        not fits_beside(rivals, Planting { plant, spot: spot.point }, plan.yard)
+      }
+      :too_shady | :casts_shade => every spot in survey.spots {
+        planting = Planting { plant, spot: spot.point }
+        not (fits_beside(rivals, planting, plan.yard)
+          and none_is_starved(plan.yard, rivals + [planting]))
+      }
+      :chosen | :no_light | :ruled_out(_) | :would_fit => true
+    }
+  }
+
+  if not plan.has(plant) and wishes.favorites.find(plant) is some(turn) {
+    return outcome_beside(plant, plan.with_only(wishes.favorites[..turn]), survey, wishes)
+  }
+
+  outcome_beside(plant, plan, survey, wishes)
+}
+
+// A favorite that's left out is always given something that kept it out.
+pub proof fn no_favorite_is_said_to_fit(plant: Plant, survey: Survey, wishes: Wishes) {
+  require wishes.favorites.has(plant)
+  claim if advise(survey, wishes) returns plan {
+    outcome(plant, plan, survey, wishes) != :would_fit
+  }
+}
+
+// This counts every plant in `plan` against the newcomer.
+fn outcome_beside(plant: Plant, plan: Plan, survey: Survey, wishes: Wishes) -> Outcome {
   claim (result == :chosen) == any planting in plan.plantings { planting.plant == plant }
   claim if identical(plan.yard, survey.yard) {
     (result == :would_fit) == could_add(plan, plant, survey.spots, wishes)
@@ -445,24 +494,6 @@ pub fn outcome(plant: Plant, plan: Plan, survey: Survey, wishes: Wishes) -> Outc
 
   claim if identical(plan.yard, survey.yard) {
     (result is :casts_shade | :would_fit) == has_a_sunny_spot(plan, plant, survey.spots, wishes)
-  }
-
-  // Only the favorites that she asked for earlier are ever blamed for leaving one out.
-  claim if identical(plan.yard, survey.yard) and wishes.favorites.find(plant) is some(turn) {
-    rivals = plan.plantings.filter(it => wishes.favorites[..turn].has(it.plant))
-    water = rivals.sum(it => half_liters_a_week(it.plant, plan.watering))
-    match result {
-      :too_thirsty => water + half_liters_a_week(plant, plan.watering) > 2 * plan.limit
-      :no_room => every spot in survey.spots {
-        not fits_beside(rivals, Planting { plant, spot: spot.point }, plan.yard)
-      }
-      :too_shady | :casts_shade => every spot in survey.spots {
-        planting = Planting { plant, spot: spot.point }
-        not (fits_beside(rivals, planting, plan.yard)
-          and none_is_starved(plan.yard, rivals + [planting]))
-      }
-      :chosen | :no_light | :ruled_out(_) | :would_fit => true
-    }
   }
 
   spots = survey.spots

@@ -144,8 +144,8 @@ test "a favorite's reason is the one that it would get if nothing were planted a
     yard = Courtyard { ..example(), width: 500 + rng.below(400), depth: 500 + rng.below(400) }
     var favorites = Plant.all.list()
     rng.shuffle(edit favorites)
-    favorites.truncate(1 + rng.below(8))
-    (surveyed, wishes) = (Survey(yard), Wishes { liters: rng.below(200), favorites })
+    favorites.truncate(1 + rng.below(16))
+    (surveyed, wishes) = (Survey(yard), Wishes { liters: rng.below(300), favorites })
     plan = advise(surveyed, wishes)
     for turn, plant in favorites {
       if plan.has(plant) { continue }

@@ -168,6 +168,16 @@ pub fn Plan.half_liters_a_week(self) -> Int {
 
 pub fn Plan.has(self, plant: Plant) -> Bool { @plantings.any(planting => planting.plant == plant) }
 
+// The same plan, without its other plants.
+pub fn Plan.with_only(self, plants: [Plant]) -> Plan {
+  claim identical(result.plantings, @plantings.filter(planting => plants.has(planting.plant)))
+  claim identical(result.yard, @yard) and result.limit == @limit and result.watering == @watering
+
+  kept = @plantings.filter(planting => plants.has(planting.plant))
+  proof starving.fewer_plants_starve_none(@yard, kept, @plantings)
+  Plan { ..copy self, plantings: kept }
+}
+
 pub fn Plan.trees(self) -> List<Tree> { @plantings.filter_map(planting => planting.tree()) }
 
 pub fn Plan.can_water(self, plant: Plant) -> Bool {

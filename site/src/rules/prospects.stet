@@ -1,7 +1,9 @@
 // What could still go into a plan, at the spots that the adviser tries. These are the words of the
 // claims in adviser.stet, and none of this runs.
 import ./courtyard { Courtyard }
-import ./plan { Plan, Planting, blocks_a_door, crowds_her_trees, fits_between_walls, has_right_light }
+import ./plan {
+  Plan, Planting, blocks_a_door, crowds_her_trees, fits_between_walls, has_right_light,
+}
 import ./plants { Plant, harvest, scent }
 import ./pouring { half_liters_a_week }
 import ./starving { is_starved, none_is_starved }
@@ -151,6 +153,28 @@ pub proof fn a_longer_plan_opens_nothing(plan: Plan, earlier: Plan, spots: [Spot
       earlier.plantings + [planting],
       plan.plantings + [planting],
     )
+  }
+}
+
+// This favorite is in the plan, or else couldn't go in beside those that she asked for earlier.
+pub spec fn had_its_turn(turn: Int, plan: Plan, spots: [Spot], wishes: Wishes) -> Bool {
+  require 0 <= turn < wishes.favorites.size
+
+  favorite = wishes.favorites[turn]
+  plan.has(favorite)
+    or not could_add(plan.with_only(wishes.favorites[..turn]), favorite, spots, wishes)
+}
+
+pub proof fn no_turn_comes_again(plan: Plan, earlier: Plan, spots: [Spot], wishes: Wishes) {
+  require grew_from(plan, earlier)
+  claim every turn in 0..wishes.favorites.size {
+    if had_its_turn(turn, earlier, spots, wishes) { had_its_turn(turn, plan, spots, wishes) }
+  } by {
+    rivals = wishes.favorites[..turn]
+    later = plan.plantings[earlier.plantings.size..]
+    prove plan.plantings == earlier.plantings + later
+    filter_join(earlier.plantings, later, it => rivals.has(it.plant))
+    a_longer_plan_opens_nothing(plan.with_only(rivals), earlier.with_only(rivals), spots, wishes)
   }
 }
 
