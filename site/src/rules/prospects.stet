@@ -173,7 +173,6 @@ pub proof fn no_turn_comes_again(plan: Plan, earlier: Plan, spots: [Spot], wishe
     rivals = wishes.favorites[..turn]
     later = plan.plantings[earlier.plantings.size..]
     prove plan.plantings == earlier.plantings + later
-    filter_join(earlier.plantings, later, it => rivals.has(it.plant))
     a_longer_plan_opens_nothing(plan.with_only(rivals), earlier.with_only(rivals), spots, wishes)
   }
 }

@@ -249,10 +249,6 @@ fn is_bearing_settled(yard: Courtyard, readings: [Reading]) -> Bool {
   }
 
   for bearing in 0..360 {
-    invariant every tried in 0..bearing {
-      degrees_between(yard.bearing, tried) <= bearing_margin or is_ruled_out(tried, yard, readings)
-    }
-
     is_near = degrees_between(yard.bearing, bearing) <= bearing_margin
     if not is_near and not is_ruled_out(bearing, yard, readings) { return false }
   }
