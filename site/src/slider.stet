@@ -48,7 +48,7 @@ pub view Slider(amount: Int, on.slide: Int, ...input) {
     on.pointerdown={land(event)}
     on.pointermove={follow(event)}
     on.pointerup={lift()}
-    on.touchend={@landing = none}
+    on.touchend={(@landing, @withheld) = (none, none)}
     on.keydown={@landing = none}
     ...
   />

@@ -219,8 +219,7 @@ pub fn support_for(yard: Courtyard, readings: [Reading]) -> Support {
     }
   }
 
-  // The bearing is settled just when turning it by over 10 degrees, either way, goes against a
-  // shadow.
+  // The bearing is settled just when every turn of over 10 degrees goes against a shadow.
   claim if result is :checked(_, _, is_settled) {
     is_settled == every bearing: Bearing {
       if 10 < (bearing - yard.bearing).abs() < 350 {

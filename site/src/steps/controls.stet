@@ -16,7 +16,7 @@ pub table Unit | symbol: Str | parts: Int | slider_step: Int {
 fn Unit.shown(self, amount: Int) -> F64 { F64(amount) / F64(@parts) }
 
 fn Unit.text(self, amount: Int) -> Text {
-  "{@shown(amount)}{if @symbol == "°" { "" } else { " " }}{@symbol}"
+  "{@shown(amount)}{if self is :degrees | :coordinate { "" } else { " " }}{@symbol}"
 }
 
 // A slider to play with, and a box for an exact figure. `on.change` only gets amounts in range. If
