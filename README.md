@@ -26,8 +26,8 @@ It's written in Stet, whose pages are experimental. This one has only been tried
 ## Giving the answers
 
 - **A swipe that scrolls the page changes no answer,** wherever it starts. A finger sets a slider by
-  tapping it, or by setting off sideways, but not by stopping a page that glides. On Habits, a finger
-  on the picture drags a seat, and doesn't scroll.
+  tapping it, or by setting off sideways, but not by stopping a page that glides. On Habits, a
+  finger on the picture drags a seat, and doesn't scroll.
 - **She's told whenever a figure that she typed is refused,** however she leaves its box. A notice
   gives the answer, its range and the figure that still stands. It follows her to any step, and
   stays until she dismisses it, gives a figure that's taken, or that answer changes. That goes for a
@@ -185,6 +185,9 @@ it rests on Stet's experimental model of pages (site/src/app.stet).
 - All that the page shows and does: its figures, drawings, wording, controls and saving. For
   generated answers, answers.tests reads the plan back from the page, and checks its light, its
   doorways, her trees' room, its liters and the amounts to pour.
+- That a scroll changes no answer, and that she's told of a refused figure. answers.tests swipes
+  from every answer's slider, and leaves every box in five ways. The phone is Chromium's
+  emulation of one.
 
 Speed is only measured by hand. In Chromium, a 20 m courtyard with three 8 m crowns gets its plan in
 about half a second.
@@ -231,11 +234,12 @@ The brief leaves these open.
 ## The code
 
 In site/src, rules/ has the rules and their claims, with no vars or views. picture/ draws the
-courtyard, and steps/ has the five steps. answers.stet holds what's saved, and advice.stet derives
-the plan from it. In rules/, promises.stet, prospects.stet, starving.stet, beams.stet, specks.stet,
-beam_lemmas.stet and crown_lemmas.stet are only for proofs, and never run.
+courtyard, and steps/ has the five steps. answers.stet holds what's saved, advice.stet derives the
+plan from it, and figures.stet tells her of a refused figure. Every slider is slider.stet's, since
+the browser's own can't be scrolled past. In rules/, promises.stet, prospects.stet, starving.stet,
+beams.stet, specks.stet, beam_lemmas.stet and crown_lemmas.stet are only for proofs, and never run.
 
 It uses Stet's look, tabs, toasts, dialog, icons and extra/data_table. It leaves extra/zoomable,
 because the whole courtyard is always in view and a drag moves a seat, and widgets/combobox, because
 a plain select holds thirteen cities. It leaves extra/undo too, since each Undo reverses one answer
-and has to keep any that were changed since.
+and has to keep any that were changed since, and widgets/range_slider, which has two thumbs.

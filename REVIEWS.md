@@ -112,3 +112,8 @@ Each starts from the example. The phone is Chromium's emulation of one, 390 px w
   no hour of that day will do.
 - **The printed plan points to a list that isn't on it.** With 10 L to spare, it says "There's no
   fruit in this plan. The list below says why", but the sample list is left off the print.
+
+## Mended since
+
+From the first review, bug 1 and the bearing that's 35° out. From the second, bugs 1 and 2, and
+which part of a door to measure to. The rest stand.
