@@ -81,6 +81,16 @@ It's written in Stet, whose pages are experimental. This one has only been tried
 - **Frost and poison rule nothing out.** She's told that the plants want a mild winter, and the
   clivia's and the night jasmine's cards say that they're poisonous.
 - **Removing a door, a seat, a tree or a measured shadow has no Undo.**
+- **The order of her hearts matters.** If she presses "Not this one" on two favorites, and then
+  undoes both with the oldest first, they can swap places and give her another plan.
+- **The suggested shadow may end too near the opposite wall to count.** She may also be told to "try
+  nearer noon" when no hour of that day will do.
+- **Measuring again with "Now" doesn't replace a mistyped shadow.** She has to remove that one.
+- **What she types is rounded, even upward,** so a limit of 19.5 L becomes 20 L. Text such as "7 m"
+  is only called not valid, and she isn't given the range.
+- **A notice keeps its words,** though its row's number or its range may have changed since.
+- **Saved answers that can't be read give way to the example,** with no notice.
+- **The printed plan can point to the sample list,** which isn't printed.
 
 ## What's proved
 
@@ -90,7 +100,7 @@ site/src/rules. The proofs stop in three places:
 - They take the sun's position as given, since that's worked out in floats.
 - They take each plant's figures from the sample list.
 - They begin at the saved answers and end at the plan, so they don't cover the controls, or what the
-  page draws and says. What she types is rounded before it's saved, so a limit of 19.5 L is 20 L.
+  page draws and says.
 
 ### Light
 
@@ -159,8 +169,7 @@ answers are right.
   than 10° from hers, either way round, is contradicted by one of her shadows.** So if her other
   answers are right and her shadows fit the real bearing, a checked one is within 10° of it.
 - The shadow that she's told to measure should end on the floor, at least 0.5 m out. It's never a
-  sliver when another wall's has a long edge that's well out on the floor. It may still end too near
-  the opposite wall to count (bug 2 in REVIEWS.md).
+  sliver when another wall's has a long edge that's well out on the floor.
 - A correction changes one answer, makes that shadow agree, and turns no other measured shadow
   against her answers. Each is checked for that before it's offered. If any height of that shadow's
   wall would do, she's offered one, and the same goes for a bearing.
