@@ -2,7 +2,6 @@
 // the page, for any answers, and checks that a control changes no answer but its own.
 import random
 import test_tabs { BrowserTab, css, open_blank_tab, open_tab, wait }
-import time
 import ./rules/almanac
 import ./rules/courtyard { DoorWidth, Heights, Location, Wall }
 import ./rules/floor { Distance, Point }
@@ -10,6 +9,7 @@ import ./rules/plan { Planting }
 import ./rules/plants { Hours, Plant, light_needs }
 import ./rules/trees { Tree }
 import ./steps/helpers { enter, notices, open_phone, swipe }
+import ./rules/samples { utc }
 
 with test_tabs
 
@@ -221,7 +221,7 @@ test "the largest courtyard, with three trees and every plant asked for, keeps t
 
 // A true shadow of about this length, from a midsummer day, when all four walls cast one.
 fn true_shadow(yard: Courtyard, wall: Wall, about: Int) -> Reading {
-  midnight = time.parse("2026-06-21T00:00:00Z") else panic("not a time")
+  midnight = utc("2026-06-21T00:00:00")
   for minute in 420..1080 {
     at = midnight + 1m * minute
     sun = almanac.sighting_at(yard.location, at)
@@ -253,7 +253,7 @@ test "a wall is called checked just when a long enough shadow of its own agrees"
 // She measures true shadows, and is unlucky enough to pick only those that fit the bearing she
 // gave.
 fn shadows_that_fit(real: Courtyard, given: Courtyard, count: Int, seed: Int) -> List<Reading> {
-  new_year = time.parse("2026-01-01T00:00:00Z") else panic("not a time")
+  new_year = utc("2026-01-01T00:00:00")
   var rng = random.new(seed), found = List<Reading>()
   for _ in 0..2000 {
     (at, wall) = (new_year + 1m * rng.below(365 * 1440), Wall.all[rng.below(4)])
@@ -325,7 +325,7 @@ fn change_by_hand(tab: BrowserTab, answer: Answer) {
 
 // Each answer differs from the example's, and the shadow disagrees with them.
 fn open_with_a_shadow() -> BrowserTab {
-  noon = time.parse("2027-03-01T12:00:00Z") else panic("not a time")
+  noon = utc("2027-03-01T12:00:00")
   open_with(Answers {
     yard: Courtyard { ..courtyard.example().with_height(:near, 350), bearing: 14 },
     readings: [Reading { at: noon, wall: :near, reach: 150 }],

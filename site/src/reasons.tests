@@ -2,10 +2,7 @@ import ./rules/courtyard { Heights, example }
 import ./rules/floor { Point }
 import ./rules/plants { Plant }
 import ./rules/trees { Tree }
-
-fn at(plant: Plant, x: Int, y: Int) -> Planting {
-  Planting { plant, spot: example().point_inside(x, y, 0) }
-}
+import ./rules/samples { at }
 
 test "a place is named for the walls that the plant is beside" {
   yard = example()

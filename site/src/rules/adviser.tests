@@ -2,6 +2,7 @@ import random
 import ./courtyard { Courtyard, Heights, Location, example }
 import ./floor { Point }
 import ./trees { Tree }
+import ./samples { draw_courtyard }
 
 fn plants_for(yard: Courtyard, wishes: Wishes) -> List<Plant> {
   advise(Survey(yard), wishes).plantings.map(planting => planting.plant)
@@ -181,16 +182,8 @@ test "she gets an olive and a lavender together just when some two spots suit th
   wishes = Wishes { declined: Plant.all.filter(plant => plant is not :olive | :lavender) }
   var rng = random.new(4), both = 0, parted_by_shade = 0
   for _ in 0..20 {
-    [far, right, near, left] =
-      List.filled_by(4, _ => courtyard.Height(50 + rng.below(250))) else panic("there are four")
-    yard = Courtyard {
-      location: example().location,
-      bearing: rng.below(360),
-      width: 410 + rng.below(60),
-      depth: 410 + rng.below(60),
-      heights: Heights { far, right, near, left },
-    }
-
+    yard =
+      draw_courtyard(edit rng, heights: (50, 299), sides: (410, 469), location: example().location)
     surveyed = Survey(yard)
     olives = ways_to_add(:olive, Plan(yard, 150, :weekly), surveyed)
     is_possible = olives.any(plan => not ways_to_add(:lavender, plan, surveyed).is_empty())

@@ -1,11 +1,11 @@
 // A second way to work out the sun, for tests to compare with. It uses NOAA's method and angles on
 // a compass, where the page uses the Naval Observatory's method and whole-number rays. It calls
 // none of the page's code, so don't merge the two.
-import time
 import ./courtyard { Courtyard, Location, Wall }
 import ./floor { Point }
 import ./plants { Plant }
 import ./trees { Tree }
+import ./samples { utc }
 
 // Every angle here is in degrees.
 fn sin(angle: F64) -> F64 { angle.to_radians().sin() }
@@ -110,7 +110,7 @@ pub fn minutes_of_sun(
   height: Int = 0,
   planned: [Tree] = [],
 ) -> Count {
-  noon = time.parse("2026-{month.zero_pad(2)}-21T12:00:00Z") else panic("not a month")
+  noon = utc("2026-{month.zero_pad(2)}-21T12:00:00")
   declination = entry_for(noon).declination
   bare_months = if yard.location.latitude < 0 { [6, 7, 8] } else { [12, 1, 2] }
   leafy = (yard.trees + planned).filter(tree => tree.is_evergreen or not bare_months.has(month))
@@ -186,11 +186,9 @@ pub fn shows_an_edge(yard: Courtyard, wall: Wall, sun: Sighting, inset: F64) -> 
   })
 }
 
-fn moment(text: Str) -> Moment { time.parse(text) else panic("not a time") }
-
 // These are examples 25.a and 28.b of Meeus's Astronomical Algorithms.
 test "the almanac gives Meeus's figures" {
-  entry = entry_for(moment("1992-10-13T00:00:00Z"))
+  entry = entry_for(utc("1992-10-13T00:00:00"))
   expect entry.declination.is_near(-7.78507, 0.0001)
   expect entry.minutes_fast.is_near(13.712, 0.002)
 }
@@ -198,5 +196,5 @@ test "the almanac gives Meeus's figures" {
 // This is the example in NREL's Solar Position Algorithm, before the air bends the light.
 test "the almanac gives NREL's figures" {
   golden = Location { latitude: 3974, longitude: -10_518 }
-  expect sighting_at(golden, moment("2003-10-17T19:30:30Z")).degrees_from(39.872, 194.340) < 0.01
+  expect sighting_at(golden, utc("2003-10-17T19:30:30")).degrees_from(39.872, 194.340) < 0.01
 }

@@ -1,6 +1,7 @@
 import random
 import ./almanac
 import ./courtyard { Heights, Location, example }
+import ./samples { draw_courtyard }
 
 // These figures first came from a separate program, and the almanac has to give them too.
 test "the example's corners and middle get the sun that was worked out for them" {
@@ -39,20 +40,10 @@ test "any spot of any courtyard gets the almanac's hours, in any month" (
   }
 }
 
-// Generated values lean toward the ends of their ranges, so these are drawn evenly.
 test "ordinary courtyards get the almanac's hours, and it's seldom in any doubt" {
   var rng = random.new(1), sunny = 0, in_doubt = 0
   for _ in 0..500 {
-    [far, right, near, left] =
-      List.filled_by(4, _ => Height(50 + rng.below(600))) else panic("there are four")
-    yard = Courtyard {
-      location: Location { latitude: rng.below(12_001) - 6000, longitude: 0 },
-      bearing: rng.below(360),
-      width: 200 + rng.below(1801),
-      depth: 200 + rng.below(1801),
-      heights: Heights { far, right, near, left },
-    }
-
+    yard = draw_courtyard(edit rng, heights: (50, 649))
     spot = Point { x: 1 + rng.below(yard.width - 1), y: 1 + rng.below(yard.depth - 1) }
     month = Month(1 + rng.below(12))
     count = almanac.minutes_of_sun(yard, spot, month)

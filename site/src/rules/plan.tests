@@ -2,10 +2,7 @@ import ./almanac
 import ./courtyard { Heights, example }
 import ./light { SunRange }
 import ./trees { Tree, TreeHeight, TreeSpread }
-
-fn at(plant: Plant, x: Int, y: Int) -> Planting {
-  Planting { plant, spot: example().point_inside(x, y, 0) }
-}
+import ./samples { at }
 
 test "a spot has to suit a plant in both seasons" {
   var plan = Plan(Courtyard { ..example(), has_fountain: false }, 500, :weekly)

@@ -1,11 +1,9 @@
 import random
-import time
 import ./almanac
 import ./courtyard { Heights, Location, example }
+import ./samples { draw_courtyard, utc }
 
-fn moment(clock: Str) -> Moment {
-  time.parse("2027-01-09T{clock}:00Z") else panic("not a time")
-}
+fn moment(clock: Str) -> Moment { utc("2027-01-09T{clock}:00") }
 
 fn seen(clock: Str, wall: Wall, reach: Distance) -> Reading {
   Reading { at: moment(clock), wall, reach }
@@ -101,21 +99,12 @@ test "an edge is expected just where there's one to see" (yard: Courtyard, day: 
   }
 }
 
-// A courtyard, and a true shadow of this wall that would be a check. Generated values lean toward
-// the ends of their ranges, where there's seldom one, so these are drawn evenly.
+// A courtyard, and a true shadow of this wall that would be a check. A generated courtyard seldom
+// has one.
 fn draw_a_shadow(seed: u32, wall: Wall) -> (Courtyard, Reading) {
   var rng = random.new(seed)
   loop {
-    [far, right, near, left] =
-      List.filled_by(4, _ => Height(50 + rng.below(1451))) else panic("there are four")
-    yard = Courtyard {
-      location: Location { latitude: rng.below(12_001) - 6000, longitude: 0 },
-      bearing: rng.below(360),
-      width: 200 + rng.below(1801),
-      depth: 200 + rng.below(1801),
-      heights: Heights { far, right, near, left },
-    }
-
+    yard = draw_courtyard(edit rng)
     at = moment("00:00") + 1m * rng.below(365 * 1440)
     sun = almanac.sighting_at(yard.location, at)
     if sun.altitude < lowest_sun or not almanac.shows_an_edge(yard, wall, sun, 30.0) { continue }

@@ -1,17 +1,17 @@
-import time
 import ./almanac
 import ./courtyard { Latitude, Location }
+import ./samples { utc }
 
 // The expected angles come from NOAA's solar calculator, which uses another method.
 test "the sun is where NOAA says that it is" {
   (latitude, longitude, moment, altitude, azimuth) = each(
-    (3163, -799, "2027-01-09T10:00:00Z", 24.16, 139.53),
-    (3163, -799, "2026-06-21T17:30:00Z", 25.05, 283.17),
-    (-3392, 1842, "2026-11-03T10:30:00Z", 71.21, 359.87),
-    (2691, 7579, "2060-02-11T03:00:00Z", 16.59, 115.90),
-    (3405, -11_824, "2026-09-01T00:30:00Z", 21.84, 265.28),
+    (3163, -799, "2027-01-09T10:00:00", 24.16, 139.53),
+    (3163, -799, "2026-06-21T17:30:00", 25.05, 283.17),
+    (-3392, 1842, "2026-11-03T10:30:00", 71.21, 359.87),
+    (2691, 7579, "2060-02-11T03:00:00", 16.59, 115.90),
+    (3405, -11_824, "2026-09-01T00:30:00", 21.84, 265.28),
   )
-  sun = sun_at(Location { latitude, longitude }, time.parse(moment) else panic("not a time"))
+  sun = sun_at(Location { latitude, longitude }, utc(moment))
   expect sun.altitude.is_near(altitude, 0.05) and sun.azimuth.is_near(azimuth, 0.05)
 }
 
@@ -54,7 +54,7 @@ test "a sun in the east is to the right of someone who faces north, and ahead if
 }
 
 test "a month starts by the courtyard's own midnight, and not by UTC's" {
-  late_on_31_august = time.parse("2026-08-31T22:00:00Z") else panic("not a time")
+  late_on_31_august = utc("2026-08-31T22:00:00")
   expect month_at(Location { latitude: -3387, longitude: 15_121 }, late_on_31_august) == 9
   expect month_at(Location { latitude: 3163, longitude: -799 }, late_on_31_august) == 8
 }
