@@ -6,7 +6,11 @@ import ./rules/shadow_check { Reading }
 import ./rules/trees { Tree }
 import ./rules/wishes { Wishes }
 
-data Answers is Json { yard: Courtyard, readings: List<Reading> = [], wishes: Wishes = Wishes {} }
+pub data Answers is Json {
+  yard: Courtyard,
+  readings: List<Reading> = [],
+  wishes: Wishes = Wishes {},
+}
 
 fn example() -> Answers { Answers { yard: courtyard.example() } }
 

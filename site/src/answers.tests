@@ -1,30 +1,17 @@
 // No claim covers what a view draws or what a control does. So this reads the promises back from
 // the page, for any answers, and checks that a control changes no answer but its own.
 import random
-import test_tabs { BrowserTab, css, open_blank_tab, open_tab, wait }
+import test_tabs { BrowserTab, css, open_tab, wait }
+import ./helpers { enter, notices, open_phone, open_with, saved_in, swipe }
 import ./rules/almanac
 import ./rules/courtyard { DoorWidth, Heights, Location, Wall }
 import ./rules/floor { Distance, Point }
 import ./rules/plan { Planting }
 import ./rules/plants { Hours, Plant, light_needs }
-import ./rules/trees { Tree }
-import ./steps/helpers { enter, notices, open_phone, swipe }
 import ./rules/samples { utc }
+import ./rules/trees { Tree }
 
 with test_tabs
-
-fn open_with(answers: Answers) -> BrowserTab {
-  tab = open_blank_tab()
-  tab.store(:local, "answers", json.encode(answers))
-  tab.visit("/")
-  tab
-}
-
-fn open_plan(answers: Answers) -> BrowserTab {
-  tab = open_with(answers)
-  tab.click("Plants")
-  tab
-}
 
 // The figure that a text starts with, as a count of its `parts`.
 fn figure(text: Str, parts: F64) -> Int {
@@ -123,7 +110,8 @@ fn check_the_amounts(tab: BrowserTab, plants: [Plant], wishes: Wishes) {
 
 // Returns the number of plants on the page.
 fn check_the_page(yard: Courtyard, wishes: Wishes) -> Int {
-  tab = open_plan(Answers { yard, wishes })
+  tab = open_with(Answers { yard, wishes })
+  tab.click("Plants")
   doorways = yard.doors.map(door => doorway_of(door, yard))
   expect tab.count(css(".doorway")) == doorways.size
   for (left, top, right, bottom) in doorways {
@@ -297,10 +285,6 @@ test "true shadows never get a wrong bearing called checked, and the page always
 
 // The answers that an Undo can reverse.
 type Answer = near_wall | bearing | lemon
-
-fn saved_in(tab: BrowserTab) -> Answers {
-  json.decode<Answers>(tab.stored(:local, "answers") else panic("nothing was saved"))
-}
 
 fn change_with_undo(tab: BrowserTab, answer: Answer) {
   tab.click(if answer == :lemon { "Plants" } else { "Shadow" })

@@ -1,5 +1,5 @@
 import test_tabs { css, open_tab, wait }
-import ./steps/helpers { add_evergreen, enter, open_phone, swipe }
+import ./helpers { add_evergreen, enter, open_phone, swipe }
 
 with test_tabs
 

@@ -1,5 +1,5 @@
 import test_tabs { css }
-import ./steps/helpers { open_phone, swipe }
+import ./helpers { open_phone, swipe }
 
 with test_tabs
 

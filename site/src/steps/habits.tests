@@ -1,21 +1,15 @@
-import test_tabs { BrowserTab, css, open_tab }
+import test_tabs { BrowserTab, css }
+import ../helpers { add_evergreen, enter, open_phone, open_step, point_on_floor }
 import ../rules/plants { Plant }
-import ./helpers { add_evergreen, enter, open_phone, point_on_floor }
 
 with test_tabs
-
-fn open_step() -> BrowserTab {
-  tab = open_tab("/")
-  tab.click("Habits")
-  tab
-}
 
 fn first_seat(tab: BrowserTab) -> Text {
   "{tab.value("Seat 1: From left wall")}, {tab.value("Seat 1: From far wall")}"
 }
 
 test "her habits outlast a reload" {
-  tab = open_step()
+  tab = open_step("Habits")
   choices = ["No scent", "Either way", "Once a week", "Morning"]
   for choice in choices { tab.click(choice) }
   enter(tab, "Liters a week", "75")
@@ -25,11 +19,12 @@ test "her habits outlast a reload" {
 }
 
 test "she's told to measure a seat to its middle" {
-  expect open_step().has_text(css(".question:has(.item)"), "Measure to the middle of each seat.")
+  expect open_step("Habits")
+    .has_text(css(".question:has(.item)"), "Measure to the middle of each seat.")
 }
 
 test "a seat is said to be in the sun just when it is" {
-  tab = open_step()
+  tab = open_step("Habits")
   expect tab.texts(css(".exposure")) == ["In the shade on a summer evening"]
   tab.click("Afternoon")
   expect tab.texts(css(".exposure")) == ["In the sun on a summer afternoon"]
@@ -39,7 +34,7 @@ test "a seat is said to be in the sun just when it is" {
 
 // The afternoon sun is in the west, and throws the crown's shade about 3.5 m to the right.
 test "a seat in her tree's shade is said to be in the shade" {
-  tab = open_step()
+  tab = open_step("Habits")
   tab.click("Afternoon")
   enter(tab, "Seat 1: From left wall", "6")
   enter(tab, "Seat 1: From far wall", "2")
@@ -51,7 +46,7 @@ test "a seat in her tree's shade is said to be in the shade" {
 }
 
 test "a seat is dragged from where it's held, stops at the wall, and stays when it's let go" {
-  tab = open_step()
+  tab = open_step("Habits")
   point_on_floor(tab, 730, 600)
   tab.pointer_down()
   point_on_floor(tab, 330, 200)
@@ -76,7 +71,7 @@ test "on a phone, a finger drags a seat straight up, and the page stays where it
 }
 
 test "a second finger neither moves the seat that's held nor lets it go" {
-  tab = open_step()
+  tab = open_step("Habits")
   (picture, layout) = (css(".picture"), Frame(courtyard.example()))
   (seat, goal) = (layout.on_floor(700.0, 600.0), layout.on_floor(300.0, 200.0))
   tab.finger_down(picture, seat.x, seat.y)
@@ -90,7 +85,7 @@ test "a second finger neither moves the seat that's held nor lets it go" {
 }
 
 test "dragging the bare floor moves nothing" {
-  tab = open_step()
+  tab = open_step("Habits")
   point_on_floor(tab, 200, 200)
   tab.pointer_down()
   point_on_floor(tab, 300, 300)
@@ -99,7 +94,7 @@ test "dragging the bare floor moves nothing" {
 }
 
 test "a seat that another tab removes in the middle of a drag stays removed" {
-  (tab, other) = (open_step(), open_step())
+  (tab, other) = (open_step("Habits"), open_step("Habits"))
   point_on_floor(tab, 700, 600)
   tab.pointer_down()
   other.click("Remove seat 1")
@@ -109,7 +104,7 @@ test "a seat that another tab removes in the middle of a drag stays removed" {
 }
 
 test "there can be three seats, each in its own place" {
-  tab = open_step()
+  tab = open_step("Habits")
   tab.click("Add a seat")
   tab.click("Add a seat")
   expect tab.is_disabled("Add a seat")
@@ -119,7 +114,7 @@ test "there can be three seats, each in its own place" {
 }
 
 test "moving or removing one seat leaves the others" {
-  tab = open_step()
+  tab = open_step("Habits")
   tab.click("Add a seat")
   enter(tab, "Seat 2: From far wall", "3")
   expect first_seat(tab) == "7, 6" and tab.value("Seat 2: From far wall") == "3"
@@ -133,7 +128,7 @@ test "each button about scent or fruit means what it says" {
     ("I don't mind", "Either way", Taste.indifferent),
     ("No scent", "Too messy", Taste.unwanted),
   )
-  tab = open_step()
+  tab = open_step("Habits")
   tab.click(scent)
   tab.click(fruit)
   tab.click("Plants")

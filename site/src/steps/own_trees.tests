@@ -1,5 +1,5 @@
 import test_tabs { BrowserTab, css, open_blank_tab, open_tab }
-import ./helpers { add_bare_tree, add_evergreen, enter }
+import ../helpers { add_bare_tree, add_evergreen, enter }
 
 with test_tabs
 

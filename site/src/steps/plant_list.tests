@@ -1,5 +1,5 @@
-import test_tabs { BrowserTab, css, open_tab, wait }
-import ./helpers { enter }
+import test_tabs { BrowserTab, css, wait }
+import ../helpers { enter, open_plan, open_step }
 
 with test_tabs
 
@@ -7,8 +7,7 @@ with test_tabs
 fn standing(tab: BrowserTab, plant: Plant) -> Text { tab.texts(css(".standing span"))[Int(plant)] }
 
 test "the list says why each plant is in or out" {
-  tab = open_tab("/")
-  tab.click("Plants")
+  tab = open_step("Plants")
   expect tab.count(css(".standing")) == Plant.all.size
   expect standing(tab, :lemon) == "In your plan"
   expect tab.texts(css(".entry small")).chunks(2).list()[Int(Plant.banana)].join(". ")
@@ -27,8 +26,7 @@ test "the list says why each plant is in or out" {
 }
 
 test "the list says when only shade keeps a plant out, and whose" {
-  tab = open_tab("/")
-  tab.click("Plants")
+  tab = open_step("Plants")
   expect standing(tab, :lavender) == "Planned trees would shade it too much"
 
   tab.click("Ask for Lavender")
@@ -49,8 +47,7 @@ test "each answer about watering rules out just the plants that would dry out" {
     ("Twice a week", [true, true, false, false]),
     ("Once a week", [true, true, true, false]),
   )
-  tab = open_tab("/")
-  tab.click("Habits")
+  tab = open_step("Habits")
   tab.click(answer)
   tab.click("Plants")
   expect [Plant.mint, :fern, :lemon, :clivia].map(
@@ -59,8 +56,7 @@ test "each answer about watering rules out just the plants that would dry out" {
 }
 
 test "a heart brings a plant in, and a second press takes that back" {
-  tab = open_tab("/")
-  tab.click("Plants")
+  tab = open_step("Plants")
   before = tab.texts(css(".plant h3"))
   tab.click("Ask for Lavender")
   expect tab.texts(css(".plant:first-child h3")) == ["Lavender"]
@@ -71,10 +67,7 @@ test "a heart brings a plant in, and a second press takes that back" {
 
 // There's water for only one of the two, so their order decides which.
 test "undoing \"Not this one\" gives a favorite back its turn" {
-  tab = open_tab("/")
-  tab.click("Habits")
-  enter(tab, "Liters a week", "60")
-  tab.click("Plants")
+  tab = open_plan(60)
   tab.click("Ask for Lemon")
   tab.click("Ask for Olive")
   before = tab.texts(css(".plant h3"))
@@ -85,8 +78,7 @@ test "undoing \"Not this one\" gives a favorite back its turn" {
 }
 
 test "undoing \"Not this one\" leaves a heart that she has given since" {
-  tab = open_tab("/")
-  tab.click("Plants")
+  tab = open_step("Plants")
   tab.click("Not this one: Lemon")
   tab.click("Allow Lemon again")
   tab.click("Ask for Lemon")
@@ -95,10 +87,7 @@ test "undoing \"Not this one\" leaves a heart that she has given since" {
 }
 
 test "a heart doesn't bend the rules, and she's told why" {
-  tab = open_tab("/")
-  tab.click("Habits")
-  enter(tab, "Liters a week", "15")
-  tab.click("Plants")
+  tab = open_plan(15)
   tab.click("Ask for Lemon")
   expect tab.texts(css(".unmet")) == [
     "Lemon was left out: not enough water left.",
@@ -106,22 +95,17 @@ test "a heart doesn't bend the rules, and she's told why" {
   ]
 }
 
-fn open_plan(liters: Str, side: Str? = none) -> BrowserTab {
-  tab = open_tab("/")
-  if side is some(meters) {
-    enter(tab, "Left to right", meters)
-    enter(tab, "Near to far", meters)
-  }
-
-  tab.click("Habits")
-  enter(tab, "Liters a week", liters)
+fn shrink_to_6_by_6(tab: BrowserTab) {
+  tab.click("Walls")
+  enter(tab, "Left to right", "6")
+  enter(tab, "Near to far", "6")
   tab.click("Plants")
-  tab
 }
 
 // The lemon needs 50 L. The room that it would have had goes to the adviser's olive.
 test "a favorite that's short of water isn't said to lack the room that was given away later" {
-  tab = open_plan("40", side: "6")
+  tab = open_plan(40)
+  shrink_to_6_by_6(tab)
   tab.click("Ask for Lemon")
   expect tab.texts(css(".unmet")) == ["Lemon was left out: not enough water left."]
   expect standing(tab, :lemon) == "Not enough water left"
@@ -131,7 +115,8 @@ test "a favorite that's short of water isn't said to lack the room that was give
 }
 
 test "a favorite does lack the room that an earlier favorite took" {
-  tab = open_plan("400", side: "6")
+  tab = open_plan(400)
+  shrink_to_6_by_6(tab)
   tab.click("Ask for Olive")
   tab.click("Ask for Lemon")
   expect tab.texts(css(".unmet")) == ["Lemon was left out: no room in its light."]
@@ -141,7 +126,7 @@ test "a favorite does lack the room that an earlier favorite took" {
 // The two need 23 L.
 test "a favorite is short of water only if the earlier favorites left too little" {
   (liters, reason) =
-    each(("40", "planned trees would shade it too much"), ("22", "not enough water left"))
+    each((40, "planned trees would shade it too much"), (22, "not enough water left"))
   tab = open_plan(liters)
   tab.click("Ask for Olive")
   tab.click("Ask for Lavender")
@@ -151,8 +136,7 @@ test "a favorite is short of water only if the earlier favorites left too little
 
 // Two liters only water an aloe, which has neither.
 test "she's told when the plan has none of the scent or fruit that she wanted" {
-  tab = open_tab("/")
-  tab.click("Habits")
+  tab = open_step("Habits")
   enter(tab, "Liters a week", "2")
   tab.click("Either way")
   tab.click("Plants")
@@ -161,12 +145,8 @@ test "she's told when the plan has none of the scent or fruit that she wanted" {
 
 // The olive takes 20 L, and is the least thirsty fruit. The pomegranate would take all of 30 L.
 test "scarce water goes to fruit and scent together, or else to fruit, or else to scent" {
-  (liters, has_olive, missing) =
-    each(("30", true, ""), ("20", true, "scent"), ("19", false, "fruit"))
-  tab = open_tab("/")
-  tab.click("Habits")
-  enter(tab, "Liters a week", liters)
-  tab.click("Plants")
+  (liters, has_olive, missing) = each((30, true, ""), (20, true, "scent"), (19, false, "fruit"))
+  tab = open_plan(liters)
   names = tab.texts(css(".plant h3"))
   expect names.has("Olive") == has_olive
   expect (names == ["Olive"]) == (missing == "scent")
@@ -179,8 +159,7 @@ test "scarce water goes to fruit and scent together, or else to fruit, or else t
 }
 
 test "a plant that was turned down can be allowed again after Undo has gone" {
-  tab = open_tab("/")
-  tab.click("Plants")
+  tab = open_step("Plants")
   tab.click("Not this one: Lemon")
   tab.reload()
   expect standing(tab, :lemon) == "You turned it down"
@@ -189,8 +168,7 @@ test "a plant that was turned down can be allowed again after Undo has gone" {
 }
 
 test "the plan says whether a shadow has borne out the answers" {
-  tab = open_tab("/")
-  tab.click("Plants")
+  tab = open_step("Plants")
   expect tab.texts(css(".shadow-status")) == ["Not yet checked against a real shadow"]
   wait(3h)
   tab.click("Shadow")

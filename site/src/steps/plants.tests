@@ -1,19 +1,13 @@
 import test_tabs { BrowserTab, css, open_tab }
-import ./helpers { add_bare_tree, add_evergreen, enter }
+import ../helpers { add_bare_tree, add_evergreen, enter, open_plan, open_step }
 
 with test_tabs
-
-fn open_step() -> BrowserTab {
-  tab = open_tab("/")
-  tab.click("Plants")
-  tab
-}
 
 fn names(tab: BrowserTab) -> List<Text> { tab.texts(css(".plant h3")) }
 
 // The hours at these six spots were worked out separately, from NOAA's position for the sun.
 test "each card gives the place, the light and the water of the plant that's drawn" {
-  tab = open_step()
+  tab = open_step("Plants")
   expect names(tab) == ["Lemon", "Poet's jasmine", "Clivia", "Olive", "Acanthus", "Grapevine"]
   expect tab.texts(css(".place")) == [
     "By the right wall, 3.7 m from the far wall and 1.2 m from the right wall",
@@ -51,7 +45,7 @@ test "each card gives the place, the light and the water of the plant that's dra
 }
 
 test "a card sets each season's sun against that season's need" {
-  tab = open_step()
+  tab = open_step("Plants")
   expect tab.texts(css(".plant:first-child .gauge small"))
     == ["Takes 3 h or more", "Takes 6 h or more"]
   expect tab.texts(css(".plant:first-child footer small"))
@@ -66,7 +60,7 @@ test "a card sets each season's sun against that season's need" {
 }
 
 test "the cards of the plants that the olive shades name it" {
-  tab = open_step()
+  tab = open_step("Plants")
   note = "These hours allow for the shade of the olive."
   expect List.filled_by(
     6,
@@ -76,7 +70,7 @@ test "the cards of the plants that the olive shades name it" {
 
 // The floor under the clivia and the acanthus is dim too, but that's what they like.
 test "the cards of the trees and climbers whose floor is too dim say to buy them tall" {
-  tab = open_step()
+  tab = open_step("Plants")
   expect List.filled_by(
     6,
     index => tab.has_text(css(".plant:nth-child({index + 1})"), "Buy it tall."),
@@ -84,7 +78,7 @@ test "the cards of the trees and climbers whose floor is too dim say to buy them
 }
 
 test "a planned tree casts a shadow in the picture while it has leaves, and only on this step" {
-  tab = open_step()
+  tab = open_step("Plants")
   tab.click("Ask for Pomegranate")
   crowns = names(tab).count(name => Plant.all.any(it => it.label == name and it.form == :tree))
   expect crowns == 2 and tab.count(css(".floor-shade ellipse")) == 2
@@ -96,7 +90,7 @@ test "a planned tree casts a shadow in the picture while it has leaves, and only
 }
 
 test "each figure on a card shares a line with its unit, however narrow the page" {
-  tab = open_step()
+  tab = open_step("Plants")
   figures = ".plant:nth-child(2) .figure"
   expect tab.texts(css(figures))
     == ["1.7 m", "0.3 m", "9 L", "1.7 m", "4 h", "1.8 m", "1.4 m", "18 L"]
@@ -127,8 +121,7 @@ test "the plan says which summer days it was checked on" {
 
 test "the liters on the cards add up to the total, which is within her limit" {
   limit = each(5, 33, 80, 1000)
-  tab = open_tab("/")
-  tab.click("Habits")
+  tab = open_step("Habits")
   enter(tab, "Liters a week", "{limit}")
   tab.click("Show what will grow")
   total = tab.texts(css(".plant footer small")).sum(text => {
@@ -141,7 +134,7 @@ test "the liters on the cards add up to the total, which is within her limit" {
 }
 
 test "a plant that she turns down is replaced, until she undoes that" {
-  tab = open_step()
+  tab = open_step("Plants")
   before = names(tab)
   tab.click("Not this one: Lemon")
   expect names(tab).size == 6 and not names(tab).has("Lemon")
@@ -150,7 +143,7 @@ test "a plant that she turns down is replaced, until she undoes that" {
 }
 
 test "a higher wall takes away the plants that needed the winter sun" {
-  tab = open_step()
+  tab = open_step("Plants")
   tab.click("Walls")
   enter(tab, "Near wall", "9")
   tab.click("Plants")
@@ -158,10 +151,7 @@ test "a higher wall takes away the plants that needed the winter sun" {
 }
 
 test "with no water there are no plants, and the page says so" {
-  tab = open_tab("/")
-  tab.click("Habits")
-  enter(tab, "Liters a week", "0")
-  tab.click("Plants")
+  tab = open_plan(0)
   expect names(tab).is_empty() and tab.count(css(".grown")) == 0
   expect tab.has_text(css(".panel"), "Nothing on the list suits these answers.")
   expect not tab.has_text(css(".panel"), "Each watering")
@@ -183,17 +173,8 @@ fn choose_watering(tab: BrowserTab, watering: Str) {
   tab.click("Plants")
 }
 
-fn open_asking_for(plants: [Str], watering: Str, liters: Int = 400) -> BrowserTab {
-  tab = open_tab("/")
-  tab.click("Habits")
-  enter(tab, "Liters a week", "{liters}")
-  choose_watering(tab, watering)
-  for plant in plants { tab.click("Ask for {plant}") }
-  tab
-}
-
 test "each card says what to pour, and a line adds them up, on the screen and in print" {
-  tab = open_step()
+  tab = open_step("Plants")
   is_printing = each(false, true)
   tab.set_printing(is_printing)
   expect tab.is_visible("The whole sample list") != is_printing
@@ -213,7 +194,7 @@ test "each card says what to pour, and a line adds them up, on the screen and in
 
 test "the amounts follow how often she waters, and the weekly needs don't" {
   asked: [Str; 6] = ["Bitter orange", "Star jasmine", "Rosemary", "Night jasmine", "Clivia", "Aloe"]
-  tab = open_asking_for(asked, "Twice a week")
+  tab = open_plan(400, favorites: asked)
   expect names(tab).join(", ") == asked.join(", ")
   expect amounts(tab) == "30 L, 8 L, 2 L, 13 L, 1.5 L, 1 L"
   expect each_watering(tab) == "Each watering takes 55.5 L in all."
@@ -229,10 +210,8 @@ test "the amounts follow how often she waters, and the weekly needs don't" {
 }
 
 test "watered once a week, each plant gets its weekly need" {
-  tab = open_asking_for(
-    ["Fig", "Star jasmine", "Myrtle", "Clivia", "Aloe", "Acanthus"],
-    "Once a week",
-  )
+  asked: [Str; 6] = ["Fig", "Star jasmine", "Myrtle", "Clivia", "Aloe", "Acanthus"]
+  tab = open_plan(400, watering: "Once a week", favorites: asked)
   expect amounts(tab) == "45 L, 15 L, 10 L, 3 L, 2 L, 10 L"
   expect pours(tab)[3] == "Clivia: Give it 3 L once a week"
   expect each_watering(tab) == "Each watering takes 85 L in all."
@@ -240,7 +219,8 @@ test "watered once a week, each plant gets its weekly need" {
 
 test "a daily share is rounded up to the can's mark or the jug's" {
   (plant, amount) = each(("Lemon", "8 L"), ("Pomegranate", "4.5 L"))
-  expect pours(open_asking_for([plant], "Every day"))[0] == "{plant}: Give it {amount} every day"
+  tab = open_plan(400, watering: "Every day", favorites: [plant])
+  expect pours(tab)[0] == "{plant}: Give it {amount} every day"
 }
 
 test "her own trees get none of a watering" {
@@ -254,7 +234,7 @@ test "her own trees get none of a watering" {
 // An aloe needs 2 L, but half a liter a day comes to 3.5 L.
 test "she's never told to pour more than she can spare" {
   liters = each(3, 4)
-  tab = open_asking_for(["Aloe"], "Every day", liters: liters)
+  tab = open_plan(liters, watering: "Every day", favorites: ["Aloe"])
   expect pours(tab).join("") == if liters == 4 { "Aloe: Give it 0.5 L every day" } else { "" }
   expect tab.texts(css(".standing span"))[Int(Plant.aloe)]
     == if liters == 4 { "In your plan" } else { "Not enough water left" }

@@ -1,18 +1,9 @@
 // A test's clock starts at 9:00 UTC on 1 March 2027. The expected lengths were worked out
 // separately, from NOAA's position for the sun.
-import test_tabs { BrowserTab, css, open_blank_tab, wait }
-import ./helpers { add_evergreen, enter }
+import test_tabs { BrowserTab, css, wait }
+import ../helpers { add_evergreen, enter, open_step }
 
 with test_tabs
-
-fn open_step(after: Duration = 0s) -> BrowserTab {
-  tab = open_blank_tab()
-  tab.set_time_zone("UTC")
-  tab.visit("/")
-  wait(after)
-  tab.click("Check a shadow")
-  tab
-}
 
 fn measure(tab: BrowserTab, wall: Str, meters: Str) {
   tab.type("Shadow of", wall)
@@ -24,7 +15,7 @@ fn verdicts(tab: BrowserTab) -> List<Text> { tab.texts(css(".reading p b")) }
 fn corrections(tab: BrowserTab) -> List<Text> { tab.texts(css(".reading .row button:not(.icon)")) }
 
 test "the page follows the clock, and shows the shadow that it expects" {
-  tab = open_step()
+  tab = open_step("Shadow")
   wait(3h)
   expect tab.texts(css(".sky-report"))
     == ["The sun is 49° up in the south. The near wall should have the clearest shadow."]
@@ -34,7 +25,7 @@ test "the page follows the clock, and shows the shadow that it expects" {
 }
 
 test "a shadow that agrees stops agreeing when its wall is changed" {
-  tab = open_step(after: 3h)
+  tab = open_step("Shadow", after: 3h)
   enter(tab, "Reach in meters", "2.4")
   expect verdicts(tab) == ["That agrees."]
   tab.click("Walls")
@@ -47,7 +38,7 @@ test "a shadow that agrees stops agreeing when its wall is changed" {
 }
 
 test "a wrong height is corrected, and the correction can be undone" {
-  tab = open_step(after: 3h)
+  tab = open_step("Shadow", after: 3h)
   measure(tab, "Near wall", "3.5")
   expect tab.is_visible("That doesn't agree. By your answers, it would reach 2.33 m.")
   tab.click("Make the near wall 4.8 m")
@@ -58,7 +49,7 @@ test "a wrong height is corrected, and the correction can be undone" {
 }
 
 test "a wrong bearing is corrected for two shadows at once" {
-  tab = open_step(after: 3h)
+  tab = open_step("Shadow", after: 3h)
   measure(tab, "Near wall", "1.48")
   tab.click("Make the bearing 40°")
   measure(tab, "Right wall", "3.25")
@@ -69,7 +60,7 @@ test "a wrong bearing is corrected for two shadows at once" {
 }
 
 test "no correction is offered that another shadow rules out" {
-  tab = open_step(after: 3h)
+  tab = open_step("Shadow", after: 3h)
   measure(tab, "Near wall", "1.48")
   expect tab.is_visible("Make the bearing 40°")
   measure(tab, "Right wall", "2.1")
@@ -77,7 +68,7 @@ test "no correction is offered that another shadow rules out" {
 }
 
 test "forgetting one shadow keeps the same wall's others" {
-  tab = open_step(after: 3h)
+  tab = open_step("Shadow", after: 3h)
   measure(tab, "Near wall", "5")
   wait(1m)
   measure(tab, "Near wall", "2.3")
@@ -96,7 +87,7 @@ fn status_of_plan(tab: BrowserTab) -> Text { status_in(tab, "Plants") }
 
 test "one shadow that disagrees puts the plan in doubt, whichever was measured first" {
   shadows = [("Near wall", "2.3"), ("Right wall", "5")]
-  tab = open_step(after: 3h)
+  tab = open_step("Shadow", after: 3h)
   for (wall, meters) in each(shadows.list(), shadows.reversed()) { measure(tab, wall, meters) }
   expect verdicts(tab).sorted() == ["That agrees.", "That doesn't agree."]
   expect status_of_plan(tab).starts_with("A shadow that you measured doesn't agree")
@@ -106,7 +97,7 @@ test "one shadow that disagrees puts the plan in doubt, whichever was measured f
 }
 
 test "the plan counts the shadows that agree, and not those that prove little" {
-  tab = open_step(after: 3h)
+  tab = open_step("Shadow", after: 3h)
   measure(tab, "Far wall", "0")
   expect verdicts(tab) == ["That fits, but proves little,"]
   expect status_of_plan(tab) == "Not yet checked against a real shadow"
@@ -123,7 +114,7 @@ test "the plan counts the shadows that agree, and not those that prove little" {
 }
 
 test "a shadow puts the plan in doubt if she moves to a city where it was night" {
-  tab = open_step(after: 3h)
+  tab = open_step("Shadow", after: 3h)
   measure(tab, "Near wall", "2.3")
   tab.click("Walls")
   tab.type("City", "Los Angeles")
@@ -132,7 +123,7 @@ test "a shadow puts the plan in doubt if she moves to a city where it was night"
 }
 
 test "at night she can give a shadow that she saw earlier, but not one that's to come" {
-  tab = open_step(after: 13h)
+  tab = open_step("Shadow", after: 13h)
   measure(tab, "Near wall", "2")
   expect tab.is_visible(
     "The sun was down at that time. Check the time, and the city in the first step."
@@ -152,7 +143,7 @@ test "at night she can give a shadow that she saw earlier, but not one that's to
 }
 
 test "a shadow can't be blank, negative or longer than the floor" {
-  tab = open_step()
+  tab = open_step("Shadow")
   measure(tab, "Near wall", each("", "-1", "8.1"))
   expect tab.is_visible(
     "Enter a distance from 0 to 8 m, which is where you said the opposite wall is."
@@ -161,7 +152,7 @@ test "a shadow can't be blank, negative or longer than the floor" {
 }
 
 test "a side wall's shadow may reach across the floor's width" {
-  tab = open_step()
+  tab = open_step("Shadow")
   measure(tab, "Right wall", "9.1")
   expect verdicts(tab).is_empty()
   measure(tab, "Right wall", "9")
@@ -169,7 +160,7 @@ test "a side wall's shadow may reach across the floor's width" {
 }
 
 test "the suggested wall doesn't change under a figure that's half typed" {
-  tab = open_step(after: 1h)
+  tab = open_step("Shadow", after: 1h)
   expect tab.value("Shadow of") == "right"
   tab.type("Reach in meters", "5")
   wait(3h)
@@ -184,7 +175,7 @@ fn set_near_wall(tab: BrowserTab, meters: Str) {
 
 // A 10.5 m wall's shadow would reach 7.64 m of the 8. Any wall over 11 m would shade it all.
 test "shade that goes right across the floor confirms no height" {
-  tab = open_step(after: 3h)
+  tab = open_step("Shadow", after: 3h)
   set_near_wall(tab, "10.5")
   measure(tab, "Near wall", each("8", "7.95"))
   expect verdicts(tab) == ["That fits, but proves little,"]
@@ -193,7 +184,7 @@ test "shade that goes right across the floor confirms no height" {
 
 // Half of all bearings would put this wall in the sun.
 test "a wall that casts no shadow gets no correction" {
-  tab = open_step(after: 3h)
+  tab = open_step("Shadow", after: 3h)
   measure(tab, "Near wall", "0")
   expect verdicts(tab) == ["That doesn't agree."]
   expect corrections(tab).is_empty()
@@ -202,7 +193,7 @@ test "a wall that casts no shadow gets no correction" {
 
 // A 15 m wall's shadow would reach 10.9 m.
 test "an edge that's short of the opposite wall doesn't fit a shadow that would go far past it" {
-  tab = open_step(after: 3h)
+  tab = open_step("Shadow", after: 3h)
   set_near_wall(tab, "15")
   measure(tab, "Near wall", "7.6")
   expect verdicts(tab) == ["That doesn't agree."]
@@ -212,7 +203,7 @@ test "an edge that's short of the opposite wall doesn't fit a shadow that would 
 // The low sun is behind the right wall, which shades the whole floor. At 7:50 it's just in front of
 // the near wall, and at 8:10 just behind it.
 test "a floor that's all in shade has no edge to measure, and doesn't count against true answers" {
-  tab = open_step(after: each(22h + 50m, 23h + 10m))
+  tab = open_step("Shadow", after: each(22h + 50m, 23h + 10m))
   expect tab.has_text(css(".sky-report"), "no shadow ends on the floor")
   expect tab.count(css(".tape")) == 0
   measure(tab, "Near wall", "8")
@@ -220,14 +211,14 @@ test "a floor that's all in shade has no edge to measure, and doesn't count agai
 }
 
 test "no height is offered whose shadow's edge would miss the floor" {
-  tab = open_step()
+  tab = open_step("Shadow")
   measure(tab, "Near wall", "3")
   expect verdicts(tab) == ["That doesn't agree."]
   expect corrections(tab) == ["Make the bearing 2°"]
 }
 
 test "undoing a correction leaves a height that she has typed since" {
-  tab = open_step(after: 3h)
+  tab = open_step("Shadow", after: 3h)
   measure(tab, "Near wall", "3.5")
   tab.click("Make the near wall 4.8 m")
   set_near_wall(tab, "4.75")
@@ -237,7 +228,7 @@ test "undoing a correction leaves a height that she has typed since" {
 
 // Two liters only water an aloe, and these walls leave it no sun.
 test "a plan that's empty because of a wrong height is in doubt too" {
-  tab = open_step(after: 3h)
+  tab = open_step("Shadow", after: 3h)
   measure(tab, "Near wall", "2.3")
   set_near_wall(tab, "15")
   tab.click("Habits")
@@ -249,7 +240,7 @@ test "a plan that's empty because of a wrong height is in doubt too" {
 
 // The sun is nearly in line with the long walls, so the right wall's shadow is a 14 cm sliver.
 test "in a long courtyard, she's sent to a shadow that can show a wrong height" {
-  tab = open_step(after: 3h)
+  tab = open_step("Shadow", after: 3h)
   tab.click("Walls")
   for (field, figure) in [("Bearing", "345"), ("Left to right", "4"), ("Near to far", "14")] {
     enter(tab, field, figure)
@@ -267,7 +258,7 @@ fn look_back_to(tab: BrowserTab, when: Str) {
 // The 5 cm shadow would fit the right wall at 8 m as well as at its 4.5.
 test "a shadow under half a meter is too short to confirm anything" {
   (clock, meters) = each(("13:22", "0.05"), ("13:04", "0.49"))
-  tab = open_step()
+  tab = open_step("Shadow")
   look_back_to(tab, "2026-02-28T{clock}")
   measure(tab, "Right wall", meters)
   expect verdicts(tab) == ["That fits, but it's too short to check anything."]
@@ -275,14 +266,14 @@ test "a shadow under half a meter is too short to confirm anything" {
 }
 
 test "a shadow of half a meter is long enough" {
-  tab = open_step()
+  tab = open_step("Shadow")
   look_back_to(tab, "2026-02-28T13:04")
   measure(tab, "Right wall", "0.5")
   expect verdicts(tab) == ["That agrees."]
 }
 
 test "a short shadow can contradict her answers, but gets no correction" {
-  tab = open_step()
+  tab = open_step("Shadow")
   look_back_to(tab, "2026-02-28T13:00")
   measure(tab, "Near wall", "0.3")
   expect tab.is_visible("That doesn't agree. By your answers, it would reach 2.62 m.")
@@ -293,7 +284,7 @@ test "a short shadow can contradict her answers, but gets no correction" {
 
 // The near wall's shadow should be about 45 cm, and the right wall's about 15.
 test "if every shadow is too short, none is suggested, and she's told to wait for a lower sun" {
-  tab = open_step()
+  tab = open_step("Shadow")
   look_back_to(tab, "2026-06-21T12:35")
   expect tab.texts(css(".sky-report")) == [
     "The sun is 82° up in the south. By your answers, the shadows that end on the floor are under 0.5 m, which is too short to check anything. Try when the sun is lower.",
@@ -307,7 +298,7 @@ test "if every shadow is too short, none is suggested, and she's told to wait fo
 
 test "the Sun and Plants steps name the walls that are checked, and those that aren't" {
   step = each("Sun", "Plants")
-  tab = open_step()
+  tab = open_step("Shadow")
   look_back_to(tab, "2026-02-28T13:00")
   measure(tab, "Near wall", "2.62")
   expect status_in(tab, step)
@@ -321,7 +312,7 @@ test "the Sun and Plants steps name the walls that are checked, and those that a
 }
 
 test "the walls' names fit a phone" {
-  tab = open_step(after: 3h)
+  tab = open_step("Shadow", after: 3h)
   tab.resize(360, 740)
   measure(tab, "Near wall", "2.3")
   measure(tab, "Right wall", "2.1")
@@ -330,7 +321,7 @@ test "the walls' names fit a phone" {
 }
 
 test "a side wall's height is corrected too" {
-  tab = open_step()
+  tab = open_step("Shadow")
   look_back_to(tab, "2026-02-28T15:00")
   measure(tab, "Left wall", "3")
   expect verdicts(tab) == ["That doesn't agree."]
@@ -338,7 +329,7 @@ test "a side wall's height is corrected too" {
 }
 
 test "a bearing in the last quarter of the compass is offered too" {
-  tab = open_step()
+  tab = open_step("Shadow")
   tab.click("Walls")
   enter(tab, "Bearing", "285")
   tab.click("Shadow")
@@ -350,7 +341,7 @@ test "a bearing in the last quarter of the compass is offered too" {
 
 // A 3.55 m wall would fit the second shadow best, but not the first. One of 3.45 m fits both.
 test "a height is offered that's between what two shadows say" {
-  tab = open_step(after: 3h)
+  tab = open_step("Shadow", after: 3h)
   measure(tab, "Near wall", "2.3")
   wait(1m)
   measure(tab, "Near wall", "2.6")
@@ -361,14 +352,14 @@ test "a height is offered that's between what two shadows say" {
 
 // The best fit would be about 15.6 m, which is more than the page takes.
 test "the highest wall is offered if it's close enough" {
-  tab = open_step()
+  tab = open_step("Shadow")
   look_back_to(tab, "2026-06-21T12:35")
   measure(tab, "Near wall", "2.2")
   expect corrections(tab) == ["Make the near wall 15 m"]
 }
 
 test "with a tree, she's told to measure clear of its shade, and the wall's shadow still agrees" {
-  tab = open_step()
+  tab = open_step("Shadow")
   expect not tab.has_text(css(".panel"), "measure clear")
   tab.click("Walls")
   add_evergreen(tab)
@@ -411,7 +402,7 @@ fn measure_at(tab: BrowserTab, when: Str, wall: Str, meters: Str) {
 
 // These are the true shadows at a bearing of 15.
 test "a bearing that's 35 degrees out is in doubt, until a second wall's shadow corrects it" {
-  tab = open_step()
+  tab = open_step("Shadow")
   tab.click("Walls")
   enter(tab, "Bearing", "340")
   tab.click("Shadow")
@@ -429,7 +420,7 @@ test "a bearing that's 35 degrees out is in doubt, until a second wall's shadow 
 
 // A bearing of 350 fits both.
 test "two walls can be checked while the bearing is still in doubt" {
-  tab = open_step()
+  tab = open_step("Shadow")
   measure_at(tab, "2026-12-21T12:30", "Near wall", "4.43")
   measure_at(tab, "2026-06-21T16:30", "Left wall", "5.13")
   expect status_of_plan(tab).starts_with("Checked against 2 real shadows: the near and left walls.")
@@ -437,7 +428,7 @@ test "two walls can be checked while the bearing is still in doubt" {
 }
 
 test "one wall's shadows at two times can settle the bearing" {
-  tab = open_step()
+  tab = open_step("Shadow")
   measure_at(tab, "2026-12-21T10:30", "Near wall", "4.18")
   measure_at(tab, "2026-12-21T14:30", "Near wall", "5.8")
   expect status_of_bearing(tab) == settled
@@ -445,7 +436,7 @@ test "one wall's shadows at two times can settle the bearing" {
 
 // Only a narrow range round 15 fits this shadow, but so does one round 165.
 test "a bearing on the far side of the compass keeps hers in doubt" {
-  tab = open_step()
+  tab = open_step("Shadow")
   expect status_of_plan(tab) == "Not yet checked against a real shadow"
   expect status_of_bearing(tab) == ""
   measure_at(tab, "2026-12-21T12:30", "Right wall", "1.67")

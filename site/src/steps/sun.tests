@@ -1,23 +1,17 @@
 // The expected hours were worked out separately, from NOAA's position for the sun.
 import test_tabs { BrowserTab, css, open_tab }
 import ../cities { City }
+import ../helpers { add_evergreen, enter, open_step, point_on_floor }
 import ../rules/almanac
-import ./helpers { add_evergreen, enter, point_on_floor }
 
 with test_tabs
-
-fn open_step() -> BrowserTab {
-  tab = open_tab("/")
-  tab.click("Sun")
-  tab
-}
 
 fn is_tiled(tab: BrowserTab, hours: Int, tile: Str) -> Bool {
   (tab.attribute(css(".mosaic .hours-{hours}"), "d") else "").contains(tile)
 }
 
 test "the table has each corner's hours in each season" {
-  expect open_step().texts(css(".corners td")).chunks(4).map(row => row.join(", ")) == [
+  expect open_step("Sun").texts(css(".corners td")).chunks(4).map(row => row.join(", ")) == [
     "Far left corner, 3.8 h, 4.7 h, 2.9 h",
     "Far right corner, 2.3 h, 4.0 h, 5.2 h",
     "Near left corner, 0.0 h, 0.2 h, 5.2 h",
@@ -72,7 +66,7 @@ test "the step says which day its summer is" {
 
 test "the map shows the season that's chosen" {
   (far_left, near_right) = ("M0 0H26V26H0Z", "M873 773H900V800H873Z")
-  tab = open_step()
+  tab = open_step("Sun")
   tab.click(css(".segmented button", text: "Winter"))
   expect is_tiled(tab, 3, far_left) and is_tiled(tab, 0, near_right)
   expect tab.texts(css(".probe")) == ["2.3 h"]
@@ -82,7 +76,7 @@ test "the map shows the season that's chosen" {
 }
 
 test "the year's chart follows the place that's chosen" {
-  tab = open_step()
+  tab = open_step("Sun")
   june = ".year li:nth-child(6)"
   expect tab.attribute(css("{june} svg"), "aria-label") == "Sun from 11:42 to 16:54"
   expect ["x", "width"].map(name => tab.attribute(css("{june} .sunny"), name) else "").join(" ")
@@ -94,7 +88,7 @@ test "the year's chart follows the place that's chosen" {
 }
 
 test "any spot on the map can be charted" {
-  tab = open_step()
+  tab = open_step("Sun")
   point_on_floor(tab, 450, 320)
   tab.pointer_down()
   tab.pointer_up()
@@ -133,7 +127,7 @@ test "her tree's shade is in the table, the chart and the map while it has leave
 }
 
 test "the arrow keys move the spot, and stop at the wall" {
-  tab = open_step()
+  tab = open_step("Sun")
   for key in ["left", "up", "up", "up"] { tab.press_in(css(".pickable"), key) }
   expect tab.has_text(css(".question"), "0.1 m from the far wall and 0.7 m from the right wall")
 }

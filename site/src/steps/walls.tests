@@ -1,5 +1,5 @@
 import test_tabs { BrowserTab, css, open_tab }
-import ./helpers { enter, notices, open_phone }
+import ../helpers { enter, notices, open_phone }
 
 with test_tabs
 

@@ -1,6 +1,48 @@
-import test_tabs { BrowserTab, css, open_blank_tab }
-import ../picture/frame { Frame }
-import ../rules/courtyard
+// The ways to open the page, and the steps that several files of tests take on it.
+import json
+import test_tabs { BrowserTab, css, open_blank_tab, wait }
+import ./answers { Answers }
+import ./picture/frame { Frame }
+import ./rules/courtyard
+
+// Opens the example on a device that's on UTC, and goes to a step once `after` has passed.
+pub fn open_step(step: Str, after: Duration = 0s) -> BrowserTab {
+  tab = open_blank_tab()
+  tab.set_time_zone("UTC")
+  tab.visit("/")
+  wait(after)
+  tab.click(step)
+  tab
+}
+
+// Opens the example's plan, after she has given these answers and hearts.
+pub fn open_plan(liters: Int, watering: Str = "Twice a week", favorites: [Str] = []) -> BrowserTab {
+  tab = open_step("Habits")
+  enter(tab, "Liters a week", "{liters}")
+  tab.click(watering)
+  tab.click("Plants")
+  for plant in favorites { tab.click("Ask for {plant}") }
+  tab
+}
+
+pub fn open_with(answers: Answers) -> BrowserTab {
+  tab = open_blank_tab()
+  tab.store(:local, "answers", json.encode(answers))
+  tab.visit("/")
+  tab
+}
+
+pub fn open_phone() -> BrowserTab {
+  tab = open_blank_tab()
+  tab.add_touch_screen()
+  tab.resize(390, 800)
+  tab.visit("/")
+  tab
+}
+
+pub fn saved_in(tab: BrowserTab) -> Answers {
+  json.decode<Answers>(tab.stored(:local, "answers") else panic("nothing was saved"))
+}
 
 pub fn enter(tab: BrowserTab, field: Str, text: Str) {
   tab.type(field, text)
@@ -30,14 +72,6 @@ pub fn add_bare_tree(tab: BrowserTab) {
 pub fn point_on_floor(tab: BrowserTab, x: Int, y: Int) {
   dot = Frame(courtyard.example()).on_floor(F64(x), F64(y))
   tab.point_at(css(".picture"), dot.x, dot.y)
-}
-
-pub fn open_phone() -> BrowserTab {
-  tab = open_blank_tab()
-  tab.add_touch_screen()
-  tab.resize(390, 800)
-  tab.visit("/")
-  tab
 }
 
 // Brings the target to the middle of the phone, puts a finger this share of the way across it, and
