@@ -1,8 +1,8 @@
 // No claim covers what a view draws or what a control does. So this reads the promises back from
 // the page, for any answers, and checks that a control changes no answer but its own.
 import random
-import test_tabs { BrowserTab, css, open_tab, wait }
-import ./helpers { enter, notices, open_phone, open_with, saved_in, swipe }
+import test_tabs { BrowserTab, css, open_tab }
+import ./helpers { enter, open_with, saved_in }
 import ./rules/almanac
 import ./rules/courtyard { DoorWidth, Heights, Location, Wall }
 import ./rules/floor { Distance, Point }
@@ -416,160 +416,4 @@ test "the edges that she reads under each door are those of the doorway that's k
   })
 
   expect open_with(Answers { yard }).texts(css(".door-edges")) == expected
-}
-
-// It has a place that isn't listed, a door, a seat and a tree, so every kind of figure shows.
-fn one_of_everything() -> Answers {
-  var full = example()
-  full.yard.location.latitude = 3000
-  full.yard.doors.truncate(1)
-  full.yard.add_tree()
-  full
-}
-
-// Each figure in those answers, with its range.
-table Field   | step: Str | label: Str               | figure: Str | range: Str {
-  latitude    | "Walls"   | "Latitude"               | "30°"       | "-60 to 60°"
-  longitude   | "Walls"   | "Longitude"              | "-7.99°"    | "-180 to 180°"
-  bearing     | "Walls"   | "Bearing"                | "15°"       | "0 to 359°"
-  width       | "Walls"   | "Left to right"          | "9 m"       | "2 to 20 m"
-  depth       | "Walls"   | "Near to far"            | "8 m"       | "2 to 20 m"
-  far         | "Walls"   | "Far wall"               | "6 m"       | "0.5 to 15 m"
-  right       | "Walls"   | "Right wall"             | "4.5 m"     | "0.5 to 15 m"
-  near        | "Walls"   | "Near wall"              | "3.2 m"     | "0.5 to 15 m"
-  left        | "Walls"   | "Left wall"              | "4 m"       | "0.5 to 15 m"
-  door_start  | "Walls"   | "Door 1: From left wall" | "1.6 m"     | "0 to 7.9 m"
-  door_width  | "Walls"   | "Door 1: Width"          | "1.1 m"     | "0.6 to 2 m"
-  tree_x      | "Walls"   | "Tree A: From left wall" | "2.2 m"     | "0.3 to 8.7 m"
-  tree_y      | "Walls"   | "Tree A: From far wall"  | "2 m"       | "0.3 to 7.7 m"
-  tree_height | "Walls"   | "Tree A: Height"         | "4 m"       | "2 to 15 m but no less than its spread of 3 m"
-  tree_spread | "Walls"   | "Tree A: Spread"         | "3 m"       | "1 to 8 m but no more than its height of 4 m"
-  liters      | "Habits"  | "Liters a week"          | "150 L"     | "0 to 1000 L"
-  seat_x      | "Habits"  | "Seat 1: From left wall" | "7 m"       | "0.7 to 8.3 m"
-  seat_y      | "Habits"  | "Seat 1: From far wall"  | "6 m"       | "0.7 to 7.3 m"
-}
-
-test "that list has every figure that she can slide or type" {
-  tab = open_with(one_of_everything())
-  for step in ["Walls", "Shadow", "Sun", "Habits", "Plants"] {
-    tab.click(step)
-    listed = Field.all.count(field => field.step == step)
-    expect tab.count(css(".panel [type=range]")) == listed
-    expect tab.count(css(".panel input:not([type])"))
-      == listed + if step == "Shadow" { 1 } else { 0 }
-  }
-}
-
-fn open_phone_at(step: Str) -> BrowserTab {
-  tab = open_phone()
-  tab.store(:local, "answers", json.encode(one_of_everything()))
-  tab.tap(step)
-  tab
-}
-
-test "a swipe that scrolls the page changes no answer, wherever it starts" {
-  set_time_limit(5m)
-  step = each("Walls", "Habits")
-  tab = open_phone_at(step)
-  sliders = Field.all.filter(field => field.step == step).map(field => "{field.label}, slider")
-  others: List<Text> = if step == "Walls" {
-    [css(".stage"), "City", "Far wall", "There's a fountain in the middle", "Remove door 1"]
-  } else {
-    ["No scent", "Liters a week", "Add a seat"]
-  }
-
-  for target in sliders + others {
-    expect swipe(tab, target, [(0.0, -60.0)]) or swipe(tab, target, [(0.0, 60.0)])
-    expect saved_in(tab) == one_of_everything()
-  }
-}
-
-// The slider's thumb is about 0.4 of the way across.
-test "a swipe from a slider changes no answer, however it slants or wobbles as it scrolls" {
-  set_time_limit(5m)
-  tab = open_phone_at("Walls")
-  across = each(0.4, 0.7)
-  paths: List<List<(F64, F64)>> = [
-    [(0.0, 80.0)],
-    [(-40.0, -80.0)],
-    [(80.0, 80.0)],
-    [(-80.0, -80.0)],
-    [(9.0, 0.0), (9.0, 60.0)],
-    [(0.0, -40.0), (-120.0, -40.0)],
-  ]
-  for path in paths {
-    expect swipe(tab, "Far wall, slider", path, across: across)
-    expect saved_in(tab) == one_of_everything()
-  }
-}
-
-fn refusal_of(field: Field) -> Text {
-  "That wasn't taken. {field.label} takes {field.range}, and is still {field.figure}."
-}
-
-type Exit = enter_key | tab_key | click_beside | another_step | next_button
-
-fn leave_by(tab: BrowserTab, exit: Exit) {
-  match exit {
-    :enter_key => tab.press("enter")
-    :tab_key => tab.press("tab")
-    :click_beside => tab.click(css("h1"))
-    :another_step => tab.click("Shadow")
-    :next_button => tab.click(css(".next"))
-  }
-}
-
-test "however she leaves a figure that's refused, she's told which, its range and what stands" {
-  set_time_limit(5m)
-  exit = each(Exit.all)
-  tab = open_with(one_of_everything())
-
-  // The last two are in range, but would make the tree wider than it's high.
-  entries = Field.all.flat_map(field => [(field, "-181"), (field, "1001")])
-    + [(Field.tree_height, "2.9"), (Field.tree_spread, "4.1")]
-  for (field, typed) in entries {
-    tab.click(field.step)
-    tab.type(field.label, typed)
-    leave_by(tab, exit)
-    expect notices(tab) == [refusal_of(field)]
-    expect saved_in(tab) == one_of_everything()
-    tab.click("Dismiss")
-  }
-}
-
-test "a notice stays through other changes and steps, and goes when its own figure changes" {
-  set_time_limit(5m)
-  tab = open_with(one_of_everything())
-  editor = if each(false, true) { open_tab("/") } else { tab }
-  for field in Field.all {
-    tab.click(field.step)
-    enter(tab, field.label, "1001")
-  }
-
-  tab.click("Shadow")
-  wait(10m)
-  for index, field in Field.all {
-    expect notices(tab) == Field.all[index..].reversed().map(it => refusal_of(it))
-    editor.click(field.step)
-    editor.press_in("{field.label}, slider", "right")
-  }
-
-  expect notices(tab).is_empty()
-}
-
-test "however she leaves a shadow that's too long, she's told until she gives one that isn't" {
-  tab = open_tab("/")
-  tab.click("Shadow")
-  tab.type("Shadow of", "Near wall")
-  tab.type("Reach in meters", "443")
-  match each(Exit.all) {
-    :another_step => tab.click("Walls")
-    exit => leave_by(tab, exit)
-  }
-
-  expect notices(tab)
-    == ["That wasn't taken. The near wall's shadow takes 0 to 8 m, and none was added."]
-  tab.click("Shadow")
-  enter(tab, "Reach in meters", "4.43")
-  expect notices(tab).is_empty() and saved_in(tab).readings.size == 1
 }

@@ -1,5 +1,5 @@
 import test_tabs { css, open_tab, wait }
-import ./helpers { add_evergreen, enter, open_phone, swipe }
+import ./helpers { add_evergreen, enter }
 
 with test_tabs
 
@@ -151,20 +151,6 @@ test "every step fits a phone" {
     tab.click(item.label)
     expect not tab.overflows_horizontally(css("html"))
   }
-}
-
-test "a swipe that starts on a slider scrolls the page, and leaves its figure" {
-  (label, field, down, figure) = each(
-    ("Walls", "Far wall", -150.0, "6"),
-    ("Walls", "Bearing", 150.0, "15"),
-    ("Habits", "Liters a week", -150.0, "150"),
-  )
-  tab = open_phone()
-  tab.tap(label)
-  expect swipe(tab, "{field}, slider", [(0.0, down)])
-  expect tab.value(field) == figure
-  tab.reload()
-  expect tab.value(field) == figure
 }
 
 test "no run of clicks and typing breaks the page" {

@@ -68,6 +68,13 @@ pub fn add_bare_tree(tab: BrowserTab) {
   tab.click(css("[aria-label='Tree B: Leaves'] button", text: "Bare in winter"))
 }
 
+// A tree's distances from the left and far walls, its height and its spread.
+pub fn tree_figures(tab: BrowserTab, letter: Str = "A") -> Text {
+  ["From left wall", "From far wall", "Height", "Spread"]
+    .map(field => tab.value("Tree {letter}: {field}"))
+    .join(", ")
+}
+
 // Moves the pointer to a place on the example courtyard's floor, given in centimeters.
 pub fn point_on_floor(tab: BrowserTab, x: Int, y: Int) {
   dot = Frame(courtyard.example()).on_floor(F64(x), F64(y))

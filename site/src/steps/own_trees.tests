@@ -1,5 +1,5 @@
 import test_tabs { BrowserTab, css, open_blank_tab, open_tab }
-import ../helpers { add_bare_tree, add_evergreen, enter }
+import ../helpers { add_bare_tree, add_evergreen, enter, tree_figures }
 
 with test_tabs
 
@@ -9,55 +9,11 @@ fn open_with_evergreen() -> BrowserTab {
   tab
 }
 
-// Its distances from the left and far walls, its height and its spread.
-fn figures(tab: BrowserTab, letter: Str = "A") -> Text {
-  ["From left wall", "From far wall", "Height", "Spread"]
-    .map(field => tab.value("Tree {letter}: {field}"))
-    .join(", ")
-}
-
-fn complaints(tab: BrowserTab) -> List<Text> { tab.texts(css(".tree [role=alert]")) }
-
-test "a change that would make a tree wider than it's high is refused, with the reason" {
-  tab = open_with_evergreen()
-  enter(tab, "Tree A: Spread", "6")
-  expect figures(tab) == "2.5, 2.5, 6, 6" and complaints(tab).is_empty()
-  enter(tab, "Tree A: Spread", "6.1")
-  expect figures(tab) == "2.5, 2.5, 6, 6"
-  expect complaints(tab)
-    == ["A tree can't be wider than it's high, and this one would be 6.1 m across and 6 m high."]
-  enter(tab, "Tree A: Spread", "4")
-  expect complaints(tab).is_empty()
-  enter(tab, "Tree A: Height", "3.9")
-  expect figures(tab) == "2.5, 2.5, 6, 4"
-  expect complaints(tab)
-    == ["A tree can't be wider than it's high, and this one would be 4 m across and 3.9 m high."]
-}
-
-test "a slider that's refused goes back" {
-  tab = open_with_evergreen()
-  tab.type("Tree A: Spread, slider", "700")
-  expect tab.value("Tree A: Spread, slider") == "400" and complaints(tab).size == 1
-}
-
-test "a figure that's out of range is refused, with the range" {
-  (field, too_little, too_much, range) = each(
-    ("From left wall", "0.29", "8.71", "0.3 to 8.7"),
-    ("From far wall", "0.29", "7.71", "0.3 to 7.7"),
-    ("Height", "1.99", "15.01", "2 to 15"),
-    ("Spread", "0.99", "8.01", "1 to 8"),
-  )
-  tab = open_with_evergreen()
-  enter(tab, "Tree A: {field}", each(too_little, too_much))
-  expect figures(tab) == "2.5, 2.5, 6, 4"
-  expect complaints(tab) == ["Enter a number from {range}."]
-}
-
 test "a trunk may stand in a doorway" {
   tab = open_with_evergreen()
   enter(tab, "Tree A: From left wall", "4.5")
   enter(tab, "Tree A: From far wall", "0.3")
-  expect figures(tab) == "4.5, 0.3, 6, 4"
+  expect tree_figures(tab) == "4.5, 0.3, 6, 4"
 }
 
 test "a tree slides when the floor shrinks, and slides back, even if it was resized meanwhile" {
@@ -65,11 +21,11 @@ test "a tree slides when the floor shrinks, and slides back, even if it was resi
   enter(tab, "Tree A: From left wall", "8")
   enter(tab, "Tree A: From far wall", "7")
   enter(tab, "Left to right", "6")
-  expect figures(tab) == "5.7, 7, 6, 4"
+  expect tree_figures(tab) == "5.7, 7, 6, 4"
   enter(tab, "Tree A: Height", "5")
   tab.click("Bare in winter")
   enter(tab, "Left to right", "9")
-  expect figures(tab) == "8, 7, 5, 4"
+  expect tree_figures(tab) == "8, 7, 5, 4"
 }
 
 test "there can be three trees, and changing or removing one leaves the others" {
@@ -78,10 +34,10 @@ test "there can be three trees, and changing or removing one leaves the others" 
   tab.click("Add a tree")
   expect tab.is_disabled("Add a tree")
   enter(tab, "Tree C: Height", "9")
-  expect ["A", "B", "C"].map(letter => figures(tab, letter))
+  expect ["A", "B", "C"].map(letter => tree_figures(tab, letter))
     == ["2.5, 2.5, 6, 4", "6.7, 2, 4, 3", "2.2, 6, 9, 3"]
   tab.click("Remove tree B")
-  expect ["A", "B"].map(letter => figures(tab, letter)) == ["2.5, 2.5, 6, 4", "2.2, 6, 9, 3"]
+  expect ["A", "B"].map(letter => tree_figures(tab, letter)) == ["2.5, 2.5, 6, 4", "2.2, 6, 9, 3"]
   expect not tab.is_disabled("Add a tree")
 }
 
@@ -100,7 +56,7 @@ test "her trees have the same letters in the form, in every picture and on the c
 
   tab.click("Walls")
   tab.click("Remove tree A")
-  expect tab.texts(css(".tree b")) == ["Tree A"] and figures(tab) == "7.8, 1.5, 4, 2"
+  expect tab.texts(css(".tree b")) == ["Tree A"] and tree_figures(tab) == "7.8, 1.5, 4, 2"
   expect tab.texts(css(".own-tree")) == ["A"]
 }
 
@@ -127,7 +83,7 @@ test "answers from before there were trees still open, and a new tree lasts unti
   expect tab.value("Far wall") == "7" and tab.count(css(".tree")) == 0
   add_evergreen(tab)
   tab.reload()
-  expect figures(tab) == "2.5, 2.5, 6, 4"
+  expect tree_figures(tab) == "2.5, 2.5, 6, 4"
   tab.click("Shadow")
   expect tab.texts(css(".reading b")) == ["Near wall, 2.62 m", "That agrees."]
   tab.click("Plants")

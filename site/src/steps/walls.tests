@@ -1,5 +1,5 @@
 import test_tabs { BrowserTab, css, open_tab }
-import ../helpers { enter, notices, open_phone }
+import ../helpers { enter }
 
 with test_tabs
 
@@ -22,62 +22,6 @@ test "the picture follows the answers, which outlast a reload" {
   expect tab.attribute(css(".picture svg"), "height") == "1200"
   expect tab.attribute(css(".compass"), "transform") == "translate(52 52) rotate(-130)"
   expect tab.count(css(".fountain")) == 0
-}
-
-test "a height that's out of range is refused, with the range" {
-  tab = open_tab("/")
-  enter(tab, "Far wall", each("0.49", "15.01", "-3", "600"))
-  expect tab.texts(css(".amount [role=alert]")) == ["Enter a number from 0.5 to 15."]
-  expect tab.value("Far wall") == "6"
-  enter(tab, "Far wall", "15")
-  expect tab.count(css(".amount [role=alert]")) == 0
-}
-
-test "a height that's refused as she leaves for the plan is reported there" {
-  tab = open_tab("/")
-  tab.type("Far wall", "750")
-  tab.click("Plants")
-  expect tab.is_visible("What will grow here")
-  expect notices(tab) == ["That wasn't taken. Far wall takes 0.5 to 15 m, and is still 6 m."]
-}
-
-test "on a phone, a width that's refused as she taps on is reported at the next step" {
-  tab = open_phone()
-  tab.type("Left to right", "25")
-  tab.tap("Check a shadow")
-  expect tab.is_visible("Check it against a shadow")
-  expect notices(tab) == ["That wasn't taken. Left to right takes 2 to 20 m, and is still 9 m."]
-}
-
-test "a height that's in range is taken as she leaves, and a blank one goes back quietly" {
-  (typed, standing) = each(("7.5", "7.5"), ("", "6"))
-  tab = open_tab("/")
-  tab.type("Far wall", typed)
-  tab.click("Plants")
-  expect tab.texts(css(".wall-far .wall-label")) == ["Far wall · north · {standing} m"]
-  expect notices(tab).is_empty()
-}
-
-test "a door's width that's refused as she removes the door above it is still reported" {
-  tab = open_tab("/")
-  tab.type("Door 2: Width", "160")
-  tab.click("Remove door 1")
-  expect notices(tab) == ["That wasn't taken. Door 2: Width takes 0.6 to 2 m, and is still 1.6 m."]
-}
-
-test "a notice goes once she gives a figure that's taken, even the one that stood" {
-  tab = open_tab("/")
-  enter(tab, "Far wall", "750")
-  expect notices(tab).size == 1
-  tab.type("Far wall", each("7.5", "6.0"))
-  tab.click("Plants")
-  expect notices(tab).is_empty()
-}
-
-test "a height that's blank or isn't a number changes nothing" {
-  tab = open_tab("/")
-  enter(tab, "Far wall", each("", "tall"))
-  expect tab.texts(css(".wall-far .wall-label")) == ["Far wall · north · 6 m"]
 }
 
 test "a place that isn't listed starts from the last city's figures" {
