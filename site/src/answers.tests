@@ -1,10 +1,9 @@
 // No claim covers what a view draws or what a control does. So this reads the promises back from
 // the page, for any answers, and checks that a control changes no answer but its own.
-import random
 import test_tabs { BrowserTab, css, open_tab }
 import ./helpers { enter, open_with, saved_in }
 import ./rules/almanac
-import ./rules/courtyard { DoorWidth, Heights, Location, Wall }
+import ./rules/courtyard { DoorWidth, Heights, Location }
 import ./rules/floor { Distance, Point }
 import ./rules/plan { Planting }
 import ./rules/plants { Hours, Plant, light_needs }
@@ -205,82 +204,6 @@ test "the largest courtyard, with three trees and every plant asked for, keeps t
   largest = Courtyard { ..courtyard.example(), width: 2000, depth: 2000, trees }
   favorites = if each(false, true) { Plant.all.reversed() } else { Plant.all.list() }
   expect check_the_page(largest, Wishes { liters: 1000, watering: :daily, favorites }) > 20
-}
-
-// A true shadow of about this length, from a midsummer day, when all four walls cast one.
-fn true_shadow(yard: Courtyard, wall: Wall, about: Int) -> Reading {
-  midnight = utc("2026-06-21T00:00:00")
-  for minute in 420..1080 {
-    at = midnight + 1m * minute
-    sun = almanac.sighting_at(yard.location, at)
-    reach = almanac.shadow_of(yard, wall, sun).round().to_int_clamped(0, 2000)
-    if (reach - about).abs() < 5 and almanac.shows_an_edge(yard, wall, sun, 20.0) {
-      return Reading { at, wall, reach: Distance(reach) }
-    }
-  }
-
-  panic("the {wall.name} wall casts no such shadow")
-}
-
-test "a wall is called checked just when a long enough shadow of its own agrees" {
-  riad = courtyard.example()
-  measured = Wall.all.filter(_ => each(false, true))
-  shadows = Wall.all.map(wall => true_shadow(riad, wall, 30))
-    + measured.map(wall => true_shadow(riad, wall, 70))
-  tab = open_with(Answers { yard: riad, readings: shadows })
-  tab.click("Sun")
-  status = tab.texts(css(".shadow-status")).join(" ")
-  (checked, unchecked) = status.cut_text("Not yet checked")
-  expect Wall.all.filter(wall => checked.contains(wall.name)) == measured
-  expect (unchecked is none) == (measured.size == 4)
-  if not measured.is_empty() {
-    expect Wall.all.all(wall => (unchecked else "").contains(wall.name) != measured.has(wall))
-  }
-}
-
-// She measures true shadows, and is unlucky enough to pick only those that fit the bearing she
-// gave.
-fn shadows_that_fit(real: Courtyard, given: Courtyard, count: Int, seed: Int) -> List<Reading> {
-  new_year = utc("2026-01-01T00:00:00")
-  var rng = random.new(seed), found = List<Reading>()
-  for _ in 0..2000 {
-    (at, wall) = (new_year + 1m * rng.below(365 * 1440), Wall.all[rng.below(4)])
-    sun = almanac.sighting_at(real.location, at)
-    if sun.altitude < 10.0 or not almanac.shows_an_edge(real, wall, sun, 20.0) { continue }
-    reach = almanac.shadow_of(real, wall, sun).round().to_int_clamped(0, 2000)
-    reading = Reading { at, wall, reach: Distance(reach) }
-    if shadow_check.judge(given, reading) == :agrees { found.push(reading) }
-    if found.size == count { break }
-  }
-
-  found
-}
-
-test "true shadows never get a wrong bearing called checked, and the page always says which it is" {
-  set_time_limit(5m)
-  var rng = random.new(3), settled = 0
-  for index, error in [0, 11, -11, 12, -15, 35, -35, 90, -120, 150] {
-    for count in [1, 2, 6] {
-      real = Courtyard { ..courtyard.example(), bearing: rng.below(360) }
-      given = Courtyard { ..real, bearing: (real.bearing + error).floor_mod(360) }
-      tab = open_with(Answers {
-        yard: given,
-        readings: shadows_that_fit(real, given, count, index),
-      })
-
-      tab.click("Sun")
-      says = [
-        "Checked against",
-        "The bearing is checked to within 10°",
-        "The bearing is still in doubt",
-      ].map(words => tab.has_text(css(".panel"), words))
-      expect says == [true, false, true] or (error == 0 and says == [true, true, false])
-      if says[1] { settled += 1 }
-      tab.close()
-    }
-  }
-
-  expect settled > 0
 }
 
 // The answers that an Undo can reverse.

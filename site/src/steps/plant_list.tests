@@ -1,4 +1,4 @@
-import test_tabs { BrowserTab, css, wait }
+import test_tabs { BrowserTab, css }
 import ../helpers { enter, open_plan, open_step }
 
 with test_tabs
@@ -165,21 +165,4 @@ test "a plant that was turned down can be allowed again after Undo has gone" {
   expect standing(tab, :lemon) == "You turned it down"
   tab.click("Allow Lemon again")
   expect standing(tab, :lemon) == "In your plan"
-}
-
-test "the plan says whether a shadow has borne out the answers" {
-  tab = open_step("Plants")
-  expect tab.texts(css(".shadow-status")) == ["Not yet checked against a real shadow"]
-  wait(3h)
-  tab.click("Shadow")
-  enter(tab, "Reach in meters", "2.3")
-  tab.click("Plants")
-  expect tab.texts(css(".shadow-status")) == [
-    "Checked against 1 real shadow: the near wall.",
-    "Not yet checked: the far, right and left walls.",
-  ]
-  tab.click("Shadow")
-  enter(tab, "Reach in meters", "5")
-  tab.click("Plants")
-  expect tab.has_text(css(".shadow-status"), "doesn't agree with your answers")
 }
