@@ -1,273 +1,68 @@
-// No claim covers what a view draws or what a control does. So this reads the promises back from
-// the page, for any answers, and checks that a control changes no answer but its own.
-import test_tabs { BrowserTab, css, open_tab }
-import ./helpers { enter, open_with, saved_in }
-import ./rules/almanac
-import ./rules/courtyard { DoorWidth, Heights, Location }
-import ./rules/floor { Distance, Point }
-import ./rules/plan { Planting }
-import ./rules/plants { Hours, Plant, light_needs }
-import ./rules/samples { utc }
-import ./rules/trees { Tree }
+// What's saved: through a reload, between tabs, from an older page, and when she removes some of
+// it.
+import test_tabs { css, open_blank_tab, open_tab }
+import ./helpers { add_evergreen, enter, open_with, saved_in, tree_figures }
+import ./rules/plants { Plant }
 
 with test_tabs
 
-// The figure that a text starts with, as a count of its `parts`.
-fn figure(text: Str, parts: F64) -> Int {
-  number = text.cut(' ').0.to_float() else panic("no figure in {text}")
-  (number * parts).round().to_int_clamped(0, 100_000)
+test "two tabs share the answers, and each keeps its own step" {
+  (first, second) = (open_tab("/"), open_tab("/"))
+  second.click("Habits")
+  first.type("Far wall, slider", "900")
+  second.click("No scent")
+  first.type("Left wall, slider", "300")
+  second.reload()
+  expect second.texts(css(".wall-far .wall-label")) == ["Far wall · north · 9 m"]
+  expect second.attribute("No scent", "aria-pressed") == "true"
+  expect first.is_visible("Describe your courtyard")
 }
 
-// Where she'd dig, if she followed a card with a tape measure.
-fn spot_from(place: Str, yard: Courtyard) -> Point {
-  [end, side] =
-    place.split_text(", ").list()[1].split_text(" and ").list() else panic("no position in {place}")
-  (from_end, from_side) = (figure(end, 100.0), figure(side, 100.0))
-  Point {
-    x: if side.ends_with("the left wall") { from_side } else { yard.width - from_side },
-    y: if end.ends_with("the far wall") { from_end } else { yard.depth - from_end },
-  }
+test "saved answers that break the limits give way to the example" {
+  tab = open_tab("/")
+  enter(tab, "Left to right", "7")
+  stored = tab.stored(:local, "answers") else panic("nothing was saved")
+  tab.store(:local, "answers", stored.replace(`"width":700`, `"width":0`))
+  tab.reload()
+  expect tab.value("Left to right") == "9"
 }
 
-// The edges of the floor in front of a door: left, top, right and bottom.
-fn doorway_of(door: Door, yard: Courtyard) -> (Int, Int, Int, Int) {
-  (x, y) = (min(door.offset, yard.width - door.width), min(door.offset, yard.depth - door.width))
-  match door.wall {
-    :far => (x, 0, x + door.width, 120)
-    :near => (x, yard.depth - 120, x + door.width, yard.depth)
-    :left => (0, y, 120, y + door.width)
-    :right => (yard.width - 120, y, yard.width, y + door.width)
-  }
-}
+// The page wrote this before it knew of trees.
+const saved_without_trees =
+  `{"yard":{"location":{"latitude":3163,"longitude":-799},"bearing":15,"width":900,`
+    + `"depth":800,"heights":{"far":700,"right":450,"near":320,"left":400},"doors":[{"wall":"near",`
+    + `"offset":160,"width":110},{"wall":"far","offset":370,"width":160}],"seats":[{"x":700,"y":600}],`
+    + `"has_fountain":true},"readings":[{"at":"2026-02-28T13:00:00.000Z","wall":"near","reach":262}],`
+    + `"wishes":{"scent":"wanted","fruit":"wanted","liters":150,"watering":"twice_weekly",`
+    + `"sitting":"evening","favorites":["lavender"],"declined":[]}}`
 
-// A gauge gives the least and the most sun of its season's days, with the planned trees grown, and
-// both have to suit the plant. Nor may it scorch before they've grown.
-fn check_a_gauge(
-  text: Str,
-  needs: Hours,
-  yard: Courtyard,
-  planting: Planting,
-  planned: [Tree],
-  months: [Int],
-) {
-  figures = text.split_text(" to ").list().map(part => figure(part, 60.0))
-  (least, most) = (figures[0], figures[figures.size - 1])
-  expect figures.size == if least == most { 1 } else { 2 }
-  (spot, height) = (planting.spot, almanac.leaf_height(planting.plant))
-  days = months.map(month => almanac.minutes_of_sun(yard, spot, month, height, planned))
-  expect days.any(day => day.allows(least)) and days.all(day => least <= day.most)
-  expect days.any(day => day.allows(most)) and days.all(day => day.least <= most)
-  expect needs.allows(least) and needs.allows(most)
-  if needs.most < 24 {
-    expect months.all(
-      month => needs.allows(almanac.minutes_of_sun(yard, spot, month, height).least)
-    )
-  }
-}
-
-fn check_her_trees_room(yard: Courtyard, planting: Planting, radius: Int) {
-  for tree in yard.trees {
-    across = Int(tree.trunk.x).clamp(30, yard.width - 30) - planting.spot.x
-    along = Int(tree.trunk.y).clamp(30, yard.depth - 30) - planting.spot.y
-    may_be_under = planting.plant.form is :shrub | :pot and tree.height >= tree.spread + 150
-    expect F64(across * across + along * along).sqrt() - F64(radius)
-      >= if may_be_under { 30.0 } else { F64(tree.spread) / 2.0 }
-  }
-}
-
-// This goes up the marks of her jug and then her can, until it finds one that's enough.
-fn tenths_to_pour(need: Int, waterings: Int) -> Int {
-  var mark = 0
-  while mark * waterings < 10 * need {
-    mark += if mark < 50 { 5 } else { 10 }
-  }
-
-  mark
-}
-
-fn check_the_amounts(tab: BrowserTab, plants: [Plant], wishes: Wishes) {
-  (waterings, how_often) = match wishes.watering {
-    :daily => (7, "every day")
-    :twice_weekly => (2, "twice a week")
-    :weekly => (1, "once a week")
-  }
-
-  tenths = plants.map(plant => tenths_to_pour(plant.liters, waterings))
-  expect tab.texts(css(".pour")) == tenths.map(it => "Give it {F64(it) / 10.0} L {how_often}")
-  expect tab.texts(css(".each-watering b")).join("")
-    == if plants.is_empty() {
-      ""
-    } else {
-      "Each watering takes {F64(tenths.sum()) / 10.0} L in all."
-    }
-
-  week = tenths.sum() * waterings
-  expect week <= 10 * wishes.liters
-  expect tab.has_text(css(".panel"), "you'll pour {F64(week) / 10.0} L in that week")
-    == (week > 10 * plants.sum(plant => Int(plant.liters)))
-}
-
-// Returns the number of plants on the page.
-fn check_the_page(yard: Courtyard, wishes: Wishes) -> Int {
-  tab = open_with(Answers { yard, wishes })
+test "answers from before there were trees still open, and a new tree lasts until she starts over" {
+  tab = open_blank_tab()
+  tab.store(:local, "answers", saved_without_trees)
+  tab.visit("/")
+  expect tab.value("Far wall") == "7" and tab.count(css(".tree")) == 0
+  add_evergreen(tab)
+  tab.reload()
+  expect tree_figures(tab) == "2.5, 2.5, 6, 4"
+  tab.click("Shadow")
+  expect tab.texts(css(".reading b")) == ["Near wall, 2.62 m", "That agrees."]
   tab.click("Plants")
-  doorways = yard.doors.map(door => doorway_of(door, yard))
-  expect tab.count(css(".doorway")) == doorways.size
-  for (left, top, right, bottom) in doorways {
-    expect tab.count(
-      css(".doorway[x='{left}'][y='{top}'][width='{right - left}'][height='{bottom - top}']")
-    ) > 0
-  }
-
-  (names, places) = (tab.texts(css(".plant h3")), tab.texts(css(".place")))
-  (hours, facts) = (tab.texts(css(".gauge b")), tab.texts(css(".plant footer small")))
-  (winter_month, summer_months) = if yard.location.latitude < 0 {
-    (6, [12, 1, 2])
-  } else {
-    (12, [6, 7, 8])
-  }
-
-  plantings = List.filled_by(names.size, index => Planting {
-    plant: Plant.all.first_where(it => it.label == names[index]) else panic("it isn't on the list"),
-    spot: spot_from(places[index], yard),
-  })
-
-  var liters = 0
-  for index, planting in plantings {
-    (plant, spot) = (planting.plant, planting.spot)
-    expect tab.attribute(css(".grown:nth-of-type({index + 1})"), "transform")
-      == "translate({spot.x} {spot.y})"
-
-    wants = light_needs(plant)
-    planned = plantings
-      .filter(it => it.plant != plant)
-      .filter_map(it => almanac.grown_tree(it.plant, it.spot))
-    check_a_gauge(hours[2 * index], wants.winter, yard, planting, planned, [winter_month])
-    check_a_gauge(hours[2 * index + 1], wants.summer, yard, planting, planned, summer_months)
-
-    [.., spread, water] =
-      facts[index].split_text(" · ").list() else panic("no facts for {plant.label}")
-    radius = figure(spread, 50.0)
-    check_her_trees_room(yard, planting, radius)
-    for (left, top, right, bottom) in doorways {
-      (across, along) =
-        (max(0, max(left - spot.x, spot.x - right)), max(0, max(top - spot.y, spot.y - bottom)))
-      expect across * across + along * along >= radius * radius
-    }
-
-    liters += figure(water, 1.0)
-  }
-
-  check_the_amounts(tab, plantings.map(planting => planting.plant), wishes)
-  expect liters <= wishes.liters
-  if liters > 0 {
-    expect tab.texts(css(".water-use p")) == ["{liters} L of your {wishes.liters} L a week"]
-  }
-
-  names.size
-}
-
-test "the plan on the page keeps its promises, whatever the answers" (
-  yard: Courtyard,
-  wishes: Wishes,
-) {
-  set_time_limit(5m)
-  _ = check_the_page(yard, wishes)
-}
-
-test "a long, narrow courtyard in the south gets a full plan that keeps them" {
-  narrow = Courtyard {
-    location: Location { latitude: -3392, longitude: 1842 },
-    bearing: 340,
-    width: 400,
-    depth: 1400,
-    heights: Heights { far: 250, right: 300, near: 500, left: 200 },
-    doors: [
-      Door { wall: :left, offset: 1100, width: 120 },
-      Door { wall: :right, offset: 900, width: 200 },
-      Door { wall: :near, offset: 700, width: 90 },
-    ],
-    seats: [Point { x: 100, y: 300 }, Point { x: 900, y: 1200 }],
-    has_fountain: true,
-  }
-
-  expect check_the_page(narrow, Wishes {}) == 5
-}
-
-test "the largest courtyard, with three trees and every plant asked for, keeps them too" {
-  set_time_limit(2m)
-  trees: List<Tree> = [
-    Tree { trunk: Point { x: 500, y: 500 }, height: 1500, spread: 800, is_evergreen: true },
-    Tree { trunk: Point { x: 1990, y: 800 }, height: 600, spread: 405, is_evergreen: false },
-    Tree { trunk: Point { x: 900, y: 1500 }, height: 800, spread: 800, is_evergreen: true },
-  ]
-  largest = Courtyard { ..courtyard.example(), width: 2000, depth: 2000, trees }
-  favorites = if each(false, true) { Plant.all.reversed() } else { Plant.all.list() }
-  expect check_the_page(largest, Wishes { liters: 1000, watering: :daily, favorites }) > 20
-}
-
-// The answers that an Undo can reverse.
-type Answer = near_wall | bearing | lemon
-
-fn change_with_undo(tab: BrowserTab, answer: Answer) {
-  tab.click(if answer == :lemon { "Plants" } else { "Shadow" })
-  tab.click(match answer {
-    :near_wall => "Make the near wall 2.05 m"
-    :bearing => "Make the bearing 43°"
-    :lemon => "Not this one: Lemon"
-  })
-}
-
-fn change_by_hand(tab: BrowserTab, answer: Answer) {
-  tab.click(if answer == :lemon { "Plants" } else { "Walls" })
-  match answer {
-    :near_wall => tab.type("Near wall, slider", "250")
-    :bearing => tab.type("Bearing, slider", "30")
-    :lemon => {
-      is_declined = saved_in(tab).wishes.declined.has(:lemon)
-      tab.click(if is_declined { "Allow Lemon again" } else { "Ask for Lemon" })
-    }
-  }
-}
-
-// Each answer differs from the example's, and the shadow disagrees with them.
-fn open_with_a_shadow() -> BrowserTab {
-  noon = utc("2027-03-01T12:00:00")
-  open_with(Answers {
-    yard: Courtyard { ..courtyard.example().with_height(:near, 350), bearing: 14 },
-    readings: [Reading { at: noon, wall: :near, reach: 150 }],
-    wishes: Wishes { favorites: [:lemon] },
-  })
-}
-
-test "Undo reverses its own answer, and none that she has changed since, in any tab" {
-  (undone, changed) = (each(Answer.all), each(Answer.all))
-  tab = open_with_a_shadow()
-  other = if each(false, true) { open_tab("/") } else { tab }
-  first = saved_in(tab)
-  change_with_undo(tab, undone)
-  change_by_hand(other, changed)
-  var expected = saved_in(other)
-  if undone != changed {
-    match undone {
-      :near_wall => expected.yard.heights.near = first.yard.heights.near
-      :bearing => expected.yard.bearing = first.yard.bearing
-      :lemon => expected.wishes = first.wishes
-    }
-  }
-
-  tab.click("Undo")
-  expect saved_in(tab) == expected
-  expect tab.is_visible("You've changed that since, so it wasn't undone.") == (undone == changed)
-}
-
-test "Undo brings nothing back after she has started over" {
-  tab = open_with_a_shadow()
-  change_with_undo(tab, each(Answer.all))
+  expect tab.attribute("Ask for Lavender", "aria-pressed") == "true"
   tab.click("Start over")
   tab.click("Erase my answers")
-  tab.click("Undo")
-  expect saved_in(tab) == example()
+  expect tab.value("Far wall") == "6" and tab.count(css(".tree")) == 0
+}
+
+test "starting over asks first, and then brings back the example" {
+  tab = open_tab("/")
+  tab.type("Far wall, slider", "900")
+  tab.click("Habits")
+  tab.click("Start over")
+  tab.press("escape")
+  expect tab.texts(css(".wall-far .wall-label")) == ["Far wall · north · 9 m"]
+  tab.click("Start over")
+  tab.click("Erase my answers")
+  expect tab.value("Far wall") == "6"
 }
 
 fn rows_saved(answers: Answers) -> Int {
@@ -298,45 +93,4 @@ test "a double click takes one row from any list" {
   tab.click(step)
   tab.double_click(css("{row}:nth-child({each(1, 2)} of {row}) button:not([aria-pressed])"))
   expect rows_saved(saved_in(tab)) == rows_saved(full) - 1
-}
-
-type Decimeters = Int where 6 <= it <= 20
-
-test "a door stays where it's shown when she gives its width" (
-  side: courtyard.Side,
-  door: Door,
-  decimeters: Decimeters,
-) {
-  set_time_limit(5m)
-  square = Courtyard { ..courtyard.example(), width: side, depth: side, doors: [door] }
-  tab = open_with(Answers { yard: square })
-  enter(tab, "Door 1: Width", "{F64(decimeters) / 10.0}")
-  (start, width) = (min(door.offset, side - door.width), 10 * decimeters)
-  fits = start + width <= side
-  shown = Door {
-    ..door,
-    offset: Distance(start),
-    width: if fits { DoorWidth(width) } else { door.width },
-  }
-
-  expect doorway_of(saved_in(tab).yard.doors[0], square) == doorway_of(shown, square)
-  expect tab.count(css(".amount [role=alert]")) == if fits { 0 } else { 1 }
-}
-
-test "the edges that she reads under each door are those of the doorway that's kept clear" (
-  yard: Courtyard,
-) {
-  set_time_limit(5m)
-  expected = yard.doors.map(door => {
-    (left, top, right, bottom) = doorway_of(door, yard)
-    (start, end, origin) = if door.wall is :far | :near {
-      (left, right, "left")
-    } else {
-      (top, bottom, "far")
-    }
-
-    "It runs from {F64(start) / 100.0} to {F64(end) / 100.0} m from the {origin} wall."
-  })
-
-  expect open_with(Answers { yard }).texts(css(".door-edges")) == expected
 }

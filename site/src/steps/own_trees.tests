@@ -1,4 +1,4 @@
-import test_tabs { BrowserTab, css, open_blank_tab, open_tab }
+import test_tabs { BrowserTab, css, open_tab }
 import ../helpers { add_bare_tree, add_evergreen, enter, tree_figures }
 
 with test_tabs
@@ -65,30 +65,4 @@ test "two tabs can't add a fourth tree between them" {
   other.click("Add a tree")
   tab.click("Add a tree")
   expect other.is_disabled("Add a tree") and other.count(css(".tree")) == 3
-}
-
-// The page wrote this before it knew of trees.
-const saved_without_trees =
-  `{"yard":{"location":{"latitude":3163,"longitude":-799},"bearing":15,"width":900,`
-    + `"depth":800,"heights":{"far":700,"right":450,"near":320,"left":400},"doors":[{"wall":"near",`
-    + `"offset":160,"width":110},{"wall":"far","offset":370,"width":160}],"seats":[{"x":700,"y":600}],`
-    + `"has_fountain":true},"readings":[{"at":"2026-02-28T13:00:00.000Z","wall":"near","reach":262}],`
-    + `"wishes":{"scent":"wanted","fruit":"wanted","liters":150,"watering":"twice_weekly",`
-    + `"sitting":"evening","favorites":["lavender"],"declined":[]}}`
-
-test "answers from before there were trees still open, and a new tree lasts until she starts over" {
-  tab = open_blank_tab()
-  tab.store(:local, "answers", saved_without_trees)
-  tab.visit("/")
-  expect tab.value("Far wall") == "7" and tab.count(css(".tree")) == 0
-  add_evergreen(tab)
-  tab.reload()
-  expect tree_figures(tab) == "2.5, 2.5, 6, 4"
-  tab.click("Shadow")
-  expect tab.texts(css(".reading b")) == ["Near wall, 2.62 m", "That agrees."]
-  tab.click("Plants")
-  expect tab.attribute("Ask for Lavender", "aria-pressed") == "true"
-  tab.click("Start over")
-  tab.click("Erase my answers")
-  expect tab.value("Far wall") == "6" and tab.count(css(".tree")) == 0
 }

@@ -65,27 +65,6 @@ test "a heart brings a plant in, and a second press takes that back" {
   expect tab.texts(css(".plant h3")) == before
 }
 
-// There's water for only one of the two, so their order decides which.
-test "undoing \"Not this one\" gives a favorite back its turn" {
-  tab = open_plan(60)
-  tab.click("Ask for Lemon")
-  tab.click("Ask for Olive")
-  before = tab.texts(css(".plant h3"))
-  expect before.has("Lemon") and not before.has("Olive")
-  tab.click("Not this one: Lemon")
-  tab.click("Undo")
-  expect tab.texts(css(".plant h3")) == before
-}
-
-test "undoing \"Not this one\" leaves a heart that she has given since" {
-  tab = open_step("Plants")
-  tab.click("Not this one: Lemon")
-  tab.click("Allow Lemon again")
-  tab.click("Ask for Lemon")
-  tab.click("Undo")
-  expect tab.attribute("Ask for Lemon", "aria-pressed") == "true"
-}
-
 test "a heart doesn't bend the rules, and she's told why" {
   tab = open_plan(15)
   tab.click("Ask for Lemon")

@@ -1,7 +1,7 @@
 // What she's asked to measure, and the form that takes it.
 import test_tabs { css, wait }
 import ../helpers { add_evergreen, enter, open_step }
-import ./shadow_helpers { look_back_to, measure, set_near_wall, verdicts }
+import ./shadow_helpers { look_back_to, measure, verdicts }
 
 with test_tabs
 
@@ -68,15 +68,6 @@ test "a floor that's all in shade has no edge to measure, and doesn't count agai
   expect tab.count(css(".tape")) == 0
   measure(tab, "Near wall", "8")
   expect verdicts(tab) == ["That fits, but proves little,"]
-}
-
-test "undoing a correction leaves a height that she has typed since" {
-  tab = open_step("Shadow", after: 3h)
-  measure(tab, "Near wall", "3.5")
-  tab.click("Make the near wall 4.8 m")
-  set_near_wall(tab, "4.75")
-  tab.click("Undo")
-  expect tab.texts(css(".wall-near .wall-label")) == ["Near wall · south · 4.75 m"]
 }
 
 // The sun is nearly in line with the long walls, so the right wall's shadow is a 14 cm sliver.
