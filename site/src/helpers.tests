@@ -49,13 +49,19 @@ pub fn enter(tab: BrowserTab, field: Str, text: Str) {
   tab.press("enter")
 }
 
-// On the Walls step, adds a first tree at (2.5, 2.5), which is 6 m high and 4 m across.
-pub fn add_evergreen(tab: BrowserTab) {
+// On the Walls step, adds a first tree. Its figures are in meters.
+pub fn add_evergreen(
+  tab: BrowserTab,
+  left: Str = "2.5",
+  far: Str = "2.5",
+  height: Str = "6",
+  spread: Str = "4",
+) {
   tab.click("Add a tree")
-  enter(tab, "Tree A: From left wall", "2.5")
-  enter(tab, "Tree A: From far wall", "2.5")
-  enter(tab, "Tree A: Height", "6")
-  enter(tab, "Tree A: Spread", "4")
+  enter(tab, "Tree A: From left wall", left)
+  enter(tab, "Tree A: From far wall", far)
+  enter(tab, "Tree A: Height", height)
+  enter(tab, "Tree A: Spread", spread)
 }
 
 // After that, adds a second at (7.8, 1.5), which is 4 m high, 2 m across and bare in winter.

@@ -1,17 +1,34 @@
 // What she's told when a figure is refused: first the lines under the boxes, and then the notices.
 import test_tabs { BrowserTab, css, open_tab, wait }
 import ./every_field { Field, one_of_everything }
-import ./helpers { add_evergreen, enter, notices, open_phone, open_with, saved_in, tree_figures }
+import ./helpers {
+  add_bare_tree, add_evergreen, enter, notices, open_phone, open_step, open_with, saved_in,
+  tree_figures,
+}
 
 with test_tabs
+
+// What the lines under the boxes say of their ranges.
+fn lines(tab: BrowserTab) -> List<Text> { tab.texts(css(".amount [role=alert]")) }
 
 test "a height that's out of range is refused, with the range" {
   tab = open_tab("/")
   enter(tab, "Far wall", each("0.49", "15.01", "-3", "600"))
-  expect tab.texts(css(".amount [role=alert]")) == ["Enter a number from 0.5 to 15."]
+  expect lines(tab) == ["Enter a number from 0.5 to 15."]
   expect tab.value("Far wall") == "6"
   enter(tab, "Far wall", "15")
-  expect tab.count(css(".amount [role=alert]")) == 0
+  expect lines(tab).is_empty()
+}
+
+test "a line follows its range, and shows only while the figure that stood still does" {
+  tab = open_tab("/")
+  enter(tab, "Door 2: From left wall", "99")
+  enter(tab, "Left to right", "8")
+  expect lines(tab) == ["Enter a number from 0 to 6.4."]
+  enter(tab, "Left to right", "4")
+  expect lines(tab).is_empty()
+  enter(tab, "Left to right", "9")
+  expect lines(tab) == ["Enter a number from 0 to 7.4."] and notices(tab).is_empty()
 }
 
 test "a height that's blank or isn't a number changes nothing" {
@@ -46,6 +63,25 @@ test "a slider that's refused goes back" {
   expect tab.value("Tree A: Spread, slider") == "400" and tree_lines(tab).size == 1
 }
 
+test "a tree's line goes when she gives any answer about that tree, or leaves the step" {
+  tab = open_tab("/")
+  add_evergreen(tab)
+  add_bare_tree(tab)
+  tab.type("Tree A: Spread, slider", "700")
+  enter(tab, "Tree B: Height", "5")
+  expect tree_lines(tab).size == 1
+  match each("trunk", "leaves", "step") {
+    "trunk" => enter(tab, "Tree A: From far wall", "3")
+    "leaves" => tab.click(css("[aria-label='Tree A: Leaves'] button", text: "Evergreen"))
+    else => {
+      tab.click("Sun")
+      tab.click("Walls")
+    }
+  }
+
+  expect tree_lines(tab).is_empty()
+}
+
 test "a figure that's out of range is refused, with the range" {
   (field, too_little, too_much, range) = each(
     ("From left wall", "0.29", "8.71", "0.3 to 8.7"),
@@ -58,6 +94,35 @@ test "a figure that's out of range is refused, with the range" {
   enter(tab, "Tree A: {field}", each(too_little, too_much))
   expect tree_figures(tab) == "2.5, 2.5, 6, 4"
   expect tree_lines(tab) == ["Enter a number from {range}."]
+}
+
+test "OK takes the notice and leaves the line, and another step does the opposite" {
+  tab = open_tab("/")
+  enter(tab, "Far wall", "750")
+  line: List<Text> = ["Enter a number from 0.5 to 15."]
+  notice: List<Text> = ["That wasn't taken. Far wall takes 0.5 to 15 m, and is still 6 m."]
+  expect lines(tab) == line and notices(tab) == notice
+  if each(true, false) {
+    tab.click("OK")
+    expect lines(tab) == line and notices(tab).is_empty()
+  } else {
+    tab.click("Plants")
+    tab.click("Walls")
+    expect lines(tab).is_empty() and notices(tab) == notice
+  }
+}
+
+test "a spread that's too wide gets a line if she slides it, and a notice too if she types it" {
+  tab = open_tab("/")
+  tab.click("Add a tree")
+  line: List<Text> = [
+    "A tree can't be wider than it's high, and this one would be 5 m across and 4 m high.",
+  ]
+  tab.type("Tree A: Spread, slider", "500")
+  expect tree_lines(tab) == line and notices(tab).is_empty()
+  enter(tab, "Tree A: Spread", "5")
+  expect tree_lines(tab) == line and notices(tab) == [refusal_of(:tree_spread)]
+  expect tab.value("Tree A: Spread") == "3"
 }
 
 test "a height that's refused as she leaves for the plan is reported there" {
@@ -90,6 +155,25 @@ test "a door's width that's refused as she removes the door above it is still re
   tab.type("Door 2: Width", "160")
   tab.click("Remove door 1")
   expect notices(tab) == ["That wasn't taken. Door 2: Width takes 0.6 to 2 m, and is still 1.6 m."]
+}
+
+test "a notice outlasts a row that she removes, but not one that another tab removes" {
+  (step, add, field, remove) = each(
+    ("Walls", "Add a door", "Door 1: Width", "Remove door 1"),
+    ("Walls", "Add a tree", "Tree A: From left wall", "Remove tree A"),
+    ("Habits", "Add a seat", "Seat 1: From left wall", "Remove seat 1"),
+  )
+  is_here = each(true, false)
+  (tab, other) = (open_step(step), open_step(step))
+  for _ in 0..2 { tab.click(add) }
+  enter(tab, field, "99")
+  remover = if is_here { tab } else { other }
+  remover.click(remove)
+  expect notices(tab).size == if is_here { 1 } else { 0 }
+
+  // The row that moved up has taken its place.
+  tab.press_in("{field}, slider", "right")
+  expect notices(tab).is_empty()
 }
 
 test "a notice goes once she gives a figure that's taken, even the one that stood" {

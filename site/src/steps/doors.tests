@@ -96,6 +96,15 @@ test "she's told to measure to a door's nearer edge, and where both edges then a
   expect door_edges(tab)[1] == "It runs from 3.4 to 5 m from the left wall."
 }
 
+test "a new door goes in the middle of the wall that has the fewest" {
+  tab = open_tab("/")
+  tab.click("Add a door")
+  tab.click("Add a door")
+  expect (tab.value("Door 3: Wall"), tab.value("Door 4: Wall")) == ("right", "left")
+  edges = "It runs from 3.5 to 4.5 m from the far wall."
+  expect door_edges(tab)[2..] == [edges, edges]
+}
+
 // The edges of the floor in front of a door: left, top, right and bottom. This works them out for
 // itself, so don't merge it with `Courtyard.doorway`.
 pub fn doorway_of(door: Door, yard: Courtyard) -> (Int, Int, Int, Int) {

@@ -18,6 +18,18 @@ test "her habits outlast a reload" {
   expect tab.texts(css(".cans")) == ["That's more than 7 watering cans of 10 L."]
 }
 
+test "her limit is rounded to a whole liter, and counted in watering cans" {
+  (typed, shown, count) = each(
+    ("5", "5", "part of a watering can"),
+    ("10", "10", "1 watering can"),
+    ("19.5", "20", "2 watering cans"),
+  )
+  tab = open_step("Habits")
+  enter(tab, "Liters a week", typed)
+  expect tab.value("Liters a week") == shown
+  expect tab.texts(css(".cans")) == ["That's {count} of 10 L."]
+}
+
 test "she's told to measure a seat to its middle" {
   expect open_step("Habits")
     .has_text(css(".question:has(.item)"), "Measure to the middle of each seat.")

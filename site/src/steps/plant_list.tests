@@ -74,6 +74,13 @@ test "a heart doesn't bend the rules, and she's told why" {
   ]
 }
 
+test "an empty plan has one notice, and leaves a favorite's reason to the list" {
+  tab = open_plan(0, favorites: ["Lemon"])
+  expect tab.texts(css(".unmet"))
+    == ["Nothing on the list suits these answers. The list below says why, plant by plant."]
+  expect standing(tab, :lemon) == "Not enough water left"
+}
+
 fn shrink_to_6_by_6(tab: BrowserTab) {
   tab.click("Walls")
   enter(tab, "Left to right", "6")

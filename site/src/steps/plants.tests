@@ -68,6 +68,34 @@ test "the cards of the plants that the olive shades name it" {
   ) == [note, "", "", "", "", note]
 }
 
+// Of the jasmine's four days, this tree shades it only on 21 July.
+test "a card names her tree if it takes sun on just one of the four days" {
+  tab = open_step("Plants")
+  before = (names(tab), tab.texts(css(".place")))
+  tab.click("Walls")
+  add_evergreen(tab, left: "2", far: "7", height: "5", spread: "1")
+  tab.click("Plants")
+  expect (names(tab), tab.texts(css(".place"))) == before
+  expect names(tab)[1] == "Poet's jasmine"
+  expect tab.texts(css(".plant:nth-child(2) .shade-note"))
+    == ["These hours allow for the shade of your tree."]
+  expect tab.texts(css(".plant:nth-child(2) .gauge b"))[1] == "5.4 to 6.1 h"
+}
+
+test "with two trees, a card gives them both the credit, and names them before the planned ones" {
+  tab = open_step("Walls")
+  add_evergreen(tab)
+  add_bare_tree(tab)
+  tab.click("Plants")
+  expect names(tab)[4] == "Lady palm"
+  expect tab.has_text(
+    css(".plant:nth-child(5) .reason"),
+    "Your trees keep the worst of the summer sun off it.",
+  )
+  expect tab.texts(css(".plant:nth-child(5) .shade-note"))
+    == ["These hours allow for the shade of your tree A, your tree B, the lemon and the olive."]
+}
+
 // The floor under the clivia and the acanthus is dim too, but that's what they like.
 test "the cards of the trees and climbers whose floor is too dim say to buy them tall" {
   tab = open_step("Plants")

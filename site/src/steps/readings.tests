@@ -2,7 +2,7 @@
 import test_tabs { css, wait }
 import ../helpers { enter, open_step }
 import ./shadow_helpers {
-  corrections, look_back_to, measure, set_near_wall, status_of_plan, verdicts,
+  corrections, look_back_to, measure, measure_at, set_near_wall, status_of_plan, verdicts,
 }
 
 with test_tabs
@@ -81,6 +81,32 @@ test "a wall that casts no shadow gets no correction" {
   expect verdicts(tab) == ["That doesn't agree."]
   expect corrections(tab).is_empty()
   expect tab.has_text(css(".reading"), "can't show which answer is wrong")
+}
+
+test "a shadow that disagrees says so if none was expected, or none with an edge on the floor" {
+  (when, wall, meters, expected) = each(
+    ("2026-12-21T12:30", "Far wall", "2", "that wall was in the sun and cast no shadow"),
+    ("2026-12-21T08:30", "Right wall", "3", "its edge wouldn't be on the floor"),
+  )
+  tab = open_step("Shadow")
+  measure_at(tab, when, wall, meters)
+  expect tab.is_visible("That doesn't agree. By your answers, {expected}.")
+}
+
+test "if a height or a bearing would explain a shadow, she's offered both" {
+  tab = open_step("Shadow")
+  measure_at(tab, "2026-12-21T12:30", "Near wall", "3")
+  expect verdicts(tab) == ["That doesn't agree."]
+  expect tab.has_text(css(".reading"), "Either of these would explain it")
+  expect corrections(tab) == ["Make the near wall 2.15 m", "Make the bearing 49°"]
+}
+
+test "if neither would, she's told so, and offered nothing" {
+  tab = open_step("Shadow")
+  measure_at(tab, "2026-06-21T12:35", "Near wall", "7")
+  expect tab.is_visible("That doesn't agree. By your answers, it would reach 0.45 m.")
+  expect tab.has_text(css(".reading"), "No one change explains it.")
+  expect corrections(tab).is_empty()
 }
 
 test "a wrong height is corrected, and the correction can be undone" {

@@ -1,6 +1,6 @@
 // What she's asked to measure, and the form that takes it.
 import test_tabs { css, wait }
-import ../helpers { add_evergreen, enter, open_step }
+import ../helpers { add_bare_tree, add_evergreen, enter, open_step }
 import ./shadow_helpers { look_back_to, measure, verdicts }
 
 with test_tabs
@@ -112,4 +112,12 @@ test "with a tree, she's told to measure clear of its shade, and the wall's shad
 
   // The picture is of that day in February, and not of today.
   expect tab.count(css(".floor-shade ellipse")) == if leaves == "Evergreen" { 1 } else { 0 }
+}
+
+test "with two trees, she's told to measure clear of them both" {
+  tab = open_step("Walls")
+  add_evergreen(tab)
+  add_bare_tree(tab)
+  tab.click("Shadow")
+  expect tab.is_visible("This checks only the walls, so measure clear of your trees' shade.")
 }
