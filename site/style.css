@@ -121,8 +121,8 @@ input[type=range] { touch-action: pan-y pinch-zoom }
 
 /* A press that leaves a box can get its figure refused. Until that press ends, the complaint mustn't
    move the button that it's on, and the notice mustn't catch it. */
-:is(.amount, .tree) > small { animation: take-room 1ms }
-main:active small { animation-play-state: paused }
+.complaint { animation: take-room 1ms }
+main:active .complaint { animation-play-state: paused }
 main:active ~ * .toasts, main:active ~ * .toasts * { pointer-events: none }
 
 @keyframes take-room { from { position: absolute; opacity: 0 } }

@@ -38,6 +38,14 @@ pub fn remove_reading(reading: Reading) {
   @saved.change(it => it.readings.retain(other => other != reading))
 }
 
+// How many doors, seats and trees she has removed in this tab. Each one renumbers the later rows.
+pub var rows_removed = 0
+
+fn remove_row(change: pure fn(edit Courtyard)) {
+  change_yard(change)
+  @rows_removed += 1
+}
+
 // Another tab may have removed a row since it was drawn, so each of these checks its index.
 
 pub fn set_door(index: Size, door: Door) {
@@ -45,7 +53,7 @@ pub fn set_door(index: Size, door: Door) {
 }
 
 pub fn remove_door(index: Size) {
-  change_yard(it => if index < it.doors.size { _ = it.doors.remove(index) })
+  remove_row(it => if index < it.doors.size { _ = it.doors.remove(index) })
 }
 
 pub fn move_seat(index: Size, x: Int, y: Int) {
@@ -55,7 +63,7 @@ pub fn move_seat(index: Size, x: Int, y: Int) {
 }
 
 pub fn remove_seat(index: Size) {
-  change_yard(it => if index < it.seats.size { _ = it.seats.remove(index) })
+  remove_row(it => if index < it.seats.size { _ = it.seats.remove(index) })
 }
 
 pub fn set_tree(index: Size, tree: Tree) {
@@ -63,5 +71,5 @@ pub fn set_tree(index: Size, tree: Tree) {
 }
 
 pub fn remove_tree(index: Size) {
-  change_yard(it => if index < it.trees.size { _ = it.trees.remove(index) })
+  remove_row(it => if index < it.trees.size { _ = it.trees.remove(index) })
 }

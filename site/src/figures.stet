@@ -1,6 +1,4 @@
-// The answers that she types as figures, and the notice that she gets when one is refused. A notice
-// outlasts its box, since leaving a box is often leaving the step too.
-import widgets/toasts
+// The answers that she gives as figures, by typing or by sliding.
 import ./answers
 import ./rules/courtyard { Wall }
 
@@ -21,10 +19,8 @@ pub type Figure =
   | seat_x(Size)
   | seat_y(Size)
   | liters
-  | new_shadow
 
-// The amount that stands, where it has slid to. There's none for a row that has been removed, or
-// for a shadow that she has yet to give.
+// The amount that stands, where it has slid to. There's none for a row that has been removed.
 pub fn amount_of(figure: Figure) -> Int? {
   yard = answers.yard
   match figure {
@@ -43,34 +39,5 @@ pub fn amount_of(figure: Figure) -> Int? {
     :seat_x(index) => yard.seat_area(try yard.seats.get(index)).center.x
     :seat_y(index) => yard.seat_area(try yard.seats.get(index)).center.y
     :liters => answers.wishes.liters
-    :new_shadow => none
-  }
-}
-
-// What stood when each figure was last refused.
-var refused = Map<Figure, Int?>()
-
-pub action refuse(figure: Figure, reason: Text) {
-  restart if running for figure
-
-  @refused[figure] = amount_of(figure)
-
-  // Only a toast with a button can be taken down again, which is done by stopping its caller.
-  _ = await toasts.show_with_button("That wasn't taken. {reason}", "OK", kind: :error, duration: 0s)
-}
-
-pub fn withdraw_notice(figure: Figure) { refuse.stop_for(figure) }
-
-// Call this once a row has gone. The later ones have moved up, but their figures haven't changed.
-pub fn keep_notices() {
-  @refused = Map.of(@refused.keys(), figure => (figure, amount_of(figure)))
-}
-
-// A correction, an Undo or another tab can change an answer while its box is out of sight.
-task withdraw_stale_notices {
-  restart on answers.yard, answers.wishes
-
-  for figure, amount in @refused {
-    if amount_of(figure) != amount { withdraw_notice(figure) }
   }
 }

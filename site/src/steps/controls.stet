@@ -2,6 +2,7 @@
 import icons { Icon }
 import widgets/toasts
 import ../figures { Figure }
+import ../refusals { RangeLine }
 import ../slider { Slider }
 import ../words
 
@@ -19,8 +20,8 @@ fn Unit.text(self, amount: Int) -> Text {
   "{@shown(amount)}{if self is :degrees | :coordinate { "" } else { " " }}{@symbol}"
 }
 
-// A slider to play with, and a box for an exact figure. `on.change` only gets amounts in range. If
-// it turns some of those down too, `proviso` says which.
+// A slider to play with, and a box for an exact figure. `on.change` only gets the amounts that
+// refusals.stet lets through.
 pub view Amount(
   label: Str,
   figure: Figure,
@@ -29,23 +30,19 @@ pub view Amount(
   unit: Unit,
   on.change: Int,
   context: Str = "",
-  proviso: Str = "",
 ) {
-  // What the amount was when an entry was refused. The complaint goes once that changes.
-  var refused_at: Int? = none
   live name = if context.is_empty() { "{label}" } else { "{context}: {label}" }
 
   fn enter(typed: F64) {
-    parts = (typed * F64(unit.parts)).round().to_int(low, high)
-    if parts is some(valid) { on.change(valid) }
     standing = figures.amount_of(figure) else return
-    @refused_at = if parts is none { standing } else { none }
-    if parts == standing {
-      figures.withdraw_notice(figure)
-    } else {
-      range = "{unit.shown(low)} to {unit.text(high)} {proviso}"
-      figures.refuse(figure, "{@name} takes {range.trim()}, and is still {unit.text(standing)}.")
-    }
+    range = "{unit.shown(low)} to {unit.text(high)}{refusals.proviso(figure) else ""}"
+    reason = "{@name} takes {range}, and is still {unit.text(standing)}."
+    parts = (typed * F64(unit.parts)).round().to_int(low, high)
+    if refusals.vet_typed(figure, parts, reason) is some(taken) { on.change(taken) }
+  }
+
+  fn slide_to(parts: Int) {
+    if refusals.vet(figure, parts) { on.change(parts) }
   }
 
   amount = figures.amount_of(figure) else return
@@ -59,10 +56,7 @@ pub view Amount(
       max={high}
       step={unit.slider_step}
       amount={amount}
-      on.slide={
-        @refused_at = none
-        on.change(value.clamp(low, high))
-      }
+      on.slide={slide_to(value.clamp(low, high))}
     />
     <span class="input">
       <input
@@ -73,11 +67,7 @@ pub view Amount(
       />
       <span>{unit.symbol}</span>
     </span>
-    if @refused_at == amount {
-      <small class="danger" role="alert">
-        "Enter a number from {unit.shown(low)} to {unit.shown(high)}."
-      </small>
-    }
+    <RangeLine figure={figure} low={unit.shown(low)} high={unit.shown(high)}/>
   </div>
 }
 
@@ -93,12 +83,7 @@ pub view Choice(label: Str, options: [Str], chosen: Int, on.choose: Size) {
 // For a list that's keyed by position. A new key replaces the button when a row goes, so the second
 // half of a double click is dropped, and doesn't remove the row that moved up.
 pub view RemoveButton(label: Str, rows: Int, on.remove) {
-  fn remove() {
-    on.remove()
-    figures.keep_notices()
-  }
-
-  <button key={rows} class="ghost icon end" aria-label={label} on.click={remove()}>
+  <button key={rows} class="ghost icon end" aria-label={label} on.click={on.remove()}>
     <Icon name={icons.x}/>
   </button>
 }

@@ -1,6 +1,7 @@
 // The part of the first step that asks about the trees that are already there.
 import icons { Icon }
 import ../answers { change_yard }
+import ../refusals { TreeLine }
 import ../rules/courtyard { Courtyard, most_trees, trunk_margin }
 import ../rules/trees { Tree, TreeHeight, TreeSpread }
 import ../words
@@ -18,29 +19,17 @@ pub view OwnTrees(yard: Courtyard) {
   </Question>
 }
 
-// A size that was refused, and the tree as it was then. The complaint goes once that changes.
-data Refusal { tree: Tree, height: TreeHeight, spread: TreeSpread }
-
 view TreeFields(yard: Courtyard, index: Size, tree: Tree) {
-  var refusal: Refusal? = none
   live name = "Tree {words.tree_letter(index)}"
   live trunk = yard.standing(tree).trunk
 
   fn replace_with(changed: Tree) {
-    @refusal = none
+    refusals.withdraw(:tree_line(index))
     answers.set_tree(index, changed)
   }
 
   fn move_to(x: Int, y: Int) {
     replace_with(Tree { ..tree, trunk: yard.point_inside(x, y, trunk_margin) })
-  }
-
-  fn resize(height: TreeHeight, spread: TreeSpread) {
-    if spread > height {
-      @refusal = Refusal { tree, height, spread }
-    } else {
-      replace_with(Tree { ..tree, height, spread })
-    }
   }
 
   <div class="item tree" tabindex="-1">
@@ -76,9 +65,8 @@ view TreeFields(yard: Courtyard, index: Size, tree: Tree) {
       figure={:tree_height(index)}
       low={trees.lowest_tree}
       high={trees.highest_tree}
-      proviso="but no less than its spread of {words.meters(tree.spread)}"
       unit={:meters}
-      on.change={resize(TreeHeight(value), tree.spread)}
+      on.change={replace_with(Tree { ..tree, height: TreeHeight(value) })}
     />
     <Amount
       context={@name}
@@ -86,15 +74,10 @@ view TreeFields(yard: Courtyard, index: Size, tree: Tree) {
       figure={:tree_spread(index)}
       low={trees.narrowest_tree}
       high={trees.widest_tree}
-      proviso="but no more than its height of {words.meters(tree.height)}"
       unit={:meters}
-      on.change={resize(tree.height, TreeSpread(value))}
+      on.change={replace_with(Tree { ..tree, spread: TreeSpread(value) })}
     />
-    if @refusal is some(refused) and refused.tree == tree {
-      <small class="danger" role="alert">
-        "A tree can't be wider than it's high, and this one would be {words.meters(refused.spread)} across and {words.meters(refused.height)} high."
-      </small>
-    }
+    <TreeLine index={index}/>
     <Choice
       label="{@name}: Leaves"
       options={["Evergreen", "Bare in winter"]}

@@ -1,10 +1,10 @@
 // The second step has the owner measure a shadow, to check her answers.
 import locale
 import ../answers
-import ../figures
 import ../picture/frame { Frame }
 import ../picture/picture { Picture }
 import ../picture/tape { Tape }
+import ../refusals
 import ../rules/courtyard { Courtyard, Wall }
 import ../rules/floor { Distance }
 import ../rules/shadow_check {
@@ -110,13 +110,10 @@ view MeasureForm(yard: Courtyard) {
   // She may leave without pressing Check.
   fn check_range() {
     if @meters is none or @reach is not none {
-      figures.withdraw_notice(:new_shadow)
+      refusals.withdraw_shadow_notice()
     } else {
       range = "0 to {words.meters(@span)}"
-      figures.refuse(
-        :new_shadow,
-        "The {@wall.name} wall's shadow takes {range}, and none was added.",
-      )
+      refusals.refuse_shadow("The {@wall.name} wall's shadow takes {range}, and none was added.")
     }
   }
 
@@ -129,7 +126,7 @@ view MeasureForm(yard: Courtyard) {
       @problem = "The sun was down at that time. Check the time, and the city in the first step."
     } else if @reach is some(reach) {
       answers.add_reading(Reading { at: @moment, wall: @wall, reach: Distance(reach) })
-      figures.withdraw_notice(:new_shadow)
+      refusals.withdraw_shadow_notice()
       (@meters, @picked_wall) = (none, none)
     } else {
       @problem = "Enter a distance from 0 to {words.meters(@span)}, which is where you said the opposite wall is."
