@@ -4,6 +4,7 @@ import time { Month }
 import ./rules/courtyard { Latitude }
 import ./rules/sky { Season, Sun }
 import ./slider { Slider }
+import ./steps/controls { Choice }
 import ./words
 
 // These take in the longest day at any latitude that's allowed.
@@ -39,11 +40,12 @@ action play(latitude: Latitude) {
 }
 
 pub view SeasonChoice() {
-  <div class="segmented" role="group" aria-label="Season">
-    for choice in Season.all {
-      <button aria-pressed={@season == choice} on.click={@season = choice}>{choice.label}</button>
-    }
-  </div>
+  <Choice
+    label="Season"
+    options={Season.all.map(it => it.label)}
+    chosen={Int(@season)}
+    on.choose={@season = Season.all[value]}
+  />
 }
 
 pub view TimeOfDay(latitude: Latitude) {

@@ -12,7 +12,7 @@ import ../rules/shadow_check {
 }
 import ../rules/sky { Sun, month_at, sun_at }
 import ../words
-import ./controls { Question }
+import ./controls { Choice, Question }
 import ./readings { Readings }
 
 var now = Clock.now()
@@ -59,10 +59,12 @@ pub view ShadowStep(yard: Courtyard) {
     "A wall's shadow gives away its height and the way that it faces. Step outside with a tape measure, or skip this for now."
   </p>
   <Question title="When are you looking?">
-    <div class="segmented" role="group" aria-label="When">
-      <button aria-pressed={not @is_earlier} on.click={@is_earlier = false}>"Now"</button>
-      <button aria-pressed={@is_earlier} on.click={@is_earlier = true}>"I looked earlier"</button>
-    </div>
+    <Choice
+      label="When"
+      options={["Now", "I looked earlier"]}
+      chosen={if @is_earlier { 1 } else { 0 }}
+      on.choose={@is_earlier = value == 1}
+    />
     if @is_earlier {
       <label>
         "Date and time, by this device's clock" <input type="datetime-local" value={edit @earlier}/>
