@@ -59,8 +59,8 @@ pub fn hours_between(least: Int, most: Int) -> Text {
   if least == most { hours(most) } else { "{in_hours(least)} to {hours(most)}" }
 }
 
-// The day that a month is judged by.
-pub fn day_in(month: Month) -> Text { "21 {time.month_names[month - 1]}" }
+// The day that a month is judged by, such as "21 June".
+pub fn twenty_first_of(month: Month) -> Text { "21 {time.month_names[month - 1]}" }
 
 pub fn clock(minute: Int) -> Text { "{minute / 60}:{(minute % 60).zero_pad(2)}" }
 

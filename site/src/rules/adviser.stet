@@ -29,7 +29,7 @@ claim every square_meters in 4..=400 { 3 <= plants_to_choose(square_meters) <= 8
 pub fn advise(survey: Survey, wishes: Wishes) -> Plan {
   claim identical(result.yard, survey.yard) and result.limit == wishes.liters
   claim result.watering == wishes.watering
-  claim result.liters() <= wishes.liters
+  claim result.liters_needed_a_week() <= wishes.liters
   claim every planting in result.plantings {
     not wishes.declined.has(planting.plant)
       and planting.plant.dry_days >= wishes.watering.days_between
@@ -239,7 +239,8 @@ fn best_idea_before(
   }
 
   if scent(plant) != :unscented { return best_idea(plant, plan, spots, wishes, ray) }
-  left = 2 * plan.limit - plan.half_liters_a_week() - half_liters_a_week(plant, plan.watering)
+  left =
+    2 * plan.limit - plan.half_liters_poured_a_week() - half_liters_a_week(plant, plan.watering)
   affordable = followers.filter(second => half_liters_a_week(second.plant, plan.watering) <= left)
   best = try ranked_spots(plant, plan, spots, wishes, ray).first_where(spot => {
     leaves_a_place(plan, Planting { plant, spot: spot.point }, affordable)

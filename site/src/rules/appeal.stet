@@ -48,7 +48,7 @@ pub fn of_plant(plant: Plant, plan: Plan, wishes: Wishes) -> Int {
   if loves_shade(plant) and not chosen.any(loves_shade) { points += 35 }
 
   // A plant that takes most of the water that's left crowds out several others.
-  share_of_water = 100 * Int(plant.liters) / max(1, plan.limit - plan.liters())
+  share_of_water = 100 * Int(plant.liters) / max(1, plan.limit - plan.liters_needed_a_week())
   points - max(0, share_of_water - 35)
 }
 

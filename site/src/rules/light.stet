@@ -2,7 +2,7 @@
 import time { Month }
 import ./beam_lemmas { clears, comes_first }
 import ./beams {
-  crosses, is_on_the_floor, gets_over_the_walls, passes_through, sees_the_sun, top_of,
+  crosses, gets_over_the_walls, is_on_the_floor, passes_through, sees_the_sun, top_of,
 }
 import ./courtyard { Courtyard, Height, Wall }
 import ./floor { Elevation, Point }
@@ -127,12 +127,12 @@ pub spec fn gets_through(
 pub type Day { pub readonly month: Month, pub readonly rays: List<Ray> }
   where rays.size == sky.steps_per_day
 
-pub fn day_in(yard: Courtyard, month: Month) -> Day {
+pub fn day_for_month(yard: Courtyard, month: Month) -> Day {
   Day { month, rays: day_of_rays(month, yard.location.latitude, yard.bearing) }
 }
 
-pub fn day_of(yard: Courtyard, season: Season) -> Day {
-  day_in(yard, season.month(yard.location.latitude))
+pub fn day_for_season(yard: Courtyard, season: Season) -> Day {
+  day_for_month(yard, season.month(yard.location.latitude))
 }
 
 // Every figure for hours of sun that the page shows or uses is this one, or is proved equal to it.
@@ -214,10 +214,10 @@ pub type FourDays {
 pub fn FourDays.new(yard: Courtyard) -> FourDays {
   (early, middle, late) = summer_months(yard.location.latitude)
   FourDays {
-    winter: day_of(yard, :winter),
-    early: day_in(yard, early),
-    middle: day_in(yard, middle),
-    late: day_in(yard, late),
+    winter: day_for_season(yard, :winter),
+    early: day_for_month(yard, early),
+    middle: day_for_month(yard, middle),
+    late: day_for_month(yard, late),
   }
 }
 
@@ -307,8 +307,8 @@ pub proof fn raising_a_wall_never_adds_sun(
     }
   }
 
-  claim sun_minutes(raised, spot, day_in(raised, month), height, planned)
-    <= sun_minutes(yard, spot, day_in(yard, month), height, planned)
+  claim sun_minutes(raised, spot, day_for_month(raised, month), height, planned)
+    <= sun_minutes(yard, spot, day_for_month(yard, month), height, planned)
 }
 
 // `wooded` has all of her trees and maybe others, and `more` does the same for the planned ones.
@@ -325,8 +325,8 @@ pub proof fn adding_a_tree_never_adds_sun(
   require every tree in yard.trees { wooded.trees.has(tree) }
   require every tree in planned { more.has(tree) }
 
-  claim sun_minutes(wooded, spot, day_in(wooded, month), height, more)
-    <= sun_minutes(yard, spot, day_in(yard, month), height, planned)
+  claim sun_minutes(wooded, spot, day_for_month(wooded, month), height, more)
+    <= sun_minutes(yard, spot, day_for_month(yard, month), height, planned)
 
   prove every tree in yard.trees { wooded.own_trees().has(yard.standing(tree)) }
   prove every tree in crowns_in(yard, month) { crowns_in(wooded, month).has(tree) }

@@ -13,8 +13,9 @@ test "the example's corners and middle get the sun that was worked out for them"
     (450, 400, [0, 342, 432]),
   )
   yard = example()
-  expect Season.all.map(season => Int(sun_minutes(yard, Point { x, y }, day_of(yard, season))))
-    == expected
+  expect Season.all.map(
+    season => Int(sun_minutes(yard, Point { x, y }, day_for_season(yard, season)))
+  ) == expected
   for index, month in [12, 3, 6] {
     expect almanac.minutes_of_sun(yard, Point { x, y }, month).allows(expected[index])
   }
@@ -36,7 +37,7 @@ test "any spot of any courtyard gets the almanac's hours, in any month" (
   spot = yard.point_inside(point.x, point.y, 1)
   for height in [0, elevation] {
     expect almanac.minutes_of_sun(yard, spot, month, height)
-      .allows(sun_minutes(yard, spot, day_in(yard, month), height))
+      .allows(sun_minutes(yard, spot, day_for_month(yard, month), height))
   }
 }
 
@@ -47,7 +48,7 @@ test "ordinary courtyards get the almanac's hours, and it's seldom in any doubt"
     spot = Point { x: 1 + rng.below(yard.width - 1), y: 1 + rng.below(yard.depth - 1) }
     month = Month(1 + rng.below(12))
     count = almanac.minutes_of_sun(yard, spot, month)
-    expect count.allows(sun_minutes(yard, spot, day_in(yard, month)))
+    expect count.allows(sun_minutes(yard, spot, day_for_month(yard, month)))
     if count.least > 0 { sunny += 1 }
     if count.least < count.most { in_doubt += 1 }
   }
@@ -78,7 +79,7 @@ test "ordinary trees take the hours that the almanac says, at any height" {
 
     yard = Courtyard { ..treeless, trees }
     spot = Point { x: 1 + rng.below(899), y: 1 + rng.below(799) }
-    (height, day) = (Elevation(rng.below(400)), day_in(yard, Month(1 + rng.below(12))))
+    (height, day) = (Elevation(rng.below(400)), day_for_month(yard, Month(1 + rng.below(12))))
     minutes = sun_minutes(yard, spot, day, height)
     expect almanac.minutes_of_sun(yard, spot, day.month, height).allows(minutes)
     if minutes < sun_minutes(treeless, spot, day, height) { shaded += 1 }
@@ -130,7 +131,7 @@ test "south of the equator, the winter sun falls at the foot of the south wall" 
     heights,
   }
 
-  winter = day_of(yard, :winter)
+  winter = day_for_season(yard, :winter)
   expect sun_minutes(yard, Point { x: 450, y: 50 }, winter) == 0
   expect sun_minutes(yard, Point { x: 450, y: 750 }, winter) > 240
 }
@@ -139,7 +140,7 @@ test "each season's day is taken from its own month, in either hemisphere" {
   (latitude, months) = each((3163, [12, 3, 6]), (0, [12, 3, 6]), (-3392, [6, 9, 12]))
   yard = Courtyard { ..example(), location: Location { latitude, longitude: 0 } }
   for index, season in Season.all {
-    expect day_of(yard, season) == day_in(yard, Month(months[index]))
+    expect day_for_season(yard, season) == day_for_month(yard, Month(months[index]))
   }
 }
 
@@ -164,14 +165,14 @@ test "the sun at a spot doesn't depend on which wall the owner stands against" (
 ) {
   spot = yard.point_inside(point.x, point.y, 10)
   same_spot = Point { x: spot.y, y: yard.width - spot.x }
-  expect sun_minutes(turned(yard), same_spot, day_in(turned(yard), month))
-    == sun_minutes(yard, spot, day_in(yard, month))
+  expect sun_minutes(turned(yard), same_spot, day_for_month(turned(yard), month))
+    == sun_minutes(yard, spot, day_for_month(yard, month))
 }
 
 // One ray of this day goes straight into the near right corner, between the tops of its two walls.
 // That once gave 78 minutes from one side and 72 from the other.
 test "a ray that goes straight into a corner has to clear the higher wall" {
   yard = Courtyard { ..example(), bearing: 4 }
-  expect sun_minutes(yard, Point { x: 850, y: 600 }, day_in(yard, 3)) == 72
-  expect sun_minutes(turned(yard), Point { x: 600, y: 50 }, day_in(turned(yard), 3)) == 72
+  expect sun_minutes(yard, Point { x: 850, y: 600 }, day_for_month(yard, 3)) == 72
+  expect sun_minutes(turned(yard), Point { x: 600, y: 50 }, day_for_month(turned(yard), 3)) == 72
 }

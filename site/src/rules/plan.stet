@@ -146,7 +146,8 @@ pub fn Plan.new(yard: Courtyard, limit: Liters, watering: Watering) -> Plan {
   Plan { yard, days: FourDays(yard), limit, watering, plantings: [] }
 }
 
-pub fn Plan.liters(self) -> Int {
+// What the plants need. She may pour more, since each watering is rounded up.
+pub fn Plan.liters_needed_a_week(self) -> Int {
   claim result == @plantings.sum(planting => Int(planting.plant.liters)) and result <= @limit
 
   @plantings.sum(planting => Int(planting.plant.liters))
@@ -154,15 +155,17 @@ pub fn Plan.liters(self) -> Int {
 
 // What one watering of the whole plan takes.
 pub fn Plan.half_liters_each(self) -> Int {
-  claim result == @plantings.sum(planting => half_liters_each(planting.plant, @watering))
+  // A week of these is a week of every plant's amount.
+  claim result * @watering.times_a_week()
+    == @plantings.sum(planting => half_liters_a_week(planting.plant, @watering))
 
   // If she pours that at every watering, she uses no more than she can spare.
-  claim result * @watering.times_a_week() == @half_liters_a_week() <= 2 * @limit
+  claim result * @watering.times_a_week() == @half_liters_poured_a_week() <= 2 * @limit
 
   @plantings.sum(planting => half_liters_each(planting.plant, @watering))
 }
 
-pub fn Plan.half_liters_a_week(self) -> Int {
+pub fn Plan.half_liters_poured_a_week(self) -> Int {
   @plantings.sum(planting => half_liters_a_week(planting.plant, @watering))
 }
 
@@ -184,7 +187,7 @@ pub fn Plan.can_water(self, plant: Plant) -> Bool {
   spec poured = @plantings.sum(planting => half_liters_a_week(planting.plant, @watering))
   claim result == (half_liters_a_week(plant, @watering) <= 2 * @limit - poured)
 
-  @half_liters_a_week() + half_liters_a_week(plant, @watering) <= 2 * @limit
+  @half_liters_poured_a_week() + half_liters_a_week(plant, @watering) <= 2 * @limit
 }
 
 pub fn Plan.has_room_for(self, planting: Planting) -> Bool {

@@ -1,8 +1,8 @@
 import ./almanac
 import ./courtyard { Heights, example }
 import ./light { SunRange }
-import ./trees { Tree, TreeHeight, TreeSpread }
 import ./samples { at }
+import ./trees { Tree, TreeHeight, TreeSpread }
 
 test "a spot has to suit a plant in both seasons" {
   var plan = Plan(Courtyard { ..example(), has_fountain: false }, 500, :weekly)
@@ -30,7 +30,7 @@ test "the water may reach the limit, but not pass it" {
   plan.add(at(:fern, 850, 750))
   expect plan.add(at(:aspidistra, 770, 760)) fails :too_thirsty
   plan.add(at(:clivia, 770, 760))
-  expect plan.liters() == 15
+  expect plan.liters_needed_a_week() == 15
 }
 
 // A fern and a clivia need 15 L. Watered every day, they get 14 and 3.5 L.
@@ -42,7 +42,7 @@ test "the limit counts what she pours, and not just what the plants need" {
     expect plan.add(at(:clivia, 770, 760)) fails :too_thirsty
   } else {
     plan.add(at(:clivia, 770, 760))
-    expect plan.liters() == 15 and plan.half_liters_a_week() == 35
+    expect plan.liters_needed_a_week() == 15 and plan.half_liters_poured_a_week() == 35
   }
 }
 

@@ -6,7 +6,7 @@ import time { Month }
 import ./beams { gets_over_the_walls, is_on_the_floor, passes_through }
 import ./courtyard { Courtyard, Door }
 import ./floor { Point }
-import ./light { crowns_in, day_in, sun_minutes }
+import ./light { crowns_in, day_for_month, sun_minutes }
 import ./plan { Plan, Planting, blocks_a_door, crowds_her_trees, has_right_light }
 import ./plants { Hours, Plant, light_needs }
 import ./sky { Ray, day_of_rays }
@@ -357,7 +357,7 @@ proof fn the_hours_are_the_promised_ones(
 ) {
   require is_on_the_floor(yard, planting.spot)
 
-  spec (day, height) = (day_in(yard, month), planting.plant.light_height())
+  spec (day, height) = (day_for_month(yard, month), planting.plant.light_height())
   claim sun_minutes(yard, planting.spot, day, height) == minutes_today(yard, planting, month)
   claim grown_minutes(yard, planting, plantings, day)
     == minutes_when_grown(yard, planting, plantings, month)

@@ -97,7 +97,7 @@ pub spec fn allows_scent(first: Planting, plan: Plan, spots: [Spot], wishes: Wis
 pub spec fn can_follow(second: Planting, first: Planting, plan: Plan) -> Bool {
   both =
     half_liters_a_week(first.plant, plan.watering) + half_liters_a_week(second.plant, plan.watering)
-  plan.half_liters_a_week() + both <= 2 * plan.limit
+  plan.half_liters_poured_a_week() + both <= 2 * plan.limit
     and not first.canopy().overlaps(second.canopy())
     and none_is_starved(plan.yard, plan.plantings + [first] + [second])
 }
@@ -147,7 +147,7 @@ pub proof fn a_longer_plan_opens_nothing(plan: Plan, earlier: Plan, spots: [Spot
   } by {
     prove plan.plantings[..earlier.plantings.size] == earlier.plantings
     prove plan.plantings == earlier.plantings + plan.plantings[earlier.plantings.size..]
-    prove earlier.half_liters_a_week() <= plan.half_liters_a_week()
+    prove earlier.half_liters_poured_a_week() <= plan.half_liters_poured_a_week()
     starving.fewer_plants_starve_none(
       plan.yard,
       earlier.plantings + [planting],

@@ -78,12 +78,12 @@ fn spells(day: Day, holds: fn(Ray) -> Bool) -> List<Spell> {
 }
 
 test "the tiles cover the floor exactly" (yard: Courtyard) {
-  areas = tiles(yard, light.day_of(yard, :summer)).map(tile => tile.area)
+  areas = tiles(yard, light.day_for_season(yard, :summer)).map(tile => tile.area)
   expect areas.sum(it => Int(it.right - it.left) * (it.bottom - it.top))
     == Int(yard.width) * yard.depth
 }
 
 test "a spot's sunny spells add up to its hours of sun" (yard: Courtyard, landmark: Landmark) {
-  (spot, day) = (landmark.point(yard), light.day_of(yard, :summer))
+  (spot, day) = (landmark.point(yard), light.day_for_season(yard, :summer))
   expect sunny_spells(yard, spot, day).sum(it => it.to - it.from) == sun_minutes(yard, spot, day)
 }

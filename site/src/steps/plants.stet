@@ -80,7 +80,7 @@ pub view PlantsStep(plan: Plan, wishes: Wishes) {
   if not plan.plantings.is_empty() {
     (early, middle, late) = summer_months(plan.yard.location.latitude)
     <p class="lead">
-      "Each is drawn full-grown, and has the light that it needs on the shortest day of winter, and on {words.day_in(early)}, {words.day_in(middle)} and {words.day_in(late)}. Other months can be much dimmer or brighter, so look under Sun for the year on the floor at its spot."
+      "Each is drawn full-grown, and has the light that it needs on the shortest day of winter, and on {words.twenty_first_of(early)}, {words.twenty_first_of(middle)} and {words.twenty_first_of(late)}. Other months can be much dimmer or brighter, so look under Sun for the year on the floor at its spot."
     </p>
   }
   <ShadowStatus yard={plan.yard}/>
@@ -120,7 +120,8 @@ view WaterBar(plan: Plan) {
     <p>
       <Icon name={icons.droplets}/>
       <span>
-        <b class="figure">"{plan.liters()} L"</b><Prose text=" of your {plan.limit} L a week"/>
+        <b class="figure">"{plan.liters_needed_a_week()} L"</b>
+        <Prose text=" of your {plan.limit} L a week"/>
       </span>
     </p>
     <div aria-hidden="true">
@@ -135,13 +136,13 @@ view WaterBar(plan: Plan) {
 }
 
 view EachWatering(plan: Plan) {
-  week = plan.half_liters_a_week()
+  week = plan.half_liters_poured_a_week()
 
   <p class="each-watering">
     <b><Prose text="Each watering takes {words.liters(plan.half_liters_each())} in all."/></b>
     <span class="muted">
       " The amounts are for the hottest week, and cooler ones need less."
-      if week > 2 * plan.liters() {
+      if week > 2 * plan.liters_needed_a_week() {
         <Prose text=" They're rounded up, so you'll pour {words.liters(week)} in that week, which is still within your limit."/>
       }
     </span>

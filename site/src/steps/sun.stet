@@ -7,7 +7,7 @@ import ../picture/mosaic { Legend, Mosaic }
 import ../picture/picture { Picture, Tag, pointed_at }
 import ../rules/courtyard { Courtyard }
 import ../rules/floor { Point }
-import ../rules/light { day_of, sun_minutes }
+import ../rules/light { day_for_season, sun_minutes }
 import ../rules/sky { Season }
 import ../rules/sun_map { Landmark, tiles }
 import ../words
@@ -67,7 +67,7 @@ pub view SunStage(yard: Courtyard) {
 }
 
 view SunMap(frame: Frame, spot: Point) {
-  live day = day_of(frame.yard, daylight.season)
+  live day = day_for_season(frame.yard, daylight.season)
 
   <Picture frame={frame} sun={none} month={@day.month} aria-label="A map of the hours of sun">
     view ground() { <Mosaic tiles={tiles(frame.yard, @day)}/> }
@@ -91,7 +91,7 @@ pub view SunStep(yard: Courtyard) {
 
   <h2>"See where the sun falls"</h2>
   <p class="lead">
-    "These are the hours of direct sun on the floor, on the shortest day, at the equinox and on the longest day. Summer here is {words.day_in(Season.summer.month(yard.location.latitude))}."
+    "These are the hours of direct sun on the floor, on the shortest day, at the equinox and on the longest day. Summer here is {words.twenty_first_of(Season.summer.month(yard.location.latitude))}."
     if not yard.trees.is_empty() {
       " They count the shade of the trees that you have, and not of any that are planned."
     }
@@ -116,9 +116,9 @@ fn corner_row(yard: Courtyard, landmark: Landmark) -> CornerRow {
   spot = landmark.point(yard)
   CornerRow {
     landmark,
-    winter: sun_minutes(yard, spot, day_of(yard, :winter)),
-    equinox: sun_minutes(yard, spot, day_of(yard, :equinox)),
-    summer: sun_minutes(yard, spot, day_of(yard, :summer)),
+    winter: sun_minutes(yard, spot, day_for_season(yard, :winter)),
+    equinox: sun_minutes(yard, spot, day_for_season(yard, :equinox)),
+    summer: sun_minutes(yard, spot, day_for_season(yard, :summer)),
   }
 }
 

@@ -2,7 +2,7 @@
 import time
 import ../rules/courtyard { Courtyard }
 import ../rules/floor { Point }
-import ../rules/light { day_in, sun_minutes }
+import ../rules/light { day_for_month, sun_minutes }
 import ../rules/sun_map { Spell, daytime, sunny_spells }
 import ../words
 
@@ -22,7 +22,7 @@ pub view YearChart(yard: Courtyard, spot: Point) {
 }
 
 view MonthRow(yard: Courtyard, spot: Point, month: time.Month) {
-  live day = day_in(yard, month)
+  live day = day_for_month(yard, month)
   live sunny = sunny_spells(yard, spot, @day)
 
   <li>
