@@ -3,13 +3,13 @@ import ./appeal
 import ./plan { Plan, Planting, has_right_light, starves, suits }
 import ./plants { Plant, harvest, scent }
 import ./pouring { half_liters_a_week }
-import ./prospects {
+import ./proof/adviser_spec {
   allows_scent, could_add, could_add_both, could_add_fruit, could_add_scent, could_but_for_shade,
   could_plant, fits_beside, grew_from, had_its_turn, has_a_sunny_spot, has_fruit, has_scent,
   is_scented_option, is_welcome, wishes_unmet,
 }
+import ./proof/plan_spec { none_is_starved }
 import ./sky { Ray }
-import ./starving { none_is_starved }
 import ./survey { Spot, Survey, are_surveyed }
 import ./wishes { Objection, Wishes }
 
@@ -94,7 +94,7 @@ pub fn advise(survey: Survey, wishes: Wishes) -> Plan {
     if not add_best(edit plan, Plant.all, spots, wishes) { break }
   }
 
-  proof prospects.no_turn_comes_again(plan, favored, spots, wishes)
+  proof adviser_spec.no_turn_comes_again(plan, favored, spots, wishes)
   plan
 }
 
@@ -117,8 +117,8 @@ fn place_favorites(survey: Survey, wishes: Wishes) -> Plan {
 
     spec before = plan
     _ = add_best(edit plan, [favorite], survey.spots, wishes)
-    proof prospects.no_turn_comes_again(plan, before, survey.spots, wishes)
-    proof prospects.a_longer_plan_opens_nothing(plan, before, survey.spots, wishes)
+    proof adviser_spec.no_turn_comes_again(plan, before, survey.spots, wishes)
+    proof adviser_spec.a_longer_plan_opens_nothing(plan, before, survey.spots, wishes)
   }
 
   plan
@@ -165,7 +165,7 @@ fn meet_wishes(edit plan: Plan, spots: [Spot], wishes: Wishes) {
     spec before = plan
     adopt(edit plan, idea, wishes)
     prove has_fruit(plan)
-    proof prospects.scent_can_follow(before, idea.planting, plan, spots, wishes)
+    proof adviser_spec.scent_can_follow(before, idea.planting, plan, spots, wishes)
   }
 
   if lacks_fruit(plan, wishes) { _ = add_best(edit plan, fruit_plants(), spots, wishes) }

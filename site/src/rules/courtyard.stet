@@ -170,7 +170,7 @@ pub fn Courtyard.fountain_area(self) -> Circle {
   Circle { center: @middle(), radius: fountain_radius }
 }
 
-pub fn Courtyard.is_in_the_way(self, circle: Circle) -> Bool {
+pub fn Courtyard.overlaps_seat_or_fountain(self, circle: Circle) -> Bool {
   @seats.any(seat => @seat_area(seat).overlaps(circle))
     or (@has_fountain and @fountain_area().overlaps(circle))
 }

@@ -31,10 +31,10 @@ test "a door slides by the length of its own wall" {
 test "seats are in the way, and so is the fountain if there is one" {
   yard = example()
   in_the_middle = Circle { center: Point { x: 450, y: 480 }, radius: 30 }
-  expect yard.is_in_the_way(in_the_middle)
-  expect not Courtyard { ..yard, has_fountain: false }.is_in_the_way(in_the_middle)
-  expect yard.is_in_the_way(Circle { center: Point { x: 700, y: 501 }, radius: 30 })
-  expect not yard.is_in_the_way(Circle { center: Point { x: 700, y: 500 }, radius: 30 })
+  expect yard.overlaps_seat_or_fountain(in_the_middle)
+  expect not Courtyard { ..yard, has_fountain: false }.overlaps_seat_or_fountain(in_the_middle)
+  expect yard.overlaps_seat_or_fountain(Circle { center: Point { x: 700, y: 501 }, radius: 30 })
+  expect not yard.overlaps_seat_or_fountain(Circle { center: Point { x: 700, y: 500 }, radius: 30 })
 }
 
 test "every seat is in the way, and not just the first" {
@@ -44,5 +44,5 @@ test "every seat is in the way, and not just the first" {
     Point { x: 200, y: 600 },
   ]
   yard = Courtyard { ..example(), seats }
-  expect yard.is_in_the_way(Circle { center: each(seats), radius: 1 })
+  expect yard.overlaps_seat_or_fountain(Circle { center: each(seats), radius: 1 })
 }

@@ -1,7 +1,7 @@
 // Shapes on the courtyard's floor. Every length is a whole number of centimeters, so that no rule
 // depends on rounding.
 import json { Json }
-import ./specks { Speck }
+import ./proof/floor_spec { Speck }
 
 pub const longest_side = 2000
 
@@ -37,9 +37,9 @@ pub fn Circle.covers(self, point: Point) -> Bool {
 }
 
 pub fn Circle.overlaps(self, other: Circle) -> Bool {
-  claim if @radius > 0 and other.radius > 0 { result == specks.share_floor(self, other) }
+  claim if @radius > 0 and other.radius > 0 { result == floor_spec.share_floor(self, other) }
 
-  proof specks.circles_meet_if_their_radii_span_the_gap(self, other)
+  proof floor_spec.circles_meet_if_their_radii_span_the_gap(self, other)
   reach = Int(@radius) + other.radius
   @center.squared_distance(other.center) < reach * reach
 }
@@ -53,7 +53,7 @@ pub fn Circle.reaches_into(self, area: Rectangle) -> Bool {
     y: @center.y.clamp(area.top, area.bottom),
   }
 
-  proof specks.the_nearest_point_decides(self, area, nearest)
+  proof floor_spec.the_nearest_point_decides(self, area, nearest)
   @covers(nearest)
 }
 

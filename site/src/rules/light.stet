@@ -1,11 +1,11 @@
 // How much direct sun reaches a spot on the floor, or a place in the air above it.
 import time { Month }
-import ./beam_lemmas { clears, comes_first }
-import ./beams {
-  crosses, gets_over_the_walls, is_on_the_floor, passes_through, sees_the_sun, top_of,
-}
 import ./courtyard { Courtyard, Height, Wall }
 import ./floor { Elevation, Point }
+import ./proof/light_spec {
+  crosses, gets_over_the_walls, is_on_the_floor, passes_through, sees_the_sun, top_of,
+}
+import ./proof/wall_lemmas { clears, comes_first }
 import ./sky { Ray, RayPart, Season, day_of_rays, is_winter, minutes_per_step, summer_months }
 import ./trees { Tree }
 
@@ -37,7 +37,7 @@ pub fn wall_ahead(yard: Courtyard, spot: Point, ray: Ray) -> Wall {
     }
   }
 
-  proof beam_lemmas.a_ray_meets_the_walls_that_come_first(yard, spot, 0, ray)
+  proof wall_lemmas.a_ray_meets_the_walls_that_come_first(yard, spot, 0, ray)
   side: Wall = if ray.across > 0 { :right } else { :left }
   end: Wall = if ray.along > 0 { :near } else { :far }
   if ray.along == 0 { return side }
@@ -65,8 +65,8 @@ pub fn clears_walls(yard: Courtyard, spot: Point, ray: Ray, height: Elevation = 
 
   if ray.up <= 0 { return false }
   wall = wall_ahead(yard, spot, ray)
-  proof beam_lemmas.a_ray_meets_the_walls_that_come_first(yard, spot, height, ray)
-  proof beam_lemmas.clearing_the_higher_clears_both(yard, wall, spot, height, ray)
+  proof wall_lemmas.a_ray_meets_the_walls_that_come_first(yard, spot, height, ray)
+  proof wall_lemmas.clearing_the_higher_clears_both(yard, wall, spot, height, ray)
   yard.gap_to(wall, spot) * ray.up >= (Int(yard.height(wall)) - height) * approach(ray, wall)
 }
 

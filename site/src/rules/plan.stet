@@ -5,7 +5,7 @@ import ./floor { Circle, Point }
 import ./light { Exposure, FourDays, exposure }
 import ./plants { Plant, light_needs, tree_height }
 import ./pouring { half_liters_a_week, half_liters_each }
-import ./starving { is_starved, none_is_starved }
+import ./proof/plan_spec { is_starved, none_is_starved }
 import ./trees { Tree, TreeHeight, TreeSpread }
 import ./wishes { Watering }
 
@@ -83,10 +83,10 @@ pub fn starves(yard: Courtyard, days: FourDays, planting: Planting, plantings: [
 
   proof {
     crowns = trees_around(planting, plantings)
-    starving.the_crowns_are_the_other_trees(yard, planting, plantings, crowns, days.winter)
-    starving.the_crowns_are_the_other_trees(yard, planting, plantings, crowns, days.early)
-    starving.the_crowns_are_the_other_trees(yard, planting, plantings, crowns, days.middle)
-    starving.the_crowns_are_the_other_trees(yard, planting, plantings, crowns, days.late)
+    plan_spec.the_crowns_are_the_other_trees(yard, planting, plantings, crowns, days.winter)
+    plan_spec.the_crowns_are_the_other_trees(yard, planting, plantings, crowns, days.early)
+    plan_spec.the_crowns_are_the_other_trees(yard, planting, plantings, crowns, days.middle)
+    plan_spec.the_crowns_are_the_other_trees(yard, planting, plantings, crowns, days.late)
   }
 
   not is_enough(planting.plant, grown_sun(yard, days, planting, plantings))
@@ -138,7 +138,7 @@ pub type Plan {
   claim every planting in @plantings { not crowds_her_trees(@yard, planting) }
   // No full-grown plant reaches a seat, the fountain or another plant.
   claim every later, planting in @plantings {
-    not @yard.is_in_the_way(planting.canopy())
+    not @yard.overlaps_seat_or_fountain(planting.canopy())
       and every earlier in 0..later { not @plantings[earlier].canopy().overlaps(planting.canopy()) }
   }
 
@@ -177,7 +177,7 @@ pub fn Plan.with_only(self, plants: [Plant]) -> Plan {
   claim identical(result.yard, @yard) and result.limit == @limit and result.watering == @watering
 
   kept = @plantings.filter(planting => plants.has(planting.plant))
-  proof starving.fewer_plants_starve_none(@yard, kept, @plantings)
+  proof plan_spec.fewer_plants_starve_none(@yard, kept, @plantings)
   Plan { ..copy self, plantings: kept }
 }
 
@@ -194,7 +194,7 @@ pub fn Plan.has_room_for(self, planting: Planting) -> Bool {
   fits_between_walls(@yard, planting)
     and not blocks_a_door(@yard, planting)
     and not crowds_her_trees(@yard, planting)
-    and not @yard.is_in_the_way(planting.canopy())
+    and not @yard.overlaps_seat_or_fountain(planting.canopy())
     and not @plantings.any(other => other.canopy().overlaps(planting.canopy()))
 }
 
@@ -202,7 +202,7 @@ pub fn Plan.has_room_for(self, planting: Planting) -> Bool {
 pub fn Plan.is_too_shady_for(self, planting: Planting) -> Bool {
   claim result == is_starved(@yard, planting, @plantings + [planting])
 
-  proof starving.only_a_tree_starves_others(@yard, @plantings, planting)
+  proof plan_spec.only_a_tree_starves_others(@yard, @plantings, planting)
   starves(@yard, @days, planting, @plantings)
 }
 
@@ -210,7 +210,7 @@ pub fn Plan.is_too_shady_for(self, planting: Planting) -> Bool {
 pub fn Plan.is_harmed_by(self, planting: Planting) -> Bool {
   claim result == any other in @plantings { is_starved(@yard, other, @plantings + [planting]) }
 
-  proof starving.only_a_tree_starves_others(@yard, @plantings, planting)
+  proof plan_spec.only_a_tree_starves_others(@yard, @plantings, planting)
   if planting.tree() is none { return false }
   grown = @plantings + [planting]
   @plantings.any(other => starves(@yard, @days, other, grown))

@@ -1,8 +1,8 @@
 // A full-grown tree, whether it's hers or planned: the shade that it casts and the room it takes.
 import json { Json }
-import ./beams { passes_through }
-import ./crown_lemmas { stays_clear }
 import ./floor { Circle, Distance, Elevation, Point }
+import ./proof/crown_lemmas { stays_clear }
+import ./proof/light_spec { passes_through }
 import ./sky { Ray, RayPart }
 
 pub const lowest_tree = 200

@@ -1,5 +1,6 @@
-// The geometry that claims are worded in. None of it runs.
-import ./floor { Circle, Point, Rectangle }
+// The shapes on the floor that the claims in floor.stet and promises.stet are worded in, and the
+// lemmas about them. None of it runs.
+import ../floor { Circle, Point, Rectangle }
 
 // A place that needn't be on a whole centimeter, so that a claim misses no sliver between two
 // Points. It's `x / parts` from the left wall, and `y / parts` from the far wall.

@@ -1,14 +1,14 @@
 // What could still go into a plan, at the spots that the adviser tries. These are the words of the
 // claims in adviser.stet, and none of this runs.
-import ./courtyard { Courtyard }
-import ./plan {
+import ../courtyard { Courtyard }
+import ../plan {
   Plan, Planting, blocks_a_door, crowds_her_trees, fits_between_walls, has_right_light,
 }
-import ./plants { Plant, harvest, scent }
-import ./pouring { half_liters_a_week }
-import ./starving { is_starved, none_is_starved }
-import ./survey { Spot }
-import ./wishes { Wishes }
+import ../plants { Plant, harvest, scent }
+import ../pouring { half_liters_a_week }
+import ../survey { Spot }
+import ../wishes { Wishes }
+import ./plan_spec { is_starved, none_is_starved }
 
 // Whether `Plan.add` would take this planting, and she'd be glad of it.
 pub spec fn could_plant(plan: Plan, planting: Planting, wishes: Wishes) -> Bool {
@@ -46,7 +46,7 @@ pub spec fn fits_beside(others: [Planting], planting: Planting, yard: Courtyard)
     and fits_between_walls(yard, planting)
     and not blocks_a_door(yard, planting)
     and not crowds_her_trees(yard, planting)
-    and not yard.is_in_the_way(planting.canopy())
+    and not yard.overlaps_seat_or_fountain(planting.canopy())
     and every other in others { not other.canopy().overlaps(planting.canopy()) }
 }
 
@@ -148,7 +148,7 @@ pub proof fn a_longer_plan_opens_nothing(plan: Plan, earlier: Plan, spots: [Spot
     prove plan.plantings[..earlier.plantings.size] == earlier.plantings
     prove plan.plantings == earlier.plantings + plan.plantings[earlier.plantings.size..]
     prove earlier.half_liters_poured_a_week() <= plan.half_liters_poured_a_week()
-    starving.fewer_plants_starve_none(
+    plan_spec.fewer_plants_starve_none(
       plan.yard,
       earlier.plantings + [planting],
       plan.plantings + [planting],

@@ -1,10 +1,10 @@
 // What it means for a wall or a tree to shade a spot, for the claims in light.stet. None of it
 // runs. It follows a ray through space, and calls none of the code that it judges, so don't merge
 // the two.
-import ./courtyard { Courtyard, Wall }
-import ./floor { Point }
-import ./sky { Ray }
-import ./trees { Tree }
+import ../courtyard { Courtyard, Wall }
+import ../floor { Point }
+import ../sky { Ray }
+import ../trees { Tree }
 
 // A place on the line from a spot toward the sun, which is `steps / parts` rays out from the spot.
 pub spec data Stretch { steps: Int, parts: Int }

@@ -3,16 +3,16 @@
 // one slip can't change both. Don't merge them with that code. They do take the sample list's
 // figures and the sun's track as given.
 import time { Month }
-import ./beams { gets_over_the_walls, is_on_the_floor, passes_through }
-import ./courtyard { Courtyard, Door }
-import ./floor { Point }
-import ./light { crowns_in, day_for_month, sun_minutes }
-import ./plan { Plan, Planting, blocks_a_door, crowds_her_trees, has_right_light }
-import ./plants { Hours, Plant, light_needs }
-import ./sky { Ray, day_of_rays }
-import ./specks { Speck }
-import ./starving { grown_minutes, is_starved }
-import ./trees { Tree }
+import ../courtyard { Courtyard, Door }
+import ../floor { Point }
+import ../light { crowns_in, day_for_month, sun_minutes }
+import ../plan { Plan, Planting, blocks_a_door, crowds_her_trees, has_right_light }
+import ../plants { Hours, Plant, light_needs }
+import ../sky { Ray, day_of_rays }
+import ../trees { Tree }
+import ./floor_spec { Speck }
+import ./light_spec { gets_over_the_walls, is_on_the_floor, passes_through }
+import ./plan_spec { grown_minutes, is_starved }
 
 spec fn is_under_leaves(planting: Planting, speck: Speck) -> Bool {
   speck.is_within(planting.plant.spread / 2, planting.spot.x, planting.spot.y)
@@ -170,7 +170,7 @@ proof fn a_crowded_tree_is_found(tree: Tree, planting: Planting) {
   }
 
   spec width = if is_low and tree.height - tree.spread >= 150 { 60 } else { tree.spread }
-  specks.circles_meet_if_their_widths_span_the_gap(
+  floor_spec.circles_meet_if_their_widths_span_the_gap(
     planting.spot, planting.plant.spread, tree.trunk, width,
   )
 }
@@ -372,7 +372,7 @@ proof fn the_hours_are_the_promised_ones(
 
   prove every ray: Ray {
     every other in plantings {
-      starving.is_in_the_way(other, planting, yard, month, ray)
+      plan_spec.is_crown_in_the_way(other, planting, yard, month, ray)
         == (other != planting and casts_shade_on(planting, other, yard, month, ray))
     }
   } by {
@@ -409,6 +409,6 @@ proof fn a_planned_trees_shade_is_counted(
   month: Month,
   ray: Ray,
 ) {
-  claim starving.is_in_the_way(other, planting, yard, month, ray)
+  claim plan_spec.is_crown_in_the_way(other, planting, yard, month, ray)
     == (other != planting and casts_shade_on(planting, other, yard, month, ray))
 }

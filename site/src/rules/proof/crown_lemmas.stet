@@ -1,8 +1,8 @@
-// The steps from a crown as beams.stet describes it to the sums that trees.stet does.
-import ./beams { Stretch, is_in_crown, passes_through }
-import ./floor { Elevation, Point }
-import ./sky { Ray }
-import ./trees { Tree }
+// The steps from a crown as light_spec.stet describes it to the sums that trees.stet does.
+import ../floor { Elevation, Point }
+import ../sky { Ray }
+import ../trees { Tree }
+import ./light_spec { Stretch, is_in_crown, passes_through }
 
 // `x`, `y` and `z` are twice the way from the ray's start to the crown's middle.
 pub proof fn the_nearest_place_decides(

@@ -1,9 +1,9 @@
-// The steps from the walls as beams.stet describes them to the sums that light.stet does.
-import ./beams { Stretch, crosses, is_on_the_floor, is_over, is_stopped_by }
-import ./courtyard { Courtyard, Wall }
-import ./floor { Elevation, Point }
-import ./light { approach }
-import ./sky { Ray }
+// The steps from the walls as light_spec.stet describes them to the sums that light.stet does.
+import ../courtyard { Courtyard, Wall }
+import ../floor { Elevation, Point }
+import ../light { approach }
+import ../sky { Ray }
+import ./light_spec { Stretch, crosses, is_on_the_floor, is_over, is_stopped_by }
 
 // A ray is heading for this wall, and reaches no other sooner.
 pub spec fn comes_first(yard: Courtyard, wall: Wall, spot: Point, ray: Ray) -> Bool {

@@ -1,15 +1,15 @@
 // What it means for planned trees to starve a plant. These are the words of the claims in plan.stet
-// and prospects.stet, and none of this runs.
+// and adviser_spec.stet, and none of this runs.
 import time { Month }
-import ./beams { passes_through }
-import ./courtyard { Courtyard }
-import ./light { Day, FourDays, crowns_in, is_in_leaf, is_lit }
-import ./plan { Planting }
-import ./plants { light_needs }
-import ./sky { Ray }
-import ./trees { Tree }
+import ../courtyard { Courtyard }
+import ../light { Day, FourDays, crowns_in, is_in_leaf, is_lit }
+import ../plan { Planting }
+import ../plants { light_needs }
+import ../sky { Ray }
+import ../trees { Tree }
+import ./light_spec { passes_through }
 
-pub spec fn is_in_the_way(
+pub spec fn is_crown_in_the_way(
   other: Planting,
   planting: Planting,
   yard: Courtyard,
@@ -30,7 +30,7 @@ pub spec fn still_reaches(
   ray: Ray,
 ) -> Bool {
   is_lit(yard, crowns_in(yard, month), planting.spot, ray, planting.plant.light_height())
-    and every other in plantings { not is_in_the_way(other, planting, yard, month, ray) }
+    and every other in plantings { not is_crown_in_the_way(other, planting, yard, month, ray) }
 }
 
 pub spec fn grown_minutes(
