@@ -39,7 +39,17 @@ pub fn Circle.covers(self, point: Point) -> Bool {
 pub fn Circle.overlaps(self, other: Circle) -> Bool {
   claim if @radius > 0 and other.radius > 0 { result == floor_spec.share_floor(self, other) }
 
-  proof floor_spec.circles_meet_if_their_radii_span_the_gap(self, other)
+  proof {
+    if @radius > 0 and other.radius > 0 {
+      floor_spec.circles_meet_if_their_widths_span_the_gap(
+        @center,
+        2 * @radius,
+        other.center,
+        2 * other.radius,
+      )
+    }
+  }
+
   reach = Int(@radius) + other.radius
   @center.squared_distance(other.center) < reach * reach
 }

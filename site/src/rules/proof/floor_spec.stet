@@ -33,42 +33,7 @@ pub spec fn share_floor(first: Circle, second: Circle) -> Bool {
   any speck: Speck { speck.is_under(first) and speck.is_under(second) }
 }
 
-pub proof fn circles_meet_if_their_radii_span_the_gap(first: Circle, second: Circle) {
-  spec (across, along) = (first.center.x - second.center.x, first.center.y - second.center.y)
-  spec reach = first.radius + second.radius
-  claim if first.radius > 0 and second.radius > 0 {
-    share_floor(first, second) == (across * across + along * along < reach * reach)
-  }
-
-  // The way from one center to the other is no longer than a detour through a speck under both.
-  prove every speck: Speck {
-    if speck.is_under(first) and speck.is_under(second) {
-      across * across + along * along < reach * reach
-    }
-  } by {
-    triangle_inequality(
-      first.center.x * speck.parts - speck.x,
-      first.center.y * speck.parts - speck.y,
-      first.radius * speck.parts,
-      speck.x - second.center.x * speck.parts,
-      speck.y - second.center.y * speck.parts,
-      second.radius * speck.parts,
-    )
-  }
-
-  // This speck divides the line between the centers in the ratio of the radii.
-  spec between = Speck {
-    x: first.center.x * second.radius + second.center.x * first.radius,
-    y: first.center.y * second.radius + second.center.y * first.radius,
-    parts: reach,
-  }
-
-  if first.radius > 0 and second.radius > 0 and across * across + along * along < reach * reach {
-    prove between.is_under(first) and between.is_under(second)
-  }
-}
-
-// The same for circles that are known by their widths, which may be odd.
+// These circles are known by their widths, since a crown's may be odd.
 pub proof fn circles_meet_if_their_widths_span_the_gap(
   first: Point,
   first_width: Int,
@@ -84,6 +49,7 @@ pub proof fn circles_meet_if_their_widths_span_the_gap(
       and speck.is_within_half(second_width, second.x, second.y)
   }
 
+  // The way from one center to the other is no longer than a detour through a speck under both.
   prove every speck: Speck {
     if speck.is_within_half(first_width, first.x, first.y)
         and speck.is_within_half(second_width, second.x, second.y) {
@@ -100,6 +66,7 @@ pub proof fn circles_meet_if_their_widths_span_the_gap(
     )
   }
 
+  // This speck divides the line between the centers in the ratio of the widths.
   spec between = Speck {
     x: first.x * second_width + second.x * first_width,
     y: first.y * second_width + second.y * first_width,
