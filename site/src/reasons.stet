@@ -1,9 +1,9 @@
 // Puts the advice into words: where each plant goes, and why.
 import unicode
-import ./rules/adviser { Outcome }
 import ./rules/appeal
 import ./rules/courtyard { Courtyard, Wall }
 import ./rules/light { FourDays, exposure, takes_sun }
+import ./rules/outcomes { Outcome }
 import ./rules/plan { Plan, Planting, is_enough }
 import ./rules/plants { Hours, Plant, harvest, light_needs, no_limit, scent, tree_height }
 import ./rules/pouring { half_liters_each }

@@ -1,12 +1,10 @@
-import random
+import ./appeal
 import ./courtyard { Courtyard, Heights, Location, example }
 import ./floor { Point }
+import ./outcomes { Outcome, outcome }
+import ./plan { Planting, has_right_light }
+import ./samples { plants_for }
 import ./trees { Tree }
-import ./samples { draw_courtyard }
-
-fn plants_for(yard: Courtyard, wishes: Wishes) -> List<Plant> {
-  advise(Survey(yard), wishes).plantings.map(planting => planting.plant)
-}
 
 test "the example gets fruit, an evening scent and something for its dark corner" {
   chosen = plants_for(example(), Wishes {})
@@ -20,13 +18,6 @@ test "someone who wants neither scent nor fruit gets neither" {
   chosen = plants_for(example(), Wishes { scent: :unwanted, fruit: :unwanted })
   expect chosen.size >= 3
   expect chosen.all(plant => harvest(plant) is none and scent(plant) == :unscented)
-}
-
-test "a two-story riad gets fruit and scent" {
-  heights = Heights { far: 700, right: 700, near: 700, left: 700 }
-  chosen = plants_for(Courtyard { ..example(), heights }, Wishes {})
-  expect chosen.any(plant => harvest(plant) is not none)
-  expect chosen.any(plant => scent(plant) != :unscented)
 }
 
 test "her own tree uses none of her liters" {
@@ -78,41 +69,9 @@ test "a favorite is left out if its rounded amounts would pass her limit" {
   expect outcome(:lemon, advise(surveyed, wishes), surveyed, wishes) == expected
 }
 
-// An olive and a lavender need 23 L, but watered every day they get 21 and 3.5 L.
-test "fruit and scent go in together only if there's water for their rounded amounts" {
-  (liters, expected): (plan.Liters, List<Plant>) =
-    each((20, [:lavender]), (24, [:olive]), (25, [:olive, :lavender]))
-  declined = Plant.all.filter(plant => plant is not :olive | :lavender)
-  expect plants_for(example(), Wishes { liters, watering: :daily, declined }) == expected
-}
-
 test "favorites go first, in the order that she asked, while the water lasts" {
   wishes = Wishes { liters: 70, favorites: [:bitter_orange, :pomegranate, :rosemary] }
   expect plants_for(example(), wishes)[..2] == [Plant.bitter_orange, :rosemary]
-}
-
-test "favorites that fill the plan don't cost her the fruit and scent that she wants" {
-  favorites: List<Plant> = [:clivia, :aspidistra, :acanthus, :aloe, :lady_palm, :fern]
-  yard = Courtyard { ..example(), width: 1200, depth: 1200 }.with_height(:near, 900)
-  chosen = plants_for(yard, Wishes { favorites, watering: :daily })
-  expect chosen[..6] == favorites
-  expect chosen.any(plant => harvest(plant) is not none)
-  expect chosen.any(plant => scent(plant) != :unscented)
-}
-
-// In the first, the pomegranate has to leave its best spot. In the second, an olive would be the
-// best fruit, but would take the whole floor. In the third, any fruit does. In the fourth, its
-// shade would leave a lavender 5.6 h at most, wherever the two stood.
-test "scarce room goes to fruit and scent together, or else to fruit" {
-  (width, depth, expected): (courtyard.Side, courtyard.Side, List<Plant>) = each(
-    (280, 280, [:pomegranate, :lavender, :aloe]),
-    (300, 300, [:pomegranate, :lavender, :aloe]),
-    (240, 240, [:pomegranate]),
-    (280, 270, [:pomegranate, :aloe]),
-  )
-  heights = Heights { far: 50, right: 50, near: 50, left: 50 }
-  yard = Courtyard { location: example().location, bearing: 0, width, depth, heights }
-  expect plants_for(yard, Wishes { liters: 40 }) == expected
 }
 
 test "a tree goes between an afternoon seat and the sun" {
@@ -135,65 +94,6 @@ test "a plan is short only if nothing else could go anywhere" (yard: Courtyard, 
       expect outcome(plant, plan, surveyed, wishes) != :would_fit
     }
   }
-}
-
-// Turning down all that comes after a favorite leaves the plan as it stood at that one's turn.
-test "a favorite's reason is the one that it would get if nothing were planted after it" {
-  set_time_limit(120s)
-  var rng = random.new(5), reasons = Set<Outcome>()
-  for _ in 0..40 {
-    yard = Courtyard { ..example(), width: 500 + rng.below(400), depth: 500 + rng.below(400) }
-    var favorites = Plant.all.list()
-    rng.shuffle(edit favorites)
-    favorites.truncate(1 + rng.below(16))
-    (surveyed, wishes) = (Survey(yard), Wishes { liters: rng.below(300), favorites })
-    plan = advise(surveyed, wishes)
-    for turn, plant in favorites {
-      if plan.has(plant) { continue }
-      so_far = favorites[..turn + 1].list()
-      cut_short = Wishes {
-        ..wishes,
-        favorites: so_far,
-        declined: Plant.all.filter(it => not so_far.has(it)),
-      }
-
-      reason = outcome(plant, plan, surveyed, wishes)
-      expect reason == outcome(plant, advise(surveyed, cut_short), surveyed, cut_short)
-      reasons.add(reason)
-    }
-  }
-
-  expect [Outcome.no_room, :too_thirsty, :too_shady].all(reason => reasons.has(reason))
-}
-
-// This asks `Plan.add` about one spot after another, and takes none of the adviser's shortcuts.
-fn ways_to_add(plant: Plant, plan: Plan, surveyed: Survey) -> List<Plan> {
-  surveyed.spots.filter_map(spot => {
-    planting = Planting { plant, spot: spot.point }
-    if not plan.has_room_for(planting) or not suits(plant, spot.sun_for(plant)) { return none }
-    var longer = copy plan
-    longer.add(planting) catch _ { return none }
-    longer
-  })
-}
-
-test "she gets an olive and a lavender together just when some two spots suit them both" {
-  set_time_limit(120s)
-  wishes = Wishes { declined: Plant.all.filter(plant => plant is not :olive | :lavender) }
-  var rng = random.new(4), both = 0, parted_by_shade = 0
-  for _ in 0..20 {
-    yard =
-      draw_courtyard(edit rng, heights: (50, 299), sides: (410, 469), location: example().location)
-    surveyed = Survey(yard)
-    olives = ways_to_add(:olive, Plan(yard, 150, :weekly), surveyed)
-    is_possible = olives.any(plan => not ways_to_add(:lavender, plan, surveyed).is_empty())
-    plan = advise(surveyed, wishes)
-    expect (plan.plantings.size == 2) == is_possible
-    if is_possible { both += 1 }
-    if outcome(:lavender, plan, surveyed, wishes) == :too_shady { parted_by_shade += 1 }
-  }
-
-  expect both > 0 and parted_by_shade > 0
 }
 
 // These are the smallest and the largest floor for each number of plants.

@@ -1,9 +1,12 @@
 // Values that several files of tests start from.
 import random { Rng }
 import time
+import ./adviser { advise }
 import ./courtyard { Courtyard, Height, Heights, Location, example }
 import ./plan { Planting }
 import ./plants { Plant }
+import ./survey { Survey }
+import ./wishes { Wishes }
 
 // A plant at a spot of the example courtyard.
 pub fn at(plant: Plant, x: Int, y: Int) -> Planting {
@@ -35,4 +38,8 @@ pub fn draw_courtyard(
 fn draw(edit rng: Rng, range: (Int, Int)) -> Int {
   (least, most) = range
   least + rng.below(most - least + 1)
+}
+
+pub fn plants_for(yard: Courtyard, wishes: Wishes) -> List<Plant> {
+  advise(Survey(yard), wishes).plantings.map(planting => planting.plant)
 }

@@ -3,8 +3,8 @@ import unicode
 import ../advice
 import ../answers
 import ../reasons
-import ../rules/adviser { lacks_fruit, lacks_scent }
 import ../rules/courtyard { Courtyard, Wall }
+import ../rules/fruit_and_scent { lacks_fruit, lacks_scent }
 import ../rules/plan { Plan }
 import ../rules/shadow_check { bearing_margin, support_for }
 import ../rules/wishes { Wishes }
