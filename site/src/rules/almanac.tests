@@ -4,8 +4,8 @@
 import ./courtyard { Courtyard, Location, Wall }
 import ./floor { Point }
 import ./plants { Plant }
-import ./trees { Tree }
 import ./samples { utc }
+import ./trees { Tree }
 
 // Every angle here is in degrees.
 fn sin(angle: F64) -> F64 { angle.to_radians().sin() }
@@ -153,6 +153,9 @@ pub fn grown_tree(plant: Plant, trunk: Point) -> Tree? {
     else => none
   }
 }
+
+// A sun that's lower than this makes a shadow's length too sensitive to compare.
+pub const lowest_sun = 10.0
 
 // How far straight out from its foot a wall's shadow reaches, in centimeters.
 pub fn shadow_of(yard: Courtyard, wall: Wall, sun: Sighting) -> F64 {

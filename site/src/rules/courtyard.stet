@@ -30,6 +30,12 @@ pub type DoorWidth = Int where narrowest_door <= it <= widest_door
 // Degrees clockwise from north.
 pub type Bearing = Int where 0 <= it < 360
 
+// The shorter way round.
+pub fn degrees_between(first: Bearing, second: Bearing) -> Int {
+  apart = (Int(first) - second).abs()
+  min(apart, 360 - apart)
+}
+
 // Hundredths of a degree, to the north and to the east.
 pub type Latitude = Int where -6000 <= it <= 6000
 pub type Longitude = Int where -18_000 <= it <= 18_000

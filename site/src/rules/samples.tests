@@ -2,9 +2,11 @@
 import random { Rng }
 import time
 import ./adviser { advise }
-import ./courtyard { Courtyard, Height, Heights, Location, example }
+import ./courtyard { Courtyard, Height, Heights, Location, Wall, example }
+import ./floor { Distance }
 import ./plan { Planting }
 import ./plants { Plant }
+import ./shadow_check { Reading }
 import ./survey { Survey }
 import ./wishes { Wishes }
 
@@ -15,6 +17,13 @@ pub fn at(plant: Plant, x: Int, y: Int) -> Planting {
 
 // Such as utc("2026-06-21T12:30:00").
 pub fn utc(text: Str) -> Moment { time.parse("{text}Z") else panic("{text} isn't a time") }
+
+pub fn on_9_january(clock: Str) -> Moment { utc("2027-01-09T{clock}:00") }
+
+// A shadow that she measured on that day.
+pub fn seen(clock: Str, wall: Wall, reach: Distance) -> Reading {
+  Reading { at: on_9_january(clock), wall, reach }
+}
 
 // Generated values lean toward the ends of their ranges, so this draws a bare courtyard evenly.
 // Each range includes both of its ends.
@@ -40,6 +49,7 @@ fn draw(edit rng: Rng, range: (Int, Int)) -> Int {
   least + rng.below(most - least + 1)
 }
 
+// The plants that the adviser chooses, in its order.
 pub fn plants_for(yard: Courtyard, wishes: Wishes) -> List<Plant> {
   advise(Survey(yard), wishes).plantings.map(planting => planting.plant)
 }

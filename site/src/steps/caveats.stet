@@ -6,7 +6,7 @@ import ../reasons
 import ../rules/courtyard { Courtyard, Wall }
 import ../rules/fruit_and_scent { lacks_fruit, lacks_scent }
 import ../rules/plan { Plan }
-import ../rules/shadow_check { bearing_margin, support_for }
+import ../rules/support { Checked, bearing_margin, support_for }
 import ../rules/wishes { Wishes }
 import ../words
 
@@ -15,7 +15,7 @@ pub view ShadowStatus(yard: Courtyard) {
     :contradicted => <p class="alert danger shadow-status">
       "A shadow that you measured doesn't agree with your answers, so these hours may be wrong. Go back to Shadow before you buy anything."
     </p>
-    :checked(shadows, walls, is_bearing_settled) => {
+    :checked(Checked { shadows, walls, is_bearing_checked }) => {
       others = Wall.all.filter(wall => not walls.has(wall))
       <div>
         <p class="status success shadow-status">
@@ -24,7 +24,7 @@ pub view ShadowStatus(yard: Courtyard) {
         if not others.is_empty() {
           <p class="status warning shadow-status">"Not yet checked: {words.walls(others)}."</p>
         }
-        <BearingStatus is_settled={is_bearing_settled}/>
+        <BearingStatus is_checked={is_bearing_checked}/>
       </div>
     }
     :unchecked => <p class="status warning shadow-status">
@@ -33,8 +33,8 @@ pub view ShadowStatus(yard: Courtyard) {
   }
 }
 
-pub view BearingStatus(is_settled: Bool) {
-  if is_settled {
+pub view BearingStatus(is_checked: Bool) {
+  if is_checked {
     <p class="status success bearing-status">
       "The bearing is checked to within {bearing_margin}°."
     </p>

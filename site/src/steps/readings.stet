@@ -4,7 +4,10 @@ import locale
 import widgets/toasts
 import ../answers
 import ../rules/courtyard { Courtyard }
-import ../rules/shadow_check { Fix, Reading, fixes, judge, shortest_check, support_for }
+import ../rules/fixes { Fix, fixes }
+import ../rules/shadow_check { Reading, judge }
+import ../rules/shadows { shortest_check }
+import ../rules/support { support_for }
 import ../words
 import ./caveats { BearingStatus }
 import ./controls { Question, refuse_undo }
@@ -13,8 +16,8 @@ pub view Readings(yard: Courtyard) {
   <div class="readings" aria-live="polite">
     if not answers.readings.is_empty() {
       <Question title="What the shadows say">
-        if support_for(yard, answers.readings) is :checked(_, _, is_settled) {
-          <BearingStatus is_settled={is_settled}/>
+        if support_for(yard, answers.readings) is :checked(checked) {
+          <BearingStatus is_checked={checked.is_bearing_checked}/>
         }
         for reading in answers.readings.reversed() key (reading.at.ms(), Int(reading.wall)) {
           <ReadingCard yard={yard} reading={reading}/>

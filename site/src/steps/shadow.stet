@@ -7,9 +7,8 @@ import ../picture/tape { Tape }
 import ../refusals
 import ../rules/courtyard { Courtyard, Wall }
 import ../rules/floor { Distance }
-import ../rules/shadow_check {
-  Reading, any_edge_on_floor, easiest_wall, expected_reach, shortest_check,
-}
+import ../rules/shadow_check { Reading }
+import ../rules/shadows { any_edge_on_floor, easiest_wall, expected_reach, shortest_check }
 import ../rules/sky { Sun, month_at, sun_at }
 import ../words
 import ./controls { Choice, Question }
@@ -36,7 +35,7 @@ pub view ShadowStage(yard: Courtyard) {
     aria-label="The shadows that your answers predict"
   >
     if @is_wall_chosen
-        and expected_reach(yard, @wall, @moment) is some(reach)
+        and expected_reach(yard, @wall, @sun.ray(yard.bearing)) is some(reach)
         and 0 < reach < yard.span_from(@wall) {
       <Tape frame={Frame(yard)} wall={@wall} reach={reach} ray={@sun.ray(yard.bearing)}/>
     }
