@@ -34,7 +34,7 @@ fn scented_plants() -> List<Plant> {
 }
 
 // Fruit comes before scent, but leaves water and room for it if there's any way to.
-pub fn meet_wishes(edit plan: Plan, spots: [Spot], wishes: Wishes) {
+internal fn meet_wishes(edit plan: Plan, spots: [Spot], wishes: Wishes) {
   proved require are_surveyed(spots, plan.yard)
   proved require is_welcome(plan, wishes)
   claim is_welcome(plan, wishes) and grew_from(plan, old plan)

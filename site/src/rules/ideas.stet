@@ -8,10 +8,10 @@ import ./survey { Spot, are_surveyed }
 import ./wishes { Wishes }
 
 // `points` are its appeal.
-pub data Idea { planting: Planting, points: Int }
+internal data Idea { planting: Planting, points: Int }
 
 // Returns false if none of these plants can be added.
-pub fn add_best(edit plan: Plan, choices: [Plant], spots: [Spot], wishes: Wishes) -> Bool {
+internal fn add_best(edit plan: Plan, choices: [Plant], spots: [Spot], wishes: Wishes) -> Bool {
   proved require are_surveyed(spots, plan.yard)
   claim grew_from(plan, old plan)
   claim if is_welcome(old plan, wishes) { is_welcome(plan, wishes) }
@@ -32,7 +32,7 @@ pub fn add_best(edit plan: Plan, choices: [Plant], spots: [Spot], wishes: Wishes
   true
 }
 
-pub fn adopt(edit plan: Plan, idea: Idea, wishes: Wishes) {
+internal fn adopt(edit plan: Plan, idea: Idea, wishes: Wishes) {
   // So the panic below is never reached.
   proved require could_plant(plan, idea.planting, wishes)
   claim plan.plantings == old plan.plantings + [idea.planting] and grew_from(plan, old plan)
@@ -41,7 +41,7 @@ pub fn adopt(edit plan: Plan, idea: Idea, wishes: Wishes) {
   plan.add(idea.planting) catch _ { panic("every idea has already passed these checks") }
 }
 
-pub fn best_idea(plant: Plant, plan: Plan, spots: [Spot], wishes: Wishes, ray: Ray) -> Idea? {
+internal fn best_idea(plant: Plant, plan: Plan, spots: [Spot], wishes: Wishes, ray: Ray) -> Idea? {
   proved require are_surveyed(spots, plan.yard)
   claim (result is not none) == could_add(plan, plant, spots, wishes)
   claim if result is some(idea) {
@@ -55,7 +55,7 @@ pub fn best_idea(plant: Plant, plan: Plan, spots: [Spot], wishes: Wishes, ray: R
   idea_at(best, plant, plan, wishes, ray)
 }
 
-pub fn idea_at(spot: Spot, plant: Plant, plan: Plan, wishes: Wishes, ray: Ray) -> Idea {
+internal fn idea_at(spot: Spot, plant: Plant, plan: Plan, wishes: Wishes, ray: Ray) -> Idea {
   Idea {
     planting: Planting { plant, spot: spot.point },
     points: appeal.of_plant(plant, plan, wishes)
@@ -64,7 +64,7 @@ pub fn idea_at(spot: Spot, plant: Plant, plan: Plan, wishes: Wishes, ray: Ray) -
 }
 
 // The open spots, with the most appealing first.
-pub fn ranked_spots(
+internal fn ranked_spots(
   plant: Plant,
   plan: Plan,
   spots: [Spot],
@@ -86,7 +86,7 @@ pub fn ranked_spots(
     .map(((_, spot)) => spot)
 }
 
-pub fn open_spots(plant: Plant, plan: Plan, spots: [Spot], wishes: Wishes) -> List<Spot> {
+internal fn open_spots(plant: Plant, plan: Plan, spots: [Spot], wishes: Wishes) -> List<Spot> {
   proved require are_surveyed(spots, plan.yard)
   claim every spot in result {
     spots.has(spot) and could_but_for_shade(plan, Planting { plant, spot: spot.point }, wishes)
@@ -103,7 +103,7 @@ pub fn open_spots(plant: Plant, plan: Plan, spots: [Spot], wishes: Wishes) -> Li
   spots.filter(spot => is_open_to(plant, spot, plan))
 }
 
-pub fn is_open_to(plant: Plant, spot: Spot, plan: Plan) -> Bool {
+internal fn is_open_to(plant: Plant, spot: Spot, plan: Plan) -> Bool {
   // The survey's figures stand in for the ones that `Plan.add` will work out.
   spec planting = Planting { plant, spot: spot.point }
   claim if spot.is_surveyed(plan.yard) {
