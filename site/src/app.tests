@@ -1,8 +1,27 @@
-// What has to hold on every step.
+// The way through the steps, and what has to hold on every one.
 import test_tabs { css, open_tab, wait }
 import ./helpers { add_evergreen }
 
 with test_tabs
+
+test "README.md's example runs as it's shown" {
+  tab = open_tab("/")
+  tab.click("Check a shadow")
+  tab.click("See the sun")
+  expect tab.texts(css(".corners td:nth-child(2)")) == ["3.8 h", "2.3 h", "0.0 h", "0.0 h", "0.0 h"]
+  tab.click("On to water and habits")
+  tab.click("Show what will grow")
+  expect tab.texts(css(".plant h3"))
+    == ["Lemon", "Poet's jasmine", "Clivia", "Olive", "Acanthus", "Grapevine"]
+  expect tab.is_visible("131 L of your 150 L a week")
+  for line in [
+    "By the right wall, 3.7 m from the far wall and 1.2 m from the right wall",
+    "Give it 25 L twice a week",
+    "Expect lemons for much of the year. It's fragrant by day, 2.4 m from a seat.",
+  ] {
+    expect tab.has_text(css(".plant:first-child"), line)
+  }
+}
 
 test "every step that gives hours of sun warns her when a shadow contradicts them" {
   tab = open_tab("/")
