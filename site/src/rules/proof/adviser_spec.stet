@@ -1,5 +1,5 @@
 // What could still go into a plan, at the spots that the adviser tries. These are the words of the
-// claims in adviser.stet, and none of this runs.
+// claims in adviser.stet, ideas.stet, fruit_and_scent.stet and outcomes.stet, and none of it runs.
 import ../courtyard { Courtyard }
 import ../plan {
   Plan, Planting, blocks_a_door, crowds_her_trees, fits_between_walls, has_right_light,
